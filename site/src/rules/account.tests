@@ -1,0 +1,68 @@
+import ./dates { day }
+
+const reader = 0
+const aunt = 1
+const friend = 2
+
+fn account_of(purchases: [(PersonId, IssueCount)]) -> Account {
+  var account = Account()
+  for (payer, issues) in purchases { account.buy(payer, issues, day("2027-01-01")) }
+  account
+}
+
+fn figures(account: Account) -> (Int, Int, Int) {
+  (account.bought(), account.fulfilled(), account.owed())
+}
+
+test "a double number uses two issues" {
+  var account = account_of([(reader, 5)])
+  account.deliver(0, 2)
+  expect figures(account) == (5, 2, 3)
+}
+
+test "a reader with one issue left gets a double number, and starts afresh on renewing" {
+  var account = account_of([(reader, 1)])
+  account.deliver(0, 2)
+  expect figures(account) == (1, 1, 0)
+  account.buy(reader, 4, day("2027-02-01"))
+  expect figures(account) == (5, 1, 4)
+}
+
+test "gifts are used in the order they were bought, even within a double number" {
+  var account = account_of([(aunt, 1), (friend, 4)])
+  expect account.purchases_begun_by(1).map(p => p.payer) == [aunt]
+  expect account.purchases_begun_by(2).map(p => p.payer) == [aunt, friend]
+  account.deliver(0, 2)
+  expect account.purchases.map(p => p.left) == [0, 3]
+  expect account.deliveries.size == 1 and account.purchases_begun_by(2).is_empty()
+}
+
+test "a refund takes back only what's unused, and only once" {
+  var account = account_of([(reader, 4)])
+  account.deliver(0, 1)
+  expect account.refund(0)
+  expect figures(account) == (1, 1, 0) and account.purchases[0].refunded == 3
+  expect not account.refund(0)
+  expect not account.refund(1)
+}
+
+test "a giver who had the whole gift refunded isn't asked to renew it" {
+  var account = account_of([(reader, 1), (aunt, 4)])
+  expect account.renewal_payer() == aunt
+  expect account.refund(1)
+  expect account.renewal_payer() == reader
+}
+
+test "a copy can be lost, replaced and lost again, at no cost" {
+  var account = account_of([(reader, 4)])
+  account.deliver(7, 1)
+  expect not account.mark(6, :lost)
+  expect not account.mark(7, :replaced)
+  for _ in 0..2 {
+    expect account.mark(7, :lost)
+    expect not account.mark(7, :lost)
+    expect account.lost_issues() == [7]
+    account.replace_lost()
+    expect account.lost_issues().is_empty() and figures(account) == (4, 1, 3)
+  }
+}
