@@ -1,0 +1,116 @@
+// Where a reader's copy goes on a given day.
+import time { Date, Month }
+import ./ids { ShopId }
+
+pub table Method | label: Str {
+  courier        | "Beirut courier"
+  post           | "Post in Lebanon"
+  airmail        | "Airmail"
+  pickup         | "Bookshop pickup"
+}
+
+pub data Address { street: Text, town: Text }
+
+pub type Destination =
+  | courier(Address)
+  | post(Address)
+  | airmail(address: Address, country: Text)
+  | pickup(ShopId)
+
+pub fn Destination.method(self) -> Method {
+  match self {
+    :courier(_) => :courier
+    :post(_) => :post
+    :airmail(_, _) => :airmail
+    :pickup(_) => :pickup
+  }
+}
+
+pub data Move { from: Date, to: Destination }
+
+// An address for the same months of every year. It can run over the new year.
+pub data Season { first: Month, last: Month, to: Destination }
+
+pub fn Season.covers(self, month: Month) -> Bool {
+  claim result == ((month - @first).floor_mod(12) <= (@last - @first).floor_mod(12))
+
+  if @first <= @last { @first <= month <= @last } else { month >= @first or month <= @last }
+}
+
+pub fn Season.overlaps(self, other: Season) -> Bool {
+  claim result == any month: Month { @covers(month) and other.covers(month) }
+
+  @covers(other.first) or other.covers(@first)
+}
+
+pub type Whereabouts {
+  first_home: Destination,
+  moves: List<Move> = [],
+  pub readonly seasons: List<Season> = [],
+}
+  // A reader never has two seasonal addresses in one month.
+  claim every later in 0..@seasons.size {
+    every earlier in 0..later { not @seasons[earlier].overlaps(@seasons[later]) }
+  }
+
+pub fn Whereabouts.new(home: Destination) -> Whereabouts { Whereabouts { first_home: home } }
+
+pub fn Whereabouts.home_on(self, date: Date) -> Destination {
+  @moves.last_where(move => move.from <= date)?.to else @first_home
+}
+
+pub fn Whereabouts.season_on(self, date: Date) -> Season? {
+  @seasons.first_where(season => season.covers(date.month))
+}
+
+pub fn Whereabouts.destination_on(self, date: Date) -> Destination {
+  claim every season in @seasons {
+    if season.covers(date.month) { result == season.to }
+  }
+
+  claim @seasons.any(season => season.covers(date.month)) or result == @home_on(date)
+
+  @season_on(date)?.to else @home_on(date)
+}
+
+pub fn Whereabouts.moves_after(self, date: Date) -> List<Move> {
+  @moves.filter(move => move.from > date)
+}
+
+// Whether any copy from this date on could go to that bookshop.
+pub fn Whereabouts.relies_on(self, shop: ShopId, date: Date) -> Bool {
+  there = Destination.pickup(shop)
+  @home_on(date) == there
+    or @moves_after(date).any(move => move.to == there)
+    or @seasons.any(season => season.to == there)
+}
+
+// News of a move can come late. It then overrides whatever was believed between the move and
+// today, or an address that was corrected last week would hide it.
+pub fn Whereabouts.add_move(edit self, move: Move, today: Date) {
+  @moves.retain(other => other.from < move.from or (other.from > move.from and other.from > today))
+  @moves.push(move)
+  @moves.sort_by(other => other.from)
+}
+
+// Returns false if no move is planned for that date.
+pub fn Whereabouts.cancel_move(edit self, from: Date, today: Date) -> Bool {
+  if from <= today { return false }
+  position = @moves.find_where(move => move.from == from) else return false
+  _ = @moves.remove(position)
+  true
+}
+
+// Returns false if the season shares a month with another.
+pub fn Whereabouts.add_season(edit self, season: Season) -> Bool {
+  if @seasons.any(other => other.overlaps(season)) { return false }
+  @seasons.push(season)
+  true
+}
+
+// Returns false if no season begins in that month.
+pub fn Whereabouts.remove_season(edit self, first: Month) -> Bool {
+  position = @seasons.find_where(season => season.first == first) else return false
+  _ = @seasons.remove(position)
+  true
+}

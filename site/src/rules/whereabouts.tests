@@ -1,0 +1,47 @@
+import ./dates { day }
+
+const hamra = Destination.courier(Address { street: "Rue Jeanne d'Arc", town: "Hamra" })
+const ehden = Destination.post(Address { street: "Al Midan", town: "Ehden" })
+const paris = Destination.airmail(Address { street: "4 rue Oberkampf", town: "Paris" }, "France")
+
+test "a season can run over the new year, and includes its first and last months" {
+  var reader = Whereabouts(hamra)
+  expect reader.add_season(Season { first: 11, last: 2, to: paris })
+  dates = ["2026-10-31", "2026-11-01", "2027-02-28", "2027-03-01"]
+  expect dates.map(date => reader.destination_on(day(date))) == [hamra, paris, paris, hamra]
+}
+
+test "seasons may touch, but not overlap" {
+  var reader = Whereabouts(hamra)
+  expect reader.add_season(Season { first: 7, last: 8, to: ehden })
+  expect not reader.add_season(Season { first: 6, last: 9, to: paris })
+  expect not reader.add_season(Season { first: 12, last: 7, to: paris })
+  expect reader.add_season(Season { first: 9, last: 6, to: paris })
+  expect reader.remove_season(7)
+  expect reader.destination_on(day("2027-07-15")) == hamra
+}
+
+test "a move takes effect on its day, and survives a correction of the present address" {
+  today = day("2027-01-08")
+  var reader = Whereabouts(hamra)
+  reader.add_move(Move { from: day("2027-03-01"), to: paris }, today)
+  reader.add_move(Move { from: today, to: ehden }, today)
+  dates = ["2027-01-07", "2027-01-08", "2027-02-28", "2027-03-01"]
+  expect dates.map(date => reader.home_on(day(date))) == [hamra, ehden, ehden, paris]
+}
+
+test "late news of a move overrides a more recent correction" {
+  var reader = Whereabouts(hamra)
+  reader.add_move(Move { from: day("2027-01-02"), to: ehden }, day("2027-01-02"))
+  reader.add_move(Move { from: day("2026-12-01"), to: paris }, day("2027-01-08"))
+  expect reader.home_on(day("2027-01-08")) == paris
+}
+
+test "only a move that's still to come can be canceled" {
+  var reader = Whereabouts(:pickup(0))
+  reader.add_move(Move { from: day("2027-03-01"), to: paris }, day("2027-01-08"))
+  expect reader.relies_on(0, day("2027-02-28")) and not reader.relies_on(0, day("2027-03-01"))
+  expect not reader.cancel_move(day("2027-03-01"), day("2027-03-01"))
+  expect reader.cancel_move(day("2027-03-01"), day("2027-02-28"))
+  expect reader.home_on(day("2027-04-01")) == :pickup(0)
+}
