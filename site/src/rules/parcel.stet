@@ -1,0 +1,93 @@
+// What each reader gets in a mailing.
+import time { Date }
+import ./account { Span }
+import ./ids { IssueId, PersonId }
+import ./person { Person }
+import ./whereabouts { Destination }
+
+// A renewal note goes out with each copy that leaves a reader this many issues, or fewer.
+const renewal_threshold = 1
+
+// The card that goes in with the first copy of a gift.
+pub data GiftCard { giver: PersonId, issues: Int, message: Text }
+
+pub data Parcel {
+  reader: PersonId,
+  to: Destination,
+  is_seasonal: Bool,
+  credits: Int,  // What the new issue costs. It's 0 for a parcel that only holds replacements.
+  owed_after: Int,
+  replacements: List<IssueId>,
+  gift_cards: List<GiftCard>,
+  renewal_payer: PersonId?,
+}
+
+pub fn Parcel.has_new_issue(self) -> Bool { @credits > 0 }
+
+pub fn Parcel.copies(self) -> Int {
+  @replacements.size + if @has_new_issue() { 1 } else { 0 }
+}
+
+pub fn pack(reader: PersonId, person: Person, span: Span, date: Date) -> Parcel? {
+  // Nobody is asked to renew while another gift is waiting to carry the subscription on.
+  claim if result is some(parcel) and parcel.renewal_payer is not none {
+    person.account.owed() <= span + 1
+  }
+
+  // No subscription runs out without a note to someone.
+  claim if result is some(parcel) and 0 < person.account.owed() <= span {
+    parcel.renewal_payer is not none
+  }
+
+  whereabouts = try person.whereabouts
+  account = person.account
+  credits = account.credits_for(span)
+  replacements = account.lost_issues()
+  if person.is_paused(date) or (credits == 0 and replacements.is_empty()) { return none }
+
+  owed_after = account.owed() - credits
+  is_ending = credits > 0 and owed_after <= renewal_threshold
+  gifts = account.purchases_begun_by(credits).filter(purchase => purchase.payer != reader)
+  Parcel {
+    reader,
+    to: whereabouts.destination_on(date),
+    is_seasonal: whereabouts.season_on(date) is not none,
+    credits,
+    owed_after,
+    replacements,
+    gift_cards: gifts.map(gift => GiftCard {
+      giver: gift.payer,
+      issues: gift.issues,
+      message: gift.message,
+    }),
+    renewal_payer: if is_ending { account.renewal_payer() } else { none },
+  }
+}
+
+// Everyone who is owed an issue and isn't paused gets exactly one copy, however many gifts they
+// have and however few issues they have left. Nobody else gets one.
+pub spec fn copies_due(person: Person, date: Date) -> Int {
+  if person.is_reader() and person.account.owed() > 0 and not person.is_paused(date) {
+    1
+  } else {
+    0
+  }
+}
+
+pub spec fn copies_packed(parcels: [Parcel], reader: Int) -> Int {
+  parcels.count(parcel => parcel.reader == reader and parcel.has_new_issue())
+}
+
+pub fn pack_all(people: [Person], span: Span, date: Date) -> List<Parcel> {
+  claim every id in 0..people.size { copies_packed(result, id) == copies_due(people[id], date) }
+
+  var parcels = List<Parcel>()
+  for reader, person in people {
+    invariant every parcel in parcels { parcel.reader < reader }
+    invariant every id in 0..reader { copies_packed(parcels, id) == copies_due(people[id], date) }
+
+    if pack(reader, person, span, date) is some(parcel) { parcels.push(parcel) }
+  }
+
+  parcels
+}
