@@ -1,7 +1,9 @@
 // Someone in the register. One person can be a reader, a gift giver or both.
 import time { Date }
 import ./account { Account, Span }
-import ./ids { IssueId }
+import ./change { PersonChange }
+import ./ids { IssueId, ShopId }
+import ./refusal { Refusal }
 import ./whereabouts { Whereabouts }
 
 pub data Contact { name: Text, email: Text = "", phone: Text = "" }
@@ -23,6 +25,53 @@ pub data Person {
 pub fn Person.is_reader(self) -> Bool { @whereabouts is not none }
 
 pub fn Person.is_paused(self, date: Date) -> Bool { @pause is some(pause) and pause.covers(date) }
+
+pub fn Person.relies_on(self, shop: ShopId, date: Date) -> Bool {
+  @whereabouts is some(places) and places.relies_on(shop, date)
+}
+
+// This is `Account.owed` for claims, in which a sum can't overflow.
+pub spec fn owed_to(person: Person) -> Int { person.account.purchases.sum(p => p.left) }
+
+pub spec fn issues_refunded(person: Person, change: PersonChange) -> Int {
+  if change is :refund(purchase) { person.account.purchases.get(purchase)?.left else 0 } else { 0 }
+}
+
+pub fn Person.apply(edit self, change: PersonChange, today: Date) {
+  claim if fails { identical(self, old self) }
+  claim owed_to(self) == owed_to(old self) - issues_refunded(old self, change)
+  claim if old @is_reader() { @is_reader() }
+  claim @account.deliveries.size == old @account.deliveries.size
+  claim every at, delivery in @account.deliveries {
+    delivery.issue == (old @account.deliveries)[at].issue
+  }
+
+  match change {
+    :set_contact(contact) => @contact = contact
+    // A giver becomes a reader by getting a first address.
+    :move(move) => if edit @whereabouts is some(places) {
+      places.add_move(move, today)
+    } else {
+      @whereabouts = Whereabouts(move.to)
+    }
+    :cancel_move(from) => @change_places(:unknown, places => places.cancel_move(from, today))
+    :add_season(season) => @change_places(:seasons_overlap, places => places.add_season(season))
+    :remove_season(first) => @change_places(:unknown, places => places.remove_season(first))
+    :pause(pause) => if pause.is_over(pause.from) {
+      fail Refusal.pause_backwards
+    } else {
+      @pause = pause
+    }
+    :resume => @pause = none
+    :refund(purchase) => if not @account.refund(purchase) { fail Refusal.nothing_to_refund }
+    :mark_copy(issue, fate) => if not @account.mark(issue, fate) { fail Refusal.copy_unchanged }
+  }
+}
+
+fn Person.change_places(edit self, refusal: Refusal, attempt: fn(edit Whereabouts) -> Bool) {
+  edit places = @whereabouts else fail Refusal.not_a_reader
+  if not attempt(edit places) { fail refusal }
+}
 
 // Records what a mailing brought: the new issue if any is owed, and all the replacements.
 pub fn Person.receive(edit self, issue: IssueId, span: Span, date: Date) {

@@ -7,4 +7,11 @@ pub table Refusal       | message: Str {
   before_previous_issue | "An issue can't go out before the one ahead of it."
   date_too_late         | "That date is too far ahead."
   numbering_fixed       | "The first number can't change once an issue has been closed."
+  not_a_reader          | "Only someone who has a delivery address can be sent issues."
+  no_such_shop          | "That bookshop isn't taking copies."
+  shop_in_use           | "Some readers still pick up here. Give them another address first."
+  seasons_overlap       | "Those months overlap another of this reader's seasonal addresses."
+  pause_backwards       | "A pause can't end before it begins."
+  nothing_to_refund     | "None of those issues are left to refund."
+  copy_unchanged        | "That copy was never sent, or has already been dealt with."
 }

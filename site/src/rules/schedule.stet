@@ -73,18 +73,27 @@ pub fn Schedule.drop(edit self, id: IssueId) {
 
 // If a delay overtakes the following issue, all the later ones slip by as many days.
 pub fn Schedule.reschedule(edit self, id: IssueId, date: Date) {
+  claim if fails { identical(self, old self) }
+  claim @closed == old @closed and @issues.size == old @issues.size
+  claim if succeeds { @issues[id] == Issue { ..(old @issues)[id], date } }
+
   @check_open(id)
   if id > 0 and date < @issues[id - 1].date { fail Refusal.before_previous_issue }
 
-  overtakes = @issues.get(id + 1) is some(following) and following.date < date
-  slip = if overtakes { time.days_between(@issues[id].date, date) } else { 0 }
-  var issues = copy @issues
-  issues[id].date = date
-  for later in id + 1..issues.size {
-    issues[later].date = issues[later].date.plus_days(slip) else fail Refusal.date_too_late
+  if @issues.get(id + 1) is some(following) and following.date < date {
+    @issues = slipped_after(@issues, id, time.days_between(@issues[id].date, date))
   }
 
-  @issues = issues
+  @issues[id].date = date
+}
+
+fn slipped_after(issues: [Issue], id: IssueId, days: Int) -> List<Issue> {
+  var slipped: List<Issue> = copy issues
+  for later in id + 1..issues.size {
+    slipped[later].date = issues[later].date.plus_days(days) else fail Refusal.date_too_late
+  }
+
+  slipped
 }
 
 pub fn Schedule.close(edit self, id: IssueId, date: Date) {

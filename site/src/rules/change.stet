@@ -1,0 +1,50 @@
+// Everything that the publisher can do to the register.
+import time { Date, Month }
+import ./account { Fate, IssueCount }
+import ./ids { IssueId, PersonId, ShopId }
+import ./person { Contact, Pause }
+import ./schedule { FirstNumber }
+import ./shop { CopyCount, Shop }
+import ./whereabouts { Destination, Move, Season }
+
+pub data Magazine { name: Text, spares: CopyCount }
+
+// A reader who pays for themselves is `known` by their own id.
+pub type Payer = known(PersonId) | newcomer(Contact)
+
+pub data Order { reader: PersonId, payer: Payer, issues: IssueCount, message: Text = "" }
+
+pub type PersonChange =
+  | set_contact(Contact)
+  | move(Move)
+  | cancel_move(from: Date)
+  | add_season(Season)
+  | remove_season(first: Month)
+  | pause(Pause)
+  | resume
+  | refund(purchase: Size)
+  | mark_copy(issue: IssueId, fate: Fate)
+
+pub type Change =
+  | set_up(magazine: Magazine, first_number: FirstNumber)
+  | add_reader(contact: Contact, home: Destination)
+  | person(id: PersonId, change: PersonChange)
+  | buy(Order)
+  | add_shop(Shop)
+  | edit_shop(id: ShopId, shop: Shop)
+  | plan_issue(title: Text, date: Date)
+  | retitle_issue(id: IssueId, title: Text)
+  | reschedule_issue(id: IssueId, date: Date)
+  | set_double(id: IssueId, is_double: Bool)
+  | drop_issue(IssueId)
+  | close_issue(id: IssueId, date: Date)
+
+// The bookshop that this change would send a reader's copies to.
+pub fn Change.pickup_shop(self) -> ShopId? {
+  match self {
+    :add_reader(_, :pickup(shop)) => shop
+    :person(_, :move(Move { to: :pickup(shop), .. })) => shop
+    :person(_, :add_season(Season { to: :pickup(shop), .. })) => shop
+    else => none
+  }
+}

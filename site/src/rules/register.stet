@@ -1,0 +1,111 @@
+// The whole register, and the one way to change it.
+import time { Date }
+import ./change { Change, Magazine, Order }
+import ./ids { IssueId, PersonId, ShopId }
+import ./mailing { Mailing }
+import ./parcel { copies_due, copies_packed, pack_all }
+import ./person { Person, issues_refunded, owed_to }
+import ./refusal { Refusal }
+import ./schedule { Schedule }
+import ./shop { Shop }
+import ./whereabouts { Whereabouts }
+
+pub type Register {
+  pub readonly magazine: Magazine = Magazine { name: "Your magazine", spares: 0 },
+  pub readonly people: List<Person> = [],
+  pub readonly shops: List<Shop> = [],
+  pub readonly schedule: Schedule = Schedule(),
+  pub readonly mailings: List<Mailing> = [],
+}
+  claim @mailings.size == @schedule.closed
+  // Nobody is charged for an issue that hasn't been closed.
+  claim every person in @people {
+    every delivery in person.account.deliveries { delivery.issue < @schedule.closed }
+  }
+  // Everyone who is owed an issue has somewhere to receive it.
+  claim every person in @people { person.is_reader() or owed_to(person) == 0 }
+
+pub fn Register.new() -> Register { Register {} }
+
+pub fn Register.name_of(self, id: PersonId) -> Str { @people[id].contact.name }
+
+// What someone is owed after a change. Delays, pauses, moves and lost copies never alter it.
+spec fn owed_after(register: Register, change: Change, id: PersonId) -> Int {
+  person = register.people[id]
+  owed = owed_to(person)
+  match change {
+    :buy(order) if order.reader == id => owed + order.issues
+    :person(who, person_change) if who == id => owed - issues_refunded(person, person_change)
+    :close_issue(issue, date) if not person.is_paused(date) =>
+      max(0, owed - if register.schedule.issues[issue].is_double { 2 } else { 1 })
+    else => owed
+  }
+}
+
+pub fn Register.apply(edit self, change: Change, today: Date) {
+  claim if fails { identical(self, old self) }
+  claim if succeeds {
+    every id in 0..old @people.size { owed_to(@people[id]) == owed_after(old self, change, id) }
+  }
+
+  if change.pickup_shop() is some(id) and @shops.get(id)?.is_retired != false {
+    fail Refusal.no_such_shop
+  }
+
+  match change {
+    :set_up(magazine, first_number) => {
+      @schedule.start_at(first_number)
+      @magazine = magazine
+    }
+    :add_reader(contact, home) => @people.push(Person { contact, whereabouts: Whereabouts(home) })
+    :person(id, person_change) => {
+      if id >= @people.size { fail Refusal.unknown }
+      @people[id].apply(person_change, today)
+    }
+    :buy(order) => @buy(order, today)
+    :add_shop(shop) => @shops.push(shop)
+    :edit_shop(id, shop) => @edit_shop(id, shop, today)
+    :plan_issue(title, date) => @schedule.plan(title, date)
+    :retitle_issue(id, title) => @schedule.retitle(id, title)
+    :reschedule_issue(id, date) => @schedule.reschedule(id, date)
+    :set_double(id, is_double) => @schedule.set_double(id, is_double)
+    :drop_issue(id) => @schedule.drop(id)
+    :close_issue(id, date) => @close(id, date)
+  }
+}
+
+fn Register.buy(edit self, order: Order, today: Date) {
+  if @people.get(order.reader)?.is_reader() != true { fail Refusal.not_a_reader }
+  payer = match order.payer {
+    :known(id) => if id < @people.size { id } else { fail Refusal.unknown }
+    :newcomer(contact) => {
+      @people.push(Person { contact })
+      @people.size - 1
+    }
+  }
+
+  @people[order.reader].account.buy(payer, order.issues, today, message: order.message)
+}
+
+fn Register.edit_shop(edit self, id: ShopId, shop: Shop, today: Date) {
+  if id >= @shops.size { fail Refusal.unknown }
+  if shop.is_retired and @people.any(person => person.relies_on(id, today)) {
+    fail Refusal.shop_in_use
+  }
+
+  @shops[id] = shop
+}
+
+fn Register.close(edit self, issue: IssueId, date: Date) {
+  claim if succeeds {
+    every id in 0..old @people.size {
+      copies_packed(@mailings[issue].parcels, id) == copies_due((old @people)[id], date)
+    }
+  }
+
+  @schedule.close(issue, date)
+  span = @schedule.issues[issue].span()
+  parcels = pack_all(@people, span, date)
+  @mailings.push(Mailing { issue, date, parcels, shops: @shops, spares: @magazine.spares })
+  for edit person in @people { person.receive(issue, span, date) }
+}
