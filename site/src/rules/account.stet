@@ -1,4 +1,5 @@
 // What one reader has been promised and sent, counted in issues.
+import json { Json }
 import time { Date }
 import ./ids { IssueId, PersonId }
 
@@ -19,6 +20,7 @@ pub data Purchase {
 }
 
 pub type Fate = sent | lost | replaced
+pub Fate is Json
 
 // One copy that went out, and how many of the reader's issues it used.
 pub data Delivery { issue: IssueId, credits: Size, fate: Fate = :sent }

@@ -1,4 +1,5 @@
 // Everything that the publisher can do to the register.
+import json { Json }
 import time { Date, Month }
 import ./account { Fate, IssueCount }
 import ./ids { IssueId, PersonId, ShopId }
@@ -8,11 +9,14 @@ import ./shop { CopyCount, Shop }
 import ./whereabouts { Destination, Move, Season }
 
 pub data Magazine { name: Text, spares: CopyCount }
+pub Magazine is Json
 
 // A reader who pays for themselves is `known` by their own id.
 pub type Payer = known(PersonId) | newcomer(Contact)
+pub Payer is Json
 
 pub data Order { reader: PersonId, payer: Payer, issues: IssueCount, message: Text = "" }
+pub Order is Json
 
 pub type PersonChange =
   | set_contact(Contact)
@@ -24,6 +28,8 @@ pub type PersonChange =
   | resume
   | refund(purchase: Size)
   | mark_copy(issue: IssueId, fate: Fate)
+
+pub PersonChange is Json
 
 pub type Change =
   | set_up(magazine: Magazine, first_number: FirstNumber)
@@ -38,6 +44,8 @@ pub type Change =
   | set_double(id: IssueId, is_double: Bool)
   | drop_issue(IssueId)
   | close_issue(id: IssueId, date: Date)
+
+pub Change is Json
 
 // The bookshop that this change would send a reader's copies to.
 pub fn Change.pickup_shop(self) -> ShopId? {

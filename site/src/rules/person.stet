@@ -1,4 +1,5 @@
 // Someone in the register. One person can be a reader, a gift giver or both.
+import json { Json }
 import time { Date }
 import ./account { Account, Span }
 import ./change { PersonChange }
@@ -7,9 +8,11 @@ import ./refusal { Refusal }
 import ./whereabouts { Whereabouts }
 
 pub data Contact { name: Text, email: Text = "", phone: Text = "" }
+pub Contact is Json
 
 // A pause includes both of its days. Without `until`, it lasts until the reader resumes.
 pub data Pause { from: Date, until: Date? }
+pub Pause is Json
 
 pub fn Pause.is_over(self, date: Date) -> Bool { @until is some(last) and last < date }
 

@@ -1,4 +1,5 @@
 // Where a reader's copy goes on a given day.
+import json { Json }
 import time { Date, Month }
 import ./ids { ShopId }
 
@@ -10,12 +11,15 @@ pub table Method | label: Str {
 }
 
 pub data Address { street: Text, town: Text }
+pub Address is Json
 
 pub type Destination =
   | courier(Address)
   | post(Address)
   | airmail(address: Address, country: Text)
   | pickup(ShopId)
+
+pub Destination is Json
 
 pub fn Destination.method(self) -> Method {
   match self {
@@ -27,9 +31,11 @@ pub fn Destination.method(self) -> Method {
 }
 
 pub data Move { from: Date, to: Destination }
+pub Move is Json
 
 // An address for the same months of every year. It can run over the new year.
 pub data Season { first: Month, last: Month, to: Destination }
+pub Season is Json
 
 pub fn Season.covers(self, month: Month) -> Bool {
   claim result == ((month - @first).floor_mod(12) <= (@last - @first).floor_mod(12))

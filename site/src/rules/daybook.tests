@@ -1,0 +1,71 @@
+import ./dates { day }
+
+const today = day("2027-01-08")
+
+// This has each kind of change, as it's saved. If a change to the rules makes it read differently,
+// that would rewrite the history in every publisher's browser too.
+const saved_changes: List<Text> = [
+  `{"set_up":[{"name":"Mina","spares":10},7]}`,
+  `{"add_shop":{"name":"Waraq","address":"Hamra","sale_copies":0,"is_retired":false}}`,
+  `{"edit_shop":[0,{"name":"Waraq","address":"Hamra","sale_copies":5,"is_retired":false}]}`,
+  `{"add_reader":[{"name":"Nour"},{"pickup":0}]}`,
+  `{"person":[0,{"set_contact":{"name":"Nour Haddad","email":"","phone":"03 123 456"}}]}`,
+  `{"buy":{"reader":0,"payer":{"newcomer":{"name":"Teta"}},"issues":3,"message":"Mabrouk"}}`,
+  `{"buy":{"reader":0,"payer":{"known":0},"issues":4}}`,
+  `{"person":[0,{"refund":1}]}`,
+  `{"person":[0,{"move":{"from":"2027-03-01","to":{"airmail":[{"street":"a","town":"b"},"Peru"]}}}]}`,
+  `{"person":[0,{"cancel_move":"2027-03-01"}]}`,
+  `{"person":[0,{"add_season":{"first":3,"last":3,"to":{"post":{"street":"c","town":"d"}}}}]}`,
+  `{"person":[0,{"pause":{"from":"2027-01-01"}}]}`,
+  `{"person":[0,"resume"]}`,
+  `{"plan_issue":["","2027-02-01"]}`,
+  `{"plan_issue":["","2027-05-01"]}`,
+  `{"drop_issue":1}`,
+  `{"retitle_issue":[0,"Salt"]}`,
+  `{"reschedule_issue":[0,"2027-02-20"]}`,
+  `{"set_double":[0,true]}`,
+  `{"close_issue":[0,"2027-03-02"]}`,
+  `{"person":[0,{"remove_season":3}]}`,
+  `{"person":[0,{"mark_copy":[0,"lost"]}]}`,
+]
+
+fn read(changes: [Text]) -> Daybook? {
+  entries = changes.map(change => `{"date":"2027-01-08","change":` + change + `}`)
+  json.try_decode<Daybook>(`{"is_sample":false,"entries":[` + entries.join(",") + `]}`)
+}
+
+fn example() -> Daybook { read(saved_changes) else panic("the example is valid") }
+
+test "a saved daybook goes on meaning what it did" {
+  register = example().register
+  account = register.people[0].account
+  expect register.people.map(person => person.contact.name) == ["Nour Haddad", "Teta"]
+  expect (account.bought(), account.fulfilled(), account.owed()) == (3, 2, 1)
+  expect account.lost_issues() == [0] and register.schedule.label(0) == "No. 7–8"
+
+  mailing = register.mailings[0]
+  expect mailing.print_run().total() == 16
+  expect mailing.parcels[0].to.method() == :post and mailing.parcels[0].renewal_payer == 1
+  expect json.try_decode<Daybook>(json.encode(example())) == example()
+}
+
+test "a daybook that breaks a rule isn't read" {
+  expect read(saved_changes + [`{"close_issue":[0,"2027-03-02"]}`]) is none
+  expect read(saved_changes + [`{"buy":{"reader":9,"payer":{"known":0},"issues":4}}`]) is none
+  expect read(saved_changes + [`{"buy":{"reader":0,"payer":{"known":9},"issues":4}}`]) is none
+  expect read(saved_changes + [`{"buy":{"reader":0,"payer":{"known":0},"issues":-4}}`]) is none
+}
+
+test "undo takes back the entry that it was offered for, and no other" {
+  var daybook = example()
+  daybook.record(:plan_issue("Rain", day("2027-06-01")), today)
+  planned = daybook.bookmark()
+  daybook.record(:close_issue(1, day("2027-06-01")), today)
+  closed = daybook.bookmark()
+  expect not daybook.undo(planned)
+  expect daybook.undo(closed)
+  expect daybook.still_has(planned) and not daybook.still_has(closed)
+  expect not daybook.undo(closed)
+  expect daybook.undo(planned)
+  expect daybook == example()
+}
