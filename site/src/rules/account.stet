@@ -110,6 +110,9 @@ pub fn Account.purchases_begun_by(self, credits: Int) -> List<Purchase> {
   begun
 }
 
+// Whoever paid for the reader's next issue.
+pub fn Account.next_payer(self) -> PersonId? { @purchases.first_where(p => p.left > 0)?.payer }
+
 // Whoever paid for the end of the subscription is the one to ask for more.
 pub fn Account.renewal_payer(self) -> PersonId? { @purchases.last_where(p => p.issues > 0)?.payer }
 

@@ -9,9 +9,15 @@ import ./whereabouts { Destination, Method }
 pub data Mailing {
   issue: IssueId,
   date: Date,
-  parcels: List<Parcel>,
+  parcels: List<Parcel>,   // These are in order of their readers' ids.
+  paused: List<PersonId>,  // Those who are owed issues, but sit this one out.
   shops: List<Shop>,
   spares: Int,
+}
+
+pub fn Mailing.parcel_for(self, reader: PersonId) -> read Parcel? {
+  parcel = try @parcels.get(@parcels.partition_point(p => p.reader < reader))
+  if parcel.reader == reader { parcel } else { none }
 }
 
 pub data PrintRun { readers: Int, replacements: Int, for_sale: Int, spares: Int }

@@ -6,6 +6,7 @@ fn parcel_to(reader: PersonId, to: Destination) -> Parcel {
     reader,
     to,
     is_seasonal: false,
+    is_gift: false,
     credits: 1,
     owed_after: 3,
     replacements: [],
@@ -28,6 +29,7 @@ fn example() -> Mailing {
       Parcel { ..parcel_to(2, :pickup(1)), replacements: [0, 1], renewal_payer: 2 },
       Parcel { ..parcel_to(3, :pickup(1)), credits: 2, renewal_payer: 3 },
     ],
+    paused: [],
     shops: [
       Shop { name: "Sells only", address: "", sale_copies: 20 },
       Shop { name: "Holds only", address: "" },

@@ -15,6 +15,7 @@ pub data Parcel {
   reader: PersonId,
   to: Destination,
   is_seasonal: Bool,
+  is_gift: Bool,
   credits: Int,  // What the new issue costs. It's 0 for a parcel that only holds replacements.
   owed_after: Int,
   replacements: List<IssueId>,
@@ -52,6 +53,7 @@ pub fn pack(reader: PersonId, person: Person, span: Span, date: Date) -> Parcel?
     reader,
     to: whereabouts.destination_on(date),
     is_seasonal: whereabouts.season_on(date) is not none,
+    is_gift: account.next_payer() is some(payer) and payer != reader,
     credits,
     owed_after,
     replacements,

@@ -29,6 +29,17 @@ pub fn Register.new() -> Register { Register {} }
 
 pub fn Register.name_of(self, id: PersonId) -> Str { @people[id].contact.name }
 
+// What would go out if the next issue were closed on this date.
+pub fn Register.mailing_on(self, issue: IssueId, date: Date) -> Mailing {
+  var paused = List<PersonId>()
+  for id, person in @people {
+    if person.is_paused(date) and person.account.owed() > 0 { paused.push(id) }
+  }
+
+  parcels = pack_all(@people, @schedule.issues[issue].span(), date)
+  Mailing { issue, date, parcels, paused, shops: @shops, spares: @magazine.spares }
+}
+
 // What someone is owed after a change. Delays, pauses, moves and lost copies never alter it.
 spec fn owed_after(register: Register, change: Change, id: PersonId) -> Int {
   person = register.people[id]
@@ -103,9 +114,10 @@ fn Register.close(edit self, issue: IssueId, date: Date) {
     }
   }
 
+  if issue >= @schedule.issues.size { fail Refusal.unknown }
+  mailing = @mailing_on(issue, date)
   @schedule.close(issue, date)
   span = @schedule.issues[issue].span()
-  parcels = pack_all(@people, span, date)
-  @mailings.push(Mailing { issue, date, parcels, shops: @shops, spares: @magazine.spares })
+  @mailings.push(mailing)
   for edit person in @people { person.receive(issue, span, date) }
 }

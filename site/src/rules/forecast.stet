@@ -1,0 +1,39 @@
+// What the planned issues will need. It closes them in a copy of the register, so a forecast can't
+// disagree with what closing would do.
+import time { Date }
+import ./ids { PersonId }
+import ./mailing { Mailing }
+import ./register { Register }
+import ./whereabouts { Destination }
+
+// The mailing for each planned issue, if nobody renews. An overdue issue is taken to go out today.
+pub fn upcoming(register: Register, today: Date) -> List<Mailing> {
+  var future = copy register
+  while future.schedule.next() is some(id) {
+    date = future.schedule.issues[id].date
+
+    // This fails only if an issue would slip past the end of the calendar.
+    future.apply(:close_issue(id, if date < today { today } else { date }), today) catch _ { break }
+  }
+
+  future.mailings[register.mailings.size..]
+}
+
+pub type Effect = joins | sits_out | redirected(Destination)
+
+// What it does to each reader if an issue goes out as `after` in place of `before`.
+pub fn effects(before: Mailing, after: Mailing) -> List<(PersonId, Effect)> {
+  var found = List<(PersonId, Effect)>()
+  for parcel in after.parcels {
+    match before.parcel_for(parcel.reader) {
+      none => found.push((parcel.reader, :joins))
+      some(was) => if was.to != parcel.to { found.push((parcel.reader, :redirected(parcel.to))) }
+    }
+  }
+
+  for parcel in before.parcels {
+    if after.parcel_for(parcel.reader) is none { found.push((parcel.reader, :sits_out)) }
+  }
+
+  found
+}

@@ -1,0 +1,35 @@
+import ./dates { day }
+import ./mina { mina, today }
+
+fn print_runs(register: Register) -> List<Int> {
+  upcoming(register, today).map(mailing => mailing.print_run().total())
+}
+
+test "a double number and a lost copy each change a print run" {
+  var register = mina().register
+  register.apply(:plan_issue("", day("2027-08-01")), today)
+  expect print_runs(register) == [18, 18, 18]
+  register.apply(:set_double(1, true), today)
+  expect print_runs(register) == [18, 18, 17]
+  register.apply(:person(4, :mark_copy(0, :lost)), today)
+  expect print_runs(register) == [19, 18, 17]
+}
+
+test "a paused reader's replacement waits for them" {
+  var register = mina().register
+  register.apply(:person(3, :mark_copy(0, :lost)), today)
+  expect print_runs(register) == [18, 19]
+}
+
+test "an overdue issue is forecast for today" {
+  dates = upcoming(mina().register, day("2027-03-10")).map(mailing => "{mailing.date}")
+  expect dates == ["2027-03-10", "2027-05-01"]
+}
+
+test "a delay can cross into a season and outlast a pause" {
+  register = mina().register
+  (february, march) =
+    (register.mailing_on(1, day("2027-02-01")), register.mailing_on(1, day("2027-03-01")))
+  expect effects(february, march) is [(0, :redirected(:post(_))), (3, :joins)]
+  expect effects(march, february) is [(0, :redirected(:courier(_))), (3, :sits_out)]
+}

@@ -1,0 +1,58 @@
+// A magazine that's small enough to work out by hand, which the page's tests share.
+//
+// No. 7 has gone out. No. 8 is due on 2027-02-01, and No. 9 on 2027-05-01. Each print run has 5
+// copies for Waraq to sell, and 10 spares.
+//
+// Reader  Gets it by  Bought                    Owed
+// Nour    courier     4                         3     Spends March to June in Ehden.
+// Karim   airmail     2 from Teta               1
+// Maya    Waraq       2 from Teta, 4 from Nour  5
+// Ziad    post        3                         2     Paused from 2027-01-01 to 2027-02-28.
+// Hala    courier     1                         0
+import ./change { Change, Magazine, Order }
+import ./dates { day }
+import ./daybook { Daybook }
+import ./person { Contact, Pause }
+import ./shop { Shop }
+import ./whereabouts { Address, Season }
+
+pub const today = day("2027-01-08")
+
+pub fn mina() -> Daybook {
+  ehden = Season { first: 3, last: 6, to: :post(Address { street: "Al Midan", town: "Ehden" }) }
+  teta = Contact { name: "Teta", email: "teta@example.com" }
+  changes: List<Change> = [
+    :set_up(Magazine { name: "Mina", spares: 10 }, 7),
+    :add_shop(Shop { name: "Waraq", address: "Rue Gouraud", sale_copies: 5 }),
+    :add_reader(Contact { name: "Nour", phone: "03 123 456" }, :courier(Address {
+      street: "Rue Bliss",
+      town: "Hamra",
+    })),
+    :add_reader(
+      Contact { name: "Karim" },
+      :airmail(Address { street: "4 rue Oberkampf", town: "Paris" }, "France"),
+    ),
+    :add_reader(Contact { name: "Maya" }, :pickup(0)),
+    :add_reader(Contact { name: "Ziad" }, :post(Address { street: "Rue Azmi", town: "Tripoli" })),
+    :add_reader(Contact { name: "Hala" }, :courier(Address { street: "Rue Alam", town: "Badaro" })),
+    :buy(Order { reader: 0, payer: :known(0), issues: 4 }),
+    :buy(Order { reader: 1, payer: :newcomer(teta), issues: 2, message: "Come home soon" }),
+    :buy(Order { reader: 2, payer: :known(5), issues: 2 }),
+    :buy(Order { reader: 2, payer: :known(0), issues: 4, message: "Mabrouk" }),
+    :buy(Order { reader: 3, payer: :known(3), issues: 3 }),
+    :buy(Order { reader: 4, payer: :known(4), issues: 1 }),
+    :person(0, :add_season(ehden)),
+    :person(3, :pause(Pause { from: day("2027-01-01"), until: day("2027-02-28") })),
+    :plan_issue("Salt", day("2026-10-01")),
+    :plan_issue("Rain", day("2027-02-01")),
+    :plan_issue("Stairs", day("2027-05-01")),
+    :close_issue(0, day("2026-10-01")),
+  ]
+
+  var daybook = Daybook()
+  for change in changes {
+    daybook.record(change, day("2026-10-01")) catch _ { panic("Mina keeps the rules") }
+  }
+
+  daybook
+}
