@@ -7,7 +7,7 @@ fn print_runs(register: Register) -> List<Int> {
 
 test "a double number and a lost copy each change a print run" {
   var register = mina().register
-  register.apply(:plan_issue("", day("2027-08-01")), today)
+  register.apply(:plan_issue("", day("2027-10-01")), today)
   expect print_runs(register) == [18, 18, 18]
   register.apply(:set_double(1, true), today)
   expect print_runs(register) == [18, 18, 17]
@@ -22,14 +22,14 @@ test "a paused reader's replacement waits for them" {
 }
 
 test "an overdue issue is forecast for today" {
-  dates = upcoming(mina().register, day("2027-03-10")).map(mailing => "{mailing.date}")
-  expect dates == ["2027-03-10", "2027-05-01"]
+  dates = upcoming(mina().register, day("2027-05-10")).map(mailing => "{mailing.date}")
+  expect dates == ["2027-05-10", "2027-07-01"]
 }
 
 test "a delay can cross into a season and outlast a pause" {
   register = mina().register
-  (february, march) =
-    (register.mailing_on(1, day("2027-02-01")), register.mailing_on(1, day("2027-03-01")))
-  expect effects(february, march) is [(0, :redirected(:post(_))), (3, :joins)]
-  expect effects(march, february) is [(0, :redirected(:courier(_))), (3, :sits_out)]
+  (april, may) =
+    (register.mailing_on(1, day("2027-04-01")), register.mailing_on(1, day("2027-05-01")))
+  expect effects(april, may) is [(0, :redirected(:post(_))), (3, :joins)]
+  expect effects(may, april) is [(0, :redirected(:courier(_))), (3, :sits_out)]
 }

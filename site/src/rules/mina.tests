@@ -1,13 +1,13 @@
 // A magazine that's small enough to work out by hand, which the page's tests share.
 //
-// No. 7 has gone out. No. 8 is due on 2027-02-01, and No. 9 on 2027-05-01. Each print run has 5
+// No. 7 has gone out. No. 8 is due on 2027-04-01, and No. 9 on 2027-07-01. Each print run has 5
 // copies for Waraq to sell, and 10 spares.
 //
 // Reader  Gets it by  Bought                    Owed
-// Nour    courier     4                         3     Spends March to June in Ehden.
+// Nour    courier     4                         3     Spends May to August in Ehden.
 // Karim   airmail     2 from Teta               1
 // Maya    Waraq       2 from Teta, 4 from Nour  5
-// Ziad    post        3                         2     Paused from 2027-01-01 to 2027-02-28.
+// Ziad    post        3                         2     Paused from 2027-02-15 to 2027-04-30.
 // Hala    courier     1                         0
 import ./change { Change, Magazine, Order }
 import ./dates { day }
@@ -16,10 +16,11 @@ import ./person { Contact, Pause }
 import ./shop { Shop }
 import ./whereabouts { Address, Season }
 
-pub const today = day("2027-01-08")
+// This is the day on which a page test begins.
+pub const today = day("2027-03-01")
 
 pub fn mina() -> Daybook {
-  ehden = Season { first: 3, last: 6, to: :post(Address { street: "Al Midan", town: "Ehden" }) }
+  ehden = Season { first: 5, last: 8, to: :post(Address { street: "Al Midan", town: "Ehden" }) }
   teta = Contact { name: "Teta", email: "teta@example.com" }
   changes: List<Change> = [
     :set_up(Magazine { name: "Mina", spares: 10 }, 7),
@@ -42,10 +43,10 @@ pub fn mina() -> Daybook {
     :buy(Order { reader: 3, payer: :known(3), issues: 3 }),
     :buy(Order { reader: 4, payer: :known(4), issues: 1 }),
     :person(0, :add_season(ehden)),
-    :person(3, :pause(Pause { from: day("2027-01-01"), until: day("2027-02-28") })),
+    :person(3, :pause(Pause { from: day("2027-02-15"), until: day("2027-04-30") })),
     :plan_issue("Salt", day("2026-10-01")),
-    :plan_issue("Rain", day("2027-02-01")),
-    :plan_issue("Stairs", day("2027-05-01")),
+    :plan_issue("Rain", day("2027-04-01")),
+    :plan_issue("Stairs", day("2027-07-01")),
     :close_issue(0, day("2026-10-01")),
   ]
 

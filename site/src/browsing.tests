@@ -1,0 +1,21 @@
+// What the page tests share. The figures that they expect come from the table in rules/mina.tests.
+import json
+import test_tabs { BrowserTab, css, open_tab }
+import ./rules/change { Change }
+import ./rules/mina { mina, today }
+
+// Opens the page on Mina's register, after any further changes.
+pub fn open_mina(address: Str, changes: [Change] = []) -> BrowserTab {
+  var daybook = mina()
+  for change in changes { daybook.record(change, today) }
+  tab = open_tab("/")
+  tab.store(:unsent, "daybook", json.encode(daybook))
+  tab.visit(address)
+  tab
+}
+
+// The print run, and then its readers' copies, replacements, copies for sale and spares.
+pub fn print_run(tab: BrowserTab) -> Text { tab.texts(css("main .print-run dd")).join(" ") }
+
+// Issues bought, fulfilled and owed.
+pub fn balance(tab: BrowserTab) -> Text { tab.texts(css(".balance dd")).join(" ") }

@@ -1,0 +1,33 @@
+// An issue's cover, date and print run.
+import ../rules/mailing { Mailing }
+import ../store
+import ../wording
+import ./cover { Cover }
+import ./sums { PrintRunSum }
+
+pub view IssueHeader(mailing: Mailing) {
+  id = mailing.issue
+  schedule = store.register.schedule
+  issue = schedule.issues.get(id) else return
+
+  <div class="issue-header">
+    <Cover id={id}/>
+    <hgroup>
+      <p class="kicker">
+        if id < schedule.closed {
+          "Closed"
+        } else if id == schedule.closed {
+          "Next issue"
+        } else {
+          "Planned"
+        }
+        if issue.is_double { " · Double number" }
+      </p>
+      <h1>{wording.issue_heading(schedule, id)}</h1>
+      <p class="timing">{wording.timing(schedule, id, store.today)}</p>
+    </hgroup>
+    <div class="details">
+      <PrintRunSum run={mailing.print_run()}/>
+    </div>
+  </div>
+}

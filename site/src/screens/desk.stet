@@ -1,0 +1,33 @@
+// The first screen: the next issue, and what the magazine owes.
+import ../parts/chart { PromisesChart }
+import ../parts/issue_header { IssueHeader }
+import ../parts/sums { Balance }
+import ../store
+import ./layout { Layout, Title }
+
+view Desk() at "/" in Layout {
+  <Title text="Desk"/>
+  if store.upcoming.first() is some(next) {
+    <IssueHeader mailing={next}/>
+  }
+  <Promises/>
+}
+
+view Promises() {
+  people = store.register.people
+
+  <section>
+    <header>
+      <hgroup>
+        <h2>"Promises, counted in issues"</h2>
+        <p>"Copies sent to readers, and those still to send if nobody renews."</p>
+      </hgroup>
+      <Balance
+        bought={people.sum(person => person.account.bought())}
+        fulfilled={people.sum(person => person.account.fulfilled())}
+        owed={people.sum(person => person.account.owed())}
+      />
+    </header>
+    <PromisesChart/>
+  </section>
+}

@@ -1,0 +1,35 @@
+// The frame around every screen.
+import icons { Icon }
+import router
+import ../store
+
+pub view Layout(children: view()) {
+  <div class="shell side">
+    <header>
+      <a class="brand" href="/" dir="auto">{store.register.magazine.name}</a>
+      <nav>
+        <Place section=""><Icon name={icons.lamp_desk}/>"Desk"</Place>
+      </nav>
+      <small class="muted">"Kept in this browser only"</small>
+    </header>
+    <main class="flow">children()</main>
+  </div>
+}
+
+view Place(section: Str, children: view()) {
+  live is_current = (router.segments().first() else "") == section
+
+  <a href={Href.on_this_site("/{section}")} aria-current={if @is_current { "page" }}>
+    children()
+  </a>
+}
+
+pub view Title(text: Str) { <title>"{text} · {store.register.magazine.name}"</title> }
+
+pub view NotFound() {
+  <Title text="Not found"/>
+  <div class="empty">
+    <h1>"That isn't in the register"</h1>
+    <a class="button" href="/">"Back to the desk"</a>
+  </div>
+}
