@@ -19,3 +19,7 @@ h1 { font-size: 2.1rem; }
 h2 { font-size: 1.4rem; }
 h1, h2, h3 { font-family: var(--font-heading); font-variant-numeric: lining-nums; overflow-wrap: anywhere; }
 .brand { color: var(--primary-text); font: italic 700 1.7rem / 1.15 var(--font-heading); }
+
+@media print {
+  .screen-only { display: none; }
+}

@@ -1,5 +1,6 @@
 // A subscription register that counts its promises in issues.
 import calls { CallError }
+import ./screens/daybook
 import ./screens/desk
 import ./screens/layout { Layout, NotFound }
 

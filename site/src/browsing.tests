@@ -19,3 +19,8 @@ pub fn print_run(tab: BrowserTab) -> Text { tab.texts(css("main .print-run dd"))
 
 // Issues bought, fulfilled and owed.
 pub fn balance(tab: BrowserTab) -> Text { tab.texts(css(".balance dd")).join(" ") }
+
+// The cells in one column of the screen's tables, counting from 1.
+pub fn column(tab: BrowserTab, number: Int) -> List<Text> {
+  tab.texts(css("tbody tr > :nth-child({number})"))
+}

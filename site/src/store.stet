@@ -2,8 +2,12 @@
 import locale
 import storage
 import time { Date }
+import widgets/toasts
+import ./rules/change { Change }
+import ./rules/daybook { Bookmark }
 import ./rules/forecast
 import ./sample/sample
+import ./story
 
 pub var today = local_today()
 
@@ -25,5 +29,35 @@ task follow_the_date {
   loop {
     await sleep(1m)
     @today = local_today()
+  }
+}
+
+// Saves a change and offers to undo it, or fails with the reason that it was refused.
+pub fn record(change: Change) {
+  date = @today
+  @saved.change(it => it.record(change, date))
+  offer_undo(story.tell(@register, change), @daybook.bookmark())
+}
+
+// Records a change for a button, which has no form in which to show a refusal.
+pub fn attempt(change: Change) {
+  record(change) catch refusal { toasts.show(refusal.message, kind: :error) }
+}
+
+action offer_undo(text: Text, bookmark: Bookmark) {
+  restart if running
+
+  if await toasts.show_with_button(text, "Undo") { undo(bookmark) }
+}
+
+pub fn undo(bookmark: Bookmark) {
+  text = story.tell(@register, (@daybook.entries.last() else return).change)
+  if @saved.change(it => it.undo(bookmark)) {
+    toasts.show("Undone: {text}")
+  } else {
+    toasts.show(
+      "That's no longer the last entry in the daybook, so it wasn't undone.",
+      kind: :warning,
+    )
   }
 }

@@ -2,7 +2,10 @@
 import locale
 import time { Date }
 import ./rules/ids { IssueId }
+import ./rules/person { Pause }
 import ./rules/schedule { Schedule }
+import ./rules/shop { Shop }
+import ./rules/whereabouts { Destination, Season }
 
 pub fn issues(count: Int) -> Text { count.with_noun("issue", "issues") }
 
@@ -24,4 +27,27 @@ pub fn timing(schedule: Schedule, id: IssueId, today: Date) -> Text {
   late = time.days_between(issue.announced, issue.date)
   delay = if late > 0 { ", {late.with_noun("day", "days")} later than announced" } else { "" }
   "{if is_closed { "Mailed" } else { "Due" }} {date}{delay}"
+}
+
+pub fn place(destination: Destination, shops: [Shop]) -> Text {
+  match destination {
+    :courier(address) | :post(address) => address.town
+    :airmail(_, country) => country
+    :pickup(shop) => shops[shop].name
+  }
+}
+
+pub fn months(season: Season) -> Text {
+  (first, last) = (locale.month_name(season.first), locale.month_name(season.last))
+  if season.first == season.last { "Every {first}" } else { "From {first} to {last}" }
+}
+
+pub fn pause_dates(pause: Pause) -> Text {
+  end = if pause.until is some(last) {
+    "through {locale.date(last)}"
+  } else {
+    "until further notice"
+  }
+
+  "from {locale.date(pause.from)} {end}"
 }

@@ -3,6 +3,7 @@ import ../rules/mailing { Mailing }
 import ../store
 import ../wording
 import ./cover { Cover }
+import ./issue_actions { IssueActions }
 import ./sums { PrintRunSum }
 
 pub view IssueHeader(mailing: Mailing) {
@@ -28,6 +29,7 @@ pub view IssueHeader(mailing: Mailing) {
     </hgroup>
     <div class="details">
       <PrintRunSum run={mailing.print_run()}/>
+      <IssueActions id={id}/>
     </div>
   </div>
 }

@@ -1,6 +1,7 @@
 // The frame around every screen.
 import icons { Icon }
 import router
+import widgets/toasts
 import ../store
 
 pub view Layout(children: view()) {
@@ -9,10 +10,12 @@ pub view Layout(children: view()) {
       <a class="brand" href="/" dir="auto">{store.register.magazine.name}</a>
       <nav>
         <Place section=""><Icon name={icons.lamp_desk}/>"Desk"</Place>
+        <Place section="daybook"><Icon name={icons.notebook_pen}/>"Daybook"</Place>
       </nav>
       <small class="muted">"Kept in this browser only"</small>
     </header>
     <main class="flow">children()</main>
+    <toasts.ToastList/>
   </div>
 }
 
