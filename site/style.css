@@ -20,6 +20,9 @@ h2 { font-size: 1.4rem; }
 h1, h2, h3 { font-family: var(--font-heading); font-variant-numeric: lining-nums; overflow-wrap: anywhere; }
 .brand { color: var(--primary-text); font: italic 700 1.7rem / 1.15 var(--font-heading); }
 
+.effects { margin: 0; padding-inline-start: 1.2rem; list-style: disc; }
+.effects:empty { display: none; }
+
 @media print {
   .screen-only { display: none; }
 }

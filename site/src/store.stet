@@ -6,6 +6,8 @@ import widgets/toasts
 import ./rules/change { Change }
 import ./rules/daybook { Bookmark }
 import ./rules/forecast
+import ./rules/ids { IssueId }
+import ./rules/mailing { Mailing }
 import ./sample/sample
 import ./story
 
@@ -21,6 +23,12 @@ pub live upcoming = forecast.upcoming(@register, @today)
 // The latest closed issues and the first planned ones, which is as many as a chart has room for.
 pub live nearby =
   @register.mailings[max(0, @register.mailings.size - 5)..] + @upcoming[..min(5, @upcoming.size)]
+
+// What went out with a closed issue, or is forecast for a planned one.
+pub fn mailing_of(id: IssueId) -> Mailing? {
+  closed = @register.mailings.size
+  if id < closed { @register.mailings[id] } else { @upcoming.get(id - closed) }
+}
 
 fn local_today() -> Date { locale.local_date(Clock.now()) else time.date(Clock.now()) }
 

@@ -17,6 +17,8 @@ dd { margin: 0; font: 2.3rem / 1.15 var(--font-heading); font-variant-numeric: l
 .sum > div:nth-child(2)::before { content: "="; }
 .print-run > :first-child dd, .balance > :last-child dd { color: var(--primary-text); font-weight: 700; }
 
+:global(dialog) .print-run { --between: 1.5rem; }
+
 @media (width < 40rem) {
   .print-run { --between: 1.1rem; }
   dt { font-size: 0.7rem; }

@@ -1,22 +1,34 @@
 // What the planned issues will need. It closes them in a copy of the register, so a forecast can't
 // disagree with what closing would do.
 import time { Date }
-import ./ids { PersonId }
+import ./ids { IssueId, PersonId }
 import ./mailing { Mailing }
 import ./register { Register }
 import ./whereabouts { Destination }
 
 // The mailing for each planned issue, if nobody renews. An overdue issue is taken to go out today.
 pub fn upcoming(register: Register, today: Date) -> List<Mailing> {
+  future = closed_before(register, register.schedule.issues.size, today)
+  future.mailings[register.mailings.size..]
+}
+
+// The mailing of a planned issue if it went out on another date, or none if it couldn't.
+pub fn if_mailed_on(register: Register, id: IssueId, date: Date, today: Date) -> Mailing? {
+  var future = closed_before(register, id, today)
+  future.apply(:close_issue(id, date), today) catch _ { return none }
+  future.mailings[id]
+}
+
+fn closed_before(register: Register, end: IssueId, today: Date) -> Register {
   var future = copy register
-  while future.schedule.next() is some(id) {
-    date = future.schedule.issues[id].date
+  while future.schedule.next() is some(id) and id < end {
+    date = max(future.schedule.issues[id].date, today)
 
     // This fails only if an issue would slip past the end of the calendar.
-    future.apply(:close_issue(id, if date < today { today } else { date }), today) catch _ { break }
+    future.apply(:close_issue(id, date), today) catch _ { break }
   }
 
-  future.mailings[register.mailings.size..]
+  future
 }
 
 pub type Effect = joins | sits_out | redirected(Destination)

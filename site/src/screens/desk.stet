@@ -1,4 +1,5 @@
 // The first screen: the next issue, and what the magazine owes.
+import ../forms/forms
 import ../parts/chart { PromisesChart }
 import ../parts/issue_header { IssueHeader }
 import ../parts/sums { Balance }
@@ -9,6 +10,12 @@ view Desk() at "/" in Layout {
   <Title text="Desk"/>
   if store.upcoming.first() is some(next) {
     <IssueHeader mailing={next}/>
+  } else {
+    <div class="empty">
+      <h1>"No issue is planned"</h1>
+      <p>"Plan one to see its print run and packing lists. Its date can always slip."</p>
+      <button class="primary" on.click={forms.open(:plan_issue)}>"Plan an issue"</button>
+    </div>
   }
   <Promises/>
 }

@@ -2,6 +2,7 @@
 import icons { Icon }
 import router
 import widgets/toasts
+import ../forms/open_form { OpenForm }
 import ../store
 
 pub view Layout(children: view()) {
@@ -10,11 +11,13 @@ pub view Layout(children: view()) {
       <a class="brand" href="/" dir="auto">{store.register.magazine.name}</a>
       <nav>
         <Place section=""><Icon name={icons.lamp_desk}/>"Desk"</Place>
+        <Place section="issues"><Icon name={icons.library}/>"Issues"</Place>
         <Place section="daybook"><Icon name={icons.notebook_pen}/>"Daybook"</Place>
       </nav>
       <small class="muted">"Kept in this browser only"</small>
     </header>
     <main class="flow">children()</main>
+    <OpenForm/>
     <toasts.ToastList/>
   </div>
 }

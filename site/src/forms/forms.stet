@@ -1,0 +1,64 @@
+// Which form is open, and the dialog that they all share.
+import widgets/dialog
+import ../rules/change { Change }
+import ../rules/daybook { Bookmark }
+import ../rules/ids { IssueId }
+import ../store
+
+pub type Form =
+  | plan_issue
+  | retitle_issue(IssueId)
+  | reschedule_issue(IssueId)
+  | close_issue(IssueId)
+
+var opened: (Form, Bookmark)? = none
+var problem = ""
+
+// A form goes if the daybook is rewound under it, since its ids might come to mean other things.
+pub live current: Form? = if @opened is some((form, bookmark))
+    and store.daybook.still_has(bookmark) {
+  form
+} else {
+  none
+}
+
+task forget_rewound_form {
+  run while @opened is not none and @current is none
+
+  close()
+}
+
+pub fn open(form: Form) {
+  @opened = (form, store.daybook.bookmark())
+  @problem = ""
+}
+
+pub fn close() { @opened = none }
+
+pub fn complain(text: Str) { @problem = text }
+
+// Records the change and closes the form, or else shows why not and returns false.
+pub fn save(change: Change) -> ignorable Bool {
+  store.record(change) catch refusal {
+    complain(refusal.message)
+    return false
+  }
+
+  close()
+  true
+}
+
+// It's an AlertDialog so that a stray click outside doesn't lose what has been typed.
+pub view FormDialog(title: Str, button: Str, on.save, children: view()) {
+  <dialog.AlertDialog aria-label={title} on.close={close()}>
+    <form on.submit={on.save()} on.input={@problem = ""}>
+      <h2>{title}</h2>
+      children()
+      if not @problem.is_empty() { <p class="alert danger" role="alert">{@problem}</p> }
+      <footer>
+        <button type="button" on.click={close()}>"Cancel"</button>
+        <button class="primary">{button}</button>
+      </footer>
+    </form>
+  </dialog.AlertDialog>
+}

@@ -1,0 +1,94 @@
+// The forms that plan, rename, delay and close an issue.
+import router
+import time { Date }
+import ../parts/sums { PrintRunSum }
+import ../rules/forecast
+import ../rules/ids { IssueId }
+import ../store
+import ../wording
+import ./date_field { DateField }
+import ./forms { FormDialog }
+
+pub view PlanForm() {
+  var title = ""
+  var date =
+    max(store.register.schedule.issues.last()?.date else store.today, store.today).plus_months(3)
+
+  schedule = store.register.schedule
+
+  <FormDialog
+    title="Plan {schedule.label(schedule.issues.size)}"
+    button="Add to the plan"
+    on.save={forms.save(:plan_issue(@title.trim(), @date else return))}
+  >
+    <label>"Title, if it has one" <input dir="auto" value={edit @title}/></label>
+    <DateField label="Expected date" date={edit @date}/>
+  </FormDialog>
+}
+
+pub view RetitleForm(id: IssueId) {
+  var title = store.register.schedule.issues[id].title
+
+  <FormDialog
+    title="Rename {store.register.schedule.label(id)}"
+    button="Save"
+    on.save={forms.save(:retitle_issue(id, @title.trim()))}
+  >
+    <label>"Title" <input dir="auto" value={edit @title}/></label>
+  </FormDialog>
+}
+
+pub view RescheduleForm(id: IssueId) {
+  var date = store.mailing_of(id)?.date
+
+  <FormDialog
+    title="Reschedule {store.register.schedule.label(id)}"
+    button="Save"
+    on.save={forms.save(:reschedule_issue(id, @date else return))}
+  >
+    <p class="muted">
+      "A delay costs nobody an issue. If it overtakes the following issue, the later ones slip too."
+    </p>
+    <DateField label="Expected date" date={edit @date}/>
+    if @date is some(day) { <Consequences id={id} date={max(day, store.today)}/> }
+  </FormDialog>
+}
+
+pub view CloseForm(id: IssueId) {
+  var date = store.mailing_of(id)?.date
+
+  <FormDialog
+    title="Close {store.register.schedule.label(id)}"
+    button="Close the issue"
+    on.save={if forms.save(:close_issue(id, @date else return)) { router.push("/issues/{id}") }}
+  >
+    <p class="muted">
+      "This takes the issue off what its readers are owed, and fixes its packing lists and renewal notes. "
+      "The date decides who is paused, and which address each copy goes to."
+    </p>
+    <DateField label="Mailing date" date={edit @date}/>
+    if @date is some(day) { <Consequences id={id} date={day}/> }
+  </FormDialog>
+}
+
+// What would be different if the issue went out on this date.
+view Consequences(id: IssueId, date: Date) {
+  live moved = forecast.if_mailed_on(store.register, id, date, store.today)
+
+  before = store.mailing_of(id) else return
+  after = @moved else return
+
+  <PrintRunSum run={after.print_run()}/>
+  <ul class="effects">
+    for (reader, effect) in forecast.effects(before, after) key reader {
+      name = store.register.name_of(reader)
+      <li>
+        match effect {
+          :joins => "{name} isn't paused then, and joins the mailing."
+          :sits_out => "{name} is paused then, and sits this one out."
+          :redirected(to) => "{name}'s copy goes to {wording.place(to, after.shops)} instead."
+        }
+      </li>
+    }
+  </ul>
+}

@@ -1,0 +1,14 @@
+// Draws whichever form is open.
+import ./forms
+import ./issue_forms { CloseForm, PlanForm, RescheduleForm, RetitleForm }
+
+pub view OpenForm() {
+  current = forms.current else return
+
+  match current {
+    :plan_issue => <PlanForm/>
+    :retitle_issue(id) => <RetitleForm id={id}/>
+    :reschedule_issue(id) => <RescheduleForm id={id}/>
+    :close_issue(id) => <CloseForm id={id}/>
+  }
+}

@@ -1,0 +1,48 @@
+// The shelf of planned and closed issues.
+import icons { Icon }
+import locale
+import ../forms/forms
+import ../parts/cover { Cover }
+import ../rules/mailing { Mailing }
+import ../store
+import ../wording
+import ./layout { Layout, Title }
+
+view Issues() at "/issues" in Layout {
+  <Title text="Issues"/>
+  <header>
+    <hgroup>
+      <h1>"Issues"</h1>
+      <p>"A planned issue's print run is what it needs if nobody renews."</p>
+    </hgroup>
+    <button class="primary" on.click={forms.open(:plan_issue)}>
+      <Icon name={icons.plus}/>"Plan an issue"
+    </button>
+  </header>
+  <Shelf heading="Planned" mailings={store.upcoming} empty="No issue is planned."/>
+  <Shelf
+    heading="Closed"
+    mailings={store.register.mailings.reversed()}
+    empty="No issue has been closed yet."
+  />
+}
+
+view Shelf(heading: Str, mailings: [Mailing], empty: Str) {
+  <section>
+    <h2>{heading}</h2>
+    if mailings.is_empty() { <p class="muted">{empty}</p> }
+    <ul class="shelf">
+      for mailing in mailings key mailing.issue {
+        <li>
+          <Cover id={mailing.issue}/>
+          <a href="/issues/{mailing.issue}">
+            {wording.issue_heading(store.register.schedule, mailing.issue)}
+          </a>
+          <small class="muted">
+            "{locale.date(mailing.date)} · {wording.copies(mailing.print_run().total())}"
+          </small>
+        </li>
+      }
+    </ul>
+  </section>
+}

@@ -1,0 +1,76 @@
+import test_tabs { css }
+import ../browsing { balance, open_mina, print_run }
+
+with test_tabs
+
+test "a delay says whom it affects, and changes the print run but not what's owed" {
+  tab = open_mina("/")
+  tab.click("Reschedule")
+  tab.type("Expected date", "2027-05-01")
+  expect tab.texts(css(".effects li"))
+    == ["Nour's copy goes to Ehden instead.", "Ziad isn't paused then, and joins the mailing."]
+  tab.click("Save")
+  expect tab.is_visible("Due May 1, 2027, 30 days later than announced")
+  expect print_run(tab) == "19 4 0 5 10" and balance(tab) == "16 5 11"
+}
+
+test "closing a double number takes two issues from each reader who has them" {
+  tab = open_mina("/")
+  tab.click("Declare a double number")
+  tab.click("Close No. 8–9")
+  tab.click("Close the issue")
+  expect tab.address() == "/issues/1"
+  tab.click("Desk")
+  expect tab.texts(css("h1")) == ["No. 10: Stairs"] and balance(tab) == "16 10 6"
+}
+
+test "an issue isn't closed with no date, or before the previous one" {
+  tab = open_mina("/")
+  tab.click("Close No. 8")
+  tab.type("Mailing date", "")
+  tab.click("Close the issue")
+  tab.type("Mailing date", "2026-09-30")
+  tab.click("Close the issue")
+  expect tab.is_visible("An issue can't go out before the one ahead of it.")
+  tab.click("Cancel")
+  expect balance(tab) == "16 5 11"
+}
+
+test "two tabs that close the same issue charge for it once" {
+  tab = open_mina("/")
+  other = test_tabs.open_tab("/")
+  tab.click("Close No. 8")
+  other.click("Close No. 8")
+  other.click("Close the issue")
+  tab.click("Close the issue")
+  expect tab.is_visible("That issue has been closed, so it can't be changed.")
+  tab.click("Cancel")
+  expect balance(tab) == "16 8 8"
+}
+
+test "a newly planned issue joins the shelf with its print run" {
+  tab = open_mina("/issues", changes: [:set_double(1, true)])
+  tab.click("Plan an issue")
+  tab.type("Title, if it has one", " Figs ")
+  tab.click("Add to the plan")
+  expect tab.texts(css(".shelf a"))
+    == ["No. 8–9: Rain", "No. 10: Stairs", "No. 11: Figs", "No. 7: Salt"]
+  expect tab.texts(css(".shelf small")) == [
+    "Apr 1, 2027 · 18 copies",
+    "Jul 1, 2027 · 18 copies",
+    "Oct 1, 2027 · 17 copies",
+    "Oct 1, 2026 · 20 copies",
+  ]
+}
+
+test "the last issue can be renamed and dropped, and the desk then asks for another" {
+  tab = open_mina("/", changes: [:drop_issue(2)])
+  tab.click("More")
+  tab.click("Rename")
+  tab.type("Title", "Hail")
+  tab.click("Save")
+  expect tab.texts(css("h1")) == ["No. 8: Hail"]
+  tab.click("More")
+  tab.click("Drop from the plan")
+  expect tab.texts(css("h1")) == ["No issue is planned"] and balance(tab) == "16 5 11"
+}
