@@ -6,6 +6,8 @@
   --font-heading: "Iowan Old Style", "Palatino Linotype", Palatino, Georgia, "Liberation Serif", serif;
   --radius: 6px;
   --background: light-dark(#fdfaf4, #191614);
+  --secondary: light-dark(#f1e9da, #2e2925);
+  --accent: light-dark(#ebe0cc, #39332e);
   --sidebar: light-dark(#f7f0e3, #131110);
 
   /* Charts and stamps use these, so that a color means the same on every screen. */
@@ -20,6 +22,7 @@ h2 { font-size: 1.4rem; }
 h1, h2, h3 { font-family: var(--font-heading); font-variant-numeric: lining-nums; overflow-wrap: anywhere; }
 .brand { color: var(--primary-text); font: italic 700 1.7rem / 1.15 var(--font-heading); }
 
+.alert { max-width: none; }
 .effects { margin: 0; padding-inline-start: 1.2rem; list-style: disc; }
 .effects:empty { display: none; }
 

@@ -31,7 +31,7 @@ pub fn timing(schedule: Schedule, id: IssueId, today: Date) -> Text {
 
 pub fn place(destination: Destination, shops: [Shop]) -> Text {
   match destination {
-    :courier(address) | :post(address) => address.town
+    :courier(to) | :post(to) => to.town
     :airmail(_, country) => country
     :pickup(shop) => shops[shop].name
   }
@@ -50,4 +50,18 @@ pub fn pause_dates(pause: Pause) -> Text {
   }
 
   "from {locale.date(pause.from)} {end}"
+}
+
+pub fn address_lines(destination: Destination, shops: [Shop]) -> List<Text> {
+  lines: List<Text> = match destination {
+    :courier(to) | :post(to) => [to.street, to.town]
+    :airmail(to, country) => [to.street, to.town, country]
+    :pickup(shop) => [shops[shop].name, shops[shop].address]
+  }
+
+  lines.filter(line => not line.is_empty())
+}
+
+pub fn address(destination: Destination, shops: [Shop]) -> Text {
+  address_lines(destination, shops).join(", ")
 }

@@ -2,7 +2,8 @@
 .issue-header > :global(.cover) { grid-row: span 2; align-self: start; }
 hgroup { align-self: end; }
 h1 { font-size: 2.6rem; line-height: 1.15; }
-.details { display: grid; align-content: start; gap: 1.25rem; }
+.details { display: grid; align-content: start; gap: 1rem; }
+.details p { margin: 0; }
 
 .kicker {
   color: var(--primary-text);

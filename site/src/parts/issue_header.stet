@@ -1,4 +1,5 @@
 // An issue's cover, date and print run.
+import locale
 import ../rules/mailing { Mailing }
 import ../store
 import ../wording
@@ -10,6 +11,8 @@ pub view IssueHeader(mailing: Mailing) {
   id = mailing.issue
   schedule = store.register.schedule
   issue = schedule.issues.get(id) else return
+  reprints = mailing.reprints()
+    .map(((back_issue, count)) => "{wording.copies(count)} of {schedule.label(back_issue)}")
 
   <div class="issue-header">
     <Cover id={id}/>
@@ -29,6 +32,7 @@ pub view IssueHeader(mailing: Mailing) {
     </hgroup>
     <div class="details">
       <PrintRunSum run={mailing.print_run()}/>
+      if not reprints.is_empty() { <p class="muted">"To replace: {locale.list(reprints)}."</p> }
       <IssueActions id={id}/>
     </div>
   </div>

@@ -25,6 +25,9 @@ pub data Parcel {
 
 pub fn Parcel.has_new_issue(self) -> Bool { @credits > 0 }
 
+// Whether the reader gets a double number for their one last issue.
+pub fn Parcel.is_on_the_house(self, span: Span) -> Bool { 0 < @credits < span }
+
 pub fn Parcel.copies(self) -> Int {
   @replacements.size + if @has_new_issue() { 1 } else { 0 }
 }

@@ -3,7 +3,7 @@ import time { Date }
 import ./change { Change, Magazine, Order }
 import ./ids { IssueId, PersonId, ShopId }
 import ./mailing { Mailing }
-import ./parcel { copies_due, copies_packed, pack_all }
+import ./parcel { Parcel, copies_due, copies_packed, pack_all }
 import ./person { Person, issues_refunded, owed_to }
 import ./refusal { Refusal }
 import ./schedule { Schedule }
@@ -28,6 +28,13 @@ pub type Register {
 pub fn Register.new() -> Register { Register {} }
 
 pub fn Register.name_of(self, id: PersonId) -> Str { @people[id].contact.name }
+
+// Whether the reader has been given more issues since this parcel went out.
+pub fn Register.has_renewed_since(self, issue: IssueId, parcel: Parcel) -> Bool {
+  account = @people[parcel.reader].account
+  used_since = account.deliveries.filter(d => d.issue > issue).sum(d => d.credits)
+  issue < @schedule.closed and account.owed() + used_since > parcel.owed_after
+}
 
 // What would go out if the next issue were closed on this date.
 pub fn Register.mailing_on(self, issue: IssueId, date: Date) -> Mailing {

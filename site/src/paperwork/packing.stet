@@ -1,0 +1,81 @@
+// An issue's packing lists and address labels.
+import icons { Icon }
+import extra/data_table
+import ../rules/mailing { Mailing, PackingList }
+import ../rules/whereabouts { Method }
+import ../store
+import ../wording
+import ./slips { slip_for }
+
+const columns = [
+  data_table.column("name", "Reader", width: 190, cell_class: "wrap"),
+  data_table.column("address", "Deliver to", sortable: false, width: 300, cell_class: "wrap"),
+  data_table.column("contents", "Pack", sortable: false, width: 280, cell_class: "wrap"),
+  data_table.column("owed_after", "Owed after", sortable: false, width: 100),
+]
+
+pub view PackingLists(mailing: Mailing) {
+  live lists = mailing.packing_lists()
+
+  if @lists.is_empty() {
+    <p class="empty">"There's nothing to pack for this issue."</p>
+  }
+  for i, list in @lists key i { <PackingTable mailing={mailing} list={list}/> }
+}
+
+view PackingTable(mailing: Mailing, list: PackingList) {
+  live rows = list.parcels.map(parcel => slip_for(store.register, mailing, parcel))
+  live table = data_table.table(@rows, slip => "{slip.reader}", columns, is_paged: false)
+
+  <div class="packing-list">
+    <div class="row">
+      <MethodIcon method={list.method}/>
+      <h2>{slips.heading(list)}</h2>
+      <p class="end tally">
+        <b>{wording.copies(list.copies())}</b>
+        if list.shop is some(shop) and shop.copies_to_sell() > 0 {
+          ", of which {shop.copies_to_sell()} to sell"
+        }
+      </p>
+    </div>
+    if not @rows.is_empty() {
+      <data_table.Table table={@table} label={slips.heading(list)}>
+        view cell(slip, field) {
+          match field {
+            "name" => <a href="/people/{slip.reader}">{slip.name}</a>
+            "address" => <div><bdi>{slip.address}</bdi><small>{slip.phone}</small></div>
+            "contents" => <div>
+              <span class="contents">{slip.contents}</span><small class="cards">{slip.cards}</small>
+            </div>
+            else => "{slip.owed_after}"
+          }
+        }
+      </data_table.Table>
+    }
+  </div>
+}
+
+view MethodIcon(method: Method) {
+  match method {
+    :courier => <Icon name={icons.bike}/>
+    :post => <Icon name={icons.mailbox}/>
+    :airmail => <Icon name={icons.plane}/>
+    :pickup => <Icon name={icons.store}/>
+  }
+}
+
+pub view Labels(mailing: Mailing) {
+  if mailing.parcels.is_empty() { <p class="empty">"No reader gets this issue."</p> }
+  <ul class="labels">
+    for parcel in mailing.packing_lists().flat_map(list => list.parcels) key parcel.reader {
+      slip = slip_for(store.register, mailing, parcel)
+      <li class.airmail={parcel.to.method() == :airmail}>
+        <b dir="auto">{slip.name}</b>
+        for i, line in wording.address_lines(parcel.to, mailing.shops) key i {
+          <p dir="auto">{line}</p>
+        }
+        <small>"{parcel.to.method().label} · {slip.contents}"</small>
+      </li>
+    }
+  </ul>
+}

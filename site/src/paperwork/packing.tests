@@ -1,0 +1,71 @@
+import test_tabs { css }
+import ../browsing { column, open_mina, print_run }
+import ../rules/change { Change, Magazine }
+import ../rules/dates { day }
+import ../rules/shop { Shop }
+import ../rules/whereabouts { Move }
+
+with test_tabs
+
+// No. 8 is a double, and Karim and Hala have lost No. 7.
+const eventful: List<Change> = [
+  :set_double(1, true), :person(1, :mark_copy(0, :lost)), :person(4, :mark_copy(0, :lost)),
+]
+
+test "closing gives the packing lists that were previewed" {
+  tab = open_mina("/issues/1", changes: eventful)
+  for is_closed in [false, true] {
+    if is_closed {
+      tab.click("Close No. 8–9")
+      tab.click("Close the issue")
+    }
+
+    expect tab.has_text(css("main"), "This is a preview.") != is_closed
+    expect print_run(tab) == "20 3 2 5 10" and tab.is_visible("To replace: 2 copies of No. 7.")
+    expect tab.texts(css(".packing-list h2")) == ["Beirut courier", "Airmail", "Pickup at Waraq"]
+    expect tab.texts(css(".tally")) == ["2 copies", "2 copies", "6 copies, of which 5 to sell"]
+    expect column(tab, 1) == ["Hala", "Nour", "Karim", "Maya"]
+    expect tab.texts(css(".contents"))
+      == ["replacement of No. 7", "No. 8–9", "No. 8–9 + replacement of No. 7", "No. 8–9"]
+    expect column(tab, 3)[3].ends_with("Gift card: 4 issues from Nour. “Mabrouk”")
+    expect column(tab, 4) == ["0", "1", "0", "3"]
+  }
+}
+
+test "labels have the address for the season" {
+  tab = open_mina("/issues/2")
+  tab.click("Labels")
+  expect tab.texts(css(".labels b")) == ["Nour", "Ziad", "Maya"]
+  expect tab.texts(css(".labels p"))
+    == ["Al Midan", "Ehden", "Rue Azmi", "Tripoli", "Waraq", "Rue Gouraud"]
+}
+
+test "later changes leave a closed issue's paperwork alone" {
+  tab = open_mina("/issues/0", changes: [
+    :person(1, :move(Move { from: day("2026-01-01"), to: :pickup(0) })),
+    :edit_shop(0, Shop { name: "Hibr", address: "", sale_copies: 50 }),
+    :set_up(Magazine { name: "Mina", spares: 99 }, 7),
+  ])
+  expect print_run(tab) == "20 5 0 5 10"
+  expect column(tab, 2)[3..] == ["4 rue Oberkampf, Paris, France", "Waraq, Rue Gouraud"]
+}
+
+test "the spreadsheet has every parcel and the copies for sale" {
+  tab = open_mina("/issues/1", changes: eventful)
+  tab.click("Lists as CSV")
+  expect tab.downloads()[0].name == "packing-lists-8.csv"
+
+  expect tab.downloads()[0].text().trim().split_text("\r\n").list() == [
+    "\u{FEFF}List,Name,Address,Phone,Copies,Contents,Enclose",
+    `Beirut courier,Hala,"Rue Alam, Badaro",,1,replacement of No. 7,`,
+    `Beirut courier,Nour,"Rue Bliss, Hamra",03 123 456,1,No. 8–9,`,
+    `"Airmail","Karim","4 rue Oberkampf, Paris, France","","2","No. 8–9 + replacement of No. 7",""`,
+    `Pickup at Waraq,Maya,"Waraq, Rue Gouraud",,1,No. 8–9,Gift card: 4 issues from Nour. “Mabrouk”`,
+    `Pickup at Waraq,Waraq,Rue Gouraud,,5,No. 8–9 to sell,`,
+  ]
+}
+
+test "an issue that doesn't exist says so" {
+  tab = open_mina(each("/issues/3", "/issues/-1"))
+  expect tab.is_visible("That isn't in the register")
+}

@@ -1,0 +1,32 @@
+import test_tabs { css }
+import ../browsing { open_mina }
+import ../rules/change { Order }
+
+with test_tabs
+
+// Teta's gift to Maya ends here too, but Nour's follows it, so the note leaves it out.
+test "a double number's notes go to the reader who pays and to the giver" {
+  tab = open_mina("/issues/1", changes: [:set_double(1, true)])
+  tab.click("Renewal notes")
+  expect tab.texts(css(".notes h2")) == ["Nour", "Teta"] and tab.count(css(".notes .alert")) == 0
+  tab.click("Copy the note to Nour")
+  expect (tab.copied() else "").lines()[..3] == [
+    "Dear Nour,",
+    "",
+    "Mina No. 8–9 is on its way. Your subscription has one issue left after it.",
+  ]
+  tab.click("Copy the note to Teta")
+  expect (tab.copied() else "").lines()[2]
+    == "Mina No. 8–9 is on its way. Your gift to Karim ends with it, and the second half of this double number is on us."
+  link = tab.attribute("Email Teta", "href") else ""
+  expect link.starts_with("mailto:teta@example.com?subject=Renewing%20Mina&body=Dear%20Teta")
+}
+
+test "an old note says if its subscription has been renewed" {
+  tab = open_mina("/issues/0?paper=notes", changes: [
+    :buy(Order { reader: 4, payer: :known(4), issues: 4 }),
+  ])
+  expect tab.texts(css(".notes h2")) == ["Teta", "Hala"]
+  expect tab.texts(css(".letter"))[1].contains("Your subscription ends with it.")
+  expect tab.texts(css(".notes .alert")) == ["Hala's subscription has been renewed since."]
+}
