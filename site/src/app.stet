@@ -5,5 +5,6 @@ import ./screens/desk
 import ./screens/issue
 import ./screens/issues
 import ./screens/layout { Layout, NotFound }
+import ./screens/readers
 
 view Elsewhere(error: CallError) at else in Layout { <NotFound/> }

@@ -21,8 +21,8 @@ pub live register = @daybook.register
 pub live upcoming = forecast.upcoming(@register, @today)
 
 // The latest closed issues and the first planned ones, which is as many as a chart has room for.
-pub live nearby =
-  @register.mailings[max(0, @register.mailings.size - 5)..] + @upcoming[..min(5, @upcoming.size)]
+pub live near_future: List<Mailing> = @upcoming[..min(5, @upcoming.size)]
+pub live nearby = @register.mailings[max(0, @register.mailings.size - 5)..] + @near_future
 
 // What went out with a closed issue, or is forecast for a planned one.
 pub fn mailing_of(id: IssueId) -> Mailing? {

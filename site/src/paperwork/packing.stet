@@ -1,8 +1,7 @@
 // An issue's packing lists and address labels.
-import icons { Icon }
 import extra/data_table
+import ../parts/method_icon { MethodIcon }
 import ../rules/mailing { Mailing, PackingList }
-import ../rules/whereabouts { Method }
 import ../store
 import ../wording
 import ./slips { slip_for }
@@ -53,15 +52,6 @@ view PackingTable(mailing: Mailing, list: PackingList) {
       </data_table.Table>
     }
   </div>
-}
-
-view MethodIcon(method: Method) {
-  match method {
-    :courier => <Icon name={icons.bike}/>
-    :post => <Icon name={icons.mailbox}/>
-    :airmail => <Icon name={icons.plane}/>
-    :pickup => <Icon name={icons.store}/>
-  }
 }
 
 pub view Labels(mailing: Mailing) {

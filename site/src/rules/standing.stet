@@ -48,3 +48,8 @@ pub fn stamp(reader: PersonId, person: Person, mailing: Mailing) -> Stamp {
 
   if mailing.paused.has(reader) { :paused } else { :blank }
 }
+
+// What the reader will still be owed once these planned issues have gone out.
+pub fn owed_after(reader: PersonId, person: Person, planned: [Mailing]) -> Int {
+  person.account.owed() - planned.sum(mailing => mailing.parcel_for(reader)?.credits else 0)
+}

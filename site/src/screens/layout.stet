@@ -2,6 +2,7 @@
 import icons { Icon }
 import router
 import widgets/toasts
+import widgets/tooltips
 import ../forms/open_form { OpenForm }
 import ../store
 
@@ -12,6 +13,7 @@ pub view Layout(children: view()) {
       <nav>
         <Place section=""><Icon name={icons.lamp_desk}/>"Desk"</Place>
         <Place section="issues"><Icon name={icons.library}/>"Issues"</Place>
+        <Place section="people"><Icon name={icons.users}/>"Readers"</Place>
         <Place section="daybook"><Icon name={icons.notebook_pen}/>"Daybook"</Place>
       </nav>
       <small class="muted">"Kept in this browser only"</small>
@@ -19,6 +21,7 @@ pub view Layout(children: view()) {
     <main class="flow">children()</main>
     <OpenForm/>
     <toasts.ToastList/>
+    <tooltips.Tooltips/>
   </div>
 }
 
