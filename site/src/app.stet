@@ -5,6 +5,7 @@ import ./screens/desk
 import ./screens/issue
 import ./screens/issues
 import ./screens/layout { Layout, NotFound }
+import ./screens/person
 import ./screens/readers
 
 view Elsewhere(error: CallError) at else in Layout { <NotFound/> }

@@ -1,0 +1,47 @@
+// A reader's present address, coming moves and seasonal addresses.
+import locale
+import ../parts/method_icon { MethodIcon }
+import ../rules/ids { PersonId }
+import ../rules/whereabouts { Destination, Whereabouts }
+import ../store
+import ../wording
+
+pub view Addresses(id: PersonId, whereabouts: Whereabouts) {
+  <section class="addresses">
+    <h2>"Where copies go"</h2>
+    <ul class="list">
+      <AddressRow when="Usually" to={whereabouts.home_on(store.today)}/>
+      for move in whereabouts.moves_after(store.today) key "{move.from}" {
+        <AddressRow when="Moving on {locale.date(move.from)}" to={move.to}>
+          <button
+            class="small ghost"
+            on.click={store.attempt(:person(id, :cancel_move(move.from)))}
+          >
+            "Cancel the move"
+          </button>
+        </AddressRow>
+      }
+      for season in whereabouts.seasons key season.first {
+        <AddressRow when={wording.months(season)} to={season.to}>
+          <button
+            class="small ghost"
+            on.click={store.attempt(:person(id, :remove_season(season.first)))}
+          >
+            "Remove"
+          </button>
+        </AddressRow>
+      }
+    </ul>
+  </section>
+}
+
+view AddressRow(when: Str, to: Destination, children: view()) {
+  <li>
+    <MethodIcon method={to.method()}/>
+    <div>
+      <b>{when}</b>
+      <small>"{to.method().label}: {wording.address(to, store.register.shops)}"</small>
+    </div>
+    children()
+  </li>
+}

@@ -1,0 +1,124 @@
+// What someone has bought, been sent and given.
+import locale
+import ../rules/account { Account, Delivery, Fate, Purchase }
+import ../rules/gifts
+import ../rules/ids { PersonId }
+import ../store
+import ../wording
+
+pub view Purchases(id: PersonId, account: Account) {
+  <section class="purchases">
+    <h2>"Subscriptions and gifts"</h2>
+    if account.purchases.is_empty() { <p class="muted">"Nothing has been bought yet."</p> }
+    <ul class="list">
+      for position, purchase in account.purchases key position {
+        <li>
+          <div>
+            <b>{wording.issues(purchase.issues + purchase.refunded)}</b>
+            if purchase.payer != id {
+              ", a gift from "
+              <a href="/people/{purchase.payer}">{store.register.name_of(purchase.payer)}</a>
+            }
+            if not purchase.message.is_empty() { <small dir="auto">"“{purchase.message}”"</small> }
+            <small class="progress">{progress(purchase)}</small>
+          </div>
+          if purchase.left > 0 {
+            <button class="small ghost" on.click={store.attempt(:person(id, :refund(position)))}>
+              "Refund {purchase.left}"
+            </button>
+          }
+        </li>
+      }
+    </ul>
+  </section>
+}
+
+fn progress(purchase: Purchase) -> Text {
+  state = if purchase.refunded > 0 {
+    "{purchase.refunded} refunded"
+  } else if purchase.left == 0 {
+    "all sent"
+  } else {
+    "{purchase.left} left"
+  }
+
+  "{locale.date(purchase.date)} · {state}"
+}
+
+pub view Deliveries(id: PersonId, account: Account) {
+  <section class="deliveries">
+    <h2>"Copies sent"</h2>
+    if account.deliveries.is_empty() { <p class="muted">"No copy has been sent yet."</p> }
+    <ul class="list">
+      for delivery in account.deliveries.reversed() key delivery.issue {
+        <DeliveryRow id={id} delivery={delivery}/>
+      }
+    </ul>
+  </section>
+}
+
+view DeliveryRow(id: PersonId, delivery: Delivery) {
+  fn mark(fate: Fate) { store.attempt(:person(id, :mark_copy(delivery.issue, fate))) }
+
+  label = store.register.schedule.label(delivery.issue)
+
+  <li>
+    <div>
+      <a href="/issues/{delivery.issue}">
+        {wording.issue_heading(store.register.schedule, delivery.issue)}
+      </a>
+      <small>{journey(id, delivery) else ""}</small>
+    </div>
+    <span class="row">
+      if delivery.fate == :lost {
+        <span class="badge danger">"Replacement owed"</span>
+        <button class="small ghost" aria-label="{label} turned up" on.click={mark(:sent)}>
+          "Turned up"
+        </button>
+        <button
+          class="small ghost"
+          aria-label="{label} replaced from spares"
+          on.click={mark(:replaced)}
+        >
+          "Replaced from spares"
+        </button>
+      } else {
+        if delivery.fate == :replaced { <span class="badge">"Lost and replaced"</span> }
+        <button class="small ghost" aria-label="Record {label} as lost" on.click={mark(:lost)}>
+          "Record as lost"
+        </button>
+      }
+    </span>
+  </li>
+}
+
+fn journey(id: PersonId, delivery: Delivery) -> Text? {
+  mailing = try store.register.mailings.get(delivery.issue)
+  parcel = try mailing.parcel_for(id)
+  span = store.register.schedule.issues[delivery.issue].span()
+  extra = if parcel.is_on_the_house(span) { ", with the other on the house" } else { "" }
+  place = wording.place(parcel.to, mailing.shops)
+  "{locale.date(mailing.date)} · {place} · used {wording.issues(delivery.credits)}{extra}"
+}
+
+pub view GiftsGiven(id: PersonId) {
+  live by_giver = gifts.by_giver(store.register.people)
+
+  given = @by_giver.get(id) else return
+
+  <section class="gifts">
+    <h2>"Gifts given"</h2>
+    <ul class="list">
+      for i, gift in given key i {
+        <li>
+          <div>
+            <b>{wording.issues(gift.purchase.issues + gift.purchase.refunded)}</b>
+            " for "
+            <a href="/people/{gift.reader}">{store.register.name_of(gift.reader)}</a>
+            <small class="progress">{progress(gift.purchase)}</small>
+          </div>
+        </li>
+      }
+    </ul>
+  </section>
+}

@@ -1,0 +1,14 @@
+.summary {
+  display: flex;
+  flex-wrap: wrap;
+  align-items: center;
+  justify-content: space-between;
+  gap: 1rem 2rem;
+  --stamp-size: 1rem;
+}
+
+.next-copy { flex-basis: 100%; max-width: none; margin: 0; }
+
+@media (width < 40rem) {
+  .summary { --stamp-size: 0.72rem; }
+}

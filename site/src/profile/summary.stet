@@ -1,0 +1,41 @@
+// Where a reader's subscription stands, and what comes next.
+import ../parts/stamps { Stamps }
+import ../parts/sums { Balance }
+import ../rules/ids { PersonId }
+import ../rules/person { Person }
+import ../store
+import ../wording
+
+pub view Summary(id: PersonId, person: Person) {
+  account = person.account
+
+  <div class="card summary">
+    <Balance bought={account.bought()} fulfilled={account.fulfilled()} owed={account.owed()}/>
+    <Stamps reader={id}/>
+    <p class="next-copy">{next_copy(id, account.owed())}</p>
+  </div>
+  if person.pause is some(pause) and not pause.is_over(store.today) {
+    <div class="alert warning row">
+      <span>"Paused {wording.pause_dates(pause)}."</span>
+      <button class="small end" on.click={store.attempt(:person(id, :resume))}>
+        "End the pause"
+      </button>
+    </div>
+  }
+}
+
+fn next_copy(id: PersonId, owed: Int) -> Text {
+  for mailing in store.upcoming {
+    if mailing.parcel_for(id) is some(parcel) and parcel.has_new_issue() {
+      issue = store.register.schedule.label(mailing.issue)
+      place = wording.place(parcel.to, mailing.shops)
+      return "Next is {issue}, to {place}. That leaves {wording.issues(parcel.owed_after)} owed."
+    }
+  }
+
+  if owed > 0 {
+    "Their next copy is of an issue that isn't planned yet."
+  } else {
+    "No issues are left to send."
+  }
+}

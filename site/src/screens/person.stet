@@ -1,0 +1,37 @@
+// One reader or gift giver.
+import avatar { Avatar }
+import ../profile/addresses { Addresses }
+import ../profile/ledger { Deliveries, GiftsGiven, Purchases }
+import ../profile/summary { Summary }
+import ../rules/ids { PersonId }
+import ../store
+import ./layout { Layout, NotFound, Title }
+
+view PersonScreen(id: PersonId) at "/people/{id}" in Layout {
+  live found = store.register.people.get(id)
+
+  if @found is some(person) {
+    contact = person.contact
+    <Title text={contact.name}/>
+    <header>
+      <div class="row">
+        <Avatar name={contact.name}/>
+        <hgroup>
+          <h1 dir="auto">{contact.name}</h1>
+          <p>{[contact.email, contact.phone].filter(part => not part.is_empty()).join(" · ")}</p>
+        </hgroup>
+      </div>
+    </header>
+    if person.whereabouts is some(whereabouts) {
+      <Summary id={id} person={person}/>
+      <div class="columns">
+        <Purchases id={id} account={person.account}/>
+        <Addresses id={id} whereabouts={whereabouts}/>
+      </div>
+      <Deliveries id={id} account={person.account}/>
+    }
+    <GiftsGiven id={id}/>
+  } else {
+    <NotFound/>
+  }
+}
