@@ -23,6 +23,8 @@ h1, h2, h3 { font-family: var(--font-heading); font-variant-numeric: lining-nums
 .brand { color: var(--primary-text); font: italic 700 1.7rem / 1.15 var(--font-heading); }
 
 .alert { max-width: none; }
+.pair { display: flex; flex-wrap: wrap; gap: 1rem; }
+.pair > * { flex: 1 1 9rem; min-width: 0; }
 .effects { margin: 0; padding-inline-start: 1.2rem; list-style: disc; }
 .effects:empty { display: none; }
 

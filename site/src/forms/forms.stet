@@ -2,7 +2,7 @@
 import widgets/dialog
 import ../rules/change { Change }
 import ../rules/daybook { Bookmark }
-import ../rules/ids { IssueId }
+import ../rules/ids { IssueId, PersonId }
 import ../store
 
 pub type Form =
@@ -10,6 +10,11 @@ pub type Form =
   | retitle_issue(IssueId)
   | reschedule_issue(IssueId)
   | close_issue(IssueId)
+  | add_reader
+  | contact(PersonId)
+  | move(PersonId)
+  | season(PersonId)
+  | pause(PersonId)
 
 var opened: (Form, Bookmark)? = none
 var problem = ""

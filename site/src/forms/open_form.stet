@@ -1,6 +1,7 @@
 // Draws whichever form is open.
 import ./forms
 import ./issue_forms { CloseForm, PlanForm, RescheduleForm, RetitleForm }
+import ./person_forms { ContactForm, MoveForm, PauseForm, ReaderForm, SeasonForm }
 
 pub view OpenForm() {
   current = forms.current else return
@@ -10,5 +11,10 @@ pub view OpenForm() {
     :retitle_issue(id) => <RetitleForm id={id}/>
     :reschedule_issue(id) => <RescheduleForm id={id}/>
     :close_issue(id) => <CloseForm id={id}/>
+    :add_reader => <ReaderForm/>
+    :contact(id) => <ContactForm id={id}/>
+    :move(id) => <MoveForm id={id}/>
+    :season(id) => <SeasonForm id={id}/>
+    :pause(id) => <PauseForm id={id}/>
   }
 }

@@ -1,5 +1,6 @@
 // A reader's present address, coming moves and seasonal addresses.
 import locale
+import ../forms/forms
 import ../parts/method_icon { MethodIcon }
 import ../rules/ids { PersonId }
 import ../rules/whereabouts { Destination, Whereabouts }
@@ -32,6 +33,10 @@ pub view Addresses(id: PersonId, whereabouts: Whereabouts) {
         </AddressRow>
       }
     </ul>
+    <div class="row">
+      <button class="small" on.click={forms.open(:move(id))}>"Change address"</button>
+      <button class="small" on.click={forms.open(:season(id))}>"Add a seasonal address"</button>
+    </div>
   </section>
 }
 

@@ -14,7 +14,7 @@ pub view Summary(id: PersonId, person: Person) {
     <Stamps reader={id}/>
     <p class="next-copy">{next_copy(id, account.owed())}</p>
   </div>
-  if person.pause is some(pause) and not pause.is_over(store.today) {
+  if person.pause_from(store.today) is some(pause) {
     <div class="alert warning row">
       <span>"Paused {wording.pause_dates(pause)}."</span>
       <button class="small end" on.click={store.attempt(:person(id, :resume))}>

@@ -29,6 +29,11 @@ pub fn Person.is_reader(self) -> Bool { @whereabouts is not none }
 
 pub fn Person.is_paused(self, date: Date) -> Bool { @pause is some(pause) and pause.covers(date) }
 
+// The pause that's running on this date, or is still to come.
+pub fn Person.pause_from(self, date: Date) -> Pause? {
+  if @pause is some(pause) and not pause.is_over(date) { pause } else { none }
+}
+
 pub fn Person.relies_on(self, shop: ShopId, date: Date) -> Bool {
   @whereabouts is some(places) and places.relies_on(shop, date)
 }

@@ -1,5 +1,7 @@
 // One reader or gift giver.
 import avatar { Avatar }
+import icons { Icon }
+import ../forms/forms
 import ../profile/addresses { Addresses }
 import ../profile/ledger { Deliveries, GiftsGiven, Purchases }
 import ../profile/summary { Summary }
@@ -20,6 +22,14 @@ view PersonScreen(id: PersonId) at "/people/{id}" in Layout {
           <h1 dir="auto">{contact.name}</h1>
           <p>{[contact.email, contact.phone].filter(part => not part.is_empty()).join(" · ")}</p>
         </hgroup>
+      </div>
+      <div class="row">
+        <button class="ghost" on.click={forms.open(:contact(id))}>"Edit details"</button>
+        if person.is_reader() {
+          <button on.click={forms.open(:pause(id))}><Icon name={icons.pause}/>"Pause"</button>
+        } else {
+          <button on.click={forms.open(:move(id))}>"Make them a reader"</button>
+        }
       </div>
     </header>
     if person.whereabouts is some(whereabouts) {

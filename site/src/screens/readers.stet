@@ -1,6 +1,8 @@
 // Every reader, with what they've had and what they're owed.
 import fields
+import icons { Icon }
 import extra/data_table
+import ../forms/forms
 import ../parts/method_icon { MethodIcon }
 import ../parts/stamps { StampLegend, Stamps, StatusBadge }
 import ../rules/standing { Status }
@@ -52,6 +54,9 @@ view Readers() at "/people" in Layout {
         "{wording.issues(@rows.sum(row => row.owed))} owed to {@rows.count(row => row.owed > 0).with_noun("reader", "readers")}"
       </p>
     </hgroup>
+    <button class="primary" on.click={forms.open(:add_reader)}>
+      <Icon name={icons.plus}/>"Add a reader"
+    </button>
   </header>
   <data_table.Toolbar table={@table}/>
   <StampLegend/>

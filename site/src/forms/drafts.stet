@@ -1,0 +1,85 @@
+// What has been typed for a person or an address, and how that's checked.
+import text_search
+import unicode
+import ../rules/ids { PersonId, ShopId }
+import ../rules/person { Contact, Person }
+import ../rules/whereabouts { Address, Destination, Method }
+
+pub data Mistake { message: Text }
+
+pub fn filled_in(text: Str, if_blank: Str) -> Text {
+  trimmed = unicode.trim(text)
+  if trimmed.is_empty() { fail Mistake { message: if_blank } }
+  trimmed
+}
+
+// Those who have this name, whatever its case, accents and spacing.
+pub fn people_named(people: [Person], name: Str) -> List<PersonId> {
+  wanted = name_key(name)
+  var found = List<PersonId>()
+  for id, person in people {
+    if name_key(person.contact.name) == wanted { found.push(id) }
+  }
+
+  found
+}
+
+fn name_key(name: Str) -> Text {
+  text_search.fold(unicode.trim(name)).words().list().join(" ")
+}
+
+pub data ContactDraft {
+  name: Text = "",
+  email: Text = "",
+  phone: Text = "",
+  is_someone_else: Bool = false,
+}
+
+// Someone who's entered twice would get two copies, so a name that's taken has to be confirmed.
+// `old_name` is the person's own, which they may always keep.
+pub fn ContactDraft.namesake(self, people: [Person], old_name: Str) -> PersonId? {
+  if name_key(@name) == name_key(old_name) { return none }
+  people_named(people, @name).first()
+}
+
+pub fn ContactDraft.finish(self, people: [Person], old_name: Str = "") -> Contact {
+  name = filled_in(@name, "Enter a name.")
+  if @namesake(people, old_name) is not none and not @is_someone_else {
+    fail Mistake { message: "Confirm that this is someone else, so that nobody gets two copies." }
+  }
+
+  Contact { name, email: @email.trim(), phone: @phone.trim() }
+}
+
+pub data DestinationDraft {
+  method: Method = :courier,
+  street: Text = "",
+  town: Text = "",
+  country: Text = "",
+  shop: ShopId? = none,
+}
+
+pub fn DestinationDraft.of(destination: Destination) -> DestinationDraft {
+  method = destination.method()
+  match destination {
+    :courier(to) | :post(to) => DestinationDraft { method, street: to.street, town: to.town }
+    :airmail(to, country) => DestinationDraft { method, street: to.street, town: to.town, country }
+    :pickup(shop) => DestinationDraft { method, shop }
+  }
+}
+
+pub fn DestinationDraft.finish(self) -> Destination {
+  match @method {
+    :courier => :courier(@address())
+    :post => :post(@address())
+    :airmail => :airmail(@address(), filled_in(@country, "Enter the country."))
+    :pickup => :pickup(@shop else fail Mistake { message: "Choose a bookshop." })
+  }
+}
+
+fn DestinationDraft.address(self) -> Address {
+  Address {
+    street: filled_in(@street, "Enter the street and building."),
+    town: filled_in(@town, "Enter the town or district."),
+  }
+}

@@ -1,0 +1,127 @@
+// The forms that add a reader, and change their details, addresses and pause.
+import locale
+import router
+import time { Date, Month }
+import ../rules/ids { PersonId }
+import ../rules/person { Pause }
+import ../rules/whereabouts { Move, Season }
+import ../store
+import ./date_field { DateField }
+import ./drafts { ContactDraft, DestinationDraft }
+import ./forms { FormDialog }
+import ./person_fields { ContactFields, DestinationFields }
+
+pub view ReaderForm() {
+  var contact = ContactDraft {}
+  var home = DestinationDraft {}
+
+  fn save() {
+    id = store.register.people.size
+    who = @contact.finish(store.register.people) catch mistake {
+      return forms.complain(mistake.message)
+    }
+
+    to = @home.finish() catch mistake { return forms.complain(mistake.message) }
+    if not forms.save(:add_reader(who, to)) { return }
+    router.push("/people/{id}")
+  }
+
+  <FormDialog title="New reader" button="Add the reader" on.save={save()}>
+    <ContactFields draft={edit @contact}/>
+    <DestinationFields draft={edit @home}/>
+  </FormDialog>
+}
+
+pub view ContactForm(id: PersonId) {
+  live saved = store.register.people[id].contact
+  var draft = ContactDraft { name: @saved.name, email: @saved.email, phone: @saved.phone }
+
+  fn save() {
+    contact = @draft.finish(store.register.people, old_name: @saved.name) catch mistake {
+      return forms.complain(mistake.message)
+    }
+
+    forms.save(:person(id, :set_contact(contact)))
+  }
+
+  <FormDialog title="{@saved.name}'s details" button="Save" on.save={save()}>
+    <ContactFields draft={edit @draft} old_name={@saved.name}/>
+  </FormDialog>
+}
+
+pub view MoveForm(id: PersonId) {
+  live whereabouts = store.register.people[id].whereabouts
+  var draft = @whereabouts.map(it => DestinationDraft.of(it.home_on(store.today)))
+    else DestinationDraft {}
+  var from: Date? = store.today
+
+  fn save() {
+    to = @draft.finish() catch mistake { return forms.complain(mistake.message) }
+    forms.save(:person(id, :move(Move { from: @from else return, to })))
+  }
+
+  <FormDialog title="{store.register.name_of(id)}'s address" button="Save" on.save={save()}>
+    <DestinationFields draft={edit @draft}/>
+    if @whereabouts is some(known) {
+      <DateField label="From" date={edit @from}/>
+      <p class="muted">
+        "A move, even abroad, doesn't change what's owed. "
+        if not known.seasons.is_empty() {
+          "Their seasonal addresses still apply until you remove them."
+        }
+      </p>
+    }
+  </FormDialog>
+}
+
+pub view SeasonForm(id: PersonId) {
+  var first: Month = 7
+  var last: Month = 9
+  var draft = DestinationDraft { method: :post }
+
+  fn save() {
+    to = @draft.finish() catch mistake { return forms.complain(mistake.message) }
+    forms.save(:person(id, :add_season(Season { first: @first, last: @last, to })))
+  }
+
+  <FormDialog title="Seasonal address" button="Save" on.save={save()}>
+    <p class="muted">"An issue that's mailed in these months goes here, every year."</p>
+    <div class="pair">
+      <MonthField label="First month" month={edit @first}/>
+      <MonthField label="Last month" month={edit @last}/>
+    </div>
+    <DestinationFields draft={edit @draft}/>
+  </FormDialog>
+}
+
+view MonthField(label: Str, edit month: Month) {
+  <label>
+    {label}
+    <select value={edit @month}>
+      for number in 1..=12 {
+        <option value="{number}">{locale.month_name(number)}</option>
+      }
+    </select>
+  </label>
+}
+
+pub view PauseForm(id: PersonId) {
+  live present = store.register.people[id].pause_from(store.today)
+  var from: Date? = @present?.from else store.today
+  var until: Date? = @present?.until
+
+  fn save() {
+    forms.save(:person(id, :pause(Pause { from: @from else return, until: @until })))
+  }
+
+  <FormDialog title="Pause {store.register.name_of(id)}" button="Save" on.save={save()}>
+    <p class="muted">
+      "Issues that are mailed during a pause are skipped, and cost nothing. "
+      "Leave the last day blank to pause until further notice."
+    </p>
+    <div class="pair">
+      <DateField label="First day" date={edit @from}/>
+      <DateField label="Last day" date={edit @until} is_required={false}/>
+    </div>
+  </FormDialog>
+}
