@@ -2,6 +2,7 @@
 import calls { CallError }
 import ./screens/daybook
 import ./screens/desk
+import ./screens/givers
 import ./screens/issue
 import ./screens/issues
 import ./screens/layout { Layout, NotFound }

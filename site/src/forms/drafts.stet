@@ -1,6 +1,8 @@
 // What has been typed for a person or an address, and how that's checked.
 import text_search
 import unicode
+import ../rules/account { IssueCount }
+import ../rules/change { Order, Payer }
 import ../rules/ids { PersonId, ShopId }
 import ../rules/person { Contact, Person }
 import ../rules/whereabouts { Address, Destination, Method }
@@ -82,4 +84,49 @@ fn DestinationDraft.address(self) -> Address {
     street: filled_in(@street, "Enter the street and building."),
     town: filled_in(@town, "Enter the town or district."),
   }
+}
+
+// A name that was typed, or picked from the suggestions.
+pub data Choice { text: Text = "", picked: PersonId? = none }
+
+// Returns none if nobody has that name.
+pub fn Choice.finish(self, people: [Person]) -> PersonId? {
+  if @picked is not none { return @picked }
+  named = people_named(people, @text)
+  if named.size > 1 {
+    fail Mistake { message: "Several people are called {@text.trim()}. Pick one from the list." }
+  }
+
+  named.first()
+}
+
+pub data OrderDraft {
+  reader: Choice,
+  is_gift: Bool,
+  issues: IssueCount? = 4,
+  giver: Choice = Choice {},
+  giver_email: Text = "",
+  message: Text = "",
+}
+
+pub fn OrderDraft.has_new_giver(self, people: [Person]) -> Bool {
+  not @giver.text.is_blank() and people_named(people, @giver.text).is_empty()
+}
+
+pub fn OrderDraft.finish(self, people: [Person]) -> Order {
+  reader = @reader.finish(people) else fail Mistake {
+    message: "Pick a reader from the list. If they're new, add them under Readers first.",
+  }
+
+  issues = @issues else fail Mistake { message: "Enter the number of issues." }
+  if not @is_gift { return Order { reader, payer: :known(reader), issues } }
+
+  name = filled_in(@giver.text, "Say who the gift is from.")
+  payer: Payer = match @giver.finish(people) {
+    some(id) if id == reader => fail Mistake { message: "A gift has to be from someone else." }
+    some(id) => :known(id)
+    none => :newcomer(Contact { name, email: @giver_email.trim() })
+  }
+
+  Order { reader, payer, issues, message: @message.trim() }
 }

@@ -15,6 +15,7 @@ pub type Form =
   | move(PersonId)
   | season(PersonId)
   | pause(PersonId)
+  | order(reader: PersonId?)
 
 var opened: (Form, Bookmark)? = none
 var problem = ""

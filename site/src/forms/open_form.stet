@@ -1,6 +1,7 @@
 // Draws whichever form is open.
 import ./forms
 import ./issue_forms { CloseForm, PlanForm, RescheduleForm, RetitleForm }
+import ./order_form { OrderForm }
 import ./person_forms { ContactForm, MoveForm, PauseForm, ReaderForm, SeasonForm }
 
 pub view OpenForm() {
@@ -16,5 +17,6 @@ pub view OpenForm() {
     :move(id) => <MoveForm id={id}/>
     :season(id) => <SeasonForm id={id}/>
     :pause(id) => <PauseForm id={id}/>
+    :order(reader) => <OrderForm reader={reader}/>
   }
 }

@@ -24,6 +24,7 @@ pub view ReaderForm() {
     to = @home.finish() catch mistake { return forms.complain(mistake.message) }
     if not forms.save(:add_reader(who, to)) { return }
     router.push("/people/{id}")
+    forms.open(:order(id))
   }
 
   <FormDialog title="New reader" button="Add the reader" on.save={save()}>

@@ -14,6 +14,7 @@ pub view Layout(children: view()) {
         <Place section=""><Icon name={icons.lamp_desk}/>"Desk"</Place>
         <Place section="issues"><Icon name={icons.library}/>"Issues"</Place>
         <Place section="people"><Icon name={icons.users}/>"Readers"</Place>
+        <Place section="givers"><Icon name={icons.gift}/>"Givers"</Place>
         <Place section="daybook"><Icon name={icons.notebook_pen}/>"Daybook"</Place>
       </nav>
       <small class="muted">"Kept in this browser only"</small>

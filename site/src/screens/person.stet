@@ -27,6 +27,9 @@ view PersonScreen(id: PersonId) at "/people/{id}" in Layout {
         <button class="ghost" on.click={forms.open(:contact(id))}>"Edit details"</button>
         if person.is_reader() {
           <button on.click={forms.open(:pause(id))}><Icon name={icons.pause}/>"Pause"</button>
+          <button class="primary" on.click={forms.open(:order(id))}>
+            <Icon name={icons.plus}/>"Add issues"
+          </button>
         } else {
           <button on.click={forms.open(:move(id))}>"Make them a reader"</button>
         }

@@ -1,0 +1,47 @@
+// The form for a subscription, a renewal or a gift.
+import ../rules/ids { PersonId }
+import ../store
+import ../wording
+import ./drafts { Choice, OrderDraft }
+import ./forms { FormDialog }
+import ./person_picker { PersonPicker }
+
+// Without a reader, it's for a gift, and asks whom that's for.
+pub view OrderForm(reader: PersonId?) {
+  var draft = OrderDraft { reader: Choice { picked: reader }, is_gift: reader is none }
+
+  fn save() {
+    order = @draft.finish(store.register.people) catch mistake {
+      return forms.complain(mistake.message)
+    }
+
+    forms.save(:buy(order))
+  }
+
+  title = reader.map(id => "Issues for {store.register.name_of(id)}") else "A gift"
+
+  <FormDialog title={title} button="Save" on.save={save()}>
+    if reader is none {
+      <PersonPicker label="For" choice={edit @draft.reader} readers_only={true}/>
+    }
+    <label>"Number of issues" <input inputmode="numeric" value={edit @draft.issues}/></label>
+    if reader is not none {
+      <label><input type="checkbox" checked={edit @draft.is_gift}/>"It's a gift"</label>
+    }
+    if @draft.is_gift {
+      <PersonPicker label="From" choice={edit @draft.giver}/>
+      if @draft.has_new_giver(store.register.people) {
+        <label>"New giver's email" <input type="email" value={edit @draft.giver_email}/></label>
+      }
+      <label>"Message for the card" <input dir="auto" value={edit @draft.message}/></label>
+    }
+    if @draft.reader.picked is some(id) and @draft.issues is some(issues) {
+      owed = store.register.people[id].account.owed()
+      if owed > 0 {
+        <p class="alert">
+          "This follows the {wording.issues(owed)} already owed, making {owed + issues}, with one copy of each."
+        </p>
+      }
+    }
+  </FormDialog>
+}
