@@ -8,5 +8,6 @@ import ./screens/issues
 import ./screens/layout { Layout, NotFound }
 import ./screens/person
 import ./screens/readers
+import ./screens/shops
 
 view Elsewhere(error: CallError) at else in Layout { <NotFound/> }

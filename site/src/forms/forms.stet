@@ -2,7 +2,7 @@
 import widgets/dialog
 import ../rules/change { Change }
 import ../rules/daybook { Bookmark }
-import ../rules/ids { IssueId, PersonId }
+import ../rules/ids { IssueId, PersonId, ShopId }
 import ../store
 
 pub type Form =
@@ -16,6 +16,7 @@ pub type Form =
   | season(PersonId)
   | pause(PersonId)
   | order(reader: PersonId?)
+  | shop(ShopId?)
 
 var opened: (Form, Bookmark)? = none
 var problem = ""

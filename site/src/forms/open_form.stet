@@ -3,6 +3,7 @@ import ./forms
 import ./issue_forms { CloseForm, PlanForm, RescheduleForm, RetitleForm }
 import ./order_form { OrderForm }
 import ./person_forms { ContactForm, MoveForm, PauseForm, ReaderForm, SeasonForm }
+import ./shop_form { ShopForm }
 
 pub view OpenForm() {
   current = forms.current else return
@@ -18,5 +19,6 @@ pub view OpenForm() {
     :season(id) => <SeasonForm id={id}/>
     :pause(id) => <PauseForm id={id}/>
     :order(reader) => <OrderForm reader={reader}/>
+    :shop(id) => <ShopForm id={id}/>
   }
 }

@@ -15,6 +15,7 @@ pub view Layout(children: view()) {
         <Place section="issues"><Icon name={icons.library}/>"Issues"</Place>
         <Place section="people"><Icon name={icons.users}/>"Readers"</Place>
         <Place section="givers"><Icon name={icons.gift}/>"Givers"</Place>
+        <Place section="bookshops"><Icon name={icons.store}/>"Bookshops"</Place>
         <Place section="daybook"><Icon name={icons.notebook_pen}/>"Daybook"</Place>
       </nav>
       <small class="muted">"Kept in this browser only"</small>
