@@ -1,5 +1,6 @@
 // A subscription register that counts its promises in issues.
 import calls { CallError }
+import widgets/dialog
 import ./screens/daybook
 import ./screens/desk
 import ./screens/givers
@@ -8,6 +9,11 @@ import ./screens/issues
 import ./screens/layout { Layout, NotFound }
 import ./screens/person
 import ./screens/readers
+import ./screens/settings
 import ./screens/shops
+import ./store
+
+// Replacing the register can't be undone, so no screen may do it without asking.
+claim before store.replace_all(_) { dialog.confirm returned true }
 
 view Elsewhere(error: CallError) at else in Layout { <NotFound/> }

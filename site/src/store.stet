@@ -1,21 +1,27 @@
 // The page's state: the daybook, which is saved in the browser, and today's date.
+import json
 import locale
 import storage
 import time { Date }
 import widgets/toasts
 import ./rules/change { Change }
-import ./rules/daybook { Bookmark }
+import ./rules/daybook { Bookmark, Daybook }
 import ./rules/forecast
 import ./rules/ids { IssueId }
 import ./rules/mailing { Mailing }
+import ./rules/refusal { Refusal }
 import ./sample/sample
 import ./story
+
+const storage_key = "daybook"
 
 pub var today = local_today()
 
 // In the area `:unsent`, a save survives a browser that's killed, as it is by a power cut.
-live saved = storage.slot("daybook", sample.shurfa(@today), area: :unsent)
+live saved = storage.slot(storage_key, sample.shurfa(@today), area: :unsent, shows_notice: false)
 
+pub live is_unreadable = @saved.is_unreadable
+pub live has_save_failed = @saved.has_failed
 pub live daybook = @saved.value
 pub live register = @daybook.register
 pub live upcoming = forecast.upcoming(@register, @today)
@@ -42,6 +48,7 @@ task follow_the_date {
 
 // Saves a change and offers to undo it, or fails with the reason that it was refused.
 pub fn record(change: Change) {
+  if @is_unreadable { fail Refusal.unreadable }
   date = @today
   @saved.change(it => it.record(change, date))
   offer_undo(story.tell(@register, change), @daybook.bookmark())
@@ -59,6 +66,7 @@ action offer_undo(text: Text, bookmark: Bookmark) {
 }
 
 pub fn undo(bookmark: Bookmark) {
+  if @is_unreadable { return toasts.show(Refusal.unreadable.message, kind: :error) }
   text = story.tell(@register, (@daybook.entries.last() else return).change)
   if @saved.change(it => it.undo(bookmark)) {
     toasts.show("Undone: {text}")
@@ -68,4 +76,15 @@ pub fn undo(bookmark: Bookmark) {
       kind: :warning,
     )
   }
+}
+
+pub fn replace_all(replacement: Daybook) {
+  offer_undo.stop()
+  @saved.set(replacement)
+}
+
+// If what's saved can't be read, this gives it untouched, since someone may be able to mend it.
+pub fn saved_text() -> Text {
+  if @is_unreadable and Storage.get(:unsent, storage_key) is some(text) { return text }
+  json.encode(@daybook)
 }

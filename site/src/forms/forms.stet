@@ -17,6 +17,7 @@ pub type Form =
   | pause(PersonId)
   | order(reader: PersonId?)
   | shop(ShopId?)
+  | magazine
 
 var opened: (Form, Bookmark)? = none
 var problem = ""

@@ -1,6 +1,7 @@
 // Draws whichever form is open.
 import ./forms
 import ./issue_forms { CloseForm, PlanForm, RescheduleForm, RetitleForm }
+import ./magazine_form { MagazineForm }
 import ./order_form { OrderForm }
 import ./person_forms { ContactForm, MoveForm, PauseForm, ReaderForm, SeasonForm }
 import ./shop_form { ShopForm }
@@ -20,5 +21,6 @@ pub view OpenForm() {
     :pause(id) => <PauseForm id={id}/>
     :order(reader) => <OrderForm reader={reader}/>
     :shop(id) => <ShopForm id={id}/>
+    :magazine => <MagazineForm/>
   }
 }

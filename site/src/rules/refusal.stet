@@ -14,4 +14,5 @@ pub table Refusal       | message: Str {
   pause_backwards       | "A pause can't end before it begins."
   nothing_to_refund     | "None of those issues are left to refund."
   copy_unchanged        | "That copy was never sent, or has already been dealt with."
+  unreadable            | "That would write over your saved register. Restore a backup or start over, in Settings."
 }

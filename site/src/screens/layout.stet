@@ -1,8 +1,10 @@
 // The frame around every screen.
 import icons { Icon }
 import router
+import widgets/dialog
 import widgets/toasts
 import widgets/tooltips
+import ../backups
 import ../forms/open_form { OpenForm }
 import ../store
 
@@ -18,13 +20,38 @@ pub view Layout(children: view()) {
         <Place section="bookshops"><Icon name={icons.store}/>"Bookshops"</Place>
         <Place section="daybook"><Icon name={icons.notebook_pen}/>"Daybook"</Place>
       </nav>
-      <small class="muted">"Kept in this browser only"</small>
+      <div class="row">
+        <a class="button ghost" href="/settings"><Icon name={icons.settings}/>"Settings"</a>
+      </div>
     </header>
-    <main class="flow">children()</main>
+    <main class="flow">
+      <Banner/>
+      children()
+    </main>
     <OpenForm/>
+    <dialog.ConfirmDialog/>
     <toasts.ToastList/>
     <tooltips.Tooltips/>
   </div>
+}
+
+view Banner() {
+  if store.is_unreadable {
+    <div class="alert danger row" role="alert">
+      <span>"Your saved register couldn't be read, so this is the sample."</span>
+      <button class="small end" on.click={backups.download()}>"Download what was saved"</button>
+    </div>
+  } else if store.has_save_failed {
+    <div class="alert danger row" role="alert">
+      <span>"This browser couldn't save your latest changes."</span>
+      <button class="small end" on.click={backups.download()}>"Download a backup"</button>
+    </div>
+  } else if store.daybook.is_sample {
+    <div class="alert row screen-only">
+      <span>"This magazine is a sample. Try a double number, a delay or a lost copy."</span>
+      <button class="small end" on.click={backups.start_afresh()}>"Start your own"</button>
+    </div>
+  }
 }
 
 view Place(section: Str, children: view()) {
