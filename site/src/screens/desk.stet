@@ -2,7 +2,9 @@
 import ../forms/forms
 import ../parts/chart { PromisesChart }
 import ../parts/issue_header { IssueHeader }
+import ../parts/special_cases { SpecialCases }
 import ../parts/sums { Balance }
+import ../rules/mailing { Mailing }
 import ../store
 import ./layout { Layout, Title }
 
@@ -18,6 +20,25 @@ view Desk() at "/" in Layout {
     </div>
   }
   <Promises/>
+  if store.upcoming.first() is some(next) and not store.register.people.is_empty() {
+    <NextMailing mailing={next}/>
+  }
+}
+
+view NextMailing(mailing: Mailing) {
+  lists = mailing.packing_lists().size.with_noun("packing list", "packing lists")
+  notes = mailing.renewal_notes().size.with_noun("renewal note", "renewal notes")
+
+  <section>
+    <header>
+      <h2>"In the next mailing"</h2>
+      <div class="row">
+        <a class="button small" href="/issues/{mailing.issue}">{lists}</a>
+        <a class="button small" href="/issues/{mailing.issue}?paper=notes">{notes}</a>
+      </div>
+    </header>
+    <SpecialCases mailing={mailing}/>
+  </section>
 }
 
 view Promises() {
@@ -35,6 +56,13 @@ view Promises() {
         owed={people.sum(person => person.account.owed())}
       />
     </header>
-    <PromisesChart/>
+    if people.is_empty() {
+      <div class="empty">
+        <p>"If you already have subscribers, add each with the issues that they're still owed."</p>
+        <button on.click={forms.open(:add_reader)}>"Add the first reader"</button>
+      </div>
+    } else {
+      <PromisesChart/>
+    }
   </section>
 }

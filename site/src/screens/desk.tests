@@ -24,3 +24,31 @@ test "an overdue issue says so" {
   expect tab.is_visible("Was due February 1, 2027, so it's counted as going out today")
   expect print_run(tab) == "18 3 0 5 10"
 }
+
+test "the desk names the readers whom a double number, a lost copy and a delay affect" {
+  tab = open_mina("/", changes: [:person(4, :mark_copy(0, :lost))])
+  expect cases(tab) == [
+    "Getting their last copy: Karim",
+    "Getting a lost copy replaced: Hala",
+    "Paused, and keeping their issues: Ziad",
+  ]
+  expect tab.is_visible("3 packing lists") and tab.is_visible("1 renewal note")
+
+  tab.click("Declare a double number")
+  tab.click("Reschedule")
+  tab.type("Expected date", "2027-05-01")
+  tab.click("Save")
+  expect cases(tab) == [
+    "A double number for their last issue: Karim",
+    "Getting their last copy: Karim, Ziad",
+    "Starting on a gift: Maya",
+    "Getting a lost copy replaced: Hala",
+    "At a seasonal address: Nour",
+  ]
+  expect tab.is_visible("4 packing lists") and tab.is_visible("3 renewal notes")
+}
+
+fn cases(tab: test_tabs.BrowserTab) -> List<Text> {
+  (headings, names) = (tab.texts(css(".cases dt")), tab.texts(css(".cases dd")))
+  List.filled_by(headings.size, i => "{headings[i]}: {names[i]}")
+}
