@@ -27,8 +27,11 @@ pub live register = @daybook.register
 pub live upcoming = forecast.upcoming(@register, @today)
 
 // The latest closed issues and the first planned ones, which is as many as a chart has room for.
-pub live near_future: List<Mailing> = @upcoming[..min(5, @upcoming.size)]
+pub live near_future = planned(5)
 pub live nearby = @register.mailings[max(0, @register.mailings.size - 5)..] + @near_future
+
+// The forecast for the first few planned issues.
+pub fn planned(count: Size) -> List<Mailing> { @upcoming[..min(count, @upcoming.size)] }
 
 // What went out with a closed issue, or is forecast for a planned one.
 pub fn mailing_of(id: IssueId) -> Mailing? {

@@ -1,5 +1,6 @@
 // An issue's cover, date and print run.
 import locale
+import ../rules/ids { IssueId }
 import ../rules/mailing { Mailing }
 import ../store
 import ../wording
@@ -32,8 +33,25 @@ pub view IssueHeader(mailing: Mailing) {
     </hgroup>
     <div class="details">
       <PrintRunSum run={mailing.print_run()}/>
-      if not reprints.is_empty() { <p class="muted">"To replace: {locale.list(reprints)}."</p> }
+      <div class="muted">
+        if not reprints.is_empty() { <p>"To replace: {locale.list(reprints)}."</p> }
+        if id >= schedule.closed { <p>{outlook(id)}</p> }
+      </div>
       <IssueActions id={id}/>
     </div>
   </div>
+}
+
+// What a planned issue leaves for next time.
+fn outlook(id: IssueId) -> Text {
+  used = store.upcoming.sum(it => if it.issue <= id {
+    it.parcels.sum(parcel => parcel.credits)
+  } else {
+    0
+  })
+
+  owed = wording.issues(store.register.people.sum(person => person.account.owed()) - used)
+  following = store.mailing_of(id + 1) else return "It leaves {owed} owed."
+  copies = wording.copies(following.print_run().total())
+  "It leaves {owed} owed, and {store.register.schedule.label(id + 1)} will need {copies}."
 }

@@ -7,7 +7,7 @@
   --stamp-size: 1rem;
 }
 
-.next-copy { flex-basis: 100%; max-width: none; margin: 0; }
+.next-copy { flex-basis: 100%; }
 
 @media (width < 40rem) {
   .summary { --stamp-size: 0.72rem; }

@@ -12,7 +12,14 @@ pub view Summary(id: PersonId, person: Person) {
   <div class="card summary">
     <Balance bought={account.bought()} fulfilled={account.fulfilled()} owed={account.owed()}/>
     <Stamps reader={id}/>
-    <p class="next-copy">{next_copy(id, account.owed())}</p>
+    <div class="next-copy">
+      <p>{next_copy(id, account.owed())}</p>
+      for issue in account.lost_issues() {
+        <p class="danger">
+          "A replacement of {store.register.schedule.label(issue)} is owed too, and goes in their next parcel."
+        </p>
+      }
+    </div>
   </div>
   if person.pause_from(store.today) is some(pause) {
     <div class="alert warning row">

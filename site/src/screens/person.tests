@@ -7,6 +7,7 @@ with test_tabs
 test "a lost copy adds to the next print run, and its replacement uses no credit" {
   tab = open_mina("/people/0")
   tab.click("Record No. 7 as lost")
+  expect tab.is_visible("A replacement of No. 7 is owed too, and goes in their next parcel.")
   expect tab.is_visible("Replacement owed") and balance(tab) == "4 1 3"
   tab.click("Desk")
   expect print_run(tab) == "19 3 1 5 10"

@@ -11,7 +11,17 @@ import ../store
 import ../wording
 import ./layout { Layout, Title }
 
-data Row { id: Size, name: Text, place: Text, method: Method, status: Status, owed: Int }
+data Row {
+  id: Size,
+  name: Text,
+  place: Text,
+  method: Method,
+  status: Status,
+  owed: Int,
+  replacements: Int,
+  owed_after_next: Int,
+}
+
 Row is fields.Fields
 
 const statuses = Status.all.map(it => data_table.FilterOption { value: it.name, label: it.label })
@@ -23,9 +33,11 @@ const columns = [
   data_table.column("status", "Status", options: statuses, cell_class: "card-top"),
   data_table.column("stamps", "Issue by issue", has_data: false),
   data_table.column("owed", "Owed"),
+  data_table.column("owed_after_next", "After next issue"),
 ]
 
 fn all_rows() -> List<Row> {
+  next_issue = store.planned(1)
   var rows = List<Row>()
   for id, person in store.register.people {
     destination = (person.whereabouts else continue).destination_on(store.today)
@@ -36,6 +48,8 @@ fn all_rows() -> List<Row> {
       method: destination.method(),
       status: standing.status_of(person, store.today),
       owed: person.account.owed(),
+      replacements: person.account.lost_issues().size,
+      owed_after_next: standing.owed_after(id, person, next_issue),
     })
   }
 
@@ -67,7 +81,11 @@ view Readers() at "/people" in Layout {
         "method" => <span class="place"><MethodIcon method={row.method}/>{row.place}</span>
         "status" => <StatusBadge status={row.status}/>
         "stamps" => <Stamps reader={row.id}/>
-        else => <b>"{row.owed}"</b>
+        "owed" => <b>
+          "{row.owed}"
+          if row.replacements > 0 { <span class="danger">" + {row.replacements} lost"</span> }
+        </b>
+        else => "{row.owed_after_next}"
       }
     }
   </data_table.Table>
