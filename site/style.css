@@ -6,8 +6,8 @@
   --font-heading: "Iowan Old Style", "Palatino Linotype", Palatino, Georgia, "Liberation Serif", serif;
   --radius: 6px;
   --background: light-dark(#fdfaf4, #191614);
-  --secondary: light-dark(#f1e9da, #2e2925);
-  --accent: light-dark(#ebe0cc, #39332e);
+  --secondary: light-dark(#f3ecde, #2e2925);
+  --accent: light-dark(#eee4d1, #39332e);
   --sidebar: light-dark(#f7f0e3, #131110);
 
   /* Charts and stamps use these, so that a color means the same on every screen. */
@@ -23,11 +23,14 @@ h1, h2, h3 { font-family: var(--font-heading); font-variant-numeric: lining-nums
 .brand { color: var(--primary-text); font: italic 700 1.7rem / 1.15 var(--font-heading); }
 
 .alert { max-width: none; }
+.sample-banner { margin-bottom: 1.5rem; padding: 0.45rem 0.9rem; border: 1px dashed var(--input); border-radius: var(--radius); }
+.list .row { flex-wrap: wrap; max-width: 100%; }
 .pair { display: flex; flex-wrap: wrap; gap: 1rem; }
 .pair > * { flex: 1 1 9rem; min-width: 0; }
 .effects { margin: 0; padding-inline-start: 1.2rem; list-style: disc; }
 .effects:empty { display: none; }
 
 @media print {
-  .screen-only { display: none; }
+  :root { --background: white; }
+  .screen-only, .shell > header { display: none; }
 }

@@ -16,4 +16,4 @@ import ./store
 // Replacing the register can't be undone, so no screen may do it without asking.
 claim before store.replace_all(_) { dialog.confirm returned true }
 
-view Elsewhere(error: CallError) at else in Layout { <NotFound/> }
+view Elsewhere(_error: CallError) at else in Layout { <NotFound/> }

@@ -26,10 +26,16 @@ small { display: block; color: var(--muted-foreground); }
 }
 
 .labels b { font: 700 1.15rem var(--font-heading); }
+.labels p { margin: 0; }
 .labels small { margin-top: auto; padding-top: 0.5rem; }
 
 .labels .airmail {
   padding: calc(1rem - 4px);
   border: 5px solid;
   border-image: repeating-linear-gradient(135deg, #c2412d 0 10px, #0000 0 20px, #2f56a3 0 30px, #0000 0 40px) 5;
+}
+
+/* Each list is handed to a different person, so it gets its own sheet. */
+@media print {
+  .packing-list + .packing-list { break-before: page; }
 }

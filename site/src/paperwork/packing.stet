@@ -7,7 +7,7 @@ import ../wording
 import ./slips { slip_for }
 
 const columns = [
-  data_table.column("name", "Reader", width: 190, cell_class: "wrap"),
+  data_table.column("name", "Reader", sortable: false, width: 190, cell_class: "wrap"),
   data_table.column("address", "Deliver to", sortable: false, width: 300, cell_class: "wrap"),
   data_table.column("contents", "Pack", sortable: false, width: 280, cell_class: "wrap"),
   data_table.column("owed_after", "Owed after", sortable: false, width: 100),

@@ -7,6 +7,7 @@
   box-shadow: 0 10px 22px -10px #0008;
   color: var(--light);
   font-family: var(--font-heading);
+  print-color-adjust: exact;
   transition: box-shadow 0.25s;
   --light: #fbf1dc;
 }

@@ -51,7 +51,7 @@ fn outlook(id: IssueId) -> Text {
   })
 
   owed = wording.issues(store.register.people.sum(person => person.account.owed()) - used)
-  following = store.mailing_of(id + 1) else return "It leaves {owed} owed."
+  following = store.mailing_of(id + 1) else return "This issue leaves {owed} owed."
   copies = wording.copies(following.print_run().total())
-  "It leaves {owed} owed, and {store.register.schedule.label(id + 1)} will need {copies}."
+  "This issue leaves {owed} owed, and {store.register.schedule.label(id + 1)} will need {copies}."
 }

@@ -25,7 +25,9 @@
 [data-stamp="blank"] { background: radial-gradient(circle, var(--input) 1px, #0000 2px); color: transparent; }
 
 /* The ribbon tells a gift apart for someone who can't see its color. */
-[data-stamp="gift"] { background: linear-gradient(135deg, #0000 12%, #f0ae3c 12% 22%, #0000 22%), var(--gift); }
+[data-stamp="gift"] {
+  background: linear-gradient(135deg, #0000 0.3em, #f0ae3c 0 0.6em, #0000 0) border-box, var(--gift);
+}
 
 [data-stamp="paused"] {
   background: repeating-linear-gradient(135deg, var(--input) 0 1px, #0000 1px 4px);
@@ -38,4 +40,5 @@
 
 @media (width < 40rem) {
   .stamps { flex-wrap: wrap; }
+  [data-stamp="blank"] { display: none; }
 }

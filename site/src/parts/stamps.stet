@@ -26,7 +26,7 @@ pub view Stamps(reader: PersonId) {
       </span>
     }
     if beyond > 0 {
-      <small class="beyond" data-tip="{wording.issues(beyond)} owed after these">"+{beyond}"</small>
+      <span class="beyond" data-tip="{wording.issues(beyond)} owed after these">"+{beyond}"</span>
     }
   </span>
 }

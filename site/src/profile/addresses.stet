@@ -14,20 +14,14 @@ pub view Addresses(id: PersonId, whereabouts: Whereabouts) {
       <AddressRow when="Usually" to={whereabouts.home_on(store.today)}/>
       for move in whereabouts.moves_after(store.today) key "{move.from}" {
         <AddressRow when="Moving on {locale.date(move.from)}" to={move.to}>
-          <button
-            class="small ghost"
-            on.click={store.attempt(:person(id, :cancel_move(move.from)))}
-          >
+          <button class="small" on.click={store.attempt(:person(id, :cancel_move(move.from)))}>
             "Cancel the move"
           </button>
         </AddressRow>
       }
       for season in whereabouts.seasons key season.first {
         <AddressRow when={wording.months(season)} to={season.to}>
-          <button
-            class="small ghost"
-            on.click={store.attempt(:person(id, :remove_season(season.first)))}
-          >
+          <button class="small" on.click={store.attempt(:person(id, :remove_season(season.first)))}>
             "Remove"
           </button>
         </AddressRow>

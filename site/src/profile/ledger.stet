@@ -23,7 +23,7 @@ pub view Purchases(id: PersonId, account: Account) {
             <small class="progress">{progress(purchase)}</small>
           </div>
           if purchase.left > 0 {
-            <button class="small ghost" on.click={store.attempt(:person(id, :refund(position)))}>
+            <button class="small" on.click={store.attempt(:person(id, :refund(position)))}>
               "Refund {purchase.left}"
             </button>
           }
@@ -72,19 +72,15 @@ view DeliveryRow(id: PersonId, delivery: Delivery) {
     <span class="row">
       if delivery.fate == :lost {
         <span class="badge danger">"Replacement owed"</span>
-        <button class="small ghost" aria-label="{label} turned up" on.click={mark(:sent)}>
+        <button class="small" aria-label="{label} turned up" on.click={mark(:sent)}>
           "Turned up"
         </button>
-        <button
-          class="small ghost"
-          aria-label="{label} replaced from spares"
-          on.click={mark(:replaced)}
-        >
+        <button class="small" aria-label="{label} replaced from spares" on.click={mark(:replaced)}>
           "Replaced from spares"
         </button>
       } else {
         if delivery.fate == :replaced { <span class="badge">"Lost and replaced"</span> }
-        <button class="small ghost" aria-label="Record {label} as lost" on.click={mark(:lost)}>
+        <button class="small" aria-label="Record {label} as lost" on.click={mark(:lost)}>
           "Record as lost"
         </button>
       }

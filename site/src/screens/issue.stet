@@ -22,7 +22,7 @@ view IssueScreen(id: IssueId, edit paper: Paper = :lists) at "/issues/{id}" in L
 
   if @found is some(mailing) {
     <Title text={store.register.schedule.label(id)}/>
-    <IssueHeader mailing={mailing}/>
+    <div class.screen-only={@paper != :lists}><IssueHeader mailing={mailing}/></div>
     if id >= store.register.schedule.closed {
       <p class="alert warning">
         "This is a preview. It follows the register until the issue is closed."

@@ -77,7 +77,7 @@ test "the last issue can be renamed and dropped, and the desk then asks for anot
 
 test "declaring a double number changes what's left owed and the following print run" {
   tab = open_mina("/", changes: [:person(3, :resume)])
-  expect tab.is_visible("It leaves 7 issues owed, and No. 9 will need 18 copies.")
+  expect tab.is_visible("This issue leaves 7 issues owed, and No. 9 will need 18 copies.")
   tab.click("Declare a double number")
-  expect tab.is_visible("It leaves 4 issues owed, and No. 10 will need 17 copies.")
+  expect tab.is_visible("This issue leaves 4 issues owed, and No. 10 will need 17 copies.")
 }

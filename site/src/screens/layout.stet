@@ -47,7 +47,7 @@ view Banner() {
       <button class="small end" on.click={backups.download()}>"Download a backup"</button>
     </div>
   } else if store.daybook.is_sample {
-    <div class="alert row screen-only">
+    <div class="sample-banner row screen-only">
       <span>"This magazine is a sample. Try a double number, a delay or a lost copy."</span>
       <button class="small end" on.click={backups.start_afresh()}>"Start your own"</button>
     </div>

@@ -1,1 +1,1 @@
-.place { display: inline-flex; align-items: center; gap: 0.5rem; }
+.place { display: flex; align-items: center; gap: 0.5rem; }

@@ -16,5 +16,5 @@ article::before {
     radial-gradient(circle at 12px 32px, #000 11.5px, #0000 12.5px) 0 0 / 24px 100%;
 }
 
-.box { font-weight: 600; }
+.box { margin: 0; font-weight: 600; }
 ul { flex: 1; margin: 0; padding: 0; list-style: none; }
