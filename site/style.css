@@ -7,7 +7,7 @@
   --radius: 6px;
   --background: light-dark(#fdfaf4, #191614);
   --secondary: light-dark(#f3ecde, #2e2925);
-  --accent: light-dark(#eee4d1, #39332e);
+  --accent: light-dark(#f0e6d3, #39332e);
   --sidebar: light-dark(#f7f0e3, #131110);
 
   /* Charts and stamps use these, so that a color means the same on every screen. */

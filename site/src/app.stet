@@ -1,8 +1,8 @@
 // A subscription register that counts its promises in issues.
 import calls { CallError }
 import widgets/dialog
-import ./screens/daybook
 import ./screens/desk
+import ./screens/entries
 import ./screens/givers
 import ./screens/issue
 import ./screens/issues

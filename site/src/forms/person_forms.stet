@@ -16,13 +16,13 @@ pub view ReaderForm() {
   var home = DestinationDraft {}
 
   fn save() {
-    id = store.register.people.size
     who = @contact.finish(store.register.people) catch mistake {
       return forms.complain(mistake.message)
     }
 
     to = @home.finish() catch mistake { return forms.complain(mistake.message) }
     if not forms.save(:add_reader(who, to)) { return }
+    id = store.register.people.size - 1
     router.push("/people/{id}")
     forms.open(:order(id))
   }

@@ -33,6 +33,19 @@ pub fn Parcel.copies(self) -> Int {
 }
 
 pub fn pack(reader: PersonId, person: Person, span: Span, date: Date) -> Parcel? {
+  // The parcel says what closing will leave owed, and only asks the last payer to renew.
+  claim if result is some(parcel) {
+    parcel.owed_after == max(0, person.account.owed() - span)
+      and (parcel.renewal_payer is none or parcel.renewal_payer == person.account.renewal_payer())
+  }
+
+  // A lost copy isn't forgotten, even if the subscription has run out.
+  claim if person.is_reader() and not person.is_paused(date) {
+    every delivery in person.account.deliveries {
+      delivery.fate != :lost or (result is some(parcel) and parcel.replacements.has(delivery.issue))
+    }
+  }
+
   // Nobody is asked to renew while another gift is waiting to carry the subscription on.
   claim if result is some(parcel) and parcel.renewal_payer is not none {
     person.account.owed() <= span + 1

@@ -62,6 +62,10 @@ spec fn owed_after(register: Register, change: Change, id: PersonId) -> Int {
 
 pub fn Register.apply(edit self, change: Change, today: Date) {
   claim if fails { identical(self, old self) }
+
+  // What has been mailed is never rewritten.
+  claim @mailings.size >= old @mailings.size
+  claim every issue, mailing in old @mailings { identical(@mailings[issue], mailing) }
   claim if succeeds {
     every id in 0..old @people.size { owed_to(@people[id]) == owed_after(old self, change, id) }
   }
@@ -115,6 +119,7 @@ fn Register.edit_shop(edit self, id: ShopId, shop: Shop, today: Date) {
 }
 
 fn Register.close(edit self, issue: IssueId, date: Date) {
+  // The mailing has one copy for each reader who is due one, and none for anyone else.
   claim if succeeds {
     every id in 0..old @people.size {
       copies_packed(@mailings[issue].parcels, id) == copies_due((old @people)[id], date)

@@ -1,0 +1,30 @@
+import messages
+import ./rules/dates { day }
+import ./rules/mina { mina, today }
+import ./rules/whereabouts { Move }
+
+with Intl = messages.English {}
+
+test "each change is told as it happened" {
+  changes: List<(Change, Text)> = [
+    (:reschedule_issue(1, day("2027-04-09")), "Moved No. 8 to Apr 9, 2027."),
+    (:set_double(1, true), "Declared No. 8 a double number."),
+    (:retitle_issue(1, "Hail"), "Renamed No. 8–9 “Hail”."),
+    (:drop_issue(2), "Dropped No. 10 from the plan."),
+    (:set_double(1, false), "Made No. 8 a single number again."),
+    (:person(1, :mark_copy(0, :lost)), "Karim's copy of No. 7 was lost."),
+    (:person(1, :mark_copy(0, :sent)), "Karim's copy of No. 7 turned up."),
+    (
+      :person(1, :move(Move { from: day("2027-06-01"), to: :pickup(0) })),
+      "From Jun 1, 2027, Karim's copies go to Waraq.",
+    ),
+    (:person(1, :cancel_move(day("2027-06-01"))), "Canceled Karim's move."),
+    (:person(3, :resume), "Ended Ziad's pause."),
+  ]
+
+  var register = mina().register
+  for (change, sentence) in changes {
+    register.apply(change, today)
+    expect tell(register, change) == sentence
+  }
+}
