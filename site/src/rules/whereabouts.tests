@@ -45,3 +45,12 @@ test "only a move that's still to come can be canceled" {
   expect reader.cancel_move(day("2027-03-01"), day("2027-02-28"))
   expect reader.home_on(day("2027-04-01")) == :pickup(0)
 }
+
+test "a reader relies on the bookshop of a season, or of a coming move" {
+  today = day("2027-01-08")
+  var reader = Whereabouts(hamra)
+  expect reader.add_season(Season { first: 7, last: 8, to: :pickup(0) })
+  reader.add_move(Move { from: day("2027-03-01"), to: :pickup(1) }, today)
+  expect reader.relies_on(0, today) and reader.relies_on(1, today)
+  expect not reader.relies_on(2, today)
+}

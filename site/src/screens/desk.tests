@@ -1,6 +1,8 @@
 import test_tabs { css, open_tab }
 import ../browsing { balance, open_mina, print_run }
+import ../rules/change { Change, Order }
 import ../rules/dates { day }
+import ../rules/person { Contact }
 
 with test_tabs
 
@@ -46,6 +48,17 @@ test "the desk names the readers whom a double number, a lost copy and a delay a
     "At a seasonal address: Nour",
   ]
   expect tab.is_visible("4 packing lists") and tab.is_visible("3 renewal notes")
+}
+
+test "a long list of names is cut short" {
+  var changes = List<Change>()
+  for id in 6..13 {
+    changes.push(:add_reader(Contact { name: "R{id}" }, :pickup(0)))
+    changes.push(:buy(Order { reader: id, payer: :known(id), issues: 1 }))
+  }
+
+  tab = open_mina("/", changes: changes)
+  expect cases(tab)[0] == "Getting their last copy: Karim, R6, R7, R8, R9, R10 and 2 more"
 }
 
 fn cases(tab: test_tabs.BrowserTab) -> List<Text> {

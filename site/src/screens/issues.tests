@@ -81,3 +81,8 @@ test "declaring a double number changes what's left owed and the following print
   tab.click("Declare a double number")
   expect tab.is_visible("This issue leaves 4 issues owed, and No. 10 will need 17 copies.")
 }
+
+test "a later issue's outlook counts the issues ahead of it" {
+  tab = open_mina("/issues/2?paper=notes")
+  expect tab.is_visible("This issue leaves 5 issues owed.")
+}

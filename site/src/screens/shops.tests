@@ -32,3 +32,8 @@ test "a bookshop can't be dropped while a reader picks up there" {
   tab.click("Save")
   expect tab.is_visible("Some readers still pick up here. Give them another address first.")
 }
+
+test "a double number is one copy to hold" {
+  tab = open_mina("/bookshops", changes: [:set_double(1, true)])
+  expect tab.texts(css(".box")) == ["With No. 8–9: 1 to hold, 5 to sell"]
+}
