@@ -23,7 +23,14 @@ h1, h2, h3 { font-family: var(--font-heading); font-variant-numeric: lining-nums
 .brand { color: var(--primary-text); font: italic 700 1.7rem / 1.15 var(--font-heading); }
 
 .alert { max-width: none; }
-.sample-banner { margin-bottom: 1.5rem; padding: 0.45rem 0.9rem; border: 1px dashed var(--input); border-radius: var(--radius); }
+
+.sample-banner {
+  margin-bottom: 1.5rem;
+  padding: 0.45rem 0.9rem;
+  border: 1px dashed var(--input);
+  border-radius: var(--radius);
+}
+
 .list .row { flex-wrap: wrap; max-width: 100%; }
 .pair { display: flex; flex-wrap: wrap; gap: 1rem; }
 .pair > * { flex: 1 1 9rem; min-width: 0; }

@@ -61,6 +61,10 @@ pub action start_afresh() {
 }
 
 fn what_is_lost() -> Text {
+  if store.is_unreadable {
+    return "This replaces the saved register that couldn't be read, so download that first."
+  }
+
   if store.daybook.is_sample {
     return "This erases the sample, with any changes that you've made to it."
   }

@@ -58,15 +58,15 @@ fn all_rows() -> List<Row> {
 
 view Readers() at "/people" in Layout {
   live rows = all_rows()
+  live owed = @rows.sum(row => row.owed)
+  live waiting = @rows.count(row => row.owed > 0)
   live table = data_table.table(@rows, row => "{row.id}", columns, default_sort: "name")
 
   <Title text="Readers"/>
   <header>
     <hgroup>
       <h1>"Readers"</h1>
-      <p>
-        "{wording.issues(@rows.sum(row => row.owed))} owed to {@rows.count(row => row.owed > 0).with_noun("reader", "readers")}"
-      </p>
+      <p>"{wording.issues(@owed)} owed to {@waiting.with_noun("reader", "readers")}"</p>
     </hgroup>
     <button class="primary" on.click={forms.open(:add_reader)}>
       <Icon name={icons.plus}/>"Add a reader"

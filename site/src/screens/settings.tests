@@ -49,6 +49,9 @@ test "a saved register that can't be read is offered as it is, and isn't written
   tab.click("Declare a double number")
   tab.click("Download what was saved")
   expect tab.downloads()[0].text() == "not a daybook"
+  tab.click("Settings")
+  tab.click("Start an empty register")
+  expect tab.has_text(css("dialog"), "This replaces the saved register that couldn't be read")
 }
 
 test "the page says so for as long as it can't save" {
