@@ -6,8 +6,8 @@
   --font-heading: "Iowan Old Style", "Palatino Linotype", Palatino, Georgia, "Liberation Serif", serif;
   --radius: 6px;
   --background: light-dark(#fdfaf4, #191614);
-  --secondary: light-dark(#f3ecde, #2e2925);
-  --accent: light-dark(#f0e6d3, #39332e);
+  --secondary: light-dark(#f4ede0, #2e2925);
+  --accent: light-dark(#f1e8d6, #39332e);
   --sidebar: light-dark(#f7f0e3, #131110);
 
   /* Charts and stamps use these, so that a color means the same on every screen. */
