@@ -7,7 +7,7 @@
   --radius: 6px;
   --background: light-dark(#fdfaf4, #191614);
   --secondary: light-dark(#f4ede0, #2e2925);
-  --accent: light-dark(#f1e8d6, #39332e);
+  --accent: light-dark(#f1e8d6, #332d29);
   --sidebar: light-dark(#f7f0e3, #131110);
 
   /* Charts and stamps use these, so that a color means the same on every screen. */
