@@ -1,0 +1,84 @@
+// What reaches the paper. On a screen, a long packing list draws only the rows that are in view.
+import test_tabs { BrowserTab, css, role }
+import ../browsing { column, open_mina, print_run }
+import ../rules/change { Change, Order }
+import ../rules/mina { mina }
+import ../rules/person { Contact }
+import ../rules/whereabouts { Address }
+
+with test_tabs
+
+const crowd: List<Text> = List.filled_by(300, number => "Reader {number}")
+
+// Opens No. 8 in a window the size of an A4 sheet inside its margins. Besides Mina's own readers,
+// it goes by post to a crowd in Saida, and it's the last issue that they've paid for.
+fn open_crowded(paper: Str) -> BrowserTab {
+  first_id = mina().register.people.size
+  var changes = List<Change>()
+  for number, name in crowd {
+    id = first_id + number
+    home = Address { street: "{number} Rue Fakhreddine", town: "Saida" }
+    changes.push(:add_reader(Contact { name }, :post(home)))
+    changes.push(:buy(Order { reader: id, payer: :known(id), issues: 1 }))
+  }
+
+  tab = open_mina("/issues/1?paper={paper}", changes: changes)
+  tab.resize(718, 1047)
+  tab
+}
+
+// Paper doesn't scroll, so whatever hangs out of its box is cut off or printed over.
+fn expect_inside(tab: BrowserTab, items: Str, box: Str) {
+  frames = tab.bounding_boxes(css(box))
+  for item in tab.bounding_boxes(css(items)) {
+    expect frames.any(
+      frame => frame.x <= item.x
+        and frame.y <= item.y
+        and item.x + item.width <= frame.x + frame.width
+        and item.y + item.height <= frame.y + frame.height
+    )
+  }
+
+  expect not tab.overflows_horizontally(css("html"))
+}
+
+test "every name on a long packing list is printed" {
+  set_time_limit(120s)
+  tab = open_crowded("lists")
+  expect tab.is_visible(role(:button, "Print")) and tab.is_visible("Bookshops")
+  tab.set_printing(true)
+  expect not tab.is_visible(role(:button, "Print")) and not tab.is_visible("Bookshops")
+
+  expect print_run(tab) == "318 303 0 5 10"
+  expect tab.texts(css(".tally"))
+    == ["1 copy", "300 copies", "1 copy", "6 copies, of which 5 to sell"]
+  expect column(tab, 1) == ["Nour"] + crowd + ["Karim", "Maya"]
+  expect tab.texts(css("tbody tr"))[300] == "Reader 299 299 Rue Fakhreddine, Saida No. 8 0"
+  expect_inside(tab, "tbody tr", ".packing-list")
+  expect_inside(tab, ".packing-list", "main")
+}
+
+test "every label is printed, with nothing above the first" {
+  set_time_limit(120s)
+  tab = open_crowded("labels")
+  expect tab.is_visible("No. 8: Rain")
+  tab.set_printing(true)
+  expect not tab.is_visible("No. 8: Rain")
+  expect tab.texts(css(".labels b")) == ["Nour"] + crowd + ["Karim", "Maya"]
+  expect tab.texts(css(".labels li"))[300]
+    == "Reader 299 299 Rue Fakhreddine Saida Post in Lebanon · No. 8"
+  expect_inside(tab, ".labels li", "main")
+}
+
+test "every renewal note is printed, without its buttons" {
+  set_time_limit(120s)
+  tab = open_crowded("notes")
+  expect tab.is_visible("Copy the note to Teta")
+  tab.set_printing(true)
+  expect not tab.is_visible("Copy the note to Teta")
+  payers = ["Teta"] + crowd
+  expect tab.texts(css(".notes h2")) == payers
+  expect tab.texts(css(".letter")).map(letter => "{letter.cut(',').0}")
+    == payers.map(name => "Dear {name}")
+  expect_inside(tab, ".notes article", "main")
+}
