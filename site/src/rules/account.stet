@@ -116,8 +116,24 @@ pub fn Account.next_payer(self) -> PersonId? { @purchases.first_where(p => p.lef
 // Whoever paid for the end of the subscription is the one to ask for more.
 pub fn Account.renewal_payer(self) -> PersonId? { @purchases.last_where(p => p.issues > 0)?.payer }
 
+// Whether these issues are all of the copies that are lost, with no others, and none twice.
+pub spec fn are_the_lost(issues: [IssueId], deliveries: [Delivery]) -> Bool {
+  has_all = every delivery in deliveries { delivery.fate != :lost or issues.has(delivery.issue) }
+  has_no_others = every issue in issues {
+    deliveries.any(d => d.issue == issue and d.fate == :lost)
+  }
+
+  has_none_twice = every later in 0..issues.size {
+    every earlier in 0..later { issues[earlier] < issues[later] }
+  }
+
+  has_all and has_no_others and has_none_twice
+}
+
 // The issues that the reader is waiting to have replaced.
 pub fn Account.lost_issues(self) -> List<IssueId> {
+  claim are_the_lost(result, @deliveries)
+
   @deliveries.filter(d => d.fate == :lost).map(d => d.issue)
 }
 
@@ -128,11 +144,24 @@ table can_become(from: Fate, to: Fate) -> Bool {
   _                  | _                  => false
 }
 
+// Whether that issue's copy has met this fate, and all the other copies are as they were.
+pub spec fn is_marked(before: [Delivery], after: [Delivery], issue: IssueId, fate: Fate) -> Bool {
+  after.size == before.size and every at, was in before {
+    after[at] == if was.issue == issue { Delivery { ..was, fate } } else { was }
+  }
+}
+
 // Returns false if the reader was never sent that issue, or its copy can't meet that fate.
 pub fn Account.mark(edit self, issue: IssueId, fate: Fate) -> Bool {
   // Losing or replacing a copy uses no credit.
   claim @purchases == old @purchases and @fulfilled() == old @fulfilled()
   claim result or identical(self, old self)
+  claim if result { is_marked(old @deliveries, @deliveries, issue, fate) }
+
+  // Only a copy that went out can be lost, and only a lost one can turn up or be replaced.
+  claim result == any was in old @deliveries {
+    was.issue == issue and (was.fate == :lost) != (fate == :lost)
+  }
 
   position = @deliveries.find_where(d => d.issue == issue) else return false
   if not can_become(@deliveries[position].fate, fate) { return false }
@@ -140,9 +169,17 @@ pub fn Account.mark(edit self, issue: IssueId, fate: Fate) -> Bool {
   true
 }
 
+// Whether each copy that was lost is now replaced, and the others are as they were.
+pub spec fn are_replaced(before: [Delivery], after: [Delivery]) -> Bool {
+  after.size >= before.size and every at, was in before {
+    after[at] == if was.fate == :lost { Delivery { ..was, fate: :replaced } } else { was }
+  }
+}
+
 pub fn Account.replace_lost(edit self) {
   claim @purchases == old @purchases and @fulfilled() == old @fulfilled()
   claim every delivery in @deliveries { delivery.fate != :lost }
+  claim @deliveries.size == old @deliveries.size and are_replaced(old @deliveries, @deliveries)
 
   @deliveries =
     @deliveries.map(d => if d.fate == :lost { Delivery { ..d, fate: :replaced } } else { d })

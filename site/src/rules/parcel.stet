@@ -1,6 +1,6 @@
 // What each reader gets in a mailing.
 import time { Date }
-import ./account { Span }
+import ./account { Span, are_the_lost }
 import ./ids { IssueId, PersonId }
 import ./person { Person }
 import ./whereabouts { Destination }
@@ -45,6 +45,8 @@ pub fn pack(reader: PersonId, person: Person, span: Span, date: Date) -> Parcel?
       delivery.fate != :lost or (result is some(parcel) and parcel.replacements.has(delivery.issue))
     }
   }
+
+  claim if result is some(parcel) { are_the_lost(parcel.replacements, person.account.deliveries) }
 
   // Nobody is asked to renew while another gift is waiting to carry the subscription on.
   claim if result is some(parcel) and parcel.renewal_payer is not none {

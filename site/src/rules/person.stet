@@ -1,7 +1,7 @@
 // Someone in the register. One person can be a reader, a gift giver or both.
 import json { Json }
 import time { Date }
-import ./account { Account, Span }
+import ./account { Account, Span, are_replaced, is_marked }
 import ./change { PersonChange }
 import ./ids { IssueId, ShopId }
 import ./refusal { Refusal }
@@ -54,6 +54,12 @@ pub fn Person.apply(edit self, change: PersonChange, today: Date) {
     delivery.issue == (old @account.deliveries)[at].issue
   }
 
+  claim if succeeds and change is :mark_copy(issue, fate) {
+    is_marked(old @account.deliveries, @account.deliveries, issue, fate)
+  } else {
+    @account.deliveries == old @account.deliveries
+  }
+
   match change {
     :set_contact(contact) => @contact = contact
     // A giver becomes a reader by getting a first address.
@@ -91,6 +97,12 @@ pub fn Person.receive(edit self, issue: IssueId, span: Span, date: Date) {
     identical(self, old self)
   } else {
     @account.owed() == max(0, old @account.owed() - span)
+  }
+
+  // A copy that has been replaced isn't replaced again by the next mailing.
+  claim if not @is_paused(date) {
+    are_replaced(old @account.deliveries, @account.deliveries)
+      and every delivery in @account.deliveries { delivery.fate != :lost }
   }
 
   if @is_paused(date) { return }

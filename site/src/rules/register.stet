@@ -1,5 +1,6 @@
 // The whole register, and the one way to change it.
 import time { Date }
+import ./account { Delivery, are_replaced, is_marked }
 import ./change { Change, Magazine, Order }
 import ./ids { IssueId, PersonId, ShopId }
 import ./mailing { Mailing }
@@ -60,6 +61,17 @@ spec fn owed_after(register: Register, change: Change, id: PersonId) -> Int {
   }
 }
 
+// A copy's fate changes only when that very copy is marked, or a mailing replaces it.
+spec fn are_fates_after(person: Person, change: Change, id: PersonId, after: [Delivery]) -> Bool {
+  before = person.account.deliveries
+  match change {
+    :person(who, :mark_copy(issue, fate)) if who == id => is_marked(before, after, issue, fate)
+    :close_issue(_, date) if not person.is_paused(date) => are_replaced(before, after)
+      and every delivery in after { delivery.fate != :lost }
+    else => after == before
+  }
+}
+
 pub fn Register.apply(edit self, change: Change, today: Date) {
   claim if fails { identical(self, old self) }
 
@@ -68,6 +80,12 @@ pub fn Register.apply(edit self, change: Change, today: Date) {
   claim every issue, mailing in old @mailings { identical(@mailings[issue], mailing) }
   claim if succeeds {
     every id in 0..old @people.size { owed_to(@people[id]) == owed_after(old self, change, id) }
+  }
+
+  claim if succeeds {
+    every id, person in old @people {
+      are_fates_after(person, change, id, @people[id].account.deliveries)
+    }
   }
 
   if change.pickup_shop() is some(id) and @shops.get(id)?.is_retired != false {
