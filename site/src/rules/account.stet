@@ -33,6 +33,10 @@ pub type Account {
   claim @purchases.sum(p => p.issues)
     == @deliveries.sum(d => d.credits) + @purchases.sum(p => p.left)
   claim every purchase in @purchases { purchase.left <= purchase.issues }
+  // A purchase isn't drawn on until all those before it are used up.
+  claim every later, purchase in @purchases {
+    purchase.left == purchase.issues or every earlier in 0..later { @purchases[earlier].left == 0 }
+  }
   // No issue is charged for twice.
   claim every later in 0..@deliveries.size {
     every earlier in 0..later { @deliveries[earlier].issue < @deliveries[later].issue }

@@ -1,18 +1,35 @@
 // All that goes out with one issue: its print run, its packing lists and its renewal notes.
 import time { Date }
 import ./ids { IssueId, PersonId }
-import ./parcel { Parcel }
+import ./parcel { Parcel, are_in_order }
 import ./shop { Shop }
 import ./whereabouts { Destination, Method }
 
 // `shops` and `spares` are as they stood on the day, so later changes leave a closed issue alone.
-pub data Mailing {
+pub type Mailing {
+  pub readonly issue: IssueId,
+  pub readonly date: Date,
+  pub readonly parcels: List<Parcel>,
+  pub readonly paused: List<PersonId>,  // Those who are owed issues, but sit this one out.
+  pub readonly shops: List<Shop>,
+  pub readonly spares: Int,
+}
+  claim are_in_order(@parcels)
+  // A parcel for an unknown bookshop would be on no packing list.
+  claim every parcel in @parcels { parcel.to.is_known(@shops.size) }
+
+pub fn Mailing.new(
   issue: IssueId,
   date: Date,
-  parcels: List<Parcel>,   // These are in order of their readers' ids.
-  paused: List<PersonId>,  // Those who are owed issues, but sit this one out.
-  shops: List<Shop>,
+  take parcels: List<Parcel>,
+  take paused: List<PersonId>,
+  take shops: List<Shop>,
   spares: Int,
+) -> Mailing {
+  proved require are_in_order(parcels)
+  proved require every parcel in parcels { parcel.to.is_known(shops.size) }
+
+  Mailing { issue, date, parcels, paused, shops, spares }
 }
 
 pub fn Mailing.parcel_for(self, reader: PersonId) -> read Parcel? {

@@ -98,12 +98,29 @@ pub spec fn copies_packed(parcels: [Parcel], reader: Int) -> Int {
   parcels.count(parcel => parcel.reader == reader and parcel.has_new_issue())
 }
 
+// Whether they're in order of their readers' ids, and nobody has two.
+pub spec fn are_in_order(parcels: [Parcel]) -> Bool {
+  every later in 0..parcels.size {
+    every earlier in 0..later { parcels[earlier].reader < parcels[later].reader }
+  }
+}
+
 pub fn pack_all(people: [Person], span: Span, date: Date) -> List<Parcel> {
+  claim are_in_order(result)
+  claim every parcel in result {
+    people.get(parcel.reader)?.whereabouts?.destination_on(date) == parcel.to
+  }
+
   claim every id in 0..people.size { copies_packed(result, id) == copies_due(people[id], date) }
 
   var parcels = List<Parcel>()
   for reader, person in people {
     invariant every parcel in parcels { parcel.reader < reader }
+    invariant are_in_order(parcels)
+    invariant every parcel in parcels {
+      people.get(parcel.reader)?.whereabouts?.destination_on(date) == parcel.to
+    }
+
     invariant every id in 0..reader { copies_packed(parcels, id) == copies_due(people[id], date) }
 
     if pack(reader, person, span, date) is some(parcel) { parcels.push(parcel) }

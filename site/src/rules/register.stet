@@ -25,6 +25,15 @@ pub type Register {
   }
   // Everyone who is owed an issue has somewhere to receive it.
   claim every person in @people { person.is_reader() or owed_to(person) == 0 }
+  // So has everyone who could lose a copy.
+  claim every person in @people { person.is_reader() or person.account.deliveries.is_empty() }
+  // Every bookshop and payer that's named is in the register.
+  claim every person in @people {
+    if person.whereabouts is some(places) { places.are_known(@shops.size) }
+  }
+  claim every person in @people {
+    every purchase in person.account.purchases { purchase.payer < @people.size }
+  }
 
 pub fn Register.new() -> Register { Register {} }
 
@@ -45,7 +54,7 @@ pub fn Register.mailing_on(self, issue: IssueId, date: Date) -> Mailing {
   }
 
   parcels = pack_all(@people, @schedule.issues[issue].span(), date)
-  Mailing { issue, date, parcels, paused, shops: @shops, spares: @magazine.spares }
+  Mailing(issue, date, parcels, paused, @shops, @magazine.spares)
 }
 
 // What someone is owed after a change. Delays, pauses, moves and lost copies never alter it.
@@ -141,6 +150,14 @@ fn Register.close(edit self, issue: IssueId, date: Date) {
   claim if succeeds {
     every id in 0..old @people.size {
       copies_packed(@mailings[issue].parcels, id) == copies_due((old @people)[id], date)
+    }
+  }
+
+  spec closing = Change.close_issue(issue, date)
+  claim if succeeds {
+    @people.size == old @people.size and every id, person in old @people {
+      owed_to(@people[id]) == owed_after(old self, closing, id)
+        and are_fates_after(person, closing, id, @people[id].account.deliveries)
     }
   }
 

@@ -19,6 +19,8 @@ pub type Schedule {
   pub readonly closed: Size = 0,
 }
   claim @closed <= @issues.size
+  // No delay puts an issue after one that follows it.
+  claim every id in 1..@issues.size { @issues[id - 1].date <= @issues[id].date }
 
 pub fn Schedule.new() -> Schedule { Schedule {} }
 
@@ -81,16 +83,52 @@ pub fn Schedule.reschedule(edit self, id: IssueId, date: Date) {
   if id > 0 and date < @issues[id - 1].date { fail Refusal.before_previous_issue }
 
   if @issues.get(id + 1) is some(following) and following.date < date {
+    prove time.days_between(@issues[id].date, date) == day_of(date) - day_of(@issues[id].date)
     @issues = slipped_after(@issues, id, time.days_between(@issues[id].date, date))
   }
 
   @issues[id].date = date
 }
 
+// A date as a count of days. It's opaque to keep the calendar's arithmetic out of the proofs.
+spec fn day_of(date: Date) -> Int {
+  opaque
+
+  time.epoch_day(date)
+}
+
+proof fn days_follow_dates(a: Date, b: Date) {
+  about day_of(a), day_of(b)
+  claim (a < b) == (day_of(a) < day_of(b))
+
+  time.epoch_day_is_monotonic(a, b)
+}
+
 fn slipped_after(issues: [Issue], id: IssueId, days: Int) -> List<Issue> {
+  claim if succeeds {
+    result.size == issues.size and every at, issue in issues {
+      if at <= id {
+        result[at] == issue
+      } else {
+        day_of(result[at].date) == day_of(issue.date) + days
+      }
+    }
+  }
+
   var slipped: List<Issue> = copy issues
   for later in id + 1..issues.size {
+    invariant slipped.size == issues.size
+    invariant every at, issue in issues {
+      if id < at < later {
+        day_of(slipped[at].date) == day_of(issue.date) + days
+      } else {
+        slipped[at] == issue
+      }
+    }
+
     slipped[later].date = issues[later].date.plus_days(days) else fail Refusal.date_too_late
+    proof time.date_round_trip_from_day(time.epoch_day(issues[later].date) + days)
+    prove day_of(slipped[later].date) == day_of(issues[later].date) + days
   }
 
   slipped

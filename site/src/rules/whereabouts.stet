@@ -30,6 +30,11 @@ pub fn Destination.method(self) -> Method {
   }
 }
 
+// Whether it's an address, or one of this many bookshops.
+pub spec fn Destination.is_known(self, shop_count: Int) -> Bool {
+  if self is :pickup(shop) { shop < shop_count } else { true }
+}
+
 pub data Move { from: Date, to: Destination }
 pub Move is Json
 
@@ -58,8 +63,18 @@ pub type Whereabouts {
   claim every later in 0..@seasons.size {
     every earlier in 0..later { not @seasons[earlier].overlaps(@seasons[later]) }
   }
+  // The moves are in order, and no two are on one day.
+  claim every later in 0..@moves.size {
+    every earlier in 0..later { @moves[earlier].from < @moves[later].from }
+  }
 
 pub fn Whereabouts.new(home: Destination) -> Whereabouts { Whereabouts { first_home: home } }
+
+pub spec fn Whereabouts.are_known(self, shop_count: Int) -> Bool {
+  @first_home.is_known(shop_count)
+    and @moves.all(move => move.to.is_known(shop_count))
+    and @seasons.all(season => season.to.is_known(shop_count))
+}
 
 pub fn Whereabouts.home_on(self, date: Date) -> Destination {
   @moves.last_where(move => move.from <= date)?.to else @first_home
