@@ -32,7 +32,20 @@ pub fn Parcel.copies(self) -> Int {
   @replacements.size + if @has_new_issue() { 1 } else { 0 }
 }
 
+// Whatever a parcel holds, it goes to that month's seasonal address, or else to that day's home.
+spec fn is_addressed_to(parcel: Parcel, person: Person, date: Date) -> Bool {
+  places = person.whereabouts else return false
+  is_away = places.seasons.any(season => season.covers(date.month))
+  parcel.is_seasonal == is_away
+    and (is_away or parcel.to == places.home_on(date))
+    and every season in places.seasons { not season.covers(date.month) or parcel.to == season.to }
+}
+
 pub fn pack(reader: PersonId, person: Person, span: Span, date: Date) -> Parcel? {
+  claim if result is some(parcel) {
+    parcel.reader == reader and is_addressed_to(parcel, person, date)
+  }
+
   // The parcel says what closing will leave owed, and only asks the last payer to renew.
   claim if result is some(parcel) {
     parcel.owed_after == max(0, person.account.owed() - span)

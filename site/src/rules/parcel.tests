@@ -1,7 +1,7 @@
 import ./account { IssueCount }
 import ./dates { day }
 import ./person { Contact, Pause }
-import ./whereabouts { Whereabouts }
+import ./whereabouts { Move, Season, Whereabouts }
 
 const nour = 0
 const aunt = 1
@@ -56,4 +56,19 @@ test "a lost last copy is replaced after the subscription has run out, with no s
   expect parcel.replacements == [0] and parcel.copies() == 1 and parcel.renewal_payer is none
   person.receive(1, 1, day("2027-02-01"))
   expect parcel_for(person) is none
+}
+
+test "a replacement alone follows its reader through a season and a move" {
+  var person = reader_with([(nour, 1)])
+  today = day("2027-01-10")
+  person.receive(0, 1, today)
+  person.apply(:mark_copy(0, :lost), today)
+  person.apply(:add_season(Season { first: 7, last: 8, to: :pickup(1) }), today)
+  person.apply(:move(Move { from: day("2027-08-01"), to: :pickup(2) }), today)
+
+  dates = ["2027-06-30", "2027-07-01", "2027-08-31", "2027-09-01"]
+  parcels = dates.filter_map(date => parcel_for(person, date: date))
+  expect parcels.all(parcel => not parcel.has_new_issue())
+  expect parcels.map(parcel => parcel.to) == [:pickup(0), :pickup(1), :pickup(1), :pickup(2)]
+  expect parcels.map(parcel => parcel.is_seasonal) == [false, true, true, false]
 }

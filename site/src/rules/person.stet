@@ -27,7 +27,11 @@ pub data Person {
 
 pub fn Person.is_reader(self) -> Bool { @whereabouts is not none }
 
-pub fn Person.is_paused(self, date: Date) -> Bool { @pause is some(pause) and pause.covers(date) }
+pub fn Person.is_paused(self, date: Date) -> Bool {
+  claim result == (@pause is some(pause) and pause.from <= date <= (pause.until else date))
+
+  @pause is some(pause) and pause.covers(date)
+}
 
 // The pause that's running on this date, or is still to come.
 pub fn Person.pause_from(self, date: Date) -> Pause? {

@@ -77,6 +77,15 @@ pub spec fn Whereabouts.are_known(self, shop_count: Int) -> Bool {
 }
 
 pub fn Whereabouts.home_on(self, date: Date) -> Destination {
+  // Home is where the latest move up to that day led, or else the first address.
+  claim every move in @moves {
+    if move.from <= date and not @moves.any(other => move.from < other.from <= date) {
+      result == move.to
+    }
+  }
+
+  claim @moves.any(move => move.from <= date) or result == @first_home
+
   @moves.last_where(move => move.from <= date)?.to else @first_home
 }
 
@@ -100,6 +109,8 @@ pub fn Whereabouts.moves_after(self, date: Date) -> List<Move> {
 
 // Whether any copy from this date on could go to that bookshop.
 pub fn Whereabouts.relies_on(self, shop: ShopId, date: Date) -> Bool {
+  claim result or every later: Date { later < date or @destination_on(later) != :pickup(shop) }
+
   there = Destination.pickup(shop)
   @home_on(date) == there
     or @moves_after(date).any(move => move.to == there)
@@ -109,6 +120,17 @@ pub fn Whereabouts.relies_on(self, shop: ShopId, date: Date) -> Bool {
 // News of a move can come late. It then overrides whatever was believed between the move and
 // today, or an address that was corrected last week would hide it.
 pub fn Whereabouts.add_move(edit self, move: Move, today: Date) {
+  claim every date: Date {
+    if move.from <= date <= max(move.from, today) { @home_on(date) == move.to }
+  }
+
+  claim every other in @moves { other == move or (old @moves).has(other) }
+  claim every other in old @moves {
+    move.from <= other.from <= max(move.from, today) or @moves.has(other)
+  }
+
+  claim @first_home == old @first_home and @seasons == old @seasons
+
   @moves.retain(other => other.from < move.from or (other.from > move.from and other.from > today))
   @moves.push(move)
   @moves.sort_by(other => other.from)
