@@ -59,6 +59,7 @@ pub fn Account.buy(edit self, payer: PersonId, issues: IssueCount, date: Date, m
   claim @owed() == old @owed() + issues and @bought() == old @bought() + issues
   claim @deliveries == old @deliveries
   claim @renewal_payer() == payer
+  claim @purchases == old @purchases + [Purchase { payer, date, message, issues, left: issues }]
 
   @purchases.push(Purchase { payer, date, message, issues, left: issues })
 }
@@ -117,8 +118,26 @@ pub fn Account.purchases_begun_by(self, credits: Int) -> List<Purchase> {
 // Whoever paid for the reader's next issue.
 pub fn Account.next_payer(self) -> PersonId? { @purchases.first_where(p => p.left > 0)?.payer }
 
+// Whether this payer bought the last of the issues that are still owed.
+pub spec fn Account.ends_with(self, payer: PersonId) -> Bool {
+  any at, purchase in @purchases {
+    purchase.payer == payer
+      and purchase.left > 0
+      and every later in at + 1..@purchases.size { @purchases[later].left == 0 }
+  }
+}
+
+// Whether each purchase is still in its place, under the name of whoever paid for it.
+pub spec fn keeps_payers(before: [Purchase], after: [Purchase]) -> Bool {
+  after.size >= before.size and every at, was in before { after[at].payer == was.payer }
+}
+
 // Whoever paid for the end of the subscription is the one to ask for more.
-pub fn Account.renewal_payer(self) -> PersonId? { @purchases.last_where(p => p.issues > 0)?.payer }
+pub fn Account.renewal_payer(self) -> PersonId? {
+  claim if @purchases.any(p => p.left > 0) { result is some(payer) and @ends_with(payer) }
+
+  @purchases.last_where(p => p.issues > 0)?.payer
+}
 
 // Whether these issues are all of the copies that are lost, with no others, and none twice.
 pub spec fn are_the_lost(issues: [IssueId], deliveries: [Delivery]) -> Bool {

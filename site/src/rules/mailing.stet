@@ -105,6 +105,11 @@ pub fn Mailing.renewal_notes(self) -> List<RenewalNote> {
     note.parcels.size > 0 and note.parcels.all(parcel => parcel.renewal_payer == note.payer)
   }
 
+  // A note names only this mailing's parcels, and none of them twice.
+  claim every note in result {
+    are_in_order(note.parcels) and every parcel in note.parcels { @parcels.has(parcel) }
+  }
+
   // No subscription that's ending is left out.
   claim every parcel in @parcels {
     parcel.renewal_payer is none or result.any(note => note.parcels.has(parcel))

@@ -2,7 +2,7 @@
 import time { Date }
 import ./account { Span, are_the_lost }
 import ./ids { IssueId, PersonId }
-import ./person { Person }
+import ./person { Person, owed_to }
 import ./whereabouts { Destination }
 
 // A renewal note goes out with each copy that leaves a reader this many issues, or fewer.
@@ -41,6 +41,15 @@ spec fn is_addressed_to(parcel: Parcel, person: Person, date: Date) -> Bool {
     and every season in places.seasons { not season.covers(date.month) or parcel.to == season.to }
 }
 
+// A new copy that leaves one issue or none asks for a renewal, from whoever bought the last issue.
+spec fn asks_the_right_payer(parcel: Parcel, person: Person, span: Span) -> Bool {
+  if 0 < owed_to(person) <= span + 1 {
+    parcel.renewal_payer is some(payer) and person.account.ends_with(payer)
+  } else {
+    parcel.renewal_payer is none
+  }
+}
+
 pub fn pack(reader: PersonId, person: Person, span: Span, date: Date) -> Parcel? {
   claim if result is some(parcel) {
     parcel.reader == reader and is_addressed_to(parcel, person, date)
@@ -60,6 +69,8 @@ pub fn pack(reader: PersonId, person: Person, span: Span, date: Date) -> Parcel?
   }
 
   claim if result is some(parcel) { are_the_lost(parcel.replacements, person.account.deliveries) }
+
+  claim if result is some(parcel) { asks_the_right_payer(parcel, person, span) }
 
   // Nobody is asked to renew while another gift is waiting to carry the subscription on.
   claim if result is some(parcel) and parcel.renewal_payer is not none {

@@ -1,7 +1,7 @@
 // Someone in the register. One person can be a reader, a gift giver or both.
 import json { Json }
 import time { Date }
-import ./account { Account, Span, are_replaced, is_marked }
+import ./account { Account, Span, are_replaced, is_marked, keeps_payers }
 import ./change { PersonChange }
 import ./ids { IssueId, ShopId }
 import ./refusal { Refusal }
@@ -53,6 +53,7 @@ pub fn Person.apply(edit self, change: PersonChange, today: Date) {
   claim if fails { identical(self, old self) }
   claim owed_to(self) == owed_to(old self) - issues_refunded(old self, change)
   claim if old @is_reader() { @is_reader() }
+  claim keeps_payers(old @account.purchases, @account.purchases)
   claim @account.deliveries.size == old @account.deliveries.size
   claim every at, delivery in @account.deliveries {
     delivery.issue == (old @account.deliveries)[at].issue
@@ -97,6 +98,7 @@ pub fn Person.receive(edit self, issue: IssueId, span: Span, date: Date) {
   claim identical(self, Person { ..old self, account: @account })
   claim every delivery in @account.deliveries { delivery.issue <= issue }
   claim @account.bought() == old @account.bought()
+  claim keeps_payers(old @account.purchases, @account.purchases)
   claim if @is_paused(date) {
     identical(self, old self)
   } else {

@@ -1,6 +1,6 @@
 // The whole register, and the one way to change it.
 import time { Date }
-import ./account { Delivery, are_replaced, is_marked }
+import ./account { Delivery, are_replaced, is_marked, keeps_payers }
 import ./change { Change, Magazine, Order }
 import ./ids { IssueId, PersonId, ShopId }
 import ./mailing { Mailing }
@@ -95,6 +95,20 @@ pub fn Register.apply(edit self, change: Change, today: Date) {
     every id, person in old @people {
       are_fates_after(person, change, id, @people[id].account.deliveries)
     }
+  }
+
+  // A purchase ends the subscription, under the name of whoever paid, and stays theirs.
+  claim if succeeds and change is :buy(order) {
+    account = @people[order.reader].account
+    match order.payer {
+      :known(payer) => account.ends_with(payer)
+      :newcomer(contact) =>
+        account.ends_with(old @people.size) and @people[old @people.size].contact == contact
+    }
+  }
+
+  claim every id, person in old @people {
+    keeps_payers(person.account.purchases, @people[id].account.purchases)
   }
 
   if change.pickup_shop() is some(id) and @shops.get(id)?.is_retired != false {
