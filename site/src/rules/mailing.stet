@@ -33,6 +33,8 @@ pub fn Mailing.new(
 }
 
 pub fn Mailing.parcel_for(self, reader: PersonId) -> read Parcel? {
+  claim result == @parcels.first_where(p => p.reader == reader)
+
   parcel = try @parcels.get(@parcels.partition_point(p => p.reader < reader))
   if parcel.reader == reader { parcel } else { none }
 }

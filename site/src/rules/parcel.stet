@@ -50,9 +50,26 @@ spec fn asks_the_right_payer(parcel: Parcel, person: Person, span: Span) -> Bool
   }
 }
 
+// A reader gets a parcel if they're owed an issue or a replacement, unless they're paused.
+spec fn is_due_a_parcel(person: Person, date: Date) -> Bool {
+  has_lost_a_copy = person.account.deliveries.any(delivery => delivery.fate == :lost)
+  person.is_reader() and not person.is_paused(date) and (owed_to(person) > 0 or has_lost_a_copy)
+}
+
+spec fn is_packed_for(parcel: Parcel, person: Person, span: Span, date: Date) -> Bool {
+  opaque
+
+  parcel.credits == min(span, owed_to(person))
+    and parcel.owed_after == max(0, owed_to(person) - span)
+    and is_addressed_to(parcel, person, date)
+    and are_the_lost(parcel.replacements, person.account.deliveries)
+    and asks_the_right_payer(parcel, person, span)
+}
+
 pub fn pack(reader: PersonId, person: Person, span: Span, date: Date) -> Parcel? {
+  claim (result is not none) == is_due_a_parcel(person, date)
   claim if result is some(parcel) {
-    parcel.reader == reader and is_addressed_to(parcel, person, date)
+    parcel.reader == reader and is_packed_for(parcel, person, span, date)
   }
 
   // The parcel says what closing will leave owed, and only asks the last payer to renew.
@@ -67,10 +84,6 @@ pub fn pack(reader: PersonId, person: Person, span: Span, date: Date) -> Parcel?
       delivery.fate != :lost or (result is some(parcel) and parcel.replacements.has(delivery.issue))
     }
   }
-
-  claim if result is some(parcel) { are_the_lost(parcel.replacements, person.account.deliveries) }
-
-  claim if result is some(parcel) { asks_the_right_payer(parcel, person, span) }
 
   // Nobody is asked to renew while another gift is waiting to carry the subscription on.
   claim if result is some(parcel) and parcel.renewal_payer is not none {
@@ -129,7 +142,19 @@ pub spec fn are_in_order(parcels: [Parcel]) -> Bool {
   }
 }
 
+// Whether those who are due a parcel have one each, nobody else has any, and all are packed right.
+pub spec fn are_packed_for(parcels: [Parcel], people: [Person], span: Span, date: Date) -> Bool {
+  has_one_each = every id, person in people {
+    parcels.count(parcel => parcel.reader == id) == Int(is_due_a_parcel(person, date))
+  }
+
+  has_one_each and every parcel in parcels {
+    parcel.reader < people.size and is_packed_for(parcel, people[parcel.reader], span, date)
+  }
+}
+
 pub fn pack_all(people: [Person], span: Span, date: Date) -> List<Parcel> {
+  claim are_packed_for(result, people, span, date)
   claim are_in_order(result)
   claim every parcel in result {
     people.get(parcel.reader)?.whereabouts?.destination_on(date) == parcel.to
@@ -140,6 +165,7 @@ pub fn pack_all(people: [Person], span: Span, date: Date) -> List<Parcel> {
   var parcels = List<Parcel>()
   for reader, person in people {
     invariant every parcel in parcels { parcel.reader < reader }
+    invariant are_packed_for(parcels, people[..reader], span, date)
     invariant are_in_order(parcels)
     invariant every parcel in parcels {
       people.get(parcel.reader)?.whereabouts?.destination_on(date) == parcel.to

@@ -105,6 +105,8 @@ pub fn Person.receive(edit self, issue: IssueId, span: Span, date: Date) {
     @account.owed() == max(0, old @account.owed() - span)
   }
 
+  claim @is_paused(date) or owed_to(self) == max(0, owed_to(old self) - span)
+
   // A copy that has been replaced isn't replaced again by the next mailing.
   claim if not @is_paused(date) {
     are_replaced(old @account.deliveries, @account.deliveries)

@@ -4,7 +4,7 @@ import ./account { Delivery, are_replaced, is_marked, keeps_payers }
 import ./change { Change, Magazine, Order }
 import ./ids { IssueId, PersonId, ShopId }
 import ./mailing { Mailing }
-import ./parcel { Parcel, copies_due, copies_packed, pack_all }
+import ./parcel { Parcel, are_packed_for, copies_due, copies_packed, pack_all }
 import ./person { Person, issues_refunded, owed_to }
 import ./refusal { Refusal }
 import ./schedule { Schedule }
@@ -46,8 +46,20 @@ pub fn Register.has_renewed_since(self, issue: IssueId, parcel: Parcel) -> Bool 
   issue < @schedule.closed and account.owed() + used_since > parcel.owed_after
 }
 
+// Whether it's all that this register has to send with that issue on that date, and no more.
+spec fn is_mailing_of(mailing: Mailing, register: Register, issue: IssueId, date: Date) -> Bool {
+  is_double = register.schedule.issues.get(issue)?.is_double else return false
+  mailing.issue == issue
+    and mailing.date == date
+    and mailing.shops == register.shops
+    and mailing.spares == register.magazine.spares
+    and are_packed_for(mailing.parcels, register.people, if is_double { 2 } else { 1 }, date)
+}
+
 // What would go out if the next issue were closed on this date.
 pub fn Register.mailing_on(self, issue: IssueId, date: Date) -> Mailing {
+  claim is_mailing_of(result, self, issue, date)
+
   var paused = List<PersonId>()
   for id, person in @people {
     if person.is_paused(date) and person.account.owed() > 0 { paused.push(id) }
@@ -83,6 +95,15 @@ spec fn are_fates_after(person: Person, change: Change, id: PersonId, after: [De
 
 pub fn Register.apply(edit self, change: Change, today: Date) {
   claim if fails { identical(self, old self) }
+
+  // Closing an issue adds the mailing that was due, and nothing else adds one.
+  claim if succeeds and change is :close_issue(issue, date) {
+    issue == old @mailings.size
+      and @mailings.size == issue + 1
+      and is_mailing_of(@mailings[issue], old self, issue, date)
+  } else {
+    @mailings.size == old @mailings.size
+  }
 
   // What has been mailed is never rewritten.
   claim @mailings.size >= old @mailings.size
@@ -164,6 +185,22 @@ fn Register.close(edit self, issue: IssueId, date: Date) {
   claim if succeeds {
     every id in 0..old @people.size {
       copies_packed(@mailings[issue].parcels, id) == copies_due((old @people)[id], date)
+    }
+  }
+
+  claim if succeeds { is_mailing_of(@mailings[issue], old self, issue, date) }
+
+  // The paperwork never disagrees with the accounts, and nobody is charged without a parcel.
+  claim if succeeds {
+    every parcel in @mailings[issue].parcels {
+      parcel.owed_after == owed_to(@people[parcel.reader])
+        and parcel.credits == owed_to((old @people)[parcel.reader]) - parcel.owed_after
+    }
+  }
+
+  claim if succeeds {
+    every id, person in old @people {
+      owed_to(@people[id]) == owed_to(person) or copies_packed(@mailings[issue].parcels, id) == 1
     }
   }
 
