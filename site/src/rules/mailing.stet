@@ -1,9 +1,11 @@
 // All that goes out with one issue: its print run, its packing lists and its renewal notes.
 import time { Date }
 import ./ids { IssueId, PersonId }
-import ./parcel { Parcel, are_in_order }
+import ./parcel { Parcel, are_in_order, copies_in }
 import ./shop { Shop }
 import ./whereabouts { Destination, Method }
+
+part proofs/mailing
 
 // `shops` and `spares` are as they stood on the day, so later changes leave a closed issue alone.
 pub type Mailing {
@@ -15,8 +17,8 @@ pub type Mailing {
   pub readonly spares: Int,
 }
   claim are_in_order(@parcels)
-  // A parcel for an unknown bookshop would be on no packing list.
-  claim every parcel in @parcels { parcel.to.is_known(@shops.size) }
+  // An empty parcel, or one for an unknown bookshop, could be on no packing list.
+  claim every parcel in @parcels { copies_in(parcel) > 0 and parcel.to.is_known(@shops.size) }
 
 pub fn Mailing.new(
   issue: IssueId,
@@ -27,7 +29,9 @@ pub fn Mailing.new(
   spares: Int,
 ) -> Mailing {
   proved require are_in_order(parcels)
-  proved require every parcel in parcels { parcel.to.is_known(shops.size) }
+  proved require every parcel in parcels {
+    copies_in(parcel) > 0 and parcel.to.is_known(shops.size)
+  }
 
   Mailing { issue, date, parcels, paused, shops, spares }
 }
@@ -41,9 +45,25 @@ pub fn Mailing.parcel_for(self, reader: PersonId) -> read Parcel? {
 
 pub data PrintRun { readers: Int, replacements: Int, for_sale: Int, spares: Int }
 
-pub fn PrintRun.total(self) -> Int { @readers + @replacements + @for_sale + @spares }
+pub fn PrintRun.total(self) -> Int {
+  claim result == @readers + @replacements + @for_sale + @spares
+
+  @readers + @replacements + @for_sale + @spares
+}
+
+spec fn for_sale_at(shop: Shop?) -> Int {
+  if shop is some(it) and not it.is_retired { it.sale_copies } else { 0 }
+}
+
+// Every copy that leaves the office, in a parcel or for a bookshop's shelves.
+spec fn copies_sent(mailing: Mailing) -> Int {
+  mailing.parcels.sum(copies_in) + mailing.shops.sum(shop => for_sale_at(shop))
+}
 
 pub fn Mailing.print_run(self) -> PrintRun {
+  claim result.readers + result.replacements + result.for_sale == copies_sent(self)
+  claim result.spares == @spares
+
   PrintRun {
     readers: @parcels.count(parcel => parcel.has_new_issue()),
     replacements: @parcels.sum(parcel => parcel.replacements.size),
@@ -64,24 +84,74 @@ pub fn Mailing.reprints(self) -> List<(IssueId, Int)> {
 
 pub data PackingList { method: Method, shop: Shop?, parcels: List<Parcel> }
 
+spec fn copies_on(list: PackingList) -> Int { list.parcels.sum(copies_in) + for_sale_at(list.shop) }
+
 pub fn PackingList.copies(self) -> Int {
+  claim result == copies_on(self)
+
   @parcels.sum(parcel => parcel.copies()) + (@shop?.copies_to_sell() else 0)
 }
 
+// Whether it's the list for that way of delivering, or for that bookshop.
+spec fn is_list_for(list: PackingList, to: Destination, shops: [Shop]) -> Bool {
+  match to {
+    :courier(_) => list.method == :courier and list.shop is none
+    :post(_) => list.method == :post and list.shop is none
+    :airmail(_, _) => list.method == :airmail and list.shop is none
+    :pickup(id) => list.method == :pickup and id < shops.size and list.shop == shops[id]
+  }
+}
+
+spec fn listed(lists: [PackingList]) -> [Parcel] { lists.flat_map(list => list.parcels) }
+
 // There's a list for each way of delivering, and one for each bookshop, unless it would be empty.
 pub fn Mailing.packing_lists(self) -> List<PackingList> {
+  // Each parcel is on exactly one list, the right one, and no other parcel is on any.
+  claim is_permutation(listed(result), @parcels)
+  claim every list in result {
+    every parcel in list.parcels { is_list_for(list, parcel.to, @shops) }
+  }
+
+  // So the lists and the spares add up to the print run.
+  claim result.sum(copies_on) == copies_sent(self)
+
+  // A bookshop gets its copies to sell, even if no reader picks up there.
+  claim every shop in @shops {
+    for_sale_at(shop) == 0 or result.any(list => list.shop == shop)
+  }
+
   var lists = List<PackingList>()
-  for method in Method.all {
+  for at, method in Method.all {
+    invariant lists.size == min(at, 3) and are_first_lists(lists, @parcels)
+    invariant lists.sum(list => for_sale_at(list.shop)) == 0
+    invariant every list in lists {
+      every parcel in list.parcels { is_list_for(list, parcel.to, @shops) }
+    }
+
     if method == :pickup { continue }
     parcels = @parcels.filter(parcel => parcel.to.method() == method)
     lists.push(PackingList { method, shop: none, parcels: parcels.sorted_by(p => route(p.to)) })
   }
 
+  prove lists.size == 3
+  prove are_first_lists(lists, @parcels)
   for id, shop in @shops {
+    invariant lists.size == 3 + id and are_first_lists(lists, @parcels)
+    invariant lists.sum(list => for_sale_at(list.shop)) == @shops[..id].sum(it => for_sale_at(it))
+    invariant every done in 0..id { lists[3 + done].shop == @shops[done] }
+    invariant every list in lists {
+      every parcel in list.parcels { is_list_for(list, parcel.to, @shops) }
+    }
+
     parcels = @parcels.filter(parcel => parcel.to == :pickup(id))
     lists.push(PackingList { method: :pickup, shop, parcels })
   }
 
+  proof shared_out(lists, @parcels)
+  prove is_permutation(listed(lists), @parcels)
+  proof empty_lists_hold_nothing(lists)
+  proof lists_add_up(lists)
+  prove every id, shop in @shops { copies_on(lists[3 + id]) >= for_sale_at(shop) }
   lists.filter(list => list.copies() > 0)
 }
 

@@ -28,7 +28,12 @@ pub fn Parcel.has_new_issue(self) -> Bool { @credits > 0 }
 // Whether the reader gets a double number for their one last issue.
 pub fn Parcel.is_on_the_house(self, span: Span) -> Bool { 0 < @credits < span }
 
+// This is `Parcel.copies` for claims. A double number is one copy.
+pub spec fn copies_in(parcel: Parcel) -> Int { Int(parcel.credits > 0) + parcel.replacements.size }
+
 pub fn Parcel.copies(self) -> Int {
+  claim result == copies_in(self)
+
   @replacements.size + if @has_new_issue() { 1 } else { 0 }
 }
 
@@ -155,7 +160,7 @@ pub spec fn are_packed_for(parcels: [Parcel], people: [Person], span: Span, date
 
 pub fn pack_all(people: [Person], span: Span, date: Date) -> List<Parcel> {
   claim are_packed_for(result, people, span, date)
-  claim are_in_order(result)
+  claim are_in_order(result) and every parcel in result { copies_in(parcel) > 0 }
   claim every parcel in result {
     people.get(parcel.reader)?.whereabouts?.destination_on(date) == parcel.to
   }
@@ -166,7 +171,7 @@ pub fn pack_all(people: [Person], span: Span, date: Date) -> List<Parcel> {
   for reader, person in people {
     invariant every parcel in parcels { parcel.reader < reader }
     invariant are_packed_for(parcels, people[..reader], span, date)
-    invariant are_in_order(parcels)
+    invariant are_in_order(parcels) and every parcel in parcels { copies_in(parcel) > 0 }
     invariant every parcel in parcels {
       people.get(parcel.reader)?.whereabouts?.destination_on(date) == parcel.to
     }
