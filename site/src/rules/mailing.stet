@@ -1,7 +1,7 @@
 // All that goes out with one issue: its print run, its packing lists and its renewal notes.
 import time { Date }
 import ./ids { IssueId, PersonId }
-import ./parcel { Parcel, are_in_order, copies_in }
+import ./parcel { Parcel, are_in_order, back_copies, copies_in, new_copies }
 import ./shop { Shop }
 import ./whereabouts { Destination, Method }
 
@@ -45,11 +45,7 @@ pub fn Mailing.parcel_for(self, reader: PersonId) -> read Parcel? {
 
 pub data PrintRun { readers: Int, replacements: Int, for_sale: Int, spares: Int }
 
-pub fn PrintRun.total(self) -> Int {
-  claim result == @readers + @replacements + @for_sale + @spares
-
-  @readers + @replacements + @for_sale + @spares
-}
+pub fn PrintRun.total(self) -> Int { @readers + @replacements + @for_sale + @spares }
 
 spec fn for_sale_at(shop: Shop?) -> Int {
   if shop is some(it) and not it.is_retired { it.sale_copies } else { 0 }
@@ -62,6 +58,7 @@ spec fn copies_sent(mailing: Mailing) -> Int {
 
 pub fn Mailing.print_run(self) -> PrintRun {
   claim result.readers + result.replacements + result.for_sale == copies_sent(self)
+  claim result.readers == new_copies(@parcels) and result.replacements == back_copies(@parcels)
   claim result.spares == @spares
 
   PrintRun {
@@ -112,7 +109,6 @@ pub fn Mailing.packing_lists(self) -> List<PackingList> {
     every parcel in list.parcels { is_list_for(list, parcel.to, @shops) }
   }
 
-  // So the lists and the spares add up to the print run.
   claim result.sum(copies_on) == copies_sent(self)
 
   // A bookshop gets its copies to sell, even if no reader picks up there.
@@ -153,6 +149,10 @@ pub fn Mailing.packing_lists(self) -> List<PackingList> {
   proof lists_add_up(lists)
   prove every id, shop in @shops { copies_on(lists[3 + id]) >= for_sale_at(shop) }
   lists.filter(list => list.copies() > 0)
+}
+
+pub proof fn lists_and_spares_make_the_print_run(mailing: Mailing) {
+  claim mailing.packing_lists().sum(copies_on) + mailing.spares == mailing.print_run().total()
 }
 
 // Keeps each country's parcels together, and each town's or district's.

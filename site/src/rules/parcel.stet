@@ -140,6 +140,18 @@ pub spec fn copies_packed(parcels: [Parcel], reader: Int) -> Int {
   parcels.count(parcel => parcel.reader == reader and parcel.has_new_issue())
 }
 
+// A paused reader's replacements wait for them.
+pub spec fn replacements_due(person: Person, date: Date) -> Int {
+  if not person.is_reader() or person.is_paused(date) { return 0 }
+  person.account.deliveries.count(delivery => delivery.fate == :lost)
+}
+
+pub spec fn new_copies(parcels: [Parcel]) -> Int { parcels.count(parcel => parcel.credits > 0) }
+
+pub spec fn back_copies(parcels: [Parcel]) -> Int {
+  parcels.sum(parcel => parcel.replacements.size)
+}
+
 // Whether they're in order of their readers' ids, and nobody has two.
 pub spec fn are_in_order(parcels: [Parcel]) -> Bool {
   every later in 0..parcels.size {
@@ -160,6 +172,8 @@ pub spec fn are_packed_for(parcels: [Parcel], people: [Person], span: Span, date
 
 pub fn pack_all(people: [Person], span: Span, date: Date) -> List<Parcel> {
   claim are_packed_for(result, people, span, date)
+  claim new_copies(result) == people.sum(person => copies_due(person, date))
+  claim back_copies(result) == people.sum(person => replacements_due(person, date))
   claim are_in_order(result) and every parcel in result { copies_in(parcel) > 0 }
   claim every parcel in result {
     people.get(parcel.reader)?.whereabouts?.destination_on(date) == parcel.to
@@ -171,6 +185,8 @@ pub fn pack_all(people: [Person], span: Span, date: Date) -> List<Parcel> {
   for reader, person in people {
     invariant every parcel in parcels { parcel.reader < reader }
     invariant are_packed_for(parcels, people[..reader], span, date)
+    invariant new_copies(parcels) == people[..reader].sum(it => copies_due(it, date))
+    invariant back_copies(parcels) == people[..reader].sum(it => replacements_due(it, date))
     invariant are_in_order(parcels) and every parcel in parcels { copies_in(parcel) > 0 }
     invariant every parcel in parcels {
       people.get(parcel.reader)?.whereabouts?.destination_on(date) == parcel.to

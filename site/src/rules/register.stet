@@ -4,7 +4,10 @@ import ./account { Delivery, are_replaced, is_marked, keeps_payers }
 import ./change { Change, Magazine, Order }
 import ./ids { IssueId, PersonId, ShopId }
 import ./mailing { Mailing }
-import ./parcel { Parcel, are_packed_for, copies_due, copies_packed, pack_all }
+import ./parcel {
+  Parcel, are_packed_for, back_copies, copies_due, copies_packed, new_copies, pack_all,
+  replacements_due,
+}
 import ./person { Person, issues_refunded, owed_to }
 import ./refusal { Refusal }
 import ./schedule { Schedule }
@@ -54,6 +57,9 @@ spec fn is_mailing_of(mailing: Mailing, register: Register, issue: IssueId, date
     and mailing.shops == register.shops
     and mailing.spares == register.magazine.spares
     and are_packed_for(mailing.parcels, register.people, if is_double { 2 } else { 1 }, date)
+    and new_copies(mailing.parcels) == register.people.sum(person => copies_due(person, date))
+    and back_copies(mailing.parcels)
+      == register.people.sum(person => replacements_due(person, date))
 }
 
 // What would go out if the next issue were closed on this date.
