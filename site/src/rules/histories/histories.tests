@@ -1,0 +1,81 @@
+// Takes the daybook and the model through the same generated histories, and compares them.
+import json
+import time { Date }
+import ../change { Change }
+import ../daybook { Daybook }
+import ../refusal { Refusal }
+import ../register { Register }
+import ./model { Model, Plan }
+import ./publisher { Publisher }
+
+const history_length = 120
+
+// `earlier` has the model as it was before each entry, which is all that it needs to undo one.
+type Pair { daybook: Daybook = Daybook(), model: Model = Model {}, earlier: List<Model> = [] }
+
+// Both have to accept the change, or refuse it for the same reason, which is then returned.
+fn Pair.record(edit self, change: Change, today: Date) -> Refusal? {
+  next = @model.after(change, today) catch refusal {
+    before = copy @daybook
+    expect refusal_of(edit @daybook, change, today) == refusal and @daybook == before
+    return refusal
+  }
+
+  expect refusal_of(edit @daybook, change, today) is none
+  @earlier.push(replace(edit @model, next))
+  none
+}
+
+fn refusal_of(edit daybook: Daybook, change: Change, today: Date) -> Refusal? {
+  daybook.record(change, today) catch refusal { return refusal }
+  none
+}
+
+fn Pair.undo(edit self) {
+  bookmark = @daybook.bookmark()
+  expect @daybook.undo(bookmark) == not @earlier.is_empty()
+  if @earlier.pop() is some(model) { @model = model }
+}
+
+fn compare_people(register: Register, model: Model, today: Date) {
+  expect register.people.map(person => person.contact.name) == model.members.map(it => it.name)
+  for id, member in model.members {
+    person = register.people[id]
+    account = person.account
+    expect (account.fulfilled(), account.owed()) == (member.used, member.tickets.size)
+    expect account.bought() == member.used + member.tickets.size
+    expect Map.of(account.deliveries, it => (it.issue, it.fate)) == member.copies
+    expect person.pause == member.pause
+    for date in member.moves.keys() + [today] {
+      expect person.whereabouts?.home_on(date) == member.home(date)
+    }
+  }
+}
+
+fn compare_issues(register: Register, model: Model) {
+  schedule = register.schedule
+  plans =
+    schedule.issues.map(it => Plan { title: it.title, date: it.date, is_double: it.is_double })
+  expect plans == model.plans and schedule.closed == model.closed
+
+  var number = model.first_number
+  for id, plan in model.plans {
+    printed = if plan.is_double { "No. {number}–{number + 1}" } else { "No. {number}" }
+    expect schedule.label(id) == printed
+    number += if plan.is_double { 2 } else { 1 }
+  }
+}
+
+test "the daybook agrees with a plain model, through changes of every kind and undo" (seed: u32) {
+  var publisher = Publisher(seed), pair = Pair {}
+  for _ in 0..history_length {
+    for _ in 0..publisher.regrets() { pair.undo() }
+    change = publisher.next_change(pair.model)
+    _ = pair.record(change, publisher.today)
+    compare_people(pair.daybook.register, pair.model, publisher.today)
+    compare_issues(pair.daybook.register, pair.model)
+    expect pair.daybook.register.shops == pair.model.shops
+  }
+
+  expect json.try_decode<Daybook>(json.encode(pair.daybook)) == pair.daybook
+}

@@ -1,0 +1,207 @@
+// A slow, plain register, written from README.md. It shares the real one's types of plain data, and
+// mustn't call any of its code, or one slip would be in both.
+import time { Date }
+import ../account { Fate }
+import ../change { Change, Order, PersonChange }
+import ../person { Pause }
+import ../refusal { Refusal }
+import ../shop { Shop }
+import ../whereabouts { Destination, Season }
+
+// There's a ticket for each issue that's owed. The first of a purchase has its size and message.
+pub data Ticket { purchase: Int, payer: Size, card: (Int, Text)? }
+
+pub data Member {
+  name: Text,
+  first_home: Destination? = none,
+  moves: Map<Date, Destination> = Map(),
+  season_by_month: Map<Int, Season> = Map(),
+  pause: Pause? = none,
+  tickets: List<Ticket> = [],
+  purchases: Int = 0,
+  used: Int = 0,
+  copies: Map<Size, Fate> = Map(),
+}
+
+pub data Plan { title: Text, date: Date, is_double: Bool = false }
+
+pub data Model {
+  first_number: Int = 1,
+  spares: Int = 0,
+  members: List<Member> = [],
+  shops: List<Shop> = [],
+  plans: List<Plan> = [],
+  closed: Size = 0,
+}
+
+pub fn Member.is_paused(self, date: Date) -> Bool {
+  pause = @pause else return false
+  date >= pause.from and date <= (pause.until else date)
+}
+
+pub fn Member.home(self, date: Date) -> Destination? {
+  latest = @moves.keys().filter(from => from <= date).max() else return @first_home
+  @moves.get(latest)
+}
+
+// The tickets that this issue would use up.
+pub fn Member.tickets_for(self, plan: Plan) -> List<Ticket> {
+  @tickets[..min(@tickets.size, if plan.is_double { 2 } else { 1 })]
+}
+
+pub fn Model.after(self, change: Change, today: Date) -> Model {
+  var model = copy self
+  model.apply(change, today)
+  model
+}
+
+fn Model.apply(edit self, change: Change, today: Date) {
+  match change {
+    :set_up(magazine, first_number) => {
+      if @closed > 0 and first_number != @first_number { fail Refusal.numbering_fixed }
+      @first_number = first_number
+      @spares = magazine.spares
+    }
+    :add_reader(contact, home) => {
+      @check_reachable(home)
+      @members.push(Member { name: contact.name, first_home: home })
+    }
+    :person(id, what) => {
+      if what is :move(move) { @check_reachable(move.to) }
+      if what is :add_season(season) { @check_reachable(season.to) }
+      if id >= @members.size { fail Refusal.unknown }
+      @members[id].apply(what, today)
+    }
+    :buy(order) => @buy(order)
+    :add_shop(shop) => @shops.push(shop)
+    :edit_shop(id, shop) => {
+      if id >= @shops.size { fail Refusal.unknown }
+      is_needed = @members.any(member => member.places_from(today).has(:pickup(id)))
+      if shop.is_retired and is_needed { fail Refusal.shop_in_use }
+      @shops[id] = shop
+    }
+    :plan_issue(title, date) => {
+      if @plans.any(plan => plan.date > date) { fail Refusal.before_previous_issue }
+      @plans.push(Plan { title, date })
+    }
+    :retitle_issue(id, title) => {
+      if id >= @plans.size { fail Refusal.unknown }
+      @plans[id].title = title
+    }
+    :reschedule_issue(id, date) => {
+      @check_planned(id)
+      @move_issue(id, date)
+    }
+    :set_double(id, is_double) => {
+      @check_planned(id)
+      @plans[id].is_double = is_double
+    }
+    :drop_issue(id) => {
+      @check_planned(id)
+      if id + 1 < @plans.size { fail Refusal.not_last_issue }
+      @plans.truncate(id)
+    }
+    :close_issue(id, date) => {
+      @check_planned(id)
+      if id > @closed { fail Refusal.not_next_issue }
+      @move_issue(id, date)
+      for edit member in @members { member.receive(id, @plans[id]) }
+      @closed += 1
+    }
+  }
+}
+
+fn Model.check_reachable(self, to: Destination) {
+  if to is :pickup(id) and (id >= @shops.size or @shops[id].is_retired) {
+    fail Refusal.no_such_shop
+  }
+}
+
+fn Model.check_planned(self, id: Size) {
+  if id >= @plans.size { fail Refusal.unknown }
+  if id < @closed { fail Refusal.issue_closed }
+}
+
+fn Model.buy(edit self, order: Order) {
+  if order.reader >= @members.size or @members[order.reader].first_home is none {
+    fail Refusal.not_a_reader
+  }
+
+  payer = if order.payer is :known(id) { id } else { @members.size }
+  if order.payer is :newcomer(contact) { @members.push(Member { name: contact.name }) }
+  if payer >= @members.size { fail Refusal.unknown }
+
+  edit reader = @members[order.reader]
+  ticket = Ticket { purchase: reader.purchases, payer, card: none }
+  reader.tickets.push(Ticket { ..ticket, card: (order.issues, order.message) })
+  reader.tickets.grow_by(order.issues - 1, ticket)
+  reader.purchases += 1
+}
+
+fn Model.move_issue(edit self, id: Size, date: Date) {
+  if @plans[..id].any(plan => plan.date > date) { fail Refusal.before_previous_issue }
+  days = time.days_between(@plans[id].date, date)
+  overtakes = @plans[id + 1..].any(plan => plan.date < date)
+  for moved in id..if overtakes { @plans.size } else { id + 1 } {
+    @plans[moved].date = @plans[moved].date.plus_days(days) else fail Refusal.date_too_late
+  }
+}
+
+fn Member.places_from(self, today: Date) -> List<Destination> {
+  days = @moves.keys().filter(from => from > today) + [today]
+  days.filter_map(date => @home(date)) + @season_by_month.values().map(season => season.to)
+}
+
+fn Member.receive(edit self, id: Size, plan: Plan) {
+  if @is_paused(plan.date) { return }
+  for issue in @copies.keys() {
+    if @copies[issue] == :lost { @copies[issue] = :replaced }
+  }
+
+  spent = @tickets_for(plan).size
+  @tickets.remove_range(0, spent)
+  @used += spent
+  if spent > 0 { @copies[id] = :sent }
+}
+
+fn Member.apply(edit self, change: PersonChange, today: Date) {
+  if @first_home is none and change is :cancel_move(_) | :add_season(_) | :remove_season(_) {
+    fail Refusal.not_a_reader
+  }
+
+  match change {
+    :set_contact(contact) => @name = contact.name
+    :move(move) if @first_home is none => @first_home = move.to
+    :move(move) => {
+      @moves.retain((from, _) => not (move.from <= from <= today))
+      @moves[move.from] = move.to
+    }
+    :cancel_move(from) => if from <= today or @moves.swap_remove(from) is none {
+      fail Refusal.unknown
+    }
+    :add_season(season) => for step in 0..12 {
+      month = (season.first - 1 + step) % 12 + 1
+      if @season_by_month.has(month) { fail Refusal.seasons_overlap }
+      @season_by_month[month] = season
+      if month == season.last { break }
+    }
+    :remove_season(first) => {
+      if @season_by_month.get(first)?.first != first { fail Refusal.unknown }
+      @season_by_month.retain((_, season) => season.first != first)
+    }
+    :pause(pause) => {
+      if pause.until is some(last) and last < pause.from { fail Refusal.pause_backwards }
+      @pause = pause
+    }
+    :resume => @pause = none
+    :refund(purchase) => {
+      if @tickets.all(ticket => ticket.purchase != purchase) { fail Refusal.nothing_to_refund }
+      @tickets.retain(ticket => ticket.purchase != purchase)
+    }
+    :mark_copy(issue, fate) => {
+      was = @copies.get(issue) else fail Refusal.copy_unchanged
+      if (was == :lost) == (fate == :lost) { fail Refusal.copy_unchanged }
+      @copies[issue] = fate
+    }
+  }
+}

@@ -1,0 +1,134 @@
+// A publisher who does things at random. Most of them make sense, and some have to be refused.
+import random { Rng }
+import time { Date }
+import ../account { Fate }
+import ../change { Change, Magazine, Order, PersonChange }
+import ../dates { day }
+import ../person { Contact, Pause }
+import ../shop { Shop }
+import ../whereabouts { Address, Destination, Move, Season }
+import ./model { Member, Model }
+
+// With so few, each reader's moves, seasons, pauses and lost copies often meet.
+const most_members = 5
+const most_shops = 3
+const most_planned = 3
+
+pub type Publisher { rng: Rng, pub readonly today: Date = day("2027-01-08") }
+
+pub fn Publisher.new(seed: Int) -> Publisher { Publisher { rng: random.new(seed) } }
+
+// How many entries to take back before the next change, which is usually none.
+pub fn Publisher.regrets(edit self) -> Int {
+  if @rng.chance(0.08) { @rng.between(1, 3) } else { 0 }
+}
+
+// Lets some days pass, or none, and then chooses a change.
+pub fn Publisher.next_change(edit self, model: Model) -> Change {
+  if @rng.chance(0.3) { @today = shifted(@today, @rng.below(30)) }
+  if model.members.is_empty() { return :add_reader(@contact(), @destination(model)) }
+
+  match @rng.below(20) {
+    0 if model.members.size < most_members => :add_reader(@contact(), @destination(model))
+    0..=1 => @change_of_supplies(model)
+    2..=4 => :buy(@order(model))
+    5..=11 => @change_of_plans(model)
+    else => {
+      id = @id_below(model.members.size)
+      :person(id, @change_of_member(model, model.members.get(id) else model.members[0]))
+    }
+  }
+}
+
+fn Publisher.change_of_supplies(edit self, model: Model) -> Change {
+  // Two bookshops can be alike in every way, and still have a list each.
+  shop = Shop { name: @word(), address: "", sale_copies: @rng.below(3) * 7 }
+  match @rng.below(6) {
+    0 => :set_up(Magazine { name: "Mina", spares: @rng.below(30) }, @rng.between(1, 2))
+    1..=3 if model.shops.size < most_shops => :add_shop(shop)
+    else => :edit_shop(@id_below(model.shops.size), Shop { ..shop, is_retired: @rng.chance(0.5) })
+  }
+}
+
+fn Publisher.order(edit self, model: Model) -> Order {
+  is_newcomer = model.members.size < most_members and @rng.chance(0.15)
+  Order {
+    reader: @id_below(model.members.size),
+    payer: if is_newcomer { :newcomer(@contact()) } else { :known(@id_below(model.members.size)) },
+    issues: @rng.between(1, 4),
+    message: @word(),
+  }
+}
+
+fn Publisher.change_of_plans(edit self, model: Model) -> Change {
+  planned = model.plans.size - model.closed
+  if @rng.below(2 * most_planned) < most_planned - planned {
+    latest = model.plans.last()?.date else @today
+    return :plan_issue(@word(), shifted(latest, @rng.between(-5, 70)))
+  }
+
+  id = if @rng.chance(0.75) { model.closed } else { max(0, model.closed + @rng.between(-1, 2)) }
+  match @rng.below(10) {
+    0 => :retitle_issue(id, @word())
+    1 => :drop_issue(id)
+    2..=3 => :set_double(id, @rng.chance(0.8))
+    4..=5 => :reschedule_issue(id, @date(model))
+    6..=7 => :close_issue(id, @date(model))
+    else => :close_issue(id, model.plans.get(id)?.date else @today)
+  }
+}
+
+fn Publisher.change_of_member(edit self, model: Model, member: Member) -> PersonChange {
+  date = @date(model)
+  month = @rng.between(1, 12)
+  lost = member.copies.keys().filter(issue => member.copies[issue] == :lost)
+  match @rng.below(20) {
+    0 => :set_contact(@contact())
+    1..=3 => :move(Move { from: date, to: @destination(model) })
+    4 => :cancel_move(@rng.choice(member.moves.keys()) else date)
+    5..=7 =>
+      :add_season(Season { first: month, last: @rng.between(1, 12), to: @destination(model) })
+    8 => :remove_season(member.season_by_month.get(month)?.first else month)
+    9 => :pause(Pause { from: date, until: if @rng.chance(0.5) { @date(model) } else { none } })
+    10 => :pause(Pause { from: shifted(date, -@rng.below(60)), until: date })
+    11 => :resume
+    12 => :refund(@id_below(member.purchases))
+    13..=14 => :mark_copy(@rng.choice(lost) else 0, Fate.all[@rng.below(3)])
+    else => :mark_copy(@rng.choice(member.copies.keys()) else 0, :lost)
+  }
+}
+
+// Half of the dates are within a day of one that already matters, where an off-by-one would show.
+fn Publisher.date(edit self, model: Model) -> Date {
+  if @rng.chance(0.5) { return shifted(@today, @rng.between(-30, 120)) }
+  var marked = model.plans[max(0, model.closed - 1)..].map(plan => plan.date) + [@today]
+  for member in model.members {
+    marked.extend(member.moves.keys().filter(from => from >= @today))
+    if member.pause is some(pause) { marked.extend([pause.from, pause.until else pause.from]) }
+  }
+
+  shifted(marked[@rng.below(marked.size)], @rng.between(-1, 1))
+}
+
+fn Publisher.destination(edit self, model: Model) -> Destination {
+  address = Address { street: "Rue {@rng.below(1000)}", town: @word() }
+  match @rng.below(5) {
+    0 => :courier(address)
+    1 => :post(address)
+    2 => :airmail(address, @word())
+    else => :pickup(@id_below(model.shops.size))
+  }
+}
+
+// Now and then it's `count` itself, which names nothing.
+fn Publisher.id_below(edit self, count: Int) -> Size {
+  if count == 0 or @rng.chance(0.04) { count } else { @rng.below(count) }
+}
+
+fn Publisher.contact(edit self) -> Contact { Contact { name: "Reader {@rng.below(1000)}" } }
+
+fn Publisher.word(edit self) -> Text { ["Arz", "Bahr", "Jabal"][@rng.below(3)] }
+
+fn shifted(date: Date, days: Int) -> Date {
+  date.plus_days(days) else panic("a history lasts only a few years")
+}
