@@ -3,15 +3,19 @@ import json
 import time { Date }
 import ../change { Change }
 import ../daybook { Daybook }
+import ../forecast
 import ../refusal { Refusal }
 import ../register { Register }
 import ./model { Model, Plan }
-import ./publisher { Publisher }
+import ./papers { Papers, expected_forecast, expected_papers, papers_of }
+import ./publisher { Publisher, history_length }
 
-const history_length = 120
-
-// `earlier` has the model as it was before each entry, which is all that it needs to undo one.
-type Pair { daybook: Daybook = Daybook(), model: Model = Model {}, earlier: List<Model> = [] }
+type Pair {
+  daybook: Daybook = Daybook(),
+  model: Model = Model {},
+  earlier: List<Model> = [],  // The model as it was before each entry, for undo.
+  mailed: List<Papers> = [],  // What the model expected of each issue when it was closed.
+}
 
 // Both have to accept the change, or refuse it for the same reason, which is then returned.
 fn Pair.record(edit self, change: Change, today: Date) -> Refusal? {
@@ -19,6 +23,12 @@ fn Pair.record(edit self, change: Change, today: Date) -> Refusal? {
     before = copy @daybook
     expect refusal_of(edit @daybook, change, today) == refusal and @daybook == before
     return refusal
+  }
+
+  if change is :close_issue(id, date) {
+    papers = expected_papers(@model, date)
+    expect forecast.if_mailed_on(@daybook.register, id, date, today).map(papers_of) == papers
+    @mailed.push(papers)
   }
 
   expect refusal_of(edit @daybook, change, today) is none
@@ -35,6 +45,16 @@ fn Pair.undo(edit self) {
   bookmark = @daybook.bookmark()
   expect @daybook.undo(bookmark) == not @earlier.is_empty()
   if @earlier.pop() is some(model) { @model = model }
+  @mailed.truncate(@model.closed)
+}
+
+fn Pair.compare(self, today: Date) {
+  register = @daybook.register
+  compare_people(register, @model, today)
+  compare_issues(register, @model)
+  expect register.shops == @model.shops
+  expect register.mailings.map(papers_of) == @mailed
+  expect forecast.upcoming(register, today).map(papers_of) == expected_forecast(@model, today)
 }
 
 fn compare_people(register: Register, model: Model, today: Date) {
@@ -72,9 +92,7 @@ test "the daybook agrees with a plain model, through changes of every kind and u
     for _ in 0..publisher.regrets() { pair.undo() }
     change = publisher.next_change(pair.model)
     _ = pair.record(change, publisher.today)
-    compare_people(pair.daybook.register, pair.model, publisher.today)
-    compare_issues(pair.daybook.register, pair.model)
-    expect pair.daybook.register.shops == pair.model.shops
+    pair.compare(publisher.today)
   }
 
   expect json.try_decode<Daybook>(json.encode(pair.daybook)) == pair.daybook

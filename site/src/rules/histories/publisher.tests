@@ -9,6 +9,8 @@ import ../shop { Shop }
 import ../whereabouts { Address, Destination, Move, Season }
 import ./model { Member, Model }
 
+pub const history_length = 160
+
 // With so few, each reader's moves, seasons, pauses and lost copies often meet.
 const most_members = 5
 const most_shops = 3

@@ -1,0 +1,137 @@
+// All that comes out of a mailing, as the register gives it and as the model expects it.
+import time { Date }
+import ../mailing { Mailing, PackingList, PrintRun, RenewalNote }
+import ../parcel { GiftCard, Parcel }
+import ../whereabouts { Destination }
+import ./model { Member, Model, Plan }
+
+pub data Papers {
+  date: Date,
+  parcels: List<Parcel>,
+  paused: List<Size>,
+  lists: List<(PackingList, Int)>,  // Each has its count of copies.
+  notes: List<RenewalNote>,
+  run: PrintRun,
+  reprints: List<(Size, Int)>,
+}
+
+pub fn papers_of(mailing: Mailing) -> Papers {
+  Papers {
+    date: mailing.date,
+    parcels: mailing.parcels,
+    paused: mailing.paused,
+    lists: mailing.packing_lists().map(list => (copy list, list.copies())),
+    notes: mailing.renewal_notes(),
+    run: mailing.print_run(),
+    reprints: mailing.reprints(),
+  }
+}
+
+// What the model's next issue would need if it went out on this date.
+pub fn expected_papers(model: Model, date: Date) -> Papers {
+  plan = Plan { ..model.plans[model.closed], date }
+  var parcels = List<Parcel>(), paused = List<Size>()
+  for id, member in model.members {
+    if member.is_paused(date) {
+      if not member.tickets.is_empty() { paused.push(id) }
+    } else if expected_parcel(id, member, plan) is some(parcel) {
+      parcels.push(parcel)
+    }
+  }
+
+  replacements = parcels.flat_map(parcel => parcel.replacements)
+  run = PrintRun {
+    readers: parcels.count(parcel => parcel.credits > 0),
+    replacements: replacements.size,
+    for_sale: model.shops.filter(shop => not shop.is_retired).sum(shop => shop.sale_copies),
+    spares: model.spares,
+  }
+
+  var reprints = List<(Size, Int)>()
+  for issue in 0..model.closed {
+    if replacements.has(issue) {
+      reprints.push((issue, replacements.count(it => it == issue)))
+    }
+  }
+
+  lists = expected_lists(model, parcels)
+  Papers { date, parcels, paused, lists, notes: expected_notes(parcels), run, reprints }
+}
+
+fn expected_parcel(reader: Size, member: Member, plan: Plan) -> Parcel? {
+  spent = member.tickets_for(plan)
+  lost = member.copies.keys().filter(issue => member.copies[issue] == :lost)
+  if spent.is_empty() and lost.is_empty() { return none }
+
+  var gift_cards = List<GiftCard>()
+  for ticket in spent {
+    if ticket.payer != reader and ticket.card is some((issues, message)) {
+      gift_cards.push(GiftCard { giver: ticket.payer, issues, message })
+    }
+  }
+
+  season = member.season_by_month.get(plan.date.month)
+  left = member.tickets.size - spent.size
+  Parcel {
+    reader,
+    to: season?.to else (member.home(plan.date) else panic("only readers are owed copies")),
+    is_seasonal: season is not none,
+    is_gift: (spent.first()?.payer else reader) != reader,
+    credits: spent.size,
+    owed_after: left,
+    replacements: lost.sorted(),
+    gift_cards,
+    renewal_payer: if left < 2 { member.tickets.last()?.payer } else { none },
+  }
+}
+
+// Deals the parcels into piles, one at a time.
+fn expected_lists(model: Model, parcels: [Parcel]) -> List<(PackingList, Int)> {
+  var piles: List<(PackingList, Int)> = [
+    (PackingList { method: :courier, shop: none, parcels: [] }, 0),
+    (PackingList { method: :post, shop: none, parcels: [] }, 0),
+    (PackingList { method: :airmail, shop: none, parcels: [] }, 0),
+  ]
+
+  for shop in model.shops {
+    to_sell = if shop.is_retired { 0 } else { shop.sale_copies }
+    piles.push((PackingList { method: :pickup, shop, parcels: [] }, to_sell))
+  }
+
+  for parcel in parcels.sorted_by(it => pile_country_and_town(it.to)) {
+    edit pile = piles[pile_country_and_town(parcel.to).0]
+    pile.0.parcels.push(parcel)
+    pile.1 += min(parcel.credits, 1) + parcel.replacements.size
+  }
+
+  piles.filter(((_, copies)) => copies > 0)
+}
+
+fn pile_country_and_town(to: Destination) -> (Int, Text, Text) {
+  match to {
+    :courier(address) => (0, "", address.town)
+    :post(address) => (1, "", address.town)
+    :airmail(address, country) => (2, country, address.town)
+    :pickup(shop) => (3 + shop, "", "")
+  }
+}
+
+fn expected_notes(parcels: [Parcel]) -> List<RenewalNote> {
+  var by_payer = Map<Size, List<Parcel>>()
+  for parcel in parcels {
+    if parcel.renewal_payer is some(payer) { by_payer.get_or_insert(payer, []).push(parcel) }
+  }
+
+  by_payer.map((payer, ending) => RenewalNote { payer, parcels: ending })
+}
+
+// What closing each planned issue would give. One that's overdue goes out today.
+pub fn expected_forecast(model: Model, today: Date) -> List<Papers> {
+  next = model.plans.get(model.closed) else return []
+  date = max(next.date, today)
+  later = model.after(:close_issue(model.closed, date), today) catch _ {
+    panic("it's the next one")
+  }
+
+  [expected_papers(model, date)] + expected_forecast(later, today)
+}

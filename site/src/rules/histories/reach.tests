@@ -1,0 +1,87 @@
+// Histories that never met the hard cases would agree with a faulty register too.
+import time { Date }
+import ../change { Change }
+import ../refusal { Refusal }
+import ./model { Model }
+import ./papers { expected_papers }
+import ./publisher { Publisher, history_length }
+
+type HardCase =
+  | replacement_alone_in_season
+  | two_replacements
+  | parcel_after_a_move
+  | double_for_one_issue
+  | note_for_two_readers
+  | mailed_on_last_day_of_pause
+  | two_bookshops_with_parcels
+  | refund_of_a_begun_purchase
+  | canceled_move
+  | delay_that_moves_others
+  | closing_undone
+
+fn cases_in_mailing(model: Model, date: Date) -> List<(HardCase, Bool)> {
+  papers = expected_papers(model, date)
+  parcels = papers.parcels
+  homes = parcels.filter(parcel => not parcel.is_seasonal)
+  [
+    (:replacement_alone_in_season, parcels.any(it => it.credits == 0 and it.is_seasonal)),
+    (:two_replacements, parcels.any(it => it.replacements.size > 1)),
+    (:parcel_after_a_move, homes.any(it => it.to != model.members[it.reader].first_home)),
+    (
+      :double_for_one_issue,
+      model.plans[model.closed].is_double and parcels.any(it => it.credits == 1),
+    ),
+    (:note_for_two_readers, papers.notes.any(note => note.parcels.size > 1)),
+    (:mailed_on_last_day_of_pause, papers.paused.any(id => model.members[id].pause?.until == date)),
+    (
+      :two_bookshops_with_parcels,
+      Set.of(parcels.map(it => it.to).filter(to => to is :pickup(_))).size > 1,
+    ),
+  ]
+}
+
+fn cases_in(before: Model, change: Change, after: Model) -> List<(HardCase, Bool)> {
+  match change {
+    :close_issue(_, date) => cases_in_mailing(before, date)
+    :person(_, :cancel_move(_)) => [(:canceled_move, true)]
+    :person(id, :refund(purchase)) => {
+      refunded = before.members[id].tickets.filter(ticket => ticket.purchase == purchase)
+      [(:refund_of_a_begun_purchase, refunded[0].card is none)]
+    }
+    :reschedule_issue(id, _) => [
+      (:delay_that_moves_others, before.plans[id + 1..] != after.plans[id + 1..]),
+    ]
+    else => []
+  }
+}
+
+test "forty histories meet each hard case and each refusal three times" {
+  var met = List<HardCase>(), refusals = List<Refusal>()
+  for seed in 0..40 {
+    var publisher = Publisher(seed), model = Model {}, earlier = List<Model>()
+    for _ in 0..history_length {
+      for _ in 0..publisher.regrets() {
+        undone = replace(edit model, earlier.pop() else break)
+        if undone.closed > model.closed { met.push(:closing_undone) }
+      }
+
+      change = publisher.next_change(model)
+      next = model.after(change, publisher.today) catch refusal {
+        refusals.push(refusal)
+        continue
+      }
+
+      for (case, is_met) in cases_in(model, change, next) {
+        if is_met { met.push(case) }
+      }
+
+      earlier.push(replace(edit model, next))
+    }
+  }
+
+  expect HardCase.all.filter(case => met.count(it => it == case) < 3) == []
+
+  // schedule.tests tries the end of the calendar, and screens/settings.tests a damaged register.
+  expect Refusal.all.filter(refusal => refusals.count(it => it == refusal) < 3)
+    == [:date_too_late, :unreadable]
+}
