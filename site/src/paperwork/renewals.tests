@@ -1,6 +1,7 @@
 import test_tabs { css }
 import ../browsing { open_mina }
 import ../rules/change { Order }
+import ../rules/dates { day }
 
 with test_tabs
 
@@ -29,4 +30,14 @@ test "an old note says if its subscription has been renewed" {
   expect tab.texts(css(".notes h2")) == ["Teta", "Hala"]
   expect tab.texts(css(".letter"))[1].contains("Your subscription ends with it.")
   expect tab.texts(css(".notes .alert")) == ["Hala's subscription has been renewed since."]
+}
+
+test "a note stays marked as renewed once the renewal has been used up" {
+  tab = open_mina("/issues/0?paper=notes", changes: [
+    :buy(Order { reader: 4, payer: :known(4), issues: 1 }),
+    :close_issue(1, day("2027-04-01")),
+  ])
+  expect tab.texts(css(".notes .alert")) == ["Hala's subscription has been renewed since."]
+  tab.visit("/issues/1?paper=notes")
+  expect tab.texts(css(".notes h2")) == ["Teta", "Hala"] and tab.count(css(".notes .alert")) == 0
 }

@@ -43,6 +43,21 @@ test "a bookshop is retired only once its readers have left, and then takes no m
   ) fails :no_such_shop
 }
 
+test "an issue that's closed late still lists the bookshop that had its copy on the day" {
+  var register = three_readers()
+  register.apply(:buy(Order { reader: 0, payer: :known(0), issues: 4 }), today)
+  for id in 0..3 {
+    register.apply(:person(id, :move(Move { from: today, to: paris })), today)
+  }
+
+  register.apply(:edit_shop(0, Shop { ..register.shops[0], is_retired: true }), today)
+  register.apply(:plan_issue("", today), today)
+  register.apply(:close_issue(0, day("2027-01-07")), today)
+
+  lists = register.mailings[0].packing_lists()
+  expect lists.size == 1 and lists[0].shop?.name == "Waraq" and lists[0].copies() == 1
+}
+
 test "a pause can't end before it begins" {
   var register = three_readers()
   backwards = Pause { from: today, until: day("2027-01-07") }
