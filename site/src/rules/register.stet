@@ -65,6 +65,9 @@ spec fn is_mailing_of(mailing: Mailing, register: Register, issue: IssueId, date
 // What would go out if the next issue were closed on this date.
 pub fn Register.mailing_on(self, issue: IssueId, date: Date) -> Mailing {
   claim is_mailing_of(result, self, issue, date)
+  claim every id in 0..@people.size {
+    copies_packed(result.parcels, id) == copies_due(@people[id], date)
+  }
 
   var paused = List<PersonId>()
   for id, person in @people {
@@ -124,7 +127,7 @@ pub fn Register.apply(edit self, change: Change, today: Date) {
     }
   }
 
-  // A purchase ends the subscription, under the name of whoever paid, and stays theirs.
+  // A purchase joins the end of the queue, under the name of whoever paid, and stays theirs.
   claim if succeeds and change is :buy(order) {
     account = @people[order.reader].account
     match order.payer {

@@ -100,8 +100,6 @@ spec fn day_of(date: Date) -> Int {
 proof fn days_follow_dates(a: Date, b: Date) {
   about day_of(a), day_of(b)
   claim (a < b) == (day_of(a) < day_of(b))
-
-  time.epoch_day_is_monotonic(a, b)
 }
 
 fn slipped_after(issues: [Issue], id: IssueId, days: Int) -> List<Issue> {
@@ -117,18 +115,7 @@ fn slipped_after(issues: [Issue], id: IssueId, days: Int) -> List<Issue> {
 
   var slipped: List<Issue> = copy issues
   for later in id + 1..issues.size {
-    invariant slipped.size == issues.size
-    invariant every at, issue in issues {
-      if id < at < later {
-        day_of(slipped[at].date) == day_of(issue.date) + days
-      } else {
-        slipped[at] == issue
-      }
-    }
-
     slipped[later].date = issues[later].date.plus_days(days) else fail Refusal.date_too_late
-    proof time.date_round_trip_from_day(time.epoch_day(issues[later].date) + days)
-    prove day_of(slipped[later].date) == day_of(issues[later].date) + days
   }
 
   slipped

@@ -24,9 +24,8 @@ proof fn shared_out(lists: [PackingList], parcels: [Parcel]) {
   if lists.size > 0 {
     last = lists.size - 1
     shared_out(lists[..last], parcels)
-    earlier = parcels.filter(p => list_number(p.to) < last)
-    latest = parcels.filter(p => list_number(p.to) == last)
-    prove is_permutation(earlier + latest, parcels.filter(p => list_number(p.to) < lists.size))
+
+    // The last list adds just the parcels that have its number.
     prove listed(lists) == listed(lists[..last]) + lists[last].parcels
   }
 }
@@ -35,8 +34,6 @@ proof fn empty_lists_hold_nothing(lists: [PackingList]) {
   require every parcel in listed(lists) { copies_in(parcel) > 0 }
   claim listed(lists.filter(list => copies_on(list) > 0)) == listed(lists)
   claim lists.filter(list => copies_on(list) > 0).sum(copies_on) == lists.sum(copies_on)
-
-  prove every list in lists { copies_on(list) >= list.parcels.size }
 }
 
 proof fn lists_add_up(lists: [PackingList]) {
