@@ -23,35 +23,50 @@ The register is kept in one browser and nowhere else, so download backups under 
 
 ## The rules that it keeps
 
-These are proved for every register and every change, by the claims in site/src/rules/. The proofs cover calls that return. That a fair change is accepted, and doesn't panic, is only tested.
+### Proved
 
-- For each reader, issues bought equal issues fulfilled plus issues owed. Nobody is owed less than nothing, or is charged twice for an issue.
-- A closed issue's mailing has exactly one copy of it for each reader who was owed an issue and wasn't paused, and none for anyone else. So overlapping gifts send no duplicate, and a reader with one issue left gets a double number. Which days a pause covers is only tested.
-- What a reader is owed goes up by each purchase, and down by each refund. Closing an issue takes one from a reader who isn't paused, or two for a double, and stops at none. Nothing else changes it: not a delay, a pause, a move, or losing or replacing a copy.
-- When a parcel is packed for a reader who isn't paused, it holds all their lost copies, even if their subscription has run out. That a parcel of replacements alone then reaches the mailing is only tested.
-- A parcel with someone's last copy names a payer to ask for a renewal, and one that leaves two or more issues doesn't. Each payer who is named gets one note, with just their own subscriptions. Picking the right payer is only tested.
-- A reader never has two seasonal addresses for one month.
-- A refused change alters nothing, and no later change alters a closed issue's parcels or print run. Undo can still reopen it.
+These hold for every register and every change, by the claims in site/src/rules/. The proofs cover calls that return. That a fair change is accepted, and doesn't panic, is only tested. They end at the values that the screens are given, so all that's drawn, printed or downloaded is only tested too.
 
-It's also proved, as far as Stet's model of a page goes, that restoring or erasing the register comes only after a yes to a question.
+- **Accounts.** For each reader, issues bought equal issues fulfilled plus issues owed. Nobody is owed less than nothing, or is charged twice for an issue. A purchase isn't drawn on until the earlier ones are used up.
+- **What's owed** goes up by each purchase, and down by each refund. Closing an issue takes one from a reader who isn't paused, or two for a double, and stops at none. Nothing else changes it: not a delay, a pause, a move, or losing or replacing a copy.
+- **Who gets a parcel.** A closed issue has one parcel for each reader who was owed an issue or a replacement and wasn't paused, and none for anyone else. It holds one copy of the issue if they were owed any, and otherwise none. So overlapping gifts send no duplicate, and a reader with one issue left gets a double number. Its figures for what's charged and what's left agree with the account. A pause includes its first and last days.
+- **Where it goes.** Every parcel, even one of replacements alone, goes to the seasonal address for the mailing's month. Without one, it goes where the reader's latest move up to that day led, or else to their first address. Nobody has two seasonal addresses for one month. That the addresses and the pause on file are just those that were entered, and not since canceled, is only tested.
+- **Lost copies.** A parcel replaces all of its reader's lost copies, no others, and none twice. Closing marks them as replaced, so they don't go again unless they're lost again. Nothing else alters a copy's state but marking that very copy.
+- **Renewals.** A new copy that leaves one issue or none asks for a renewal, and no other parcel does. It asks whoever paid for the last issue owed, and a purchase keeps the payer that its order named. Each of them gets one note, with each of their ending subscriptions once and nobody else's.
+- **Packing lists.** Each parcel is on exactly one list, and that list is headed by its way of delivery or its bookshop. A bookshop with copies to sell has a list. The order of the lists and their rows, and that a list isn't split in two, are only tested.
+- **The print run** is a copy for each reader who is due one, the lost copies of those who aren't paused, the copies for bookshops that haven't been dropped, and the spares. The packing lists and the spares add up to it. How the replacements divide among back issues is only tested.
+- **Issues** stay in order of date. How far a delay moves the later ones is only tested.
+- **History.** A refused change alters nothing, and no later change alters a closed issue's parcels or print run. Undo can still reopen it.
 
-The rest is only tested: print runs, packing lists, moves, numbering, delays, forecasts, undo, saving, backups and all that's drawn. The register is compared with a simple model on generated histories, and page tests read back figures that were worked out by hand.
+It's also proved, as far as Stet's model of a page goes, that `store.replace_all`, which restores or erases the register, is called only after a yes to a question.
+
+### Only tested
+
+Besides what's named above, that's gift cards, numbering, dropping a bookshop, forecasts, undo, saving and backups.
+
+- **rules/histories/** takes the daybook and a plain model through generated histories of 160 changes. They have every kind of change, up to three bookshops, passing days, backdating and undo. After each change, the two have to agree on any refusal, on the accounts and issues, and on the parcels, lists, notes and print run of every closed and planned issue. reach.tests checks that the histories meet the hard cases. The model was written from this page and with the code in view, so both could share a misreading of the brief.
+- **paperwork/printing.tests** prints lists, labels and notes for over 300 readers, and expects every name, at the width of an A4 sheet. It uses Chromium's print styles, so nothing tests page breaks or the Print button's dialog.
+- The other page tests read back figures that were worked out by hand.
+
+### Checked as it runs
+
+The limits on a purchase's size, a count of copies and the first number are checked as a form or a file is read. A saved daybook or a backup is replayed through the rules, and isn't used if any entry is refused.
 
 ## Where the brief is silent
 
 - A double number is charged when it's closed. Declaring it shows at once what each reader will be owed after it, and the print runs that follow. For a reader with one issue left, the second half is free, and counts as neither bought nor fulfilled.
 - The print run is the readers' copies, the replacements, the bookshops' copies to sell and the spares. A replacement is a copy of the lost issue, and goes in the reader's next parcel unless you mark it as replaced from the spares. No stock is counted.
 - Purchases are used in the order they were bought. A gift's first copy has a card.
-- A renewal note goes with each copy that leaves one issue or none. It's for whoever paid for the end of the subscription, so a giver isn't asked if another purchase follows theirs.
+- A renewal note goes with each copy that leaves one issue or none. It's for whoever paid for the end of the subscription, so a giver isn't asked if another purchase follows theirs. A refund that ends a subscription brings no note.
 - The mailing date decides who is paused and which address is used. A seasonal address wins over the usual one, even after a move. Moving abroad costs no issues. A reader has one pause at a time, and the issues that it skips aren't sent later.
 - Issues close in order. A delay that overtakes the following issue moves all the later ones by as many days. An overdue issue is forecast as going out today.
 - A closed issue keeps the addresses that it had, but shows people's present names and contact details.
-- A name that's already in the register has to be confirmed as someone else's. People are never deleted, and a bookshop can be dropped only when no reader picks up there.
+- A name that's already in the register has to be confirmed as someone else's. People are never deleted, and a bookshop can be dropped only when no reader picks up there. An issue that's closed with an earlier date still lists the parcels that went there on that day.
 - No money is recorded. A purchase is of 1 to 99 issues, and a refund takes its unused ones off those bought.
 
 ## The code
 
-In site/src/, rules/ has no vars or views, and `Register.apply` there is the one way to change anything. store.stet holds the state. The views are in screens/, forms/, profile/, paperwork/ and parts/.
+In site/src/, rules/ has no vars or views, and `Register.apply` there is the one way to change anything. Its lemmas about packing lists are in rules/proofs/. store.stet holds the state. The views are in screens/, forms/, profile/, paperwork/ and parts/.
 
 What's saved is the daybook, and the register is rebuilt from it. **So a change to a rule must leave old entries meaning what they did.** Add a new kind of `Change` instead. rules/daybook.tests pins a saved example. With 1,000 readers and 24 closed issues, the daybook was 0.4 MB of a browser's 5 MB or so, and a change took about a tenth of a second.
 
