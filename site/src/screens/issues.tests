@@ -1,5 +1,7 @@
 import test_tabs { css }
 import ../browsing { balance, open_mina, print_run }
+import ../rules/dates { day }
+import ../rules/person { Pause }
 
 with test_tabs
 
@@ -34,6 +36,27 @@ test "an issue isn't closed with no date, or before the previous one" {
   expect tab.is_visible("An issue can't go out before the one ahead of it.")
   tab.click("Cancel")
   expect balance(tab) == "16 5 11"
+}
+
+test "an issue that's closed late skips a reader whose pause has since been ended or replaced" {
+  february = Pause { from: day("2027-02-15"), until: day("2027-02-27") }
+  is_ended = each(true, false)
+  tab = open_mina("/people/3", changes: if is_ended { [] } else { [:person(3, :pause(february))] })
+  if is_ended {
+    tab.click("End the pause")
+  } else {
+    tab.click("Pause")
+    tab.type("First day", "2027-08-01")
+    tab.click("Save")
+  }
+
+  tab.click("Desk")
+  tab.click("Close No. 8")
+  tab.type("Mailing date", "2027-02-25")
+  tab.click("Close the issue")
+  expect print_run(tab) == "18 3 0 5 10"
+  tab.visit("/people/3")
+  expect balance(tab) == "3 1 2"
 }
 
 test "two tabs that close the same issue charge for it once" {
