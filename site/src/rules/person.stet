@@ -49,10 +49,27 @@ pub spec fn issues_refunded(person: Person, change: PersonChange) -> Int {
   if change is :refund(purchase) { person.account.purchases.get(purchase)?.left else 0 } else { 0 }
 }
 
+// An issue can be closed after it went out, so the days that have passed stay as they were, unless
+// a pause is dated back over them.
+pub spec fn is_paused_after(person: Person, change: PersonChange, today: Date, date: Date) -> Bool {
+  match change {
+    :pause(pause) if date >= today or date >= pause.from =>
+      pause.from <= date <= (pause.until else date)
+    :resume if date >= today => false
+    else => person.is_paused(date)
+  }
+}
+
 pub fn Person.apply(edit self, change: PersonChange, today: Date) {
   claim if fails { identical(self, old self) }
   claim owed_to(self) == owed_to(old self) - issues_refunded(old self, change)
   claim if old @is_reader() { @is_reader() }
+  claim if succeeds {
+    every date: Date {
+      @is_paused(date) == is_paused_after(old self, change, today, date)
+    }
+  }
+
   claim keeps_payers(old @account.purchases, @account.purchases)
   claim @account.deliveries.size == old @account.deliveries.size
   claim every at, delivery in @account.deliveries {

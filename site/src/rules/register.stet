@@ -8,7 +8,7 @@ import ./parcel {
   Parcel, are_packed_for, back_copies, copies_due, copies_packed, new_copies, pack_all,
   replacements_due,
 }
-import ./person { Person, issues_refunded, owed_to }
+import ./person { Person, is_paused_after, issues_refunded, owed_to }
 import ./refusal { Refusal }
 import ./schedule { Schedule }
 import ./shop { Shop }
@@ -124,6 +124,20 @@ pub fn Register.apply(edit self, change: Change, today: Date) {
   claim if succeeds {
     every id, person in old @people {
       are_fates_after(person, change, id, @people[id].account.deliveries)
+    }
+  }
+
+  // Nothing but their own pauses decides on which days someone is paused.
+  claim if succeeds {
+    every id, person in old @people {
+      every date: Date {
+        @people[id].is_paused(date)
+          == if change is :person(who, what) and who == id {
+            is_paused_after(person, what, today, date)
+          } else {
+            person.is_paused(date)
+          }
+      }
     }
   }
 
