@@ -19,7 +19,7 @@ test "each change is told as it happened" {
       "From Jun 1, 2027, Karim's copies go to Waraq.",
     ),
     (:person(1, :cancel_move(day("2027-06-01"))), "Canceled Karim's move."),
-    (:person(3, :resume), "Ended Ziad's pause."),
+    (:person(3, :end_pause), "Ended Ziad's pause."),
   ]
 
   var register = mina().register

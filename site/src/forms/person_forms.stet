@@ -112,7 +112,7 @@ pub view PauseForm(id: PersonId) {
   var until: Date? = @present?.until
 
   fn save() {
-    forms.save(:person(id, :pause(Pause { from: @from else return, until: @until })))
+    forms.save(:person(id, :set_pause(Pause { from: @from else return, until: @until })))
   }
 
   <FormDialog title="Pause {store.register.name_of(id)}" button="Save" on.save={save()}>

@@ -24,7 +24,7 @@ pub view Summary(id: PersonId, person: Person) {
   if person.pause_from(store.today) is some(pause) {
     <div class="alert warning row">
       <span>"Paused {wording.pause_dates(pause)}."</span>
-      <button class="small end" on.click={store.attempt(:person(id, :resume))}>
+      <button class="small end" on.click={store.attempt(:person(id, :end_pause))}>
         "End the pause"
       </button>
     </div>

@@ -24,12 +24,18 @@ pub type PersonChange =
   | cancel_move(from: Date)
   | add_season(Season)
   | remove_season(first: Month)
-  | pause(Pause)
-  | resume
+  | set_pause(Pause)
+  | end_pause
   | refund(purchase: Size)
   | mark_copy(issue: IssueId, fate: Fate)
+  // Only older daybooks have these two, which forget all of the reader's earlier pauses.
+  | legacy_pause(Pause)
+  | legacy_resume
 
-pub PersonChange is Json
+pub PersonChange is Json {
+  legacy_pause as "pause"
+  legacy_resume as "resume"
+}
 
 pub type Change =
   | set_up(magazine: Magazine, first_number: FirstNumber)

@@ -18,6 +18,8 @@ const saved_changes: List<Text> = [
   `{"person":[0,{"add_season":{"first":3,"last":3,"to":{"post":{"street":"c","town":"d"}}}}]}`,
   `{"person":[0,{"pause":{"from":"2027-01-01"}}]}`,
   `{"person":[0,"resume"]}`,
+  `{"person":[0,{"set_pause":{"from":"2027-01-01"}}]}`,
+  `{"person":[0,"end_pause"]}`,
   `{"plan_issue":["","2027-02-01"]}`,
   `{"plan_issue":["","2027-05-01"]}`,
   `{"drop_issue":1}`,
@@ -47,6 +49,20 @@ test "a saved daybook goes on meaning what it did" {
   expect mailing.print_run().total() == 16
   expect mailing.parcels[0].to.method() == :post and mailing.parcels[0].renewal_payer == 1
   expect json.try_decode<Daybook>(json.encode(example())) == example()
+}
+
+test "an older daybook's pauses are forgotten as they were, so its closed issues stay the same" {
+  closing: List<Text> = [`{"plan_issue":["","2027-01-05"]}`, `{"close_issue":[0,"2027-01-05"]}`]
+  for (paused, ended, parcels) in [
+    (`{"pause":{"from":"2027-01-01"}}`, `"resume"`, 1),
+    (`{"pause":{"from":"2027-01-01"}}`, `{"pause":{"from":"2027-06-01"}}`, 1),
+    (`{"set_pause":{"from":"2027-01-01"}}`, `"end_pause"`, 0),
+    (`{"set_pause":{"from":"2027-01-01"}}`, `{"set_pause":{"from":"2027-06-01"}}`, 0),
+  ] {
+    var pauses = List<Text>()
+    for change in [paused, ended] { pauses.push(`{"person":[0,` + change + `]}`) }
+    expect read(saved_changes[..6] + pauses + closing)?.register.mailings[0].parcels.size == parcels
+  }
 }
 
 test "a daybook that breaks a rule isn't read" {

@@ -16,26 +16,32 @@ pub Pause is Json
 
 pub fn Pause.is_over(self, date: Date) -> Bool { @until is some(last) and last < date }
 
-pub fn Pause.covers(self, date: Date) -> Bool { @from <= date and not @is_over(date) }
+pub fn Pause.covers(self, date: Date) -> Bool {
+  claim result == (@from <= date <= (@until else date))
+
+  @from <= date and not @is_over(date)
+}
+
+// From `since` on, this is the reader's pause, in place of any that was noted before it.
+pub data PauseNote { since: Date, pause: Pause? }
 
 pub data Person {
   contact: Contact,
   whereabouts: Whereabouts? = none,  // Someone who only gives gifts has none.
-  pause: Pause? = none,
+  pause_notes: List<PauseNote> = [],
   account: Account = Account(),
 }
 
 pub fn Person.is_reader(self) -> Bool { @whereabouts is not none }
 
 pub fn Person.is_paused(self, date: Date) -> Bool {
-  claim result == (@pause is some(pause) and pause.from <= date <= (pause.until else date))
-
-  @pause is some(pause) and pause.covers(date)
+  @pause_notes.last_where(note => note.since <= date)?.pause is some(pause) and pause.covers(date)
 }
 
-// The pause that's running on this date, or is still to come.
+// The latest pause, if it's running on this date or is still to come.
 pub fn Person.pause_from(self, date: Date) -> Pause? {
-  if @pause is some(pause) and not pause.is_over(date) { pause } else { none }
+  pause = try @pause_notes.last()?.pause
+  if pause.is_over(date) { none } else { pause }
 }
 
 pub fn Person.relies_on(self, shop: ShopId, date: Date) -> Bool {
@@ -53,9 +59,11 @@ pub spec fn issues_refunded(person: Person, change: PersonChange) -> Int {
 // a pause is dated back over them.
 pub spec fn is_paused_after(person: Person, change: PersonChange, today: Date, date: Date) -> Bool {
   match change {
-    :pause(pause) if date >= today or date >= pause.from =>
+    :set_pause(pause) if date >= today or date >= pause.from =>
       pause.from <= date <= (pause.until else date)
-    :resume if date >= today => false
+    :end_pause if date >= today => false
+    :legacy_pause(pause) => pause.from <= date <= (pause.until else date)
+    :legacy_resume => false
     else => person.is_paused(date)
   }
 }
@@ -93,12 +101,12 @@ pub fn Person.apply(edit self, change: PersonChange, today: Date) {
     :cancel_move(from) => @change_places(:unknown, places => places.cancel_move(from, today))
     :add_season(season) => @change_places(:seasons_overlap, places => places.add_season(season))
     :remove_season(first) => @change_places(:unknown, places => places.remove_season(first))
-    :pause(pause) => if pause.is_over(pause.from) {
+    :set_pause(pause) | :legacy_pause(pause) if pause.is_over(pause.from) =>
       fail Refusal.pause_backwards
-    } else {
-      @pause = pause
-    }
-    :resume => @pause = none
+    :set_pause(pause) => @pause_notes.push(PauseNote { since: min(pause.from, today), pause })
+    :end_pause => @pause_notes.push(PauseNote { since: today, pause: none })
+    :legacy_pause(pause) => @pause_notes = [PauseNote { since: pause.from, pause }]
+    :legacy_resume => @pause_notes = []
     :refund(purchase) => if not @account.refund(purchase) { fail Refusal.nothing_to_refund }
     :mark_copy(issue, fate) => if not @account.mark(issue, fate) { fail Refusal.copy_unchanged }
   }

@@ -61,7 +61,7 @@ test "an issue that's closed late still lists the bookshop that had its copy on 
 test "a pause can't end before it begins" {
   var register = three_readers()
   backwards = Pause { from: today, until: day("2027-01-07") }
-  expect register.apply(:person(0, :pause(backwards)), today) fails :pause_backwards
+  expect register.apply(:person(0, :set_pause(backwards)), today) fails :pause_backwards
 }
 
 type Who = Int where 0 <= it <= 2
@@ -128,7 +128,7 @@ test "the register agrees with a pile of tickets for each reader" (steps: List<S
         models[id].is_paused = not models[id].is_paused
         pause = Pause { from: today, until: none }
         register.apply(
-          :person(id, if models[id].is_paused { :pause(pause) } else { :resume }),
+          :person(id, if models[id].is_paused { :set_pause(pause) } else { :end_pause }),
           today,
         )
       }

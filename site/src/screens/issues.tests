@@ -41,7 +41,10 @@ test "an issue isn't closed with no date, or before the previous one" {
 test "an issue that's closed late skips a reader whose pause has since been ended or replaced" {
   february = Pause { from: day("2027-02-15"), until: day("2027-02-27") }
   is_ended = each(true, false)
-  tab = open_mina("/people/3", changes: if is_ended { [] } else { [:person(3, :pause(february))] })
+  tab = open_mina(
+    "/people/3",
+    changes: if is_ended { [] } else { [:person(3, :set_pause(february))] },
+  )
   if is_ended {
     tab.click("End the pause")
   } else {
@@ -99,7 +102,7 @@ test "the last issue can be renamed and dropped, and the desk then asks for anot
 }
 
 test "declaring a double number changes what's left owed and the following print run" {
-  tab = open_mina("/", changes: [:person(3, :resume)])
+  tab = open_mina("/", changes: [:person(3, :end_pause)])
   expect tab.is_visible("This issue leaves 7 issues owed, and No. 9 will need 18 copies.")
   tab.click("Declare a double number")
   expect tab.is_visible("This issue leaves 4 issues owed, and No. 10 will need 17 copies.")

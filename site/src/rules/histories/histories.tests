@@ -65,7 +65,8 @@ fn compare_people(register: Register, model: Model, today: Date) {
     expect (account.fulfilled(), account.owed()) == (member.used, member.tickets.size)
     expect account.bought() == member.used + member.tickets.size
     expect Map.of(account.deliveries, it => (it.issue, it.fate)) == member.copies
-    expect person.pause == member.pause
+    is_over = (member.pause?.until else today) < today
+    expect person.pause_from(today) == if is_over { none } else { member.pause }
     for date in member.moves.keys() + [today] {
       expect person.whereabouts?.home_on(date) == member.home(date)
     }

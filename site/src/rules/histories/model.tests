@@ -16,7 +16,8 @@ pub data Member {
   first_home: Destination? = none,
   moves: Map<Date, Destination> = Map(),
   season_by_month: Map<Int, Season> = Map(),
-  pause: Pause? = none,
+  pause: Pause? = none,          // The latest one.
+  days_away: Set<Date> = Set(),  // The days that earlier pauses had covered.
   tickets: List<Ticket> = [],
   purchases: Int = 0,
   used: Int = 0,
@@ -35,6 +36,7 @@ pub data Model {
 }
 
 pub fn Member.is_paused(self, date: Date) -> Bool {
+  if @days_away.has(date) { return true }
   pause = @pause else return false
   date >= pause.from and date <= (pause.until else date)
 }
@@ -189,11 +191,12 @@ fn Member.apply(edit self, change: PersonChange, today: Date) {
       if @season_by_month.get(first)?.first != first { fail Refusal.unknown }
       @season_by_month.retain((_, season) => season.first != first)
     }
-    :pause(pause) => {
+    :set_pause(pause) | :legacy_pause(pause) => {
       if pause.until is some(last) and last < pause.from { fail Refusal.pause_backwards }
+      @end_pause(min(pause.from, today))
       @pause = pause
     }
-    :resume => @pause = none
+    :end_pause | :legacy_resume => @end_pause(today)
     :refund(purchase) => {
       if @tickets.all(ticket => ticket.purchase != purchase) { fail Refusal.nothing_to_refund }
       @tickets.retain(ticket => ticket.purchase != purchase)
@@ -204,4 +207,18 @@ fn Member.apply(edit self, change: PersonChange, today: Date) {
       @copies[issue] = fate
     }
   }
+
+  if change is :legacy_pause(_) | :legacy_resume { @days_away = Set() }
+}
+
+// The reader is back on this day, and stays paused on those before it that they already were.
+fn Member.end_pause(edit self, back: Date) {
+  var date = @pause?.from else back
+  while date < back and @is_paused(date) {
+    @days_away.add(date)
+    date = date.plus_days(1) else panic("it's before another date")
+  }
+
+  @days_away.retain(it => it < back)
+  @pause = none
 }

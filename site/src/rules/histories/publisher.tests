@@ -91,9 +91,14 @@ fn Publisher.change_of_member(edit self, model: Model, member: Member) -> Person
     5..=7 =>
       :add_season(Season { first: month, last: @rng.between(1, 12), to: @destination(model) })
     8 => :remove_season(member.season_by_month.get(month)?.first else month)
-    9 => :pause(Pause { from: date, until: if @rng.chance(0.5) { @date(model) } else { none } })
-    10 => :pause(Pause { from: shifted(date, -@rng.below(60)), until: date })
-    11 => :resume
+    9 => :set_pause(Pause { from: date, until: if @rng.chance(0.5) { @date(model) } else { none } })
+    10 => :set_pause(Pause { from: shifted(date, -@rng.below(60)), until: date })
+    11 if @rng.chance(0.7) => :end_pause
+    11 => if @rng.chance(0.5) {
+      :legacy_resume
+    } else {
+      :legacy_pause(Pause { from: date, until: none })
+    }
     12 => :refund(@id_below(member.purchases))
     13..=14 => :mark_copy(@rng.choice(lost) else 0, Fate.all[@rng.below(3)])
     else => :mark_copy(@rng.choice(member.copies.keys()) else 0, :lost)

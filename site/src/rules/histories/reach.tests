@@ -13,6 +13,7 @@ type HardCase =
   | double_for_one_issue
   | note_for_two_readers
   | mailed_on_last_day_of_pause
+  | mailed_in_an_earlier_pause
   | two_bookshops_with_parcels
   | refund_of_a_begun_purchase
   | canceled_move
@@ -33,6 +34,7 @@ fn cases_in_mailing(model: Model, date: Date) -> List<(HardCase, Bool)> {
     ),
     (:note_for_two_readers, papers.notes.any(note => note.parcels.size > 1)),
     (:mailed_on_last_day_of_pause, papers.paused.any(id => model.members[id].pause?.until == date)),
+    (:mailed_in_an_earlier_pause, papers.paused.any(id => model.members[id].days_away.has(date))),
     (
       :two_bookshops_with_parcels,
       Set.of(parcels.map(it => it.to).filter(to => to is :pickup(_))).size > 1,
