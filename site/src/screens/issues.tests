@@ -1,5 +1,6 @@
 import test_tabs { css }
 import ../browsing { balance, open_mina, print_run }
+import ../rules/change { Change }
 import ../rules/dates { day }
 import ../rules/person { Pause }
 
@@ -14,6 +15,29 @@ test "a delay says whom it affects, and changes the print run but not what's owe
   tab.click("Save")
   expect tab.is_visible("Due May 1, 2027, 30 days later than announced")
   expect print_run(tab) == "19 4 0 5 10" and balance(tab) == "16 5 11"
+}
+
+// No. 8 is 120 days overdue and has overtaken No. 9, so No. 9 slips from February to June.
+const long_overdue: List<Change> = [
+  :reschedule_issue(1, day("2026-11-01")),
+  :reschedule_issue(2, day("2027-02-01")),
+]
+
+test "an issue that an overdue one holds up says which day its lists are for" {
+  tab = open_mina("/issues/2", changes: long_overdue)
+  expect tab.texts(css(".timing")) == [
+    "Was due February 1, 2027, but it's counted as going out June 1, 2027, since an earlier issue is overdue",
+  ]
+}
+
+test "rescheduling an issue that's held up promises no change that saving won't make" {
+  tab = open_mina("/issues/2", changes: long_overdue)
+  tab.click("Reschedule")
+  tab.type("Expected date", "2027-02-20")
+  expect tab.texts(css("dialog .print-run dd")).join(" ") == "18 3 0 5 10"
+  expect tab.texts(css(".effects li")) == []
+  tab.click("Save")
+  expect print_run(tab) == "18 3 0 5 10"
 }
 
 test "closing a double number takes two issues from each reader who has them" {
