@@ -2,6 +2,7 @@
 import locale
 import time { Date }
 import ./rules/ids { IssueId }
+import ./rules/mailing { Mailing }
 import ./rules/person { Pause }
 import ./rules/schedule { Schedule }
 import ./rules/shop { Shop }
@@ -16,14 +17,17 @@ pub fn issue_heading(schedule: Schedule, id: IssueId) -> Text {
   if title.is_empty() { schedule.label(id) } else { "{schedule.label(id)}: {title}" }
 }
 
-pub fn timing(schedule: Schedule, id: IssueId, today: Date) -> Text {
-  issue = schedule.issues[id]
+pub fn timing(schedule: Schedule, mailing: Mailing, today: Date) -> Text {
+  issue = schedule.issues[mailing.issue]
   date = locale.date(issue.date, :long)
-  is_closed = id < schedule.closed
-  if not is_closed and issue.date < today {
-    return "Was due {date}, so it's counted as going out today"
+  if mailing.date != issue.date {
+    if mailing.date == today { return "Was due {date}, so it's counted as going out today" }
+    due = if issue.date < today { "Was due" } else { "Due" }
+    later = locale.date(mailing.date, :long)
+    return "{due} {date}, but it's counted as going out {later}, since an earlier issue is overdue"
   }
 
+  is_closed = mailing.issue < schedule.closed
   late = time.days_between(issue.announced, issue.date)
   delay = if late > 0 { ", {late.with_noun("day", "days")} later than announced" } else { "" }
   "{if is_closed { "Mailed" } else { "Due" }} {date}{delay}"

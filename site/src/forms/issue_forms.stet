@@ -1,7 +1,7 @@
 // The forms that plan, rename, delay and close an issue.
 import router
-import time { Date }
 import ../parts/sums { PrintRunSum }
+import ../rules/change { Change }
 import ../rules/forecast
 import ../rules/ids { IssueId }
 import ../store
@@ -50,7 +50,9 @@ pub view RescheduleForm(id: IssueId) {
       "A delay costs nobody an issue. If it overtakes the following issue, the later ones slip too."
     </p>
     <DateField label="Expected date" date={edit @date}/>
-    if @date is some(day) { <Consequences id={id} date={max(day, store.today)}/> }
+    if @date is some(day) {
+      <Consequences id={id} change={:reschedule_issue(id, day)}/>
+    }
   </FormDialog>
 }
 
@@ -67,13 +69,13 @@ pub view CloseForm(id: IssueId) {
       "The date decides who is paused, and which address each copy goes to."
     </p>
     <DateField label="Mailing date" date={edit @date}/>
-    if @date is some(day) { <Consequences id={id} date={day}/> }
+    if @date is some(day) { <Consequences id={id} change={:close_issue(id, day)}/> }
   </FormDialog>
 }
 
-// What would be different if the issue went out on this date.
-view Consequences(id: IssueId, date: Date) {
-  live moved = forecast.if_mailed_on(store.register, id, date, store.today)
+// What would be different about the issue's mailing after this change.
+view Consequences(id: IssueId, change: Change) {
+  live moved = forecast.if_changed(store.register, change, id, store.today)
 
   before = store.mailing_of(id) else return
   after = @moved else return

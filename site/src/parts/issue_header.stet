@@ -29,7 +29,7 @@ pub view IssueHeader(mailing: Mailing) {
         if issue.is_double { " · Double number" }
       </p>
       <h1>{wording.issue_heading(schedule, id)}</h1>
-      <p class="timing">{wording.timing(schedule, id, store.today)}</p>
+      <p class="timing">{wording.timing(schedule, mailing, store.today)}</p>
     </hgroup>
     <div class="details">
       <PrintRunSum run={mailing.print_run()}/>

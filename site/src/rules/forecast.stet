@@ -1,22 +1,24 @@
 // What the planned issues will need. It closes them in a copy of the register, so a forecast can't
 // disagree with what closing would do.
 import time { Date }
+import ./change { Change }
 import ./ids { IssueId, PersonId }
 import ./mailing { Mailing }
 import ./register { Register }
 import ./whereabouts { Destination }
 
-// The mailing for each planned issue, if nobody renews. An overdue issue is taken to go out today.
+// The mailing for each planned issue, if nobody renews. If the next issue is overdue, it's taken to
+// go out today, and that delay can move the later ones.
 pub fn upcoming(register: Register, today: Date) -> List<Mailing> {
   future = closed_before(register, register.schedule.issues.size, today)
   future.mailings[register.mailings.size..]
 }
 
-// The mailing of a planned issue if it went out on another date, or none if it couldn't.
-pub fn if_mailed_on(register: Register, id: IssueId, date: Date, today: Date) -> Mailing? {
-  var future = closed_before(register, id, today)
-  future.apply(:close_issue(id, date), today) catch _ { return none }
-  future.mailings[id]
+// What an issue's mailing would be after this change, or none if the change would be refused.
+pub fn if_changed(register: Register, change: Change, id: IssueId, today: Date) -> Mailing? {
+  var changed = copy register
+  changed.apply(change, today) catch _ { return none }
+  closed_before(changed, id + 1, today).mailings.get(id)
 }
 
 fn closed_before(register: Register, end: IssueId, today: Date) -> Register {

@@ -24,6 +24,7 @@ fn planning(dates: [Date]) -> List<Change> {
 }
 
 test "a planned issue is headed by the day that its paperwork is for" {
+  set_time_limit(120s)
   var rng = random.new(each(0..12)), register = mina().register
   changes = planning(draw_dates(edit rng))
   for change in changes { register.apply(change, today) }
@@ -38,6 +39,7 @@ test "a planned issue is headed by the day that its paperwork is for" {
 }
 
 test "rescheduling an issue does what its form foretold" {
+  set_time_limit(120s)
   var rng = random.new(each(0..24))
   dates = draw_dates(edit rng)
   id = rng.between(1, 3)

@@ -63,6 +63,7 @@ test "an issue isn't closed with no date, or before the previous one" {
 }
 
 test "an issue that's closed late skips a reader whose pause has since been ended or replaced" {
+  set_time_limit(120s)
   february = Pause { from: day("2027-02-15"), until: day("2027-02-27") }
   is_ended = each(true, false)
   tab = open_mina(

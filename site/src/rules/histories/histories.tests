@@ -27,8 +27,13 @@ fn Pair.record(edit self, change: Change, today: Date) -> Refusal? {
 
   if change is :close_issue(id, date) {
     papers = expected_papers(@model, date)
-    expect forecast.if_mailed_on(@daybook.register, id, date, today).map(papers_of) == papers
+    expect forecast.if_changed(@daybook.register, change, id, today).map(papers_of) == papers
     @mailed.push(papers)
+  }
+
+  if change is :reschedule_issue(id, _) {
+    papers = expected_forecast(next, today)[id - next.closed]
+    expect forecast.if_changed(@daybook.register, change, id, today).map(papers_of) == papers
   }
 
   expect refusal_of(edit @daybook, change, today) is none
