@@ -30,6 +30,19 @@ test "a giver whose name is typed out isn't entered twice" {
   expect column(tab, 3) == ["4", "8"] and column(tab, 4) == ["4", "6"]
 }
 
+test "a gift can be from a new giver who has a reader's name, and the note then goes to them" {
+  tab = open_mina("/people/4")
+  tab.click("Add issues")
+  tab.type("Number of issues", "1")
+  tab.click("It's a gift")
+  tab.type("From", "Nour")
+  tab.click("This is someone else")
+  tab.type("New giver's email", "other.nour@example.com")
+  tab.click("Save")
+  tab.visit("/issues/1?paper=notes")
+  expect tab.texts(css(".notes hgroup")) == ["Teta teta@example.com", "Nour other.nour@example.com"]
+}
+
 test "a gift needs a reader, and one giver who is someone else" {
   tab = open_mina("/givers", changes: [:add_reader(Contact { name: "Nour" }, :pickup(0))])
   tab.click("Record a gift")
