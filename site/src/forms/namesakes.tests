@@ -1,0 +1,61 @@
+// Wherever a person is named, a name that's taken is pointed out, and can be someone else's.
+import json
+import test_tabs { BrowserTab, css }
+import ../browsing { open_mina }
+import ../rules/daybook { Daybook }
+import ../rules/mina { mina }
+import ./drafts
+
+with test_tabs
+
+type Way = new_reader | renaming | gift_to_a_reader | gift_from_givers
+
+// Fills in a form, and returns the label of the button that saves it.
+fn fill_in(tab: BrowserTab, way: Way, name: Str) -> Text {
+  match way {
+    :new_reader => {
+      tab.visit("/people")
+      tab.click("Add a reader")
+      tab.type("Street and building", "Rue Pasteur")
+      tab.type("Town or district", "Gemmayzeh")
+    }
+    :renaming => {
+      tab.visit("/people/3")
+      tab.click("Edit details")
+    }
+    :gift_to_a_reader => {
+      tab.visit("/people/1")
+      tab.click("Add issues")
+      tab.click("It's a gift")
+    }
+    :gift_from_givers => {
+      tab.visit("/givers")
+      tab.click("Record a gift")
+      tab.type("For", "Karim")
+    }
+  }
+
+  tab.type(if way is :new_reader | :renaming { "Name" } else { "From" }, name)
+  if way == :new_reader { "Add the reader" } else { "Save" }
+}
+
+test "every form that names a person can tell them from their namesake" {
+  set_time_limit(120s)
+  way = each(Way.all)
+
+  // These are the gift's own reader, another reader, and someone who only gives.
+  (namesake, name) = each((1, "Karim"), (0, "noûr"), (5, "TETA"))
+  tab = open_mina("/")
+  button = fill_in(tab, way, name)
+  expect tab.attribute(css("dialog .warning a"), "href") == "/people/{namesake}"
+  tab.click("This is someone else")
+  tab.click(button)
+
+  saved = json.decode<Daybook>(tab.stored(:unsent, "daybook") else panic("it has been saved"))
+  people = saved.register.people
+  expect drafts.people_named(people, name).size == 2
+  expect people[namesake].contact == mina().register.people[namesake].contact
+  if way is :gift_to_a_reader | :gift_from_givers {
+    expect people[1].account.purchases.last()?.payer == people.size - 1
+  }
+}
