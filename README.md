@@ -61,7 +61,7 @@ The limits on a purchase's size, a count of copies and the first number are chec
 - The mailing date decides who is paused and which address is used. A seasonal address wins over the usual one, even after a move. Moving abroad costs no issues. A reader has one pause at a time, and the issues that it skips aren't sent later. Ending or changing it leaves the days that have passed as they were, unless a pause is dated back over them.
 - Issues close in order. A delay that overtakes the following issue moves all the later ones by as many days. If the next issue is overdue, it's forecast as going out today, and that delay can move the later ones' forecasts too.
 - A closed issue keeps the addresses that it had, but shows people's present names and contact details.
-- A name that's already in the register has to be confirmed as someone else's. People are never deleted, and a bookshop can be dropped only when no reader picks up there. An issue that's closed with an earlier date still lists the parcels that went there on that day.
+- A name that's already in the register has to be confirmed as someone else's, and a gift is otherwise from the person who has it. People are never deleted, and a bookshop can be dropped only when no reader picks up there. An issue that's closed with an earlier date still lists the parcels that went there on that day.
 - No money is recorded. A purchase is of 1 to 99 issues, and a refund takes its unused ones off those bought.
 
 ## The code

@@ -87,10 +87,16 @@ fn DestinationDraft.address(self) -> Address {
 }
 
 // A name that was typed, or picked from the suggestions.
-pub data Choice { text: Text = "", picked: PersonId? = none }
+pub data Choice { text: Text = "", picked: PersonId? = none, is_someone_else: Bool = false }
 
-// Returns none if nobody has that name.
+// Someone who has the name that was typed, and so may or may not be the one who's meant.
+pub fn Choice.namesake(self, people: [Person]) -> PersonId? {
+  if @picked is none { people_named(people, @text).first() } else { none }
+}
+
+// Returns none if it's someone who isn't in the register.
 pub fn Choice.finish(self, people: [Person]) -> PersonId? {
+  if @is_someone_else { return none }
   if @picked is not none { return @picked }
   named = people_named(people, @text)
   if named.size > 1 {
@@ -110,7 +116,7 @@ pub data OrderDraft {
 }
 
 pub fn OrderDraft.has_new_giver(self, people: [Person]) -> Bool {
-  not @giver.text.is_blank() and people_named(people, @giver.text).is_empty()
+  @giver.is_someone_else or (not @giver.text.is_blank() and people_named(people, @giver.text).is_empty())
 }
 
 pub fn OrderDraft.finish(self, people: [Person]) -> Order {

@@ -4,6 +4,7 @@ import ../store
 import ../wording
 import ./drafts { Choice, OrderDraft }
 import ./forms { FormDialog }
+import ./person_fields { Namesake }
 import ./person_picker { PersonPicker }
 
 // Without a reader, it's for a gift, and asks whom that's for.
@@ -30,6 +31,9 @@ pub view OrderForm(reader: PersonId?) {
     }
     if @draft.is_gift {
       <PersonPicker label="From" choice={edit @draft.giver}/>
+      if @draft.giver.namesake(store.register.people) is some(id) {
+        <Namesake id={id} is_someone_else={edit @draft.giver.is_someone_else}/>
+      }
       if @draft.has_new_giver(store.register.people) {
         <label>"New giver's email" <input type="email" value={edit @draft.giver_email}/></label>
       }

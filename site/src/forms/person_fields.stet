@@ -1,4 +1,5 @@
 // The groups of fields that the forms about people share.
+import ../rules/ids { PersonId }
 import ../rules/whereabouts { Method }
 import ../store
 import ./drafts { ContactDraft, DestinationDraft }
@@ -9,19 +10,21 @@ pub view ContactFields(edit draft: ContactDraft, old_name: Str = "") {
     "Name" <input dir="auto" value={edit @draft.name} on.input={@draft.is_someone_else = false}/>
   </label>
   if @draft.namesake(store.register.people, old_name) is some(id) {
-    <div class="alert warning stack">
-      <p>
-        <a href="/people/{id}" on.click={forms.close()}>{store.register.name_of(id)}</a>
-        " is already in the register."
-      </p>
-      <label>
-        <input type="checkbox" checked={edit @draft.is_someone_else}/>"This is someone else"
-      </label>
-    </div>
+    <Namesake id={id} is_someone_else={edit @draft.is_someone_else}/>
   }
   <div class="pair">
     <label>"Email" <input type="email" value={edit @draft.email}/></label>
     <label>"Phone" <input type="tel" value={edit @draft.phone}/></label>
+  </div>
+}
+
+pub view Namesake(id: PersonId, edit is_someone_else: Bool) {
+  <div class="alert warning stack">
+    <p>
+      <a href="/people/{id}" on.click={forms.close()}>{store.register.name_of(id)}</a>
+      " is already in the register."
+    </p>
+    <label><input type="checkbox" checked={edit @is_someone_else}/>"This is someone else"</label>
   </div>
 }
 
