@@ -1,5 +1,7 @@
+import json
 import test_tabs { css, role }
 import ../browsing { balance, column, open_mina, print_run }
+import ../rules/mina { mina, today }
 import ../rules/person { Contact }
 
 with test_tabs
@@ -64,6 +66,28 @@ test "a gift needs a reader, and one giver who is someone else" {
     tab.press("enter")
     expect tab.is_visible(complaint)
   }
+}
+
+fn add_in_another_tab(tab: test_tabs.BrowserTab, name: Str) {
+  var daybook = mina()
+  daybook.record(:add_reader(Contact { name }, :pickup(0)), today)
+  tab.store(:unsent, "daybook", json.encode(daybook))
+}
+
+test "someone who was picked, and then undone in another tab, isn't taken for the next newcomer" {
+  set_time_limit(120s)
+  tab = open_mina("/givers")
+  (picked, typed) = each(("From", "For"), ("For", "From"))
+  tab.click("Record a gift")
+  tab.type(typed, "Hala")
+  add_in_another_tab(tab, "Jad")
+  tab.type(picked, "ja")
+  tab.click(role(:option))
+  tab.store(:unsent, "daybook", json.encode(mina()))
+  add_in_another_tab(tab, "Rima")
+  tab.click("Save")
+  expect tab.is_visible("Jad has been renamed or removed in another tab. Pick again.")
+  expect column(tab, 2) == ["Maya", "Karim, Maya"]
 }
 
 test "a number of issues that makes no sense isn't saved" {
