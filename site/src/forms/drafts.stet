@@ -96,6 +96,11 @@ pub fn Choice.namesake(self, people: [Person]) -> PersonId? {
 
 // Returns none if it's someone who isn't in the register.
 pub fn Choice.finish(self, people: [Person]) -> PersonId? {
+  // Whoever is chosen is in the register, under the name that the field shows.
+  claim if succeeds and result is some(id) {
+    id < people.size and name_key(people[id].contact.name) == name_key(@text)
+  }
+
   if @is_someone_else { return none }
   if @picked is not none { return @picked }
   named = people_named(people, @text)
