@@ -102,7 +102,11 @@ pub fn Choice.finish(self, people: [Person]) -> PersonId? {
   }
 
   if @is_someone_else { return none }
-  if @picked is not none { return @picked }
+  if @picked is some(id) {
+    if people.get(id)?.contact.name == @text { return id }
+    fail Mistake { message: "{@text} has been renamed or removed in another tab. Pick again." }
+  }
+
   named = people_named(people, @text)
   if named.size > 1 {
     fail Mistake { message: "Several people are called {@text.trim()}. Pick one from the list." }
@@ -112,7 +116,8 @@ pub fn Choice.finish(self, people: [Person]) -> PersonId? {
 }
 
 pub data OrderDraft {
-  reader: Choice,
+  fixed_reader: PersonId?,  // A form that's opened from a reader's page doesn't ask whom it's for.
+  reader: Choice = Choice {},
   is_gift: Bool,
   issues: IssueCount? = 4,
   giver: Choice = Choice {},
@@ -125,7 +130,8 @@ pub fn OrderDraft.has_new_giver(self, people: [Person]) -> Bool {
 }
 
 pub fn OrderDraft.finish(self, people: [Person]) -> Order {
-  reader = @reader.finish(people) else fail Mistake {
+  chosen = if @fixed_reader is none { @reader.finish(people) } else { @fixed_reader }
+  reader = chosen else fail Mistake {
     message: "Pick a reader from the list. If they're new, add them under Readers first.",
   }
 

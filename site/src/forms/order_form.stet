@@ -2,14 +2,14 @@
 import ../rules/ids { PersonId }
 import ../store
 import ../wording
-import ./drafts { Choice, OrderDraft }
+import ./drafts { OrderDraft }
 import ./forms { FormDialog }
 import ./person_fields { Namesake }
 import ./person_picker { PersonPicker }
 
 // Without a reader, it's for a gift, and asks whom that's for.
 pub view OrderForm(reader: PersonId?) {
-  var draft = OrderDraft { reader: Choice { picked: reader }, is_gift: reader is none }
+  var draft = OrderDraft { fixed_reader: reader, is_gift: reader is none }
 
   fn save() {
     order = @draft.finish(store.register.people) catch mistake {
@@ -20,6 +20,7 @@ pub view OrderForm(reader: PersonId?) {
   }
 
   title = reader.map(id => "Issues for {store.register.name_of(id)}") else "A gift"
+  recipient = if reader is none { @draft.reader.picked } else { reader }
 
   <FormDialog title={title} button="Save" on.save={save()}>
     if reader is none {
@@ -39,8 +40,10 @@ pub view OrderForm(reader: PersonId?) {
       }
       <label>"Message for the card" <input dir="auto" value={edit @draft.message}/></label>
     }
-    if @draft.reader.picked is some(id) and @draft.issues is some(issues) {
-      owed = store.register.people[id].account.owed()
+    if recipient is some(id)
+        and store.register.people.get(id) is some(person)
+        and @draft.issues is some(issues) {
+      owed = person.account.owed()
       if owed > 0 {
         <p class="alert">
           "This follows the {wording.issues(owed)} already owed, making {owed + issues}, with one copy of each."
