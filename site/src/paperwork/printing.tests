@@ -2,9 +2,9 @@
 import test_tabs { BrowserTab, css, role }
 import ../browsing { column, open_mina, print_run }
 import ../rules/change { Change, Order }
-import ../rules/mina { mina }
+import ../rules/mina { mina, today }
 import ../rules/person { Contact }
-import ../rules/whereabouts { Address }
+import ../rules/whereabouts { Address, Move }
 
 with test_tabs
 
@@ -56,6 +56,21 @@ test "every name on a long packing list is printed" {
   expect tab.texts(css("tbody tr"))[300] == "Reader 299 299 Rue Fakhreddine, Saida No. 8 0"
   expect_inside(tab, "tbody tr", ".packing-list")
   expect_inside(tab, ".packing-list", "main")
+}
+
+// An address in Beirut often comes as a link to a map.
+const map_link = "https://www.google.com/maps/place/Rue+Bliss/@33.8994722,35.4813056,17z/data=!3m1!4b1!4m4!3m3!8m2!3d33.8994722!4d35.4813056"
+
+test "a link in an address doesn't push what to pack off the sheet" {
+  set_time_limit(120s)
+  home = Address { street: "Rue Bliss {map_link}", town: "Hamra" }
+  tab = open_mina("/issues/1", changes: [
+    :person(0, :move(Move { from: today, to: :courier(home) })),
+  ])
+  tab.resize(718, 1047)
+  tab.set_printing(true)
+  expect column(tab, 3) == ["No. 8", "No. 8", "No. 8"]
+  expect_inside(tab, "tbody tr > *", "main")
 }
 
 test "every label is printed, with nothing above the first" {
