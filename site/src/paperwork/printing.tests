@@ -1,9 +1,10 @@
 // What reaches the paper. On a screen, a long packing list draws only the rows that are in view.
 import test_tabs { BrowserTab, css, role }
 import ../browsing { column, open_mina, print_run }
-import ../rules/change { Change, Order }
+import ../rules/change { Change, Magazine, Order }
 import ../rules/mina { mina, today }
 import ../rules/person { Contact }
+import ../rules/shop { Shop }
 import ../rules/whereabouts { Address, Move }
 
 with test_tabs
@@ -96,4 +97,23 @@ test "every renewal note is printed, without its buttons" {
   expect tab.texts(css(".letter")).map(letter => "{letter.cut(',').0}")
     == payers.map(name => "Dear {name}")
   expect_inside(tab, ".notes article", "main")
+}
+
+test "every paper fits the sheet, whatever has been typed in any field" {
+  set_time_limit(120s)
+  word = "W".repeat(150)
+  contact = Contact { name: word, email: word, phone: word }
+  tab = open_mina("/issues/1?paper={each("lists", "labels", "notes")}", changes: [
+    :set_up(Magazine { name: word, spares: 10 }, 7),
+    :retitle_issue(1, word),
+    :edit_shop(0, Shop { name: word, address: word, sale_copies: 5 }),
+    :add_reader(contact, :airmail(Address { street: word, town: word }, word)),
+    :buy(Order { reader: 6, payer: :newcomer(contact), issues: 1, message: word }),
+  ])
+  tab.resize(718, 1047)
+  tab.set_printing(true)
+
+  expect tab.has_text(css("[role=tabpanel]"), word)
+  expect_inside(tab, "[role=tabpanel] :is(h2, p, b, a, small, td):not(.screen-only *)", "main")
+  expect not tab.overflows_horizontally(css("[role=tabpanel]"))
 }
