@@ -1,4 +1,4 @@
-.packing-list { margin-top: 2rem; }
+.packing-list { margin-top: 2rem; overflow-wrap: anywhere; }
 .packing-list > .row { margin-bottom: 0.6rem; break-after: avoid; }
 h2 { font-size: 1.2rem; }
 a { color: inherit; font-weight: 600; text-decoration: none; }

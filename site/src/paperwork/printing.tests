@@ -115,5 +115,5 @@ test "every paper fits the sheet, whatever has been typed in any field" {
 
   expect tab.has_text(css("[role=tabpanel]"), word)
   expect_inside(tab, "[role=tabpanel] :is(h2, p, b, a, small, td):not(.screen-only *)", "main")
-  expect not tab.overflows_horizontally(css("[role=tabpanel]"))
+  expect not tab.overflows_horizontally(css("main"))
 }

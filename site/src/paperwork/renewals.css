@@ -5,6 +5,6 @@
   margin-top: 1.5rem;
 }
 
-article { break-inside: avoid; }
+article { break-inside: avoid; overflow-wrap: anywhere; }
 h2 { font-size: 1.2rem; }
 .letter { flex: 1; font: 1rem / 1.4 var(--font-heading); white-space: pre-line; }
