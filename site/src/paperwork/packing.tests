@@ -2,6 +2,7 @@ import test_tabs { css }
 import ../browsing { column, open_mina, print_run }
 import ../rules/change { Change, Magazine }
 import ../rules/dates { day }
+import ../rules/person { Contact }
 import ../rules/shop { Shop }
 import ../rules/whereabouts { Move }
 
@@ -63,6 +64,14 @@ test "the spreadsheet has every parcel and the copies for sale" {
     `Pickup at Waraq,Maya,"Waraq, Rue Gouraud",,1,No. 8–9,Gift card: 4 issues from Nour. “Mabrouk”`,
     `Pickup at Waraq,Waraq,Rue Gouraud,,5,No. 8–9 to sell,`,
   ]
+}
+
+// Without the mark, a spreadsheet reads these as 3123456 and 9.71501E+11.
+test "the spreadsheet marks a phone number as text" {
+  phone = each("03123456", "+971501234567")
+  tab = open_mina("/issues/1", changes: [:person(0, :set_contact(Contact { name: "Nour", phone }))])
+  tab.click("Lists as CSV")
+  expect tab.downloads()[0].text().contains(",\"'{phone}\",")
 }
 
 test "an issue that doesn't exist says so" {
