@@ -59,7 +59,7 @@ test "the spreadsheet has every parcel and the copies for sale" {
   expect tab.downloads()[0].text().trim().split_text("\r\n").list() == [
     "\u{FEFF}List,Name,Address,Phone,Copies,Contents,Enclose",
     `Beirut courier,Hala,"Rue Alam, Badaro",,1,replacement of No. 7,`,
-    `Beirut courier,Nour,"Rue Bliss, Hamra",03 123 456,1,No. 8–9,`,
+    `"Beirut courier","Nour","Rue Bliss, Hamra","'03 123 456","1","No. 8–9",""`,
     `"Airmail","Karim","4 rue Oberkampf, Paris, France","","2","No. 8–9 + replacement of No. 7",""`,
     `Pickup at Waraq,Maya,"Waraq, Rue Gouraud",,1,No. 8–9,Gift card: 4 issues from Nour. “Mabrouk”`,
     `Pickup at Waraq,Waraq,Rue Gouraud,,5,No. 8–9 to sell,`,
