@@ -126,7 +126,8 @@ pub data OrderDraft {
 }
 
 pub fn OrderDraft.has_new_giver(self, people: [Person]) -> Bool {
-  @giver.is_someone_else or (not @giver.text.is_blank() and people_named(people, @giver.text).is_empty())
+  @giver.is_someone_else
+    or (not @giver.text.is_blank() and people_named(people, @giver.text).is_empty())
 }
 
 pub fn OrderDraft.finish(self, people: [Person]) -> Order {

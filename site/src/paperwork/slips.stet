@@ -44,7 +44,8 @@ pub fn heading(list: PackingList) -> Text {
 
 pub fn spreadsheet(register: Register, mailing: Mailing) -> Text {
   // A spreadsheet would take a phone number for a quantity, and drop its 0 or round it.
-  var sheet = csv.Writer.for_people(',', columns: [:words, :words, :words, :codes, :general, :words, :words])
+  var sheet =
+    csv.Writer.for_people(',', columns: [:words, :words, :words, :codes, :general, :words, :words])
   sheet.write_row(["List", "Name", "Address", "Phone", "Copies", "Contents", "Enclose"])
   for list in mailing.packing_lists() {
     for parcel in list.parcels {

@@ -127,6 +127,12 @@ pub fn Register.apply(edit self, change: Change, today: Date) {
     }
   }
 
+  // Someone who is new has bought nothing, and has never been paused.
+  claim every id in old @people.size..@people.size {
+    @people[id].account.purchases.is_empty()
+      and every date: Date { not @people[id].is_paused(date) }
+  }
+
   // Nothing but their own pauses decides on which days someone is paused.
   claim if succeeds {
     every id, person in old @people {
