@@ -2,12 +2,17 @@
 import json
 import test_tabs { BrowserTab, css, open_tab }
 import ./rules/change { Change }
+import ./rules/daybook { Daybook }
 import ./rules/mina { mina, today }
 
 // Opens the page on Mina's register, after any further changes.
 pub fn open_mina(address: Str, changes: [Change] = []) -> BrowserTab {
   var daybook = mina()
   for change in changes { daybook.record(change, today) }
+  open_daybook(address, daybook)
+}
+
+pub fn open_daybook(address: Str, daybook: Daybook) -> BrowserTab {
   tab = open_tab("/")
   tab.store(:unsent, "daybook", json.encode(daybook))
   tab.visit(address)

@@ -1,0 +1,67 @@
+// Closing an issue with a mailing date that isn't today.
+import test_tabs { BrowserTab, css }
+import ../browsing { balance, column, open_daybook, open_mina, print_run }
+import ../rules/change { Change, Order }
+import ../rules/dates { day }
+import ../rules/mina { mina, today }
+
+with test_tabs
+
+const hala_buys = Change.buy(Order { reader: 4, payer: :known(4), issues: 4 })
+const karim_buys = Change.buy(Order { reader: 1, payer: :known(1), issues: 4 })
+const nour_loses_a_copy = Change.person(0, :mark_copy(0, :lost))
+
+fn close(tab: BrowserTab, label: Str, date: Str) {
+  tab.click("Close {label}")
+  tab.type("Mailing date", date)
+  tab.click("Close the issue")
+}
+
+fn account_of(tab: BrowserTab, reader: Int) -> Text {
+  tab.visit("/people/{reader}")
+  balance(tab)
+}
+
+test "a late closing leaves a later purchase and a later loss for the next issue" {
+  set_time_limit(120s)
+  tab = open_mina("/", changes: [hala_buys, nour_loses_a_copy])
+  close(tab, "No. 8", "2027-02-20")
+  expect print_run(tab) == "18 3 0 5 10"
+  expect account_of(tab, 4) == "5 1 4"
+  tab.visit("/people/0")
+  expect tab.is_visible("Replacement owed")
+  tab.visit("/")
+  expect print_run(tab) == "20 4 1 5 10"
+}
+
+test "a closing includes what was recorded on its mailing date" {
+  set_time_limit(120s)
+  tab = open_mina("/", changes: [hala_buys, nour_loses_a_copy])
+  close(tab, "No. 8", "2027-03-01")
+  expect print_run(tab) == "20 4 1 5 10"
+  expect account_of(tab, 4) == "5 2 3"
+}
+
+test "a late double takes only what had been bought, and doesn't ask someone who has renewed" {
+  set_time_limit(120s)
+  (date, owed_after, account) = each(("2027-02-20", "4", "6 2 4"), ("2027-03-01", "3", "6 3 3"))
+  tab = open_mina("/", changes: [karim_buys, :set_double(1, true)])
+  close(tab, "No. 8–9", date)
+  expect column(tab, 1)[1] == "Karim" and column(tab, 3)[1] == "No. 8–9"
+  expect column(tab, 4)[1] == owed_after
+  tab.click("Renewal notes")
+  expect tab.texts(css(".notes h2")) == ["Nour"]
+  expect account_of(tab, 1) == account
+}
+
+test "a late closing sends an earlier loss's replacement alone to someone who has bought since" {
+  set_time_limit(120s)
+  var daybook = mina()
+  daybook.record(:person(4, :mark_copy(0, :lost)), day("2027-02-20"))
+  daybook.record(hala_buys, today)
+  tab = open_daybook("/", daybook)
+  close(tab, "No. 8", "2027-02-20")
+  expect print_run(tab) == "19 3 1 5 10"
+  expect column(tab, 1)[0] == "Hala" and column(tab, 3)[0] == "replacement of No. 7"
+  expect account_of(tab, 4) == "5 1 4"
+}
