@@ -114,6 +114,15 @@ pub fn Register.apply(edit self, change: Change, today: Date) {
     @mailings.size == old @mailings.size
   }
 
+  // Nobody pays for a mailing with issues that they bought after it had gone.
+  claim if change is :close_issue(_, date) {
+    every id, person in old @people {
+      every at, purchase in person.account.purchases {
+        purchase.date <= date or @people[id].account.purchases[at] == purchase
+      }
+    }
+  }
+
   // What has been mailed is never rewritten.
   claim @mailings.size >= old @mailings.size
   claim every issue, mailing in old @mailings { identical(@mailings[issue], mailing) }

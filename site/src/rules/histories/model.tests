@@ -9,7 +9,7 @@ import ../shop { Shop }
 import ../whereabouts { Destination, Season }
 
 // There's a ticket for each issue that's owed. The first of a purchase has its size and message.
-pub data Ticket { purchase: Int, payer: Size, card: (Int, Text)? }
+pub data Ticket { purchase: Int, payer: Size, bought_on: Date, card: (Int, Text)? }
 
 pub data Member {
   name: Text,
@@ -22,6 +22,7 @@ pub data Member {
   purchases: Int = 0,
   used: Int = 0,
   copies: Map<Size, Fate> = Map(),
+  lost_on: Map<Size, Date> = Map(),  // When each copy was last recorded as lost.
 }
 
 pub data Plan { title: Text, date: Date, is_double: Bool = false }
@@ -48,7 +49,13 @@ pub fn Member.home(self, date: Date) -> Destination? {
 
 // The tickets that this issue would use up.
 pub fn Member.tickets_for(self, plan: Plan) -> List<Ticket> {
-  @tickets[..min(@tickets.size, if plan.is_double { 2 } else { 1 })]
+  in_time = @tickets.filter(ticket => ticket.bought_on <= plan.date)
+  in_time[..min(in_time.size, if plan.is_double { 2 } else { 1 })]
+}
+
+// The lost copies that this issue's parcel would replace.
+pub fn Member.losses_for(self, plan: Plan) -> List<Size> {
+  @copies.keys().filter(issue => @copies[issue] == :lost and @lost_on[issue] <= plan.date)
 }
 
 pub fn Model.after(self, change: Change, today: Date) -> Model {
@@ -74,7 +81,7 @@ fn Model.apply(edit self, change: Change, today: Date) {
       if id >= @members.size { fail Refusal.unknown }
       @members[id].apply(what, today)
     }
-    :buy(order) => @buy(order)
+    :buy(order) => @buy(order, today)
     :add_shop(shop) => @shops.push(shop)
     :edit_shop(id, shop) => {
       if id >= @shops.size { fail Refusal.unknown }
@@ -124,7 +131,7 @@ fn Model.check_planned(self, id: Size) {
   if id < @closed { fail Refusal.issue_closed }
 }
 
-fn Model.buy(edit self, order: Order) {
+fn Model.buy(edit self, order: Order, today: Date) {
   if order.reader >= @members.size or @members[order.reader].first_home is none {
     fail Refusal.not_a_reader
   }
@@ -134,7 +141,7 @@ fn Model.buy(edit self, order: Order) {
   if payer >= @members.size { fail Refusal.unknown }
 
   edit reader = @members[order.reader]
-  ticket = Ticket { purchase: reader.purchases, payer, card: none }
+  ticket = Ticket { purchase: reader.purchases, payer, bought_on: today, card: none }
   reader.tickets.push(Ticket { ..ticket, card: (order.issues, order.message) })
   reader.tickets.grow_by(order.issues - 1, ticket)
   reader.purchases += 1
@@ -156,9 +163,7 @@ fn Member.places_from(self, today: Date) -> List<Destination> {
 
 fn Member.receive(edit self, id: Size, plan: Plan) {
   if @is_paused(plan.date) { return }
-  for issue in @copies.keys() {
-    if @copies[issue] == :lost { @copies[issue] = :replaced }
-  }
+  for issue in @losses_for(plan) { @copies[issue] = :replaced }
 
   spent = @tickets_for(plan).size
   @tickets.remove_range(0, spent)
@@ -205,6 +210,7 @@ fn Member.apply(edit self, change: PersonChange, today: Date) {
       was = @copies.get(issue) else fail Refusal.copy_unchanged
       if (was == :lost) == (fate == :lost) { fail Refusal.copy_unchanged }
       @copies[issue] = fate
+      if fate == :lost { @lost_on[issue] = today }
     }
   }
 

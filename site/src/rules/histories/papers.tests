@@ -33,7 +33,7 @@ pub fn expected_papers(model: Model, date: Date) -> Papers {
   var parcels = List<Parcel>(), paused = List<Size>()
   for id, member in model.members {
     if member.is_paused(date) {
-      if not member.tickets.is_empty() { paused.push(id) }
+      if not member.tickets_for(plan).is_empty() { paused.push(id) }
     } else if expected_parcel(id, member, plan) is some(parcel) {
       parcels.push(parcel)
     }
@@ -60,7 +60,7 @@ pub fn expected_papers(model: Model, date: Date) -> Papers {
 
 fn expected_parcel(reader: Size, member: Member, plan: Plan) -> Parcel? {
   spent = member.tickets_for(plan)
-  lost = member.copies.keys().filter(issue => member.copies[issue] == :lost)
+  lost = member.losses_for(plan)
   if spent.is_empty() and lost.is_empty() { return none }
 
   var gift_cards = List<GiftCard>()
@@ -81,7 +81,7 @@ fn expected_parcel(reader: Size, member: Member, plan: Plan) -> Parcel? {
     owed_after: left,
     replacements: lost.sorted(),
     gift_cards,
-    renewal_payer: if left < 2 { member.tickets.last()?.payer } else { none },
+    renewal_payer: if left < 2 and not spent.is_empty() { member.tickets.last()?.payer } else { none },
   }
 }
 

@@ -2,7 +2,7 @@
 import time { Date }
 import ../change { Change }
 import ../refusal { Refusal }
-import ./model { Model }
+import ./model { Model, Plan }
 import ./papers { expected_papers }
 import ./publisher { Publisher, history_length }
 
@@ -15,6 +15,9 @@ type HardCase =
   | mailed_on_last_day_of_pause
   | mailed_in_an_earlier_pause
   | two_bookshops_with_parcels
+  | bought_after_the_mailing
+  | lost_after_the_mailing
+  | double_short_of_a_later_purchase
   | refund_of_a_begun_purchase
   | canceled_move
   | delay_that_moves_others
@@ -23,6 +26,8 @@ type HardCase =
 fn cases_in_mailing(model: Model, date: Date) -> List<(HardCase, Bool)> {
   papers = expected_papers(model, date)
   parcels = papers.parcels
+  plan = Plan { ..model.plans[model.closed], date }
+  present = model.members.filter(member => not member.is_paused(date))
   homes = parcels.filter(parcel => not parcel.is_seasonal)
   [
     (:replacement_alone_in_season, parcels.any(it => it.credits == 0 and it.is_seasonal)),
@@ -38,6 +43,18 @@ fn cases_in_mailing(model: Model, date: Date) -> List<(HardCase, Bool)> {
     (
       :two_bookshops_with_parcels,
       Set.of(parcels.map(it => it.to).filter(to => to is :pickup(_))).size > 1,
+    ),
+    (
+      :bought_after_the_mailing,
+      present.any(it => (it.tickets.first()?.bought_on else date) > date),
+    ),
+    (
+      :lost_after_the_mailing,
+      present.any(it => it.copies.count((_, fate) => fate == :lost) > it.losses_for(plan).size),
+    ),
+    (
+      :double_short_of_a_later_purchase,
+      plan.is_double and parcels.any(it => it.credits == 1 and it.owed_after > 0),
     ),
   ]
 }
