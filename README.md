@@ -9,17 +9,6 @@ A subscription register for a magazine that publishes when it can, and so sells 
 
 Serve it at the top of a site, with index.html for any address that isn't a file.
 
-## Questions for the owner
-
-The brief doesn't settle these, and each could cost a reader or the magazine something.
-
-1. **Should an issue that's closed with an earlier date leave out what was recorded since?** The date decides only pauses and addresses. Someone who subscribed after it is still charged and listed, and a copy that was lost since is marked as replaced. Seasonal addresses are today's, and a bookshop that has since been dropped can be listed. That's right if you pack from those lists, and wrong if the parcels have already gone. Closing before you pack avoids it.
-2. **Should a refund that ends a subscription bring a renewal note?** It brings none. If a second gift is refunded after the first has run out, nobody is ever asked to renew.
-3. **Should undo ask first, or have a redo?** It has neither, so a double click on **Undo the last entry** takes back two entries for good.
-4. **Should closing question a date that's far ahead?** A slip such as 2072 is accepted, and moves every later issue. Mending it means undoing everything back to that entry.
-5. **Should a reader be able to have a second pause waiting?** Entering one replaces the pause that's running or planned.
-6. **Should a bookshop's box have a label?** It has none, and if no reader picks up there, only the CSV gives its address.
-
 ## Using it
 
 The first visit shows a made-up magazine to play with. **Start your own** clears it.
@@ -39,14 +28,15 @@ The register is kept in one browser and nowhere else, so download backups under 
 These hold for every register and every change, by the claims in site/src/rules/. The proofs cover calls that return. That a fair change is accepted, and doesn't panic, is only tested. So is that the addresses, double numbers, bookshops' orders and spares on file are those that were entered. They end at the values that the screens are given, so all that's drawn, printed or downloaded is only tested too.
 
 - **Accounts.** For each reader, issues bought equal issues fulfilled plus issues owed. Nobody is owed less than nothing, or is charged twice for an issue. A purchase isn't drawn on until the earlier ones are used up.
-- **What's owed** starts at none, goes up by each purchase, and down by each refund. Closing an issue takes one from a reader who isn't paused, or two for a double, and stops at none. Nothing else changes it: not a delay, a pause, a move, or losing or replacing a copy.
-- **Who gets a parcel.** A closed issue has one parcel for each reader who was owed an issue or a replacement and wasn't paused, and none for anyone else. It holds one copy of the issue if they were owed any, and otherwise none. So overlapping gifts send no duplicate, and a reader with one issue left gets a double number. Its figures for what's charged and what's left agree with the account.
+- **What's owed** starts at none, goes up by each purchase, and down by each refund. Closing an issue takes one from a reader who isn't paused, or two for a double, as far as their purchases up to the mailing date go. Nothing else changes it: not a delay, a pause, a move, or losing or replacing a copy.
+- **Late closings.** No closing charges a purchase, or replaces a loss, that was recorded after its mailing date. A copy that was lost twice goes by the later day. Closings that an earlier version saved still use all that had been recorded when they were entered.
+- **Who gets a parcel.** A closed issue has one parcel for each reader who wasn't paused, and was still owed an issue or a replacement from on or before the mailing date, and none for anyone else. It holds one copy of the issue if they had such an issue left, and otherwise none. So overlapping gifts send no duplicate, and a reader with one issue left gets a double number. Its figures for what's charged and what's left agree with the account, and what's left includes later purchases.
 - **Pauses.** A pause includes its first and last days, and only a reader's own pauses decide when they're paused. Ending or changing one leaves the days that have passed as they were, unless a pause is dated back over them. Pause entries that an earlier version saved still replace all of that reader's earlier pauses.
 - **Where it goes.** Every parcel, even one of replacements alone, goes to the seasonal address for the mailing's month. Without one, it goes where the reader's latest move up to that day led, or else to their first address. Nobody has two seasonal addresses for one month.
-- **Lost copies.** A parcel replaces all of its reader's lost copies, no others, and none twice. Closing marks them as replaced, so they don't go again unless they're lost again. Nothing else alters a copy's state but marking that very copy.
-- **Renewals.** A new copy that leaves one issue or none asks for a renewal, and no other parcel does. It asks whoever paid for the last issue owed, and a purchase keeps the payer that its order named. Each of them gets one note, with each of their ending subscriptions once and nobody else's.
+- **Lost copies.** A parcel replaces all of its reader's copies that were lost by the mailing date, no others, and none twice. Closing marks them as replaced, so they don't go again unless they're lost again. Nothing else alters a copy's state but marking that very copy.
+- **Renewals.** A new copy that leaves one issue or none, counting later purchases, asks for a renewal, and no other parcel does. It asks whoever paid for the last issue owed, and a purchase keeps the payer that its order named. Each of them gets one note, with each of their ending subscriptions once and nobody else's.
 - **Packing lists.** Each parcel is on exactly one list, and that list is headed by its way of delivery or its bookshop. A bookshop with copies to sell has a list. The order of the lists and their rows, and that a list isn't split in two, are only tested.
-- **The print run** is a copy for each reader who is due one, the lost copies of those who aren't paused, the copies for bookshops that haven't been dropped, and the spares. The packing lists and the spares add up to it. How the replacements divide among back issues is only tested.
+- **The print run** is a copy for each reader who is due one, the replacements in the parcels, the copies for bookshops that haven't been dropped, and the spares. The packing lists and the spares add up to it. How the replacements divide among back issues is only tested.
 - **Issues** stay in order of date. How far a delay moves the later ones is only tested.
 - **History.** A refused change alters nothing, and no later change alters a closed issue's parcels or print run. Undo can still reopen it.
 
@@ -56,7 +46,7 @@ It's also proved, as far as Stet's model of a page goes, that `store.replace_all
 
 Besides what's named above, that's gift cards, numbering, dropping a bookshop, forecasts, undo, saving and backups.
 
-- **rules/histories/** takes the daybook and a plain model through generated histories of 160 changes. They have every kind of change, up to three bookshops, passing days, backdating and undo. After each change, the two have to agree on any refusal, on the accounts and issues, and on the parcels, lists, notes and print run of every closed and planned issue. reach.tests checks that the histories meet the hard cases. The model was written from this page and with the code in view, so both could share a misreading of the brief.
+- **rules/histories/** takes the daybook and a plain model through generated histories of 240 changes. They have every kind of change, up to three bookshops, passing days, backdating and undo. After each change, the two have to agree on any refusal, on the accounts and issues, and on the parcels, lists, notes and print run of every closed and planned issue. reach.tests checks that the histories meet the hard cases. The model was written from this page and with the code in view, so both could share a misreading of the brief.
 - **paperwork/printing.tests** prints lists, labels and notes for over 300 readers, and expects every name, at the width of an A4 sheet, and prints each with a very long word in every field. It uses Chromium's print styles, so nothing tests page breaks or the Print button's dialog.
 - **screens/delays.tests** draws schedules with overdue issues, and expects each issue's heading and its Reschedule form to agree with the forecast.
 - The other page tests read back figures that were worked out by hand.
@@ -69,8 +59,12 @@ The limits on a purchase's size, a count of copies and the first number are chec
 
 - A double number is charged when it's closed. Declaring it shows at once what each reader will be owed after it, and the print runs that follow. For a reader with one issue left, the second half is free, and counts as neither bought nor fulfilled.
 - The print run is the readers' copies, the replacements, the bookshops' copies to sell and the spares. A replacement is a copy of the lost issue, and goes in the reader's next parcel unless you mark it as replaced from the spares. No stock is counted.
+- A refund that ends a subscription brings no renewal note.
 - Purchases are used in the order they were bought. A gift's first copy has a card.
 - A renewal note goes with each copy that leaves one issue or none. It's for whoever paid for the end of the subscription, so a giver isn't asked if another purchase follows theirs.
+- The mailing date is the day that the parcels went. A purchase or a loss that was recorded after it waits for the next parcel, so a double costs one issue if only one had been bought by then.
+- **A late closing can't look back at everything.** Refunds, seasonal addresses, bookshops' orders and spares count as they stand when it's entered, and a bookshop that has since been dropped can still be listed.
+- Purchases and losses are dated by the computer's clock. If a wrong clock dates a purchase in the future, the reader's later purchases wait behind it until that day, or until it's refunded.
 - The mailing date decides who is paused and which address is used. A seasonal address wins over the usual one, even after a move. Moving abroad costs no issues. A reader has one pause at a time, and the issues that it skips aren't sent later.
 - Issues close in order. A delay that overtakes the following issue moves all the later ones by as many days. If the next issue is overdue, it's forecast as going out today, and that delay can move the later ones' forecasts too.
 - A closed issue keeps the addresses that it had, but shows people's present names and contact details.

@@ -24,7 +24,7 @@ pub fn tell(register: Register, change: Change) -> Text {
     :set_double(id, true) => "Declared No. {schedule.number(id)} a double number."
     :set_double(id, false) => "Made No. {schedule.number(id)} a single number again."
     :drop_issue(id) => "Dropped No. {schedule.number(id)} from the plan."
-    :close_issue(id, _) => "Closed {schedule.label(id)}, with a print run of {register.mailings[id].print_run().total()}."
+    :mail_issue(id, _) | :legacy_close(id, _) => "Closed {schedule.label(id)}, with a print run of {register.mailings[id].print_run().total()}."
   }
 }
 

@@ -62,14 +62,14 @@ pub view CloseForm(id: IssueId) {
   <FormDialog
     title="Close {store.register.schedule.label(id)}"
     button="Close the issue"
-    on.save={if forms.save(:close_issue(id, @date else return)) { router.push("/issues/{id}") }}
+    on.save={if forms.save(:mail_issue(id, @date else return)) { router.push("/issues/{id}") }}
   >
     <p class="muted">
       "This takes the issue off what its readers are owed, and fixes its packing lists and renewal notes. "
-      "The date decides who is paused, and which address each copy goes to."
+      "The date is the day that the parcels go. It decides who is paused, which address each copy goes to, and which purchases and lost copies count."
     </p>
     <DateField label="Mailing date" date={edit @date}/>
-    if @date is some(day) { <Consequences id={id} change={:close_issue(id, day)}/> }
+    if @date is some(day) { <Consequences id={id} change={:mail_issue(id, day)}/> }
   </FormDialog>
 }
 

@@ -35,7 +35,7 @@ test "an old note says if its subscription has been renewed" {
 test "a note stays marked as renewed once the renewal has been used up" {
   tab = open_mina("/issues/0?paper=notes", changes: [
     :buy(Order { reader: 4, payer: :known(4), issues: 1 }),
-    :close_issue(1, day("2027-04-01")),
+    :mail_issue(1, day("2027-04-01")),
   ])
   expect tab.texts(css(".notes .alert")) == ["Hala's subscription has been renewed since."]
   tab.visit("/issues/1?paper=notes")

@@ -22,8 +22,19 @@ pub data Purchase {
 pub type Fate = sent | lost | replaced
 pub Fate is Json
 
-// One copy that went out, and how many of the reader's issues it used.
-pub data Delivery { issue: IssueId, credits: Size, fate: Fate = :sent }
+// A mailing leaves out the purchases and losses that were recorded after its cutoff, which is its
+// mailing date. Nothing can be recorded after this one.
+pub const no_cutoff = Date { year: 9999, month: 12, day: 31 }
+
+// One copy that went out, and how many of the reader's issues it used. `marked_on` is the day that
+// the publisher last recorded its fate.
+pub data Delivery { issue: IssueId, credits: Size, fate: Fate = :sent, marked_on: Date? = none }
+
+pub fn Delivery.is_lost_by(self, cutoff: Date) -> Bool {
+  claim result == (@fate == :lost and not (@marked_on is some(day) and day > cutoff))
+
+  @fate == :lost and (@marked_on else cutoff) <= cutoff
+}
 
 pub type Account {
   pub readonly purchases: List<Purchase> = [],
@@ -83,17 +94,45 @@ pub fn Account.refund(edit self, position: Size) -> Bool {
   true
 }
 
-// A reader with one issue left still gets a double number, and pays just that one for it.
-pub fn Account.credits_for(self, span: Span) -> Size { min(span, @owed()) }
+// The issues that a mailing can draw on. Purchases are used strictly in turn, so if a wrong clock
+// has dated one too late, those behind it wait too.
+pub spec fn usable(purchases: [Purchase], cutoff: Date) -> Int {
+  end = purchases.find_where(p => p.left > 0 and p.date > cutoff) else purchases.size
+  purchases[..end].sum(p => p.left)
+}
 
-pub fn Account.deliver(edit self, issue: IssueId, span: Span) {
-  proved require @owed() > 0
+// While the clock runs forward, that's all that's left of the purchases up to the cutoff.
+pub proof fn earlier_purchases_are_usable(purchases: [Purchase], cutoff: Date) {
+  require every later in 0..purchases.size {
+    every earlier in 0..later { purchases[earlier].date <= purchases[later].date }
+  }
+
+  claim usable(purchases, cutoff) == purchases.sum(p => if p.date <= cutoff { p.left } else { 0 })
+}
+
+// A reader with one issue left still gets a double number, and pays just that one for it.
+pub fn Account.credits_for(self, span: Span, cutoff: Date) -> Size {
+  claim result == min(span, usable(@purchases, cutoff)) and result <= @owed()
+
+  end = @purchases.find_where(p => p.left > 0 and p.date > cutoff) else @purchases.size
+  min(span, @purchases[..end].sum(p => p.left))
+}
+
+// Whether nothing has been taken from the purchases that were recorded after the cutoff.
+pub spec fn spares_later_purchases(before: [Purchase], after: [Purchase], cutoff: Date) -> Bool {
+  after.size == before.size and every at, was in before { was.date <= cutoff or after[at] == was }
+}
+
+pub fn Account.deliver(edit self, issue: IssueId, span: Span, cutoff: Date) {
+  proved require usable(@purchases, cutoff) > 0
   proved require every delivery in @deliveries { delivery.issue < issue }
   claim @bought() == old @bought()
-  claim @owed() == max(0, old @owed() - span)
-  claim @deliveries == old @deliveries + [Delivery { issue, credits: old @credits_for(span) }]
+  claim @owed() == old @owed() - min(span, usable(old @purchases, cutoff))
+  claim spares_later_purchases(old @purchases, @purchases, cutoff)
+  claim @deliveries
+    == old @deliveries + [Delivery { issue, credits: old @credits_for(span, cutoff) }]
 
-  credits = @credits_for(span)
+  credits = @credits_for(span, cutoff)
   use_oldest(edit @purchases)
   if credits == 2 { use_oldest(edit @purchases) }
   @deliveries.push(Delivery { issue, credits })
@@ -115,8 +154,8 @@ pub fn Account.purchases_begun_by(self, credits: Int) -> List<Purchase> {
   begun
 }
 
-// Whoever paid for the reader's next issue.
-pub fn Account.next_payer(self) -> PersonId? { @purchases.first_where(p => p.left > 0)?.payer }
+// The purchase that the reader's next issue comes from.
+pub fn Account.next_purchase(self) -> Purchase? { @purchases.first_where(p => p.left > 0) }
 
 // Whether this payer bought the last of the issues that are still owed.
 pub spec fn Account.ends_with(self, payer: PersonId) -> Bool {
@@ -139,11 +178,14 @@ pub fn Account.renewal_payer(self) -> PersonId? {
   @purchases.last_where(p => p.issues > 0)?.payer
 }
 
-// Whether these issues are all of the copies that are lost, with no others, and none twice.
-pub spec fn are_the_lost(issues: [IssueId], deliveries: [Delivery]) -> Bool {
-  has_all = every delivery in deliveries { delivery.fate != :lost or issues.has(delivery.issue) }
+// Whether these issues are all of the copies lost by the cutoff, with no others, and none twice.
+pub spec fn are_the_lost(issues: [IssueId], deliveries: [Delivery], cutoff: Date) -> Bool {
+  has_all = every delivery in deliveries {
+    not delivery.is_lost_by(cutoff) or issues.has(delivery.issue)
+  }
+
   has_no_others = every issue in issues {
-    deliveries.any(d => d.issue == issue and d.fate == :lost)
+    deliveries.any(d => d.issue == issue and d.is_lost_by(cutoff))
   }
 
   has_none_twice = every later in 0..issues.size {
@@ -154,10 +196,10 @@ pub spec fn are_the_lost(issues: [IssueId], deliveries: [Delivery]) -> Bool {
 }
 
 // The issues that the reader is waiting to have replaced.
-pub fn Account.lost_issues(self) -> List<IssueId> {
-  claim are_the_lost(result, @deliveries)
+pub fn Account.lost_issues(self, cutoff: Date = no_cutoff) -> List<IssueId> {
+  claim are_the_lost(result, @deliveries, cutoff)
 
-  @deliveries.filter(d => d.fate == :lost).map(d => d.issue)
+  @deliveries.filter(d => d.is_lost_by(cutoff)).map(d => d.issue)
 }
 
 // A lost copy turns up or is replaced, and a replacement can be lost in its turn.
@@ -167,19 +209,25 @@ table can_become(from: Fate, to: Fate) -> Bool {
   _                  | _                  => false
 }
 
-// Whether that issue's copy has met this fate, and all the other copies are as they were.
-pub spec fn is_marked(before: [Delivery], after: [Delivery], issue: IssueId, fate: Fate) -> Bool {
+// Whether that issue's copy has met this fate today, and all the other copies are as they were.
+pub spec fn is_marked(
+  before: [Delivery],
+  after: [Delivery],
+  issue: IssueId,
+  fate: Fate,
+  today: Date,
+) -> Bool {
   after.size == before.size and every at, was in before {
-    after[at] == if was.issue == issue { Delivery { ..was, fate } } else { was }
+    after[at] == if was.issue == issue { Delivery { ..was, fate, marked_on: today } } else { was }
   }
 }
 
 // Returns false if the reader was never sent that issue, or its copy can't meet that fate.
-pub fn Account.mark(edit self, issue: IssueId, fate: Fate) -> Bool {
+pub fn Account.mark(edit self, issue: IssueId, fate: Fate, today: Date) -> Bool {
   // Losing or replacing a copy uses no credit.
   claim @purchases == old @purchases and @fulfilled() == old @fulfilled()
   claim result or identical(self, old self)
-  claim if result { is_marked(old @deliveries, @deliveries, issue, fate) }
+  claim if result { is_marked(old @deliveries, @deliveries, issue, fate, today) }
 
   // Only a copy that went out can be lost, and only a lost one can turn up or be replaced.
   claim result == any was in old @deliveries {
@@ -188,22 +236,23 @@ pub fn Account.mark(edit self, issue: IssueId, fate: Fate) -> Bool {
 
   position = @deliveries.find_where(d => d.issue == issue) else return false
   if not can_become(@deliveries[position].fate, fate) { return false }
-  @deliveries[position].fate = fate
+  @deliveries[position] = Delivery { ..@deliveries[position], fate, marked_on: today }
   true
 }
 
-// Whether each copy that was lost is now replaced, and the others are as they were.
-pub spec fn are_replaced(before: [Delivery], after: [Delivery]) -> Bool {
+// Whether each copy that was lost by the cutoff is now replaced, and the others are as they were.
+pub spec fn are_replaced(before: [Delivery], after: [Delivery], cutoff: Date) -> Bool {
   after.size >= before.size and every at, was in before {
-    after[at] == if was.fate == :lost { Delivery { ..was, fate: :replaced } } else { was }
+    after[at] == if was.is_lost_by(cutoff) { Delivery { ..was, fate: :replaced } } else { was }
   }
 }
 
-pub fn Account.replace_lost(edit self) {
+pub fn Account.replace_lost(edit self, cutoff: Date) {
   claim @purchases == old @purchases and @fulfilled() == old @fulfilled()
-  claim every delivery in @deliveries { delivery.fate != :lost }
-  claim @deliveries.size == old @deliveries.size and are_replaced(old @deliveries, @deliveries)
+  claim every delivery in @deliveries { not delivery.is_lost_by(cutoff) }
+  claim @deliveries.size == old @deliveries.size
+    and are_replaced(old @deliveries, @deliveries, cutoff)
 
   @deliveries =
-    @deliveries.map(d => if d.fate == :lost { Delivery { ..d, fate: :replaced } } else { d })
+    @deliveries.map(d => if d.is_lost_by(cutoff) { Delivery { ..d, fate: :replaced } } else { d })
 }

@@ -1,5 +1,6 @@
 import ./dates { day }
 
+const today = day("2027-03-01")
 const reader = 0
 const aunt = 1
 const friend = 2
@@ -16,13 +17,13 @@ fn figures(account: Account) -> (Int, Int, Int) {
 
 test "a double number uses two issues" {
   var account = account_of([(reader, 5)])
-  account.deliver(0, 2)
+  account.deliver(0, 2, today)
   expect figures(account) == (5, 2, 3)
 }
 
 test "a reader with one issue left gets a double number, and starts afresh on renewing" {
   var account = account_of([(reader, 1)])
-  account.deliver(0, 2)
+  account.deliver(0, 2, today)
   expect figures(account) == (1, 1, 0)
   account.buy(reader, 4, day("2027-02-01"))
   expect figures(account) == (5, 1, 4)
@@ -32,14 +33,34 @@ test "gifts are used in the order they were bought, even within a double number"
   var account = account_of([(aunt, 1), (friend, 4)])
   expect account.purchases_begun_by(1).map(p => p.payer) == [aunt]
   expect account.purchases_begun_by(2).map(p => p.payer) == [aunt, friend]
-  account.deliver(0, 2)
+  account.deliver(0, 2, today)
   expect account.purchases.map(p => p.left) == [0, 3]
   expect account.deliveries.size == 1 and account.purchases_begun_by(2).is_empty()
 }
 
+test "a purchase that a wrong clock dated too late holds up those behind it, until it's refunded" {
+  var account = account_of([(reader, 1)])
+  account.buy(aunt, 4, day("2072-01-01"))
+  account.buy(friend, 4, day("2027-01-02"))
+  account.deliver(0, 2, today)
+  expect account.purchases.map(p => p.left) == [0, 4, 4] and account.credits_for(2, today) == 0
+  expect account.refund(1)
+  expect account.credits_for(2, today) == 2
+}
+
+test "a copy that's lost a second time goes by the later day" {
+  var account = account_of([(reader, 4)])
+  account.deliver(7, 1, today)
+  expect account.mark(7, :lost, day("2027-03-02"))
+  expect account.mark(7, :sent, day("2027-03-03"))
+  expect account.mark(7, :lost, day("2027-03-10"))
+  expect account.lost_issues(cutoff: day("2027-03-09")) == []
+  expect account.lost_issues(cutoff: day("2027-03-10")) == [7]
+}
+
 test "a refund takes back only what's unused, and only once" {
   var account = account_of([(reader, 4)])
-  account.deliver(0, 1)
+  account.deliver(0, 1, today)
   expect account.refund(0)
   expect figures(account) == (1, 1, 0) and account.purchases[0].refunded == 3
   expect not account.refund(0)
@@ -55,14 +76,14 @@ test "a giver who had the whole gift refunded isn't asked to renew it" {
 
 test "a copy can be lost, replaced and lost again, at no cost" {
   var account = account_of([(reader, 4)])
-  account.deliver(7, 1)
-  expect not account.mark(6, :lost)
-  expect not account.mark(7, :replaced)
+  account.deliver(7, 1, today)
+  expect not account.mark(6, :lost, today)
+  expect not account.mark(7, :replaced, today)
   for _ in 0..2 {
-    expect account.mark(7, :lost)
-    expect not account.mark(7, :lost)
+    expect account.mark(7, :lost, today)
+    expect not account.mark(7, :lost, today)
     expect account.lost_issues() == [7]
-    account.replace_lost()
+    account.replace_lost(today)
     expect account.lost_issues().is_empty() and figures(account) == (4, 1, 3)
   }
 }

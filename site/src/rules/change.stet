@@ -49,9 +49,11 @@ pub type Change =
   | reschedule_issue(id: IssueId, date: Date)
   | set_double(id: IssueId, is_double: Bool)
   | drop_issue(IssueId)
-  | close_issue(id: IssueId, date: Date)
+  | mail_issue(id: IssueId, date: Date)  // Closes it, as of the day that its parcels went.
+  // Only older daybooks have this one, which also uses what was recorded after its date.
+  | legacy_close(id: IssueId, date: Date)
 
-pub Change is Json
+pub Change is Json { legacy_close as "close_issue" }
 
 // The bookshop that this change would send a reader's copies to.
 pub fn Change.pickup_shop(self) -> ShopId? {

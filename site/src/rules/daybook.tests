@@ -65,6 +65,23 @@ test "an older daybook's pauses are forgotten as they were, so its closed issues
   }
 }
 
+test "an older daybook's closing still uses what was recorded after its date" {
+  plans: List<Text> = [`{"plan_issue":["","2027-01-05"]}`, `{"plan_issue":["","2027-01-06"]}`]
+  first: List<Text> = [
+    `{"close_issue":[0,"2027-01-05"]}`,
+    `{"person":[0,{"mark_copy":[0,"lost"]}]}`,
+  ]
+  for (second, owed, copies) in [
+    (`{"close_issue":[1,"2027-01-06"]}`, 1, 2),
+    (`{"mail_issue":[1,"2027-01-06"]}`, 2, 0),
+  ] {
+    daybook = read(saved_changes[..6] + plans + first + [second]) else panic("it's valid")
+    expect daybook.register.people[0].account.owed() == owed
+    expect daybook.register.mailings[1].parcels.sum(parcel => parcel.copies()) == copies
+    expect json.encode(daybook).contains(second)
+  }
+}
+
 test "a daybook that breaks a rule isn't read" {
   expect read(saved_changes + [`{"close_issue":[0,"2027-03-02"]}`]) is none
   expect read(saved_changes + [`{"buy":{"reader":9,"payer":{"known":0},"issues":4}}`]) is none
@@ -76,7 +93,7 @@ test "undo takes back the entry that it was offered for, and no other" {
   var daybook = example()
   daybook.record(:plan_issue("Rain", day("2027-06-01")), today)
   planned = daybook.bookmark()
-  daybook.record(:close_issue(1, day("2027-06-01")), today)
+  daybook.record(:mail_issue(1, day("2027-06-01")), today)
   closed = daybook.bookmark()
   expect not daybook.undo(planned)
   expect daybook.undo(closed)

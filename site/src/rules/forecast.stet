@@ -27,7 +27,7 @@ fn closed_before(register: Register, end: IssueId, today: Date) -> Register {
     date = max(future.schedule.issues[id].date, today)
 
     // This fails only if an issue would slip past the end of the calendar.
-    future.apply(:close_issue(id, date), today) catch _ { break }
+    future.apply(:mail_issue(id, date), today) catch _ { break }
   }
 
   future

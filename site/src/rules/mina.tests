@@ -47,7 +47,7 @@ pub fn mina() -> Daybook {
     :plan_issue("Salt", day("2026-10-01")),
     :plan_issue("Rain", day("2027-04-01")),
     :plan_issue("Stairs", day("2027-07-01")),
-    :close_issue(0, day("2026-10-01")),
+    :mail_issue(0, day("2026-10-01")),
   ]
 
   var daybook = Daybook()

@@ -1,8 +1,8 @@
 // What each reader gets in a mailing.
 import time { Date }
-import ./account { Span, are_the_lost }
+import ./account { Span, are_the_lost, usable }
 import ./ids { IssueId, PersonId }
-import ./person { Person, owed_to }
+import ./person { Person, charge_to, owed_to }
 import ./whereabouts { Destination }
 
 // A renewal note goes out with each copy that leaves a reader this many issues, or fewer.
@@ -47,46 +47,55 @@ spec fn is_addressed_to(parcel: Parcel, person: Person, date: Date) -> Bool {
 }
 
 // A new copy that leaves one issue or none asks for a renewal, from whoever bought the last issue.
-spec fn asks_the_right_payer(parcel: Parcel, person: Person, span: Span) -> Bool {
-  if 0 < owed_to(person) <= span + 1 {
+spec fn asks_the_right_payer(parcel: Parcel, person: Person) -> Bool {
+  if parcel.credits > 0 and parcel.owed_after <= 1 {
     parcel.renewal_payer is some(payer) and person.account.ends_with(payer)
   } else {
     parcel.renewal_payer is none
   }
 }
 
-// A reader gets a parcel if they're owed an issue or a replacement, unless they're paused.
-spec fn is_due_a_parcel(person: Person, date: Date) -> Bool {
-  has_lost_a_copy = person.account.deliveries.any(delivery => delivery.fate == :lost)
-  person.is_reader() and not person.is_paused(date) and (owed_to(person) > 0 or has_lost_a_copy)
+// A reader gets a parcel if they were owed an issue or a replacement by the cutoff, unless they're
+// paused.
+spec fn is_due_a_parcel(person: Person, date: Date, cutoff: Date) -> Bool {
+  has_lost_a_copy = person.account.deliveries.any(delivery => delivery.is_lost_by(cutoff))
+  has_an_issue = usable(person.account.purchases, cutoff) > 0
+  person.is_reader() and not person.is_paused(date) and (has_an_issue or has_lost_a_copy)
 }
 
-spec fn is_packed_for(parcel: Parcel, person: Person, span: Span, date: Date) -> Bool {
+spec fn is_packed_for(
+  parcel: Parcel,
+  person: Person,
+  span: Span,
+  date: Date,
+  cutoff: Date,
+) -> Bool {
   opaque
 
-  parcel.credits == min(span, owed_to(person))
-    and parcel.owed_after == max(0, owed_to(person) - span)
+  parcel.credits == charge_to(person, span, cutoff)
+    and parcel.owed_after == owed_to(person) - parcel.credits
     and is_addressed_to(parcel, person, date)
-    and are_the_lost(parcel.replacements, person.account.deliveries)
-    and asks_the_right_payer(parcel, person, span)
+    and are_the_lost(parcel.replacements, person.account.deliveries, cutoff)
+    and asks_the_right_payer(parcel, person)
 }
 
-pub fn pack(reader: PersonId, person: Person, span: Span, date: Date) -> Parcel? {
-  claim (result is not none) == is_due_a_parcel(person, date)
+pub fn pack(reader: PersonId, person: Person, span: Span, date: Date, cutoff: Date) -> Parcel? {
+  claim (result is not none) == is_due_a_parcel(person, date, cutoff)
   claim if result is some(parcel) {
-    parcel.reader == reader and is_packed_for(parcel, person, span, date)
+    parcel.reader == reader and is_packed_for(parcel, person, span, date, cutoff)
   }
 
   // The parcel says what closing will leave owed, and only asks the last payer to renew.
   claim if result is some(parcel) {
-    parcel.owed_after == max(0, person.account.owed() - span)
+    parcel.owed_after == person.account.owed() - charge_to(person, span, cutoff)
       and (parcel.renewal_payer is none or parcel.renewal_payer == person.account.renewal_payer())
   }
 
   // A lost copy isn't forgotten, even if the subscription has run out.
   claim if person.is_reader() and not person.is_paused(date) {
     every delivery in person.account.deliveries {
-      delivery.fate != :lost or (result is some(parcel) and parcel.replacements.has(delivery.issue))
+      not delivery.is_lost_by(cutoff)
+        or (result is some(parcel) and parcel.replacements.has(delivery.issue))
     }
   }
 
@@ -96,14 +105,14 @@ pub fn pack(reader: PersonId, person: Person, span: Span, date: Date) -> Parcel?
   }
 
   // No subscription runs out without a note to someone.
-  claim if result is some(parcel) and 0 < person.account.owed() <= span {
+  claim if result is some(parcel) and 0 < person.account.owed() <= parcel.credits {
     parcel.renewal_payer is not none
   }
 
   whereabouts = try person.whereabouts
   account = person.account
-  credits = account.credits_for(span)
-  replacements = account.lost_issues()
+  credits = account.credits_for(span, cutoff)
+  replacements = account.lost_issues(cutoff)
   if person.is_paused(date) or (credits == 0 and replacements.is_empty()) { return none }
 
   owed_after = account.owed() - credits
@@ -113,7 +122,7 @@ pub fn pack(reader: PersonId, person: Person, span: Span, date: Date) -> Parcel?
     reader,
     to: whereabouts.destination_on(date),
     is_seasonal: whereabouts.season_on(date) is not none,
-    is_gift: account.next_payer() is some(payer) and payer != reader,
+    is_gift: credits > 0 and account.next_purchase()?.payer != reader,
     credits,
     owed_after,
     replacements,
@@ -126,14 +135,11 @@ pub fn pack(reader: PersonId, person: Person, span: Span, date: Date) -> Parcel?
   }
 }
 
-// Everyone who is owed an issue and isn't paused gets exactly one copy, however many gifts they
-// have and however few issues they have left. Nobody else gets one.
-pub spec fn copies_due(person: Person, date: Date) -> Int {
-  if person.is_reader() and person.account.owed() > 0 and not person.is_paused(date) {
-    1
-  } else {
-    0
-  }
+// Everyone who was owed an issue by the cutoff and isn't paused gets exactly one copy, however many
+// gifts they have and however few issues they have left. Nobody else gets one.
+pub spec fn copies_due(person: Person, date: Date, cutoff: Date) -> Int {
+  has_an_issue = usable(person.account.purchases, cutoff) > 0
+  if person.is_reader() and has_an_issue and not person.is_paused(date) { 1 } else { 0 }
 }
 
 pub spec fn copies_packed(parcels: [Parcel], reader: Int) -> Int {
@@ -141,9 +147,9 @@ pub spec fn copies_packed(parcels: [Parcel], reader: Int) -> Int {
 }
 
 // A paused reader's replacements wait for them.
-pub spec fn replacements_due(person: Person, date: Date) -> Int {
+pub spec fn replacements_due(person: Person, date: Date, cutoff: Date) -> Int {
   if not person.is_reader() or person.is_paused(date) { return 0 }
-  person.account.deliveries.count(delivery => delivery.fate == :lost)
+  person.account.deliveries.count(delivery => delivery.is_lost_by(cutoff))
 }
 
 pub spec fn new_copies(parcels: [Parcel]) -> Int { parcels.count(parcel => parcel.credits > 0) }
@@ -160,41 +166,51 @@ pub spec fn are_in_order(parcels: [Parcel]) -> Bool {
 }
 
 // Whether those who are due a parcel have one each, nobody else has any, and all are packed right.
-pub spec fn are_packed_for(parcels: [Parcel], people: [Person], span: Span, date: Date) -> Bool {
+pub spec fn are_packed_for(
+  parcels: [Parcel],
+  people: [Person],
+  span: Span,
+  date: Date,
+  cutoff: Date,
+) -> Bool {
   has_one_each = every id, person in people {
-    parcels.count(parcel => parcel.reader == id) == Int(is_due_a_parcel(person, date))
+    parcels.count(parcel => parcel.reader == id) == Int(is_due_a_parcel(person, date, cutoff))
   }
 
   has_one_each and every parcel in parcels {
-    parcel.reader < people.size and is_packed_for(parcel, people[parcel.reader], span, date)
+    parcel.reader < people.size and is_packed_for(parcel, people[parcel.reader], span, date, cutoff)
   }
 }
 
-pub fn pack_all(people: [Person], span: Span, date: Date) -> List<Parcel> {
-  claim are_packed_for(result, people, span, date)
-  claim new_copies(result) == people.sum(person => copies_due(person, date))
-  claim back_copies(result) == people.sum(person => replacements_due(person, date))
+pub fn pack_all(people: [Person], span: Span, date: Date, cutoff: Date) -> List<Parcel> {
+  claim are_packed_for(result, people, span, date, cutoff)
+  claim new_copies(result) == people.sum(person => copies_due(person, date, cutoff))
+  claim back_copies(result) == people.sum(person => replacements_due(person, date, cutoff))
   claim are_in_order(result) and every parcel in result { copies_in(parcel) > 0 }
   claim every parcel in result {
     people.get(parcel.reader)?.whereabouts?.destination_on(date) == parcel.to
   }
 
-  claim every id in 0..people.size { copies_packed(result, id) == copies_due(people[id], date) }
+  claim every id in 0..people.size {
+    copies_packed(result, id) == copies_due(people[id], date, cutoff)
+  }
 
   var parcels = List<Parcel>()
   for reader, person in people {
     invariant every parcel in parcels { parcel.reader < reader }
-    invariant are_packed_for(parcels, people[..reader], span, date)
-    invariant new_copies(parcels) == people[..reader].sum(it => copies_due(it, date))
-    invariant back_copies(parcels) == people[..reader].sum(it => replacements_due(it, date))
+    invariant are_packed_for(parcels, people[..reader], span, date, cutoff)
+    invariant new_copies(parcels) == people[..reader].sum(it => copies_due(it, date, cutoff))
+    invariant back_copies(parcels) == people[..reader].sum(it => replacements_due(it, date, cutoff))
     invariant are_in_order(parcels) and every parcel in parcels { copies_in(parcel) > 0 }
     invariant every parcel in parcels {
       people.get(parcel.reader)?.whereabouts?.destination_on(date) == parcel.to
     }
 
-    invariant every id in 0..reader { copies_packed(parcels, id) == copies_due(people[id], date) }
+    invariant every id in 0..reader {
+      copies_packed(parcels, id) == copies_due(people[id], date, cutoff)
+    }
 
-    if pack(reader, person, span, date) is some(parcel) { parcels.push(parcel) }
+    if pack(reader, person, span, date, cutoff) is some(parcel) { parcels.push(parcel) }
   }
 
   parcels

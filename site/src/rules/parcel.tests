@@ -14,7 +14,7 @@ fn reader_with(purchases: [(PersonId, IssueCount)]) -> Person {
 }
 
 fn parcel_for(person: Person, span: Span = 1, date: Str = "2027-02-01") -> Parcel? {
-  pack(nour, person, span, day(date))
+  pack(nour, person, span, day(date), day(date))
 }
 
 expect parcel_for(reader_with([])) is none
@@ -35,7 +35,7 @@ test "a gift's card goes in its first copy, and one's own subscription has none"
   var cards = List<Int>()
   for issue in 0..3 {
     cards.push(parcel_for(person)?.gift_cards.size else panic("Nour is owed a copy"))
-    person.receive(issue, 1, day("2027-02-01"))
+    person.receive(issue, 1, day("2027-02-01"), day("2027-02-01"))
   }
 
   expect cards == [0, 1, 0]
@@ -51,18 +51,18 @@ test "a pause includes its first and last days" {
 
 test "a lost last copy is replaced after the subscription has run out, with no second note" {
   var person = reader_with([(nour, 1)])
-  person.receive(0, 1, day("2027-01-10"))
-  expect person.account.mark(0, :lost)
+  person.receive(0, 1, day("2027-01-10"), day("2027-01-10"))
+  expect person.account.mark(0, :lost, day("2027-01-20"))
   parcel = parcel_for(person) else panic("a replacement is owed")
   expect parcel.replacements == [0] and parcel.copies() == 1 and parcel.renewal_payer is none
-  person.receive(1, 1, day("2027-02-01"))
+  person.receive(1, 1, day("2027-02-01"), day("2027-02-01"))
   expect parcel_for(person) is none
 }
 
 test "a replacement alone follows its reader through a season and a move" {
   var person = reader_with([(nour, 1)])
   today = day("2027-01-10")
-  person.receive(0, 1, today)
+  person.receive(0, 1, today, today)
   person.apply(:mark_copy(0, :lost), today)
   person.apply(:add_season(Season { first: 7, last: 8, to: :pickup(1) }), today)
   person.apply(:move(Move { from: day("2027-08-01"), to: :pickup(2) }), today)

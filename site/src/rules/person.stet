@@ -1,7 +1,9 @@
 // Someone in the register. One person can be a reader, a gift giver or both.
 import json { Json }
 import time { Date }
-import ./account { Account, Span, are_replaced, is_marked, keeps_payers }
+import ./account {
+  Account, Span, are_replaced, is_marked, keeps_payers, spares_later_purchases, usable,
+}
 import ./change { PersonChange }
 import ./ids { IssueId, ShopId }
 import ./refusal { Refusal }
@@ -51,6 +53,11 @@ pub fn Person.relies_on(self, shop: ShopId, date: Date) -> Bool {
 // This is `Account.owed` for claims, in which a sum can't overflow.
 pub spec fn owed_to(person: Person) -> Int { person.account.purchases.sum(p => p.left) }
 
+// What a mailing with this cutoff takes from a reader who isn't paused.
+pub spec fn charge_to(person: Person, span: Span, cutoff: Date) -> Int {
+  min(span, usable(person.account.purchases, cutoff))
+}
+
 pub spec fn issues_refunded(person: Person, change: PersonChange) -> Int {
   if change is :refund(purchase) { person.account.purchases.get(purchase)?.left else 0 } else { 0 }
 }
@@ -85,7 +92,7 @@ pub fn Person.apply(edit self, change: PersonChange, today: Date) {
   }
 
   claim if succeeds and change is :mark_copy(issue, fate) {
-    is_marked(old @account.deliveries, @account.deliveries, issue, fate)
+    is_marked(old @account.deliveries, @account.deliveries, issue, fate, today)
   } else {
     @account.deliveries == old @account.deliveries
   }
@@ -108,7 +115,9 @@ pub fn Person.apply(edit self, change: PersonChange, today: Date) {
     :legacy_pause(pause) => @pause_notes = [PauseNote { since: pause.from, pause }]
     :legacy_resume => @pause_notes = []
     :refund(purchase) => if not @account.refund(purchase) { fail Refusal.nothing_to_refund }
-    :mark_copy(issue, fate) => if not @account.mark(issue, fate) { fail Refusal.copy_unchanged }
+    :mark_copy(issue, fate) => if not @account.mark(issue, fate, today) {
+      fail Refusal.copy_unchanged
+    }
   }
 }
 
@@ -117,28 +126,29 @@ fn Person.change_places(edit self, refusal: Refusal, attempt: fn(edit Whereabout
   if not attempt(edit places) { fail refusal }
 }
 
-// Records what a mailing brought: the new issue if any is owed, and all the replacements.
-pub fn Person.receive(edit self, issue: IssueId, span: Span, date: Date) {
+// Records what a mailing brought: the new issue and the replacements that were owed by the cutoff.
+pub fn Person.receive(edit self, issue: IssueId, span: Span, date: Date, cutoff: Date) {
   proved require every delivery in @account.deliveries { delivery.issue < issue }
   claim identical(self, Person { ..old self, account: @account })
   claim every delivery in @account.deliveries { delivery.issue <= issue }
   claim @account.bought() == old @account.bought()
   claim keeps_payers(old @account.purchases, @account.purchases)
+  claim spares_later_purchases(old @account.purchases, @account.purchases, cutoff)
   claim if @is_paused(date) {
     identical(self, old self)
   } else {
-    @account.owed() == max(0, old @account.owed() - span)
+    @account.owed() == old @account.owed() - charge_to(old self, span, cutoff)
   }
 
-  claim @is_paused(date) or owed_to(self) == max(0, owed_to(old self) - span)
+  claim @is_paused(date) or owed_to(self) == owed_to(old self) - charge_to(old self, span, cutoff)
 
   // A copy that has been replaced isn't replaced again by the next mailing.
   claim if not @is_paused(date) {
-    are_replaced(old @account.deliveries, @account.deliveries)
-      and every delivery in @account.deliveries { delivery.fate != :lost }
+    are_replaced(old @account.deliveries, @account.deliveries, cutoff)
+      and every delivery in @account.deliveries { not delivery.is_lost_by(cutoff) }
   }
 
   if @is_paused(date) { return }
-  @account.replace_lost()
-  if @account.owed() > 0 { @account.deliver(issue, span) }
+  @account.replace_lost(cutoff)
+  if @account.credits_for(span, cutoff) > 0 { @account.deliver(issue, span, cutoff) }
 }

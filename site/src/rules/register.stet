@@ -1,6 +1,8 @@
 // The whole register, and the one way to change it.
 import time { Date }
-import ./account { Delivery, are_replaced, is_marked, keeps_payers }
+import ./account {
+  Delivery, Span, are_replaced, is_marked, keeps_payers, no_cutoff, spares_later_purchases,
+}
 import ./change { Change, Magazine, Order }
 import ./ids { IssueId, PersonId, ShopId }
 import ./mailing { Mailing }
@@ -8,7 +10,7 @@ import ./parcel {
   Parcel, are_packed_for, back_copies, copies_due, copies_packed, new_copies, pack_all,
   replacements_due,
 }
-import ./person { Person, is_paused_after, issues_refunded, owed_to }
+import ./person { Person, charge_to, is_paused_after, issues_refunded, owed_to }
 import ./refusal { Refusal }
 import ./schedule { Schedule }
 import ./shop { Shop }
@@ -50,32 +52,54 @@ pub fn Register.has_renewed_since(self, issue: IssueId, parcel: Parcel) -> Bool 
 }
 
 // Whether it's all that this register has to send with that issue on that date, and no more.
-spec fn is_mailing_of(mailing: Mailing, register: Register, issue: IssueId, date: Date) -> Bool {
+spec fn is_mailing_of(
+  mailing: Mailing,
+  register: Register,
+  issue: IssueId,
+  date: Date,
+  cutoff: Date,
+) -> Bool {
   is_double = register.schedule.issues.get(issue)?.is_double else return false
   mailing.issue == issue
     and mailing.date == date
     and mailing.shops == register.shops
     and mailing.spares == register.magazine.spares
-    and are_packed_for(mailing.parcels, register.people, if is_double { 2 } else { 1 }, date)
-    and new_copies(mailing.parcels) == register.people.sum(person => copies_due(person, date))
+    and are_packed_for(
+      mailing.parcels,
+      register.people,
+      if is_double { 2 } else { 1 },
+      date,
+      cutoff,
+    )
+    and new_copies(mailing.parcels)
+      == register.people.sum(person => copies_due(person, date, cutoff))
     and back_copies(mailing.parcels)
-      == register.people.sum(person => replacements_due(person, date))
+      == register.people.sum(person => replacements_due(person, date, cutoff))
 }
 
 // What would go out if the next issue were closed on this date.
-pub fn Register.mailing_on(self, issue: IssueId, date: Date) -> Mailing {
-  claim is_mailing_of(result, self, issue, date)
+pub fn Register.mailing_on(self, issue: IssueId, date: Date, cutoff: Date) -> Mailing {
+  claim is_mailing_of(result, self, issue, date, cutoff)
   claim every id in 0..@people.size {
-    copies_packed(result.parcels, id) == copies_due(@people[id], date)
+    copies_packed(result.parcels, id) == copies_due(@people[id], date, cutoff)
   }
 
+  span = @schedule.issues[issue].span()
   var paused = List<PersonId>()
   for id, person in @people {
-    if person.is_paused(date) and person.account.owed() > 0 { paused.push(id) }
+    if person.is_paused(date) and person.account.credits_for(span, cutoff) > 0 { paused.push(id) }
   }
 
-  parcels = pack_all(@people, @schedule.issues[issue].span(), date)
+  parcels = pack_all(@people, span, date, cutoff)
   Mailing(issue, date, parcels, paused, @shops, @magazine.spares)
+}
+
+spec fn span_of(register: Register, issue: IssueId) -> Span {
+  if register.schedule.issues[issue].is_double { 2 } else { 1 }
+}
+
+spec fn cutoff_of(closing: Change) -> Date {
+  if closing is :mail_issue(_, date) { date } else { no_cutoff }
 }
 
 // What someone is owed after a change. Delays, pauses, moves and lost copies never alter it.
@@ -85,19 +109,31 @@ spec fn owed_after(register: Register, change: Change, id: PersonId) -> Int {
   match change {
     :buy(order) if order.reader == id => owed + order.issues
     :person(who, person_change) if who == id => owed - issues_refunded(person, person_change)
-    :close_issue(issue, date) if not person.is_paused(date) =>
-      max(0, owed - if register.schedule.issues[issue].is_double { 2 } else { 1 })
+    :mail_issue(issue, date) if not person.is_paused(date) =>
+      owed - charge_to(person, span_of(register, issue), date)
+    :legacy_close(issue, date) if not person.is_paused(date) =>
+      max(0, owed - span_of(register, issue))
     else => owed
   }
 }
 
 // A copy's fate changes only when that very copy is marked, or a mailing replaces it.
-spec fn are_fates_after(person: Person, change: Change, id: PersonId, after: [Delivery]) -> Bool {
+spec fn are_fates_after(
+  person: Person,
+  change: Change,
+  id: PersonId,
+  today: Date,
+  after: [Delivery],
+) -> Bool {
   before = person.account.deliveries
   match change {
-    :person(who, :mark_copy(issue, fate)) if who == id => is_marked(before, after, issue, fate)
-    :close_issue(_, date) if not person.is_paused(date) => are_replaced(before, after)
-      and every delivery in after { delivery.fate != :lost }
+    :person(who, :mark_copy(issue, fate)) if who == id =>
+      is_marked(before, after, issue, fate, today)
+    :mail_issue(_, date) | :legacy_close(_, date) if not person.is_paused(date) => are_replaced(
+      before,
+      after,
+      cutoff_of(change),
+    ) and every delivery in after { not delivery.is_lost_by(cutoff_of(change)) }
     else => after == before
   }
 }
@@ -106,19 +142,28 @@ pub fn Register.apply(edit self, change: Change, today: Date) {
   claim if fails { identical(self, old self) }
 
   // Closing an issue adds the mailing that was due, and nothing else adds one.
-  claim if succeeds and change is :close_issue(issue, date) {
+  claim if succeeds and change is :mail_issue(issue, date) | :legacy_close(issue, date) {
     issue == old @mailings.size
       and @mailings.size == issue + 1
-      and is_mailing_of(@mailings[issue], old self, issue, date)
+      and is_mailing_of(@mailings[issue], old self, issue, date, cutoff_of(change))
   } else {
     @mailings.size == old @mailings.size
   }
 
   // Nobody pays for a mailing with issues that they bought after it had gone.
-  claim if change is :close_issue(_, date) {
+  claim if change is :mail_issue(_, date) {
     every id, person in old @people {
       every at, purchase in person.account.purchases {
         purchase.date <= date or @people[id].account.purchases[at] == purchase
+      }
+    }
+  }
+
+  // Nor is a copy taken to be replaced by a mailing that went before it was lost.
+  claim if change is :mail_issue(_, date) {
+    every id, person in old @people {
+      every at, delivery in person.account.deliveries {
+        (delivery.marked_on else date) <= date or @people[id].account.deliveries[at] == delivery
       }
     }
   }
@@ -132,7 +177,7 @@ pub fn Register.apply(edit self, change: Change, today: Date) {
 
   claim if succeeds {
     every id, person in old @people {
-      are_fates_after(person, change, id, @people[id].account.deliveries)
+      are_fates_after(person, change, id, today, @people[id].account.deliveries)
     }
   }
 
@@ -192,7 +237,8 @@ pub fn Register.apply(edit self, change: Change, today: Date) {
     :reschedule_issue(id, date) => @schedule.reschedule(id, date)
     :set_double(id, is_double) => @schedule.set_double(id, is_double)
     :drop_issue(id) => @schedule.drop(id)
-    :close_issue(id, date) => @close(id, date)
+    :mail_issue(id, date) => @close(id, date, date)
+    :legacy_close(id, date) => @close(id, date, no_cutoff)
   }
 }
 
@@ -218,15 +264,17 @@ fn Register.edit_shop(edit self, id: ShopId, shop: Shop, today: Date) {
   @shops[id] = shop
 }
 
-fn Register.close(edit self, issue: IssueId, date: Date) {
+fn Register.close(edit self, issue: IssueId, date: Date, cutoff: Date) {
   // The mailing has one copy for each reader who is due one, and none for anyone else.
   claim if succeeds {
     every id in 0..old @people.size {
-      copies_packed(@mailings[issue].parcels, id) == copies_due((old @people)[id], date)
+      copies_packed(@mailings[issue].parcels, id) == copies_due((old @people)[id], date, cutoff)
     }
   }
 
-  claim if succeeds { is_mailing_of(@mailings[issue], old self, issue, date) }
+  claim if succeeds {
+    is_mailing_of(@mailings[issue], old self, issue, date, cutoff)
+  }
 
   // The paperwork never disagrees with the accounts, and nobody is charged without a parcel.
   claim if succeeds {
@@ -242,18 +290,25 @@ fn Register.close(edit self, issue: IssueId, date: Date) {
     }
   }
 
-  spec closing = Change.close_issue(issue, date)
   claim if succeeds {
     @people.size == old @people.size and every id, person in old @people {
-      owed_to(@people[id]) == owed_after(old self, closing, id)
-        and are_fates_after(person, closing, id, @people[id].account.deliveries)
+      (was, now) = (person.account, @people[id].account)
+      if person.is_paused(date) {
+        now == was
+      } else {
+        owed_to(@people[id])
+            == owed_to(person) - charge_to(person, span_of(old self, issue), cutoff)
+          and spares_later_purchases(was.purchases, now.purchases, cutoff)
+          and are_replaced(was.deliveries, now.deliveries, cutoff)
+          and every delivery in now.deliveries { not delivery.is_lost_by(cutoff) }
+      }
     }
   }
 
   if issue >= @schedule.issues.size { fail Refusal.unknown }
-  mailing = @mailing_on(issue, date)
+  mailing = @mailing_on(issue, date, cutoff)
   @schedule.close(issue, date)
   span = @schedule.issues[issue].span()
   @mailings.push(mailing)
-  for edit person in @people { person.receive(issue, span, date) }
+  for edit person in @people { person.receive(issue, span, date, cutoff) }
 }

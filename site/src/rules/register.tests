@@ -45,14 +45,14 @@ test "a bookshop is retired only once its readers have left, and then takes no m
 
 test "an issue that's closed late still lists the bookshop that had its copy on the day" {
   var register = three_readers()
-  register.apply(:buy(Order { reader: 0, payer: :known(0), issues: 4 }), today)
+  register.apply(:buy(Order { reader: 0, payer: :known(0), issues: 4 }), day("2027-01-07"))
   for id in 0..3 {
     register.apply(:person(id, :move(Move { from: today, to: paris })), today)
   }
 
   register.apply(:edit_shop(0, Shop { ..register.shops[0], is_retired: true }), today)
   register.apply(:plan_issue("", today), today)
-  register.apply(:close_issue(0, day("2027-01-07")), today)
+  register.apply(:mail_issue(0, day("2027-01-07")), today)
 
   lists = register.mailings[0].packing_lists()
   expect lists.size == 1 and lists[0].shop?.name == "Waraq" and lists[0].copies() == 1
@@ -100,7 +100,7 @@ fn close_both(edit register: Register, edit models: List<Model>, is_double: Bool
   issue = register.mailings.size
   register.apply(:plan_issue("", today), today)
   register.apply(:set_double(issue, is_double), today)
-  register.apply(:close_issue(issue, today), today)
+  register.apply(:mail_issue(issue, today), today)
 
   mailing = register.mailings[issue]
   var total = 10

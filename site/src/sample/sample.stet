@@ -69,15 +69,15 @@ fn publishing(today: Date) -> List<(Int, Change)> {
     (-540, :plan_issue("Balconies", from(today, -520))),
     (-540, :plan_issue("The Generator", from(today, -430))),
     (-540, :plan_issue("Sea Level", from(today, -340))),
-    (-520, :close_issue(0, from(today, -520))),
-    (-410, :close_issue(1, from(today, -410))),
+    (-520, :mail_issue(0, from(today, -520))),
+    (-410, :mail_issue(1, from(today, -410))),
     (-330, :set_double(2, true)),
-    (-270, :close_issue(2, from(today, -270))),
+    (-270, :mail_issue(2, from(today, -270))),
     (-265, :plan_issue("Bread", from(today, -150))),
     (-265, :plan_issue("Night Shift", from(today, -70))),
-    (-150, :close_issue(3, from(today, -150))),
+    (-150, :mail_issue(3, from(today, -150))),
     (-100, :plan_issue("Staircases", from(today, -9))),
-    (-70, :close_issue(4, from(today, -70))),
+    (-70, :mail_issue(4, from(today, -70))),
     (-60, :plan_issue("Radio", from(today, 105))),
     (-60, :plan_issue("The Mountain", from(today, 195))),
     (-60, :plan_issue("Departures", from(today, 290))),

@@ -65,3 +65,9 @@ test "a late closing sends an earlier loss's replacement alone to someone who ha
   expect column(tab, 1)[0] == "Hala" and column(tab, 3)[0] == "replacement of No. 7"
   expect account_of(tab, 4) == "5 1 4"
 }
+
+test "an earlier version's late closing opens with the account that it gave then" {
+  closing = Change.legacy_close(1, day("2027-02-20"))
+  tab = open_mina("/people/1", changes: [karim_buys, :set_double(1, true), closing])
+  expect balance(tab) == "6 3 3"
+}

@@ -31,7 +31,7 @@ test "a declared double number shows in what will be owed" {
 }
 
 test "a double number that's sent for one last issue is explained" {
-  tab = open_mina("/people/1", changes: [:set_double(1, true), :close_issue(1, day("2027-03-01"))])
+  tab = open_mina("/people/1", changes: [:set_double(1, true), :mail_issue(1, day("2027-03-01"))])
   expect balance(tab) == "2 2 0" and tab.is_visible("No issues are left to send.")
   expect tab.texts(css(".deliveries small")) == [
     "Mar 1, 2027 · France · used 1 issue, with the other on the house",

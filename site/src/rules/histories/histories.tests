@@ -25,8 +25,8 @@ fn Pair.record(edit self, change: Change, today: Date) -> Refusal? {
     return refusal
   }
 
-  if change is :close_issue(id, date) {
-    papers = expected_papers(@model, date)
+  if change is :mail_issue(id, date) | :legacy_close(id, date) {
+    papers = expected_papers(@model, date, is_legacy: change is :legacy_close(_, _))
     expect forecast.if_changed(@daybook.register, change, id, today).map(papers_of) == papers
     @mailed.push(papers)
   }

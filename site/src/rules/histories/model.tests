@@ -25,7 +25,10 @@ pub data Member {
   lost_on: Map<Size, Date> = Map(),  // When each copy was last recorded as lost.
 }
 
-pub data Plan { title: Text, date: Date, is_double: Bool = false }
+pub data Plan { title: Text, date: Date, is_double: Bool = false, is_legacy: Bool = false }
+
+// An earlier version's closing took no notice of when anything was recorded.
+fn Plan.includes(self, recorded: Date) -> Bool { @is_legacy or recorded <= @date }
 
 pub data Model {
   first_number: Int = 1,
@@ -49,13 +52,13 @@ pub fn Member.home(self, date: Date) -> Destination? {
 
 // The tickets that this issue would use up.
 pub fn Member.tickets_for(self, plan: Plan) -> List<Ticket> {
-  in_time = @tickets.filter(ticket => ticket.bought_on <= plan.date)
+  in_time = @tickets.filter(ticket => plan.includes(ticket.bought_on))
   in_time[..min(in_time.size, if plan.is_double { 2 } else { 1 })]
 }
 
 // The lost copies that this issue's parcel would replace.
 pub fn Member.losses_for(self, plan: Plan) -> List<Size> {
-  @copies.keys().filter(issue => @copies[issue] == :lost and @lost_on[issue] <= plan.date)
+  @copies.keys().filter(issue => @copies[issue] == :lost and plan.includes(@lost_on[issue]))
 }
 
 pub fn Model.after(self, change: Change, today: Date) -> Model {
@@ -110,11 +113,12 @@ fn Model.apply(edit self, change: Change, today: Date) {
       if id + 1 < @plans.size { fail Refusal.not_last_issue }
       @plans.truncate(id)
     }
-    :close_issue(id, date) => {
+    :mail_issue(id, date) | :legacy_close(id, date) => {
       @check_planned(id)
       if id > @closed { fail Refusal.not_next_issue }
       @move_issue(id, date)
-      for edit member in @members { member.receive(id, @plans[id]) }
+      plan = Plan { ..@plans[id], is_legacy: change is :legacy_close(_, _) }
+      for edit member in @members { member.receive(id, plan) }
       @closed += 1
     }
   }

@@ -28,8 +28,8 @@ pub fn papers_of(mailing: Mailing) -> Papers {
 }
 
 // What the model's next issue would need if it went out on this date.
-pub fn expected_papers(model: Model, date: Date) -> Papers {
-  plan = Plan { ..model.plans[model.closed], date }
+pub fn expected_papers(model: Model, date: Date, is_legacy: Bool = false) -> Papers {
+  plan = Plan { ..model.plans[model.closed], date, is_legacy }
   var parcels = List<Parcel>(), paused = List<Size>()
   for id, member in model.members {
     if member.is_paused(date) {
@@ -81,7 +81,11 @@ fn expected_parcel(reader: Size, member: Member, plan: Plan) -> Parcel? {
     owed_after: left,
     replacements: lost.sorted(),
     gift_cards,
-    renewal_payer: if left < 2 and not spent.is_empty() { member.tickets.last()?.payer } else { none },
+    renewal_payer: if left < 2 and not spent.is_empty() {
+      member.tickets.last()?.payer
+    } else {
+      none
+    },
   }
 }
 
@@ -129,9 +133,7 @@ fn expected_notes(parcels: [Parcel]) -> List<RenewalNote> {
 pub fn expected_forecast(model: Model, today: Date) -> List<Papers> {
   next = model.plans.get(model.closed) else return []
   date = max(next.date, today)
-  later = model.after(:close_issue(model.closed, date), today) catch _ {
-    panic("it's the next one")
-  }
+  later = model.after(:mail_issue(model.closed, date), today) catch _ { panic("it's the next one") }
 
   [expected_papers(model, date)] + expected_forecast(later, today)
 }

@@ -9,7 +9,7 @@ import ../shop { Shop }
 import ../whereabouts { Address, Destination, Move, Season }
 import ./model { Member, Model }
 
-pub const history_length = 160
+pub const history_length = 240
 
 // With so few, each reader's moves, seasons, pauses and lost copies often meet.
 const most_members = 5
@@ -75,8 +75,10 @@ fn Publisher.change_of_plans(edit self, model: Model) -> Change {
     1 => :drop_issue(id)
     2..=3 => :set_double(id, @rng.chance(0.8))
     4..=5 => :reschedule_issue(id, @date(model))
-    6..=7 => :close_issue(id, @date(model))
-    else => :close_issue(id, model.plans.get(id)?.date else @today)
+    6 => :mail_issue(id, @date(model))
+    7 if @rng.chance(0.3) => :legacy_close(id, @date(model))
+    7 => :mail_issue(id, @borderline_date(model))
+    else => :mail_issue(id, model.plans.get(id)?.date else @today)
   }
 }
 
@@ -115,6 +117,24 @@ fn Publisher.date(edit self, model: Model) -> Date {
   }
 
   shifted(marked[@rng.below(marked.size)], @rng.between(-1, 1))
+}
+
+// A closing that's dated here only just includes or leaves out a purchase, a loss or a paused
+// reader.
+fn Publisher.borderline_date(edit self, model: Model) -> Date {
+  var days = List<Date>()
+  for member in model.members {
+    if member.tickets is [first, second, ..] and first.bought_on < second.bought_on {
+      days.push(second.bought_on)
+    }
+
+    days.extend(member.lost_on.values())
+    if member.pause?.until is some(last) { days.push(last) }
+  }
+
+  previous = model.plans[..model.closed].last()?.date
+  chosen = @rng.choice(days.filter(date => date >= (previous else date))) else @today
+  shifted(chosen, -@rng.below(2))
 }
 
 fn Publisher.destination(edit self, model: Model) -> Destination {

@@ -61,7 +61,7 @@ fn cases_in_mailing(model: Model, date: Date) -> List<(HardCase, Bool)> {
 
 fn cases_in(before: Model, change: Change, after: Model) -> List<(HardCase, Bool)> {
   match change {
-    :close_issue(_, date) => cases_in_mailing(before, date)
+    :mail_issue(_, date) => cases_in_mailing(before, date)
     :person(_, :cancel_move(_)) => [(:canceled_move, true)]
     :person(id, :refund(purchase)) => {
       refunded = before.members[id].tickets.filter(ticket => ticket.purchase == purchase)
