@@ -46,7 +46,7 @@ It's also proved, as far as Stet's model of a page goes, that `store.replace_all
 
 Besides what's named above, that's gift cards, numbering, dropping a bookshop, forecasts, undo, saving and backups.
 
-- **rules/histories/** takes the daybook and a plain model through generated histories of 240 changes. They have every kind of change, up to three bookshops, passing days, backdating and undo. After each change, the two have to agree on any refusal, on the accounts and issues, and on the parcels, lists, notes and print run of every closed and planned issue. reach.tests checks that the histories meet the hard cases. The model was written from this page and with the code in view, so both could share a misreading of the brief.
+- **rules/histories/** takes the daybook and a plain model through generated histories of 240 changes. They have every kind of change, up to three bookshops, passing days, backdating and undo. After each change, the two have to agree on any refusal, on the accounts and issues, and on the parcels, lists, notes and print run of every closed and planned issue, and on whom a closing says that it leaves out. reach.tests checks that the histories meet the hard cases. The model was written from this page and with the code in view, so both could share a misreading of the brief.
 - **paperwork/printing.tests** prints lists, labels and notes for over 300 readers, and expects every name, at the width of an A4 sheet, and prints each with a very long word in every field. It uses Chromium's print styles, so nothing tests page breaks or the Print button's dialog.
 - **screens/delays.tests** draws schedules with overdue issues, and expects each issue's heading and its Reschedule form to agree with the forecast.
 - The other page tests read back figures that were worked out by hand.
@@ -62,7 +62,7 @@ The limits on a purchase's size, a count of copies and the first number are chec
 - A refund that ends a subscription brings no renewal note.
 - Purchases are used in the order they were bought. A gift's first copy has a card.
 - A renewal note goes with each copy that leaves one issue or none. It's for whoever paid for the end of the subscription, so a giver isn't asked if another purchase follows theirs.
-- The mailing date is the day that the parcels went. A purchase or a loss that was recorded after it waits for the next parcel, so a double costs one issue if only one had been bought by then.
+- The mailing date is the day that the parcels went. A purchase or a loss that was recorded after it waits for the next parcel, so a double costs one issue if only one had been bought by then. The Close form names each reader whose copy or replacement that leaves out.
 - **A late closing can't look back at everything.** Refunds, seasonal addresses, bookshops' orders and spares count as they stand when it's entered, and a bookshop that has since been dropped can still be listed.
 - Purchases and losses are dated by the computer's clock. If a wrong clock dates a purchase in the future, the reader's later purchases wait behind it until that day, or until it's refunded.
 - The mailing date decides who is paused and which address is used. A seasonal address wins over the usual one, even after a move. Moving abroad costs no issues. A reader has one pause at a time, and the issues that it skips aren't sent later.

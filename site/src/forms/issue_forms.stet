@@ -1,4 +1,5 @@
 // The forms that plan, rename, delay and close an issue.
+import locale
 import router
 import ../parts/sums { PrintRunSum }
 import ../rules/change { Change }
@@ -82,13 +83,17 @@ view Consequences(id: IssueId, change: Change) {
 
   <PrintRunSum run={after.print_run()}/>
   <ul class="effects">
-    for (reader, effect) in forecast.effects(before, after) key reader {
+    for i, (reader, effect) in forecast.effects(store.register.people, before, after) key i {
       name = store.register.name_of(reader)
       <li>
         match effect {
           :joins => "{name} isn't paused then, and joins the mailing."
           :sits_out => "{name} is paused then, and sits this one out."
           :redirected(to) => "{name}'s copy goes to {wording.place(to, after.shops)} instead."
+          :bought_later(day) =>
+            "{name} is left out, and isn't charged: their next issue was bought later, on {locale.date(day)}."
+          :lost_later(issue, day) =>
+            "{name}'s replacement of {store.register.schedule.label(issue)} is left out, and waits for the next parcel: the loss was recorded later, on {locale.date(day)}."
         }
       </li>
     }

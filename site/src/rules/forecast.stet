@@ -1,9 +1,11 @@
 // What the planned issues will need. It closes them in a copy of the register, so a forecast can't
 // disagree with what closing would do.
 import time { Date }
+import ./account { Account }
 import ./change { Change }
 import ./ids { IssueId, PersonId }
 import ./mailing { Mailing }
+import ./person { Person }
 import ./register { Register }
 import ./whereabouts { Destination }
 
@@ -33,10 +35,15 @@ fn closed_before(register: Register, end: IssueId, today: Date) -> Register {
   future
 }
 
-pub type Effect = joins | sits_out | redirected(Destination)
+pub type Effect =
+  | joins
+  | sits_out
+  | redirected(Destination)
+  | bought_later(Date)
+  | lost_later(issue: IssueId, on: Date)
 
 // What it does to each reader if an issue goes out as `after` in place of `before`.
-pub fn effects(before: Mailing, after: Mailing) -> List<(PersonId, Effect)> {
+pub fn effects(people: [Person], before: Mailing, after: Mailing) -> List<(PersonId, Effect)> {
   var found = List<(PersonId, Effect)>()
   for parcel in after.parcels {
     match before.parcel_for(parcel.reader) {
@@ -45,8 +52,28 @@ pub fn effects(before: Mailing, after: Mailing) -> List<(PersonId, Effect)> {
     }
   }
 
-  for parcel in before.parcels {
-    if after.parcel_for(parcel.reader) is none { found.push((parcel.reader, :sits_out)) }
+  for reader, person in people {
+    if not person.is_paused(after.date) {
+      found.append(left_out(person.account, after.date).map(effect => (reader, effect)))
+    } else if before.parcel_for(reader) is not none {
+      found.push((reader, :sits_out))
+    }
+  }
+
+  found
+}
+
+// What a reader is owed, but won't get from a mailing on this date because it was recorded later.
+fn left_out(account: Account, date: Date) -> List<Effect> {
+  var found = List<Effect>()
+  if account.next_purchase() is some(purchase) and purchase.date > date {
+    found.push(:bought_later(purchase.date))
+  }
+
+  for delivery in account.deliveries {
+    if delivery.fate == :lost and delivery.marked_on is some(day) and day > date {
+      found.push(:lost_later(delivery.issue, day))
+    }
   }
 
   found

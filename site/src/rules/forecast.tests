@@ -30,6 +30,6 @@ test "a delay can cross into a season and outlast a pause" {
   register = mina().register
   april = register.mailing_on(1, day("2027-04-01"), today)
   may = register.mailing_on(1, day("2027-05-01"), today)
-  expect effects(april, may) is [(0, :redirected(:post(_))), (3, :joins)]
-  expect effects(may, april) is [(0, :redirected(:courier(_))), (3, :sits_out)]
+  expect effects(register.people, april, may) is [(0, :redirected(:post(_))), (3, :joins)]
+  expect effects(register.people, may, april) is [(0, :redirected(:courier(_))), (3, :sits_out)]
 }

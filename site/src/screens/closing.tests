@@ -34,6 +34,32 @@ test "a late closing leaves a later purchase and a later loss for the next issue
   expect print_run(tab) == "20 4 1 5 10"
 }
 
+test "the Close form names those whom its date leaves out, and says why" {
+  tab = open_mina("/", changes: [hala_buys, karim_buys, nour_loses_a_copy, :set_double(1, true)])
+  tab.click("Close No. 8–9")
+  tab.type("Mailing date", "2027-02-20")
+  expect tab.texts(css(".effects li")) == [
+    "Nour's replacement of No. 7 is left out, and waits for the next parcel: the loss was recorded later, on Mar 1, 2027.",
+    "Hala is left out, and isn't charged: their next issue was bought later, on Mar 1, 2027.",
+  ]
+  expect tab.texts(css("dialog .print-run dd")).join(" ") == "18 3 0 5 10"
+  tab.type("Mailing date", "2027-03-01")
+  expect tab.texts(css(".effects li")) == []
+}
+
+// Ziad is paused on the planned day, so he isn't in the mailing that the form compares with.
+test "the Close form names a lost copy that's left out only if its reader isn't paused" {
+  tab = open_mina("/", changes: [:person(3, :mark_copy(0, :lost))])
+  tab.click("Close No. 8")
+  tab.type("Mailing date", "2027-02-14")
+  expect tab.texts(css(".effects li")) == [
+    "Ziad isn't paused then, and joins the mailing.",
+    "Ziad's replacement of No. 7 is left out, and waits for the next parcel: the loss was recorded later, on Mar 1, 2027.",
+  ]
+  tab.type("Mailing date", "2027-02-15")
+  expect tab.texts(css(".effects li")) == []
+}
+
 test "a closing includes what was recorded on its mailing date" {
   set_time_limit(120s)
   tab = open_mina("/", changes: [hala_buys, nour_loses_a_copy])

@@ -7,7 +7,7 @@ import ../forecast
 import ../refusal { Refusal }
 import ../register { Register }
 import ./model { Model, Plan }
-import ./papers { Papers, expected_forecast, expected_papers, papers_of }
+import ./papers { Papers, expected_forecast, expected_omissions, expected_papers, papers_of }
 import ./publisher { Publisher, history_length }
 
 type Pair {
@@ -31,6 +31,10 @@ fn Pair.record(edit self, change: Change, today: Date) -> Refusal? {
     @mailed.push(papers)
   }
 
+  if change is :mail_issue(id, date) {
+    expect omissions_named(@daybook.register, id, date, today) == expected_omissions(@model, date)
+  }
+
   if change is :reschedule_issue(id, _) {
     papers = expected_forecast(next, today)[id - next.closed]
     expect forecast.if_changed(@daybook.register, change, id, today).map(papers_of) == papers
@@ -39,6 +43,23 @@ fn Pair.record(edit self, change: Change, today: Date) -> Refusal? {
   expect refusal_of(edit @daybook, change, today) is none
   @earlier.push(replace(edit @model, next))
   none
+}
+
+// The copies and the replacements that the Close form says this date leaves out.
+fn omissions_named(register: Register, id: Size, date: Date, today: Date) -> List<(Size, Size?)> {
+  planned = forecast.upcoming(register, today)[0]
+  closed = forecast.if_changed(register, :mail_issue(id, date), id, today) else panic("it's fair")
+  var named = List<(Size, Size?)>()
+  for (reader, effect) in forecast.effects(register.people, planned, closed) {
+    match effect {
+      :bought_later(_) => named.push((reader, none))
+      :lost_later(issue, _) => named.push((reader, issue))
+      :sits_out => expect register.people[reader].is_paused(date)
+      :joins | :redirected(_) => {}
+    }
+  }
+
+  named
 }
 
 fn refusal_of(edit daybook: Daybook, change: Change, today: Date) -> Refusal? {

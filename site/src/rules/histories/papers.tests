@@ -129,6 +129,22 @@ fn expected_notes(parcels: [Parcel]) -> List<RenewalNote> {
   by_payer.map((payer, ending) => RenewalNote { payer, parcels: ending })
 }
 
+// What would be in the parcels if it didn't matter when anything was recorded, but isn't. It's a
+// reader's copy, or their replacement of a back issue.
+pub fn expected_omissions(model: Model, date: Date) -> List<(Size, Size?)> {
+  sent = expected_papers(model, date).parcels
+  var omitted = List<(Size, Size?)>()
+  for whole in expected_papers(model, date, is_legacy: true).parcels {
+    parcel = sent.first_where(it => it.reader == whole.reader)
+    if whole.credits > 0 and (parcel?.credits else 0) == 0 { omitted.push((whole.reader, none)) }
+    for issue in whole.replacements {
+      if parcel?.replacements.has(issue) != true { omitted.push((whole.reader, issue)) }
+    }
+  }
+
+  omitted
+}
+
 // What closing each planned issue would give. One that's overdue goes out today.
 pub fn expected_forecast(model: Model, today: Date) -> List<Papers> {
   next = model.plans.get(model.closed) else return []
