@@ -1,5 +1,9 @@
-import test_tabs { css, open_tab }
-import ../browsing { column, open_mina }
+import json
+import test_tabs { BrowserTab, css, open_tab }
+import ../browsing { column, open_daybook, open_mina }
+import ../rules/change { Magazine }
+import ../rules/daybook { Daybook }
+import ../rules/mina { mina, today }
 
 with test_tabs
 
@@ -45,4 +49,49 @@ test "a toast doesn't undo what another tab has done since" {
   tab.click("Undo")
   expect tab.is_visible("That's no longer the last entry in the daybook, so it wasn't undone.")
   expect tab.texts(css("h1")) == ["No. 8: Rain"]
+}
+
+const question = css("dialog")
+
+fn newest(tab: BrowserTab) -> Text { column(tab, 1)[0] }
+
+test "undo asks about the entry, and a no keeps it" {
+  tab = open_mina("/daybook")
+  tab.click("Undo the last entry")
+  expect tab.has_text(question, "Closed No. 7, with a print run of 20.")
+  tab.click("Keep it")
+  expect newest(tab) == "Closed No. 7, with a print run of 20."
+}
+
+test "a double click and a yes undo one entry" {
+  set_time_limit(120s)
+  tab = open_mina("/daybook")
+  tab.resize(each(360, 1280), 800)
+  tab.double_click("Undo the last entry")
+  expect newest(tab) == "Closed No. 7, with a print run of 20."
+  tab.click("Undo it")
+  expect newest(tab) == "Planned “Stairs” for Jul 1, 2027." and tab.count(question) == 0
+}
+
+test "a yes removes nothing if another tab has added an entry meanwhile" {
+  tab = open_mina("/daybook")
+  tab.click("Undo the last entry")
+  open_tab("/").click("Declare a double number")
+  tab.click("Undo it")
+  expect tab.is_visible("That's no longer the last entry in the daybook, so it wasn't undone.")
+  expect column(tab, 1)[..2]
+    == ["Declared No. 8 a double number.", "Closed No. 7, with a print run of 20."]
+}
+
+test "two tabs that both say yes undo one entry, even if it's the only one" {
+  var daybook = each(mina(), Daybook())
+  daybook.record(:set_up(Magazine { name: "Bahr", spares: 1 }, 7), today)
+  (tab, other) = (open_daybook("/daybook", daybook), open_tab("/daybook"))
+  tab.click("Undo the last entry")
+  other.click("Undo the last entry")
+  other.click("Undo it")
+  tab.click("Undo it")
+  expect tab.is_visible("That's no longer the last entry in the daybook, so it wasn't undone.")
+  saved = json.decode<Daybook>(tab.stored(:unsent, "daybook") else "")
+  expect saved.entries == daybook.entries[..daybook.entries.size - 1]
 }
