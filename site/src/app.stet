@@ -1,6 +1,8 @@
 // A subscription register that counts its promises in issues.
 import calls { CallError }
 import widgets/dialog
+import widgets/toasts
+import ./rules/daybook { Daybook }
 import ./screens/desk
 import ./screens/entries
 import ./screens/givers
@@ -15,5 +17,10 @@ import ./store
 
 // Replacing the register can't be undone, so no screen may do it without asking.
 claim before store.replace_all(_) { dialog.confirm returned true }
+
+// Nor is there a redo. So an entry goes only after a yes, or by the toast that names it.
+claim before Daybook.undo(_, _) {
+  dialog.confirm returned true or toasts.show_with_button returned true
+}
 
 view Elsewhere(_error: CallError) at else in Layout { <NotFound/> }
