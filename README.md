@@ -17,7 +17,7 @@ The first visit shows a made-up magazine to play with. **Start your own** clears
 - **Issues** has each issue's packing lists, labels and renewal notes. They're a preview until it's closed. All of them print, the lists download as CSV, and a note can be copied or opened as an email.
 - **Readers** shows every subscription as a row of stamps. Open a reader to add issues, pause them, move them, give them a seasonal address or record a lost copy.
 - **Givers** and **Bookshops** keep those who pay for others, and the shops that hold and sell copies.
-- **Daybook** lists every change, and undoes them from the last one back, even after a reload.
+- **Daybook** lists every change, and undoes them from the last one back, even after a reload. There's no redo, so it asks first and names the entry. If another tab has changed the daybook by the time you say yes, nothing is removed.
 
 The register is kept in one browser and nowhere else, so download backups under **Settings**.
 
@@ -40,7 +40,7 @@ These hold for every register and every change, by the claims in site/src/rules/
 - **Issues** stay in order of date. How far a delay moves the later ones is only tested.
 - **History.** A refused change alters nothing, and no later change alters a closed issue's parcels or print run. Undo can still reopen it.
 
-It's also proved, as far as Stet's model of a page goes, that `store.replace_all`, which restores or erases the register, is called only after a yes to a question.
+It's also proved, as far as Stet's model of a page goes, that `store.replace_all`, which restores or erases the register, is called only after a yes to a question, and that an entry is undone only after a yes or a click on a toast's button. That it's the entry which the question named is only tested.
 
 ### Only tested
 

@@ -65,12 +65,12 @@ pub fn attempt(change: Change) {
 action offer_undo(text: Text, bookmark: Bookmark) {
   restart if running
 
-  if await toasts.show_with_button(text, "Undo") { undo(bookmark) }
+  if await toasts.show_with_button(text, "Undo") { undo(bookmark, text) }
 }
 
-pub fn undo(bookmark: Bookmark) {
+// `text` tells the entry at the bookmark.
+pub fn undo(bookmark: Bookmark, text: Str) {
   if @is_unreadable { return toasts.show(Refusal.unreadable.message, kind: :error) }
-  text = story.tell(@register, (@daybook.entries.last() else return).change)
   if @saved.change(it => it.undo(bookmark)) {
     toasts.show("Undone: {text}")
   } else {

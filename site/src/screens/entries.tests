@@ -27,8 +27,13 @@ test "entries can be undone after a reload, all the way to the first" {
   tab = open_mina("/daybook")
   tab.reload()
   tab.click("Undo the last entry")
+  tab.click("Undo it")
   expect tab.is_visible("Undone: Closed No. 7, with a print run of 20.")
-  for _ in 0..18 { tab.click("Undo the last entry") }
+  for _ in 0..18 {
+    tab.click("Undo the last entry")
+    tab.click("Undo it")
+  }
+
   expect tab.is_visible("Nothing has been recorded yet.") and tab.is_disabled("Undo the last entry")
 }
 
