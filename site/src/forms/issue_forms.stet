@@ -3,8 +3,9 @@ import locale
 import router
 import ../parts/sums { PrintRunSum }
 import ../rules/change { Change }
-import ../rules/forecast
+import ../rules/forecast { Effect }
 import ../rules/ids { IssueId }
+import ../rules/shop { Shop }
 import ../store
 import ../wording
 import ./date_field { DateField }
@@ -84,18 +85,24 @@ view Consequences(id: IssueId, change: Change) {
   <PrintRunSum run={after.print_run()}/>
   <ul class="effects">
     for i, (reader, effect) in forecast.effects(store.register.people, before, after) key i {
-      name = store.register.name_of(reader)
-      <li>
-        match effect {
-          :joins => "{name} isn't paused then, and joins the mailing."
-          :sits_out => "{name} is paused then, and sits this one out."
-          :redirected(to) => "{name}'s copy goes to {wording.place(to, after.shops)} instead."
-          :bought_later(day) =>
-            "{name} is left out, and isn't charged: their next issue was bought later, on {locale.date(day)}."
-          :lost_later(issue, day) =>
-            "{name}'s replacement of {store.register.schedule.label(issue)} is left out, and waits for the next parcel: the loss was recorded later, on {locale.date(day)}."
-        }
-      </li>
+      <li>{tell_effect(store.register.name_of(reader), effect, after.shops)}</li>
     }
   </ul>
+}
+
+fn tell_effect(name: Str, effect: Effect, shops: [Shop]) -> Text {
+  match effect {
+    :joins => "{name} isn't paused then, and joins the mailing."
+    :sits_out => "{name} is paused then, and sits this one out."
+    :redirected(to) => "{name}'s copy goes to {wording.place(to, shops)} instead."
+    :bought_later(day) => {
+      reason = "their next issue was bought later, on {locale.date(day)}"
+      "{name} is left out, and isn't charged: {reason}."
+    }
+    :lost_later(issue, day) => {
+      replacement = "{name}'s replacement of {store.register.schedule.label(issue)}"
+      reason = "the loss was recorded later, on {locale.date(day)}"
+      "{replacement} is left out, and waits for the next parcel: {reason}."
+    }
+  }
 }
