@@ -1,6 +1,11 @@
 // A reader has one pause at a time, so the form has to say what saving another would undo.
+import random { Rng }
 import test_tabs { BrowserTab, css }
+import time { Date }
 import ../browsing { open_mina }
+import ../rules/change { Change }
+import ../rules/mina { today }
+import ../rules/person { Pause }
 
 with test_tabs
 
@@ -25,4 +30,36 @@ test "the Pause form has no warning for a reader with no pause" {
   tab = open_mina("/people/0")
   tab.click("Pause")
   expect tab.is_visible("Pause Nour") and not tab.has_text(css("dialog"), "replaces")
+}
+
+fn shifted(date: Date, days: Int) -> Date { date.plus_days(days) else panic("it's a nearby day") }
+
+// It may be over, running or still to come.
+fn draw_pause(edit rng: Rng) -> Pause {
+  from = shifted(today, rng.between(-90, 90))
+  Pause { from, until: if rng.chance(0.2) { none } else { shifted(from, rng.below(120)) } }
+}
+
+// Ziad is owed two of the four planned issues, so a new pause can also change where he runs out.
+test "the Pause form names just the issues that saving sends into the pause that it replaces" {
+  set_time_limit(120s)
+  var rng = random.new(each(0..24))
+  (first, second) = (draw_pause(edit rng), draw_pause(edit rng))
+  dates = List.filled_by(4, _ => shifted(today, rng.below(150))).sorted()
+  changes = [Change.drop_issue(2), :drop_issue(1), :person(3, :set_pause(first))]
+    + dates.map(date => Change.plan_issue("", date))
+
+  tab = open_mina("/people/3", changes: changes)
+  tab.click("Pause")
+  tab.type("First day", "{second.from}")
+  tab.type("Last day", second.until.map(last => "{last}") else "")
+  warning = warnings(tab).join(" ")
+  tab.click("Save")
+
+  expect warning.contains("Saving replaces") == ((first.until else today) >= today)
+  promised = tab.texts(css(".summary [data-stamp=promised]"))
+  for at, date in dates {
+    was_away = first.from <= date <= (first.until else date)
+    expect warning.contains("No. {8 + at}") == (was_away and promised.has("{8 + at}"))
+  }
 }
