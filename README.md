@@ -49,6 +49,7 @@ Besides what's named above, that's gift cards, numbering, dropping a bookshop, f
 - **rules/histories/** takes the daybook and a plain model through generated histories of 240 changes. They have every kind of change, up to three bookshops, passing days, backdating and undo. After each change, the two have to agree on any refusal, on the accounts and issues, and on the parcels, lists, notes and print run of every closed and planned issue, and on whom a closing says that it leaves out. reach.tests checks that the histories meet the hard cases. The model was written from this page and with the code in view, so both could share a misreading of the brief.
 - **paperwork/printing.tests** prints lists, labels and notes for over 300 readers, and expects every name, at the width of an A4 sheet, and prints each with a very long word in every field. It uses Chromium's print styles, so nothing tests page breaks or the Print button's dialog.
 - **screens/delays.tests** draws schedules with overdue issues, and expects each issue's heading and its Reschedule form to agree with the forecast.
+- **forms/pauses.tests** draws pauses and schedules, and expects the Pause form to name just the issues that saving then promises within the old pause.
 - The other page tests read back figures that were worked out by hand.
 
 ### Checked as it runs
@@ -65,7 +66,8 @@ The limits on a purchase's size, a count of copies and the first number are chec
 - The mailing date is the day that the parcels went. A purchase or a loss that was recorded after it waits for the next parcel, so a double costs one issue if only one had been bought by then. The Close form names each reader whose copy or replacement that leaves out.
 - **A late closing can't look back at everything.** Refunds, seasonal addresses, bookshops' orders and spares count as they stand when it's entered, and a bookshop that has since been dropped can still be listed.
 - Purchases and losses are dated by the computer's clock. If a wrong clock dates a purchase in the future, the reader's later purchases wait behind it until that day, or until it's refunded.
-- The mailing date decides who is paused and which address is used. A seasonal address wins over the usual one, even after a move. Moving abroad costs no issues. A reader has one pause at a time, and the issues that it skips aren't sent later.
+- The mailing date decides who is paused and which address is used. A seasonal address wins over the usual one, even after a move. Moving abroad costs no issues. The issues that a pause skips aren't sent later.
+- A reader has one pause at a time. If one is running or planned, the Pause form gives its dates, says that saving replaces it, and names each planned issue within it that they'd then be sent.
 - Issues close in order. A delay that overtakes the following issue moves all the later ones by as many days. If the next issue is overdue, it's forecast as going out today, and that delay can move the later ones' forecasts too.
 - A closed issue keeps the addresses that it had, but shows people's present names and contact details.
 - A name that's already in the register has to be confirmed as someone else's, and a gift is otherwise from the person who has it. People are never deleted, and a bookshop can be dropped only when no reader picks up there.

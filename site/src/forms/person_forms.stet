@@ -2,10 +2,12 @@
 import locale
 import router
 import time { Date, Month }
+import ../rules/forecast
 import ../rules/ids { PersonId }
 import ../rules/person { Pause }
 import ../rules/whereabouts { Move, Season }
 import ../store
+import ../wording
 import ./date_field { DateField }
 import ./drafts { ContactDraft, DestinationDraft }
 import ./forms { FormDialog }
@@ -110,10 +112,9 @@ pub view PauseForm(id: PersonId) {
   live present = store.register.people[id].pause_from(store.today)
   var from: Date? = @present?.from else store.today
   var until: Date? = @present?.until
+  live typed = @from.map(first => Pause { from: first, until: @until })
 
-  fn save() {
-    forms.save(:person(id, :set_pause(Pause { from: @from else return, until: @until })))
-  }
+  fn save() { forms.save(:person(id, :set_pause(@typed else return))) }
 
   <FormDialog title="Pause {store.register.name_of(id)}" button="Save" on.save={save()}>
     <p class="muted">
@@ -124,5 +125,20 @@ pub view PauseForm(id: PersonId) {
       <DateField label="First day" date={edit @from}/>
       <DateField label="Last day" date={edit @until} is_required={false}/>
     </div>
+    if @present is some(pause) { <PauseWarning id={id} present={pause} typed={@typed}/> }
   </FormDialog>
+}
+
+view PauseWarning(id: PersonId, present: Pause, typed: Pause?) {
+  live sent =
+    typed.map(pause => forecast.no_longer_skipped(store.register, id, pause, store.today)) else []
+
+  labels = @sent.map(issue => store.register.schedule.label(issue))
+
+  <div class="alert warning" role="status">
+    <p>"Saving replaces {store.register.name_of(id)}'s pause {wording.pause_dates(present)}."</p>
+    if not labels.is_empty() {
+      <p>"They'd now be sent {locale.list(labels)}, which they would have skipped."</p>
+    }
+  </div>
 }

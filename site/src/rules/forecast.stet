@@ -5,7 +5,7 @@ import ./account { Account }
 import ./change { Change }
 import ./ids { IssueId, PersonId }
 import ./mailing { Mailing }
-import ./person { Person }
+import ./person { Pause, Person }
 import ./register { Register }
 import ./whereabouts { Destination }
 
@@ -21,6 +21,22 @@ pub fn if_changed(register: Register, change: Change, id: IssueId, today: Date) 
   var changed = copy register
   changed.apply(change, today) catch _ { return none }
   closed_before(changed, id + 1, today).mailings.get(id)
+}
+
+// The planned issues that fall in the reader's present pause, but would be sent if this one
+// replaced it. There are none if it would be refused.
+pub fn no_longer_skipped(
+  register: Register,
+  reader: PersonId,
+  pause: Pause,
+  today: Date,
+) -> List<IssueId> {
+  var changed = copy register
+  changed.apply(:person(reader, :set_pause(pause)), today) catch _ { return [] }
+  upcoming(changed, today)
+    .filter(mailing => mailing.parcel_for(reader)?.has_new_issue() == true)
+    .filter(mailing => register.people[reader].is_paused(mailing.date))
+    .map(mailing => mailing.issue)
 }
 
 fn closed_before(register: Register, end: IssueId, today: Date) -> Register {
