@@ -97,3 +97,33 @@ test "an earlier version's late closing opens with the account that it gave then
   tab = open_mina("/people/1", changes: [karim_buys, :set_double(1, true), closing])
   expect balance(tab) == "6 3 3"
 }
+
+test "a mailing date can be six months ahead, and no more" {
+  tab = open_mina("/")
+  saved = tab.stored(:unsent, "daybook")
+  for date in ["2027-09-02", "2072-04-01"] {
+    close(tab, "No. 8", date)
+    expect tab.is_visible(
+      "A mailing date can't be more than six months after today. Check the year."
+    )
+    tab.click("Cancel")
+    expect tab.stored(:unsent, "daybook") == saved
+  }
+
+  close(tab, "No. 8", "2027-09-01")
+  expect tab.has_text(css(".timing"), "Mailed September 1, 2027")
+}
+
+test "an issue can be moved further ahead than it can be closed, and keeps its forecast" {
+  tab = open_mina("/")
+  tab.click("Reschedule")
+  tab.type("Expected date", "2072-04-01")
+  expect tab.texts(css("dialog .print-run dd")).join(" ") == "19 4 0 5 10"
+  tab.click("Save")
+  expect tab.has_text(css(".timing"), "Due April 1, 2072") and print_run(tab) == "19 4 0 5 10"
+}
+
+test "an earlier version's closing in 2072 still opens" {
+  tab = open_mina("/", changes: [:legacy_close(1, day("2072-04-01"))])
+  expect tab.has_text(css(".timing"), "Due July 1, 2072") and balance(tab) == "16 9 7"
+}
