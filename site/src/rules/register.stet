@@ -150,6 +150,12 @@ pub fn Register.apply(edit self, change: Change, today: Date) {
     @mailings.size == old @mailings.size
   }
 
+  // No mailing is dated more than six calendar months ahead.
+  claim if succeeds and change is :mail_issue(_, date) {
+    months = (date.year - today.year) * 12 + date.month - today.month
+    months < 6 or (months == 6 and date.day <= today.day)
+  }
+
   // Nobody pays for a mailing with issues that they bought after it had gone.
   claim if change is :mail_issue(_, date) {
     every id, person in old @people {
