@@ -37,7 +37,7 @@ These hold for every register and every change, by the claims in site/src/rules/
 - **Renewals.** A new copy that leaves one issue or none, counting later purchases, asks for a renewal, and no other parcel does. It asks whoever paid for the last issue owed, and a purchase keeps the payer that its order named. Each of them gets one note, with each of their ending subscriptions once and nobody else's.
 - **Packing lists.** Each parcel is on exactly one list, and that list is headed by its way of delivery or its bookshop. A bookshop with copies to sell has a list. The order of the lists and their rows, and that a list isn't split in two, are only tested.
 - **The print run** is a copy for each reader who is due one, the replacements in the parcels, the copies for bookshops that haven't been dropped, and the spares. The packing lists and the spares add up to it. How the replacements divide among back issues is only tested.
-- **Issues** stay in order of date. How far a delay moves the later ones is only tested.
+- **Issues** stay in order of date, and none is closed with a mailing date more than six calendar months after the day that it's entered, apart from closings that an earlier version saved. How far a delay moves the later ones is only tested.
 - **History.** A refused change alters nothing, and no later change alters a closed issue's parcels or print run. Undo can still reopen it.
 
 It's also proved, as far as Stet's model of a page goes, that `store.replace_all`, which restores or erases the register, is called only after a yes to a question, and that an entry is undone only after a yes or a click on a toast's button. That it's the entry which the question named is only tested.
@@ -68,7 +68,7 @@ The limits on a purchase's size, a count of copies and the first number are chec
 - Purchases and losses are dated by the computer's clock. If a wrong clock dates a purchase in the future, the reader's later purchases wait behind it until that day, or until it's refunded.
 - The mailing date decides who is paused and which address is used. A seasonal address wins over the usual one, even after a move. Moving abroad costs no issues. The issues that a pause skips aren't sent later.
 - A reader has one pause at a time. If one is running or planned, the Pause form gives its dates, says that saving replaces it, and names each planned issue within it that they'd then be sent.
-- Issues close in order. A delay that overtakes the following issue moves all the later ones by as many days. If the next issue is overdue, it's forecast as going out today, and that delay can move the later ones' forecasts too.
+- Issues close in order. Planning and rescheduling can look any distance ahead, and only closing is held to six months. A delay that overtakes the following issue moves all the later ones by as many days. If the next issue is overdue, it's forecast as going out today, and that delay can move the later ones' forecasts too.
 - A closed issue keeps the addresses that it had, but shows people's present names and contact details.
 - A name that's already in the register has to be confirmed as someone else's, and a gift is otherwise from the person who has it. People are never deleted, and a bookshop can be dropped only when no reader picks up there.
 - If two tabs edit the same details at once, the later save wins, with all the fields that its form showed.

@@ -44,8 +44,9 @@ fn closed_before(register: Register, end: IssueId, today: Date) -> Register {
   while future.schedule.next() is some(id) and id < end {
     date = max(future.schedule.issues[id].date, today)
 
-    // This fails only if an issue would slip past the end of the calendar.
-    future.apply(:mail_issue(id, date), today) catch _ { break }
+    // It's closed on its own day, since it may be too far ahead to close today. That fails only if
+    // an issue would slip past the end of the calendar.
+    future.apply(:mail_issue(id, date), date) catch _ { break }
   }
 
   future

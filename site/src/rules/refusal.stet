@@ -6,6 +6,7 @@ pub table Refusal       | message: Str {
   not_last_issue        | "Only the last planned issue can be dropped."
   before_previous_issue | "An issue can't go out before the one ahead of it."
   date_too_late         | "That date is too far ahead."
+  mailed_too_far_ahead  | "A mailing date can't be more than six months after today. Check the year."
   numbering_fixed       | "The first number can't change once an issue has been closed."
   not_a_reader          | "Only someone who has a delivery address can be sent issues."
   no_such_shop          | "That bookshop isn't taking copies."

@@ -243,6 +243,8 @@ pub fn Register.apply(edit self, change: Change, today: Date) {
     :reschedule_issue(id, date) => @schedule.reschedule(id, date)
     :set_double(id, is_double) => @schedule.set_double(id, is_double)
     :drop_issue(id) => @schedule.drop(id)
+    :mail_issue(_, date) if today.plus_months(6) is some(latest) and date > latest =>
+      fail Refusal.mailed_too_far_ahead
     :mail_issue(id, date) => @close(id, date, date)
     :legacy_close(id, date) => @close(id, date, no_cutoff)
   }

@@ -58,6 +58,14 @@ test "an issue that's closed late still lists the bookshop that had its copy on 
   expect lists.size == 1 and lists[0].shop?.name == "Waraq" and lists[0].copies() == 1
 }
 
+test "six months from the end of a long month is the end of a short one" {
+  var register = Register()
+  august = day("2027-08-31")
+  register.apply(:plan_issue("", day("2072-01-01")), august)
+  expect register.apply(:mail_issue(0, day("2028-03-01")), august) fails :mailed_too_far_ahead
+  expect register.apply(:mail_issue(0, day("2028-02-29")), august) succeeds
+}
+
 test "a pause can't end before it begins" {
   var register = three_readers()
   backwards = Pause { from: today, until: day("2027-01-07") }

@@ -114,6 +114,11 @@ fn Model.apply(edit self, change: Change, today: Date) {
       @plans.truncate(id)
     }
     :mail_issue(id, date) | :legacy_close(id, date) => {
+      months_ahead = 12 * (date.year - today.year) + date.month - today.month
+      if change is :mail_issue(_, _) and (months_ahead, date.day) > (6, today.day) {
+        fail Refusal.mailed_too_far_ahead
+      }
+
       @check_planned(id)
       if id > @closed { fail Refusal.not_next_issue }
       @move_issue(id, date)

@@ -149,7 +149,7 @@ pub fn expected_omissions(model: Model, date: Date) -> List<(Size, Size?)> {
 pub fn expected_forecast(model: Model, today: Date) -> List<Papers> {
   next = model.plans.get(model.closed) else return []
   date = max(next.date, today)
-  later = model.after(:mail_issue(model.closed, date), today) catch _ { panic("it's the next one") }
+  later = model.after(:mail_issue(model.closed, date), date) catch _ { panic("it's the next one") }
 
   [expected_papers(model, date)] + expected_forecast(later, today)
 }
