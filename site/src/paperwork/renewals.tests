@@ -1,6 +1,6 @@
 import test_tabs { css }
 import ../browsing { open_mina }
-import ../rules/change { Order }
+import ../rules/change { Change, Order }
 import ../rules/dates { day }
 
 with test_tabs
@@ -40,4 +40,17 @@ test "a note stays marked as renewed once the renewal has been used up" {
   expect tab.texts(css(".notes .alert")) == ["Hala's subscription has been renewed since."]
   tab.visit("/issues/1?paper=notes")
   expect tab.texts(css(".notes h2")) == ["Teta", "Hala"] and tab.count(css(".notes .alert")) == 0
+}
+
+test "a renewal after a refund is marked, until it's refunded too" {
+  renewal: List<Change> = [
+    :person(1, :refund(0)),
+    :buy(Order { reader: 1, payer: :known(1), issues: 1 }),
+  ]
+
+  tab = open_mina("/issues/0?paper=notes", changes: renewal)
+  expect tab.texts(css(".notes .alert")) == ["Karim's subscription has been renewed since."]
+  refunded = open_mina("/issues/0?paper=notes", changes: renewal + [Change.person(1, :refund(1))])
+  expect refunded.texts(css(".notes h2")) == ["Teta", "Hala"]
+  expect refunded.count(css(".notes .alert")) == 0
 }
