@@ -4,6 +4,7 @@ import time { Date }
 import ../change { Change }
 import ../daybook { Daybook }
 import ../forecast
+import ../mailing { Mailing }
 import ../refusal { Refusal }
 import ../register { Register }
 import ./model { Model, Plan }
@@ -80,7 +81,19 @@ fn Pair.compare(self, today: Date) {
   compare_issues(register, @model)
   expect register.shops == @model.shops
   expect register.mailings.map(papers_of) == @mailed
-  expect forecast.upcoming(register, today).map(papers_of) == expected_forecast(@model, today)
+  upcoming = forecast.upcoming(register, today)
+  expect upcoming.map(papers_of) == expected_forecast(@model, today)
+  for mailings in [register.mailings, upcoming] { compare_renewals(register, @model, mailings) }
+}
+
+fn compare_renewals(register: Register, model: Model, mailings: [Mailing]) {
+  for mailing in mailings {
+    for parcel in mailing.parcels {
+      purchases = model.members[parcel.reader].closed_at_purchase
+      expect register.has_renewed_since(mailing.issue, parcel)
+        == purchases.any((_, closed) => closed > mailing.issue)
+    }
+  }
 }
 
 fn compare_people(register: Register, model: Model, today: Date) {

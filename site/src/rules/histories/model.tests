@@ -20,6 +20,8 @@ pub data Member {
   days_away: Set<Date> = Set(),  // The days that earlier pauses had covered.
   tickets: List<Ticket> = [],
   purchases: Int = 0,
+  // How many issues had been closed at each purchase, leaving out those that were wholly refunded.
+  closed_at_purchase: Map<Int, Size> = Map(),
   used: Int = 0,
   copies: Map<Size, Fate> = Map(),
   lost_on: Map<Size, Date> = Map(),  // When each copy was last recorded as lost.
@@ -153,6 +155,7 @@ fn Model.buy(edit self, order: Order, today: Date) {
   ticket = Ticket { purchase: reader.purchases, payer, bought_on: today, card: none }
   reader.tickets.push(Ticket { ..ticket, card: (order.issues, order.message) })
   reader.tickets.grow_by(order.issues - 1, ticket)
+  reader.closed_at_purchase[reader.purchases] = @closed
   reader.purchases += 1
 }
 
@@ -213,6 +216,8 @@ fn Member.apply(edit self, change: PersonChange, today: Date) {
     :end_pause | :legacy_resume => @end_pause(today)
     :refund(purchase) => {
       if @tickets.all(ticket => ticket.purchase != purchase) { fail Refusal.nothing_to_refund }
+      is_unused = @tickets.any(ticket => ticket.purchase == purchase and ticket.card is not none)
+      if is_unused { _ = @closed_at_purchase.swap_remove(purchase) }
       @tickets.retain(ticket => ticket.purchase != purchase)
     }
     :mark_copy(issue, fate) => {
