@@ -44,7 +44,7 @@ It's also proved, as far as Stet's model of a page goes, that `store.replace_all
 
 ### Only tested
 
-Besides what's named above, that's gift cards, numbering, dropping a bookshop, forecasts, undo, saving and backups.
+Besides what's named above, that's gift cards, marking a note as renewed, numbering, dropping a bookshop, forecasts, undo, saving and backups.
 
 - **rules/histories/** takes the daybook and a plain model through generated histories of 240 changes. They have every kind of change, up to three bookshops, passing days, backdating and undo. After each change, the two have to agree on any refusal, on the accounts and issues, and on the parcels, lists, notes and print run of every closed and planned issue, and on whom a closing says that it leaves out. reach.tests checks that the histories meet the hard cases. The model was written from this page and with the code in view, so both could share a misreading of the brief.
 - **paperwork/printing.tests** prints lists, labels and notes for over 300 readers, and expects every name, at the width of an A4 sheet, and prints each with a very long word in every field. It uses Chromium's print styles, so nothing tests page breaks or the Print button's dialog.
@@ -60,6 +60,7 @@ The limits on a purchase's size, a count of copies and the first number are chec
 
 - A double number is charged when it's closed. Declaring it shows at once what each reader will be owed after it, and the print runs that follow. For a reader with one issue left, the second half is free, and counts as neither bought nor fulfilled.
 - The print run is the readers' copies, the replacements, the bookshops' copies to sell and the spares. A replacement is a copy of the lost issue, and goes in the reader's next parcel unless you mark it as replaced from the spares. No stock is counted.
+- A closed issue's note is marked as renewed if a purchase for that reader was entered after the closing, unless all of that purchase has been refunded.
 - A refund that ends a subscription brings no renewal note.
 - Purchases are used in the order they were bought. A gift's first copy has a card.
 - A renewal note goes with each copy that leaves one issue or none. It's for whoever paid for the end of the subscription, so a giver isn't asked if another purchase follows theirs.

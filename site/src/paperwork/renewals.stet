@@ -29,9 +29,7 @@ view Note(issue: IssueId, note: RenewalNote) {
         if @payer.email.is_empty() { "No email on file. {@payer.phone}" } else { {@payer.email} }
       </p>
     </hgroup>
-    for parcel in note.parcels
-        if store.register.has_renewed_since(issue, parcel)
-        key parcel.reader {
+    for parcel in note.parcels if store.register.has_renewed_since(parcel) key parcel.reader {
       <p class="alert success">
         "{store.register.name_of(parcel.reader)}'s subscription has been renewed since."
       </p>

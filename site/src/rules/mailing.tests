@@ -9,6 +9,7 @@ fn parcel_to(reader: PersonId, to: Destination) -> Parcel {
     is_gift: false,
     credits: 1,
     owed_after: 3,
+    purchase_count: 1,
     replacements: [],
     gift_cards: [],
     renewal_payer: none,

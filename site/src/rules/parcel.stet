@@ -18,6 +18,7 @@ pub data Parcel {
   is_gift: Bool,
   credits: Int,  // What the new issue costs. It's 0 for a parcel that only holds replacements.
   owed_after: Int,
+  purchase_count: Size,  // How many purchases its reader had at the closing.
   replacements: List<IssueId>,
   gift_cards: List<GiftCard>,
   renewal_payer: PersonId?,
@@ -125,6 +126,7 @@ pub fn pack(reader: PersonId, person: Person, span: Span, date: Date, cutoff: Da
     is_gift: credits > 0 and account.next_purchase()?.payer != reader,
     credits,
     owed_after,
+    purchase_count: account.purchases.size,
     replacements,
     gift_cards: gifts.map(gift => GiftCard {
       giver: gift.payer,

@@ -44,11 +44,10 @@ pub fn Register.new() -> Register { Register {} }
 
 pub fn Register.name_of(self, id: PersonId) -> Str { @people[id].contact.name }
 
-// Whether the reader has been given more issues since this parcel went out.
-pub fn Register.has_renewed_since(self, issue: IssueId, parcel: Parcel) -> Bool {
-  account = @people[parcel.reader].account
-  used_since = account.deliveries.filter(d => d.issue > issue).sum(d => d.credits)
-  issue < @schedule.closed and account.owed() + used_since > parcel.owed_after
+// Whether a purchase has been recorded for the reader since this parcel's closing, and hasn't all
+// been refunded.
+pub fn Register.has_renewed_since(self, parcel: Parcel) -> Bool {
+  @people[parcel.reader].account.purchases[parcel.purchase_count..].any(p => p.issues > 0)
 }
 
 // Whether it's all that this register has to send with that issue on that date, and no more.

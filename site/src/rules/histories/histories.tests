@@ -90,7 +90,7 @@ fn compare_renewals(register: Register, model: Model, mailings: [Mailing]) {
   for mailing in mailings {
     for parcel in mailing.parcels {
       purchases = model.members[parcel.reader].closed_at_purchase
-      expect register.has_renewed_since(mailing.issue, parcel)
+      expect register.has_renewed_since(parcel)
         == purchases.any((_, closed) => closed > mailing.issue)
     }
   }

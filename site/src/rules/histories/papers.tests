@@ -79,6 +79,7 @@ fn expected_parcel(reader: Size, member: Member, plan: Plan) -> Parcel? {
     is_gift: (spent.first()?.payer else reader) != reader,
     credits: spent.size,
     owed_after: left,
+    purchase_count: member.purchases,
     replacements: lost.sorted(),
     gift_cards,
     renewal_payer: if left < 2 and not spent.is_empty() {
