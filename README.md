@@ -69,6 +69,7 @@ The limits on a purchase's size, a count of copies and the first number are chec
 - Purchases and losses are dated by the computer's clock. If a wrong clock dates a purchase in the future, the reader's later purchases wait behind it until that day, or until it's refunded.
 - The mailing date decides who is paused and which address is used. A seasonal address wins over the usual one, even after a move. Moving abroad costs no issues. The issues that a pause skips aren't sent later.
 - A reader has one pause at a time. If one is running or planned, the Pause form gives its dates, says that saving replaces it, and names each planned issue within it that they'd then be sent.
+- Each bookshop that has a packing list gets a label for its box, after its readers' labels, with its name, its address, the issue and all the copies inside, replacements included. Its packing list shows its address too.
 - Issues close in order. Planning and rescheduling can look any distance ahead, and only closing is held to six months. A delay that overtakes the following issue moves all the later ones by as many days. If the next issue is overdue, it's forecast as going out today, and that delay can move the later ones' forecasts too.
 - A closed issue keeps the addresses that it had, but shows people's present names and contact details.
 - A name that's already in the register has to be confirmed as someone else's, and a gift is otherwise from the person who has it. People are never deleted, and a bookshop can be dropped only when no reader picks up there.

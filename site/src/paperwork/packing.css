@@ -1,5 +1,6 @@
 .packing-list { margin-top: 2rem; overflow-wrap: anywhere; }
 .packing-list > .row { margin-bottom: 0.6rem; break-after: avoid; }
+.shop-address { margin: 0 0 0.6rem; break-after: avoid; }
 h2 { font-size: 1.2rem; }
 a { color: inherit; font-weight: 600; text-decoration: none; }
 a:hover { text-decoration: underline; }
@@ -28,6 +29,8 @@ small { display: block; color: var(--muted-foreground); }
 .labels b { font: 700 1.15rem var(--font-heading); }
 .labels p { margin: 0; }
 .labels small { margin-top: auto; padding-top: 0.5rem; }
+
+.labels .shop-box { padding: calc(1rem - 3px); border: 4px double var(--muted-foreground); }
 
 .labels .airmail {
   padding: calc(1rem - 4px);

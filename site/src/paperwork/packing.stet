@@ -1,7 +1,10 @@
 // An issue's packing lists and address labels.
 import extra/data_table
 import ../parts/method_icon { MethodIcon }
+import ../rules/ids { IssueId }
 import ../rules/mailing { Mailing, PackingList }
+import ../rules/parcel { Parcel }
+import ../rules/shop { Shop }
 import ../store
 import ../wording
 import ./slips { slip_for }
@@ -37,6 +40,9 @@ view PackingTable(mailing: Mailing, list: PackingList) {
         }
       </p>
     </div>
+    if list.shop is some(shop) and not shop.address.is_empty() {
+      <p class="shop-address"><bdi>{shop.address}</bdi></p>
+    }
     if not @rows.is_empty() {
       <data_table.Table table={@table} label={slips.heading(list)}>
         view cell(slip, field) {
@@ -55,17 +61,40 @@ view PackingTable(mailing: Mailing, list: PackingList) {
 }
 
 pub view Labels(mailing: Mailing) {
-  if mailing.parcels.is_empty() { <p class="empty">"No reader gets this issue."</p> }
+  live lists = mailing.packing_lists()
+
+  if @lists.is_empty() { <p class="empty">"No reader gets this issue."</p> }
   <ul class="labels">
-    for parcel in mailing.packing_lists().flat_map(list => list.parcels) key parcel.reader {
-      slip = slip_for(store.register, mailing, parcel)
-      <li class.airmail={parcel.to.method() == :airmail}>
-        <b dir="auto">{slip.name}</b>
-        for i, line in wording.address_lines(parcel.to, mailing.shops) key i {
-          <p dir="auto">{line}</p>
-        }
-        <small>"{parcel.to.method().label} · {slip.contents}"</small>
-      </li>
+    for i, list in @lists key i {
+      for parcel in list.parcels key parcel.reader {
+        <ReaderLabel mailing={mailing} parcel={parcel}/>
+      }
+      if list.shop is some(shop) {
+        <BoxLabel issue={mailing.issue} shop={shop} copies={list.copies()}/>
+      }
     }
   </ul>
+}
+
+view ReaderLabel(mailing: Mailing, parcel: Parcel) {
+  slip = slip_for(store.register, mailing, parcel)
+
+  <li class.airmail={parcel.to.method() == :airmail}>
+    <b dir="auto">{slip.name}</b>
+    for i, line in wording.address_lines(parcel.to, mailing.shops) key i {
+      <p dir="auto">{line}</p>
+    }
+    <small>"{parcel.to.method().label} · {slip.contents}"</small>
+  </li>
+}
+
+// A bookshop's box holds its readers' parcels, and its copies to sell.
+view BoxLabel(issue: IssueId, shop: Shop, copies: Int) {
+  <li class="shop-box">
+    <b dir="auto">{shop.name}</b>
+    if not shop.address.is_empty() { <p dir="auto">{shop.address}</p> }
+    <small>
+      "Bookshop box · {store.register.schedule.label(issue)} · {wording.copies(copies)}"
+    </small>
+  </li>
 }

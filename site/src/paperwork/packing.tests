@@ -36,9 +36,38 @@ test "closing gives the packing lists that were previewed" {
 test "labels have the address for the season" {
   tab = open_mina("/issues/2")
   tab.click("Labels")
-  expect tab.texts(css(".labels b")) == ["Nour", "Ziad", "Maya"]
+  expect tab.texts(css(".labels b")) == ["Nour", "Ziad", "Maya", "Waraq"]
   expect tab.texts(css(".labels p"))
-    == ["Al Midan", "Ehden", "Rue Azmi", "Tripoli", "Waraq", "Rue Gouraud"]
+    == ["Al Midan", "Ehden", "Rue Azmi", "Tripoli", "Waraq", "Rue Gouraud", "Rue Gouraud"]
+}
+
+const dar = Shop { name: "Dar", address: "Rue Clemenceau", sale_copies: 3 }
+
+test "a bookshop's box has a label and its list has an address, even if no reader picks up there" {
+  labels: List<Text> = [
+    "Nour Rue Bliss Hamra Beirut courier · No. 8",
+    "Karim 4 rue Oberkampf Paris France Airmail · No. 8",
+    "Maya Waraq Rue Gouraud Bookshop pickup · No. 8",
+    "Waraq Rue Gouraud Bookshop box · No. 8 · 6 copies",
+  ]
+
+  expect open_mina("/issues/1?paper=labels").texts(css(".labels li")) == labels
+  tab = open_mina("/issues/1?paper=labels", changes: [:add_shop(dar)])
+  expect tab.texts(css(".labels li"))
+    == labels + ["Dar Rue Clemenceau Bookshop box · No. 8 · 3 copies"]
+  tab.click("Packing lists")
+  expect tab.texts(css(".shop-address")) == ["Rue Gouraud", "Rue Clemenceau"]
+}
+
+test "each box's label follows its own readers' and counts replacements, and an empty box has none" {
+  tab = open_mina("/issues/1?paper=labels", changes: [
+    :add_shop(Shop { name: "Hibr", address: "Rue Sidani" }),
+    :add_shop(dar),
+    :person(0, :move(Move { from: day("2027-03-01"), to: :pickup(2) })),
+    :person(0, :mark_copy(0, :lost)),
+  ])
+  expect tab.texts(css(".labels b")) == ["Karim", "Maya", "Waraq", "Nour", "Dar"]
+  expect tab.texts(css(".shop-box small"))[1] == "Bookshop box · No. 8 · 5 copies"
 }
 
 test "later changes leave a closed issue's paperwork alone" {
@@ -49,6 +78,9 @@ test "later changes leave a closed issue's paperwork alone" {
   ])
   expect print_run(tab) == "20 5 0 5 10"
   expect column(tab, 2)[3..] == ["4 rue Oberkampf, Paris, France", "Waraq, Rue Gouraud"]
+  expect tab.texts(css(".shop-address")) == ["Rue Gouraud"]
+  tab.click("Labels")
+  expect tab.texts(css(".shop-box")) == ["Waraq Rue Gouraud Bookshop box · No. 7 · 6 copies"]
 }
 
 test "the spreadsheet has every parcel and the copies for sale" {

@@ -80,7 +80,7 @@ test "every label is printed, with nothing above the first" {
   expect tab.is_visible("No. 8: Rain")
   tab.set_printing(true)
   expect not tab.is_visible("No. 8: Rain")
-  expect tab.texts(css(".labels b")) == ["Nour"] + crowd + ["Karim", "Maya"]
+  expect tab.texts(css(".labels b")) == ["Nour"] + crowd + ["Karim", "Maya", "Waraq"]
   expect tab.texts(css(".labels li"))[300]
     == "Reader 299 299 Rue Fakhreddine Saida Post in Lebanon · No. 8"
   expect_inside(tab, ".labels li", "main")
