@@ -97,7 +97,7 @@ fn tell_effect(name: Str, effect: Effect, shops: [Shop]) -> Text {
     :redirected(to) => "{name}'s copy goes to {wording.place(to, shops)} instead."
     :bought_later(day) => {
       reason = "their next issue was bought later, on {locale.date(day)}"
-      "{name} is left out, and isn't charged: {reason}."
+      "{name}'s copy is left out, and they aren't charged: {reason}."
     }
     :lost_later(issue, day) => {
       replacement = "{name}'s replacement of {store.register.schedule.label(issue)}"

@@ -136,9 +136,11 @@ view PauseWarning(id: PersonId, present: Pause, typed: Pause?) {
   labels = @sent.map(issue => store.register.schedule.label(issue))
 
   <div class="alert warning" role="status">
-    <p>"Saving replaces {store.register.name_of(id)}'s pause {wording.pause_dates(present)}."</p>
-    if not labels.is_empty() {
-      <p>"They'd now be sent {locale.list(labels)}, which they would have skipped."</p>
-    }
+    <div>
+      <p>"Saving replaces {store.register.name_of(id)}'s pause {wording.pause_dates(present)}."</p>
+      if not labels.is_empty() {
+        <p>"They'd now be sent {locale.list(labels)}, which they would have skipped."</p>
+      }
+    </div>
   </div>
 }

@@ -40,7 +40,7 @@ test "the Close form names those whom its date leaves out, and says why" {
   tab.type("Mailing date", "2027-02-20")
   expect tab.texts(css(".effects li")) == [
     "Nour's replacement of No. 7 is left out, and waits for the next parcel: the loss was recorded later, on Mar 1, 2027.",
-    "Hala is left out, and isn't charged: their next issue was bought later, on Mar 1, 2027.",
+    "Hala's copy is left out, and they aren't charged: their next issue was bought later, on Mar 1, 2027.",
   ]
   expect tab.texts(css("dialog .print-run dd")).join(" ") == "18 3 0 5 10"
   tab.type("Mailing date", "2027-03-01")
