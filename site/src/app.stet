@@ -23,4 +23,7 @@ claim before Daybook.undo(_, _) {
   dialog.confirm returned true or toasts.show_with_button returned true
 }
 
+// The older kind of closing ignores when things were recorded, so it's only ever replayed.
+claim before store.record(change) { change is not :legacy_close(_, _) }
+
 view Elsewhere(_error: CallError) at else in Layout { <NotFound/> }

@@ -166,9 +166,10 @@ pub spec fn Account.ends_with(self, payer: PersonId) -> Bool {
   }
 }
 
-// Whether each purchase is still in its place, under the name of whoever paid for it.
-pub spec fn keeps_payers(before: [Purchase], after: [Purchase]) -> Bool {
-  after.size >= before.size and every at, was in before { after[at].payer == was.payer }
+// Whether each purchase is still in its place, with the payer and the date that it had.
+pub spec fn keeps_origins(before: [Purchase], after: [Purchase]) -> Bool {
+  after.size >= before.size
+    and every at, was in before { after[at].payer == was.payer and after[at].date == was.date }
 }
 
 // Whoever paid for the end of the subscription is the one to ask for more.

@@ -2,7 +2,7 @@
 import json { Json }
 import time { Date }
 import ./account {
-  Account, Span, are_replaced, is_marked, keeps_payers, spares_later_purchases, usable,
+  Account, Span, are_replaced, is_marked, keeps_origins, spares_later_purchases, usable,
 }
 import ./change { PersonChange }
 import ./ids { IssueId, ShopId }
@@ -85,7 +85,7 @@ pub fn Person.apply(edit self, change: PersonChange, today: Date) {
     }
   }
 
-  claim keeps_payers(old @account.purchases, @account.purchases)
+  claim keeps_origins(old @account.purchases, @account.purchases)
   claim @account.deliveries.size == old @account.deliveries.size
   claim every at, delivery in @account.deliveries {
     delivery.issue == (old @account.deliveries)[at].issue
@@ -132,7 +132,7 @@ pub fn Person.receive(edit self, issue: IssueId, span: Span, date: Date, cutoff:
   claim identical(self, Person { ..old self, account: @account })
   claim every delivery in @account.deliveries { delivery.issue <= issue }
   claim @account.bought() == old @account.bought()
-  claim keeps_payers(old @account.purchases, @account.purchases)
+  claim keeps_origins(old @account.purchases, @account.purchases)
   claim spares_later_purchases(old @account.purchases, @account.purchases, cutoff)
   claim if @is_paused(date) {
     identical(self, old self)

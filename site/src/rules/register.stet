@@ -1,7 +1,7 @@
 // The whole register, and the one way to change it.
 import time { Date }
 import ./account {
-  Delivery, Span, are_replaced, is_marked, keeps_payers, no_cutoff, spares_later_purchases,
+  Delivery, Span, are_replaced, is_marked, keeps_origins, no_cutoff, spares_later_purchases,
 }
 import ./change { Change, Magazine, Order }
 import ./ids { IssueId, PersonId, ShopId }
@@ -206,10 +206,10 @@ pub fn Register.apply(edit self, change: Change, today: Date) {
     }
   }
 
-  // A purchase joins the end of the queue, under the name of whoever paid, and stays theirs.
+  // A purchase joins the end of the queue with today's date and its payer's name, and keeps both.
   claim if succeeds and change is :buy(order) {
     account = @people[order.reader].account
-    match order.payer {
+    account.purchases.last()?.date == today and match order.payer {
       :known(payer) => account.ends_with(payer)
       :newcomer(contact) =>
         account.ends_with(old @people.size) and @people[old @people.size].contact == contact
@@ -217,7 +217,7 @@ pub fn Register.apply(edit self, change: Change, today: Date) {
   }
 
   claim every id, person in old @people {
-    keeps_payers(person.account.purchases, @people[id].account.purchases)
+    keeps_origins(person.account.purchases, @people[id].account.purchases)
   }
 
   if change.pickup_shop() is some(id) and @shops.get(id)?.is_retired != false {
