@@ -17,7 +17,7 @@ The first visit shows a made-up magazine to play with. **Start your own** clears
 - **Issues** has each issue's packing lists, labels and renewal notes. They're a preview until it's closed. All of them print, the lists download as CSV, and a note can be copied or opened as an email.
 - **Readers** shows every subscription as a row of stamps. Open a reader to add issues, pause them, move them, give them a seasonal address or record a lost copy.
 - **Givers** and **Bookshops** keep those who pay for others, and the shops that hold and sell copies.
-- **Daybook** lists every change, and undoes them from the last one back, even after a reload. There's no redo, so it asks first and names the entry. If another tab has changed the daybook by the time you say yes, nothing is removed.
+- **Daybook** lists every change, and undoes them from the last one back, even after a reload. There's no redo, so it asks first and names the entry. If that's no longer the last entry when you say yes, nothing is removed.
 
 The register is kept in one browser and nowhere else, so download backups under **Settings**.
 
@@ -28,8 +28,8 @@ The register is kept in one browser and nowhere else, so download backups under 
 These hold for every register and every change, by the claims in site/src/rules/. The proofs cover calls that return. That a fair change is accepted, and doesn't panic, is only tested. So is that the addresses, double numbers, bookshops' orders and spares on file are those that were entered. They end at the values that the screens are given, so all that's drawn, printed or downloaded is only tested too.
 
 - **Accounts.** For each reader, issues bought equal issues fulfilled plus issues owed. Nobody is owed less than nothing, or is charged twice for an issue. A purchase isn't drawn on until the earlier ones are used up.
-- **What's owed** starts at none, goes up by each purchase, and down by each refund. Closing an issue takes one from a reader who isn't paused, or two for a double, as far as their purchases up to the mailing date go, if the clock has never gone back (see below). Nothing else changes it: not a delay, a pause, a move, or losing or replacing a copy.
-- **Late closings.** No closing charges a purchase, or replaces a loss, that was recorded after its mailing date. A purchase keeps the day that it was entered, and a copy that was lost twice goes by the later day. Closings that an earlier version saved still use all that had been recorded when they were entered.
+- **What's owed** starts at none, goes up by each purchase, and down by each refund. Closing an issue takes one from a reader who isn't paused, or two for a double, as far as their purchases up to the mailing date go. Nothing else changes it: not a delay, a pause, a move, or losing or replacing a copy.
+- **Late closings.** No closing charges a purchase, or replaces a loss, that was recorded after its mailing date. A purchase keeps the day that it was entered, and a copy that was lost twice goes by the later day. The rules on what's owed and who gets a parcel have two exceptions. Closings that an earlier version saved still use all that had been recorded when they were entered. And purchases are still used in turn, so if the clock has gone back, one that's dated in time waits behind one that isn't.
 - **Who gets a parcel.** A closed issue has one parcel for each reader who wasn't paused, and was still owed an issue or a replacement from on or before the mailing date, and none for anyone else. It holds one copy of the issue if they had such an issue left, and otherwise none. So overlapping gifts send no duplicate, and a reader with one issue left gets a double number. Its figures for what's charged and what's left agree with the account, and what's left includes later purchases.
 - **Pauses.** A pause includes its first and last days, and only a reader's own pauses decide when they're paused. Ending or changing one leaves the days that have passed as they were, unless a pause is dated back over them. Pause entries that an earlier version saved still replace all of that reader's earlier pauses.
 - **Where it goes.** Every parcel, even one of replacements alone, goes to the seasonal address for the mailing's month. Without one, it goes where the reader's latest move up to that day led, or else to their first address. Nobody has two seasonal addresses for one month.
@@ -40,7 +40,7 @@ These hold for every register and every change, by the claims in site/src/rules/
 - **Issues** stay in order of date, and none is closed with a mailing date more than six calendar months after the day that it's entered, apart from closings that an earlier version saved. How far a delay moves the later ones is only tested.
 - **History.** A refused change alters nothing, and no later change alters a closed issue's parcels or print run. Undo can still reopen it.
 
-It's also proved, as far as Stet's model of a page goes, that `store.replace_all`, which restores or erases the register, is called only after a yes to a question, and that an entry is undone only after a yes or a click on a toast's button. That it's the entry which the question named is only tested. In the same model, `store.record` is never given the earlier version's kind of closing.
+It's also proved, as far as Stet's model of a page goes, that `store.replace_all`, which restores or erases the register, is called only after a yes to a question, and that an entry is undone only after a yes or a click on a toast's button. That it's the entry which the question named is only tested. It's proved in the same way that `store.record`, which saves each new entry, is never given the earlier version's kind of closing.
 
 ### Only tested
 
