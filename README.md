@@ -56,18 +56,27 @@ Besides what's named above, that's gift cards, marking a note as renewed, number
 
 The limits on a purchase's size, a count of copies and the first number are checked as a form or a file is read. A saved daybook or a backup is replayed through the rules, and isn't used if any entry is refused.
 
+## The shelf and back issues
+
+- Each closed issue has a shelf count. It starts at the spares that the issue was closed with, and you can enter a new one, from 0 to 99,999. A back issue or a replacement from spares takes one, and is refused if there's none. A replacement that goes with a closing is in that print run, and takes none.
+- Replacements from spares that an earlier version saved come off the shelf too, stopping at zero, and have no paperwork.
+- A back issue goes today, to the reader's address for today, and is charged as a closing dated today would charge it, with a gift's card if it's the gift's first copy. It's refused if the issue's mailing date is after today, or the reader has ever been sent it, is paused today or has no issue to draw on. Their lost copies don't go with it.
+- The form that adds issues or a gift offers to start with the latest closed issue whose mailing date has come, if that could be sent once the purchase is saved. While it's ticked, it stays on the form and names the same issue. The purchase and the copy are one entry, so they're saved, refused and undone together.
+- Each day on which copies left the shelf has its own packing lists, labels and renewal notes, with a row and a label for each copy, and no copies for sale or box labels.
+- If a reader's last back issue of the day leaves one issue or none, it brings a renewal note. A payer gets one note for the day, with each subscription once. It's marked as renewed if a purchase was entered after that copy, unless all of that purchase has been refunded.
+
 ## Where the brief is silent
 
 - A double number is charged when it's closed. Declaring it shows at once what each reader will be owed after it, and the print runs that follow. For a reader with one issue left, the second half is free, and counts as neither bought nor fulfilled.
-- The print run is the readers' copies, the replacements, the bookshops' copies to sell and the spares. A replacement is a copy of the lost issue, and goes in the reader's next parcel unless you mark it as replaced from the spares. No stock is counted.
+- The print run is the readers' copies, the replacements, the bookshops' copies to sell and the spares. A replacement is a copy of the lost issue, and goes in the reader's next parcel unless you replace it from the spares.
 - A closed issue's note is marked as renewed if a purchase for that reader was entered after the closing, unless all of that purchase has been refunded.
 - A refund that ends a subscription brings no renewal note.
 - Purchases are used in the order they were bought. A gift's first copy has a card.
 - A renewal note goes with each copy that leaves one issue or none. It's for whoever paid for the end of the subscription, so a giver isn't asked if another purchase follows theirs.
 - The mailing date is the day that the parcels went. A purchase or a loss that was recorded after it waits for the next parcel, so a double costs one issue if only one had been bought by then. The Close form names each reader whose copy or replacement that leaves out.
-- **A late closing can't look back at everything.** Refunds, seasonal addresses, bookshops' orders and spares count as they stand when it's entered, and a bookshop that has since been dropped can still be listed.
+- **A late closing can't look back at everything.** Refunds, seasonal addresses, bookshops' orders and spares count as they stand when it's entered, and a bookshop that has since been dropped can still be listed. It sees only what's left after back issues, as it does after refunds, even if they went after its mailing date.
 - Purchases and losses are dated by the computer's clock. If a wrong clock dates a purchase in the future, the reader's later purchases wait behind it until that day, or until it's refunded.
-- The mailing date decides who is paused and which address is used. A seasonal address wins over the usual one, even after a move. Moving abroad costs no issues. The issues that a pause skips aren't sent later.
+- The mailing date decides who is paused and which address is used. A seasonal address wins over the usual one, even after a move. Moving abroad costs no issues. The issues that a pause skips aren't sent later, unless you send them as back issues.
 - A reader has one pause at a time. If one is running or planned, the Pause form gives its dates, says that saving replaces it, and names each planned issue within it that they'd then be sent.
 - Each bookshop that has a packing list gets a label for its box, after its readers' labels, with its name, its address, the issue and all the copies inside, replacements included. Its packing list shows its address too.
 - Issues close in order. Planning and rescheduling can look any distance ahead, and only closing is held to six months. A delay that overtakes the following issue moves all the later ones by as many days. If the next issue is overdue, it's forecast as going out today, and that delay can move the later ones' forecasts too.
