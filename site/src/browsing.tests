@@ -29,3 +29,9 @@ pub fn balance(tab: BrowserTab) -> Text { tab.texts(css(".balance dd")).join(" "
 pub fn column(tab: BrowserTab, number: Int) -> List<Text> {
   tab.texts(css("tbody tr > :nth-child({number})"))
 }
+
+// What the list of issues says is on each closed issue's shelf, newest first.
+pub fn shelves(tab: BrowserTab) -> Text {
+  tab.visit("/issues")
+  tab.texts(css(".stock")).map(text => text.replace(" on the shelf", "")).join(" ")
+}

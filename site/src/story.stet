@@ -25,6 +25,8 @@ pub fn tell(register: Register, change: Change) -> Text {
     :set_double(id, false) => "Made No. {schedule.number(id)} a single number again."
     :drop_issue(id) => "Dropped No. {schedule.number(id)} from the plan."
     :mail_issue(id, _) | :legacy_close(id, _) => "Closed {schedule.label(id)}, with a print run of {register.mailings[id].print_run().total()}."
+    :count_shelf(id, copies) =>
+      "Counted {wording.copies(copies)} of {schedule.label(id)} on the shelf."
   }
 }
 

@@ -20,6 +20,7 @@ test "each change is told as it happened" {
     ),
     (:person(1, :cancel_move(day("2027-06-01"))), "Canceled Karim's move."),
     (:person(3, :end_pause), "Ended Ziad's pause."),
+    (:count_shelf(0, 1), "Counted 1 copy of No. 7 on the shelf."),
   ]
 
   var register = mina().register

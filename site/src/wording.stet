@@ -12,6 +12,8 @@ pub fn issues(count: Int) -> Text { count.with_noun("issue", "issues") }
 
 pub fn copies(count: Int) -> Text { count.with_noun("copy", "copies") }
 
+pub fn stock(count: Int) -> Text { "{count.with_commas()} on the shelf" }
+
 pub fn issue_heading(schedule: Schedule, id: IssueId) -> Text {
   title = schedule.issues.get(id)?.title else ""
   if title.is_empty() { schedule.label(id) } else { "{schedule.label(id)}: {title}" }

@@ -10,6 +10,7 @@ pub type Form =
   | retitle_issue(IssueId)
   | reschedule_issue(IssueId)
   | close_issue(IssueId)
+  | count_shelf(IssueId)
   | add_reader
   | contact(PersonId)
   | move(PersonId)

@@ -4,6 +4,7 @@ import ./issue_forms { CloseForm, PlanForm, RescheduleForm, RetitleForm }
 import ./magazine_form { MagazineForm }
 import ./order_form { OrderForm }
 import ./person_forms { ContactForm, MoveForm, PauseForm, ReaderForm, SeasonForm }
+import ./shelf_forms { CountForm }
 import ./shop_form { ShopForm }
 
 pub view OpenForm() {
@@ -14,6 +15,7 @@ pub view OpenForm() {
     :retitle_issue(id) => <RetitleForm id={id}/>
     :reschedule_issue(id) => <RescheduleForm id={id}/>
     :close_issue(id) => <CloseForm id={id}/>
+    :count_shelf(id) => <CountForm id={id}/>
     :add_reader => <ReaderForm/>
     :contact(id) => <ContactForm id={id}/>
     :move(id) => <MoveForm id={id}/>

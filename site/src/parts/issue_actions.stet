@@ -4,6 +4,7 @@ import widgets/menus
 import ../forms/forms
 import ../rules/ids { IssueId }
 import ../store
+import ../wording
 
 pub view IssueActions(id: IssueId) {
   schedule = store.register.schedule
@@ -22,6 +23,12 @@ pub view IssueActions(id: IssueId) {
       </button>
       <button on.click={forms.open(:reschedule_issue(id))}>
         <Icon name={icons.calendar_clock}/>"Reschedule"
+      </button>
+    }
+    if store.register.shelves.get(id) is some(copies) {
+      <b class="stock">{wording.stock(copies)}</b>
+      <button on.click={forms.open(:count_shelf(id))}>
+        <Icon name={icons.library}/>"Count the shelf"
       </button>
     }
     <menus.Menu class="icon" aria-label="More">

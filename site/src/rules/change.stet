@@ -50,6 +50,7 @@ pub type Change =
   | set_double(id: IssueId, is_double: Bool)
   | drop_issue(IssueId)
   | mail_issue(id: IssueId, date: Date)  // Closes it, as of the day that its parcels went.
+  | count_shelf(id: IssueId, copies: CopyCount)
   // Only older daybooks have this one, which also uses what was recorded after its date.
   | legacy_close(id: IssueId, date: Date)
 

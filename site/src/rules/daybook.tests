@@ -82,11 +82,28 @@ test "an older daybook's closing still uses what was recorded after its date" {
   }
 }
 
+test "an older daybook's replacements from spares come off the shelf, stopping at zero" {
+  (times, left) = each((1, 9), (10, 0), (11, 0))
+  var changes =
+    saved_changes[..6] + [`{"plan_issue":["","2027-01-08"]}`, `{"mail_issue":[0,"2027-01-08"]}`]
+  for _ in 0..times {
+    changes.push(`{"person":[0,{"mark_copy":[0,"lost"]}]}`)
+    changes.push(`{"person":[0,{"mark_copy":[0,"replaced"]}]}`)
+  }
+
+  register = read(changes)?.register else panic("it's valid")
+  expect register.shelves == [left] and register.people[0].account.owed() == 2
+}
+
 test "a daybook that breaks a rule isn't read" {
   expect read(saved_changes + [`{"close_issue":[0,"2027-03-02"]}`]) is none
   expect read(saved_changes + [`{"buy":{"reader":9,"payer":{"known":0},"issues":4}}`]) is none
   expect read(saved_changes + [`{"buy":{"reader":0,"payer":{"known":9},"issues":4}}`]) is none
   expect read(saved_changes + [`{"buy":{"reader":0,"payer":{"known":0},"issues":-4}}`]) is none
+  expect read(saved_changes + [`{"count_shelf":[0,99999]}`])?.register.shelves == [99_999]
+  for count in ["[0,-1]", "[0,100000]", "[1,5]"] {
+    expect read(saved_changes + [`{"count_shelf":` + count + `}`]) is none
+  }
 }
 
 test "undo takes back the entry that it was offered for, and no other" {

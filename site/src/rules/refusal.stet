@@ -15,5 +15,6 @@ pub table Refusal       | message: Str {
   pause_backwards       | "A pause can't end before it begins."
   nothing_to_refund     | "None of those issues are left to refund."
   copy_unchanged        | "That copy was never sent, or has already been dealt with."
+  issue_open            | "That issue hasn't been closed, so it has no copies on the shelf."
   unreadable            | "That would write over your saved register. Restore a backup or start over, in Settings."
 }

@@ -13,7 +13,7 @@ import ./parcel {
 import ./person { Person, charge_to, is_paused_after, issues_refunded, owed_to }
 import ./refusal { Refusal }
 import ./schedule { Schedule }
-import ./shop { Shop }
+import ./shop { CopyCount, Shop }
 import ./whereabouts { Whereabouts }
 
 pub type Register {
@@ -22,8 +22,11 @@ pub type Register {
   pub readonly shops: List<Shop> = [],
   pub readonly schedule: Schedule = Schedule(),
   pub readonly mailings: List<Mailing> = [],
+  pub readonly shelves: List<CopyCount> = [],  // The copies in stock of each closed issue.
 }
-  claim @mailings.size == @schedule.closed
+  claim @mailings.size == @schedule.closed and @shelves.size == @schedule.closed
+  // A shelf never goes below zero.
+  claim every copies in @shelves { copies >= 0 }
   // Nobody is charged for an issue that hasn't been closed.
   claim every person in @people {
     every delivery in person.account.deliveries { delivery.issue < @schedule.closed }
@@ -137,6 +140,16 @@ spec fn are_fates_after(
   }
 }
 
+// What's on a closed issue's shelf after a change.
+spec fn shelf_after(register: Register, change: Change, id: IssueId) -> Int {
+  copies = register.shelves[id]
+  match change {
+    :count_shelf(issue, counted) if issue == id => counted
+    :person(_, :mark_copy(issue, :replaced)) if issue == id => max(0, copies - 1)
+    else => copies
+  }
+}
+
 pub fn Register.apply(edit self, change: Change, today: Date) {
   claim if fails { identical(self, old self) }
 
@@ -147,6 +160,18 @@ pub fn Register.apply(edit self, change: Change, today: Date) {
       and is_mailing_of(@mailings[issue], old self, issue, date, cutoff_of(change))
   } else {
     @mailings.size == old @mailings.size
+  }
+
+  // A shelf holds its spares, or its latest count, less the copies taken since.
+  claim if succeeds {
+    every id, copies in @shelves {
+      copies
+        == if id < old @shelves.size {
+          shelf_after(old self, change, id)
+        } else {
+          @mailings[id].spares
+        }
+    }
   }
 
   // No mailing is dated more than six calendar months ahead.
@@ -233,6 +258,11 @@ pub fn Register.apply(edit self, change: Change, today: Date) {
     :person(id, person_change) => {
       if id >= @people.size { fail Refusal.unknown }
       @people[id].apply(person_change, today)
+
+      // Earlier versions counted no stock, so they could replace more copies than there were.
+      if person_change is :mark_copy(issue, :replaced) and @shelves[issue] > 0 {
+        @shelves[issue] -= 1
+      }
     }
     :buy(order) => @buy(order, today)
     :add_shop(shop) => @shops.push(shop)
@@ -246,6 +276,10 @@ pub fn Register.apply(edit self, change: Change, today: Date) {
       fail Refusal.mailed_too_far_ahead
     :mail_issue(id, date) => @close(id, date, date)
     :legacy_close(id, date) => @close(id, date, no_cutoff)
+    :count_shelf(id, copies) => {
+      if id >= @shelves.size { fail Refusal.issue_open }
+      @shelves[id] = copies
+    }
   }
 }
 
@@ -317,5 +351,6 @@ fn Register.close(edit self, issue: IssueId, date: Date, cutoff: Date) {
   @schedule.close(issue, date)
   span = @schedule.issues[issue].span()
   @mailings.push(mailing)
+  @shelves.push(@magazine.spares)
   for edit person in @people { person.receive(issue, span, date, cutoff) }
 }

@@ -10,3 +10,4 @@ li { position: relative; display: grid; align-content: start; transition: transl
 li:hover { translate: 0 -3px; }
 a { margin-top: 0.9rem; color: inherit; font-weight: 600; text-decoration: none; overflow-wrap: anywhere; }
 a::after { content: ""; position: absolute; inset: 0; }
+.stock { font-size: 0.85rem; }

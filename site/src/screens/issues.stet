@@ -41,6 +41,9 @@ view Shelf(heading: Str, mailings: [Mailing], empty: Str) {
           <small class="muted">
             "{locale.date(mailing.date)} · {wording.copies(mailing.print_run().total())}"
           </small>
+          if store.register.shelves.get(mailing.issue) is some(copies) {
+            <span class="stock">{wording.stock(copies)}</span>
+          }
         </li>
       }
     </ul>

@@ -80,6 +80,8 @@ fn Pair.compare(self, today: Date) {
   compare_people(register, @model, today)
   compare_issues(register, @model)
   expect register.shops == @model.shops
+  expect register.shelves.map(it => Int(it))
+    == List.filled_by(@model.closed, id => @model.on_shelf(id))
   expect register.mailings.map(papers_of) == @mailed
   upcoming = forecast.upcoming(register, today)
   expect upcoming.map(papers_of) == expected_forecast(@model, today)

@@ -39,6 +39,14 @@ pub data Model {
   shops: List<Shop> = [],
   plans: List<Plan> = [],
   closed: Size = 0,
+  stock: Map<Size, Stock> = Map(),
+}
+
+// An issue's spares or its latest count, and the copies that have been taken since.
+pub data Stock { counted: Int, taken: Int = 0 }
+
+pub fn Model.on_shelf(self, issue: Size) -> Int {
+  max(0, @stock[issue].counted - @stock[issue].taken)
 }
 
 pub fn Member.is_paused(self, date: Date) -> Bool {
@@ -85,6 +93,7 @@ fn Model.apply(edit self, change: Change, today: Date) {
       if what is :add_season(season) { @check_reachable(season.to) }
       if id >= @members.size { fail Refusal.unknown }
       @members[id].apply(what, today)
+      if what is :mark_copy(issue, :replaced) { @stock[issue].taken += 1 }
     }
     :buy(order) => @buy(order, today)
     :add_shop(shop) => @shops.push(shop)
@@ -127,6 +136,11 @@ fn Model.apply(edit self, change: Change, today: Date) {
       plan = Plan { ..@plans[id], is_legacy: change is :legacy_close(_, _) }
       for edit member in @members { member.receive(id, plan) }
       @closed += 1
+      @stock[id] = Stock { counted: @spares }
+    }
+    :count_shelf(id, copies) => {
+      if not @stock.has(id) { fail Refusal.issue_open }
+      @stock[id] = Stock { counted: copies }
     }
   }
 }

@@ -9,7 +9,7 @@ import ../shop { Shop }
 import ../whereabouts { Address, Destination, Move, Season }
 import ./model { Member, Model }
 
-pub const history_length = 240
+pub const history_length = 250
 
 // With so few, each reader's moves, seasons, pauses and lost copies often meet.
 const most_members = 5
@@ -30,11 +30,12 @@ pub fn Publisher.next_change(edit self, model: Model) -> Change {
   if @rng.chance(0.3) { @today = shifted(@today, @rng.below(30)) }
   if model.members.is_empty() { return :add_reader(@contact(), @destination(model)) }
 
-  match @rng.below(20) {
+  match @rng.below(21) {
     0 if model.members.size < most_members => :add_reader(@contact(), @destination(model))
     0..=1 => @change_of_supplies(model)
     2..=4 => :buy(@order(model))
     5..=11 => @change_of_plans(model)
+    12 => @change_of_shelf(model)
     else => {
       id = @id_below(model.members.size)
       :person(id, @change_of_member(model, model.members.get(id) else model.members[0]))
@@ -50,6 +51,10 @@ fn Publisher.change_of_supplies(edit self, model: Model) -> Change {
     1..=3 if model.shops.size < most_shops => :add_shop(shop)
     else => :edit_shop(@id_below(model.shops.size), Shop { ..shop, is_retired: @rng.chance(0.5) })
   }
+}
+
+fn Publisher.change_of_shelf(edit self, model: Model) -> Change {
+  :count_shelf(@id_below(model.closed), @rng.below(4))
 }
 
 fn Publisher.order(edit self, model: Model) -> Order {
@@ -75,6 +80,7 @@ fn Publisher.change_of_plans(edit self, model: Model) -> Change {
     1 => :drop_issue(id)
     2..=3 => :set_double(id, @rng.chance(0.8))
     4..=5 => :reschedule_issue(id, @date(model))
+    6 if @rng.chance(0.1) => :mail_issue(id, shifted(@today, @rng.between(180, 200)))
     6 => :mail_issue(id, @date(model))
     7 if @rng.chance(0.3) => :legacy_close(id, @date(model))
     7 => :mail_issue(id, @borderline_date(model))
