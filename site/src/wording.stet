@@ -59,14 +59,16 @@ pub fn pause_dates(pause: Pause) -> Text {
 }
 
 pub fn address_lines(destination: Destination, shops: [Shop]) -> List<Text> {
-  lines: List<Text> = match destination {
-    :courier(to) | :post(to) => [to.street, to.town]
-    :airmail(to, country) => [to.street, to.town, country]
-    :pickup(shop) => [shops[shop].name, shops[shop].address]
+  match destination {
+    :courier(to) | :post(to) => without_blanks([to.street, to.town])
+    :airmail(to, country) => without_blanks([to.street, to.town, country])
+    :pickup(shop) => shop_lines(shops[shop])
   }
-
-  lines.filter(line => not line.is_empty())
 }
+
+pub fn shop_lines(shop: Shop) -> List<Text> { without_blanks([shop.name, shop.address]) }
+
+fn without_blanks(lines: [Text]) -> List<Text> { lines.filter(line => not line.is_empty()) }
 
 pub fn address(destination: Destination, shops: [Shop]) -> Text {
   address_lines(destination, shops).join(", ")

@@ -1,13 +1,12 @@
-// An issue's packing lists and address labels.
+// Packing lists and address labels.
 import extra/data_table
 import ../parts/method_icon { MethodIcon }
 import ../rules/ids { IssueId }
-import ../rules/mailing { Mailing, PackingList }
-import ../rules/parcel { Parcel }
+import ../rules/mailing { PackingList }
 import ../rules/shop { Shop }
 import ../store
 import ../wording
-import ./slips { slip_for }
+import ./slips { slip_for, slips_for }
 
 const columns = [
   data_table.column("name", "Reader", sortable: false, width: 190, cell_class: "wrap"),
@@ -16,18 +15,16 @@ const columns = [
   data_table.column("owed_after", "Owed after", sortable: false, width: 100),
 ]
 
-pub view PackingLists(mailing: Mailing) {
-  live lists = mailing.packing_lists()
-
-  if @lists.is_empty() {
+pub view PackingLists(lists: [PackingList]) {
+  if lists.is_empty() {
     <p class="empty">"There's nothing to pack for this issue."</p>
   }
-  for i, list in @lists key i { <PackingTable mailing={mailing} list={list}/> }
+  for i, list in lists key i { <PackingTable list={list}/> }
 }
 
-view PackingTable(mailing: Mailing, list: PackingList) {
-  live rows = list.parcels.map(parcel => slip_for(store.register, mailing, parcel))
-  live table = data_table.table(@rows, slip => "{slip.reader}", columns, is_paged: false)
+view PackingTable(list: PackingList) {
+  live rows = slips_for(store.register, list)
+  live table = data_table.table(@rows, slip => "{slip.position}", columns, is_paged: false)
 
   <div class="packing-list">
     <div class="row">
@@ -60,28 +57,28 @@ view PackingTable(mailing: Mailing, list: PackingList) {
   </div>
 }
 
-pub view Labels(mailing: Mailing) {
-  live lists = mailing.packing_lists()
-
-  if @lists.is_empty() { <p class="empty">"No reader gets this issue."</p> }
+// The bookshops get box labels only if there's an issue that's `boxed`.
+pub view Labels(lists: [PackingList], boxed: IssueId?) {
+  if lists.is_empty() { <p class="empty">"No reader gets this issue."</p> }
   <ul class="labels">
-    for i, list in @lists key i {
-      for parcel in list.parcels key parcel.reader {
-        <ReaderLabel mailing={mailing} parcel={parcel}/>
+    for i, list in lists key i {
+      for position in 0..list.parcels.size {
+        <ReaderLabel list={list} position={position}/>
       }
-      if list.shop is some(shop) {
-        <BoxLabel issue={mailing.issue} shop={shop} copies={list.copies()}/>
+      if boxed is some(issue) and list.shop is some(shop) {
+        <BoxLabel issue={issue} shop={shop} copies={list.copies()}/>
       }
     }
   </ul>
 }
 
-view ReaderLabel(mailing: Mailing, parcel: Parcel) {
-  slip = slip_for(store.register, mailing, parcel)
+view ReaderLabel(list: PackingList, position: Size) {
+  parcel = list.parcels.get(position) else return
+  slip = slip_for(store.register, list, position)
 
   <li class.airmail={parcel.to.method() == :airmail}>
     <b dir="auto">{slip.name}</b>
-    for i, line in wording.address_lines(parcel.to, mailing.shops) key i {
+    for i, line in slips.address_lines(store.register, parcel, list.shop) key i {
       <p dir="auto">{line}</p>
     }
     <small>"{parcel.to.method().label} · {slip.contents}"</small>

@@ -1,25 +1,20 @@
-// An issue's renewal notes, ready to copy, email or print.
+// Renewal notes, ready to copy, email or print.
 import icons { Icon }
 import widgets/toasts
-import ../rules/ids { IssueId }
-import ../rules/mailing { Mailing, RenewalNote }
+import ../rules/mailing { RenewalNote }
 import ../store
 import ./letters
 
-pub view RenewalNotes(mailing: Mailing) {
-  live notes = mailing.renewal_notes()
-
-  if @notes.is_empty() {
-    <p class="empty">"No subscription is near its end with this issue."</p>
-  }
+pub view RenewalNotes(notes: [RenewalNote], if_none: Str) {
+  if notes.is_empty() { <p class="empty">{if_none}</p> }
   <div class="notes">
-    for note in @notes key note.payer { <Note issue={mailing.issue} note={note}/> }
+    for note in notes key note.payer { <Note note={note}/> }
   </div>
 }
 
-view Note(issue: IssueId, note: RenewalNote) {
+view Note(note: RenewalNote) {
   live payer = store.register.people[note.payer].contact
-  live text = letters.letter(store.register, issue, note)
+  live text = letters.letter(store.register, note)
   live subject = "Renewing {store.register.magazine.name}"
 
   <article class="card stack">

@@ -16,7 +16,7 @@ pub type Mailing {
   pub readonly shops: List<Shop>,
   pub readonly spares: Int,
 }
-  claim are_in_order(@parcels)
+  claim are_in_order(@parcels) and every parcel in @parcels { parcel.issue == @issue }
   // An empty parcel, or one for an unknown bookshop, could be on no packing list.
   claim every parcel in @parcels { copies_in(parcel) > 0 and parcel.to.is_known(@shops.size) }
 
@@ -28,7 +28,7 @@ pub fn Mailing.new(
   take shops: List<Shop>,
   spares: Int,
 ) -> Mailing {
-  proved require are_in_order(parcels)
+  proved require are_in_order(parcels) and every parcel in parcels { parcel.issue == issue }
   proved require every parcel in parcels {
     copies_in(parcel) > 0 and parcel.to.is_known(shops.size)
   }

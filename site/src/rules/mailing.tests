@@ -4,6 +4,7 @@ import ./whereabouts { Address }
 fn parcel_to(reader: PersonId, to: Destination) -> Parcel {
   Parcel {
     reader,
+    issue: 2,
     to,
     is_seasonal: false,
     is_gift: false,

@@ -13,6 +13,7 @@ pub data GiftCard { giver: PersonId, issues: Int, message: Text }
 
 pub data Parcel {
   reader: PersonId,
+  issue: IssueId,  // The issue that it goes out for.
   to: Destination,
   is_seasonal: Bool,
   is_gift: Bool,
@@ -80,10 +81,19 @@ spec fn is_packed_for(
     and asks_the_right_payer(parcel, person)
 }
 
-pub fn pack(reader: PersonId, person: Person, span: Span, date: Date, cutoff: Date) -> Parcel? {
+pub fn pack(
+  reader: PersonId,
+  person: Person,
+  issue: IssueId,
+  span: Span,
+  date: Date,
+  cutoff: Date,
+) -> Parcel? {
   claim (result is not none) == is_due_a_parcel(person, date, cutoff)
   claim if result is some(parcel) {
-    parcel.reader == reader and is_packed_for(parcel, person, span, date, cutoff)
+    parcel.reader == reader
+      and parcel.issue == issue
+      and is_packed_for(parcel, person, span, date, cutoff)
   }
 
   // The parcel says what closing will leave owed, and only asks the last payer to renew.
@@ -121,6 +131,7 @@ pub fn pack(reader: PersonId, person: Person, span: Span, date: Date, cutoff: Da
   gifts = account.purchases_begun_by(credits).filter(purchase => purchase.payer != reader)
   Parcel {
     reader,
+    issue,
     to: whereabouts.destination_on(date),
     is_seasonal: whereabouts.season_on(date) is not none,
     is_gift: credits > 0 and account.next_purchase()?.payer != reader,
@@ -184,11 +195,18 @@ pub spec fn are_packed_for(
   }
 }
 
-pub fn pack_all(people: [Person], span: Span, date: Date, cutoff: Date) -> List<Parcel> {
+pub fn pack_all(
+  people: [Person],
+  issue: IssueId,
+  span: Span,
+  date: Date,
+  cutoff: Date,
+) -> List<Parcel> {
   claim are_packed_for(result, people, span, date, cutoff)
   claim new_copies(result) == people.sum(person => copies_due(person, date, cutoff))
   claim back_copies(result) == people.sum(person => replacements_due(person, date, cutoff))
-  claim are_in_order(result) and every parcel in result { copies_in(parcel) > 0 }
+  claim are_in_order(result)
+    and every parcel in result { copies_in(parcel) > 0 and parcel.issue == issue }
   claim every parcel in result {
     people.get(parcel.reader)?.whereabouts?.destination_on(date) == parcel.to
   }
@@ -203,7 +221,8 @@ pub fn pack_all(people: [Person], span: Span, date: Date, cutoff: Date) -> List<
     invariant are_packed_for(parcels, people[..reader], span, date, cutoff)
     invariant new_copies(parcels) == people[..reader].sum(it => copies_due(it, date, cutoff))
     invariant back_copies(parcels) == people[..reader].sum(it => replacements_due(it, date, cutoff))
-    invariant are_in_order(parcels) and every parcel in parcels { copies_in(parcel) > 0 }
+    invariant are_in_order(parcels)
+      and every parcel in parcels { copies_in(parcel) > 0 and parcel.issue == issue }
     invariant every parcel in parcels {
       people.get(parcel.reader)?.whereabouts?.destination_on(date) == parcel.to
     }
@@ -212,7 +231,7 @@ pub fn pack_all(people: [Person], span: Span, date: Date, cutoff: Date) -> List<
       copies_packed(parcels, id) == copies_due(people[id], date, cutoff)
     }
 
-    if pack(reader, person, span, date, cutoff) is some(parcel) { parcels.push(parcel) }
+    if pack(reader, person, issue, span, date, cutoff) is some(parcel) { parcels.push(parcel) }
   }
 
   parcels

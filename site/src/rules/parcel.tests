@@ -14,7 +14,7 @@ fn reader_with(purchases: [(PersonId, IssueCount)]) -> Person {
 }
 
 fn parcel_for(person: Person, span: Span = 1, date: Str = "2027-02-01") -> Parcel? {
-  pack(nour, person, span, day(date), day(date))
+  pack(nour, person, 9, span, day(date), day(date))
 }
 
 expect parcel_for(reader_with([])) is none

@@ -92,7 +92,7 @@ pub fn Register.mailing_on(self, issue: IssueId, date: Date, cutoff: Date) -> Ma
     if person.is_paused(date) and person.account.credits_for(span, cutoff) > 0 { paused.push(id) }
   }
 
-  parcels = pack_all(@people, span, date, cutoff)
+  parcels = pack_all(@people, issue, span, date, cutoff)
   Mailing(issue, date, parcels, paused, @shops, @magazine.spares)
 }
 

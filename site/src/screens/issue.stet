@@ -1,8 +1,7 @@
 // One issue, with the paperwork that goes with it.
 import browser
-import icons { Icon }
-import widgets/tabs
 import ../paperwork/packing { Labels, PackingLists }
+import ../paperwork/paper_tabs { Paper, PaperTabs }
 import ../paperwork/renewals { RenewalNotes }
 import ../paperwork/slips
 import ../parts/issue_header { IssueHeader }
@@ -10,12 +9,6 @@ import ../rules/ids { IssueId }
 import ../rules/mailing { Mailing }
 import ../store
 import ./layout { Layout, NotFound, Title }
-
-table Paper | label: Str {
-  lists     | "Packing lists"
-  labels    | "Labels"
-  notes     | "Renewal notes"
-}
 
 view IssueScreen(id: IssueId, edit paper: Paper = :lists) at "/issues/{id}" in Layout {
   live found = store.mailing_of(id)
@@ -28,32 +21,16 @@ view IssueScreen(id: IssueId, edit paper: Paper = :lists) at "/issues/{id}" in L
         "This is a preview. It follows the register until the issue is closed."
       </p>
     }
-    <div>
-      <div class="row screen-only">
-        <tabs.Tabs
-          id="paper"
-          aria-label="Paperwork"
-          items={Paper.all}
-          selected={@paper}
-          on.select={@paper = value}
-        >
-          view label(choice) { {choice.label} }
-        </tabs.Tabs>
-        <button class="ghost end" on.click={Window.print()}>
-          <Icon name={icons.printer}/>"Print"
-        </button>
-        <button class="ghost" on.click={download(mailing)}>
-          <Icon name={icons.download}/>"Lists as CSV"
-        </button>
-      </div>
-      <tabs.Panel id="paper">
-        match @paper {
-          :lists => <PackingLists mailing={mailing}/>
-          :labels => <Labels mailing={mailing}/>
-          :notes => <RenewalNotes mailing={mailing}/>
-        }
-      </tabs.Panel>
-    </div>
+    <PaperTabs paper={edit @paper} on.download={download(mailing)}>
+      match @paper {
+        :lists => <PackingLists lists={mailing.packing_lists()}/>
+        :labels => <Labels lists={mailing.packing_lists()} boxed={id}/>
+        :notes => <RenewalNotes
+          notes={mailing.renewal_notes()}
+          if_none="No subscription is near its end with this issue."
+        />
+      }
+    </PaperTabs>
   } else {
     <NotFound/>
   }
@@ -61,5 +38,6 @@ view IssueScreen(id: IssueId, edit paper: Paper = :lists) at "/issues/{id}" in L
 
 fn download(mailing: Mailing) {
   name = "packing-lists-{store.register.schedule.number(mailing.issue)}.csv"
-  Files.download(File([slips.spreadsheet(store.register, mailing)], name))
+  sheet = slips.spreadsheet(store.register, mailing.packing_lists(), mailing.issue)
+  Files.download(File([sheet], name))
 }

@@ -34,7 +34,7 @@ pub fn expected_papers(model: Model, date: Date, is_legacy: Bool = false) -> Pap
   for id, member in model.members {
     if member.is_paused(date) {
       if not member.tickets_for(plan).is_empty() { paused.push(id) }
-    } else if expected_parcel(id, member, plan) is some(parcel) {
+    } else if expected_parcel(id, member, model.closed, plan) is some(parcel) {
       parcels.push(parcel)
     }
   }
@@ -58,7 +58,7 @@ pub fn expected_papers(model: Model, date: Date, is_legacy: Bool = false) -> Pap
   Papers { date, parcels, paused, lists, notes: expected_notes(parcels), run, reprints }
 }
 
-fn expected_parcel(reader: Size, member: Member, plan: Plan) -> Parcel? {
+fn expected_parcel(reader: Size, member: Member, issue: Size, plan: Plan) -> Parcel? {
   spent = member.tickets_for(plan)
   lost = member.losses_for(plan)
   if spent.is_empty() and lost.is_empty() { return none }
@@ -74,6 +74,7 @@ fn expected_parcel(reader: Size, member: Member, plan: Plan) -> Parcel? {
   left = member.tickets.size - spent.size
   Parcel {
     reader,
+    issue,
     to: season?.to else (member.home(plan.date) else panic("only readers are owed copies")),
     is_seasonal: season is not none,
     is_gift: (spent.first()?.payer else reader) != reader,
