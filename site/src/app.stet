@@ -26,4 +26,7 @@ claim before Daybook.undo(_, _) {
 // The older kind of closing ignores when things were recorded, so it's only ever replayed.
 claim before store.record(change) { change is not :legacy_close(_, _) }
 
+// So is the older kind of replacement from spares, which an empty shelf doesn't stop.
+claim before store.record(change) { change is not :person(_, :mark_copy(_, :replaced)) }
+
 view Elsewhere(_error: CallError) at else in Layout { <NotFound/> }

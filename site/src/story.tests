@@ -21,6 +21,8 @@ test "each change is told as it happened" {
     (:person(1, :cancel_move(day("2027-06-01"))), "Canceled Karim's move."),
     (:person(3, :end_pause), "Ended Ziad's pause."),
     (:count_shelf(0, 1), "Counted 1 copy of No. 7 on the shelf."),
+    (:person(0, :mark_copy(0, :lost)), "Nour's copy of No. 7 was lost."),
+    (:replace_from_spares(0, 0), "Nour's copy of No. 7 was replaced from the spares."),
   ]
 
   var register = mina().register

@@ -2,6 +2,7 @@ import test_tabs { css }
 import ../browsing { open_mina, print_run, shelves }
 import ../rules/change { Magazine }
 import ../rules/mina { today }
+import ../rules/refusal { Refusal }
 
 with test_tabs
 
@@ -38,4 +39,34 @@ test "a count that's blank, negative, fractional or too large is refused" {
   expect tab.is_visible("Enter from 0 to 99,999 copies.")
   tab.click("Cancel")
   expect shelves(tab) == "10"
+}
+
+test "a replacement from spares takes one from the shelf, and is refused if there's none" {
+  tab = open_mina("/people/0", changes: [
+    :count_shelf(0, 1),
+    :person(0, :mark_copy(0, :lost)),
+    :person(1, :mark_copy(0, :lost)),
+  ])
+  tab.click("No. 7 replaced from spares")
+  expect tab.is_visible("Lost and replaced") and shelves(tab) == "0"
+
+  tab.visit("/people/1")
+  tab.click("No. 7 replaced from spares")
+  expect tab.is_visible(Refusal.shelf_empty.message) and tab.is_visible("Replacement owed")
+  tab.visit("/")
+  expect print_run(tab) == "19 3 1 5 10"
+
+  tab.visit("/issues/0")
+  tab.click("Count the shelf")
+  tab.type("Copies on the shelf", "3")
+  tab.click("Save")
+  tab.visit("/people/1")
+  tab.click("No. 7 replaced from spares")
+  expect tab.is_visible("Lost and replaced") and shelves(tab) == "2"
+
+  tab.visit("/settings")
+  tab.click("Edit")
+  tab.type("Spare copies in each print run", "30")
+  tab.click("Save")
+  expect shelves(tab) == "2"
 }

@@ -75,7 +75,7 @@ view DeliveryRow(id: PersonId, delivery: Delivery) {
         <button class="small" aria-label="{label} turned up" on.click={mark(:sent)}>
           "Turned up"
         </button>
-        <button class="small" aria-label="{label} replaced from spares" on.click={mark(:replaced)}>
+        <button class="small" aria-label="{label} replaced from spares" on.click={store.attempt(:replace_from_spares(id, delivery.issue))}>
           "Replaced from spares"
         </button>
       } else {

@@ -27,7 +27,7 @@ pub type PersonChange =
   | set_pause(Pause)
   | end_pause
   | refund(purchase: Size)
-  | mark_copy(issue: IssueId, fate: Fate)
+  | mark_copy(issue: IssueId, fate: Fate)  // Only older daybooks mark one as replaced this way.
   // Only older daybooks have these two, which forget all of the reader's earlier pauses.
   | legacy_pause(Pause)
   | legacy_resume
@@ -51,6 +51,7 @@ pub type Change =
   | drop_issue(IssueId)
   | mail_issue(id: IssueId, date: Date)  // Closes it, as of the day that its parcels went.
   | count_shelf(id: IssueId, copies: CopyCount)
+  | replace_from_spares(reader: PersonId, issue: IssueId)
   // Only older daybooks have this one, which also uses what was recorded after its date.
   | legacy_close(id: IssueId, date: Date)
 

@@ -93,6 +93,7 @@ test "an older daybook's replacements from spares come off the shelf, stopping a
 
   register = read(changes)?.register else panic("it's valid")
   expect register.shelves == [left] and register.people[0].account.owed() == 2
+  expect register.sendings.is_empty()
 }
 
 test "a daybook that breaks a rule isn't read" {

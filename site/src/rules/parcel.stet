@@ -148,6 +148,35 @@ pub fn pack(
   }
 }
 
+// Whether it holds one free copy of that issue and nothing else, and is addressed for that day.
+pub spec fn is_replacement_for(parcel: Parcel, person: Person, issue: IssueId, date: Date) -> Bool {
+  parcel.issue == issue
+    and parcel.credits == 0
+    and parcel.replacements == [issue]
+    and parcel.owed_after == owed_to(person)
+    and parcel.renewal_payer is none
+    and is_addressed_to(parcel, person, date)
+}
+
+pub fn pack_replacement(reader: PersonId, person: Person, issue: IssueId, date: Date) -> Parcel {
+  claim result.reader == reader and is_replacement_for(result, person, issue, date)
+
+  whereabouts = person.whereabouts else panic("only a reader can lose a copy")
+  Parcel {
+    reader,
+    issue,
+    to: whereabouts.destination_on(date),
+    is_seasonal: whereabouts.season_on(date) is not none,
+    is_gift: false,
+    credits: 0,
+    owed_after: person.account.owed(),
+    purchase_count: person.account.purchases.size,
+    replacements: [issue],
+    gift_cards: [],
+    renewal_payer: none,
+  }
+}
+
 // Everyone who was owed an issue by the cutoff and isn't paused gets exactly one copy, however many
 // gifts they have and however few issues they have left. Nobody else gets one.
 pub spec fn copies_due(person: Person, date: Date, cutoff: Date) -> Int {

@@ -16,5 +16,6 @@ pub table Refusal       | message: Str {
   nothing_to_refund     | "None of those issues are left to refund."
   copy_unchanged        | "That copy was never sent, or has already been dealt with."
   issue_open            | "That issue hasn't been closed, so it has no copies on the shelf."
+  shelf_empty           | "That issue's shelf is empty. If you have more copies, count them on its page."
   unreadable            | "That would write over your saved register. Restore a backup or start over, in Settings."
 }

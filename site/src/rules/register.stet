@@ -7,12 +7,13 @@ import ./change { Change, Magazine, Order }
 import ./ids { IssueId, PersonId, ShopId }
 import ./mailing { Mailing }
 import ./parcel {
-  Parcel, are_packed_for, back_copies, copies_due, copies_packed, new_copies, pack_all,
+  Parcel, are_packed_for, back_copies, copies_due, copies_packed, new_copies, pack_all, pack_replacement,
   replacements_due,
 }
 import ./person { Person, charge_to, is_paused_after, issues_refunded, owed_to }
 import ./refusal { Refusal }
 import ./schedule { Schedule }
+import ./sending { Sending }
 import ./shop { CopyCount, Shop }
 import ./whereabouts { Whereabouts }
 
@@ -23,6 +24,7 @@ pub type Register {
   pub readonly schedule: Schedule = Schedule(),
   pub readonly mailings: List<Mailing> = [],
   pub readonly shelves: List<CopyCount> = [],  // The copies in stock of each closed issue.
+  pub readonly sendings: List<Sending> = [],   // The copies that have left the shelves, in order.
 }
   claim @mailings.size == @schedule.closed and @shelves.size == @schedule.closed
   // A shelf never goes below zero.
@@ -131,6 +133,7 @@ spec fn are_fates_after(
   match change {
     :person(who, :mark_copy(issue, fate)) if who == id =>
       is_marked(before, after, issue, fate, today)
+    :replace_from_spares(who, issue) if who == id => is_marked(before, after, issue, :replaced, today)
     :mail_issue(_, date) | :legacy_close(_, date) if not person.is_paused(date) => are_replaced(
       before,
       after,
@@ -145,6 +148,7 @@ spec fn shelf_after(register: Register, change: Change, id: IssueId) -> Int {
   copies = register.shelves[id]
   match change {
     :count_shelf(issue, counted) if issue == id => counted
+    :replace_from_spares(_, issue) if issue == id => copies - 1
     :person(_, :mark_copy(issue, :replaced)) if issue == id => max(0, copies - 1)
     else => copies
   }
@@ -280,6 +284,7 @@ pub fn Register.apply(edit self, change: Change, today: Date) {
       if id >= @shelves.size { fail Refusal.issue_open }
       @shelves[id] = copies
     }
+    :replace_from_spares(reader, issue) => @replace_from_spares(reader, issue, today)
   }
 }
 
@@ -303,6 +308,25 @@ fn Register.edit_shop(edit self, id: ShopId, shop: Shop, today: Date) {
   }
 
   @shops[id] = shop
+}
+
+fn Register.replace_from_spares(edit self, reader: PersonId, issue: IssueId, today: Date) {
+  if reader >= @people.size { fail Refusal.unknown }
+  if not @people[reader].account.deliveries.any(it => it.issue == issue and it.fate == :lost) {
+    fail Refusal.copy_unchanged
+  }
+
+  if @shelves[issue] == 0 { fail Refusal.shelf_empty }
+  parcel = pack_replacement(reader, @people[reader], issue, today)
+  @people[reader].apply(:mark_copy(issue, :replaced), today)
+  @take_from_shelf(parcel, today)
+}
+
+fn Register.take_from_shelf(edit self, take parcel: Parcel, today: Date) {
+  proved require parcel.issue < @shelves.size and @shelves[parcel.issue] > 0
+
+  @shelves[parcel.issue] -= 1
+  @sendings.push(Sending(today, parcel, @shops))
 }
 
 fn Register.close(edit self, issue: IssueId, date: Date, cutoff: Date) {

@@ -7,8 +7,11 @@ import ../forecast
 import ../mailing { Mailing }
 import ../refusal { Refusal }
 import ../register { Register }
+import ../sending { Sending }
 import ./model { Model, Plan }
-import ./papers { Papers, expected_forecast, expected_omissions, expected_papers, papers_of }
+import ./papers {
+  Papers, expected_forecast, expected_omissions, expected_papers, expected_sending, papers_of,
+}
 import ./publisher { Publisher, history_length }
 
 type Pair {
@@ -16,6 +19,7 @@ type Pair {
   model: Model = Model {},
   earlier: List<Model> = [],  // The model as it was before each entry, for undo.
   mailed: List<Papers> = [],  // What the model expected of each issue when it was closed.
+  sent: List<Sending?> = [],  // What it expected each entry to take from the shelf.
 }
 
 // Both have to accept the change, or refuse it for the same reason, which is then returned.
@@ -42,6 +46,7 @@ fn Pair.record(edit self, change: Change, today: Date) -> Refusal? {
   }
 
   expect refusal_of(edit @daybook, change, today) is none
+  @sent.push(expected_sending(@model, change, today))
   @earlier.push(replace(edit @model, next))
   none
 }
@@ -73,6 +78,7 @@ fn Pair.undo(edit self) {
   expect @daybook.undo(bookmark) == not @earlier.is_empty()
   if @earlier.pop() is some(model) { @model = model }
   @mailed.truncate(@model.closed)
+  @sent.truncate(@earlier.size)
 }
 
 fn Pair.compare(self, today: Date) {
@@ -83,6 +89,7 @@ fn Pair.compare(self, today: Date) {
   expect register.shelves.map(it => Int(it))
     == List.filled_by(@model.closed, id => @model.on_shelf(id))
   expect register.mailings.map(papers_of) == @mailed
+  expect register.sendings == @sent.filter_map(it => it)
   upcoming = forecast.upcoming(register, today)
   expect upcoming.map(papers_of) == expected_forecast(@model, today)
   for mailings in [register.mailings, upcoming] { compare_renewals(register, @model, mailings) }

@@ -142,7 +142,17 @@ fn Model.apply(edit self, change: Change, today: Date) {
       if not @stock.has(id) { fail Refusal.issue_open }
       @stock[id] = Stock { counted: copies }
     }
+    :replace_from_spares(reader, issue) => {
+      if reader >= @members.size { fail Refusal.unknown }
+      @members[reader].apply(:mark_copy(issue, :replaced), today)
+      @take_one(issue)
+    }
   }
+}
+
+fn Model.take_one(edit self, issue: Size) {
+  if @on_shelf(issue) < 1 { fail Refusal.shelf_empty }
+  @stock[issue].taken += 1
 }
 
 fn Model.check_reachable(self, to: Destination) {

@@ -1,9 +1,12 @@
 // All that comes out of a mailing, as the register gives it and as the model expects it.
 import time { Date }
+import ../change { Change }
 import ../mailing { Mailing, PackingList, PrintRun, RenewalNote }
 import ../parcel { GiftCard, Parcel }
+import ../sending { Sending }
+import ../shop { Shop }
 import ../whereabouts { Destination }
-import ./model { Member, Model, Plan }
+import ./model { Member, Model, Plan, Ticket }
 
 pub data Papers {
   date: Date,
@@ -62,7 +65,10 @@ fn expected_parcel(reader: Size, member: Member, issue: Size, plan: Plan) -> Par
   spent = member.tickets_for(plan)
   lost = member.losses_for(plan)
   if spent.is_empty() and lost.is_empty() { return none }
+  parcel_of(reader, member, issue, plan.date, spent, lost)
+}
 
+fn parcel_of(reader: Size, member: Member, issue: Size, date: Date, spent: [Ticket], lost: [Size]) -> Parcel {
   var gift_cards = List<GiftCard>()
   for ticket in spent {
     if ticket.payer != reader and ticket.card is some((issues, message)) {
@@ -70,12 +76,12 @@ fn expected_parcel(reader: Size, member: Member, issue: Size, plan: Plan) -> Par
     }
   }
 
-  season = member.season_by_month.get(plan.date.month)
+  season = member.season_by_month.get(date.month)
   left = member.tickets.size - spent.size
   Parcel {
     reader,
     issue,
-    to: season?.to else (member.home(plan.date) else panic("only readers are owed copies")),
+    to: season?.to else (member.home(date) else panic("only readers are owed copies")),
     is_seasonal: season is not none,
     is_gift: (spent.first()?.payer else reader) != reader,
     credits: spent.size,
@@ -154,4 +160,12 @@ pub fn expected_forecast(model: Model, today: Date) -> List<Papers> {
   later = model.after(:mail_issue(model.closed, date), date) catch _ { panic("it's the next one") }
 
   [expected_papers(model, date)] + expected_forecast(later, today)
+}
+
+// The copy that a fair change takes from the shelf, if it takes one.
+pub fn expected_sending(model: Model, change: Change, today: Date) -> Sending? {
+  :replace_from_spares(reader, issue) = change else return none
+  parcel = parcel_of(reader, model.members[reader], issue, today, [], [issue])
+  shop = if parcel.to is :pickup(id) { model.shops.get(id) } else { none }
+  Sending { date: today, parcel, shop: shop.map(it => Shop { ..it, sale_copies: 0 }) }
 }

@@ -9,7 +9,7 @@ import ../shop { Shop }
 import ../whereabouts { Address, Destination, Move, Season }
 import ./model { Member, Model }
 
-pub const history_length = 250
+pub const history_length = 265
 
 // With so few, each reader's moves, seasons, pauses and lost copies often meet.
 const most_members = 5
@@ -30,12 +30,12 @@ pub fn Publisher.next_change(edit self, model: Model) -> Change {
   if @rng.chance(0.3) { @today = shifted(@today, @rng.below(30)) }
   if model.members.is_empty() { return :add_reader(@contact(), @destination(model)) }
 
-  match @rng.below(21) {
+  match @rng.below(22) {
     0 if model.members.size < most_members => :add_reader(@contact(), @destination(model))
     0..=1 => @change_of_supplies(model)
     2..=4 => :buy(@order(model))
     5..=11 => @change_of_plans(model)
-    12 => @change_of_shelf(model)
+    12..=13 => @change_of_shelf(model)
     else => {
       id = @id_below(model.members.size)
       :person(id, @change_of_member(model, model.members.get(id) else model.members[0]))
@@ -54,7 +54,16 @@ fn Publisher.change_of_supplies(edit self, model: Model) -> Change {
 }
 
 fn Publisher.change_of_shelf(edit self, model: Model) -> Change {
-  :count_shelf(@id_below(model.closed), @rng.below(4))
+  if @rng.chance(0.4) { return :count_shelf(@id_below(model.closed), @rng.below(4)) }
+  var lost = List<(Size, Size)>()
+  for id, member in model.members {
+    for issue, fate in member.copies {
+      if fate == :lost { lost.push((id, issue)) }
+    }
+  }
+
+  (reader, issue) = @rng.choice(lost) else (@id_below(model.members.size), @id_below(model.closed))
+  :replace_from_spares(reader, issue)
 }
 
 fn Publisher.order(edit self, model: Model) -> Order {
