@@ -12,6 +12,7 @@ import ./screens/layout { Layout, NotFound }
 import ./screens/person
 import ./screens/readers
 import ./screens/settings
+import ./screens/shelf_day
 import ./screens/shops
 import ./store
 

@@ -35,3 +35,9 @@ pub fn shelves(tab: BrowserTab) -> Text {
   tab.visit("/issues")
   tab.texts(css(".stock")).map(text => text.replace(" on the shelf", "")).join(" ")
 }
+
+// The days that the list of issues gives for copies from the shelf, each with its count of them.
+pub fn shelf_days(tab: BrowserTab) -> List<Text> {
+  tab.visit("/issues")
+  tab.texts(css(".shelf-days li"))
+}

@@ -156,7 +156,7 @@ pub proof fn lists_and_spares_make_the_print_run(mailing: Mailing) {
 }
 
 // Keeps each country's parcels together, and each town's or district's.
-fn route(destination: Destination) -> (Text, Text) {
+pub fn route(destination: Destination) -> (Text, Text) {
   match destination {
     :courier(address) | :post(address) => ("", address.town)
     :airmail(address, country) => (country, address.town)

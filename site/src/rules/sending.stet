@@ -1,5 +1,6 @@
-// The copies that leave the shelf between closings.
+// The copies that leave the shelf between closings, and the paperwork for each day's.
 import time { Date }
+import ./mailing { PackingList, route }
 import ./parcel { Parcel }
 import ./shop { Shop }
 
@@ -17,4 +18,41 @@ pub fn Sending.new(date: Date, take parcel: Parcel, shops: [Shop]) -> Sending {
 
   :pickup(id) = parcel.to else return Sending { date, parcel, shop: none }
   Sending { date, parcel, shop: Shop { name: shops[id].name, address: shops[id].address } }
+}
+
+pub data ShelfDay { key date: Date, copies: Int }
+
+// The days on which copies left the shelf, newest first.
+pub fn days(sendings: [Sending]) -> List<ShelfDay> {
+  var counts = Map<Date, Int>()
+  for sending in sendings { counts.get_or_insert(sending.date, 0) += 1 }
+  counts.map((date, copies) => ShelfDay { date, copies }).sorted_by(day => day.date).reversed()
+}
+
+pub fn on_day(sendings: [Sending], date: Date) -> List<Sending> {
+  sendings.filter(sending => sending.date == date)
+}
+
+// Which list it goes on, in the order of an issue's lists. A bookshop that's renamed or moves
+// between two copies gets a list for each address.
+fn Sending.pile(self) -> (Int, Text, Text) {
+  method = Int(@parcel.to.method())
+  number = if @parcel.to is :pickup(id) { method + id } else { method }
+  (number, @shop?.name else "", @shop?.address else "")
+}
+
+// Each copy has its own row, and a reader's copies to one town are together.
+pub fn packing_lists(sendings: [Sending], date: Date) -> List<PackingList> {
+  sorted = on_day(sendings, date).sorted_by(it => (it.pile(), route(it.parcel.to), it.parcel.reader))
+  var lists = List<PackingList>()
+  for at, sending in sorted {
+    if at > 0 and sorted[at - 1].pile() == sending.pile() {
+      lists[lists.size - 1].parcels.push(sending.parcel)
+    } else {
+      method = sending.parcel.to.method()
+      lists.push(PackingList { method, shop: sending.shop, parcels: [sending.parcel] })
+    }
+  }
+
+  lists
 }

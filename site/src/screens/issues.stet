@@ -7,6 +7,7 @@ import ../rules/mailing { Mailing }
 import ../store
 import ../wording
 import ./layout { Layout, Title }
+import ./shelf_day { ShelfDays }
 
 view Issues() at "/issues" in Layout {
   <Title text="Issues"/>
@@ -25,6 +26,7 @@ view Issues() at "/issues" in Layout {
     mailings={store.register.mailings.reversed()}
     empty="No issue has been closed yet."
   />
+  <ShelfDays/>
 }
 
 view Shelf(heading: Str, mailings: [Mailing], empty: Str) {

@@ -10,7 +10,8 @@ import ../register { Register }
 import ../sending { Sending }
 import ./model { Model, Plan }
 import ./papers {
-  Papers, expected_forecast, expected_omissions, expected_papers, expected_sending, papers_of,
+  Papers, expected_day_lists, expected_forecast, expected_omissions, expected_papers,
+  expected_sending, papers_of,
 }
 import ./publisher { Publisher, history_length }
 
@@ -89,10 +90,21 @@ fn Pair.compare(self, today: Date) {
   expect register.shelves.map(it => Int(it))
     == List.filled_by(@model.closed, id => @model.on_shelf(id))
   expect register.mailings.map(papers_of) == @mailed
-  expect register.sendings == @sent.filter_map(it => it)
+  compare_sendings(register, @sent.filter_map(it => it))
   upcoming = forecast.upcoming(register, today)
   expect upcoming.map(papers_of) == expected_forecast(@model, today)
   for mailings in [register.mailings, upcoming] { compare_renewals(register, @model, mailings) }
+}
+
+fn compare_sendings(register: Register, sent: [Sending]) {
+  expect register.sendings == sent
+  days = sending.days(register.sendings)
+  expect days.reversed().map(day => day.date) == Set.of(sent.map(it => it.date)).keys()
+  for day in days {
+    that_day = sent.filter(it => it.date == day.date)
+    expect day.copies == that_day.size
+    expect sending.packing_lists(register.sendings, day.date) == expected_day_lists(that_day)
+  }
 }
 
 fn compare_renewals(register: Register, model: Model, mailings: [Mailing]) {

@@ -5,7 +5,7 @@ import ../mailing { Mailing, PackingList, PrintRun, RenewalNote }
 import ../parcel { GiftCard, Parcel }
 import ../sending { Sending }
 import ../shop { Shop }
-import ../whereabouts { Destination }
+import ../whereabouts { Destination, Method }
 import ./model { Member, Model, Plan, Ticket }
 
 pub data Papers {
@@ -168,4 +168,18 @@ pub fn expected_sending(model: Model, change: Change, today: Date) -> Sending? {
   parcel = parcel_of(reader, model.members[reader], issue, today, [], [issue])
   shop = if parcel.to is :pickup(id) { model.shops.get(id) } else { none }
   Sending { date: today, parcel, shop: shop.map(it => Shop { ..it, sale_copies: 0 }) }
+}
+
+// One day's lists. A bookshop has one for each name and address that it had that day.
+pub fn expected_day_lists(sent: [Sending]) -> List<PackingList> {
+  var piles = Map<(Int, Text, Text), PackingList>()
+  by_reader = sent.sorted_by(it => it.parcel.reader)
+  for one in by_reader.sorted_by(it => pile_country_and_town(it.parcel.to)) {
+    number = pile_country_and_town(one.parcel.to).0
+    empty = PackingList { method: Method.all[min(number, 3)], shop: one.shop, parcels: [] }
+    heading = (number, one.shop?.name else "", one.shop?.address else "")
+    piles.get_or_insert(heading, empty).parcels.push(one.parcel)
+  }
+
+  piles.keys().sorted().map(heading => piles[heading])
 }

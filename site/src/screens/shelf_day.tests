@@ -1,0 +1,90 @@
+import test_tabs { css }
+import ../browsing { balance, column, open_daybook, open_mina, shelf_days, shelves }
+import ../rules/change { Change }
+import ../rules/dates { day }
+import ../rules/mina { mina, today }
+import ../rules/shop { Shop }
+import ../rules/whereabouts { Move }
+
+with test_tabs
+
+fn replacement(reader: Size) -> List<Change> {
+  [:person(reader, :mark_copy(0, :lost)), :replace_from_spares(reader, 0)]
+}
+
+test "the days are listed newest first, even if the clock has gone back, each with its own copies" {
+  var daybook = mina()
+  for (reader, date) in [
+    (0, "2027-02-03"), (1, "2027-02-20"), (4, "2026-12-31"), (3, "2027-02-03"),
+  ] {
+    for change in replacement(reader) { daybook.record(change, day(date)) }
+  }
+
+  tab = open_daybook("/", daybook)
+  expect shelf_days(tab)
+    == ["February 20, 2027 1 copy", "February 3, 2027 2 copies", "December 31, 2026 1 copy"]
+  tab.click("February 3, 2027")
+  expect column(tab, 1) == ["Nour", "Ziad"] and tab.is_visible("2 copies from the shelf")
+}
+
+test "each copy has a row, a label and a line in the spreadsheet, with nothing for sale" {
+  tab = open_mina(
+    "/issues/sent/2027-03-01",
+    changes: replacement(2) + replacement(1) + replacement(2),
+  )
+  expect tab.texts(css(".packing-list h2")) == ["Airmail", "Pickup at Waraq"]
+  expect tab.texts(css(".tally")) == ["1 copy", "2 copies"]
+  expect column(tab, 1) == ["Karim", "Maya", "Maya"] and column(tab, 4) == ["1", "5", "5"]
+
+  tab.click("Labels")
+  maya = "Maya Waraq Rue Gouraud Bookshop pickup · replacement of No. 7"
+  expect tab.texts(css(".labels li"))
+    == ["Karim 4 rue Oberkampf Paris France Airmail · replacement of No. 7", maya, maya]
+
+  tab.click("Renewal notes")
+  expect tab.is_visible("These copies bring no renewal note.")
+
+  tab.click("Lists as CSV")
+  expect tab.downloads()[0].name == "packing-lists-2027-03-01.csv"
+  expect tab.downloads()[0].text().trim().split_text("\r\n").list()[1..] == [
+    `Airmail,Karim,"4 rue Oberkampf, Paris, France",,1,replacement of No. 7,`,
+    `Pickup at Waraq,Maya,"Waraq, Rue Gouraud",,1,replacement of No. 7,`,
+    `Pickup at Waraq,Maya,"Waraq, Rue Gouraud",,1,replacement of No. 7,`,
+  ]
+}
+
+test "each copy keeps the address that it went to, even if its bookshop moves that day" {
+  var changes = replacement(1) + replacement(2)
+  changes.push(:edit_shop(0, Shop { name: "Waraq", address: "Rue Gouraud", sale_copies: 9 }))
+  changes.push(:person(1, :move(Move { from: day("2026-01-01"), to: :pickup(0) })))
+  changes.append(replacement(1))
+  changes.push(:edit_shop(0, Shop { name: "Waraq", address: "Rue Pasteur" }))
+  changes.append(replacement(2))
+  changes.push(:edit_shop(0, Shop { name: "Hibr", address: "Rue Sidani" }))
+
+  tab = open_mina("/issues/sent/2027-03-01", changes: changes)
+  expect tab.texts(css(".shop-address")) == ["Rue Gouraud", "Rue Pasteur"]
+  expect column(tab, 2) == [
+    "4 rue Oberkampf, Paris, France",
+    "Waraq, Rue Gouraud",
+    "Waraq, Rue Gouraud",
+    "Waraq, Rue Pasteur",
+  ]
+}
+
+test "an older backup's replacements from spares come off the shelf, and list no day" {
+  (times, left) = each((1, "9"), (11, "0"))
+  var daybook = mina()
+  for _ in 0..times {
+    daybook.record(:person(0, :mark_copy(0, :lost)), today)
+    daybook.record(:person(0, :mark_copy(0, :replaced)), today)
+  }
+
+  tab = open_daybook("/people/0", daybook)
+  expect balance(tab) == "4 1 3" and shelves(tab) == left and shelf_days(tab) == []
+}
+
+test "a day on which nothing left the shelf says so" {
+  tab = open_mina(each("/issues/sent/2027-03-02", "/issues/sent/soon"), changes: replacement(0))
+  expect tab.is_visible("That isn't in the register")
+}
