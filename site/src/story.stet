@@ -27,6 +27,8 @@ pub fn tell(register: Register, change: Change) -> Text {
     :mail_issue(id, _) | :legacy_close(id, _) => "Closed {schedule.label(id)}, with a print run of {register.mailings[id].print_run().total()}."
     :count_shelf(id, copies) =>
       "Counted {wording.copies(copies)} of {schedule.label(id)} on the shelf."
+    :send_back_issue(reader, issue) =>
+      "Sent {schedule.label(issue)} to {register.name_of(reader)} from the shelf."
     :replace_from_spares(reader, issue) =>
       tell_about(register, reader, :mark_copy(issue, :replaced))
   }

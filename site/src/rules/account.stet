@@ -38,7 +38,7 @@ pub fn Delivery.is_lost_by(self, cutoff: Date) -> Bool {
 
 pub type Account {
   pub readonly purchases: List<Purchase> = [],
-  pub readonly deliveries: List<Delivery> = [],
+  pub readonly deliveries: List<Delivery> = [],  // In the order that they were recorded.
 }
   // Issues bought always equal issues fulfilled plus issues owed.
   claim @purchases.sum(p => p.issues)
@@ -50,7 +50,7 @@ pub type Account {
   }
   // No issue is charged for twice.
   claim every later in 0..@deliveries.size {
-    every earlier in 0..later { @deliveries[earlier].issue < @deliveries[later].issue }
+    every earlier in 0..later { @deliveries[earlier].issue != @deliveries[later].issue }
   }
 
 pub fn Account.new() -> Account { Account {} }
@@ -63,6 +63,13 @@ pub fn Account.owed(self) -> Int {
   claim result >= 0 and @bought() == @fulfilled() + result
 
   @purchases.sum(p => p.left)
+}
+
+// That includes a copy that was lost.
+pub fn Account.has_been_sent(self, issue: IssueId) -> Bool {
+  claim result == any delivery in @deliveries { delivery.issue == issue }
+
+  @deliveries.any(d => d.issue == issue)
 }
 
 // A purchase joins the end of the queue, so one that overlaps another extends the subscription.
@@ -125,7 +132,7 @@ pub spec fn spares_later_purchases(before: [Purchase], after: [Purchase], cutoff
 
 pub fn Account.deliver(edit self, issue: IssueId, span: Span, cutoff: Date) {
   proved require usable(@purchases, cutoff) > 0
-  proved require every delivery in @deliveries { delivery.issue < issue }
+  proved require every delivery in @deliveries { delivery.issue != issue }
   claim @bought() == old @bought()
   claim @owed() == old @owed() - min(span, usable(old @purchases, cutoff))
   claim spares_later_purchases(old @purchases, @purchases, cutoff)
@@ -196,11 +203,11 @@ pub spec fn are_the_lost(issues: [IssueId], deliveries: [Delivery], cutoff: Date
   has_all and has_no_others and has_none_twice
 }
 
-// The issues that the reader is waiting to have replaced.
+// The issues that the reader is waiting to have replaced, oldest first.
 pub fn Account.lost_issues(self, cutoff: Date = no_cutoff) -> List<IssueId> {
   claim are_the_lost(result, @deliveries, cutoff)
 
-  @deliveries.filter(d => d.is_lost_by(cutoff)).map(d => d.issue)
+  @deliveries.filter(d => d.is_lost_by(cutoff)).map(d => d.issue).sorted()
 }
 
 // A lost copy turns up or is replaced, and a replacement can be lost in its turn.

@@ -52,6 +52,7 @@ pub type Change =
   | mail_issue(id: IssueId, date: Date)  // Closes it, as of the day that its parcels went.
   | count_shelf(id: IssueId, copies: CopyCount)
   | replace_from_spares(reader: PersonId, issue: IssueId)
+  | send_back_issue(reader: PersonId, issue: IssueId)
   // Only older daybooks have this one, which also uses what was recorded after its date.
   | legacy_close(id: IssueId, date: Date)
 

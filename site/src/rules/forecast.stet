@@ -87,8 +87,8 @@ fn left_out(account: Account, date: Date) -> List<Effect> {
     found.push(:bought_later(purchase.date))
   }
 
-  for delivery in account.deliveries {
-    if delivery.fate == :lost and delivery.marked_on is some(day) and day > date {
+  for delivery in account.deliveries.filter(it => it.fate == :lost).sorted_by(it => it.issue) {
+    if delivery.marked_on is some(day) and day > date {
       found.push(:lost_later(delivery.issue, day))
     }
   }

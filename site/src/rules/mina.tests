@@ -9,6 +9,7 @@
 // Maya    Waraq       2 from Teta, 4 from Nour  5
 // Ziad    post        3                         2     Paused from 2027-02-15 to 2027-04-30.
 // Hala    courier     1                         0
+import ./account { IssueCount }
 import ./change { Change, Magazine, Order }
 import ./dates { day }
 import ./daybook { Daybook }
@@ -19,9 +20,19 @@ import ./whereabouts { Address, Season }
 // This is the day on which a page test begins.
 pub const today = day("2027-03-01")
 
+// A new reader who has bought nothing. He's the first to be added, so his id is `rami`.
+pub const add_rami = Change.add_reader(Contact { name: "Rami" }, :courier(Address { street: "Rue Makdissi", town: "Hamra" }))
+
+pub const rami = 6
+pub const teta = 5
+
+pub fn purchase(reader: Size, issues: IssueCount, payer: Size? = none) -> Change {
+  :buy(Order { reader, payer: :known(payer else reader), issues })
+}
+
 pub fn mina() -> Daybook {
   ehden = Season { first: 5, last: 8, to: :post(Address { street: "Al Midan", town: "Ehden" }) }
-  teta = Contact { name: "Teta", email: "teta@example.com" }
+  giver = Contact { name: "Teta", email: "teta@example.com" }
   changes: List<Change> = [
     :set_up(Magazine { name: "Mina", spares: 10 }, 7),
     :add_shop(Shop { name: "Waraq", address: "Rue Gouraud", sale_copies: 5 }),
@@ -37,7 +48,7 @@ pub fn mina() -> Daybook {
     :add_reader(Contact { name: "Ziad" }, :post(Address { street: "Rue Azmi", town: "Tripoli" })),
     :add_reader(Contact { name: "Hala" }, :courier(Address { street: "Rue Alam", town: "Badaro" })),
     :buy(Order { reader: 0, payer: :known(0), issues: 4 }),
-    :buy(Order { reader: 1, payer: :newcomer(teta), issues: 2, message: "Come home soon" }),
+    :buy(Order { reader: 1, payer: :newcomer(giver), issues: 2, message: "Come home soon" }),
     :buy(Order { reader: 2, payer: :known(5), issues: 2 }),
     :buy(Order { reader: 2, payer: :known(0), issues: 4, message: "Mabrouk" }),
     :buy(Order { reader: 3, payer: :known(3), issues: 3 }),

@@ -148,6 +148,12 @@ pub fn pack(
   }
 }
 
+// It's what a closing on this date would pack, but their lost copies don't go with it.
+pub fn pack_back_issue(reader: PersonId, person: Person, issue: IssueId, span: Span, date: Date) -> Parcel {
+  parcel = pack(reader, person, issue, span, date, date) else panic("they're due a copy")
+  Parcel { ..parcel, replacements: [] }
+}
+
 // Whether it holds one free copy of that issue and nothing else, and is addressed for that day.
 pub spec fn is_replacement_for(parcel: Parcel, person: Person, issue: IssueId, date: Date) -> Bool {
   parcel.issue == issue

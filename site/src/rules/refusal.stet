@@ -17,5 +17,9 @@ pub table Refusal       | message: Str {
   copy_unchanged        | "That copy was never sent, or has already been dealt with."
   issue_open            | "That issue hasn't been closed, so it has no copies on the shelf."
   shelf_empty           | "That issue's shelf is empty. If you have more copies, count them on its page."
+  not_mailed_yet        | "That issue's mailing date is after today."
+  already_sent          | "They've already been sent that issue. If it was lost, replace it instead."
+  paused_today          | "They're paused today. End the pause first."
+  nothing_to_draw_on    | "They have no issue to draw on today. Add issues first."
   unreadable            | "That would write over your saved register. Restore a backup or start over, in Settings."
 }

@@ -7,7 +7,7 @@ import ./change { Change, Magazine, Order }
 import ./ids { IssueId, PersonId, ShopId }
 import ./mailing { Mailing }
 import ./parcel {
-  Parcel, are_packed_for, back_copies, copies_due, copies_packed, new_copies, pack_all, pack_replacement,
+  Parcel, are_packed_for, back_copies, copies_due, copies_packed, new_copies, pack_all, pack_back_issue, pack_replacement,
   replacements_due,
 }
 import ./person { Person, charge_to, is_paused_after, issues_refunded, owed_to }
@@ -107,7 +107,7 @@ spec fn cutoff_of(closing: Change) -> Date {
 }
 
 // What someone is owed after a change. Delays, pauses, moves and lost copies never alter it.
-spec fn owed_after(register: Register, change: Change, id: PersonId) -> Int {
+spec fn owed_after(register: Register, change: Change, id: PersonId, today: Date) -> Int {
   person = register.people[id]
   owed = owed_to(person)
   match change {
@@ -115,6 +115,7 @@ spec fn owed_after(register: Register, change: Change, id: PersonId) -> Int {
     :person(who, person_change) if who == id => owed - issues_refunded(person, person_change)
     :mail_issue(issue, date) if not person.is_paused(date) =>
       owed - charge_to(person, span_of(register, issue), date)
+    :send_back_issue(who, issue) if who == id => owed - charge_to(person, span_of(register, issue), today)
     :legacy_close(issue, date) if not person.is_paused(date) =>
       max(0, owed - span_of(register, issue))
     else => owed
@@ -139,6 +140,9 @@ spec fn are_fates_after(
       after,
       cutoff_of(change),
     ) and every delivery in after { not delivery.is_lost_by(cutoff_of(change)) }
+    :send_back_issue(who, issue) if who == id =>
+      after.size == before.size + 1 and after[..before.size] == before and after[before.size] is Delivery { fate: :sent, .. }
+        and after[before.size].issue == issue
     else => after == before
   }
 }
@@ -148,7 +152,7 @@ spec fn shelf_after(register: Register, change: Change, id: IssueId) -> Int {
   copies = register.shelves[id]
   match change {
     :count_shelf(issue, counted) if issue == id => counted
-    :replace_from_spares(_, issue) if issue == id => copies - 1
+    :replace_from_spares(_, issue) | :send_back_issue(_, issue) if issue == id => copies - 1
     :person(_, :mark_copy(issue, :replaced)) if issue == id => max(0, copies - 1)
     else => copies
   }
@@ -206,7 +210,7 @@ pub fn Register.apply(edit self, change: Change, today: Date) {
   claim @mailings.size >= old @mailings.size
   claim every issue, mailing in old @mailings { identical(@mailings[issue], mailing) }
   claim if succeeds {
-    every id in 0..old @people.size { owed_to(@people[id]) == owed_after(old self, change, id) }
+    every id in 0..old @people.size { owed_to(@people[id]) == owed_after(old self, change, id, today) }
   }
 
   claim if succeeds {
@@ -285,6 +289,7 @@ pub fn Register.apply(edit self, change: Change, today: Date) {
       @shelves[id] = copies
     }
     :replace_from_spares(reader, issue) => @replace_from_spares(reader, issue, today)
+    :send_back_issue(reader, issue) => @send_back_issue(reader, issue, today)
   }
 }
 
@@ -308,6 +313,30 @@ fn Register.edit_shop(edit self, id: ShopId, shop: Shop, today: Date) {
   }
 
   @shops[id] = shop
+}
+
+// What would go if the reader were sent this issue from the shelf today. It fails with the reason
+// if that can't be done.
+pub fn Register.back_issue_for(self, reader: PersonId, issue: IssueId, today: Date) -> Parcel {
+  person = @people.get(reader) else fail Refusal.not_a_reader
+  @check_back_issue(person, issue, today)
+  pack_back_issue(reader, person, issue, @schedule.issues[issue].span(), today)
+}
+
+fn Register.check_back_issue(self, person: Person, issue: IssueId, today: Date) {
+  if not person.is_reader() { fail Refusal.not_a_reader }
+  if issue >= @mailings.size { fail Refusal.issue_open }
+  if @mailings[issue].date > today { fail Refusal.not_mailed_yet }
+  if person.account.has_been_sent(issue) { fail Refusal.already_sent }
+  if person.is_paused(today) { fail Refusal.paused_today }
+  if person.account.credits_for(1, today) == 0 { fail Refusal.nothing_to_draw_on }
+  if @shelves[issue] == 0 { fail Refusal.shelf_empty }
+}
+
+fn Register.send_back_issue(edit self, reader: PersonId, issue: IssueId, today: Date) {
+  parcel = @back_issue_for(reader, issue, today)
+  @people[reader].account.deliver(issue, @schedule.issues[issue].span(), today)
+  @take_from_shelf(parcel, today)
 }
 
 fn Register.replace_from_spares(edit self, reader: PersonId, issue: IssueId, today: Date) {

@@ -10,11 +10,12 @@ pub data Sending { date: Date, parcel: Parcel, shop: Shop? }
 pub fn Sending.new(date: Date, take parcel: Parcel, shops: [Shop]) -> Sending {
   // Whatever else the bookshop orders, no copies for sale go with this one.
   claim result.date == date and result.parcel == parcel
-  claim result.shop == if parcel.to is :pickup(id) {
-    some(Shop { name: shops[id].name, address: shops[id].address, sale_copies: 0 })
-  } else {
-    none
-  }
+  claim result.shop
+    == if parcel.to is :pickup(id) {
+      some(Shop { name: shops[id].name, address: shops[id].address, sale_copies: 0 })
+    } else {
+      none
+    }
 
   :pickup(id) = parcel.to else return Sending { date, parcel, shop: none }
   Sending { date, parcel, shop: Shop { name: shops[id].name, address: shops[id].address } }
@@ -43,7 +44,8 @@ fn Sending.pile(self) -> (Int, Text, Text) {
 
 // Each copy has its own row, and a reader's copies to one town are together.
 pub fn packing_lists(sendings: [Sending], date: Date) -> List<PackingList> {
-  sorted = on_day(sendings, date).sorted_by(it => (it.pile(), route(it.parcel.to), it.parcel.reader))
+  sorted =
+    on_day(sendings, date).sorted_by(it => (it.pile(), route(it.parcel.to), it.parcel.reader))
   var lists = List<PackingList>()
   for at, sending in sorted {
     if at > 0 and sorted[at - 1].pile() == sending.pile() {

@@ -147,7 +147,27 @@ fn Model.apply(edit self, change: Change, today: Date) {
       @members[reader].apply(:mark_copy(issue, :replaced), today)
       @take_one(issue)
     }
+    :send_back_issue(reader, issue) => @send(reader, issue, today)
   }
+}
+
+// A back issue is charged as if it were closed today.
+pub fn Model.plan_for_today(self, issue: Size, today: Date) -> Plan {
+  Plan { ..@plans[issue], date: today }
+}
+
+fn Model.send(edit self, reader: Size, issue: Size, today: Date) {
+  if @members.get(reader)?.first_home is none { fail Refusal.not_a_reader }
+  if issue >= @closed { fail Refusal.issue_open }
+  if today < @plans[issue].date { fail Refusal.not_mailed_yet }
+  plan = @plan_for_today(issue, today)
+
+  edit member = @members[reader]
+  if member.copies.has(issue) { fail Refusal.already_sent }
+  if member.is_paused(today) { fail Refusal.paused_today }
+  if member.tickets_for(plan).is_empty() { fail Refusal.nothing_to_draw_on }
+  member.pay_for(issue, plan)
+  @take_one(issue)
 }
 
 fn Model.take_one(edit self, issue: Size) {
@@ -200,7 +220,10 @@ fn Member.places_from(self, today: Date) -> List<Destination> {
 fn Member.receive(edit self, id: Size, plan: Plan) {
   if @is_paused(plan.date) { return }
   for issue in @losses_for(plan) { @copies[issue] = :replaced }
+  @pay_for(id, plan)
+}
 
+fn Member.pay_for(edit self, id: Size, plan: Plan) {
   spent = @tickets_for(plan).size
   @tickets.remove_range(0, spent)
   @used += spent

@@ -164,8 +164,15 @@ pub fn expected_forecast(model: Model, today: Date) -> List<Papers> {
 
 // The copy that a fair change takes from the shelf, if it takes one.
 pub fn expected_sending(model: Model, change: Change, today: Date) -> Sending? {
-  :replace_from_spares(reader, issue) = change else return none
-  parcel = parcel_of(reader, model.members[reader], issue, today, [], [issue])
+  parcel = match change {
+    :replace_from_spares(reader, issue) => parcel_of(reader, model.members[reader], issue, today, [], [issue])
+    :send_back_issue(reader, issue) => {
+      member = model.members[reader]
+      parcel_of(reader, member, issue, today, member.tickets_for(model.plan_for_today(issue, today)), [])
+    }
+    else => return none
+  }
+
   shop = if parcel.to is :pickup(id) { model.shops.get(id) } else { none }
   Sending { date: today, parcel, shop: shop.map(it => Shop { ..it, sale_copies: 0 }) }
 }

@@ -9,7 +9,7 @@ import ../shop { Shop }
 import ../whereabouts { Address, Destination, Move, Season }
 import ./model { Member, Model }
 
-pub const history_length = 265
+pub const history_length = 300
 
 // With so few, each reader's moves, seasons, pauses and lost copies often meet.
 const most_members = 5
@@ -30,12 +30,16 @@ pub fn Publisher.next_change(edit self, model: Model) -> Change {
   if @rng.chance(0.3) { @today = shifted(@today, @rng.below(30)) }
   if model.members.is_empty() { return :add_reader(@contact(), @destination(model)) }
 
-  match @rng.below(22) {
+  match @rng.below(25) {
     0 if model.members.size < most_members => :add_reader(@contact(), @destination(model))
     0..=1 => @change_of_supplies(model)
     2..=4 => :buy(@order(model))
     5..=11 => @change_of_plans(model)
     12..=13 => @change_of_shelf(model)
+    14..=16 => {
+      reader = @id_below(model.members.size)
+      :send_back_issue(reader, @back_issue(model, reader))
+    }
     else => {
       id = @id_below(model.members.size)
       :person(id, @change_of_member(model, model.members.get(id) else model.members[0]))
@@ -64,6 +68,13 @@ fn Publisher.change_of_shelf(edit self, model: Model) -> Change {
 
   (reader, issue) = @rng.choice(lost) else (@id_below(model.members.size), @id_below(model.closed))
   :replace_from_spares(reader, issue)
+}
+
+// It's usually one that the reader missed.
+fn Publisher.back_issue(edit self, model: Model, reader: Size) -> Size {
+  missed = model.stock.keys().filter(issue => model.members.get(reader)?.copies.has(issue) != true)
+  if @rng.chance(0.8) and @rng.choice(missed) is some(issue) { return issue }
+  @id_below(model.closed)
 }
 
 fn Publisher.order(edit self, model: Model) -> Order {

@@ -1,9 +1,10 @@
 // Histories that never met the hard cases would agree with a faulty register too.
 import time { Date }
 import ../change { Change }
+import ../parcel { Parcel }
 import ../refusal { Refusal }
 import ./model { Model, Plan }
-import ./papers { expected_papers }
+import ./papers { expected_papers, expected_sending }
 import ./publisher { Publisher, history_length }
 
 type HardCase =
@@ -22,6 +23,12 @@ type HardCase =
   | canceled_move
   | delay_that_moves_others
   | closing_undone
+  | back_issue_out_of_order
+  | back_double_for_one_issue
+  | back_issue_with_a_card
+  | back_issue_to_a_bookshop
+  | back_issue_while_a_copy_is_lost
+  | older_replacement_from_an_empty_shelf
 
 fn cases_in_mailing(model: Model, date: Date) -> List<(HardCase, Bool)> {
   papers = expected_papers(model, date)
@@ -59,8 +66,26 @@ fn cases_in_mailing(model: Model, date: Date) -> List<(HardCase, Bool)> {
   ]
 }
 
-fn cases_in(before: Model, change: Change, after: Model) -> List<(HardCase, Bool)> {
+fn cases_in_back_issue(model: Model, parcel: Parcel) -> List<(HardCase, Bool)> {
+  copies = model.members[parcel.reader].copies
+  [
+    (:back_issue_out_of_order, copies.any((issue, _) => issue > parcel.issue)),
+    (:back_double_for_one_issue, model.plans[parcel.issue].is_double and parcel.credits == 1),
+    (:back_issue_with_a_card, not parcel.gift_cards.is_empty()),
+    (:back_issue_to_a_bookshop, parcel.to is :pickup(_)),
+    (:back_issue_while_a_copy_is_lost, copies.any((_, fate) => fate == :lost)),
+  ]
+}
+
+fn cases_in(before: Model, change: Change, after: Model, today: Date) -> List<(HardCase, Bool)> {
+  if expected_sending(before, change, today)?.parcel is some(parcel) and parcel.credits > 0 {
+    return cases_in_back_issue(before, parcel)
+  }
+
   match change {
+    :person(_, :mark_copy(issue, :replaced)) => [
+      (:older_replacement_from_an_empty_shelf, before.on_shelf(issue) == 0),
+    ]
     :mail_issue(_, date) => cases_in_mailing(before, date)
     :person(_, :cancel_move(_)) => [(:canceled_move, true)]
     :person(id, :refund(purchase)) => {
@@ -90,7 +115,7 @@ test "forty histories meet each hard case and each refusal three times" {
         continue
       }
 
-      for (case, is_met) in cases_in(model, change, next) {
+      for (case, is_met) in cases_in(model, change, next, publisher.today) {
         if is_met { met.push(case) }
       }
 
