@@ -3,6 +3,7 @@ import locale
 import time { Date }
 import ./rules/ids { IssueId }
 import ./rules/mailing { Mailing }
+import ./rules/parcel { Parcel }
 import ./rules/person { Pause }
 import ./rules/schedule { Schedule }
 import ./rules/shop { Shop }
@@ -41,6 +42,11 @@ pub fn place(destination: Destination, shops: [Shop]) -> Text {
     :airmail(_, country) => country
     :pickup(shop) => shops[shop].name
   }
+}
+
+pub fn cost(parcel: Parcel, schedule: Schedule) -> Text {
+  is_half_free = parcel.is_on_the_house(schedule.issues[parcel.issue].span())
+  "{issues(parcel.credits)}{if is_half_free { ", with the other on the house" } else { "" }}"
 }
 
 pub fn months(season: Season) -> Text {

@@ -17,11 +17,12 @@ pub type Form =
   | season(PersonId)
   | pause(PersonId)
   | order(reader: PersonId?)
+  | back_issue(PersonId)
   | shop(ShopId?)
   | magazine
 
 var opened: (Form, Bookmark)? = none
-var problem = ""
+pub var problem = ""
 
 // A form goes if the daybook is rewound under it, since its ids might come to mean other things.
 pub live current: Form? = if @opened is some((form, bookmark))

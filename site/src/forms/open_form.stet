@@ -4,7 +4,7 @@ import ./issue_forms { CloseForm, PlanForm, RescheduleForm, RetitleForm }
 import ./magazine_form { MagazineForm }
 import ./order_form { OrderForm }
 import ./person_forms { ContactForm, MoveForm, PauseForm, ReaderForm, SeasonForm }
-import ./shelf_forms { CountForm }
+import ./shelf_forms { BackIssueForm, CountForm }
 import ./shop_form { ShopForm }
 
 pub view OpenForm() {
@@ -22,6 +22,7 @@ pub view OpenForm() {
     :season(id) => <SeasonForm id={id}/>
     :pause(id) => <PauseForm id={id}/>
     :order(reader) => <OrderForm reader={reader}/>
+    :back_issue(id) => <BackIssueForm reader={id}/>
     :shop(id) => <ShopForm id={id}/>
     :magazine => <MagazineForm/>
   }

@@ -1,7 +1,10 @@
 // The forms for the copies on a closed issue's shelf.
-import ../rules/ids { IssueId }
+import ../rules/ids { IssueId, PersonId }
+import ../rules/parcel { Parcel }
+import ../rules/refusal { Refusal }
 import ../rules/shop { CopyCount }
 import ../store
+import ../wording
 import ./forms { FormDialog }
 
 pub view CountForm(id: IssueId) {
@@ -18,4 +21,62 @@ pub view CountForm(id: IssueId) {
     </p>
     <label>"Copies on the shelf" <input inputmode="numeric" value={edit @copies}/></label>
   </FormDialog>
+}
+
+type Preview = goes(Parcel) | refused(Refusal)
+
+fn preview(reader: PersonId, issue: IssueId) -> Preview {
+  parcel = store.register.back_issue_for(reader, issue, store.today) catch refusal {
+    return :refused(refusal)
+  }
+
+  :goes(parcel)
+}
+
+// The latest issue that can be sent, or else the latest that's closed.
+fn first_choice(reader: PersonId) -> IssueId? {
+  closed = store.register.mailings.map(mailing => mailing.issue)
+  closed.last_where(issue => preview(reader, issue) is :goes(_)) else closed.last()
+}
+
+pub view BackIssueForm(reader: PersonId) {
+  var issue = first_choice(reader)
+
+  fn save() {
+    chosen = @issue else return forms.complain("No issue has been closed yet.")
+    forms.save(:send_back_issue(reader, chosen))
+  }
+
+  <FormDialog title="A back issue for {store.register.name_of(reader)}" button="Send it" on.save={save()}>
+    <label>
+      "Issue"
+      <select value={edit @issue}>
+        for id in reverse 0..store.register.schedule.closed {
+          <option value="{id}">{wording.issue_heading(store.register.schedule, id)}</option>
+        }
+      </select>
+    </label>
+    if @issue is some(id) {
+      match preview(reader, id) {
+        :goes(parcel) => <CostAndAddress parcel={parcel}/>
+        // After a save has been refused, the dialog gives the reason itself.
+        :refused(refusal) => if refusal.message != forms.problem {
+          <p class="alert warning" role="status">{refusal.message}</p>
+        }
+      }
+    }
+  </FormDialog>
+}
+
+view CostAndAddress(parcel: Parcel) {
+  register = store.register
+  stock = register.shelves.get(parcel.issue) else return
+
+  <div class="alert preview" role="status">
+    <div>
+      <p>"It uses {wording.cost(parcel, register.schedule)}, and leaves {parcel.owed_after} owed."</p>
+      <p>"{parcel.to.method().label}: " <bdi>{wording.address(parcel.to, register.shops)}</bdi></p>
+      <p>"It goes today, and leaves {wording.stock(stock - 1)}."</p>
+    </div>
+  </div>
 }

@@ -1,13 +1,19 @@
 // A bar for each issue, of the copies that went to readers or are promised to them.
 import locale
+import ../rules/mailing { Mailing }
 import ../store
 
+fn readers_of(mailing: Mailing) -> Int {
+  mailing.print_run().readers
+    + store.register.sendings.count(it => it.parcel.issue == mailing.issue and it.parcel.has_new_issue())
+}
+
 pub view PromisesChart() {
-  live tallest = max(1, store.nearby.map(mailing => mailing.print_run().readers).max() else 0)
+  live tallest = max(1, store.nearby.map(mailing => readers_of(mailing)).max() else 0)
 
   <ol class="chart">
     for mailing in store.nearby key mailing.issue {
-      copies = mailing.print_run().readers
+      copies = readers_of(mailing)
       <li class.planned={mailing.issue >= store.register.schedule.closed}>
         <a href="/issues/{mailing.issue}">
           <span class="plot">

@@ -1,33 +1,43 @@
 // A reader's subscription as a row of stamps, with one for each issue.
-import ../rules/ids { PersonId }
+import ../rules/ids { IssueId, PersonId }
 import ../rules/standing { Stamp, Status }
 import ../store
 import ../wording
 
-pub view Stamps(reader: PersonId) {
+// The row begins with the issues nearby, or goes back as far as `since` if that's earlier.
+pub view Stamps(reader: PersonId, since: IssueId? = none) {
   person = store.register.people.get(reader) else return
-  schedule = store.register.schedule
+  first_nearby = store.nearby.first()?.issue else 0
   beyond = standing.owed_after(reader, person, store.near_future)
 
   <span class="stamps">
+    for issue in (since else first_nearby)..first_nearby {
+      mailing = store.register.mailings.get(issue) else continue
+      <IssueStamp issue={issue} stamp={standing.stamp(reader, person, mailing)}/>
+    }
     for mailing in store.nearby key mailing.issue {
-      stamp = standing.stamp(reader, person, mailing)
-      meaning = "{schedule.label(mailing.issue)}: {stamp.label}"
-      <span
-        class="stamp"
-        class.double={schedule.issues.get(mailing.issue)?.is_double == true}
-        class.next={mailing.issue == schedule.closed}
-        data-stamp={stamp}
-        data-tip={meaning}
-        role="img"
-        aria-label={meaning}
-      >
-        {schedule.numbers(mailing.issue)}
-      </span>
+      <IssueStamp issue={mailing.issue} stamp={standing.stamp(reader, person, mailing)}/>
     }
     if beyond > 0 {
       <span class="beyond" data-tip="{wording.issues(beyond)} owed after these">"+{beyond}"</span>
     }
+  </span>
+}
+
+view IssueStamp(issue: IssueId, stamp: Stamp) {
+  schedule = store.register.schedule
+  meaning = "{schedule.label(issue)}: {stamp.label}"
+
+  <span
+    class="stamp"
+    class.double={schedule.issues.get(issue)?.is_double == true}
+    class.next={issue == schedule.closed}
+    data-stamp={stamp}
+    data-tip={meaning}
+    role="img"
+    aria-label={meaning}
+  >
+    {schedule.numbers(issue)}
   </span>
 }
 

@@ -1,8 +1,11 @@
 // What someone has bought, been sent and given.
 import locale
+import time { Date }
 import ../rules/account { Account, Delivery, Fate, Purchase }
 import ../rules/gifts
-import ../rules/ids { PersonId }
+import ../rules/ids { IssueId, PersonId }
+import ../rules/parcel { Parcel }
+import ../rules/sending
 import ../store
 import ../wording
 
@@ -67,7 +70,7 @@ view DeliveryRow(id: PersonId, delivery: Delivery) {
       <a href="/issues/{delivery.issue}">
         {wording.issue_heading(store.register.schedule, delivery.issue)}
       </a>
-      <small>{journey(id, delivery) else ""}</small>
+      <Journey id={id} issue={delivery.issue}/>
     </div>
     <span class="row">
       if delivery.fate == :lost {
@@ -88,13 +91,23 @@ view DeliveryRow(id: PersonId, delivery: Delivery) {
   </li>
 }
 
-fn journey(id: PersonId, delivery: Delivery) -> Text? {
-  mailing = try store.register.mailings.get(delivery.issue)
-  parcel = try mailing.parcel_for(id)
-  span = store.register.schedule.issues[delivery.issue].span()
-  extra = if parcel.is_on_the_house(span) { ", with the other on the house" } else { "" }
-  place = wording.place(parcel.to, mailing.shops)
-  "{locale.date(mailing.date)} · {place} · used {wording.issues(delivery.credits)}{extra}"
+view Journey(id: PersonId, issue: IssueId) {
+  register = store.register
+  back_issue = sending.back_issues_to(register.sendings, id).first_where(it => it.parcel.issue == issue)
+
+  if back_issue is some(sent) {
+    place = sent.shop?.name else wording.place(sent.parcel.to, register.shops)
+    <small>
+      "{journey(sent.date, place, sent.parcel)} · "
+      <a href="/issues/sent/{sent.date}">"from the shelf"</a>
+    </small>
+  } else if register.mailings.get(issue) is some(mailing) and mailing.parcel_for(id) is some(parcel) {
+    <small>{journey(mailing.date, wording.place(parcel.to, mailing.shops), parcel)}</small>
+  }
+}
+
+fn journey(date: Date, place: Str, parcel: Parcel) -> Text {
+  "{locale.date(date)} · {place} · used {wording.cost(parcel, store.register.schedule)}"
 }
 
 pub view GiftsGiven(id: PersonId) {

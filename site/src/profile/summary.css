@@ -7,6 +7,7 @@
   --stamp-size: 1rem;
 }
 
+.summary :global(.stamps) { flex-wrap: wrap; }
 .next-copy { flex-basis: 100%; }
 
 @media (width < 40rem) {

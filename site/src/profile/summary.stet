@@ -3,15 +3,17 @@ import ../parts/stamps { Stamps }
 import ../parts/sums { Balance }
 import ../rules/ids { PersonId }
 import ../rules/person { Person }
+import ../rules/sending
 import ../store
 import ../wording
 
 pub view Summary(id: PersonId, person: Person) {
   account = person.account
+  back_issues = sending.back_issues_to(store.register.sendings, id).map(it => it.parcel.issue)
 
   <div class="card summary">
     <Balance bought={account.bought()} fulfilled={account.fulfilled()} owed={account.owed()}/>
-    <Stamps reader={id}/>
+    <Stamps reader={id} since={back_issues.min()}/>
     <div class="next-copy">
       <p>{next_copy(id, account.owed())}</p>
       for issue in account.lost_issues() {

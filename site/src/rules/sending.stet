@@ -1,5 +1,6 @@
 // The copies that leave the shelf between closings, and the paperwork for each day's.
 import time { Date }
+import ./ids { PersonId }
 import ./mailing { PackingList, route }
 import ./parcel { Parcel }
 import ./shop { Shop }
@@ -19,6 +20,11 @@ pub fn Sending.new(date: Date, take parcel: Parcel, shops: [Shop]) -> Sending {
 
   :pickup(id) = parcel.to else return Sending { date, parcel, shop: none }
   Sending { date, parcel, shop: Shop { name: shops[id].name, address: shops[id].address } }
+}
+
+// These leave out the replacements.
+pub fn back_issues_to(sendings: [Sending], reader: PersonId) -> List<Sending> {
+  sendings.filter(sending => sending.parcel.reader == reader and sending.parcel.has_new_issue())
 }
 
 pub data ShelfDay { key date: Date, copies: Int }

@@ -27,6 +27,11 @@ view PersonScreen(id: PersonId) at "/people/{id}" in Layout {
         <button class="ghost" on.click={forms.open(:contact(id))}>"Edit details"</button>
         if person.is_reader() {
           <button on.click={forms.open(:pause(id))}><Icon name={icons.pause}/>"Pause"</button>
+          if store.register.schedule.closed > 0 {
+            <button on.click={forms.open(:back_issue(id))}>
+              <Icon name={icons.send}/>"Send a back issue"
+            </button>
+          }
           <button class="primary" on.click={forms.open(:order(id))}>
             <Icon name={icons.plus}/>"Add issues"
           </button>
