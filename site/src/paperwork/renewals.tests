@@ -2,6 +2,7 @@ import test_tabs { css }
 import ../browsing { open_mina }
 import ../rules/change { Change, Order }
 import ../rules/dates { day }
+import ../rules/mina { add_rami, purchase, rami, teta }
 
 with test_tabs
 
@@ -53,4 +54,77 @@ test "a renewal after a refund is marked, until it's refunded too" {
   refunded = open_mina("/issues/0?paper=notes", changes: renewal + [Change.person(1, :refund(1))])
   expect refunded.texts(css(".notes h2")) == ["Teta", "Hala"]
   expect refunded.count(css(".notes .alert")) == 0
+}
+
+const days_notes = "/issues/sent/2027-03-01?paper=notes"
+const close_rain = Change.mail_issue(1, day("2027-02-20"))
+
+// What each note says between its greeting and its request.
+fn news(tab: test_tabs.BrowserTab) -> List<Text> {
+  tab.texts(css(".letter")).map(letter => "{letter.cut_text(" Would you").0}")
+}
+
+test "a back issue that leaves one issue or none brings a note, and a double's free half is named" {
+  issues = each(1, 4)
+  tab = open_mina(days_notes, changes: [
+    :set_double(1, true),
+    close_rain,
+    purchase(4, issues),
+    :send_back_issue(4, 1),
+    :person(3, :end_pause),
+    :send_back_issue(3, 1),
+  ])
+
+  var expected: List<Text> = [
+    "Dear Ziad, Mina No. 8–9 is on its way. Your subscription ends with it.",
+  ]
+  if issues == 1 {
+    expected.push(
+      "Dear Hala, Mina No. 8–9 is on its way. Your subscription ends with it, and the second half of this double number is on us."
+    )
+  }
+
+  expect news(tab) == expected
+}
+
+test "two back issues in a day bring one note, which a later purchase marks until it's refunded" {
+  sent: List<Change> = [
+    add_rami,
+    close_rain,
+    purchase(rami, 2, payer: teta),
+    :send_back_issue(rami, 1),
+    :send_back_issue(rami, 0),
+  ]
+
+  later: List<Change> = [purchase(rami, 1), :person(rami, :refund(1))]
+  (count, marks) = each((0, 0), (1, 1), (2, 0))
+  tab = open_mina(days_notes, changes: sent + later[..count])
+  expect news(tab) == ["Dear Teta, Mina No. 7 is on its way. Your gift to Rami ends with it."]
+  expect tab.texts(css(".notes .alert"))
+    == List.filled(marks, "Rami's subscription has been renewed since.")
+}
+
+test "a later back issue that day can withdraw the note, but a replacement doesn't" {
+  first: List<Change> = [add_rami, close_rain, purchase(rami, 1), :send_back_issue(rami, 0)]
+  renewed =
+    open_mina(days_notes, changes: first + [purchase(rami, 4), Change.send_back_issue(rami, 1)])
+  expect renewed.is_visible("These copies bring no renewal note.")
+
+  replaced: List<Change> = [:person(rami, :mark_copy(0, :lost)), :replace_from_spares(rami, 0)]
+  expect news(open_mina(days_notes, changes: first + replaced))
+    == ["Dear Rami, Mina No. 7 is on its way. Your subscription ends with it."]
+}
+
+test "a payer's one note for the day names each subscription with its own issue" {
+  tab = open_mina(days_notes, changes: [
+    add_rami,
+    close_rain,
+    purchase(rami, 2, payer: teta),
+    purchase(4, 1, payer: teta),
+    :send_back_issue(rami, 0),
+    :send_back_issue(4, 1),
+  ])
+  expect news(tab) == [
+    "Dear Teta, Mina No. 8 is on its way. Your gift to Hala ends with it. Mina No. 7 is on its way. Your gift to Rami has one issue left after it.",
+  ]
 }

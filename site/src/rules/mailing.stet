@@ -167,33 +167,43 @@ pub fn route(destination: Destination) -> (Text, Text) {
 // One note covers all the subscriptions that its payer is asked to renew.
 pub data RenewalNote { payer: PersonId, parcels: List<Parcel> }
 
-pub fn Mailing.renewal_notes(self) -> List<RenewalNote> {
+pub spec fn are_notes_for(notes: [RenewalNote], parcels: [Parcel]) -> Bool {
   // Nobody gets two notes, an empty one, or one about a subscription that's another's to renew.
-  claim every later in 0..result.size {
-    every earlier in 0..later { result[earlier].payer != result[later].payer }
+  has_one_each = every later in 0..notes.size {
+    every earlier in 0..later { notes[earlier].payer != notes[later].payer }
   }
 
-  claim every note in result {
+  has_only_theirs = every note in notes {
     note.parcels.size > 0 and note.parcels.all(parcel => parcel.renewal_payer == note.payer)
   }
 
-  // A note names only this mailing's parcels, and none of them twice.
-  claim every note in result {
-    are_in_order(note.parcels) and every parcel in note.parcels { @parcels.has(parcel) }
+  // A note names only these parcels, and no reader twice.
+  has_no_others = every note in notes {
+    are_in_order(note.parcels) and every parcel in note.parcels { parcels.has(parcel) }
   }
 
   // No subscription that's ending is left out.
-  claim every parcel in @parcels {
-    parcel.renewal_payer is none or result.any(note => note.parcels.has(parcel))
+  has_all = every parcel in parcels {
+    parcel.renewal_payer is none or notes.any(note => note.parcels.has(parcel))
   }
 
+  has_one_each and has_only_theirs and has_no_others and has_all
+}
+
+pub fn Mailing.renewal_notes(self) -> List<RenewalNote> {
+  claim are_notes_for(result, @parcels)
+
+  notes_for(@parcels)
+}
+
+pub fn notes_for(parcels: [Parcel]) -> List<RenewalNote> {
+  proved require are_in_order(parcels)
+  claim are_notes_for(result, parcels)
+
   var payers = List<PersonId>()
-  for parcel in @parcels {
+  for parcel in parcels {
     if parcel.renewal_payer is some(payer) and not payers.has(payer) { payers.push(payer) }
   }
 
-  payers.map(payer => RenewalNote {
-    payer,
-    parcels: @parcels.filter(p => p.renewal_payer == payer),
-  })
+  payers.map(payer => RenewalNote { payer, parcels: parcels.filter(p => p.renewal_payer == payer) })
 }

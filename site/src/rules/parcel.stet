@@ -19,7 +19,7 @@ pub data Parcel {
   is_gift: Bool,
   credits: Int,  // What the new issue costs. It's 0 for a parcel that only holds replacements.
   owed_after: Int,
-  purchase_count: Size,  // How many purchases its reader had at the closing.
+  purchase_count: Size,  // How many purchases its reader had when it was packed.
   replacements: List<IssueId>,
   gift_cards: List<GiftCard>,
   renewal_payer: PersonId?,

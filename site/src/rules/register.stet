@@ -49,7 +49,7 @@ pub fn Register.new() -> Register { Register {} }
 
 pub fn Register.name_of(self, id: PersonId) -> Str { @people[id].contact.name }
 
-// Whether a purchase has been recorded for the reader since this parcel's closing, and hasn't all
+// Whether a purchase has been recorded for the reader since this parcel was packed, and hasn't all
 // been refunded.
 pub fn Register.has_renewed_since(self, parcel: Parcel) -> Bool {
   @people[parcel.reader].account.purchases[parcel.purchase_count..].any(p => p.issues > 0)

@@ -1,7 +1,7 @@
 // The copies that leave the shelf between closings, and the paperwork for each day's.
 import time { Date }
 import ./ids { PersonId }
-import ./mailing { PackingList, route }
+import ./mailing { PackingList, RenewalNote, notes_for, route }
 import ./parcel { Parcel }
 import ./shop { Shop }
 
@@ -63,4 +63,20 @@ pub fn packing_lists(sendings: [Sending], date: Date) -> List<PackingList> {
   }
 
   lists
+}
+
+// Only a reader's last back issue of the day can bring a note, since it says what's left.
+pub fn renewal_notes(sendings: [Sending], date: Date) -> List<RenewalNote> {
+  notes_for(last_back_issues(sendings, date))
+}
+
+fn last_back_issues(sendings: [Sending], date: Date) -> List<Parcel> {
+  var latest = Map<PersonId, Parcel>()
+  for sending in sendings {
+    if sending.date == date and sending.parcel.has_new_issue() {
+      latest[sending.parcel.reader] = sending.parcel
+    }
+  }
+
+  latest.values().sorted_by(parcel => parcel.reader)
 }

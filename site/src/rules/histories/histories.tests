@@ -10,8 +10,8 @@ import ../register { Register }
 import ../sending { Sending }
 import ./model { Model, Plan }
 import ./papers {
-  Papers, expected_day_lists, expected_forecast, expected_omissions, expected_papers,
-  expected_sending, papers_of,
+  Papers, expected_day_lists, expected_day_notes, expected_forecast, expected_omissions,
+  expected_papers, expected_sending, papers_of,
 }
 import ./publisher { Publisher, history_length }
 
@@ -94,6 +94,12 @@ fn Pair.compare(self, today: Date) {
   upcoming = forecast.upcoming(register, today)
   expect upcoming.map(papers_of) == expected_forecast(@model, today)
   for mailings in [register.mailings, upcoming] { compare_renewals(register, @model, mailings) }
+  for copy_sent in register.sendings {
+    parcel = copy_sent.parcel
+    kept = @model.members[parcel.reader].closed_at_purchase.keys()
+    expect register.has_renewed_since(parcel)
+      == kept.any(purchase => purchase >= parcel.purchase_count)
+  }
 }
 
 fn compare_sendings(register: Register, sent: [Sending]) {
@@ -104,6 +110,7 @@ fn compare_sendings(register: Register, sent: [Sending]) {
     that_day = sent.filter(it => it.date == day.date)
     expect day.copies == that_day.size
     expect sending.packing_lists(register.sendings, day.date) == expected_day_lists(that_day)
+    expect sending.renewal_notes(register.sendings, day.date) == expected_day_notes(that_day)
   }
 }
 

@@ -190,3 +190,9 @@ pub fn expected_day_lists(sent: [Sending]) -> List<PackingList> {
 
   piles.keys().sorted().map(heading => piles[heading])
 }
+
+pub fn expected_day_notes(sent: [Sending]) -> List<RenewalNote> {
+  back_issues = sent.map(it => it.parcel).filter(parcel => parcel.replacements.is_empty())
+  readers = Set.of(back_issues.map(it => it.reader)).keys().sorted()
+  expected_notes(readers.filter_map(reader => back_issues.last_where(it => it.reader == reader)))
+}
