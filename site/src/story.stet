@@ -13,7 +13,8 @@ pub fn tell(register: Register, change: Change) -> Text {
       "Set up {magazine.name} from No. {first}, with {magazine.spares} spare in each print run."
     :add_reader(contact, _) => "Added {contact.name} as a reader."
     :person(id, person_change) => tell_about(register, id, person_change)
-    :buy(order) => tell_order(register, order)
+    :buy(order) => "{tell_order(register, order)}."
+    :buy_and_send(order, issue) => "{tell_order(register, order)}, starting with {schedule.label(issue)}."
     :add_shop(shop) => "Added the bookshop {shop.name}."
     :edit_shop(_, shop) if shop.is_retired => "Stopped supplying {shop.name}."
     :edit_shop(_, shop) => "Updated {shop.name}, which takes {shop.sale_copies} to sell."
@@ -38,9 +39,9 @@ fn tell_order(register: Register, order: Order) -> Text {
   reader = register.name_of(order.reader)
   issues = wording.issues(order.issues)
   match order.payer {
-    :known(id) if id == order.reader => "{reader} bought {issues}."
-    :known(id) => "{register.name_of(id)} gave {reader} {issues}."
-    :newcomer(giver) => "{giver.name} gave {reader} {issues}."
+    :known(id) if id == order.reader => "{reader} bought {issues}"
+    :known(id) => "{register.name_of(id)} gave {reader} {issues}"
+    :newcomer(giver) => "{giver.name} gave {reader} {issues}"
   }
 }
 

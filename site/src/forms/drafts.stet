@@ -130,9 +130,12 @@ pub fn OrderDraft.has_new_giver(self, people: [Person]) -> Bool {
     or (not @giver.text.is_blank() and people_named(people, @giver.text).is_empty())
 }
 
+pub fn OrderDraft.chosen_reader(self, people: [Person]) -> PersonId? {
+  if @fixed_reader is none { @reader.finish(people) } else { @fixed_reader }
+}
+
 pub fn OrderDraft.finish(self, people: [Person]) -> Order {
-  chosen = if @fixed_reader is none { @reader.finish(people) } else { @fixed_reader }
-  reader = chosen else fail Mistake {
+  reader = @chosen_reader(people) else fail Mistake {
     message: "Pick a reader from the list. If they're new, add them under Readers first.",
   }
 

@@ -1,5 +1,5 @@
 // The form for a subscription, a renewal or a gift.
-import ../rules/ids { PersonId }
+import ../rules/ids { IssueId, PersonId }
 import ../store
 import ../wording
 import ./drafts { OrderDraft }
@@ -11,12 +11,16 @@ import ./person_picker { PersonPicker }
 pub view OrderForm(reader: PersonId?) {
   var draft = OrderDraft { fixed_reader: reader, is_gift: reader is none }
 
+  // A ticked issue stays on the form even if it can no longer be sent, so that saving says why.
+  var ticked: IssueId? = none
+  live starter = @ticked else offer_for(@draft)
+
   fn save() {
     order = @draft.finish(store.register.people) catch mistake {
       return forms.complain(mistake.message)
     }
 
-    forms.save(:buy(order))
+    forms.save(if @ticked is some(issue) { :buy_and_send(order, issue) } else { :buy(order) })
   }
 
   title = reader.map(id => "Issues for {store.register.name_of(id)}") else "A gift"
@@ -40,6 +44,16 @@ pub view OrderForm(reader: PersonId?) {
       }
       <label>"Message for the card" <input dir="auto" value={edit @draft.message}/></label>
     }
+    if @starter is some(issue) {
+      <label>
+        <input
+          type="checkbox"
+          checked={@ticked is not none}
+          on.change={@ticked = if checked { issue } else { none }}
+        />
+        "Start with {store.register.schedule.label(issue)}"
+      </label>
+    }
     if recipient is some(id)
         and store.register.people.get(id) is some(person)
         and @draft.issues is some(issues) {
@@ -51,4 +65,9 @@ pub view OrderForm(reader: PersonId?) {
       }
     }
   </FormDialog>
+}
+
+fn offer_for(draft: OrderDraft) -> IssueId? {
+  reader = draft.chosen_reader(store.register.people) catch _ { return none }
+  store.register.issue_to_start_with(try reader, store.today)
 }

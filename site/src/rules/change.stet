@@ -53,6 +53,7 @@ pub type Change =
   | count_shelf(id: IssueId, copies: CopyCount)
   | replace_from_spares(reader: PersonId, issue: IssueId)
   | send_back_issue(reader: PersonId, issue: IssueId)
+  | buy_and_send(order: Order, issue: IssueId)  // A purchase that starts with a back issue.
   // Only older daybooks have this one, which also uses what was recorded after its date.
   | legacy_close(id: IssueId, date: Date)
 

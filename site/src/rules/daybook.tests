@@ -96,6 +96,25 @@ test "an older daybook's replacements from spares come off the shelf, stopping a
   expect register.sendings.is_empty()
 }
 
+test "the shelf's entries go on meaning what they did" {
+  shelf_changes: List<Text> = [
+    `{"plan_issue":["","2027-01-07"]}`,
+    `{"plan_issue":["","2027-01-07"]}`,
+    `{"mail_issue":[0,"2027-01-07"]}`,
+    `{"mail_issue":[1,"2027-01-07"]}`,
+    `{"count_shelf":[1,4]}`,
+    `{"send_back_issue":[0,1]}`,
+    `{"buy_and_send":[{"reader":0,"payer":{"known":0},"issues":4},0]}`,
+    `{"person":[0,{"mark_copy":[1,"lost"]}]}`,
+    `{"replace_from_spares":[0,1]}`,
+  ]
+
+  register = read(saved_changes[..6] + shelf_changes)?.register else panic("it's valid")
+  expect register.shelves == [9, 2] and register.people[0].account.owed() == 5
+  expect register.sendings.map(it => "{it.parcel.issue} for {it.parcel.credits}")
+    == ["1 for 1", "0 for 1", "1 for 0"]
+}
+
 test "a daybook that breaks a rule isn't read" {
   expect read(saved_changes + [`{"close_issue":[0,"2027-03-02"]}`]) is none
   expect read(saved_changes + [`{"buy":{"reader":9,"payer":{"known":0},"issues":4}}`]) is none

@@ -290,13 +290,19 @@ pub fn Register.apply(edit self, change: Change, today: Date) {
     }
     :replace_from_spares(reader, issue) => @replace_from_spares(reader, issue, today)
     :send_back_issue(reader, issue) => @send_back_issue(reader, issue, today)
+    :buy_and_send(order, issue) => @buy_and_send(order, issue, today)
   }
 }
 
-fn Register.buy(edit self, order: Order, today: Date) {
+fn Register.check_order(self, order: Order) {
   if @people.get(order.reader)?.is_reader() != true { fail Refusal.not_a_reader }
+  if order.payer is :known(id) and id >= @people.size { fail Refusal.unknown }
+}
+
+fn Register.buy(edit self, order: Order, today: Date) {
+  @check_order(order)
   payer = match order.payer {
-    :known(id) => if id < @people.size { id } else { fail Refusal.unknown }
+    :known(id) => id
     :newcomer(contact) => {
       @people.push(Person { contact })
       @people.size - 1
@@ -337,6 +343,28 @@ fn Register.send_back_issue(edit self, reader: PersonId, issue: IssueId, today: 
   parcel = @back_issue_for(reader, issue, today)
   @people[reader].account.deliver(issue, @schedule.issues[issue].span(), today)
   @take_from_shelf(parcel, today)
+}
+
+// The latest issue whose mailing date has come, if a purchase for this reader could start with it.
+pub fn Register.issue_to_start_with(self, reader: PersonId, today: Date) -> IssueId? {
+  issue = try @mailings.find_last_where(mailing => mailing.date <= today)
+  @check_start(try @people.get(reader), issue, today) catch _ { return none }
+  issue
+}
+
+// Whether the copy can go doesn't depend on who pays, or for how many issues.
+fn Register.check_start(self, person: Person, issue: IssueId, today: Date) {
+  var buyer = copy person
+  buyer.account.buy(0, 1, today)
+  @check_back_issue(buyer, issue, today)
+}
+
+// Both are checked first, so that a purchase is never saved without its copy.
+fn Register.buy_and_send(edit self, order: Order, issue: IssueId, today: Date) {
+  @check_order(order)
+  @check_start(@people[order.reader], issue, today)
+  @buy(order, today)
+  @send_back_issue(order.reader, issue, today)
 }
 
 fn Register.replace_from_spares(edit self, reader: PersonId, issue: IssueId, today: Date) {

@@ -41,6 +41,11 @@ fn Pair.record(edit self, change: Change, today: Date) -> Refusal? {
     expect omissions_named(@daybook.register, id, date, today) == expected_omissions(@model, date)
   }
 
+  if change is :buy(order) {
+    expect @daybook.register.issue_to_start_with(order.reader, today)
+      == expected_offer(next, order.reader, today)
+  }
+
   if change is :reschedule_issue(id, _) {
     papers = expected_forecast(next, today)[id - next.closed]
     expect forecast.if_changed(@daybook.register, change, id, today).map(papers_of) == papers
@@ -50,6 +55,13 @@ fn Pair.record(edit self, change: Change, today: Date) -> Refusal? {
   @sent.push(expected_sending(@model, change, today))
   @earlier.push(replace(edit @model, next))
   none
+}
+
+// The model is the one in which the purchase has been saved.
+fn expected_offer(model: Model, reader: Size, today: Date) -> Size? {
+  latest = try model.stock.keys().filter(issue => model.plans[issue].date <= today).max()
+  _ = model.after(:send_back_issue(reader, latest), today) catch _ { return none }
+  latest
 }
 
 // The copies and the replacements that the Close form says this date leaves out.

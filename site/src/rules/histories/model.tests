@@ -148,6 +148,10 @@ fn Model.apply(edit self, change: Change, today: Date) {
       @take_one(issue)
     }
     :send_back_issue(reader, issue) => @send(reader, issue, today)
+    :buy_and_send(order, issue) => {
+      @buy(order, today)
+      @send(order.reader, issue, today)
+    }
   }
 }
 

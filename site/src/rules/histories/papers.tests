@@ -170,6 +170,10 @@ pub fn expected_sending(model: Model, change: Change, today: Date) -> Sending? {
       member = model.members[reader]
       parcel_of(reader, member, issue, today, member.tickets_for(model.plan_for_today(issue, today)), [])
     }
+    :buy_and_send(order, issue) => {
+      bought = model.after(:buy(order), today) catch _ { panic("it's fair") }
+      return expected_sending(bought, :send_back_issue(order.reader, issue), today)
+    }
     else => return none
   }
 

@@ -30,13 +30,17 @@ pub fn Publisher.next_change(edit self, model: Model) -> Change {
   if @rng.chance(0.3) { @today = shifted(@today, @rng.below(30)) }
   if model.members.is_empty() { return :add_reader(@contact(), @destination(model)) }
 
-  match @rng.below(25) {
+  match @rng.below(26) {
     0 if model.members.size < most_members => :add_reader(@contact(), @destination(model))
     0..=1 => @change_of_supplies(model)
-    2..=4 => :buy(@order(model))
-    5..=11 => @change_of_plans(model)
-    12..=13 => @change_of_shelf(model)
-    14..=16 => {
+    2 => {
+      order = @order(model)
+      :buy_and_send(order, @back_issue(model, order.reader))
+    }
+    3..=5 => :buy(@order(model))
+    6..=12 => @change_of_plans(model)
+    13..=14 => @change_of_shelf(model)
+    15..=17 => {
       reader = @id_below(model.members.size)
       :send_back_issue(reader, @back_issue(model, reader))
     }
