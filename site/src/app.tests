@@ -2,7 +2,7 @@ import json
 import test_tabs { css, open_tab, wait }
 import ./browsing { open_mina }
 import ./rules/daybook { Daybook }
-import ./rules/mina { today }
+import ./rules/mina { add_rami, purchase, rami, today }
 
 with test_tabs
 
@@ -13,6 +13,8 @@ test "every screen fits a phone" {
   addresses = [
     "/", "/issues", "/issues/5", "/issues/5?paper=labels", "/issues/5?paper=notes", "/people",
     "/people/1", "/people/6", "/givers", "/bookshops", "/daybook", "/settings",
+    "/issues/4", "/issues/sent/2027-02-23", "/issues/sent/2027-02-23?paper=labels",
+    "/issues/sent/2027-02-23?paper=notes",
   ]
 
   for address in addresses {
@@ -38,6 +40,20 @@ test "no screen breaks when another tab empties the register" {
   )
   tab.store(:unsent, "daybook", json.encode(Daybook()))
   expect tab.title().ends_with("Your magazine") and tab.count(css("h1")) == 1
+}
+
+test "nor does a day's paperwork, or the page of a reader with a back issue" {
+  tab = open_mina(
+    each(
+      "/issues/sent/2027-03-01",
+      "/issues/sent/2027-03-01?paper=labels",
+      "/issues/sent/2027-03-01?paper=notes",
+      "/people/6",
+    ),
+    changes: [add_rami, purchase(rami, 1), :send_back_issue(rami, 0)],
+  )
+  tab.store(:unsent, "daybook", json.encode(Daybook()))
+  expect tab.is_visible("That isn't in the register")
 }
 
 test "a page that's left open overnight follows the date" {

@@ -59,6 +59,28 @@ test "every name on a long packing list is printed" {
   expect_inside(tab, ".packing-list", "main")
 }
 
+test "every copy that left the shelf in a day is printed, on each paper" {
+  set_time_limit(120s)
+  first_id = mina().register.people.size
+  var changes: List<Change> = [:count_shelf(0, crowd.size)]
+  for number, name in crowd {
+    id = first_id + number
+    changes.push(:add_reader(Contact { name }, :post(Address {
+      street: "Rue Fakhreddine",
+      town: "Saida",
+    })))
+
+    changes.push(:buy_and_send(Order { reader: id, payer: :known(id), issues: 1 }, 0))
+  }
+
+  (paper, names) = each(("lists", "tbody a"), ("labels", ".labels b"), ("notes", ".notes h2"))
+  tab = open_mina("/issues/sent/2027-03-01?paper={paper}", changes: changes)
+  tab.resize(718, 1047)
+  tab.set_printing(true)
+  expect tab.texts(css(names)) == crowd and not tab.overflows_horizontally(css("html"))
+  expect tab.is_visible("Sent on March 1, 2027") == (paper == "lists")
+}
+
 // An address in Beirut often comes as a link to a map.
 const map_link = "https://www.google.com/maps/place/Rue+Bliss/@33.8994722,35.4813056,17z/data=!3m1!4b1!4m4!3m3!8m2!3d33.8994722!4d35.4813056"
 

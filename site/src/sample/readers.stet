@@ -1,9 +1,16 @@
 // The readers of the sample magazine. They are all made up.
 import ../rules/account { IssueCount }
+import ../rules/ids { IssueId }
 import ../rules/whereabouts { Address, Destination }
 
 // `day` counts from today, and a reader who pays for themselves has no giver.
-pub data Sale { day: Int, issues: IssueCount, giver: Text? = none, message: Text = "" }
+pub data Sale {
+  day: Int,
+  issues: IssueCount,
+  giver: Text? = none,
+  message: Text = "",
+  starts_with: IssueId? = none,
+}
 
 pub data Reader { name: Text, home: Destination, sales: List<Sale> }
 
@@ -47,14 +54,19 @@ pub const all: List<Reader> = [
   reader("Carine Abou Jaoude", :pickup(0), [own(-90, 8)]),
   reader("Ghassan Tannous", :pickup(1), [own(-430, 4)]),
   reader("Ines Ferreira", airmail("Rua Augusta 1508", "São Paulo 01304-001", "Brazil"), [
-    gift(-14, 4, "Dima Saab", "A little of Beirut, whenever it's ready."),
+    Sale {
+      ..gift(-14, 4, "Dima Saab", "A little of Beirut, whenever it's ready."),
+      starts_with: 4,
+    },
   ]),
   reader("Jad Makki", courier("Rue Pasteur, blue gate", "Gemmayzeh"), [own(-90, 4)]),
   reader("Lara Zein", airmail("Al Quoz 1, Villa 17", "Dubai", "United Arab Emirates"), [
     gift(-170, 4, "Joseph Zein"),
   ]),
   reader("Marwan Itani", courier("Rue Mar Elias", "Msaytbeh"), [own(-540, 4), own(-260, 8)]),
-  reader("Omar Sabbagh", post("Al Mina, by the old port", "Tyre"), [own(-6, 4)]),
+  reader("Omar Sabbagh", post("Al Mina, by the old port", "Tyre"), [
+    Sale { ..own(-6, 4), starts_with: 4 },
+  ]),
   reader("Rasha Daher", :pickup(2), [own(-300, 4), own(-40, 4)]),
   reader("Samir Atallah", :pickup(2), [own(-170, 8)]),
   reader("Tala Jaber", :pickup(0), [

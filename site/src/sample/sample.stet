@@ -14,7 +14,8 @@ const first_day = -540
 
 pub fn shurfa(today: Date) -> Daybook {
   var daybook = Daybook(is_sample: true)
-  events = founding().map(change => (first_day, change)) + publishing(today) + news(today)
+  events =
+    founding().map(change => (first_day, change)) + publishing(today) + news(today) + shelf_work()
   for day in first_day..=0 {
     date = from(today, day)
     for (when, change) in events {
@@ -24,7 +25,7 @@ pub fn shurfa(today: Date) -> Daybook {
     for id, reader in readers.all {
       for sale in reader.sales {
         if sale.day == day {
-          record(edit daybook, order(daybook.register, id, sale), date)
+          record(edit daybook, purchase(daybook.register, id, sale), date)
         }
       }
     }
@@ -43,14 +44,15 @@ fn contact(name: Str) -> Contact {
   Contact { name, email: "{name.lower_ascii().replace(" ", ".")}@example.com" }
 }
 
-fn order(register: Register, reader: PersonId, sale: Sale) -> Change {
+fn purchase(register: Register, reader: PersonId, sale: Sale) -> Change {
   name = sale.giver else register.name_of(reader)
   payer: Payer = match register.people.find_where(person => person.contact.name == name) {
     some(id) => :known(id)
     none => :newcomer(contact(name))
   }
 
-  :buy(Order { reader, payer, issues: sale.issues, message: sale.message })
+  order = Order { reader, payer, issues: sale.issues, message: sale.message }
+  if sale.starts_with is some(issue) { :buy_and_send(order, issue) } else { :buy(order) }
 }
 
 fn founding() -> List<Change> {
@@ -85,10 +87,11 @@ fn publishing(today: Date) -> List<(Int, Change)> {
   ]
 }
 
-fn about(name: Str, change: PersonChange) -> Change {
-  id = readers.all.find_where(reader => reader.name == name) else panic("that's a sample reader")
-  :person(id, change)
+fn id_of(name: Str) -> PersonId {
+  readers.all.find_where(reader => reader.name == name) else panic("that's a sample reader")
 }
+
+fn about(name: Str, change: PersonChange) -> Change { :person(id_of(name), change) }
 
 fn news(today: Date) -> List<(Int, Change)> {
   summer = Season { first: 7, last: 9, to: post("Al Midan, by the fountain", "Ehden") }
@@ -113,5 +116,16 @@ fn news(today: Date) -> List<(Int, Change)> {
       about("Ziad Fakhoury", :set_pause(Pause { from: from(today, -20), until: from(today, 40) })),
     ),
     (-3, about("Dima Saab", :mark_copy(4, :lost))),
+  ]
+}
+
+fn shelf_work() -> List<(Int, Change)> {
+  [
+    (-140, :count_shelf(0, 0)),
+    (-140, :count_shelf(1, 4)),
+    (-98, :send_back_issue(id_of("Elias Rizk"), 3)),
+    (-9, about("Carine Abou Jaoude", :mark_copy(4, :lost))),
+    (-6, :replace_from_spares(id_of("Carine Abou Jaoude"), 4)),
+    (-6, :send_back_issue(id_of("Jad Makki"), 2)),
   ]
 }
