@@ -14,7 +14,8 @@ pub fn tell(register: Register, change: Change) -> Text {
     :add_reader(contact, _) => "Added {contact.name} as a reader."
     :person(id, person_change) => tell_about(register, id, person_change)
     :buy(order) => "{tell_order(register, order)}."
-    :buy_and_send(order, issue) => "{tell_order(register, order)}, starting with {schedule.label(issue)}."
+    :buy_and_send(order, issue) =>
+      "{tell_order(register, order)}, starting with {schedule.label(issue)}."
     :add_shop(shop) => "Added the bookshop {shop.name}."
     :edit_shop(_, shop) if shop.is_retired => "Stopped supplying {shop.name}."
     :edit_shop(_, shop) => "Updated {shop.name}, which takes {shop.sale_copies} to sell."

@@ -47,7 +47,11 @@ pub view BackIssueForm(reader: PersonId) {
     forms.save(:send_back_issue(reader, chosen))
   }
 
-  <FormDialog title="A back issue for {store.register.name_of(reader)}" button="Send it" on.save={save()}>
+  <FormDialog
+    title="A back issue for {store.register.name_of(reader)}"
+    button="Send it"
+    on.save={save()}
+  >
     <label>
       "Issue"
       <select value={edit @issue}>
@@ -74,7 +78,9 @@ view CostAndAddress(parcel: Parcel) {
 
   <div class="alert preview" role="status">
     <div>
-      <p>"It uses {wording.cost(parcel, register.schedule)}, and leaves {parcel.owed_after} owed."</p>
+      <p>
+        "It uses {wording.cost(parcel, register.schedule)}, and leaves {parcel.owed_after} owed."
+      </p>
       <p>"{parcel.to.method().label}: " <bdi>{wording.address(parcel.to, register.shops)}</bdi></p>
       <p>"It goes today, and leaves {wording.stock(stock - 1)}."</p>
     </div>

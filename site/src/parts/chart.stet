@@ -4,8 +4,9 @@ import ../rules/mailing { Mailing }
 import ../store
 
 fn readers_of(mailing: Mailing) -> Int {
-  mailing.print_run().readers
-    + store.register.sendings.count(it => it.parcel.issue == mailing.issue and it.parcel.has_new_issue())
+  mailing.print_run().readers + store.register.sendings.count(
+    it => it.parcel.issue == mailing.issue and it.parcel.has_new_issue()
+  )
 }
 
 pub view PromisesChart() {

@@ -78,7 +78,11 @@ view DeliveryRow(id: PersonId, delivery: Delivery) {
         <button class="small" aria-label="{label} turned up" on.click={mark(:sent)}>
           "Turned up"
         </button>
-        <button class="small" aria-label="{label} replaced from spares" on.click={store.attempt(:replace_from_spares(id, delivery.issue))}>
+        <button
+          class="small"
+          aria-label="{label} replaced from spares"
+          on.click={store.attempt(:replace_from_spares(id, delivery.issue))}
+        >
           "Replaced from spares"
         </button>
       } else {
@@ -93,7 +97,8 @@ view DeliveryRow(id: PersonId, delivery: Delivery) {
 
 view Journey(id: PersonId, issue: IssueId) {
   register = store.register
-  back_issue = sending.back_issues_to(register.sendings, id).first_where(it => it.parcel.issue == issue)
+  back_issue =
+    sending.back_issues_to(register.sendings, id).first_where(it => it.parcel.issue == issue)
 
   if back_issue is some(sent) {
     place = sent.shop?.name else wording.place(sent.parcel.to, register.shops)
@@ -101,7 +106,8 @@ view Journey(id: PersonId, issue: IssueId) {
       "{journey(sent.date, place, sent.parcel)} · "
       <a href="/issues/sent/{sent.date}">"from the shelf"</a>
     </small>
-  } else if register.mailings.get(issue) is some(mailing) and mailing.parcel_for(id) is some(parcel) {
+  } else if register.mailings.get(issue) is some(mailing)
+      and mailing.parcel_for(id) is some(parcel) {
     <small>{journey(mailing.date, wording.place(parcel.to, mailing.shops), parcel)}</small>
   }
 }

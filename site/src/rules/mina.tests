@@ -21,7 +21,10 @@ import ./whereabouts { Address, Season }
 pub const today = day("2027-03-01")
 
 // A new reader who has bought nothing. He's the first to be added, so his id is `rami`.
-pub const add_rami = Change.add_reader(Contact { name: "Rami" }, :courier(Address { street: "Rue Makdissi", town: "Hamra" }))
+pub const add_rami = Change.add_reader(Contact { name: "Rami" }, :courier(Address {
+  street: "Rue Makdissi",
+  town: "Hamra",
+}))
 
 pub const rami = 6
 pub const teta = 5

@@ -149,7 +149,13 @@ pub fn pack(
 }
 
 // It's what a closing on this date would pack, but their lost copies don't go with it.
-pub fn pack_back_issue(reader: PersonId, person: Person, issue: IssueId, span: Span, date: Date) -> Parcel {
+pub fn pack_back_issue(
+  reader: PersonId,
+  person: Person,
+  issue: IssueId,
+  span: Span,
+  date: Date,
+) -> Parcel {
   parcel = pack(reader, person, issue, span, date, date) else panic("they're due a copy")
   Parcel { ..parcel, replacements: [] }
 }

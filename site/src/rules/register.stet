@@ -7,8 +7,8 @@ import ./change { Change, Magazine, Order }
 import ./ids { IssueId, PersonId, ShopId }
 import ./mailing { Mailing }
 import ./parcel {
-  Parcel, are_packed_for, back_copies, copies_due, copies_packed, new_copies, pack_all, pack_back_issue, pack_replacement,
-  replacements_due,
+  Parcel, are_packed_for, back_copies, copies_due, copies_packed, new_copies, pack_all,
+  pack_back_issue, pack_replacement, replacements_due,
 }
 import ./person { Person, charge_to, is_paused_after, issues_refunded, owed_to }
 import ./refusal { Refusal }
@@ -115,7 +115,8 @@ spec fn owed_after(register: Register, change: Change, id: PersonId, today: Date
     :person(who, person_change) if who == id => owed - issues_refunded(person, person_change)
     :mail_issue(issue, date) if not person.is_paused(date) =>
       owed - charge_to(person, span_of(register, issue), date)
-    :send_back_issue(who, issue) if who == id => owed - charge_to(person, span_of(register, issue), today)
+    :send_back_issue(who, issue) if who == id =>
+      owed - charge_to(person, span_of(register, issue), today)
     :legacy_close(issue, date) if not person.is_paused(date) =>
       max(0, owed - span_of(register, issue))
     else => owed
@@ -134,15 +135,17 @@ spec fn are_fates_after(
   match change {
     :person(who, :mark_copy(issue, fate)) if who == id =>
       is_marked(before, after, issue, fate, today)
-    :replace_from_spares(who, issue) if who == id => is_marked(before, after, issue, :replaced, today)
+    :replace_from_spares(who, issue) if who == id =>
+      is_marked(before, after, issue, :replaced, today)
     :mail_issue(_, date) | :legacy_close(_, date) if not person.is_paused(date) => are_replaced(
       before,
       after,
       cutoff_of(change),
     ) and every delivery in after { not delivery.is_lost_by(cutoff_of(change)) }
-    :send_back_issue(who, issue) if who == id =>
-      after.size == before.size + 1 and after[..before.size] == before and after[before.size] is Delivery { fate: :sent, .. }
-        and after[before.size].issue == issue
+    :send_back_issue(who, issue) if who == id => after.size == before.size + 1
+      and after[..before.size] == before
+      and after[before.size] is Delivery { fate: :sent, .. }
+      and after[before.size].issue == issue
     else => after == before
   }
 }
@@ -210,7 +213,9 @@ pub fn Register.apply(edit self, change: Change, today: Date) {
   claim @mailings.size >= old @mailings.size
   claim every issue, mailing in old @mailings { identical(@mailings[issue], mailing) }
   claim if succeeds {
-    every id in 0..old @people.size { owed_to(@people[id]) == owed_after(old self, change, id, today) }
+    every id in 0..old @people.size {
+      owed_to(@people[id]) == owed_after(old self, change, id, today)
+    }
   }
 
   claim if succeeds {

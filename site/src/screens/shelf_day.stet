@@ -46,7 +46,10 @@ view ShelfDayScreen(date: Date, edit paper: Paper = :lists) at "/issues/sent/{da
       match @paper {
         :lists => <PackingLists lists={@lists}/>
         :labels => <Labels lists={@lists} boxed={none}/>
-        :notes => <RenewalNotes notes={sending.renewal_notes(store.register.sendings, date)} if_none="These copies bring no renewal note."/>
+        :notes => <RenewalNotes
+          notes={sending.renewal_notes(store.register.sendings, date)}
+          if_none="These copies bring no renewal note."
+        />
       }
     </PaperTabs>
   }

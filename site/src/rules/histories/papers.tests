@@ -68,7 +68,14 @@ fn expected_parcel(reader: Size, member: Member, issue: Size, plan: Plan) -> Par
   parcel_of(reader, member, issue, plan.date, spent, lost)
 }
 
-fn parcel_of(reader: Size, member: Member, issue: Size, date: Date, spent: [Ticket], lost: [Size]) -> Parcel {
+fn parcel_of(
+  reader: Size,
+  member: Member,
+  issue: Size,
+  date: Date,
+  spent: [Ticket],
+  lost: [Size],
+) -> Parcel {
   var gift_cards = List<GiftCard>()
   for ticket in spent {
     if ticket.payer != reader and ticket.card is some((issues, message)) {
@@ -165,10 +172,18 @@ pub fn expected_forecast(model: Model, today: Date) -> List<Papers> {
 // The copy that a fair change takes from the shelf, if it takes one.
 pub fn expected_sending(model: Model, change: Change, today: Date) -> Sending? {
   parcel = match change {
-    :replace_from_spares(reader, issue) => parcel_of(reader, model.members[reader], issue, today, [], [issue])
+    :replace_from_spares(reader, issue) =>
+      parcel_of(reader, model.members[reader], issue, today, [], [issue])
     :send_back_issue(reader, issue) => {
       member = model.members[reader]
-      parcel_of(reader, member, issue, today, member.tickets_for(model.plan_for_today(issue, today)), [])
+      parcel_of(
+        reader,
+        member,
+        issue,
+        today,
+        member.tickets_for(model.plan_for_today(issue, today)),
+        [],
+      )
     }
     :buy_and_send(order, issue) => {
       bought = model.after(:buy(order), today) catch _ { panic("it's fair") }
