@@ -97,10 +97,9 @@ view DeliveryRow(id: PersonId, delivery: Delivery) {
 
 view Journey(id: PersonId, issue: IssueId) {
   register = store.register
-  back_issue =
-    sending.back_issues_to(register.sendings, id).first_where(it => it.parcel.issue == issue)
+  back_issues = sending.back_issues_to(register.sendings, id)
 
-  if back_issue is some(sent) {
+  if back_issues.first_where(it => it.parcel.issue == issue) is some(sent) {
     place = sent.shop?.name else wording.place(sent.parcel.to, register.shops)
     <small>
       "{journey(sent.date, place, sent.parcel)} · "

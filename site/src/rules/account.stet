@@ -136,6 +136,7 @@ pub fn Account.deliver(edit self, issue: IssueId, span: Span, cutoff: Date) {
   claim @bought() == old @bought()
   claim @owed() == old @owed() - min(span, usable(old @purchases, cutoff))
   claim spares_later_purchases(old @purchases, @purchases, cutoff)
+  claim keeps_origins(old @purchases, @purchases)
   claim @deliveries
     == old @deliveries + [Delivery { issue, credits: old @credits_for(span, cutoff) }]
 

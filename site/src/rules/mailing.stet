@@ -99,7 +99,7 @@ spec fn is_list_for(list: PackingList, to: Destination, shops: [Shop]) -> Bool {
   }
 }
 
-spec fn listed(lists: [PackingList]) -> [Parcel] { lists.flat_map(list => list.parcels) }
+pub spec fn listed(lists: [PackingList]) -> [Parcel] { lists.flat_map(list => list.parcels) }
 
 // There's a list for each way of delivering, and one for each bookshop, unless it would be empty.
 pub fn Mailing.packing_lists(self) -> List<PackingList> {

@@ -40,7 +40,7 @@ pub fn Parcel.copies(self) -> Int {
 }
 
 // Whatever a parcel holds, it goes to that month's seasonal address, or else to that day's home.
-spec fn is_addressed_to(parcel: Parcel, person: Person, date: Date) -> Bool {
+pub spec fn is_addressed_to(parcel: Parcel, person: Person, date: Date) -> Bool {
   places = person.whereabouts else return false
   is_away = places.seasons.any(season => season.covers(date.month))
   parcel.is_seasonal == is_away
@@ -49,7 +49,7 @@ spec fn is_addressed_to(parcel: Parcel, person: Person, date: Date) -> Bool {
 }
 
 // A new copy that leaves one issue or none asks for a renewal, from whoever bought the last issue.
-spec fn asks_the_right_payer(parcel: Parcel, person: Person) -> Bool {
+pub spec fn asks_the_right_payer(parcel: Parcel, person: Person) -> Bool {
   if parcel.credits > 0 and parcel.owed_after <= 1 {
     parcel.renewal_payer is some(payer) and person.account.ends_with(payer)
   } else {
@@ -156,6 +156,11 @@ pub fn pack_back_issue(
   span: Span,
   date: Date,
 ) -> Parcel {
+  claim result.reader == reader and result.issue == issue and result.replacements.is_empty()
+  claim result.credits == charge_to(person, span, date)
+  claim result.owed_after == owed_to(person) - result.credits
+  claim is_addressed_to(result, person, date) and asks_the_right_payer(result, person)
+
   parcel = pack(reader, person, issue, span, date, date) else panic("they're due a copy")
   Parcel { ..parcel, replacements: [] }
 }

@@ -142,6 +142,15 @@ pub fn Person.receive(edit self, issue: IssueId, span: Span, date: Date, cutoff:
 
   claim @is_paused(date) or owed_to(self) == owed_to(old self) - charge_to(old self, span, cutoff)
 
+  // The account keeps every copy that it had, and gains this one if it's charged for.
+  claim every delivery in old @account.deliveries {
+    @account.deliveries.any(it => it.issue == delivery.issue)
+  }
+
+  claim @is_paused(date)
+    or charge_to(old self, span, cutoff) == 0
+    or @account.deliveries.any(it => it.issue == issue)
+
   // A copy that has been replaced isn't replaced again by the next mailing.
   claim if not @is_paused(date) {
     are_replaced(old @account.deliveries, @account.deliveries, cutoff)

@@ -1,14 +1,16 @@
 // The whole register, and the one way to change it.
 import time { Date }
 import ./account {
-  Delivery, Span, are_replaced, is_marked, keeps_origins, no_cutoff, spares_later_purchases,
+  Delivery, IssueCount, Span, are_replaced, is_marked, keeps_origins, no_cutoff,
+  spares_later_purchases, usable,
 }
 import ./change { Change, Magazine, Order }
 import ./ids { IssueId, PersonId, ShopId }
 import ./mailing { Mailing }
 import ./parcel {
-  Parcel, are_packed_for, back_copies, copies_due, copies_packed, new_copies, pack_all,
-  pack_back_issue, pack_replacement, replacements_due,
+  Parcel, are_packed_for, asks_the_right_payer, is_addressed_to, is_replacement_for, back_copies,
+  copies_due, copies_packed, new_copies, pack_all, pack_back_issue, pack_replacement,
+  replacements_due,
 }
 import ./person { Person, charge_to, is_paused_after, issues_refunded, owed_to }
 import ./refusal { Refusal }
@@ -16,6 +18,8 @@ import ./schedule { Schedule }
 import ./sending { Sending }
 import ./shop { CopyCount, Shop }
 import ./whereabouts { Whereabouts }
+
+part proofs/shelf
 
 pub type Register {
   pub readonly magazine: Magazine = Magazine { name: "Your magazine", spares: 0 },
@@ -27,8 +31,6 @@ pub type Register {
   pub readonly sendings: List<Sending> = [],   // The copies that have left the shelves, in order.
 }
   claim @mailings.size == @schedule.closed and @shelves.size == @schedule.closed
-  // A shelf never goes below zero.
-  claim every copies in @shelves { copies >= 0 }
   // Nobody is charged for an issue that hasn't been closed.
   claim every person in @people {
     every delivery in person.account.deliveries { delivery.issue < @schedule.closed }
@@ -44,6 +46,17 @@ pub type Register {
   claim every person in @people {
     every purchase in person.account.purchases { purchase.payer < @people.size }
   }
+  // Every copy that was charged for, at a closing or from the shelf, is in its reader's account.
+  claim every mailing in @mailings {
+    every parcel in mailing.parcels { is_accounted_for(parcel, @people) }
+  }
+  claim every sending in @sendings { is_accounted_for(sending.parcel, @people) }
+
+spec fn is_accounted_for(parcel: Parcel, people: [Person]) -> Bool {
+  parcel.credits <= 0
+    or (parcel.reader < people.size
+      and people[parcel.reader].account.deliveries.any(it => it.issue == parcel.issue))
+}
 
 pub fn Register.new() -> Register { Register {} }
 
@@ -110,13 +123,15 @@ spec fn cutoff_of(closing: Change) -> Date {
 spec fn owed_after(register: Register, change: Change, id: PersonId, today: Date) -> Int {
   person = register.people[id]
   owed = owed_to(person)
+  if back_issue_in(change) is some(back) and back.reader == id {
+    return owed + back.bought - cost_of(register, back, today)
+  }
+
   match change {
     :buy(order) if order.reader == id => owed + order.issues
     :person(who, person_change) if who == id => owed - issues_refunded(person, person_change)
     :mail_issue(issue, date) if not person.is_paused(date) =>
       owed - charge_to(person, span_of(register, issue), date)
-    :send_back_issue(who, issue) if who == id =>
-      owed - charge_to(person, span_of(register, issue), today)
     :legacy_close(issue, date) if not person.is_paused(date) =>
       max(0, owed - span_of(register, issue))
     else => owed
@@ -132,6 +147,10 @@ spec fn are_fates_after(
   after: [Delivery],
 ) -> Bool {
   before = person.account.deliveries
+  if back_issue_in(change) is some(back) and back.reader == id {
+    return is_delivered(before, after, back.issue)
+  }
+
   match change {
     :person(who, :mark_copy(issue, fate)) if who == id =>
       is_marked(before, after, issue, fate, today)
@@ -142,22 +161,7 @@ spec fn are_fates_after(
       after,
       cutoff_of(change),
     ) and every delivery in after { not delivery.is_lost_by(cutoff_of(change)) }
-    :send_back_issue(who, issue) if who == id => after.size == before.size + 1
-      and after[..before.size] == before
-      and after[before.size] is Delivery { fate: :sent, .. }
-      and after[before.size].issue == issue
     else => after == before
-  }
-}
-
-// What's on a closed issue's shelf after a change.
-spec fn shelf_after(register: Register, change: Change, id: IssueId) -> Int {
-  copies = register.shelves[id]
-  match change {
-    :count_shelf(issue, counted) if issue == id => counted
-    :replace_from_spares(_, issue) | :send_back_issue(_, issue) if issue == id => copies - 1
-    :person(_, :mark_copy(issue, :replaced)) if issue == id => max(0, copies - 1)
-    else => copies
   }
 }
 
@@ -183,6 +187,54 @@ pub fn Register.apply(edit self, change: Change, today: Date) {
           @mailings[id].spares
         }
     }
+  }
+
+  // A back issue is refused for just the reasons in `can_send`, or for a payer who isn't known.
+  claim if back_issue_in(change) is some(back) {
+    has_no_payer =
+      change is :buy_and_send(Order { payer: :known(id), .. }, _) and id >= old @people.size
+    succeeds == (can_send(old self, back, today) and not has_no_payer)
+  }
+
+  // Each copy that leaves the shelf is on today's paperwork, and nothing else changes any day's.
+  claim if succeeds and back_issue_in(change) is some(back) {
+    has_one_more(old self, @sendings, today)
+      and is_parcel_of(@sendings[old @sendings.size].parcel, old self, back, today)
+  }
+
+  claim if succeeds and change is :replace_from_spares(reader, issue) {
+    parcel = @sendings[old @sendings.size].parcel
+    has_one_more(old self, @sendings, today)
+      and parcel.reader == reader
+      and is_replacement_for(parcel, (old @people)[reader], issue, today)
+  }
+
+  claim @sendings == old @sendings
+    or change is :send_back_issue(_, _) | :buy_and_send(_, _) | :replace_from_spares(_, _)
+
+  // A back issue that leaves one issue or none asks for a renewal, from whoever paid last.
+  claim if succeeds and change is :send_back_issue(reader, _) {
+    asks_the_right_payer(@sendings[old @sendings.size].parcel, (old @people)[reader])
+  }
+
+  claim if succeeds and change is :buy_and_send(order, _) {
+    is_paid_by(order, old self, self, today)
+  }
+
+  // Nobody gets a back issue that's already on any paperwork as theirs.
+  claim if succeeds and back_issue_in(change) is some(back) {
+    every parcel in (old @mailings)[back.issue].parcels { not is_charged_for(parcel, back) }
+  }
+
+  claim if succeeds and back_issue_in(change) is some(back) {
+    every sending in old @sendings { not is_charged_for(sending.parcel, back) }
+  }
+
+  // Only a copy that's lost is replaced from the shelf, and only if there's one to take.
+  claim if change is :replace_from_spares(reader, issue) {
+    is_lost = (old @people).get(reader) is some(person)
+      and person.account.deliveries.any(it => it.issue == issue and it.fate == :lost)
+    succeeds == (is_lost and (old @shelves)[issue] > 0)
   }
 
   // No mailing is dated more than six calendar months ahead.
@@ -335,6 +387,8 @@ pub fn Register.back_issue_for(self, reader: PersonId, issue: IssueId, today: Da
 }
 
 fn Register.check_back_issue(self, person: Person, issue: IssueId, today: Date) {
+  claim succeeds == can_go_to(self, person, issue, 0, today)
+
   if not person.is_reader() { fail Refusal.not_a_reader }
   if issue >= @mailings.size { fail Refusal.issue_open }
   if @mailings[issue].date > today { fail Refusal.not_mailed_yet }
@@ -345,6 +399,41 @@ fn Register.check_back_issue(self, person: Person, issue: IssueId, today: Date) 
 }
 
 fn Register.send_back_issue(edit self, reader: PersonId, issue: IssueId, today: Date) {
+  spec back = BackIssue { reader, issue, bought: 0 }
+  claim succeeds == can_send(old self, back, today)
+  claim if fails { identical(self, old self) }
+  claim identical(self, Register {
+    ..old self,
+    people: @people,
+    shelves: @shelves,
+    sendings: @sendings,
+  })
+
+  claim if succeeds {
+    parcel = @sendings[old @sendings.size].parcel
+    has_one_more(old self, @sendings, today)
+      and is_parcel_of(parcel, old self, back, today)
+      and asks_the_right_payer(parcel, (old @people)[reader])
+  }
+
+  claim if succeeds {
+    @shelves.size == old @shelves.size
+      and every id, copies in old @shelves { @shelves[id] == copies - Int(id == issue) }
+  }
+
+  claim @people.size == old @people.size and every id, person in old @people {
+    identical(@people[id], Person { ..person, account: @people[id].account })
+      and (id == reader or identical(@people[id], person))
+  }
+
+  claim if succeeds {
+    (was, now) = ((old @people)[reader], @people[reader])
+    owed_to(now) == owed_to(was) - cost_of(old self, back, today)
+      and is_delivered(was.account.deliveries, now.account.deliveries, issue)
+      and keeps_origins(was.account.purchases, now.account.purchases)
+      and now.account.purchases.size == was.account.purchases.size
+  }
+
   parcel = @back_issue_for(reader, issue, today)
   @people[reader].account.deliver(issue, @schedule.issues[issue].span(), today)
   @take_from_shelf(parcel, today)
@@ -352,6 +441,13 @@ fn Register.send_back_issue(edit self, reader: PersonId, issue: IssueId, today: 
 
 // The latest issue whose mailing date has come, if a purchase for this reader could start with it.
 pub fn Register.issue_to_start_with(self, reader: PersonId, today: Date) -> IssueId? {
+  spec latest = @mailings.find_last_where(mailing => mailing.date <= today)
+  claim result is none or result == latest
+  claim every bought: IssueCount {
+    (result is not none)
+      == (latest is some(issue) and can_send(self, BackIssue { reader, issue, bought }, today))
+  }
+
   issue = try @mailings.find_last_where(mailing => mailing.date <= today)
   @check_start(try @people.get(reader), issue, today) catch _ { return none }
   issue
@@ -359,6 +455,8 @@ pub fn Register.issue_to_start_with(self, reader: PersonId, today: Date) -> Issu
 
 // Whether the copy can go doesn't depend on who pays, or for how many issues.
 fn Register.check_start(self, person: Person, issue: IssueId, today: Date) {
+  claim succeeds == can_go_to(self, person, issue, 1, today)
+
   var buyer = copy person
   buyer.account.buy(0, 1, today)
   @check_back_issue(buyer, issue, today)
@@ -366,6 +464,32 @@ fn Register.check_start(self, person: Person, issue: IssueId, today: Date) {
 
 // Both are checked first, so that a purchase is never saved without its copy.
 fn Register.buy_and_send(edit self, order: Order, issue: IssueId, today: Date) {
+  spec back = BackIssue { reader: order.reader, issue, bought: order.issues }
+  spec has_no_payer = order.payer is :known(id) and id >= old @people.size
+  claim succeeds == (can_send(old self, back, today) and not has_no_payer)
+  claim if fails { identical(self, old self) }
+  claim if succeeds {
+    has_one_more(old self, @sendings, today)
+      and is_parcel_of(@sendings[old @sendings.size].parcel, old self, back, today)
+  }
+
+  claim if succeeds { is_paid_by(order, old self, self, today) }
+  claim @people.size >= old @people.size and every id, person in old @people {
+    keeps_origins(person.account.purchases, @people[id].account.purchases)
+      and @people[id].pause_notes == person.pause_notes
+      and (id == order.reader or identical(@people[id], person))
+  }
+
+  claim every id in old @people.size..@people.size {
+    @people[id].account.purchases.is_empty() and @people[id].pause_notes.is_empty()
+  }
+
+  claim if succeeds {
+    (was, now) = ((old @people)[order.reader], @people[order.reader])
+    owed_to(now) == owed_to(was) + order.issues - cost_of(old self, back, today)
+      and is_delivered(was.account.deliveries, now.account.deliveries, issue)
+  }
+
   @check_order(order)
   @check_start(@people[order.reader], issue, today)
   @buy(order, today)
@@ -373,6 +497,17 @@ fn Register.buy_and_send(edit self, order: Order, issue: IssueId, today: Date) {
 }
 
 fn Register.replace_from_spares(edit self, reader: PersonId, issue: IssueId, today: Date) {
+  claim @people.size == old @people.size and every id, person in old @people {
+    identical(@people[id], Person { ..person, account: @people[id].account })
+      and @people[id].account.purchases == person.account.purchases
+      and (id == reader or identical(@people[id], person))
+  }
+
+  claim if succeeds {
+    (was, now) = ((old @people)[reader].account, @people[reader].account)
+    is_marked(was.deliveries, now.deliveries, issue, :replaced, today)
+  }
+
   if reader >= @people.size { fail Refusal.unknown }
   if not @people[reader].account.deliveries.any(it => it.issue == issue and it.fate == :lost) {
     fail Refusal.copy_unchanged
@@ -386,12 +521,22 @@ fn Register.replace_from_spares(edit self, reader: PersonId, issue: IssueId, tod
 
 fn Register.take_from_shelf(edit self, take parcel: Parcel, today: Date) {
   proved require parcel.issue < @shelves.size and @shelves[parcel.issue] > 0
+  proved require is_accounted_for(parcel, @people)
 
   @shelves[parcel.issue] -= 1
   @sendings.push(Sending(today, parcel, @shops))
 }
 
 fn Register.close(edit self, issue: IssueId, date: Date, cutoff: Date) {
+  claim if fails { identical(self, old self) }
+  claim @sendings == old @sendings
+  claim if succeeds {
+    issue == old @mailings.size
+      and @mailings.size == issue + 1
+      and @shelves == old @shelves + [@magazine.spares]
+      and @magazine == old @magazine
+  }
+
   // The mailing has one copy for each reader who is due one, and none for anyone else.
   claim if succeeds {
     every id in 0..old @people.size {
