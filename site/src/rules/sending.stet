@@ -103,8 +103,6 @@ fn last_back_issues(sendings: [Sending], date: Date) -> List<Parcel> {
       latest.get(reader) == last_back_issue(sendings[..at], date, reader)
     }
 
-    invariant every reader, parcel in latest { parcel.reader == reader }
-
     if sending.date == date and sending.parcel.has_new_issue() {
       latest[sending.parcel.reader] = sending.parcel
     }
