@@ -14,8 +14,8 @@ Serve it at the top of a site, with index.html for any address that isn't a file
 The first visit shows a made-up magazine to play with. **Start your own** clears it.
 
 - **Desk** has the next issue and its print run. Declare it a double, reschedule it and see whose copy that affects, or close it.
-- **Issues** has each issue's packing lists, labels and renewal notes. They're a preview until it's closed. All of them print, the lists download as CSV, and a note can be copied or opened as an email.
-- **Readers** shows every subscription as a row of stamps. Open a reader to add issues, pause them, move them, give them a seasonal address or record a lost copy.
+- **Issues** has each issue's packing lists, labels and renewal notes. They're a preview until it's closed. All of them print, the lists download as CSV, and a note can be copied or opened as an email. It also has each closed issue's shelf count, and the same paperwork for each day on which copies left the shelf.
+- **Readers** shows every subscription as a row of stamps. Open a reader to add issues, send a back issue, pause them, move them, give them a seasonal address or record a lost copy.
 - **Givers** and **Bookshops** keep those who pay for others, and the shops that hold and sell copies.
 - **Daybook** lists every change, and undoes them from the last one back, even after a reload. There's no redo, so it asks first and names the entry. If that's no longer the last entry when you say yes, nothing is removed.
 
@@ -28,26 +28,29 @@ The register is kept in one browser and nowhere else, so download backups under 
 These hold for every register and every change, by the claims in site/src/rules/. The proofs cover calls that return. That a fair change is accepted, and doesn't panic, is only tested. So is that the addresses, double numbers, bookshops' orders and spares on file are those that were entered. They end at the values that the screens are given, so all that's drawn, printed or downloaded is only tested too.
 
 - **Accounts.** For each reader, issues bought equal issues fulfilled plus issues owed. Nobody is owed less than nothing, or is charged twice for an issue. A purchase isn't drawn on until the earlier ones are used up.
-- **What's owed** starts at none, goes up by each purchase, and down by each refund. Closing an issue takes one from a reader who isn't paused, or two for a double, as far as their purchases up to the mailing date go. Nothing else changes it: not a delay, a pause, a move, or losing or replacing a copy.
+- **What's owed** starts at none, goes up by each purchase, and down by each refund. Closing an issue takes one from a reader who isn't paused, or two for a double, as far as their purchases up to the mailing date go. A back issue takes what a closing dated today would. Nothing else changes it: not a delay, a pause, a move, or losing or replacing a copy.
 - **Late closings.** No closing charges a purchase, or replaces a loss, that was recorded after its mailing date. A purchase keeps the day that it was entered, and a copy that was lost twice goes by the later day. The rules on what's owed and who gets a parcel have two exceptions. Closings that an earlier version saved still use all that had been recorded when they were entered. And purchases are still used in turn, so if the clock has gone back, one that's dated in time waits behind one that isn't.
 - **Who gets a parcel.** A closed issue has one parcel for each reader who wasn't paused, and was still owed an issue or a replacement from on or before the mailing date, and none for anyone else. It holds one copy of the issue if they had such an issue left, and otherwise none. So overlapping gifts send no duplicate, and a reader with one issue left gets a double number. Its figures for what's charged and what's left agree with the account, and what's left includes later purchases.
 - **Pauses.** A pause includes its first and last days, and only a reader's own pauses decide when they're paused. Ending or changing one leaves the days that have passed as they were, unless a pause is dated back over them. Pause entries that an earlier version saved still replace all of that reader's earlier pauses.
 - **Where it goes.** Every parcel, even one of replacements alone, goes to the seasonal address for the mailing's month. Without one, it goes where the reader's latest move up to that day led, or else to their first address. Nobody has two seasonal addresses for one month.
-- **Lost copies.** A parcel replaces all of its reader's copies that were lost by the mailing date, no others, and none twice. Closing marks them as replaced, so they don't go again unless they're lost again. Nothing else alters a copy's state but marking that very copy.
-- **Renewals.** A new copy that leaves one issue or none, counting later purchases, asks for a renewal, and no other parcel does. It asks whoever paid for the last issue owed, and a purchase keeps the payer that its order named. Each of them gets one note, with each of their ending subscriptions once and nobody else's.
+- **Lost copies.** A parcel replaces all of its reader's copies that were lost by the mailing date, no others, and none twice. Closing marks them as replaced, so they don't go again unless they're lost again. Nothing else alters a copy's state but marking that very copy, or replacing it from spares.
+- **The shelf** starts at its issue's spares, is set by a count, and goes down by one for each back issue or replacement from spares. Nothing else changes it, and no copy is taken from an empty one. A replacement from spares that an earlier version saved takes one if there is one.
+- **Back issues** are refused for just the reasons under "The shelf and back issues", or because the reader or the payer isn't known. One that's accepted is a single copy, with today's date and address, and its figures agree with the account. Nobody is sent an issue that's in their account, or that any parcel has charged them for, except as a free replacement of a lost copy. A purchase that starts with a back issue is accepted or refused whole. The rule that picks the issue to offer gives the latest whose mailing date has come, just when it could be sent.
+- **A day's paperwork.** Each copy from the shelf is recorded once, with its day and address, and no later change but undo alters that. It's on exactly one of that day's lists, for its way of delivery, and no other copy is on any. That it's the right bookshop's list, with nothing for sale, is only tested. The day's notes come from each reader's last back issue of that day, by the rule below.
+- **Renewals.** A new copy, at a closing or from the shelf, that leaves one issue or none, counting later purchases, asks for a renewal, and no other parcel does. It asks whoever paid for the last issue owed, and a purchase keeps the payer that its order named. Each of them gets one note, with each of their ending subscriptions once and nobody else's.
 - **Packing lists.** Each parcel is on exactly one list, and that list is headed by its way of delivery or its bookshop. A bookshop with copies to sell has a list. The order of the lists and their rows, and that a list isn't split in two, are only tested.
 - **The print run** is a copy for each reader who is due one, the replacements in the parcels, the copies for bookshops that haven't been dropped, and the spares. The packing lists and the spares add up to it. How the replacements divide among back issues is only tested.
 - **Issues** stay in order of date, and none is closed with a mailing date more than six calendar months after the day that it's entered, apart from closings that an earlier version saved. How far a delay moves the later ones is only tested.
 - **History.** A refused change alters nothing, and no later change alters a closed issue's parcels or print run. Undo can still reopen it.
 
-It's also proved, as far as Stet's model of a page goes, that `store.replace_all`, which restores or erases the register, is called only after a yes to a question, and that an entry is undone only after a yes or a click on a toast's button. That it's the entry which the question named is only tested. It's proved in the same way that `store.record`, which saves each new entry, is never given the earlier version's kind of closing.
+It's also proved, as far as Stet's model of a page goes, that `store.replace_all`, which restores or erases the register, is called only after a yes to a question, and that an entry is undone only after a yes or a click on a toast's button. That it's the entry which the question named is only tested. It's proved in the same way that `store.record`, which saves each new entry, is never given the earlier versions' kind of closing, or of replacement from spares.
 
 ### Only tested
 
-Besides what's named above, that's gift cards, marking a note as renewed, numbering, dropping a bookshop, forecasts, undo, saving and backups.
+Besides what's named above, that's gift cards, marking a note as renewed, the list of days with copies from the shelf, numbering, dropping a bookshop, forecasts, undo, saving and backups.
 
-- **rules/histories/** takes the daybook and a plain model through generated histories of 240 changes. They have every kind of change, up to three bookshops, passing days, backdating and undo. After each change, the two have to agree on any refusal, on the accounts and issues, and on the parcels, lists, notes and print run of every closed and planned issue, and on whom a closing says that it leaves out. reach.tests checks that the histories meet the hard cases. The model was written from this page and with the code in view, so both could share a misreading of the brief.
-- **paperwork/printing.tests** prints lists, labels and notes for over 300 readers, and expects every name, at the width of an A4 sheet, and prints each with a very long word in every field. It uses Chromium's print styles, so nothing tests page breaks or the Print button's dialog.
+- **rules/histories/** takes the daybook and a plain model through generated histories of 300 changes. They have every kind of change, up to three bookshops, passing days, backdating and undo. After each change, the two have to agree on any refusal, on the accounts and issues, and on the parcels, lists, notes and print run of every closed and planned issue, on whom a closing says that it leaves out, and on the shelves, each day's copies, lists and notes, and the issue that a purchase can start with. reach.tests checks that the histories meet the hard cases. The model was written from this page and with the code in view, so both could share a misreading of the brief.
+- **paperwork/printing.tests** prints an issue's and a day's lists, labels and notes for 300 readers or more, and expects every name, at the width of an A4 sheet, and prints each of an issue's with a very long word in every field. It uses Chromium's print styles, so nothing tests page breaks or the Print button's dialog.
 - **screens/delays.tests** draws schedules with overdue issues, and expects each issue's heading and its Reschedule form to agree with the forecast.
 - **forms/pauses.tests** draws pauses and schedules, and expects the Pause form to name just the issues that saving then promises within the old pause.
 - The other page tests read back figures that were worked out by hand.
@@ -64,6 +67,14 @@ The limits on a purchase's size, a count of copies and the first number are chec
 - The form that adds issues or a gift offers to start with the latest closed issue whose mailing date has come, if that could be sent once the purchase is saved. While it's ticked, it stays on the form and names the same issue. The purchase and the copy are one entry, so they're saved, refused and undone together.
 - Each day on which copies left the shelf has its own packing lists, labels and renewal notes, with a row and a label for each copy, and no copies for sale or box labels.
 - If a reader's last back issue of the day leaves one issue or none, it brings a renewal note. A payer gets one note for the day, with each subscription once. It's marked as renewed if a purchase was entered after that copy, unless all of that purchase has been refunded.
+
+Where the request for these was silent:
+
+- A replacement from spares goes to today's address, with no card or note. Only an empty shelf stops it, and not a pause or a mailing date that's still to come.
+- The Desk's chart counts a back issue in that issue's bar. The print run doesn't.
+- A reader's own page takes their stamps back to their oldest back issue. The list of readers keeps to the last five closed issues.
+- If a bookshop is renamed or moves between two copies on one day, that day has a list for each address.
+- A note that covers several issues names each subscription after its own issue.
 
 ## Where the brief is silent
 
@@ -88,8 +99,8 @@ The limits on a purchase's size, a count of copies and the first number are chec
 
 ## The code
 
-In site/src/, rules/ has no vars or views, and `Register.apply` there is the one way to change anything. Its lemmas about packing lists are in rules/proofs/. store.stet holds the state. The views are in screens/, forms/, profile/, paperwork/ and parts/.
+In site/src/, rules/ has no vars or views, and `Register.apply` there is the one way to change anything. Its lemmas about packing lists, and the terms of its claims about the shelf, are in rules/proofs/. store.stet holds the state. The views are in screens/, forms/, profile/, paperwork/ and parts/.
 
 What's saved is the daybook, and the register is rebuilt from it. **So a change to a rule must leave old entries meaning what they did.** Add a new kind of `Change` instead. rules/daybook.tests pins a saved example. With 1,000 readers and 24 closed issues, the daybook was 0.4 MB of a browser's 5 MB or so, and a change took about a tenth of a second.
 
-It uses Stet's look, data tables, dialogs, toasts, tabs, menus, tooltips, combobox, uploads, avatars and icons. It leaves out extra/undo, since the daybook already undoes, and does so across reloads and tabs. It leaves out widgets/shortcuts, since a page that's used a few times per issue has no action frequent enough to learn a key for.
+It uses Stet's look, data tables, dialogs, toasts, tabs, menus, tooltips, combobox, uploads, avatars and icons. It leaves out extra/undo, since the daybook already undoes, and does so across reloads and tabs. It leaves out widgets/shortcuts, since a page that's used a few times per issue has no action frequent enough to learn a key for. The days with copies from the shelf are a plain list of links, and not a data table, since there's nothing to sort or search.
