@@ -171,3 +171,17 @@ test "two tabs that send the same back issue charge for it once" {
   tab.click("Cancel")
   expect balance(tab) == "4 1 3" and shelves(tab) == "9"
 }
+
+test "a link in an address doesn't push the form off a phone's screen" {
+  set_time_limit(120s)
+  home = Address { street: "https://maps.example.com/{"W".repeat(80)}", town: "Hamra" }
+  tab = open_mina("/people/6", changes: [
+    add_rami,
+    purchase(rami, 4),
+    :person(rami, :move(Move { from: today, to: :courier(home) })),
+  ])
+  tab.resize(360, 800)
+  tab.click("Send a back issue")
+  expect not tab.overflows_horizontally(css(".preview"))
+    and not tab.overflows_horizontally(css("dialog"))
+}

@@ -17,7 +17,8 @@ test "a shelf starts at the spares that its issue was closed with, and a planned
 }
 
 test "a count replaces what's on the shelf, leaves the print run alone, and can be undone" {
-  (typed, shown) = each(("0", "0 on the shelf"), ("99999", "99,999 on the shelf"))
+  (typed, shown) =
+    each(("0", "0 on the shelf"), ("99999", "99,999 on the shelf"), ("1,200", "1,200 on the shelf"))
   tab = open_mina("/issues/0")
   tab.click("Count the shelf")
   tab.type("Copies on the shelf", typed)

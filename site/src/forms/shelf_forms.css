@@ -1,0 +1,1 @@
+.preview { overflow-wrap: anywhere; }
