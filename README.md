@@ -14,8 +14,8 @@ Serve it at the top of a site, with index.html for any address that isn't a file
 The first visit shows a made-up magazine to play with. **Start your own** clears it.
 
 - **Desk** has the next issue and its print run. Declare it a double, reschedule it and see whose copy that affects, or close it.
-- **Issues** has each issue's packing lists, labels and renewal notes. They're a preview until it's closed. All of them print, the lists download as CSV, and a note can be copied or opened as an email. It also has each closed issue's shelf count, and the same paperwork for each day on which copies left the shelf.
-- **Readers** shows every subscription as a row of stamps. Open a reader to add issues, send a back issue, pause them, move them, give them a seasonal address or record a lost copy.
+- **Issues** has each issue's packing lists, labels and renewal notes. They're a preview until it's closed. All of them print, the lists download as CSV, and a note can be copied or opened as an email. It also has each closed issue's shelf count, and the same paperwork for each day on which copies left the shelf. If any left today, a link at the top leads to that day.
+- **Readers** shows every subscription as a row of stamps. Open a reader to add issues, correct a purchase, send a back issue, pause them, move them, give them a seasonal address or record a lost copy.
 - **Givers** and **Bookshops** keep those who pay for others, and the shops that hold and sell copies.
 - **Daybook** lists every change, and undoes them from the last one back, even after a reload. There's no redo, so it asks first and names the entry. If that's no longer the last entry when you say yes, nothing is removed.
 
@@ -75,6 +75,26 @@ Where the request for these was silent:
 - A reader's own page takes their stamps back to their oldest back issue. The list of readers keeps to the last five closed issues.
 - If a bookshop is renamed or moves between two copies on one day, that day has a list for each address.
 - A note that covers several issues names each subscription after its own issue.
+
+## Correcting a purchase
+
+- On a reader's page, **Correct** sets a subscription or a gift to the number that was really bought, from 1 to 99. The form starts with the present number, and shows what the reader will be owed. Saving the same number records nothing.
+- The purchase keeps its payer, message, date and place, and the issues that have been used of it. No other purchase changes, and nor does the paperwork of a closed issue or of a copy from the shelf. A gift's card that's still to go gives the new number, and one that has gone isn't sent again.
+- It's neither a refund nor a renewal, so it brings no note and marks none as renewed. The daybook tells it with both numbers, and it can be undone.
+- A purchase that has been refunded, even in part, can't be corrected.
+
+**Two more corrections are refused, though the request didn't name them,** since each would break a rule under "Accounts":
+
+- A number below the issues that have been used of that purchase. It would be owed less than nothing, or another purchase would have to pay for its copies.
+- A higher number once a later purchase has been drawn on, since purchases are used in turn. The form says to add the missing issues as a new purchase, which does count as a renewal and, for a gift, brings a card. **Open question:** should a correction be allowed to reopen such a purchase, ahead of the one that's in use?
+
+Where the request was silent:
+
+- A refunded purchase keeps its Correct button, and the form says why it can't be corrected.
+- The free half of a double number stays free if the purchase is raised afterwards.
+- Since the purchase keeps its date, a closing that's entered late uses the corrected number, even if it was corrected after the mailing date.
+- A number that leaves nothing owed ends the subscription with no note, as a refund does.
+- The daybook's entry for the purchase itself still gives the number that was first typed.
 
 ## Where the brief is silent
 
