@@ -25,6 +25,8 @@ test "each change is told as it happened" {
     (:replace_from_spares(0, 0), "Nour's copy of No. 7 was replaced from the spares."),
     (:mail_issue(1, day("2027-02-20")), "Closed No. 8, with a print run of 18."),
     (:send_back_issue(3, 1), "Sent No. 8 to Ziad from the shelf."),
+    (:person(0, :correct(0, 4, 6)), "Corrected Nour's subscription from 4 to 6 issues."),
+    (:person(2, :correct(1, 4, 1)), "Corrected Nour's gift to Maya from 4 to 1 issue."),
   ]
 
   var register = mina().register

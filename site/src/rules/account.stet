@@ -2,6 +2,7 @@
 import json { Json }
 import time { Date }
 import ./ids { IssueId, PersonId }
+import ./refusal { Refusal }
 
 // The limit catches a price or a year that's typed in place of a number of issues.
 pub type IssueCount = Int where 1 <= it <= 99, "Enter from 1 to 99 issues."
@@ -18,6 +19,8 @@ pub data Purchase {
   left: Size,
   refunded: Size = 0,
 }
+
+pub fn Purchase.used(self) -> Int { @issues - @left }
 
 pub type Fate = sent | lost | replaced
 pub Fate is Json
@@ -99,6 +102,19 @@ pub fn Account.refund(edit self, position: Size) -> Bool {
   }
 
   true
+}
+
+// Changes how many issues a purchase was for. Those that have been used stay charged to it.
+pub fn Account.correct(edit self, position: Size, from: IssueCount, to: IssueCount) {
+  was = @purchases.get(position) else fail Refusal.unknown
+  if was.refunded > 0 { fail Refusal.purchase_refunded }
+  if from != was.issues { fail Refusal.number_out_of_date }
+  if to == from { fail Refusal.same_number }
+  if to < was.used() { fail Refusal.fewer_than_used }
+
+  // Purchases are used in turn, so one can't be reopened after the next has begun.
+  if @purchases[position + 1..].any(p => p.used() > 0) { fail Refusal.later_purchase_begun }
+  @purchases[position] = Purchase { ..was, issues: to, left: to - was.used() }
 }
 
 // The issues that a mailing can draw on. Purchases are used strictly in turn, so if a wrong clock

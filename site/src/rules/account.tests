@@ -67,6 +67,35 @@ test "a refund takes back only what's unused, and only once" {
   expect not account.refund(1)
 }
 
+test "a correction keeps what has been used, and can't go below it" {
+  var account = account_of([(reader, 4), (aunt, 3)])
+  account.deliver(0, 2, today)
+  expect account.correct(0, 4, 1) fails :fewer_than_used
+  account.correct(0, 4, 99)
+  expect figures(account) == (102, 2, 100)
+  account.correct(0, 99, 2)
+  expect figures(account) == (5, 2, 3) and account.purchases.map(p => p.left) == [0, 3]
+}
+
+test "a purchase that's used up can be raised, until a later one is drawn on" {
+  var account = account_of([(aunt, 1), (friend, 2), (reader, 4)])
+  account.deliver(0, 1, today)
+  expect account.refund(1)
+  account.correct(0, 1, 2)
+  expect account.next_purchase()?.payer == aunt and account.purchases_begun_by(1).is_empty()
+  account.deliver(1, 2, today)
+  expect account.correct(0, 2, 3) fails :later_purchase_begun
+  account.correct(2, 4, 5)
+  expect figures(account) == (7, 3, 4)
+}
+
+test "the free half of a double number stays free when the purchase is raised" {
+  var account = account_of([(reader, 1)])
+  account.deliver(0, 2, today)
+  account.correct(0, 1, 4)
+  expect figures(account) == (4, 1, 3)
+}
+
 test "a giver who had the whole gift refunded isn't asked to renew it" {
   var account = account_of([(reader, 1), (aunt, 4)])
   expect account.renewal_payer() == aunt

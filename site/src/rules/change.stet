@@ -27,6 +27,7 @@ pub type PersonChange =
   | set_pause(Pause)
   | end_pause
   | refund(purchase: Size)
+  | correct(purchase: Size, from: IssueCount, to: IssueCount)  // The daybook tells both numbers.
   | mark_copy(issue: IssueId, fate: Fate)  // Only older daybooks mark one as replaced this way.
   // Only older daybooks have these two, which forget all of the reader's earlier pauses.
   | legacy_pause(Pause)

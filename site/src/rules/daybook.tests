@@ -115,6 +115,16 @@ test "the shelf's entries go on meaning what they did" {
     == ["1 for 1", "0 for 1", "1 for 0"]
 }
 
+test "a correction goes on meaning what it did, and isn't read if it misstates the old number" {
+  corrected = read(saved_changes + [`{"person":[0,{"correct":[0,3,5]}]}`]) else panic("it's valid")
+  account = corrected.register.people[0].account
+  expect (account.bought(), account.fulfilled(), account.owed()) == (5, 2, 3)
+  expect corrected.register.mailings == example().register.mailings
+  for numbers in ["[0,4,5]", "[0,3,3]", "[0,3,1]", "[0,3,100]", "[1,4,5]", "[2,3,5]"] {
+    expect read(saved_changes + [`{"person":[0,{"correct":` + numbers + `}]}`]) is none
+  }
+}
+
 test "a daybook that breaks a rule isn't read" {
   expect read(saved_changes + [`{"close_issue":[0,"2027-03-02"]}`]) is none
   expect read(saved_changes + [`{"buy":{"reader":9,"payer":{"known":0},"issues":4}}`]) is none

@@ -115,6 +115,7 @@ pub fn Person.apply(edit self, change: PersonChange, today: Date) {
     :legacy_pause(pause) => @pause_notes = [PauseNote { since: pause.from, pause }]
     :legacy_resume => @pause_notes = []
     :refund(purchase) => if not @account.refund(purchase) { fail Refusal.nothing_to_refund }
+    :correct(purchase, from, to) => @account.correct(purchase, from, to)
     :mark_copy(issue, fate) => if not @account.mark(issue, fate, today) {
       fail Refusal.copy_unchanged
     }

@@ -14,6 +14,11 @@ pub table Refusal       | message: Str {
   seasons_overlap       | "Those months overlap another of this reader's seasonal addresses."
   pause_backwards       | "A pause can't end before it begins."
   nothing_to_refund     | "None of those issues are left to refund."
+  purchase_refunded     | "A purchase that has been refunded can't be corrected."
+  number_out_of_date    | "That purchase has just been changed in another tab. Check it and save again."
+  same_number           | "That's the number it already has, so nothing changes."
+  fewer_than_used       | "The number can't be lower than the issues that have been used of this purchase."
+  later_purchase_begun  | "A later purchase has been drawn on, so this one can't be raised. Add the missing issues as a new purchase."
   copy_unchanged        | "That copy was never sent, or has already been dealt with."
   issue_open            | "That issue hasn't been closed, so it has no copies on the shelf."
   shelf_empty           | "That issue's shelf is empty. If you have more copies, count them on its page."

@@ -11,6 +11,9 @@ import ../whereabouts { Destination, Season }
 // There's a ticket for each issue that's owed. The first of a purchase has its size and message.
 pub data Ticket { purchase: Int, payer: Size, bought_on: Date, card: (Int, Text)? }
 
+// What a purchase was for, and how many of its tickets have been spent.
+pub data Receipt { ticket: Ticket, issues: Int, spent: Int = 0, is_refunded: Bool = false }
+
 pub data Member {
   name: Text,
   first_home: Destination? = none,
@@ -19,7 +22,7 @@ pub data Member {
   pause: Pause? = none,          // The latest one.
   days_away: Set<Date> = Set(),  // The days that earlier pauses had covered.
   tickets: List<Ticket> = [],
-  purchases: Int = 0,
+  receipts: List<Receipt> = [],
   // How many issues had been closed at each purchase, leaving out those that were wholly refunded.
   closed_at_purchase: Map<Int, Size> = Map(),
   used: Int = 0,
@@ -200,11 +203,11 @@ fn Model.buy(edit self, order: Order, today: Date) {
   if payer >= @members.size { fail Refusal.unknown }
 
   edit reader = @members[order.reader]
-  ticket = Ticket { purchase: reader.purchases, payer, bought_on: today, card: none }
+  ticket = Ticket { purchase: reader.receipts.size, payer, bought_on: today, card: none }
   reader.tickets.push(Ticket { ..ticket, card: (order.issues, order.message) })
   reader.tickets.grow_by(order.issues - 1, ticket)
-  reader.closed_at_purchase[reader.purchases] = @closed
-  reader.purchases += 1
+  reader.closed_at_purchase[ticket.purchase] = @closed
+  reader.receipts.push(Receipt { ticket, issues: order.issues })
 }
 
 fn Model.move_issue(edit self, id: Size, date: Date) {
@@ -229,6 +232,7 @@ fn Member.receive(edit self, id: Size, plan: Plan) {
 
 fn Member.pay_for(edit self, id: Size, plan: Plan) {
   spent = @tickets_for(plan).size
+  for ticket in @tickets[..spent] { @receipts[ticket.purchase].spent += 1 }
   @tickets.remove_range(0, spent)
   @used += spent
   if spent > 0 { @copies[id] = :sent }
@@ -270,7 +274,9 @@ fn Member.apply(edit self, change: PersonChange, today: Date) {
       is_unused = @tickets.any(ticket => ticket.purchase == purchase and ticket.card is not none)
       if is_unused { _ = @closed_at_purchase.swap_remove(purchase) }
       @tickets.retain(ticket => ticket.purchase != purchase)
+      @receipts[purchase].is_refunded = true
     }
+    :correct(purchase, from, to) => @correct(purchase, from, to)
     :mark_copy(issue, fate) => {
       was = @copies.get(issue) else fail Refusal.copy_unchanged
       if (was == :lost) == (fate == :lost) { fail Refusal.copy_unchanged }
@@ -280,6 +286,27 @@ fn Member.apply(edit self, change: PersonChange, today: Date) {
   }
 
   if change is :legacy_pause(_) | :legacy_resume { @days_away = Set() }
+}
+
+// Tears up the purchase's tickets, and writes out those that it should have had left.
+fn Member.correct(edit self, purchase: Size, from: Int, to: Int) {
+  receipt = @receipts.get(purchase) else fail Refusal.unknown
+  if receipt.is_refunded { fail Refusal.purchase_refunded }
+  if receipt.issues != from { fail Refusal.number_out_of_date }
+  if receipt.issues == to { fail Refusal.same_number }
+  if receipt.spent > to { fail Refusal.fewer_than_used }
+  if @receipts.any(it => it.ticket.purchase > purchase and it.spent > 0) and to > from {
+    fail Refusal.later_purchase_begun
+  }
+
+  var fresh = List.filled(to - receipt.spent, receipt.ticket)
+  if @tickets.first_where(it => it.purchase == purchase)?.card is some((_, message)) {
+    fresh[0].card = (to, message)
+  }
+
+  others = @tickets.filter(ticket => ticket.purchase != purchase)
+  @tickets = (others + fresh).sorted_by(ticket => ticket.purchase)
+  @receipts[purchase].issues = to
 }
 
 // The reader is back on this day, and stays paused on those before it that they already were.

@@ -93,7 +93,7 @@ fn parcel_of(
     is_gift: (spent.first()?.payer else reader) != reader,
     credits: spent.size,
     owed_after: left,
-    purchase_count: member.purchases,
+    purchase_count: member.receipts.size,
     replacements: lost.sorted(),
     gift_cards,
     renewal_payer: if left < 2 and not spent.is_empty() {

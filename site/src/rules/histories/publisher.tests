@@ -30,7 +30,7 @@ pub fn Publisher.next_change(edit self, model: Model) -> Change {
   if @rng.chance(0.3) { @today = shifted(@today, @rng.below(30)) }
   if model.members.is_empty() { return :add_reader(@contact(), @destination(model)) }
 
-  match @rng.below(26) {
+  match @rng.below(28) {
     0 if model.members.size < most_members => :add_reader(@contact(), @destination(model))
     0..=1 => @change_of_supplies(model)
     2 => {
@@ -44,6 +44,7 @@ pub fn Publisher.next_change(edit self, model: Model) -> Change {
       reader = @id_below(model.members.size)
       :send_back_issue(reader, @back_issue(model, reader))
     }
+    18..=19 => @correction(model)
     else => {
       id = @id_below(model.members.size)
       :person(id, @change_of_member(model, model.members.get(id) else model.members[0]))
@@ -91,6 +92,22 @@ fn Publisher.order(edit self, model: Model) -> Order {
   }
 }
 
+// It's usually of the purchase that's in use, or of one beside it.
+fn Publisher.correction(edit self, model: Model) -> Change {
+  id = @id_below(model.members.size)
+  member = model.members.get(id) else model.members[0]
+  in_use = member.tickets.first()?.purchase else (member.receipts.size - 1)
+  purchase = if @rng.chance(0.7) {
+    max(0, in_use + @rng.between(-1, 1))
+  } else {
+    @id_below(member.receipts.size)
+  }
+
+  present = member.receipts.get(purchase)?.issues else 1
+  from = if @rng.chance(0.05) { @rng.between(1, 5) } else { present }
+  :person(id, :correct(purchase, from, @rng.between(1, 5)))
+}
+
 fn Publisher.change_of_plans(edit self, model: Model) -> Change {
   planned = model.plans.size - model.closed
   if @rng.below(2 * most_planned) < most_planned - planned {
@@ -131,7 +148,7 @@ fn Publisher.change_of_member(edit self, model: Model, member: Member) -> Person
     } else {
       :legacy_pause(Pause { from: date, until: none })
     }
-    12 => :refund(@id_below(member.purchases))
+    12 => :refund(@id_below(member.receipts.size))
     13..=14 => :mark_copy(@rng.choice(lost) else 0, Fate.all[@rng.below(3)])
     else => :mark_copy(@rng.choice(member.copies.keys()) else 0, :lost)
   }
@@ -152,17 +169,20 @@ fn Publisher.date(edit self, model: Model) -> Date {
 // A closing that's dated here only just includes or leaves out a purchase, a loss or a paused
 // reader.
 fn Publisher.borderline_date(edit self, model: Model) -> Date {
-  var days = List<Date>()
+  var days = List<Date>(), pause_ends = List<Date>()
   for member in model.members {
     if member.tickets is [first, second, ..] and first.bought_on < second.bought_on {
       days.push(second.bought_on)
     }
 
     days.extend(member.lost_on.values())
-    if member.pause?.until is some(last) { days.push(last) }
+    if member.pause?.until is some(last) { pause_ends.push(last) }
   }
 
   previous = model.plans[..model.closed].last()?.date
+  pause_ends.retain(date => date >= (previous else date))
+  if @rng.chance(0.5) and @rng.choice(pause_ends) is some(last) { return last }
+  days.extend(pause_ends)
   chosen = @rng.choice(days.filter(date => date >= (previous else date))) else @today
   shifted(chosen, -@rng.below(2))
 }

@@ -29,6 +29,10 @@ type HardCase =
   | back_issue_to_a_bookshop
   | back_issue_while_a_copy_is_lost
   | older_replacement_from_an_empty_shelf
+  | correction_before_a_card
+  | correction_after_a_card
+  | correction_that_reopens
+  | correction_that_uses_up
 
 fn cases_in_mailing(model: Model, date: Date) -> List<(HardCase, Bool)> {
   papers = expected_papers(model, date)
@@ -91,6 +95,16 @@ fn cases_in(before: Model, change: Change, after: Model, today: Date) -> List<(H
     :person(id, :refund(purchase)) => {
       refunded = before.members[id].tickets.filter(ticket => ticket.purchase == purchase)
       [(:refund_of_a_begun_purchase, refunded[0].card is none)]
+    }
+    :person(id, :correct(purchase, from, to)) => {
+      receipt = before.members[id].receipts[purchase]
+      is_gift = receipt.ticket.payer != id
+      [
+        (:correction_before_a_card, is_gift and receipt.spent == 0),
+        (:correction_after_a_card, is_gift and receipt.spent > 0),
+        (:correction_that_reopens, receipt.spent == from),
+        (:correction_that_uses_up, receipt.spent == to),
+      ]
     }
     :reschedule_issue(id, _) => [
       (:delay_that_moves_others, before.plans[id + 1..] != after.plans[id + 1..]),
