@@ -61,16 +61,8 @@ fn tell_about(register: Register, id: PersonId, change: PersonChange) -> Text {
       purchase = register.people[id].account.purchases[position]
       "Refunded {wording.issues(purchase.refunded)} of {name}'s."
     }
-    :correct(position, from, to) => {
-      payer = register.people[id].account.purchases[position].payer
-      purchase = if payer == id {
-        "{name}'s subscription"
-      } else {
-        "{register.name_of(payer)}'s gift to {name}"
-      }
-
-      "Corrected {purchase} from {from} to {wording.issues(to)}."
-    }
+    :correct(position, from, to) =>
+      "Corrected {wording.purchase(register, id, position)} from {from} to {wording.issues(to)}."
     :mark_copy(issue, fate) => {
       the_copy = "{name}'s copy of {register.schedule.label(issue)}"
       match fate {

@@ -1,10 +1,11 @@
 // Phrases that several screens share.
 import locale
 import time { Date }
-import ./rules/ids { IssueId }
+import ./rules/ids { IssueId, PersonId }
 import ./rules/mailing { Mailing }
 import ./rules/parcel { Parcel }
 import ./rules/person { Pause }
+import ./rules/register { Register }
 import ./rules/schedule { Schedule }
 import ./rules/shop { Shop }
 import ./rules/whereabouts { Destination, Season }
@@ -14,6 +15,16 @@ pub fn issues(count: Int) -> Text { count.with_noun("issue", "issues") }
 pub fn copies(count: Int) -> Text { count.with_noun("copy", "copies") }
 
 pub fn stock(count: Int) -> Text { "{count.with_commas()} on the shelf" }
+
+pub fn purchase(register: Register, reader: PersonId, position: Size) -> Text {
+  payer = register.people[reader].account.purchases[position].payer
+  name = register.name_of(reader)
+  if payer == reader {
+    "{name}'s subscription"
+  } else {
+    "{register.name_of(payer)}'s gift to {name}"
+  }
+}
 
 pub fn issue_heading(schedule: Schedule, id: IssueId) -> Text {
   title = schedule.issues.get(id)?.title else ""

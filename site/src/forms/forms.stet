@@ -17,6 +17,7 @@ pub type Form =
   | season(PersonId)
   | pause(PersonId)
   | order(reader: PersonId?)
+  | correction(reader: PersonId, purchase: Size)
   | back_issue(PersonId)
   | shop(ShopId?)
   | magazine

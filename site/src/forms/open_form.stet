@@ -1,4 +1,5 @@
 // Draws whichever form is open.
+import ./correction_form { CorrectionForm }
 import ./forms
 import ./issue_forms { CloseForm, PlanForm, RescheduleForm, RetitleForm }
 import ./magazine_form { MagazineForm }
@@ -22,6 +23,7 @@ pub view OpenForm() {
     :season(id) => <SeasonForm id={id}/>
     :pause(id) => <PauseForm id={id}/>
     :order(reader) => <OrderForm reader={reader}/>
+    :correction(reader, purchase) => <CorrectionForm reader={reader} position={purchase}/>
     :back_issue(id) => <BackIssueForm reader={id}/>
     :shop(id) => <ShopForm id={id}/>
     :magazine => <MagazineForm/>

@@ -1,6 +1,7 @@
 // What someone has bought, been sent and given.
 import locale
 import time { Date }
+import ../forms/forms
 import ../rules/account { Account, Delivery, Fate, Purchase }
 import ../rules/gifts
 import ../rules/ids { IssueId, PersonId }
@@ -30,6 +31,13 @@ pub view Purchases(id: PersonId, account: Account) {
               "Refund {purchase.left}"
             </button>
           }
+          <button
+            class="small"
+            aria-label="Correct {wording.purchase(store.register, id, position)}"
+            on.click={forms.open(:correction(id, position))}
+          >
+            "Correct"
+          </button>
         </li>
       }
     </ul>
