@@ -7,7 +7,7 @@ import ../rules/mailing { Mailing }
 import ../store
 import ../wording
 import ./layout { Layout, Title }
-import ./shelf_day { ShelfDays }
+import ./shelf_day { SentToday, ShelfDays }
 
 view Issues() at "/issues" in Layout {
   <Title text="Issues"/>
@@ -20,6 +20,7 @@ view Issues() at "/issues" in Layout {
       <Icon name={icons.plus}/>"Plan an issue"
     </button>
   </header>
+  <SentToday/>
   <Shelf heading="Planned" mailings={store.upcoming} empty="No issue is planned."/>
   <Shelf
     heading="Closed"

@@ -12,6 +12,17 @@ import ../store
 import ../wording
 import ./layout { Layout, NotFound, Title }
 
+pub view SentToday() {
+  live copies = store.register.sendings.count(it => it.date == store.today)
+
+  if @copies > 0 {
+    <div class="alert row sent-today">
+      <span>"{wording.copies(@copies)} left the shelf today."</span>
+      <a class="button small end" href="/issues/sent/{store.today}">"Today's lists and labels"</a>
+    </div>
+  }
+}
+
 pub view ShelfDays() {
   live days = sending.days(store.register.sendings)
 

@@ -1,4 +1,4 @@
-import test_tabs { css }
+import test_tabs { css, wait }
 import ../browsing { balance, column, open_daybook, open_mina, shelf_days, shelves }
 import ../rules/change { Change }
 import ../rules/dates { day }
@@ -25,6 +25,38 @@ test "the days are listed newest first, even if the clock has gone back, each wi
     == ["February 20, 2027 1 copy", "February 3, 2027 2 copies", "December 31, 2026 1 copy"]
   tab.click("February 3, 2027")
   expect column(tab, 1) == ["Nour", "Ziad"] and tab.is_visible("2 copies from the shelf")
+}
+
+test "the top of Issues links to today's paperwork, only on a day when copies left the shelf" {
+  tab = open_mina("/issues")
+  days_links = css("main a[href^='/issues/sent/']")
+  expect tab.count(days_links) == 0
+  tab.visit("/people/0")
+  tab.click("Record No. 7 as lost")
+  tab.click("No. 7 replaced from spares")
+  tab.click("Issues")
+  expect tab.texts(css("main > header + .sent-today span")) == ["1 copy left the shelf today."]
+  tab.click("Today's lists and labels")
+  expect tab.address() == "/issues/sent/2027-03-01" and column(tab, 1) == ["Nour"]
+
+  tab.click("Issues")
+  wait(16h)
+  expect tab.count(css(".sent-today")) == 0 and tab.texts(days_links) == ["March 1, 2027"]
+  expect shelf_days(tab) == ["March 1, 2027 1 copy"]
+}
+
+test "that link counts only today's copies, even if the clock has gone back" {
+  var daybook = mina()
+  for (reader, date) in [
+    (0, "2027-03-01"), (1, "2027-02-28"), (2, "2027-03-01"), (3, "2027-03-02"),
+  ] {
+    for change in replacement(reader) { daybook.record(change, day(date)) }
+  }
+
+  tab = open_daybook("/issues", daybook)
+  expect tab.is_visible("2 copies left the shelf today.")
+  tab.click("Today's lists and labels")
+  expect column(tab, 1) == ["Nour", "Maya"]
 }
 
 test "each copy has a row, a label and a line in the spreadsheet, with nothing for sale" {
