@@ -104,8 +104,38 @@ pub fn Account.refund(edit self, position: Size) -> Bool {
   true
 }
 
+// Whether that purchase is for `from` issues with none refunded, and could be for `to` instead
+// without being overdrawn, or being reopened after a later one has been drawn on.
+pub spec fn can_correct(purchases: [Purchase], position: Size, from: Int, to: Int) -> Bool {
+  was = purchases.get(position) else return false
+  is_latest_begun = every later in position + 1..purchases.size {
+    purchases[later].left == purchases[later].issues
+  }
+
+  was.refunded == 0
+    and was.issues == from
+    and if to < from { from - to <= was.left } else { to > from and is_latest_begun }
+}
+
+// Whether that purchase is now for `to` issues, with as many used as before, and all else is as it
+// was.
+pub spec fn is_corrected(before: [Purchase], after: [Purchase], position: Size, to: Size) -> Bool {
+  after.size == before.size and every at, was in before {
+    now = after[at]
+    now.issues - now.left == was.issues - was.left
+      and now == if at == position { Purchase { ..was, issues: to, left: now.left } } else { was }
+  }
+}
+
 // Changes how many issues a purchase was for. Those that have been used stay charged to it.
 pub fn Account.correct(edit self, position: Size, from: IssueCount, to: IssueCount) {
+  claim succeeds == can_correct(old @purchases, position, from, to)
+  claim if fails { identical(self, old self) }
+  claim if succeeds { is_corrected(old @purchases, @purchases, position, to) }
+  claim if succeeds {
+    @owed() == old @owed() + to - from and @deliveries == old @deliveries
+  }
+
   was = @purchases.get(position) else fail Refusal.unknown
   if was.refunded > 0 { fail Refusal.purchase_refunded }
   if from != was.issues { fail Refusal.number_out_of_date }

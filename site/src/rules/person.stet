@@ -58,8 +58,13 @@ pub spec fn charge_to(person: Person, span: Span, cutoff: Date) -> Int {
   min(span, usable(person.account.purchases, cutoff))
 }
 
-pub spec fn issues_refunded(person: Person, change: PersonChange) -> Int {
-  if change is :refund(purchase) { person.account.purchases.get(purchase)?.left else 0 } else { 0 }
+// How much a change adds to what they're owed. It's negative if it takes issues away.
+pub spec fn issues_gained(person: Person, change: PersonChange) -> Int {
+  match change {
+    :refund(purchase) => -(person.account.purchases.get(purchase)?.left else 0)
+    :correct(_, from, to) => to - from
+    else => 0
+  }
 }
 
 // An issue can be closed after it went out, so the days that have passed stay as they were, unless
@@ -77,7 +82,10 @@ pub spec fn is_paused_after(person: Person, change: PersonChange, today: Date, d
 
 pub fn Person.apply(edit self, change: PersonChange, today: Date) {
   claim if fails { identical(self, old self) }
-  claim owed_to(self) == owed_to(old self) - issues_refunded(old self, change)
+  claim if succeeds {
+    owed_to(self) == owed_to(old self) + issues_gained(old self, change)
+  }
+
   claim if old @is_reader() { @is_reader() }
   claim if succeeds {
     every date: Date {

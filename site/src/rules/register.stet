@@ -1,8 +1,8 @@
 // The whole register, and the one way to change it.
 import time { Date }
 import ./account {
-  Delivery, IssueCount, Span, are_replaced, is_marked, keeps_origins, no_cutoff,
-  spares_later_purchases, usable,
+  Delivery, IssueCount, Span, are_replaced, can_correct, is_corrected, is_marked, keeps_origins,
+  no_cutoff, spares_later_purchases, usable,
 }
 import ./change { Change, Magazine, Order }
 import ./ids { IssueId, PersonId, ShopId }
@@ -12,7 +12,7 @@ import ./parcel {
   copies_due, copies_packed, new_copies, pack_all, pack_back_issue, pack_replacement,
   replacements_due,
 }
-import ./person { Person, charge_to, is_paused_after, issues_refunded, owed_to }
+import ./person { Person, charge_to, is_paused_after, issues_gained, owed_to }
 import ./refusal { Refusal }
 import ./schedule { Schedule }
 import ./sending { Sending }
@@ -129,7 +129,7 @@ spec fn owed_after(register: Register, change: Change, id: PersonId, today: Date
 
   match change {
     :buy(order) if order.reader == id => owed + order.issues
-    :person(who, person_change) if who == id => owed - issues_refunded(person, person_change)
+    :person(who, person_change) if who == id => owed + issues_gained(person, person_change)
     :mail_issue(issue, date) if not person.is_paused(date) =>
       owed - charge_to(person, span_of(register, issue), date)
     :legacy_close(issue, date) if not person.is_paused(date) =>
@@ -235,6 +235,40 @@ pub fn Register.apply(edit self, change: Change, today: Date) {
     is_lost = (old @people).get(reader) is some(person)
       and person.account.deliveries.any(it => it.issue == issue and it.fate == :lost)
     succeeds == (is_lost and (old @shelves)[issue] > 0)
+  }
+
+  // A correction is refused for just the reasons in `can_correct`, or for an unknown reader.
+  claim if change is :person(reader, :correct(position, from, to)) {
+    succeeds
+      == ((old @people).get(reader) is some(person)
+        and can_correct(person.account.purchases, position, from, to))
+  }
+
+  // It changes that one purchase, and nothing else in the register.
+  claim if succeeds and change is :person(reader, :correct(position, _, to)) {
+    identical(self, Register { ..old self, people: @people })
+      and @people.size == old @people.size
+      and is_corrected(
+        (old @people)[reader].account.purchases,
+        @people[reader].account.purchases,
+        position,
+        to,
+      )
+      and every id, person in old @people {
+        identical(@people[id], Person { ..person, account: @people[id].account })
+          and (id == reader or identical(@people[id], person))
+      }
+  }
+
+  // So it never marks a note as renewed, which would stop the publisher from asking, or unmarks
+  // one.
+  claim if change is :person(_, :correct(_, _, _)) {
+    every parcel: Parcel {
+      if (old @people).get(parcel.reader) is some(person)
+          and parcel.purchase_count <= person.account.purchases.size {
+        @has_renewed_since(parcel) == old @has_renewed_since(parcel)
+      }
+    }
   }
 
   // No mailing is dated more than six calendar months ahead.
