@@ -9,6 +9,10 @@ A subscription register for a magazine that publishes when it can, and so sells 
 
 Serve it at the top of a site, with index.html for any address that isn't a file.
 
+## An open question
+
+Should a correction be able to raise a purchase once a later one has been drawn on? It's refused today, since it would break the rule that purchases are used in turn. See "Correcting a purchase".
+
 ## Using it
 
 The first visit shows a made-up magazine to play with. **Start your own** clears it.
@@ -28,7 +32,8 @@ The register is kept in one browser and nowhere else, so download backups under 
 These hold for every register and every change, by the claims in site/src/rules/. The proofs cover calls that return. That a fair change is accepted, and doesn't panic, is only tested. So is that the addresses, double numbers, bookshops' orders and spares on file are those that were entered. They end at the values that the screens are given, so all that's drawn, printed or downloaded is only tested too.
 
 - **Accounts.** For each reader, issues bought equal issues fulfilled plus issues owed. Nobody is owed less than nothing, or is charged twice for an issue. A purchase isn't drawn on until the earlier ones are used up.
-- **What's owed** starts at none, goes up by each purchase, and down by each refund. Closing an issue takes one from a reader who isn't paused, or two for a double, as far as their purchases up to the mailing date go. A back issue takes what a closing dated today would. Nothing else changes it: not a delay, a pause, a move, or losing or replacing a copy.
+- **What's owed** starts at none, goes up by each purchase, down by each refund, and up or down by the difference that a correction makes. Closing an issue takes one from a reader who isn't paused, or two for a double, as far as their purchases up to the mailing date go. A back issue takes what a closing dated today would. Nothing else changes it: not a delay, a pause, a move, or losing or replacing a copy.
+- **Corrections** are accepted unless the reader or the purchase isn't known, it has been refunded, the entry misstates or repeats its number, or the new number is below what's been used of it, or higher after a later purchase has been drawn on. One that's accepted sets that purchase's number, keeps its payer, message, date, place and used issues, and changes nothing else in the register. It marks no note as renewed, and unmarks none.
 - **Late closings.** No closing charges a purchase, or replaces a loss, that was recorded after its mailing date. A purchase keeps the day that it was entered, and a copy that was lost twice goes by the later day. The rules on what's owed and who gets a parcel have two exceptions. Closings that an earlier version saved still use all that had been recorded when they were entered. And purchases are still used in turn, so if the clock has gone back, one that's dated in time waits behind one that isn't.
 - **Who gets a parcel.** A closed issue has one parcel for each reader who wasn't paused, and was still owed an issue or a replacement from on or before the mailing date, and none for anyone else. It holds one copy of the issue if they had such an issue left, and otherwise none. So overlapping gifts send no duplicate, and a reader with one issue left gets a double number. Its figures for what's charged and what's left agree with the account, and what's left includes later purchases.
 - **Pauses.** A pause includes its first and last days, and only a reader's own pauses decide when they're paused. Ending or changing one leaves the days that have passed as they were, unless a pause is dated back over them. Pause entries that an earlier version saved still replace all of that reader's earlier pauses.
@@ -47,9 +52,9 @@ It's also proved, as far as Stet's model of a page goes, that `store.replace_all
 
 ### Only tested
 
-Besides what's named above, that's gift cards, marking a note as renewed, the list of days with copies from the shelf, numbering, dropping a bookshop, forecasts, undo, saving and backups.
+Besides what's named above, that's gift cards (before and after a correction), which notes are marked as renewed, the list of days with copies from the shelf and the link to today's, numbering, dropping a bookshop, forecasts, undo, saving and backups.
 
-- **rules/histories/** takes the daybook and a plain model through generated histories of 300 changes. They have every kind of change, up to three bookshops, passing days, backdating and undo. After each change, the two have to agree on any refusal, on the accounts and issues, and on the parcels, lists, notes and print run of every closed and planned issue, on whom a closing says that it leaves out, and on the shelves, each day's copies, lists and notes, and the issue that a purchase can start with. reach.tests checks that the histories meet the hard cases. The model was written from this page and with the code in view, so both could share a misreading of the brief.
+- **rules/histories/** takes the daybook and a plain model through generated histories of 300 changes. They have every kind of change, up to three bookshops, passing days, backdating and undo. After each change, the two have to agree on any refusal, on the accounts, purchases and issues, and on the parcels, lists, notes and print run of every closed and planned issue, on whom a closing says that it leaves out, and on the shelves, each day's copies, lists and notes, and the issue that a purchase can start with. reach.tests checks that the histories meet the hard cases. The model was written from this page and with the code in view, so both could share a misreading of the brief.
 - **paperwork/printing.tests** prints an issue's and a day's lists, labels and notes for 300 readers or more, and expects every name, at the width of an A4 sheet, and prints each of an issue's with a very long word in every field. It uses Chromium's print styles, so nothing tests page breaks or the Print button's dialog.
 - **screens/delays.tests** draws schedules with overdue issues, and expects each issue's heading and its Reschedule form to agree with the forecast.
 - **forms/pauses.tests** draws pauses and schedules, and expects the Pause form to name just the issues that saving then promises within the old pause.
@@ -86,11 +91,12 @@ Where the request for these was silent:
 **Two more corrections are refused, though the request didn't name them,** since each would break a rule under "Accounts":
 
 - A number below the issues that have been used of that purchase. It would be owed less than nothing, or another purchase would have to pay for its copies.
-- A higher number once a later purchase has been drawn on, since purchases are used in turn. The form says to add the missing issues as a new purchase, which does count as a renewal and, for a gift, brings a card. **Open question:** should a correction be allowed to reopen such a purchase, ahead of the one that's in use?
+- A higher number once a later purchase has been drawn on, since purchases are used in turn. The form says to add the missing issues as a new purchase, which does count as a renewal and, for a gift, brings a card.
 
 Where the request was silent:
 
 - A refunded purchase keeps its Correct button, and the form says why it can't be corrected.
+- If two tabs correct one purchase, the later save wins, and the daybook gives the number that it really replaced. A tab that hasn't yet heard of the other's is asked to save again.
 - The free half of a double number stays free if the purchase is raised afterwards.
 - Since the purchase keeps its date, a closing that's entered late uses the corrected number, even if it was corrected after the mailing date.
 - A number that leaves nothing owed ends the subscription with no note, as a refund does.
