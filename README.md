@@ -29,26 +29,42 @@ The register is kept in one browser and nowhere else, so download backups under 
 
 ### Proved
 
-These hold for every register and every change, by the claims in site/src/rules/. The proofs cover calls that return. That a fair change is accepted, and doesn't panic, is only tested. So is that the addresses, double numbers, bookshops' orders and spares on file are those that were entered. They end at the values that the screens are given, so all that's drawn, printed or downloaded is only tested too.
+These hold for every register and every change, by the claims in site/src/rules/. Three things around them are only tested:
+
+- That a fair change goes through. The proofs don't rule out a panic, and most don't rule out a needless refusal.
+- That the addresses, double numbers, bookshops' orders and spares on file are the ones that you entered.
+- That the screens, previews, printouts and downloads show what the rules worked out.
+
+The rules are:
 
 - **Accounts.** For each reader, issues bought equal issues fulfilled plus issues owed. Nobody is owed less than nothing, or is charged twice for an issue. A purchase isn't drawn on until the earlier ones are used up.
 - **What's owed** starts at none, goes up by each purchase, down by each refund, and up or down by the difference that a correction makes. Closing an issue takes one from a reader who isn't paused, or two for a double, as far as their purchases up to the mailing date go. A back issue takes what a closing dated today would. Nothing else changes it: not a delay, a pause, a move, or losing or replacing a copy.
-- **Corrections** are accepted unless the reader or the purchase isn't known, it has been refunded, the entry misstates or repeats its number, or the new number is below what's been used of it, or higher after a later purchase has been drawn on. One that's accepted sets that purchase's number, keeps its payer, message, date, place and used issues, and changes nothing else in the register. It marks no note as renewed, and unmarks none.
-- **Late closings.** No closing charges a purchase, or replaces a loss, that was recorded after its mailing date. A purchase keeps the day that it was entered, and a copy that was lost twice goes by the later day. The rules on what's owed and who gets a parcel have two exceptions. Closings that an earlier version saved still use all that had been recorded when they were entered. And purchases are still used in turn, so if the clock has gone back, one that's dated in time waits behind one that isn't.
-- **Who gets a parcel.** A closed issue has one parcel for each reader who wasn't paused, and was still owed an issue or a replacement from on or before the mailing date, and none for anyone else. It holds one copy of the issue if they had such an issue left, and otherwise none. So overlapping gifts send no duplicate, and a reader with one issue left gets a double number. Its figures for what's charged and what's left agree with the account, and what's left includes later purchases.
-- **Pauses.** A pause includes its first and last days, and only a reader's own pauses decide when they're paused. Ending or changing one leaves the days that have passed as they were, unless a pause is dated back over them. Pause entries that an earlier version saved still replace all of that reader's earlier pauses.
-- **Where it goes.** Every parcel, even one of replacements alone, goes to the seasonal address for the mailing's month. Without one, it goes where the reader's latest move up to that day led, or else to their first address. Nobody has two seasonal addresses for one month.
+- **Corrections** change the number of that one purchase, and nothing else in the register, not even which notes are marked as renewed. One is refused only for the reasons under "Correcting a purchase", or if the number is the same, or the purchase has been changed or removed meanwhile. A purchase that's marked as refunded can't be corrected, but that a refund leaves that mark is only tested.
+- **Late closings.** No closing charges a purchase, or replaces a loss, that was recorded after its mailing date. A purchase keeps the day that it was entered, so issues that a correction adds later can still be charged. A copy that was lost twice goes by the later day.
+- **Who gets a parcel.** A closed issue has one parcel for each reader who wasn't paused, and was still owed an issue or a replacement from on or before the mailing date, and none for anyone else. It holds one copy of the issue if they had such an issue left, and otherwise none. So overlapping gifts send no duplicate, and a reader with one issue left gets a double number. Its figures for what's charged and what's left agree with the account, and what's left includes later purchases. If a wrong clock has dated a purchase too late, the ones behind it wait too.
+- **Pauses.** A pause includes its first and last days, and only a reader's own pauses decide when they're paused. Ending or changing one leaves the days that have passed as they were, unless a pause is dated back over them. If one is dated back, that's proved only for the days before it begins, since for now it also cancels the pauses after it (REVIEWS.md, bug 3).
+- **Where it goes.** Every parcel, even one of replacements alone, goes to the seasonal address for the mailing's month. Without one, it goes where the reader's latest move up to that day led, or else to their first address. That's proved only for the moves on file. For now, a move that's dated back erases the moves between its date and today (REVIEWS.md, bug 1). Nobody has two seasonal addresses for one month.
 - **Lost copies.** A parcel replaces all of its reader's copies that were lost by the mailing date, no others, and none twice. Closing marks them as replaced, so they don't go again unless they're lost again. Nothing else alters a copy's state but marking that very copy, or replacing it from spares.
-- **The shelf** starts at its issue's spares, is set by a count, and goes down by one for each back issue or replacement from spares. Nothing else changes it, and no copy is taken from an empty one. A replacement from spares that an earlier version saved takes one if there is one.
-- **Back issues** are refused for just the reasons under "The shelf and back issues", or because the reader or the payer isn't known. One that's accepted is a single copy, with today's date and address, and its figures agree with the account. Nobody is sent an issue that's in their account, or that any parcel has charged them for, except as a free replacement of a lost copy. A purchase that starts with a back issue is accepted or refused whole. The rule that picks the issue to offer gives the latest whose mailing date has come, just when it could be sent.
-- **A day's paperwork.** Each copy from the shelf is recorded once, with its day and address, and no later change but undo alters that. It's on exactly one of that day's lists, for its way of delivery, and no other copy is on any. That it's the right bookshop's list, with nothing for sale, is only tested. The day's notes come from each reader's last back issue of that day, by the rule below.
+- **The shelf** starts at its issue's spares, is set by a count, and goes down by one for each back issue or replacement from spares. Nothing else changes it, and no copy is taken from an empty one.
+- **Back issues** are refused for just the reasons under "The shelf and back issues", or because the reader or the payer isn't known. One that's accepted is a single copy, with today's date and address, and its figures agree with the account. Nobody is sent an issue that's in their account, or that any parcel has charged them for, except as a free replacement of a lost copy. A purchase that starts with a back issue is accepted or refused whole. A new purchase is offered the latest issue whose mailing date has come if that could be sent, and otherwise none.
+- **A day's paperwork.** Each copy from the shelf is recorded once, with its day and address, and no later change but undo alters that. It's on exactly one of that day's lists, for its way of delivery, and those lists have no other copies. That it's the right bookshop's list, with nothing for sale, is only tested. The day's notes come from each reader's last back issue of that day, by the rule below.
 - **Renewals.** A new copy, at a closing or from the shelf, that leaves one issue or none, counting later purchases, asks for a renewal, and no other parcel does. It asks whoever paid for the last issue owed, and a purchase keeps the payer that its order named. Each of them gets one note, with each of their ending subscriptions once and nobody else's.
 - **Packing lists.** Each parcel is on exactly one list, and that list is headed by its way of delivery or its bookshop. A bookshop with copies to sell has a list. The order of the lists and their rows, and that a list isn't split in two, are only tested.
 - **The print run** is a copy for each reader who is due one, the replacements in the parcels, the copies for bookshops that haven't been dropped, and the spares. The packing lists and the spares add up to it. How the replacements divide among back issues is only tested.
-- **Issues** stay in order of date, and none is closed with a mailing date more than six calendar months after the day that it's entered, apart from closings that an earlier version saved. How far a delay moves the later ones is only tested.
+- **Issues** stay in order of date, and none is closed with a mailing date more than six calendar months after the day that it's entered. How far a delay moves the later ones is only tested.
 - **History.** A refused change alters nothing, and no later change alters a closed issue's parcels or print run. Undo can still reopen it.
 
-It's also proved, as far as Stet's model of a page goes, that `store.replace_all`, which restores or erases the register, is called only after a yes to a question, and that an entry is undone only after a yes or a click on a toast's button. That it's the entry which the question named is only tested. It's proved in the same way that `store.record`, which saves each new entry, is never given the earlier versions' kind of closing, or of replacement from spares.
+Entries that an earlier version saved keep their old meaning, so they're exceptions to these rules:
+
+- An old closing uses all that had been recorded when it was entered, and can be dated any distance ahead.
+- An old pause replaces all of that reader's earlier pauses.
+- An old replacement from spares takes a copy from the shelf only if there is one.
+
+Three more rules are proved as far as Stet's experimental model of a page goes:
+
+- The page never saves a new closing or replacement of those old kinds.
+- The register is restored or erased only after a yes to a question. It isn't proved that the question names what's erased, and one that's left open while another tab works can be wrong (REVIEWS.md, bug 2).
+- An entry is undone only after a yes, or a click on a toast's button. That it's the entry which was named is only tested.
 
 ### Only tested
 
