@@ -1,15 +1,16 @@
-// What reaches the paper. On a screen, a long packing list draws only the rows that are in view.
+// What reaches the paper. test/print_button.mjs follows the Print button all the way to a PDF.
 import test_tabs { BrowserTab, css, role }
 import ../browsing { column, open_mina, print_run }
 import ../rules/change { Change, Magazine, Order }
 import ../rules/mina { mina, today }
 import ../rules/person { Contact }
 import ../rules/shop { Shop }
-import ../rules/whereabouts { Address, Move }
+import ../rules/whereabouts { Address, Destination, Move }
 
 with test_tabs
 
 const crowd: List<Text> = List.filled_by(300, number => "Reader {number}")
+const saida = Address { street: "Rue Fakhreddine", town: "Saida" }
 
 // Opens No. 8 in a window the size of an A4 sheet inside its margins. Besides Mina's own readers,
 // it goes by post to a crowd in Saida, and it's the last issue that they've paid for.
@@ -65,11 +66,7 @@ test "every copy that left the shelf in a day is printed, on each paper" {
   var changes: List<Change> = [:count_shelf(0, crowd.size)]
   for number, name in crowd {
     id = first_id + number
-    changes.push(:add_reader(Contact { name }, :post(Address {
-      street: "Rue Fakhreddine",
-      town: "Saida",
-    })))
-
+    changes.push(:add_reader(Contact { name }, :post(saida)))
     changes.push(:buy_and_send(Order { reader: id, payer: :known(id), issues: 1 }, 0))
   }
 
@@ -79,6 +76,38 @@ test "every copy that left the shelf in a day is printed, on each paper" {
   tab.set_printing(true)
   expect tab.texts(css(names)) == crowd and not tab.overflows_horizontally(css("html"))
   expect tab.is_visible("Sent on March 1, 2027") == (paper == "lists")
+}
+
+// The Print button prints the page as it stands, with no chance to draw any more of it.
+test "the Print button has every reader on the page, on any paper, wherever it's scrolled to" {
+  set_time_limit(120s)
+  (size, home) = each(
+    (1, Destination.courier(saida)),
+    (86, Destination.pickup(0)),
+    (300, Destination.airmail(saida, "Cyprus")),
+  )
+  first_id = mina().register.people.size
+  var changes: List<Change> = [:count_shelf(0, size)]
+  for number, name in crowd[..size] {
+    id = first_id + number
+    changes.push(:add_reader(Contact { name }, home))
+    changes.push(:buy_and_send(Order { reader: id, payer: :known(id), issues: 2 }, 0))
+  }
+
+  (address, is_closed) =
+    each(("/issues/sent/2027-03-01", false), ("/issues/1", false), ("/issues/1", true))
+  if is_closed { changes.push(:mail_issue(1, today)) }
+  tab = open_mina(address, changes: changes)
+  papers = [("Packing lists", "tbody a"), ("Labels", ".labels b"), ("Renewal notes", ".notes h2")]
+  for (paper, names) in papers {
+    tab.click(paper)
+    for distance in [0.0, 5000.0] {
+      tab.click(role(:button, "Print"))
+      tab.scroll_by(css("main"), 0.0, distance)
+      drawn = tab.texts(css(names)).filter(name => crowd.has(name))
+      expect drawn.size == size and drawn == crowd[..size]
+    }
+  }
 }
 
 // An address in Beirut often comes as a link to a map.
