@@ -4,6 +4,7 @@ A subscription register for a magazine that publishes when it can, and so sells 
 
     stet run --watch    # serves it at http://127.0.0.1:8080 (needs Node 22.15 or later)
     stet test           # some tests need Chromium
+    stet test --scripts # also prints the built page to PDFs
     stet prove
     stet release        # writes the site to site/dist
 
@@ -71,7 +72,8 @@ Three more rules are proved as far as Stet's experimental model of a page goes:
 Besides what's named above, that's gift cards (before and after a correction), which notes are marked as renewed, the list of days with copies from the shelf and the link to today's, numbering, dropping a bookshop, forecasts, undo, saving and backups.
 
 - **rules/histories/** takes the daybook and a plain model through generated histories of 300 changes. They have every kind of change, up to three bookshops, passing days, backdating and undo. After each change, the two have to agree on any refusal, on the accounts, purchases and issues, and on the parcels, lists, notes and print run of every closed and planned issue, on whom a closing says that it leaves out, and on the shelves, each day's copies, lists and notes, and the issue that a purchase can start with. reach.tests checks that the histories meet the hard cases. The model was written from this page and with the code in view, so both could share a misreading of the brief.
-- **paperwork/printing.tests** prints an issue's and a day's lists, labels and notes for 300 readers or more, and expects every name, at the width of an A4 sheet, and prints each of an issue's with a very long word in every field. It uses Chromium's print styles, so nothing tests page breaks or the Print button's dialog.
+- **paperwork/printing.tests** prints an issue's and a day's lists, labels and notes for 300 readers or more, and expects every name, at the width of an A4 sheet, and prints each of an issue's with a very long word in every field. It uses Chromium's print styles, so nothing tests page breaks.
+- **test/print_button.mjs** clicks the built page's Print button in Chromium, and expects all 120 or more readers in the PDF, each with their address, for a preview, a closed issue and a day. It also prints from outside the page, as Ctrl+P does. slow/print_huge_list.mjs does both for 10,100 readers, and is run by hand.
 - **screens/delays.tests** draws schedules with overdue issues, and expects each issue's heading and its Reschedule form to agree with the forecast.
 - **forms/pauses.tests** draws pauses and schedules, and expects the Pause form to name just the issues that saving then promises within the old pause.
 - The other page tests read back figures that were worked out by hand.

@@ -6,7 +6,7 @@ import ../rules/mailing { PackingList }
 import ../rules/shop { Shop }
 import ../store
 import ../wording
-import ./slips { slip_for, slips_for }
+import ./slips { Slip, slip_for, slips_for }
 
 const columns = [
   data_table.column("name", "Reader", sortable: false, width: 190, cell_class: "wrap"),
@@ -15,14 +15,16 @@ const columns = [
   data_table.column("owed_after", "Owed after", sortable: false, width: 100),
 ]
 
-pub view PackingLists(lists: [PackingList]) {
+// Unless it has to be whole, a long list draws only the rows that are in view, which is much
+// quicker.
+pub view PackingLists(lists: [PackingList], is_whole: Bool) {
   if lists.is_empty() {
     <p class="empty">"There's nothing to pack for this issue."</p>
   }
-  for i, list in lists key i { <PackingTable list={list}/> }
+  for i, list in lists key i { <PackingTable list={list} is_whole={is_whole}/> }
 }
 
-view PackingTable(list: PackingList) {
+view PackingTable(list: PackingList, is_whole: Bool) {
   live rows = slips_for(store.register, list)
   live table = data_table.table(@rows, slip => "{slip.position}", columns, is_paged: false)
 
@@ -42,19 +44,33 @@ view PackingTable(list: PackingList) {
     }
     if not @rows.is_empty() {
       <data_table.Table table={@table} label={slips.heading(list)}>
-        view cell(slip, field) {
-          match field {
-            "name" => <a href="/people/{slip.reader}">{slip.name}</a>
-            "address" => <div><bdi>{slip.address}</bdi><small>{slip.phone}</small></div>
-            "contents" => <div>
-              <span class="contents">{slip.contents}</span><small class="cards">{slip.cards}</small>
-            </div>
-            else => "{slip.owed_after}"
+        view body() {
+          if is_whole {
+            for index, row in @table.page key row.id {
+              <data_table.TableRow table={@table} index={index} row={row} cell={SlipCell}/>
+            }
+          } else {
+            <data_table.Rows table={@table}>
+              view row(index, row) {
+                <data_table.TableRow table={@table} index={index} row={row} cell={SlipCell}/>
+              }
+            </data_table.Rows>
           }
         }
       </data_table.Table>
     }
   </div>
+}
+
+view SlipCell(slip: Slip, field: Text) {
+  match field {
+    "name" => <a href="/people/{slip.reader}">{slip.name}</a>
+    "address" => <div><bdi>{slip.address}</bdi><small>{slip.phone}</small></div>
+    "contents" => <div>
+      <span class="contents">{slip.contents}</span><small class="cards">{slip.cards}</small>
+    </div>
+    else => "{slip.owed_after}"
+  }
 }
 
 // The bookshops get box labels only if there's an issue that's `boxed`.

@@ -22,13 +22,15 @@ view IssueScreen(id: IssueId, edit paper: Paper = :lists) at "/issues/{id}" in L
       </p>
     }
     <PaperTabs paper={edit @paper} on.download={download(mailing)}>
-      match @paper {
-        :lists => <PackingLists lists={mailing.packing_lists()}/>
-        :labels => <Labels lists={mailing.packing_lists()} boxed={id}/>
-        :notes => <RenewalNotes
-          notes={mailing.renewal_notes()}
-          if_none="No subscription is near its end with this issue."
-        />
+      view sheets(is_whole) {
+        match @paper {
+          :lists => <PackingLists lists={mailing.packing_lists()} is_whole={is_whole}/>
+          :labels => <Labels lists={mailing.packing_lists()} boxed={id}/>
+          :notes => <RenewalNotes
+            notes={mailing.renewal_notes()}
+            if_none="No subscription is near its end with this issue."
+          />
+        }
       }
     </PaperTabs>
   } else {

@@ -54,13 +54,15 @@ view ShelfDayScreen(date: Date, edit paper: Paper = :lists) at "/issues/sent/{da
       <p>"{wording.copies(@lists.sum(list => list.copies()))} from the shelf"</p>
     </hgroup>
     <PaperTabs paper={edit @paper} on.download={download(@lists, date)}>
-      match @paper {
-        :lists => <PackingLists lists={@lists}/>
-        :labels => <Labels lists={@lists} boxed={none}/>
-        :notes => <RenewalNotes
-          notes={sending.renewal_notes(store.register.sendings, date)}
-          if_none="These copies bring no renewal note."
-        />
+      view sheets(is_whole) {
+        match @paper {
+          :lists => <PackingLists lists={@lists} is_whole={is_whole}/>
+          :labels => <Labels lists={@lists} boxed={none}/>
+          :notes => <RenewalNotes
+            notes={sending.renewal_notes(store.register.sendings, date)}
+            if_none="These copies bring no renewal note."
+          />
+        }
       }
     </PaperTabs>
   }
