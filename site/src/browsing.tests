@@ -41,3 +41,17 @@ pub fn shelf_days(tab: BrowserTab) -> List<Text> {
   tab.visit("/issues")
   tab.texts(css(".shelf-days li"))
 }
+
+// Closes No. 8 from the Desk, which leads to its packing lists.
+pub fn close_no_8(tab: BrowserTab, mailed_on: Str) {
+  tab.visit("/")
+  tab.click("Close No. 8")
+  tab.type("Mailing date", mailed_on)
+  tab.click("Close the issue")
+}
+
+pub fn undo_last(tab: BrowserTab) {
+  tab.visit("/daybook")
+  tab.click("Undo the last entry")
+  tab.click("Undo it")
+}

@@ -1,0 +1,72 @@
+// Moves go by their dates, in whatever order they're entered.
+import test_tabs { BrowserTab, css }
+import ../browsing { close_no_8, open_mina, undo_last }
+
+with test_tabs
+
+// Fills in Nour's form, and leaves it open.
+fn type_move(tab: BrowserTab, town: Str, from: Str) {
+  tab.visit("/people/0")
+  tab.click("Change address")
+  tab.type("Street and building", "Rue Neuve")
+  if town == "Lyon" {
+    tab.type("Delivery method", "Airmail")
+    tab.type("Town and postcode", town)
+    tab.type("Country", "France")
+  } else {
+    tab.type("Delivery method", "Post in Lebanon")
+    tab.type("Town or district", town)
+  }
+
+  tab.type("From", from)
+}
+
+fn move_nour(tab: BrowserTab, town: Str, from: Str) {
+  type_move(tab, town, from)
+  tab.click("Save")
+}
+
+// The list that No. 8 has her on, and her address there.
+fn nours_copy(tab: BrowserTab) -> Text {
+  tab.visit("/issues/1")
+  list = tab.texts(css(`.packing-list:has(a[href="/people/0"]) h2`))
+  (list + tab.texts(css(`tr:has(a[href="/people/0"]) bdi`))).join(": ")
+}
+
+const hamra = "Beirut courier: Rue Bliss, Hamra"
+const saida = "Post in Lebanon: Rue Neuve, Saida"
+const lyon = "Airmail: Rue Neuve, Lyon, France"
+
+test "a copy goes by the dates of two moves, whichever was entered first" {
+  set_time_limit(120s)
+  tab = open_mina("/")
+  moves = [("Lyon", "2027-02-20"), ("Saida", "2027-01-10")]
+  for at in each([0, 1], [1, 0]) { move_nour(tab, moves[at].0, moves[at].1) }
+  expect tab.texts(css(".addresses small"))[0] == lyon
+  expect nours_copy(tab) == lyon
+
+  for (date, place) in [
+    ("2027-01-09", hamra),
+    ("2027-01-10", saida),
+    ("2027-02-19", saida),
+    ("2027-02-20", lyon),
+  ] {
+    close_no_8(tab, date)
+    expect nours_copy(tab) == place
+    undo_last(tab)
+  }
+}
+
+test "a move replaces only the one with the same date, until it's undone" {
+  set_time_limit(120s)
+  tab = open_mina("/")
+  move_nour(tab, "Lyon", "2027-02-20")
+  move_nour(tab, "Saida", "2027-01-10")
+  move_nour(tab, "Tyre", "2027-02-20")
+  expect nours_copy(tab) == "Post in Lebanon: Rue Neuve, Tyre"
+  close_no_8(tab, "2027-02-19")
+  expect nours_copy(tab) == saida
+  undo_last(tab)
+  undo_last(tab)
+  expect nours_copy(tab) == lyon
+}
