@@ -7,7 +7,7 @@ import ./account {
 import ./change { PersonChange }
 import ./ids { IssueId, ShopId }
 import ./refusal { Refusal }
-import ./whereabouts { Whereabouts }
+import ./whereabouts { Move, Whereabouts }
 
 pub data Contact { name: Text, email: Text = "", phone: Text = "" }
 pub Contact is Json
@@ -80,6 +80,15 @@ pub spec fn is_paused_after(person: Person, change: PersonChange, today: Date, d
   }
 }
 
+// Whether this move is on file after a change. Only one with its own date can take its place.
+spec fn has_move_after(places: Whereabouts, change: PersonChange, move: Move) -> Bool {
+  match change {
+    :move(added) if added.from == move.from => move == added
+    :cancel_move(from) if from == move.from => false
+    else => places.has_move(move)
+  }
+}
+
 pub fn Person.apply(edit self, change: PersonChange, today: Date) {
   claim if fails { identical(self, old self) }
   claim if succeeds {
@@ -91,6 +100,10 @@ pub fn Person.apply(edit self, change: PersonChange, today: Date) {
     every date: Date {
       @is_paused(date) == is_paused_after(old self, change, today, date)
     }
+  }
+
+  claim if succeeds and old @whereabouts is some(was) and @whereabouts is some(now) {
+    every move: Move { now.has_move(move) == has_move_after(was, change, move) }
   }
 
   claim keeps_origins(old @account.purchases, @account.purchases)

@@ -76,6 +76,8 @@ pub spec fn Whereabouts.are_known(self, shop_count: Int) -> Bool {
     and @seasons.all(season => season.to.is_known(shop_count))
 }
 
+pub spec fn Whereabouts.has_move(self, move: Move) -> Bool { @moves.has(move) }
+
 pub fn Whereabouts.home_on(self, date: Date) -> Destination {
   // Home is where the latest move up to that day led, or else the first address.
   claim every move in @moves {

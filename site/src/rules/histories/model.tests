@@ -246,10 +246,7 @@ fn Member.apply(edit self, change: PersonChange, today: Date) {
   match change {
     :set_contact(contact) => @name = contact.name
     :move(move) if @first_home is none => @first_home = move.to
-    :move(move) => {
-      @moves.retain((from, _) => not (move.from <= from <= today))
-      @moves[move.from] = move.to
-    }
+    :move(move) => @moves[move.from] = move.to
     :cancel_move(from) => if from <= today or @moves.swap_remove(from) is none {
       fail Refusal.unknown
     }

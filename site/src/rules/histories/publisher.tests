@@ -135,7 +135,10 @@ fn Publisher.change_of_member(edit self, model: Model, member: Member) -> Person
   lost = member.copies.keys().filter(issue => member.copies[issue] == :lost)
   match @rng.below(20) {
     0 => :set_contact(@contact())
-    1..=3 => :move(Move { from: date, to: @destination(model) })
+    1..=3 => {
+      taken = if @rng.chance(0.2) { @rng.choice(member.moves.keys()) } else { none }
+      :move(Move { from: taken else date, to: @destination(model) })
+    }
     4 => :cancel_move(@rng.choice(member.moves.keys()) else date)
     5..=7 =>
       :add_season(Season { first: month, last: @rng.between(1, 12), to: @destination(model) })

@@ -21,6 +21,8 @@ type HardCase =
   | double_short_of_a_later_purchase
   | refund_of_a_begun_purchase
   | canceled_move
+  | move_before_one_in_effect
+  | move_on_the_date_of_another
   | delay_that_moves_others
   | closing_undone
   | back_issue_out_of_order
@@ -91,6 +93,13 @@ fn cases_in(before: Model, change: Change, after: Model, today: Date) -> List<(H
       (:older_replacement_from_an_empty_shelf, before.on_shelf(issue) == 0),
     ]
     :mail_issue(_, date) => cases_in_mailing(before, date)
+    :person(id, :move(move)) => [
+      (
+        :move_before_one_in_effect,
+        before.members[id].moves.any((from, _) => move.from < from <= today),
+      ),
+      (:move_on_the_date_of_another, before.members[id].moves.has(move.from)),
+    ]
     :person(_, :cancel_move(_)) => [(:canceled_move, true)]
     :person(id, :refund(purchase)) => {
       refunded = before.members[id].tickets.filter(ticket => ticket.purchase == purchase)
