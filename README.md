@@ -44,7 +44,8 @@ The rules are:
 - **Late closings.** No closing charges a purchase, or replaces a loss, that was recorded after its mailing date. A purchase keeps the day that it was entered, so issues that a correction adds later can still be charged. A copy that was lost twice goes by the later day.
 - **Who gets a parcel.** A closed issue has one parcel for each reader who wasn't paused, and was still owed an issue or a replacement from on or before the mailing date, and none for anyone else. It holds one copy of the issue if they had such an issue left, and otherwise none. So overlapping gifts send no duplicate, and a reader with one issue left gets a double number. Its figures for what's charged and what's left agree with the account, and what's left includes later purchases. If a wrong clock has dated a purchase too late, the ones behind it wait too.
 - **Pauses.** A pause includes its first and last days, and only a reader's own pauses decide when they're paused. Ending or changing one leaves the days that have passed as they were, unless a pause is dated back over them. If one is dated back, that's proved only for the days before it begins, since for now it also cancels the pauses after it (REVIEWS.md, bug 3).
-- **Where it goes.** Every parcel, even one of replacements alone, goes to the seasonal address for the mailing's month. Without one, it goes where the reader's latest move up to that day led, or else to their first address. That's proved only for the moves on file. For now, a move that's dated back erases the moves between its date and today (REVIEWS.md, bug 1). Nobody has two seasonal addresses for one month.
+- **Where it goes.** Every parcel, even one of replacements alone, goes to the seasonal address for the mailing's month. Without one, it goes where the reader's latest move up to that day led, or else to their first address. Nobody has two seasonal addresses for one month.
+- **Moves** go by their dates, in whatever order they're entered. A move replaces only one with the same date, and no other change to a reader removes one, except canceling it. That closings, purchases and the like leave them alone is only tested.
 - **Lost copies.** A parcel replaces all of its reader's copies that were lost by the mailing date, no others, and none twice. Closing marks them as replaced, so they don't go again unless they're lost again. Nothing else alters a copy's state but marking that very copy, or replacing it from spares.
 - **The shelf** starts at its issue's spares, is set by a count, and goes down by one for each back issue or replacement from spares. Nothing else changes it, and no copy is taken from an empty one.
 - **Back issues** are refused for just the reasons under "The shelf and back issues", or because the reader or the payer isn't known. One that's accepted is a single copy, with today's date and address, and its figures agree with the account. Nobody is sent an issue that's in their account, or that any parcel has charged them for, except as a free replacement of a lost copy. A purchase that starts with a back issue is accepted or refused whole. A new purchase is offered the latest issue whose mailing date has come if that could be sent, and otherwise none.
@@ -58,12 +59,13 @@ The rules are:
 Entries that an earlier version saved keep their old meaning, so they're exceptions to these rules:
 
 - An old closing uses all that had been recorded when it was entered, and can be dated any distance ahead.
+- An old move erases the moves between its date and the day that it was entered.
 - An old pause replaces all of that reader's earlier pauses.
 - An old replacement from spares takes a copy from the shelf only if there is one.
 
 Three more rules are proved as far as Stet's experimental model of a page goes:
 
-- The page never saves a new closing or replacement of those old kinds.
+- The page never saves a new closing, move or replacement of those old kinds.
 - The register is restored or erased only after a yes to a question. It isn't proved that the question names what's erased, and one that's left open while another tab works can be wrong (REVIEWS.md, bug 2).
 - An entry is undone only after a yes, or a click on a toast's button. That it's the entry which was named is only tested.
 

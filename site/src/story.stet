@@ -50,7 +50,7 @@ fn tell_about(register: Register, id: PersonId, change: PersonChange) -> Text {
   name = register.name_of(id)
   match change {
     :set_contact(contact) => "Updated {contact.name}'s details."
-    :move(move) => "From {locale.date(move.from)}, {name}'s copies go to {wording.place(move.to, register.shops)}."
+    :add_move(move) | :legacy_move(move) => "From {locale.date(move.from)}, {name}'s copies go to {wording.place(move.to, register.shops)}."
     :cancel_move(_) => "Canceled {name}'s move."
     :add_season(season) =>
       "{wording.months(season)}, {name}'s copies go to {wording.place(season.to, register.shops)}."

@@ -15,7 +15,7 @@ test "each change is told as it happened" {
     (:person(1, :mark_copy(0, :lost)), "Karim's copy of No. 7 was lost."),
     (:person(1, :mark_copy(0, :sent)), "Karim's copy of No. 7 turned up."),
     (
-      :person(1, :move(Move { from: day("2027-06-01"), to: :pickup(0) })),
+      :person(1, :add_move(Move { from: day("2027-06-01"), to: :pickup(0) })),
       "From Jun 1, 2027, Karim's copies go to Waraq.",
     ),
     (:person(1, :cancel_move(day("2027-06-01"))), "Canceled Karim's move."),

@@ -136,7 +136,7 @@ test "a back issue has its own day and place, even if its reader had a parcel at
   tab = open_mina("/people/4", changes: [
     :person(4, :mark_copy(0, :lost)),
     :mail_issue(1, today),
-    :person(4, :move(Move { from: today, to: :pickup(0) })),
+    :person(4, :add_move(Move { from: today, to: :pickup(0) })),
     purchase(4, 4),
     :send_back_issue(4, 1),
     :edit_shop(0, Shop { name: "Hibr", address: "" }),
@@ -178,7 +178,7 @@ test "a link in an address doesn't push the form off a phone's screen" {
   tab = open_mina("/people/6", changes: [
     add_rami,
     purchase(rami, 4),
-    :person(rami, :move(Move { from: today, to: :courier(home) })),
+    :person(rami, :add_move(Move { from: today, to: :courier(home) })),
   ])
   tab.resize(360, 800)
   tab.click("Send a back issue")

@@ -60,7 +60,7 @@ pub view MoveForm(id: PersonId) {
 
   fn save() {
     to = @draft.finish() catch mistake { return forms.complain(mistake.message) }
-    forms.save(:person(id, :move(Move { from: @from else return, to })))
+    forms.save(:person(id, :add_move(Move { from: @from else return, to })))
   }
 
   <FormDialog title="{store.register.name_of(id)}'s address" button="Save" on.save={save()}>

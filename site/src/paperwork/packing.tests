@@ -63,7 +63,7 @@ test "each box's label follows its own readers' and counts replacements, and an 
   tab = open_mina("/issues/1?paper=labels", changes: [
     :add_shop(Shop { name: "Hibr", address: "Rue Sidani" }),
     :add_shop(dar),
-    :person(0, :move(Move { from: day("2027-03-01"), to: :pickup(2) })),
+    :person(0, :add_move(Move { from: day("2027-03-01"), to: :pickup(2) })),
     :person(0, :mark_copy(0, :lost)),
   ])
   expect tab.texts(css(".labels b")) == ["Karim", "Maya", "Waraq", "Nour", "Dar"]
@@ -72,7 +72,7 @@ test "each box's label follows its own readers' and counts replacements, and an 
 
 test "later changes leave a closed issue's paperwork alone" {
   tab = open_mina("/issues/0", changes: [
-    :person(1, :move(Move { from: day("2026-01-01"), to: :pickup(0) })),
+    :person(1, :add_move(Move { from: day("2026-01-01"), to: :pickup(0) })),
     :edit_shop(0, Shop { name: "Hibr", address: "", sale_copies: 50 }),
     :set_up(Magazine { name: "Mina", spares: 99 }, 7),
   ])

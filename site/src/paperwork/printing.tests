@@ -117,7 +117,7 @@ test "a link in an address doesn't push what to pack off the sheet" {
   set_time_limit(120s)
   home = Address { street: "Rue Bliss {map_link}", town: "Hamra" }
   tab = open_mina("/issues/1", changes: [
-    :person(0, :move(Move { from: today, to: :courier(home) })),
+    :person(0, :add_move(Move { from: today, to: :courier(home) })),
   ])
   tab.resize(718, 1047)
   tab.set_printing(true)

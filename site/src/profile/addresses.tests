@@ -9,8 +9,8 @@ test "the icons and the text line up, in rows with a button and without" {
   set_time_limit(120s)
   abroad = Address { street: "1450 boulevard de Maisonneuve Ouest, app. 1204", town: "Montréal" }
   tab = open_mina("/people/0", changes: [
-    :person(0, :move(Move { from: day("2027-06-01"), to: :airmail(abroad, "Canada") })),
-    :person(0, :move(Move { from: day("2027-12-01"), to: :pickup(0) })),
+    :person(0, :add_move(Move { from: day("2027-06-01"), to: :airmail(abroad, "Canada") })),
+    :person(0, :add_move(Move { from: day("2027-12-01"), to: :pickup(0) })),
   ])
   tab.resize(each(1280, 360), 800)
   icons = tab.bounding_boxes(css(".addresses li svg"))

@@ -20,7 +20,7 @@ pub Order is Json
 
 pub type PersonChange =
   | set_contact(Contact)
-  | move(Move)
+  | add_move(Move)
   | cancel_move(from: Date)
   | add_season(Season)
   | remove_season(first: Month)
@@ -32,10 +32,13 @@ pub type PersonChange =
   // Only older daybooks have these two, which forget all of the reader's earlier pauses.
   | legacy_pause(Pause)
   | legacy_resume
+  // And this one, which erases the moves between its date and the day that it was entered.
+  | legacy_move(Move)
 
 pub PersonChange is Json {
   legacy_pause as "pause"
   legacy_resume as "resume"
+  legacy_move as "move"
 }
 
 pub type Change =
@@ -64,7 +67,8 @@ pub Change is Json { legacy_close as "close_issue" }
 pub fn Change.pickup_shop(self) -> ShopId? {
   match self {
     :add_reader(_, :pickup(shop)) => shop
-    :person(_, :move(Move { to: :pickup(shop), .. })) => shop
+    :person(_, :add_move(Move { to: :pickup(shop), .. })) => shop
+    :person(_, :legacy_move(Move { to: :pickup(shop), .. })) => shop
     :person(_, :add_season(Season { to: :pickup(shop), .. })) => shop
     else => none
   }

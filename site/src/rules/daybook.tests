@@ -1,4 +1,6 @@
 import ./dates { day }
+import ./mina { mina }
+import ./whereabouts { Address, Destination }
 
 const today = day("2027-01-08")
 
@@ -63,6 +65,35 @@ test "an older daybook's pauses are forgotten as they were, so its closed issues
     for change in [paused, ended] { pauses.push(`{"person":[0,` + change + `]}`) }
     expect read(saved_changes[..6] + pauses + closing)?.register.mailings[0].parcels.size == parcels
   }
+}
+
+// Mina's backup, with these changes entered on March 1.
+fn read_after_mina(changes: [Text]) -> Daybook {
+  entries = mina().entries.map(entry => json.encode(entry))
+    + changes.map(change => `{"date":"2027-03-01","change":` + change + `}`)
+
+  backup = `{"is_sample":false,"entries":[` + entries.join(",") + `]}`
+  daybook = json.try_decode<Daybook>(backup) else panic("it's valid")
+  for change in changes { expect json.encode(daybook).contains(change) }
+  daybook
+}
+
+test "an older daybook's move still erases a later one, and today's doesn't" {
+  (kind, home) = each(
+    (`"move"`, Destination.post(Address { street: "a", town: "Saida" })),
+    (`"add_move"`, Destination.airmail(Address { street: "b", town: "Lyon" }, "France")),
+  )
+  register = read_after_mina([
+    `{"person":[0,{`
+      + kind
+      + `:{"from":"2027-02-20","to":{"airmail":[{"street":"b","town":"Lyon"},"France"]}}}]}`,
+    `{"person":[0,{`
+      + kind
+      + `:{"from":"2027-01-10","to":{"post":{"street":"a","town":"Saida"}}}}]}`,
+    `{"mail_issue":[1,"2027-03-01"]}`,
+  ]).register
+  expect register.mailings[1].parcel_for(0)?.to == home
+  expect register.people[0].whereabouts?.home_on(day("2027-03-01")) == home
 }
 
 test "an older daybook's closing still uses what was recorded after its date" {

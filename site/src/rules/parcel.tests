@@ -65,7 +65,7 @@ test "a replacement alone follows its reader through a season and a move" {
   person.receive(0, 1, today, today)
   person.apply(:mark_copy(0, :lost), today)
   person.apply(:add_season(Season { first: 7, last: 8, to: :pickup(1) }), today)
-  person.apply(:move(Move { from: day("2027-08-01"), to: :pickup(2) }), today)
+  person.apply(:add_move(Move { from: day("2027-08-01"), to: :pickup(2) }), today)
 
   dates = ["2027-06-30", "2027-07-01", "2027-08-31", "2027-09-01"]
   parcels = dates.filter_map(date => parcel_for(person, date: date))

@@ -81,9 +81,10 @@ pub spec fn is_paused_after(person: Person, change: PersonChange, today: Date, d
 }
 
 // Whether this move is on file after a change. Only one with its own date can take its place.
-spec fn has_move_after(places: Whereabouts, change: PersonChange, move: Move) -> Bool {
+spec fn has_move_after(places: Whereabouts, change: PersonChange, today: Date, move: Move) -> Bool {
   match change {
-    :move(added) if added.from == move.from => move == added
+    :add_move(added) | :legacy_move(added) if added.from == move.from => move == added
+    :legacy_move(added) if added.from < move.from <= today => false
     :cancel_move(from) if from == move.from => false
     else => places.has_move(move)
   }
@@ -103,7 +104,9 @@ pub fn Person.apply(edit self, change: PersonChange, today: Date) {
   }
 
   claim if succeeds and old @whereabouts is some(was) and @whereabouts is some(now) {
-    every move: Move { now.has_move(move) == has_move_after(was, change, move) }
+    every move: Move {
+      now.has_move(move) == has_move_after(was, change, today, move)
+    }
   }
 
   claim keeps_origins(old @account.purchases, @account.purchases)
@@ -121,10 +124,17 @@ pub fn Person.apply(edit self, change: PersonChange, today: Date) {
   match change {
     :set_contact(contact) => @contact = contact
     // A giver becomes a reader by getting a first address.
-    :move(move) => if edit @whereabouts is some(places) {
-      places.add_move(move, today)
-    } else {
-      @whereabouts = Whereabouts(move.to)
+    :add_move(move) | :legacy_move(move) => {
+      edit places = @whereabouts else {
+        @whereabouts = Whereabouts(move.to)
+        return
+      }
+
+      if change is :legacy_move(_) {
+        places.add_legacy_move(move, today)
+      } else {
+        places.add_move(move)
+      }
     }
     :cancel_move(from) => @change_places(:unknown, places => places.cancel_move(from, today))
     :add_season(season) => @change_places(:seasons_overlap, places => places.add_season(season))

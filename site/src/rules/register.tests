@@ -23,7 +23,7 @@ test "a giver can't be sold issues until they have an address" {
   )
   own = Change.buy(Order { reader: 3, payer: :known(3), issues: 4 })
   expect register.apply(own, today) fails :not_a_reader
-  register.apply(:person(3, :move(Move { from: today, to: paris })), today)
+  register.apply(:person(3, :add_move(Move { from: today, to: paris })), today)
   register.apply(own, today)
   expect register.people.map(person => person.account.owed()) == [4, 0, 0, 4]
 }
@@ -33,7 +33,7 @@ test "a bookshop is retired only once its readers have left, and then takes no m
   retire = Change.edit_shop(0, Shop { ..register.shops[0], is_retired: true })
   for id in 0..3 {
     expect register.apply(retire, today) fails :shop_in_use
-    register.apply(:person(id, :move(Move { from: today, to: paris })), today)
+    register.apply(:person(id, :add_move(Move { from: today, to: paris })), today)
   }
 
   register.apply(retire, today)
@@ -47,7 +47,7 @@ test "an issue that's closed late still lists the bookshop that had its copy on 
   var register = three_readers()
   register.apply(:buy(Order { reader: 0, payer: :known(0), issues: 4 }), day("2027-01-07"))
   for id in 0..3 {
-    register.apply(:person(id, :move(Move { from: today, to: paris })), today)
+    register.apply(:person(id, :add_move(Move { from: today, to: paris })), today)
   }
 
   register.apply(:edit_shop(0, Shop { ..register.shops[0], is_retired: true }), today)

@@ -119,9 +119,34 @@ pub fn Whereabouts.relies_on(self, shop: ShopId, date: Date) -> Bool {
     or @seasons.any(season => season.to == there)
 }
 
-// News of a move can come late. It then overrides whatever was believed between the move and
-// today, or an address that was corrected last week would hide it.
-pub fn Whereabouts.add_move(edit self, move: Move, today: Date) {
+// Moves go by their dates, in whatever order they're added.
+pub fn Whereabouts.add_move(edit self, move: Move) {
+  claim every other: Move {
+    @moves.has(other)
+      == if other.from == move.from { other == move } else { (old @moves).has(other) }
+  }
+
+  claim @first_home == old @first_home and @seasons == old @seasons
+
+  // It's home from its own day until the next move.
+  claim every date: Date {
+    if move.from <= date and not (old @moves).any(other => move.from < other.from <= date) {
+      @home_on(date) == move.to
+    }
+  }
+
+  // It never sends a copy to an address that the reader has since left.
+  claim every later in old @moves {
+    if later.from > move.from { @home_on(later.from) == later.to }
+  }
+
+  @moves.retain(other => other.from != move.from)
+  @moves.push(move)
+  @moves.sort_by(other => other.from)
+}
+
+// In an older daybook, a move overrides whatever was believed between its date and today.
+pub fn Whereabouts.add_legacy_move(edit self, move: Move, today: Date) {
   claim every date: Date {
     if move.from <= date <= max(move.from, today) { @home_on(date) == move.to }
   }
@@ -133,9 +158,8 @@ pub fn Whereabouts.add_move(edit self, move: Move, today: Date) {
 
   claim @first_home == old @first_home and @seasons == old @seasons
 
-  @moves.retain(other => other.from < move.from or (other.from > move.from and other.from > today))
-  @moves.push(move)
-  @moves.sort_by(other => other.from)
+  @moves.retain(other => not (move.from < other.from <= today))
+  @add_move(move)
 }
 
 // Returns false if no move is planned for that date.

@@ -24,22 +24,30 @@ test "seasons may touch, but not overlap" {
 test "a move takes effect on its day, and survives a correction of the present address" {
   today = day("2027-01-08")
   var reader = Whereabouts(hamra)
-  reader.add_move(Move { from: day("2027-03-01"), to: paris }, today)
-  reader.add_move(Move { from: today, to: ehden }, today)
+  reader.add_move(Move { from: day("2027-03-01"), to: paris })
+  reader.add_move(Move { from: today, to: ehden })
   dates = ["2027-01-07", "2027-01-08", "2027-02-28", "2027-03-01"]
   expect dates.map(date => reader.home_on(day(date))) == [hamra, ehden, ehden, paris]
 }
 
-test "late news of a move overrides a more recent correction" {
+test "late news of a move leaves a more recent correction standing" {
   var reader = Whereabouts(hamra)
-  reader.add_move(Move { from: day("2027-01-02"), to: ehden }, day("2027-01-02"))
-  reader.add_move(Move { from: day("2026-12-01"), to: paris }, day("2027-01-08"))
+  reader.add_move(Move { from: day("2027-01-02"), to: ehden })
+  reader.add_move(Move { from: day("2026-12-01"), to: paris })
+  dates = ["2026-11-30", "2026-12-01", "2027-01-01", "2027-01-02", "2027-01-08"]
+  expect dates.map(date => reader.home_on(day(date))) == [hamra, paris, paris, ehden, ehden]
+}
+
+test "in an older daybook, late news of a move overrides a more recent correction" {
+  var reader = Whereabouts(hamra)
+  reader.add_legacy_move(Move { from: day("2027-01-02"), to: ehden }, day("2027-01-02"))
+  reader.add_legacy_move(Move { from: day("2026-12-01"), to: paris }, day("2027-01-08"))
   expect reader.home_on(day("2027-01-08")) == paris
 }
 
 test "only a move that's still to come can be canceled" {
   var reader = Whereabouts(:pickup(0))
-  reader.add_move(Move { from: day("2027-03-01"), to: paris }, day("2027-01-08"))
+  reader.add_move(Move { from: day("2027-03-01"), to: paris })
   expect reader.relies_on(0, day("2027-02-28")) and not reader.relies_on(0, day("2027-03-01"))
   expect not reader.cancel_move(day("2027-03-01"), day("2027-03-01"))
   expect reader.cancel_move(day("2027-03-01"), day("2027-02-28"))
@@ -50,7 +58,7 @@ test "a reader relies on the bookshop of a season, or of a coming move" {
   today = day("2027-01-08")
   var reader = Whereabouts(hamra)
   expect reader.add_season(Season { first: 7, last: 8, to: :pickup(0) })
-  reader.add_move(Move { from: day("2027-03-01"), to: :pickup(1) }, today)
+  reader.add_move(Move { from: day("2027-03-01"), to: :pickup(1) })
   expect reader.relies_on(0, today) and reader.relies_on(1, today)
   expect not reader.relies_on(2, today)
 }

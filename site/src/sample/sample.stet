@@ -110,7 +110,7 @@ fn news(today: Date) -> List<(Int, Change)> {
       about("Elias Rizk", :set_pause(Pause { from: from(today, -200), until: from(today, -100) })),
     ),
     (-45, about("Hala Chamoun", :add_season(away))),
-    (-30, about("Karim Mansour", :move(Move { from: from(today, 30), to: marseille }))),
+    (-30, about("Karim Mansour", :add_move(Move { from: from(today, 30), to: marseille }))),
     (
       -20,
       about("Ziad Fakhoury", :set_pause(Pause { from: from(today, -20), until: from(today, 40) })),

@@ -88,7 +88,7 @@ test "each copy has a row, a label and a line in the spreadsheet, with nothing f
 test "each copy keeps the address that it went to, even if its bookshop moves that day" {
   var changes = replacement(1) + replacement(2)
   changes.push(:edit_shop(0, Shop { name: "Waraq", address: "Rue Gouraud", sale_copies: 9 }))
-  changes.push(:person(1, :move(Move { from: day("2026-01-01"), to: :pickup(0) })))
+  changes.push(:person(1, :add_move(Move { from: day("2026-01-01"), to: :pickup(0) })))
   changes.append(replacement(1))
   changes.push(:edit_shop(0, Shop { name: "Waraq", address: "Rue Pasteur" }))
   changes.append(replacement(2))

@@ -92,7 +92,7 @@ fn Model.apply(edit self, change: Change, today: Date) {
       @members.push(Member { name: contact.name, first_home: home })
     }
     :person(id, what) => {
-      if what is :move(move) { @check_reachable(move.to) }
+      if what is :add_move(move) | :legacy_move(move) { @check_reachable(move.to) }
       if what is :add_season(season) { @check_reachable(season.to) }
       if id >= @members.size { fail Refusal.unknown }
       @members[id].apply(what, today)
@@ -245,8 +245,12 @@ fn Member.apply(edit self, change: PersonChange, today: Date) {
 
   match change {
     :set_contact(contact) => @name = contact.name
-    :move(move) if @first_home is none => @first_home = move.to
-    :move(move) => @moves[move.from] = move.to
+    :add_move(move) | :legacy_move(move) if @first_home is none => @first_home = move.to
+    :add_move(move) => @moves[move.from] = move.to
+    :legacy_move(move) => {
+      @moves.retain((from, _) => not (move.from <= from <= today))
+      @moves[move.from] = move.to
+    }
     :cancel_move(from) => if from <= today or @moves.swap_remove(from) is none {
       fail Refusal.unknown
     }

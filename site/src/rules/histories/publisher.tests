@@ -137,7 +137,8 @@ fn Publisher.change_of_member(edit self, model: Model, member: Member) -> Person
     0 => :set_contact(@contact())
     1..=3 => {
       taken = if @rng.chance(0.2) { @rng.choice(member.moves.keys()) } else { none }
-      :move(Move { from: taken else date, to: @destination(model) })
+      move = Move { from: taken else date, to: @destination(model) }
+      if @rng.chance(0.2) { :legacy_move(move) } else { :add_move(move) }
     }
     4 => :cancel_move(@rng.choice(member.moves.keys()) else date)
     5..=7 =>

@@ -93,7 +93,7 @@ fn cases_in(before: Model, change: Change, after: Model, today: Date) -> List<(H
       (:older_replacement_from_an_empty_shelf, before.on_shelf(issue) == 0),
     ]
     :mail_issue(_, date) => cases_in_mailing(before, date)
-    :person(id, :move(move)) => [
+    :person(id, :add_move(move)) => [
       (
         :move_before_one_in_effect,
         before.members[id].moves.any((from, _) => move.from < from <= today),
