@@ -134,6 +134,7 @@ Where the request was silent:
 - **A late closing can't look back at everything.** Refunds, seasonal addresses, bookshops' orders and spares count as they stand when it's entered, and a bookshop that has since been dropped can still be listed. It sees only what's left after back issues, as it does after refunds, even if they went after its mailing date.
 - Purchases and losses are dated by the computer's clock. If a wrong clock dates a purchase in the future, the reader's later purchases wait behind it until that day, or until it's refunded.
 - The mailing date decides who is paused and which address is used. A seasonal address wins over the usual one, even after a move. Moving abroad costs no issues. The issues that a pause skips aren't sent later, unless you send them as back issues.
+- The address form names each later move that has already taken effect, with its date and address, and says that it still stands. One that only mended a spelling counts too, so replace it by a move with its own date.
 - A reader has one pause at a time. If one is running or planned, the Pause form gives its dates, says that saving replaces it, and names each planned issue within it that they'd then be sent.
 - Each bookshop that has a packing list gets a label for its box, after its readers' labels, with its name, its address, the issue and all the copies inside, replacements included. Its packing list shows its address too.
 - Issues close in order. Planning and rescheduling can look any distance ahead, and only closing is held to six months. A delay that overtakes the following issue moves all the later ones by as many days. If the next issue is overdue, it's forecast as going out today, and that delay can move the later ones' forecasts too.

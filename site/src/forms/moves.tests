@@ -70,3 +70,35 @@ test "a move replaces only the one with the same date, until it's undone" {
   undo_last(tab)
   expect nours_copy(tab) == lyon
 }
+
+fn warnings(tab: BrowserTab) -> List<Text> { tab.texts(css("dialog .warning p")) }
+
+test "the form names each later move that has taken effect, and no other" {
+  tab = open_mina("/")
+  type_move(tab, "Saida", "2027-01-10")
+  expect warnings(tab) == []
+  tab.click("Save")
+  type_move(tab, "Lyon", "2027-02-20")
+  expect warnings(tab) == []
+  tab.click("Save")
+  move_nour(tab, "Jbeil", "2027-03-02")
+
+  in_lyon = "Nour's move to Rue Neuve, Lyon, France on February 20, 2027 still stands."
+  type_move(tab, "Saida", "2027-01-10")
+  expect warnings(tab) == [in_lyon]
+  tab.type("From", "2027-02-20")
+  expect warnings(tab) == []
+
+  move_nour(tab, "Tyre", "2027-03-01")
+  type_move(tab, "Zahle", "2027-02-19")
+  expect warnings(tab) == [in_lyon, "Nour's move to Rue Neuve, Tyre on March 1, 2027 still stands."]
+}
+
+test "a long address in the warning fits a phone" {
+  set_time_limit(120s)
+  tab = open_mina("/")
+  move_nour(tab, "W".repeat(80), "2027-02-20")
+  tab.resize(360, 800)
+  type_move(tab, "Saida", "2027-01-10")
+  expect warnings(tab).size == 1 and not tab.overflows_horizontally(css("dialog, dialog p"))
+}

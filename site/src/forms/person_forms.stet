@@ -5,7 +5,7 @@ import time { Date, Month }
 import ../rules/forecast
 import ../rules/ids { PersonId }
 import ../rules/person { Pause }
-import ../rules/whereabouts { Move, Season }
+import ../rules/whereabouts { Move, Season, Whereabouts }
 import ../store
 import ../wording
 import ./date_field { DateField }
@@ -67,6 +67,7 @@ pub view MoveForm(id: PersonId) {
     <DestinationFields draft={edit @draft}/>
     if @whereabouts is some(known) {
       <DateField label="From" date={edit @from}/>
+      if @from is some(first) { <LaterMoves id={id} whereabouts={known} from={first}/> }
       <p class="muted">
         "A move, even abroad, doesn't change what's owed. "
         if not known.seasons.is_empty() {
@@ -75,6 +76,25 @@ pub view MoveForm(id: PersonId) {
       </p>
     }
   </FormDialog>
+}
+
+// A move that's dated back may not change where the reader lives now, which could be a surprise.
+view LaterMoves(id: PersonId, whereabouts: Whereabouts, from: Date) {
+  live later = whereabouts.moves_after(from).filter(move => move.from <= store.today)
+
+  if not @later.is_empty() {
+    <div class="alert warning" role="status">
+      <div>
+        for move in @later key "{move.from}" {
+          <p>
+            "{store.register.name_of(id)}'s move to "
+            <bdi>{wording.address(move.to, store.register.shops)}</bdi>
+            " on {locale.date(move.from, :long)} still stands."
+          </p>
+        }
+      </div>
+    </div>
+  }
 }
 
 pub view SeasonForm(id: PersonId) {

@@ -1,0 +1,1 @@
+bdi { overflow-wrap: anywhere; }
