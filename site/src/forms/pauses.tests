@@ -2,7 +2,7 @@
 import random { Rng }
 import test_tabs { BrowserTab, css }
 import time { Date }
-import ../browsing { open_mina }
+import ../browsing { balance, close_no_8, column, open_mina, print_run }
 import ../rules/change { Change }
 import ../rules/mina { today }
 import ../rules/person { Pause }
@@ -30,6 +30,56 @@ test "the Pause form has no warning for a reader with no pause" {
   tab = open_mina("/people/0")
   tab.click("Pause")
   expect tab.is_visible("Pause Nour") and not tab.has_text(css("dialog"), "replaces")
+}
+
+fn type_pause(tab: BrowserTab, first: Str, last: Str) {
+  tab.click("Pause")
+  tab.type("First day", first)
+  tab.type("Last day", last)
+}
+
+test "a past pause leaves a later one as it was" {
+  set_time_limit(120s)
+  (mailed_on, run, readers, account) = each(
+    ("2027-02-20", "17 2 0 5 10", "Karim Maya", "4 1 3"),
+    ("2026-12-10", "18 3 0 5 10", "Ziad Karim Maya", "4 1 3"),
+    ("2027-01-15", "19 4 0 5 10", "Nour Ziad Karim Maya", "4 2 2"),
+  )
+  tab = open_mina("/people/0")
+  for (first, last) in [("2027-02-10", "2027-02-25"), ("2026-12-01", "2026-12-15")] {
+    type_pause(tab, first, last)
+    tab.click("Save")
+  }
+
+  close_no_8(tab, mailed_on)
+  expect print_run(tab) == run and column(tab, 1).join(" ") == readers
+  tab.visit("/people/0")
+  expect balance(tab) == account
+}
+
+test "a pause that's cut short gives back the days after its new end" {
+  set_time_limit(120s)
+  tab = open_mina("/people/3")
+  type_pause(tab, "2027-02-15", "2027-02-20")
+  tab.click("Save")
+  close_no_8(tab, "2027-02-25")
+  expect column(tab, 1).has("Ziad")
+  tab.visit("/people/3")
+  expect balance(tab) == "3 2 1"
+}
+
+test "a past pause ends a running one today, and leaves it the days that have passed" {
+  set_time_limit(120s)
+  tab = open_mina("/people/3")
+  type_pause(tab, "2026-12-01", "2026-12-15")
+  expect warnings(tab)[0] == "Saving replaces Ziad's pause from Feb 15, 2027 through Apr 30, 2027."
+  tab.click("Save")
+  tab.visit("/issues/1")
+  expect print_run(tab) == "19 4 0 5 10"
+  close_no_8(tab, "2027-02-20")
+  expect print_run(tab) == "18 3 0 5 10" and not column(tab, 1).has("Ziad")
+  tab.visit("/people/3")
+  expect balance(tab) == "3 1 2"
 }
 
 fn shifted(date: Date, days: Int) -> Date { date.plus_days(days) else panic("it's a nearby day") }
