@@ -103,6 +103,17 @@ pub fn Person.apply(edit self, change: PersonChange, today: Date) {
     }
   }
 
+  // No new pause reaches past a day on which the reader was back, to cancel their days away since.
+  claim if succeeds and change is :set_pause(Pause { until: some(last), .. }) {
+    every back: Date {
+      every away: Date {
+        if last <= back < away < today and not (old self).is_paused(back) {
+          @is_paused(away) == (old self).is_paused(away)
+        }
+      }
+    }
+  }
+
   claim if succeeds and old @whereabouts is some(was) and @whereabouts is some(now) {
     every move: Move {
       now.has_move(move) == has_move_after(was, change, today, move)

@@ -52,6 +52,13 @@ fn Pair.record(edit self, change: Change, today: Date) -> Refusal? {
   }
 
   expect refusal_of(edit @daybook, change, today) is none
+  if change is :person(id, _) {
+    for days in -120..=30 {
+      date = today.plus_days(days) else panic("it's a nearby day")
+      expect @daybook.register.people[id].is_paused(date) == next.members[id].is_paused(date)
+    }
+  }
+
   @sent.push(expected_sending(@model, change, today))
   @earlier.push(replace(edit @model, next))
   none

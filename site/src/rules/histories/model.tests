@@ -19,8 +19,8 @@ pub data Member {
   first_home: Destination? = none,
   moves: Map<Date, Destination> = Map(),
   season_by_month: Map<Int, Season> = Map(),
-  pause: Pause? = none,          // The latest one.
-  days_away: Set<Date> = Set(),  // The days that earlier pauses had covered.
+  pause: Pause? = none,             // The latest one.
+  days_away: List<Set<Date>> = [],  // The days that each earlier pause had covered.
   tickets: List<Ticket> = [],
   receipts: List<Receipt> = [],
   // How many issues had been closed at each purchase, leaving out those that were wholly refunded.
@@ -53,8 +53,11 @@ pub fn Model.on_shelf(self, issue: Size) -> Int {
 }
 
 pub fn Member.is_paused(self, date: Date) -> Bool {
-  if @days_away.has(date) { return true }
-  pause = @pause else return false
+  if @days_away.any(days => days.has(date)) { return true }
+  @pause is some(pause) and is_within(date, pause)
+}
+
+fn is_within(date: Date, pause: Pause) -> Bool {
   date >= pause.from and date <= (pause.until else date)
 }
 
@@ -266,7 +269,11 @@ fn Member.apply(edit self, change: PersonChange, today: Date) {
     }
     :set_pause(pause) | :legacy_pause(pause) => {
       if pause.until is some(last) and last < pause.from { fail Refusal.pause_backwards }
-      @end_pause(min(pause.from, today))
+      @end_pause(today)
+      for edit days in @days_away {
+        if days.any(date => is_within(date, pause)) { days.retain(date => date < pause.from) }
+      }
+
       @pause = pause
     }
     :end_pause | :legacy_resume => @end_pause(today)
@@ -286,7 +293,7 @@ fn Member.apply(edit self, change: PersonChange, today: Date) {
     }
   }
 
-  if change is :legacy_pause(_) | :legacy_resume { @days_away = Set() }
+  if change is :legacy_pause(_) | :legacy_resume { @days_away = [] }
 }
 
 // Tears up the purchase's tickets, and writes out those that it should have had left.
@@ -312,12 +319,15 @@ fn Member.correct(edit self, purchase: Size, from: Int, to: Int) {
 
 // The reader is back on this day, and stays paused on those before it that they already were.
 fn Member.end_pause(edit self, back: Date) {
-  var date = @pause?.from else back
-  while date < back and @is_paused(date) {
-    @days_away.add(date)
-    date = date.plus_days(1) else panic("it's before another date")
+  if @pause.take() is some(pause) {
+    var days = Set<Date>(), date = pause.from
+    while date < back and is_within(date, pause) {
+      days.add(date)
+      date = date.plus_days(1) else panic("it's before another date")
+    }
+
+    @days_away.push(days)
   }
 
-  @days_away.retain(it => it < back)
-  @pause = none
+  for edit days in @days_away { days.retain(date => date < back) }
 }

@@ -23,6 +23,8 @@ type HardCase =
   | canceled_move
   | move_before_one_in_effect
   | move_on_the_date_of_another
+  | pause_before_a_past_one
+  | pause_that_shortens_a_past_one
   | delay_that_moves_others
   | closing_undone
   | back_issue_out_of_order
@@ -52,7 +54,10 @@ fn cases_in_mailing(model: Model, date: Date) -> List<(HardCase, Bool)> {
     ),
     (:note_for_two_readers, papers.notes.any(note => note.parcels.size > 1)),
     (:mailed_on_last_day_of_pause, papers.paused.any(id => model.members[id].pause?.until == date)),
-    (:mailed_in_an_earlier_pause, papers.paused.any(id => model.members[id].days_away.has(date))),
+    (
+      :mailed_in_an_earlier_pause,
+      papers.paused.any(id => model.members[id].days_away.any(days => days.has(date))),
+    ),
     (
       :two_bookshops_with_parcels,
       Set.of(parcels.map(it => it.to).filter(to => to is :pickup(_))).size > 1,
@@ -100,6 +105,17 @@ fn cases_in(before: Model, change: Change, after: Model, today: Date) -> List<(H
       ),
       (:move_on_the_date_of_another, before.members[id].moves.has(move.from)),
     ]
+    :person(id, :set_pause(pause)) => {
+      (was, now) = (before.members[id], after.members[id])
+      day_after = pause.until?.plus_days(1) else return []
+      [
+        (:pause_before_a_past_one, now.days_away.any(days => days.any(date => date >= day_after))),
+        (
+          :pause_that_shortens_a_past_one,
+          day_after < today and was.is_paused(day_after) and not now.is_paused(day_after),
+        ),
+      ]
+    }
     :person(_, :cancel_move(_)) => [(:canceled_move, true)]
     :person(id, :refund(purchase)) => {
       refunded = before.members[id].tickets.filter(ticket => ticket.purchase == purchase)
