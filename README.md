@@ -43,7 +43,7 @@ The rules are:
 - **Corrections** change the number of that one purchase, and nothing else in the register, not even which notes are marked as renewed. One is refused only for the reasons under "Correcting a purchase", or if the number is the same, or the purchase has been changed or removed meanwhile. A purchase that's marked as refunded can't be corrected, but that a refund leaves that mark is only tested.
 - **Late closings.** No closing charges a purchase, or replaces a loss, that was recorded after its mailing date. A purchase keeps the day that it was entered, so issues that a correction adds later can still be charged. A copy that was lost twice goes by the later day.
 - **Who gets a parcel.** A closed issue has one parcel for each reader who wasn't paused, and was still owed an issue or a replacement from on or before the mailing date, and none for anyone else. It holds one copy of the issue if they had such an issue left, and otherwise none. So overlapping gifts send no duplicate, and a reader with one issue left gets a double number. Its figures for what's charged and what's left agree with the account, and what's left includes later purchases. If a wrong clock has dated a purchase too late, the ones behind it wait too.
-- **Pauses.** A pause includes its first and last days, and only a reader's own pauses decide when they're paused. Ending or changing one leaves the days that have passed as they were, unless a pause is dated back over them. If one is dated back, that's proved only for the days before it begins, since for now it also cancels the pauses after it (REVIEWS.md, bug 3).
+- **Pauses.** A pause includes its first and last days, and only a reader's own pauses decide when they're paused. A new pause is the reader's only one from today on, and from its first day on it replaces any pause that it overlaps. It leaves alone the past days of a pause with which it shares no day. Ending a pause leaves the days that have passed as they were.
 - **Where it goes.** Every parcel, even one of replacements alone, goes to the seasonal address for the mailing's month. Without one, it goes where the reader's latest move up to that day led, or else to their first address. Nobody has two seasonal addresses for one month.
 - **Moves** go by their dates, in whatever order they're entered. A move replaces only one with the same date, and no other change to a reader removes one, except canceling it. That closings, purchases and the like leave them alone is only tested.
 - **Lost copies.** A parcel replaces all of its reader's copies that were lost by the mailing date, no others, and none twice. Closing marks them as replaced, so they don't go again unless they're lost again. Nothing else alters a copy's state but marking that very copy, or replacing it from spares.
@@ -60,12 +60,12 @@ Entries that an earlier version saved keep their old meaning, so they're excepti
 
 - An old closing uses all that had been recorded when it was entered, and can be dated any distance ahead.
 - An old move erases the moves between its date and the day that it was entered.
-- An old pause replaces all of that reader's earlier pauses.
+- An old pause replaces all of that reader's pauses from its first day on, even those that it doesn't overlap. The oldest kind replaces them altogether.
 - An old replacement from spares takes a copy from the shelf only if there is one.
 
 Three more rules are proved as far as Stet's experimental model of a page goes:
 
-- The page never saves a new closing, move or replacement of those old kinds.
+- The page never saves a new closing, move, pause or replacement of those old kinds.
 - The register is restored or erased only after a yes to a question. It isn't proved that the question names what's erased, and one that's left open while another tab works can be wrong (REVIEWS.md, bug 2).
 - An entry is undone only after a yes, or a click on a toast's button. That it's the entry which was named is only tested.
 
@@ -135,7 +135,7 @@ Where the request was silent:
 - Purchases and losses are dated by the computer's clock. If a wrong clock dates a purchase in the future, the reader's later purchases wait behind it until that day, or until it's refunded.
 - The mailing date decides who is paused and which address is used. A seasonal address wins over the usual one, even after a move. Moving abroad costs no issues. The issues that a pause skips aren't sent later, unless you send them as back issues.
 - The address form names each later move that has already taken effect, with its date and address, and says that it still stands. One that only mended a spelling counts too, so replace it by a move with its own date.
-- A reader has one pause at a time. If one is running or planned, the Pause form gives its dates, says that saving replaces it, and names each planned issue within it that they'd then be sent.
+- From today on, a reader has one pause at a time. If one is running or planned, the Pause form gives its dates, says that saving replaces it, and names each planned issue within it that they'd then be sent.
 - Each bookshop that has a packing list gets a label for its box, after its readers' labels, with its name, its address, the issue and all the copies inside, replacements included. Its packing list shows its address too.
 - Issues close in order. Planning and rescheduling can look any distance ahead, and only closing is held to six months. A delay that overtakes the following issue moves all the later ones by as many days. If the next issue is overdue, it's forecast as going out today, and that delay can move the later ones' forecasts too.
 - A closed issue keeps the addresses that it had, but shows people's present names and contact details.

@@ -30,7 +30,11 @@ claim before store.record(change) { change is not :legacy_close(_, _) }
 // So is the older kind of replacement from spares, which an empty shelf doesn't stop.
 claim before store.record(change) { change is not :person(_, :mark_copy(_, :replaced)) }
 
-// And the older kind of move, which can erase a later one.
-claim before store.record(change) { change is not :person(_, :legacy_move(_)) }
+// And the older kinds of move and pause, which can cancel a later one.
+claim before store.record(change) {
+  change is not :person(_, :legacy_move(_) | :legacy_set_pause(_))
+}
+
+claim before store.record(change) { change is not :person(_, :legacy_pause(_) | :legacy_resume) }
 
 view Elsewhere(_error: CallError) at else in Layout { <NotFound/> }

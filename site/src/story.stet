@@ -55,7 +55,8 @@ fn tell_about(register: Register, id: PersonId, change: PersonChange) -> Text {
     :add_season(season) =>
       "{wording.months(season)}, {name}'s copies go to {wording.place(season.to, register.shops)}."
     :remove_season(_) => "Removed a seasonal address of {name}'s."
-    :set_pause(pause) | :legacy_pause(pause) => "Paused {name} {wording.pause_dates(pause)}."
+    :add_pause(pause) | :legacy_set_pause(pause) | :legacy_pause(pause) =>
+      "Paused {name} {wording.pause_dates(pause)}."
     :end_pause | :legacy_resume => "Ended {name}'s pause."
     :refund(position) => {
       purchase = register.people[id].account.purchases[position]

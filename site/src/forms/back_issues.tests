@@ -43,7 +43,7 @@ test "a back issue shows its cost and address, and then in the account, the stam
 
 test "the form says why an issue can't be sent, and saving then changes nothing" {
   bought = purchase(rami, 4)
-  pause = Change.person(rami, :set_pause(Pause { from: today, until: today }))
+  pause = Change.person(rami, :add_pause(Pause { from: today, until: today }))
   refused: List<(List<Change>, Size, Text, Refusal)> = [
     ([], rami, "No. 7: Salt", :nothing_to_draw_on),
     ([bought, pause], rami, "No. 7: Salt", :paused_today),

@@ -96,7 +96,7 @@ test "the Pause form names just the issues that saving sends into the pause that
   var rng = random.new(each(0..24))
   (first, second) = (draw_pause(edit rng), draw_pause(edit rng))
   dates = List.filled_by(4, _ => shifted(today, rng.below(150))).sorted()
-  changes = [Change.drop_issue(2), :drop_issue(1), :person(3, :set_pause(first))]
+  changes = [Change.drop_issue(2), :drop_issue(1), :person(3, :add_pause(first))]
     + dates.map(date => Change.plan_issue("", date))
 
   tab = open_mina("/people/3", changes: changes)

@@ -134,7 +134,7 @@ pub view PauseForm(id: PersonId) {
   var until: Date? = @present?.until
   live typed = @from.map(first => Pause { from: first, until: @until })
 
-  fn save() { forms.save(:person(id, :set_pause(@typed else return))) }
+  fn save() { forms.save(:person(id, :add_pause(@typed else return))) }
 
   <FormDialog title="Pause {store.register.name_of(id)}" button="Save" on.save={save()}>
     <p class="muted">

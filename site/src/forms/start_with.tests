@@ -61,7 +61,7 @@ test "the offer names the latest issue that has been mailed, and only if it coul
   situations: List<(List<Change>, Size, List<Text>)> = [
     ([], 4, []),
     ([:count_shelf(0, 0)], rami, []),
-    ([:person(rami, :set_pause(Pause { from: today, until: today }))], rami, []),
+    ([:person(rami, :add_pause(Pause { from: today, until: today }))], rami, []),
     ([:mail_issue(1, day("2027-04-01")), purchase(rami, 4)], rami, ["Start with No. 7"]),
     ([rain], rami, ["Start with No. 8"]),
     ([rain, :count_shelf(1, 0)], rami, []),

@@ -24,7 +24,7 @@ pub type PersonChange =
   | cancel_move(from: Date)
   | add_season(Season)
   | remove_season(first: Month)
-  | set_pause(Pause)
+  | add_pause(Pause)
   | end_pause
   | refund(purchase: Size)
   | correct(purchase: Size, from: IssueCount, to: IssueCount)  // The daybook tells both numbers.
@@ -34,11 +34,15 @@ pub type PersonChange =
   | legacy_resume
   // And this one, which erases the moves between its date and the day that it was entered.
   | legacy_move(Move)
+  // And this one, which replaces every pause from its first day on, even those that it doesn't
+  // meet.
+  | legacy_set_pause(Pause)
 
 pub PersonChange is Json {
   legacy_pause as "pause"
   legacy_resume as "resume"
   legacy_move as "move"
+  legacy_set_pause as "set_pause"
 }
 
 pub type Change =

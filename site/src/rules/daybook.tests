@@ -96,6 +96,16 @@ test "an older daybook's move still erases a later one, and today's doesn't" {
   expect register.people[0].whereabouts?.home_on(day("2027-03-01")) == home
 }
 
+test "an older daybook's past pause still cancels a later one, and today's doesn't" {
+  (kind, figures) = each((`"set_pause"`, (4, 2, 2)), (`"add_pause"`, (4, 1, 3)))
+  account = read_after_mina([
+    `{"person":[0,{` + kind + `:{"from":"2027-02-10","until":"2027-02-25"}}]}`,
+    `{"person":[0,{` + kind + `:{"from":"2026-12-01","until":"2026-12-15"}}]}`,
+    `{"mail_issue":[1,"2027-02-20"]}`,
+  ]).register.people[0].account
+  expect (account.bought(), account.fulfilled(), account.owed()) == figures
+}
+
 test "an older daybook's closing still uses what was recorded after its date" {
   plans: List<Text> = [`{"plan_issue":["","2027-01-05"]}`, `{"plan_issue":["","2027-01-06"]}`]
   first: List<Text> = [

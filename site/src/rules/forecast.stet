@@ -32,7 +32,7 @@ pub fn no_longer_skipped(
   today: Date,
 ) -> List<IssueId> {
   var changed = copy register
-  changed.apply(:person(reader, :set_pause(pause)), today) catch _ { return [] }
+  changed.apply(:person(reader, :add_pause(pause)), today) catch _ { return [] }
   upcoming(changed, today)
     .filter(mailing => mailing.parcel_for(reader)?.has_new_issue() == true)
     .filter(mailing => register.people[reader].is_paused(mailing.date))

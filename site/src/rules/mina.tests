@@ -57,7 +57,7 @@ pub fn mina() -> Daybook {
     :buy(Order { reader: 3, payer: :known(3), issues: 3 }),
     :buy(Order { reader: 4, payer: :known(4), issues: 1 }),
     :person(0, :add_season(ehden)),
-    :person(3, :set_pause(Pause { from: day("2027-02-15"), until: day("2027-04-30") })),
+    :person(3, :add_pause(Pause { from: day("2027-02-15"), until: day("2027-04-30") })),
     :plan_issue("Salt", day("2026-10-01")),
     :plan_issue("Rain", day("2027-04-01")),
     :plan_issue("Stairs", day("2027-07-01")),

@@ -44,7 +44,7 @@ test "a gift's card goes in its first copy, and one's own subscription has none"
 test "a pause includes its first and last days" {
   var person = reader_with([(nour, 4)])
   february = Pause { from: day("2027-02-01"), until: day("2027-02-28") }
-  person.apply(:set_pause(february), day("2027-01-08"))
+  person.apply(:add_pause(february), day("2027-01-08"))
   dates = ["2027-01-31", "2027-02-01", "2027-02-28", "2027-03-01"]
   expect dates.map(date => parcel_for(person, date: date) is none) == [false, true, true, false]
 }

@@ -24,26 +24,39 @@ pub fn Pause.covers(self, date: Date) -> Bool {
   @from <= date and not @is_over(date)
 }
 
-// From `since` on, this is the reader's pause, in place of any that was noted before it.
-pub data PauseNote { since: Date, pause: Pause? }
+pub fn Pause.overlaps(self, other: Pause) -> Bool {
+  claim result == any date: Date { @covers(date) and other.covers(date) }
+
+  first = max(@from, other.from)
+  @covers(first) and other.covers(first)
+}
+
+// A pause as it was entered. If it has been ended or replaced, it doesn't count from that day on.
+pub data PauseNote { pause: Pause, ended_on: Date? = none }
+
+fn PauseNote.covers(self, date: Date) -> Bool {
+  @pause.covers(date) and not (@ended_on is some(day) and day <= date)
+}
+
+fn PauseNote.ended_by(self, date: Date) -> PauseNote {
+  PauseNote { pause: @pause, ended_on: min(@ended_on else date, date) }
+}
 
 pub data Person {
   contact: Contact,
   whereabouts: Whereabouts? = none,  // Someone who only gives gifts has none.
-  pause_notes: List<PauseNote> = [],
+  pauses: List<PauseNote> = [],
   account: Account = Account(),
 }
 
 pub fn Person.is_reader(self) -> Bool { @whereabouts is not none }
 
-pub fn Person.is_paused(self, date: Date) -> Bool {
-  @pause_notes.last_where(note => note.since <= date)?.pause is some(pause) and pause.covers(date)
-}
+pub fn Person.is_paused(self, date: Date) -> Bool { @pauses.any(note => note.covers(date)) }
 
 // The latest pause, if it's running on this date or is still to come.
 pub fn Person.pause_from(self, date: Date) -> Pause? {
-  pause = try @pause_notes.last()?.pause
-  if pause.is_over(date) { none } else { pause }
+  latest = try @pauses.last()
+  if latest.ended_on is not none or latest.pause.is_over(date) { none } else { latest.pause }
 }
 
 pub fn Person.relies_on(self, shop: ShopId, date: Date) -> Bool {
@@ -68,10 +81,14 @@ pub spec fn issues_gained(person: Person, change: PersonChange) -> Int {
 }
 
 // An issue can be closed after it went out, so the days that have passed stay as they were, unless
-// a pause is dated back over them.
+// a pause is dated back over them, or over an earlier day of the pause that they belong to.
 pub spec fn is_paused_after(person: Person, change: PersonChange, today: Date, date: Date) -> Bool {
   match change {
-    :set_pause(pause) if date >= today or date >= pause.from =>
+    :add_pause(pause) if date >= today or pause.from <= date <= (pause.until else date) =>
+      pause.from <= date <= (pause.until else date)
+    :add_pause(pause) if date >= pause.from =>
+      person.pauses.any(note => note.covers(date) and not note.pause.overlaps(pause))
+    :legacy_set_pause(pause) if date >= today or date >= pause.from =>
       pause.from <= date <= (pause.until else date)
     :end_pause if date >= today => false
     :legacy_pause(pause) => pause.from <= date <= (pause.until else date)
@@ -104,7 +121,7 @@ pub fn Person.apply(edit self, change: PersonChange, today: Date) {
   }
 
   // No new pause reaches past a day on which the reader was back, to cancel their days away since.
-  claim if succeeds and change is :set_pause(Pause { until: some(last), .. }) {
+  claim if succeeds and change is :add_pause(Pause { until: some(last), .. }) {
     every back: Date {
       every away: Date {
         if last <= back < away < today and not (old self).is_paused(back) {
@@ -150,12 +167,23 @@ pub fn Person.apply(edit self, change: PersonChange, today: Date) {
     :cancel_move(from) => @change_places(:unknown, places => places.cancel_move(from, today))
     :add_season(season) => @change_places(:seasons_overlap, places => places.add_season(season))
     :remove_season(first) => @change_places(:unknown, places => places.remove_season(first))
-    :set_pause(pause) | :legacy_pause(pause) if pause.is_over(pause.from) =>
-      fail Refusal.pause_backwards
-    :set_pause(pause) => @pause_notes.push(PauseNote { since: min(pause.from, today), pause })
-    :end_pause => @pause_notes.push(PauseNote { since: today, pause: none })
-    :legacy_pause(pause) => @pause_notes = [PauseNote { since: pause.from, pause }]
-    :legacy_resume => @pause_notes = []
+    :add_pause(pause) | :legacy_set_pause(pause) | :legacy_pause(pause)
+      if pause.is_over(pause.from) => fail Refusal.pause_backwards
+    :add_pause(pause) => {
+      @pauses = @pauses.map(
+        note => note.ended_by(
+          if note.pause.overlaps(pause) { min(pause.from, today) } else { today }
+        )
+      )
+      @pauses.push(PauseNote { pause })
+    }
+    :end_pause => @pauses = @pauses.map(note => note.ended_by(today))
+    :legacy_set_pause(pause) => {
+      @pauses = @pauses.map(note => note.ended_by(min(pause.from, today)))
+      @pauses.push(PauseNote { pause })
+    }
+    :legacy_pause(pause) => @pauses = [PauseNote { pause }]
+    :legacy_resume => @pauses = []
     :refund(purchase) => if not @account.refund(purchase) { fail Refusal.nothing_to_refund }
     :correct(purchase, from, to) => @account.correct(purchase, from, to)
     :mark_copy(issue, fate) => if not @account.mark(issue, fate, today) {

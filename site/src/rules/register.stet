@@ -510,12 +510,12 @@ fn Register.buy_and_send(edit self, order: Order, issue: IssueId, today: Date) {
   claim if succeeds { is_paid_by(order, old self, self, today) }
   claim @people.size >= old @people.size and every id, person in old @people {
     keeps_origins(person.account.purchases, @people[id].account.purchases)
-      and @people[id].pause_notes == person.pause_notes
+      and @people[id].pauses == person.pauses
       and (id == order.reader or identical(@people[id], person))
   }
 
   claim every id in old @people.size..@people.size {
-    @people[id].account.purchases.is_empty() and @people[id].pause_notes.is_empty()
+    @people[id].account.purchases.is_empty() and @people[id].pauses.is_empty()
   }
 
   claim if succeeds {

@@ -69,7 +69,7 @@ test "six months from the end of a long month is the end of a short one" {
 test "a pause can't end before it begins" {
   var register = three_readers()
   backwards = Pause { from: today, until: day("2027-01-07") }
-  expect register.apply(:person(0, :set_pause(backwards)), today) fails :pause_backwards
+  expect register.apply(:person(0, :add_pause(backwards)), today) fails :pause_backwards
 }
 
 type Who = Int where 0 <= it <= 2
@@ -136,7 +136,7 @@ test "the register agrees with a pile of tickets for each reader" (steps: List<S
         models[id].is_paused = not models[id].is_paused
         pause = Pause { from: today, until: none }
         register.apply(
-          :person(id, if models[id].is_paused { :set_pause(pause) } else { :end_pause }),
+          :person(id, if models[id].is_paused { :add_pause(pause) } else { :end_pause }),
           today,
         )
       }

@@ -17,7 +17,7 @@ test "a back issue that can't be sent says why, and changes nothing" {
   refused: List<(List<Change>, Change, Refusal)> = [
     ([], :send_back_issue(rami, 0), :nothing_to_draw_on),
     (
-      [bought, :person(rami, :set_pause(Pause { from: today, until: today }))],
+      [bought, :person(rami, :add_pause(Pause { from: today, until: today }))],
       :send_back_issue(rami, 0),
       :paused_today,
     ),

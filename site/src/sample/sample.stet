@@ -107,13 +107,13 @@ fn news(today: Date) -> List<(Int, Change)> {
     (-240, about("Fadi Nassar", :mark_copy(2, :lost))),
     (
       -200,
-      about("Elias Rizk", :set_pause(Pause { from: from(today, -200), until: from(today, -100) })),
+      about("Elias Rizk", :add_pause(Pause { from: from(today, -200), until: from(today, -100) })),
     ),
     (-45, about("Hala Chamoun", :add_season(away))),
     (-30, about("Karim Mansour", :add_move(Move { from: from(today, 30), to: marseille }))),
     (
       -20,
-      about("Ziad Fakhoury", :set_pause(Pause { from: from(today, -20), until: from(today, 40) })),
+      about("Ziad Fakhoury", :add_pause(Pause { from: from(today, -20), until: from(today, 40) })),
     ),
     (-3, about("Dima Saab", :mark_copy(4, :lost))),
   ]

@@ -68,7 +68,7 @@ test "an issue that's closed late skips a reader whose pause has since been ende
   is_ended = each(true, false)
   tab = open_mina(
     "/people/3",
-    changes: if is_ended { [] } else { [:person(3, :set_pause(february))] },
+    changes: if is_ended { [] } else { [:person(3, :add_pause(february))] },
   )
   if is_ended {
     tab.click("End the pause")

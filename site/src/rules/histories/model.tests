@@ -267,9 +267,9 @@ fn Member.apply(edit self, change: PersonChange, today: Date) {
       if @season_by_month.get(first)?.first != first { fail Refusal.unknown }
       @season_by_month.retain((_, season) => season.first != first)
     }
-    :set_pause(pause) | :legacy_pause(pause) => {
+    :add_pause(pause) | :legacy_set_pause(pause) | :legacy_pause(pause) => {
       if pause.until is some(last) and last < pause.from { fail Refusal.pause_backwards }
-      @end_pause(today)
+      @end_pause(if change is :add_pause(_) { today } else { min(pause.from, today) })
       for edit days in @days_away {
         if days.any(date => is_within(date, pause)) { days.retain(date => date < pause.from) }
       }

@@ -133,7 +133,7 @@ fn Publisher.change_of_member(edit self, model: Model, member: Member) -> Person
   date = @date(model)
   month = @rng.between(1, 12)
   lost = member.copies.keys().filter(issue => member.copies[issue] == :lost)
-  match @rng.below(20) {
+  match @rng.below(22) {
     0 => :set_contact(@contact())
     1..=3 => {
       taken = if @rng.chance(0.2) { @rng.choice(member.moves.keys()) } else { none }
@@ -144,8 +144,11 @@ fn Publisher.change_of_member(edit self, model: Model, member: Member) -> Person
     5..=7 =>
       :add_season(Season { first: month, last: @rng.between(1, 12), to: @destination(model) })
     8 => :remove_season(member.season_by_month.get(month)?.first else month)
-    9 => :set_pause(Pause { from: date, until: if @rng.chance(0.5) { @date(model) } else { none } })
-    10 => :set_pause(Pause { from: shifted(date, -@rng.below(60)), until: date })
+    9 => :add_pause(Pause { from: date, until: if @rng.chance(0.5) { @date(model) } else { none } })
+    10 => {
+      pause = Pause { from: shifted(date, -@rng.below(60)), until: date }
+      if @rng.chance(0.2) { :legacy_set_pause(pause) } else { :add_pause(pause) }
+    }
     11 if @rng.chance(0.7) => :end_pause
     11 => if @rng.chance(0.5) {
       :legacy_resume
@@ -154,6 +157,10 @@ fn Publisher.change_of_member(edit self, model: Model, member: Member) -> Person
     }
     12 => :refund(@id_below(member.receipts.size))
     13..=14 => :mark_copy(@rng.choice(lost) else 0, Fate.all[@rng.below(3)])
+    15..=16 => {
+      first = shifted(@today, -@rng.between(20, 120))
+      :add_pause(Pause { from: first, until: shifted(first, @rng.below(20)) })
+    }
     else => :mark_copy(@rng.choice(member.copies.keys()) else 0, :lost)
   }
 }

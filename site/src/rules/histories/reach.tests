@@ -105,7 +105,7 @@ fn cases_in(before: Model, change: Change, after: Model, today: Date) -> List<(H
       ),
       (:move_on_the_date_of_another, before.members[id].moves.has(move.from)),
     ]
-    :person(id, :set_pause(pause)) => {
+    :person(id, :add_pause(pause)) => {
       (was, now) = (before.members[id], after.members[id])
       day_after = pause.until?.plus_days(1) else return []
       [
