@@ -66,7 +66,7 @@ Entries that an earlier version saved keep their old meaning, so they're excepti
 Three more rules are proved as far as Stet's experimental model of a page goes:
 
 - The page never saves a new closing, move, pause or replacement of those old kinds.
-- The register is restored or erased only after a yes to a question. It isn't proved that the question names what's erased, and one that's left open while another tab works can be wrong (REVIEWS.md, bug 2).
+- The register is restored or erased only after a yes to a question. That the question names what's erased, and that a yes erases nothing if the register has changed since, are only tested.
 - An entry is undone only after a yes, or a click on a toast's button. That it's the entry which was named is only tested.
 
 ### Only tested
@@ -76,6 +76,7 @@ Besides what's named above, that's gift cards (before and after a correction), w
 - **rules/histories/** takes the daybook and a plain model through generated histories of 300 changes. They have every kind of change, up to three bookshops, passing days, backdating and undo. After each change, the two have to agree on any refusal, on the accounts, purchases and issues, and on the parcels, lists, notes and print run of every closed and planned issue, on whom a closing says that it leaves out, and on the shelves, each day's copies, lists and notes, and the issue that a purchase can start with. reach.tests checks that the histories meet the hard cases. The model was written from this page and with the code in view, so both could share a misreading of the brief.
 - **paperwork/printing.tests** prints an issue's and a day's lists, labels and notes for 300 readers or more, and expects every name, at the width of an A4 sheet, and prints each of an issue's with a very long word in every field. It uses Chromium's print styles, so nothing tests page breaks.
 - **test/print_button.mjs** clicks the built page's Print button in Chromium, and expects all 120 or more readers in the PDF, each with their address, for a preview, a closed issue and a day. It also prints from outside the page, as Ctrl+P does. slow/print_huge_list.mjs does both for 10,100 readers, and is run by hand.
+- **backups.tests** asks both questions that erase, with nothing, a register or damaged text saved, while another tab saves each of seven things, heard or not. It expects a yes to erase only if nothing differs.
 - **screens/delays.tests** draws schedules with overdue issues, and expects each issue's heading and its Reschedule form to agree with the forecast.
 - **forms/pauses.tests** draws pauses and schedules, and expects the Pause form to name just the issues that saving then promises within the old pause.
 - The other page tests read back figures that were worked out by hand.
@@ -140,6 +141,7 @@ Where the request was silent:
 - Issues close in order. Planning and rescheduling can look any distance ahead, and only closing is held to six months. A delay that overtakes the following issue moves all the later ones by as many days. If the next issue is overdue, it's forecast as going out today, and that delay can move the later ones' forecasts too.
 - A closed issue keeps the addresses that it had, but shows people's present names and contact details.
 - A name that's already in the register has to be confirmed as someone else's, and a gift is otherwise from the person who has it. People are never deleted, and a bookshop can be dropped only when no reader picks up there.
+- If the register has changed in any tab since you were asked about starting over or restoring a backup, a yes erases nothing. The page says why, and you can ask again. It goes by what the register holds, so a change that has been undone again doesn't count. It can't see changes that another tab has failed to save.
 - If two tabs edit the same details at once, the later save wins, with all the fields that its form showed.
 - In the CSV, a phone number that a spreadsheet would alter has a `'` before it.
 - No money is recorded. A purchase is of 1 to 99 issues, and a refund takes its unused ones off those bought.

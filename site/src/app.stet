@@ -2,6 +2,7 @@
 import calls { CallError }
 import widgets/dialog
 import widgets/toasts
+import ./backups
 import ./rules/daybook { Daybook }
 import ./screens/desk
 import ./screens/entries
@@ -17,7 +18,10 @@ import ./screens/shops
 import ./store
 
 // Replacing the register can't be undone, so no screen may do it without asking.
-claim before store.replace_all(_) { dialog.confirm returned true }
+claim before store.replace_all(_, _) { dialog.confirm returned true }
+
+// Nor by a question of its own, which might not notice that the register had changed meanwhile.
+claim never uses store.replace_all except [backups.ask_to_replace]
 
 // Nor is there a redo. So an entry goes only after a yes, or by the toast that names it.
 claim before Daybook.undo(_, _) {

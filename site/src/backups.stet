@@ -31,33 +31,42 @@ task ask_to_restore {
 
   backup = copy (@chosen else return)
   question = "Restore this backup of {backup.register.magazine.name}?"
-  if await dialog.confirm(
-    question,
-    detail: what_is_lost(),
-    accept: "Restore",
-    is_destructive: true,
-  ) {
-    store.replace_all(backup)
-    router.push("/")
-  }
-
+  _ = await ask_to_replace(backup, question, "Restore")
   @chosen = none
 }
 
 pub action start_afresh() {
   skip if running
 
-  question = "Start an empty register?"
-  if await dialog.confirm(
-    question,
-    detail: what_is_lost(),
-    accept: "Erase and start",
-    is_destructive: true,
-  ) {
-    store.replace_all(Daybook())
-    router.push("/")
+  if await ask_to_replace(Daybook(), "Start an empty register?", "Erase and start") {
     forms.open(:magazine)
   }
+}
+
+// The snapshot is taken before the question, so a yes can't erase what it wasn't about. Returns
+// whether the register was replaced.
+fn ask_to_replace(replacement: Daybook, question: Str, accept: Str) -> Bool {
+  seen = store.snapshot()
+  if not await dialog.confirm(
+    question,
+    detail: what_is_lost(),
+    accept: accept,
+    is_destructive: true,
+  ) {
+    return false
+  }
+
+  if not store.replace_all(replacement, seen) {
+    toasts.show(
+      "The register has changed since you were asked, so it wasn't erased. Check it, and try again.",
+      kind: :warning,
+      duration: 15s,
+    )
+    return false
+  }
+
+  router.push("/")
+  true
 }
 
 fn what_is_lost() -> Text {

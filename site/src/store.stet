@@ -81,9 +81,21 @@ pub fn undo(bookmark: Bookmark, text: Str) {
   }
 }
 
-pub fn replace_all(replacement: Daybook) {
+// The register as it stands. It takes both parts, since the text may be unreadable, and the daybook
+// may have changes that couldn't be saved.
+pub type Snapshot { text: Text?, daybook: Daybook? }
+
+pub fn snapshot() -> Snapshot {
+  @saved.read_again()  // A tab that was frozen hasn't heard of the others' saves.
+  Snapshot { text: Storage.get(:unsent, storage_key), daybook: @saved.found }
+}
+
+// Returns false, and erases nothing, if the register is no longer the one that was `seen`.
+pub fn replace_all(replacement: Daybook, seen: Snapshot) -> Bool {
+  if snapshot() != seen { return false }
   offer_undo.stop()
   @saved.set(replacement)
+  true
 }
 
 // If what's saved can't be read, this gives it untouched, since someone may be able to mend it.
