@@ -74,15 +74,17 @@ export async function withTab(site, use) {
   try {
     const { targetId } = await send("Target.createTarget", { url: "about:blank" })
     const { sessionId } = await send("Target.attachToTarget", { targetId, flatten: true })
+    await send("Page.enable", {}, sessionId)
     const run = async expression =>
       (await send("Runtime.evaluate", { expression, returnByValue: true }, sessionId)).result.value
     const button = label =>
-      `[...document.querySelectorAll("button")].find(it => it.innerText.trim() == "${label}")`
+      `[...document.querySelectorAll("button, a")].find(it => it.innerText.trim() == "${label}")`
     const waitFor = label => until(label, () => run(`!!${button(label)}`))
 
     await use({
       run,
       waitFor,
+      runOnEveryLoad: source => send("Page.addScriptToEvaluateOnNewDocument", { source }, sessionId),
       async visit(address) {
         await run("document.body.replaceChildren()")
         await send("Page.navigate", { url: `http://127.0.0.1:${server.address().port}${address}` }, sessionId)

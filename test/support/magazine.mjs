@@ -1,4 +1,4 @@
-// A magazine with a crowd of courier readers, for the scripts that print its packing lists.
+// A magazine with a crowd of courier readers, for the scripts that drive the built page.
 import assert from "node:assert/strict"
 import { textOf } from "./pdf.mjs"
 
