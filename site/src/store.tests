@@ -2,8 +2,10 @@
 // computer to sleep, which is left to test/waking.mjs, but the page is just as far behind at
 // midnight.
 import clock { FakeClock }
-import test_tabs { BrowserTab, wait }
-import ./browsing { open_mina }
+import test_tabs { BrowserTab, css, open_tab, wait }
+import ./browsing { balance, open_mina }
+import ./rules/dates { day }
+import ./rules/whereabouts { Move }
 
 with test_tabs, Clock = FakeClock()
 
@@ -26,4 +28,92 @@ test "a purchase that's saved five seconds after midnight has the new date" {
   pass_midnight()
   tab.click("Save")
   expect last_entry_date(tab) == "2027-03-02"
+}
+
+test "every way of saving dates its entry by the clock" {
+  (address, clicks) = each<(Str, List<Text>)>(
+    ("/", ["Declare a double number"]),
+    ("/", ["Reschedule", "Save"]),
+    ("/", ["Close No. 8", "Close the issue"]),
+    ("/issues", ["Plan an issue", "Add to the plan"]),
+    ("/people/0", ["Record No. 7 as lost"]),
+    ("/people/0", ["Refund 3"]),
+    ("/people/0", ["Remove"]),
+    ("/people/0", ["Add issues", "Save"]),
+    ("/people/0", ["Change address", "Save"]),
+    ("/people/0", ["Pause", "Save"]),
+    ("/people/3", ["End the pause"]),
+    ("/settings", ["Edit", "Save"]),
+  )
+  start_late_on("2027-03-01")
+  tab = open_mina(address)
+  for at, label in clicks {
+    if at == clicks.size - 1 { pass_midnight() }
+    tab.click(label)
+  }
+
+  expect last_entry_date(tab) == "2027-03-02"
+}
+
+test "an entry is judged by the day on which it's saved" {
+  start_late_on("2027-04-30")
+  tab = open_mina("/people/3", changes: [:mail_issue(1, day("2027-03-01"))])
+  tab.click("Send a back issue")
+  expect tab.is_visible(Refusal.paused_today.message)
+  pass_midnight()
+  tab.click("Send it")
+  expect balance(tab) == "3 2 1"
+}
+
+test "a move that took effect at midnight can't be canceled" {
+  start_late_on("2027-03-01")
+  move = Move { from: day("2027-03-02"), to: :pickup(0) }
+  tab = open_mina("/people/0", changes: [:person(0, :add_move(move))])
+  pass_midnight()
+  tab.click("Cancel the move")
+  expect tab.texts(css(".addresses li"))[0] == "Usually Bookshop pickup: Waraq, Rue Gouraud"
+}
+
+test "every form starts from the real date, and keeps its date while it's open" {
+  set_time_limit(120s)
+  (address, button, field, date) = each(
+    ("/people/0", "Pause", "First day", "2027-09-17"),
+    ("/people/0", "Change address", "From", "2027-09-17"),
+    ("/", "Close No. 8", "Mailing date", "2027-09-17"),
+    ("/", "Reschedule", "Expected date", "2027-09-17"),
+    ("/issues", "Plan an issue", "Expected date", "2027-12-17"),
+  )
+  start_late_on("2027-09-16")
+  tab = open_mina(address)
+  pass_midnight()
+  tab.click(button)
+  expect tab.value(field) == date
+  wait(25h)
+  expect tab.value(field) == date
+}
+
+test "a form on the untouched sample stays open overnight too" {
+  tab = open_tab("/people/0")
+  tab.click("Pause")
+  wait(16h)
+  expect tab.value("First day") == "2027-03-01"
+}
+
+test "a giver's first address, whose form has no date, is from the day on which it's saved" {
+  start_late_on("2027-03-01")
+  tab = open_mina("/people/5")
+  tab.click("Make them a reader")
+  tab.type("Street and building", "Rue Monot")
+  tab.type("Town or district", "Achrafieh")
+  pass_midnight()
+  tab.click("Save")
+  expect tab.is_visible("From Mar 2, 2027, Teta's copies go to Achrafieh.")
+}
+
+test "a backup is named for the real date" {
+  start_late_on("2027-03-01")
+  tab = open_mina("/settings")
+  pass_midnight()
+  tab.click("Download a backup")
+  expect tab.downloads()[0].name == "issues-owed-2027-03-02.json"
 }
