@@ -4,7 +4,7 @@ A subscription register for a magazine that publishes when it can, and so sells 
 
     stet run --watch    # serves it at http://127.0.0.1:8080 (needs Node 22.15 or later)
     stet test           # some tests need Chromium
-    stet test --scripts # also prints the built page to PDFs
+    stet test --scripts # also drives the built page
     stet prove
     stet release        # writes the site to site/dist
 
@@ -77,6 +77,7 @@ Besides what's named above, that's gift cards (before and after a correction), w
 - **paperwork/printing.tests** prints an issue's and a day's lists, labels and notes for 300 readers or more, and expects every name, at the width of an A4 sheet, and prints each of an issue's with a very long word in every field. It uses Chromium's print styles, so nothing tests page breaks.
 - **test/print_button.mjs** clicks the built page's Print button in Chromium, and expects all 120 or more readers in the PDF, each with their address, for a preview, a closed issue and a day. It also prints from outside the page, as Ctrl+P does. slow/print_huge_list.mjs does both for 10,100 readers, and is run by hand.
 - **backups.tests** asks both questions that erase, with nothing, a register or damaged text saved, while another tab saves each of seven things, heard or not. It expects a yes to erase only if nothing differs.
+- **store.tests** acts five seconds after midnight, and expects entries, refusals and forms to go by the new date. test/waking.mjs does the like after a sleep, which it simulates by moving the built page's clock.
 - **screens/delays.tests** draws schedules with overdue issues, and expects each issue's heading and its Reschedule form to agree with the forecast.
 - **forms/pauses.tests** draws pauses and schedules, and expects the Pause form to name just the issues that saving then promises within the old pause.
 - The other page tests read back figures that were worked out by hand.
@@ -133,7 +134,8 @@ Where the request was silent:
 - A renewal note goes with each copy that leaves one issue or none. It's for whoever paid for the end of the subscription, so a giver isn't asked if another purchase follows theirs.
 - The mailing date is the day that the parcels went. A purchase or a loss that was recorded after it waits for the next parcel, so a double costs one issue if only one had been bought by then. The Close form names each reader whose copy or replacement that leaves out.
 - **A late closing can't look back at everything.** Refunds, seasonal addresses, bookshops' orders and spares count as they stand when it's entered, and a bookshop that has since been dropped can still be listed. It sees only what's left after back issues, as it does after refunds, even if they went after its mailing date.
-- Purchases and losses are dated by the computer's clock. If a wrong clock dates a purchase in the future, the reader's later purchases wait behind it until that day, or until it's refunded.
+- Each entry is dated, and judged, by the computer's date when you save it. A form that starts with today's date starts with the real one, and a date that's already in a field stays. What's on the screen can be up to a minute behind after midnight or after the computer wakes, until you open a form or save.
+- If a wrong clock dates a purchase in the future, the reader's later purchases wait behind it until that day, or until it's refunded.
 - The mailing date decides who is paused and which address is used. A seasonal address wins over the usual one, even after a move. Moving abroad costs no issues. The issues that a pause skips aren't sent later, unless you send them as back issues.
 - The address form names each later move that has already taken effect, with its date and address, and says that it still stands. One that only mended a spelling counts too, so replace it by a move with its own date.
 - From today on, a reader has one pause at a time. If one is running or planned, the Pause form gives its dates, says that saving replaces it, and names each planned issue within it that they'd then be sent.

@@ -9,7 +9,7 @@ import ./rules/daybook { Daybook }
 import ./store
 
 pub fn download() {
-  Files.download(File([store.saved_text()], "issues-owed-{store.today}.json"))
+  Files.download(File([store.saved_text()], "issues-owed-{store.check_the_date()}.json"))
 }
 
 var chosen: Daybook? = none

@@ -15,10 +15,15 @@ import ./story
 
 const storage_key = "daybook"
 
+// This is for drawing, and can be behind. Code that acts on the date calls `check_the_date`.
 pub var today = local_today()
 
+// If the sample followed the date, it would be rewritten at midnight under any form that's open.
+var opened_on = @today
+
 // In the area `:unsent`, a save survives a browser that's killed, as it is by a power cut.
-live saved = storage.slot(storage_key, sample.shurfa(@today), area: :unsent, shows_notice: false)
+live saved =
+  storage.slot(storage_key, sample.shurfa(@opened_on), area: :unsent, shows_notice: false)
 
 pub live is_unreadable = @saved.is_unreadable
 pub live has_save_failed = @saved.has_failed
@@ -41,18 +46,25 @@ pub fn mailing_of(id: IssueId) -> Mailing? {
 
 fn local_today() -> Date { locale.local_date(Clock.now()) else time.date(Clock.now()) }
 
-// A page that's left open overnight mustn't date its entries yesterday.
+// Returns the computer's date, and brings the screen up to it.
+pub fn check_the_date() -> ignorable Date {
+  @today = local_today()
+  @today
+}
+
+// A page that's left open overnight mustn't go on showing yesterday. Timers stand still while the
+// computer sleeps, so this can be a minute late.
 task follow_the_date {
   loop {
     await sleep(1m)
-    @today = local_today()
+    check_the_date()
   }
 }
 
 // Saves a change and offers to undo it, or fails with the reason that it was refused.
 pub fn record(change: Change) {
   if @is_unreadable { fail Refusal.unreadable }
-  date = @today
+  date = check_the_date()
   @saved.change(it => it.record(change, date))
   offer_undo(story.tell(@register, change), @daybook.bookmark())
 }

@@ -40,6 +40,7 @@ task forget_rewound_form {
 }
 
 pub fn open(form: Form) {
+  store.check_the_date()
   @opened = (form, store.daybook.bookmark())
   @problem = ""
 }

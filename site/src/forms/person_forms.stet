@@ -60,7 +60,10 @@ pub view MoveForm(id: PersonId) {
 
   fn save() {
     to = @draft.finish() catch mistake { return forms.complain(mistake.message) }
-    forms.save(:person(id, :add_move(Move { from: @from else return, to })))
+
+    // A giver's first address has no field for its date.
+    first_day = if @whereabouts is none { store.check_the_date() } else { @from else return }
+    forms.save(:person(id, :add_move(Move { from: first_day, to })))
   }
 
   <FormDialog title="{store.register.name_of(id)}'s address" button="Save" on.save={save()}>
