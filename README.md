@@ -10,10 +10,6 @@ A subscription register for a magazine that publishes when it can, and so sells 
 
 Serve it at the top of a site, with index.html for any address that isn't a file.
 
-## An open question
-
-Should a correction be able to raise a purchase once a later one has been drawn on? It's refused today, since it would break the rule that purchases are used in turn. See "Correcting a purchase".
-
 ## Using it
 
 The first visit shows a made-up magazine to play with. **Start your own** clears it.
@@ -43,7 +39,7 @@ The rules are:
 - **Corrections** change the number of that one purchase, and nothing else in the register, not even which notes are marked as renewed. One is refused only for the reasons under "Correcting a purchase", or if the number is the same, or the purchase has been changed or removed meanwhile. A purchase that's marked as refunded can't be corrected, but that a refund leaves that mark is only tested.
 - **Late closings.** No closing charges a purchase, or replaces a loss, that was recorded after its mailing date. A purchase keeps the day that it was entered, so issues that a correction adds later can still be charged. A copy that was lost twice goes by the later day.
 - **Who gets a parcel.** A closed issue has one parcel for each reader who wasn't paused, and was still owed an issue or a replacement from on or before the mailing date, and none for anyone else. It holds one copy of the issue if they had such an issue left, and otherwise none. So overlapping gifts send no duplicate, and a reader with one issue left gets a double number. Its figures for what's charged and what's left agree with the account, and what's left includes later purchases. If a wrong clock has dated a purchase too late, the ones behind it wait too.
-- **Pauses.** A pause includes its first and last days, and only a reader's own pauses decide when they're paused. A new pause is the reader's only one from today on, and from its first day on it replaces any pause that it overlaps. It leaves alone the past days of a pause with which it shares no day. Ending a pause leaves the days that have passed as they were.
+- **Pauses.** A pause includes its first and last days, and only a reader's own pauses decide when they're paused. A new pause is the reader's only one from today on, and from its first day on it replaces any pause that it overlaps. It leaves alone the past days of a pause with which it shares no day. Ending a pause leaves the days that have passed as they were. That two pauses with no day between them are told apart is only tested.
 - **Where it goes.** Every parcel, even one of replacements alone, goes to the seasonal address for the mailing's month. Without one, it goes where the reader's latest move up to that day led, or else to their first address. Nobody has two seasonal addresses for one month.
 - **Moves** go by their dates, in whatever order they're entered. A move replaces only one with the same date, and no other change to a reader removes one, except canceling it. That closings, purchases and the like leave them alone is only tested.
 - **Lost copies.** A parcel replaces all of its reader's copies that were lost by the mailing date, no others, and none twice. Closing marks them as replaced, so they don't go again unless they're lost again. Nothing else alters a copy's state but marking that very copy, or replacing it from spares.
@@ -110,12 +106,12 @@ Where the request for these was silent:
 - It's neither a refund nor a renewal, so it brings no note and marks none as renewed. The daybook tells it with both numbers, and it can be undone.
 - A purchase that has been refunded, even in part, can't be corrected.
 
-**Two more corrections are refused, though the request didn't name them,** since each would break a rule under "Accounts":
+**Two more corrections are refused,** since each would break a rule under "Accounts":
 
 - A number below the issues that have been used of that purchase. It would be owed less than nothing, or another purchase would have to pay for its copies.
-- A higher number once a later purchase has been drawn on, since purchases are used in turn. The form says to add the missing issues as a new purchase, which does count as a renewal and, for a gift, brings a card.
+- A higher number once a later purchase has been drawn on, since purchases are used in turn and a new purchase gives the same count. The form says to add the missing issues as a new purchase, which does count as a renewal and, for a gift, brings a card.
 
-Where the request was silent:
+Also:
 
 - A refunded purchase keeps its Correct button, and the form says why it can't be corrected.
 - If two tabs correct one purchase, the later save wins, and the daybook gives the number that it really replaced. A tab that hasn't yet heard of the other's is asked to save again.
@@ -147,6 +143,38 @@ Where the request was silent:
 - If two tabs edit the same details at once, the later save wins, with all the fields that its form showed.
 - In the CSV, a phone number that a spreadsheet would alter has a `'` before it.
 - No money is recorded. A purchase is of 1 to 99 issues, and a refund takes its unused ones off those bought.
+
+## Limits
+
+These are known, and the owner has chosen to leave them. REVIEWS.md has the steps for each.
+
+Closing an issue late:
+
+- It can charge for a copy that never went, if a purchase was corrected upward after the mailing date. The Close form doesn't say so, and that issue can't then be sent from the shelf.
+- It can leave out a copy that did go, if the reader's last issues have since been refunded or used on a back issue. The Close form doesn't name them.
+- If a bookshop has since been dropped, its list has its readers' copies but not those that it had to sell.
+
+Purchases and gifts:
+
+- A purchase can't be raised once a later one has been drawn on. Add the missing issues as a new purchase.
+- A double number can block a lower number, since both of its halves count as used.
+- Raising a purchase after a double gives an issue away, if that double's second half was free.
+- A correction, or the refund of a gift that's waiting, can end a subscription with no note that says so.
+- A purchase that a wrong clock dated in the future holds up the later ones. The Close form says why, but the reader's page says that their next issue isn't planned yet.
+- A gift's card is lost with its first copy. No replacement has one, whether it goes from spares or with a closing.
+
+Pauses and plans:
+
+- A pause's first day can't be put later once it has passed, except by undoing the pause. The form says that saving replaces it, and the reader's page shows only the new dates, but a late closing still leaves them out on the days that have passed.
+- Mending a mistyped year doesn't bring back the later issues that it moved. Undo does.
+
+On the screen:
+
+- The daybook tells its past with today's issue numbers, so declaring a double can renumber an earlier entry.
+- A long seasonal address is cut off under "Where copies go", and has no form in which to read the rest.
+- A double click on **Declare a double number** declares it and takes it back, as two entries.
+- Pressing Enter twice in **New reader** also saves the next form, so the reader has bought 4 issues.
+- The browser's Find misses names that are out of view on a long packing list, which has no search of its own.
 
 ## The code
 

@@ -1,5 +1,7 @@
 # Reviews
 
+Bugs 1 to 5 have since been fixed. The owner has left the other gaps as they are, and README.md gives them under "Limits".
+
 ## January 8, 2027, at ee215c9
 
 Three bugs were seen, and none is in the new corrections. Every case starts on March 1, 2027, from the tests' magazine, Mina, unless it says otherwise. An account is given as bought, fulfilled and owed.
