@@ -135,7 +135,7 @@ pub fn Whereabouts.add_move(edit self, move: Move) {
     }
   }
 
-  // It never sends a copy to an address that the reader has since left.
+  // Each later move still takes effect on its own day.
   claim every later in old @moves {
     if later.from > move.from { @home_on(later.from) == later.to }
   }
