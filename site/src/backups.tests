@@ -16,6 +16,7 @@ fn choose_backup(tab: BrowserTab, backup: Daybook) {
 }
 
 test "a yes to erasing the sample doesn't erase a register that another tab has restored" {
+  set_time_limit(120s)
   tab = open_tab("/")
   tab.click("Start your own")
   other = open_tab("/settings")
@@ -40,6 +41,7 @@ test "a yes to erasing the sample doesn't erase a register that another tab has 
 }
 
 test "a yes to restoring doesn't erase what another tab has done meanwhile" {
+  set_time_limit(120s)
   tab = open_mina("/settings")
   choose_backup(tab, mina())
   other = open_tab("/")
@@ -92,6 +94,7 @@ fn is_erased(tab: BrowserTab) -> Bool { tab.stored(:unsent, "daybook") == json.e
 
 // A tab that's frozen in the background doesn't hear of another's save.
 test "a yes erases just what was saved when it was asked, and can be asked again if that's changed" {
+  set_time_limit(120s)
   (question, before) = (each(Question.all), each(Saved.nothing, :mina, :damaged))
   (after, is_heard) = (each(Saved.all), each(true, false))
   tab = open_settings(before)

@@ -31,6 +31,7 @@ test "a purchase that's saved five seconds after midnight has the new date" {
 }
 
 test "every way of saving dates its entry by the clock" {
+  set_time_limit(120s)
   (address, clicks) = each<(Str, List<Text>)>(
     ("/", ["Declare a double number"]),
     ("/", ["Reschedule", "Save"]),

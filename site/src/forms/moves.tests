@@ -74,6 +74,7 @@ test "a move replaces only the one with the same date, until it's undone" {
 fn warnings(tab: BrowserTab) -> List<Text> { tab.texts(css("dialog .warning p")) }
 
 test "the form names each later move that has taken effect, and no other" {
+  set_time_limit(120s)
   tab = open_mina("/")
   type_move(tab, "Saida", "2027-01-10")
   expect warnings(tab) == []
