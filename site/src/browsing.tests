@@ -22,6 +22,9 @@ pub fn open_daybook(address: Str, daybook: Daybook) -> BrowserTab {
 // The print run, and then its readers' copies, replacements, copies for sale and spares.
 pub fn print_run(tab: BrowserTab) -> Text { tab.texts(css("main .print-run dd")).join(" ") }
 
+// The print run that the open form says its issue would have.
+pub fn foretold_run(tab: BrowserTab) -> Text { tab.texts(css("dialog .print-run dd")).join(" ") }
+
 // Issues bought, fulfilled and owed.
 pub fn balance(tab: BrowserTab) -> Text { tab.texts(css(".balance dd")).join(" ") }
 
@@ -29,6 +32,20 @@ pub fn balance(tab: BrowserTab) -> Text { tab.texts(css(".balance dd")).join(" "
 pub fn column(tab: BrowserTab, number: Int) -> List<Text> {
   tab.texts(css("tbody tr > :nth-child({number})"))
 }
+
+// All that the open form says about what has been typed, whether it can be saved or not.
+pub fn messages(tab: BrowserTab) -> List<Text> { tab.texts(css("dialog .alert")) }
+
+// The sentences in which the open form warns of what saving would do.
+pub fn warnings(tab: BrowserTab) -> List<Text> { tab.texts(css("dialog .warning p")) }
+
+// What each renewal note on the screen says before its request.
+pub fn news(tab: BrowserTab) -> List<Text> {
+  tab.texts(css(".letter")).map(letter => "{letter.cut_text(" Would you").0}")
+}
+
+// The daybook as the browser has saved it.
+pub fn saved(tab: BrowserTab) -> Text { tab.stored(:unsent, "daybook") else panic("it's saved") }
 
 // What the list of issues says is on each closed issue's shelf, newest first.
 pub fn shelves(tab: BrowserTab) -> Text {
@@ -42,11 +59,11 @@ pub fn shelf_days(tab: BrowserTab) -> List<Text> {
   tab.texts(css(".shelf-days li"))
 }
 
-// Closes No. 8 from the Desk, which leads to its packing lists.
-pub fn close_no_8(tab: BrowserTab, mailed_on: Str) {
-  tab.visit("/")
-  tab.click("Close No. 8")
-  tab.type("Mailing date", mailed_on)
+// Closes the issue that's on the screen, which leads to its packing lists. Without a date, it
+// keeps the one that the form starts with.
+pub fn close_issue(tab: BrowserTab, label: Str, mailed_on: Str? = none) {
+  tab.click("Close {label}")
+  if mailed_on is some(date) { tab.type("Mailing date", date) }
   tab.click("Close the issue")
 }
 

@@ -1,6 +1,6 @@
 import messages
 import ./rules/dates { day }
-import ./rules/mina { mina, today }
+import ./rules/mina { close_rain, mina, today }
 import ./rules/whereabouts { Move }
 
 with Intl = messages.English {}
@@ -23,7 +23,7 @@ test "each change is told as it happened" {
     (:count_shelf(0, 1), "Counted 1 copy of No. 7 on the shelf."),
     (:person(0, :mark_copy(0, :lost)), "Nour's copy of No. 7 was lost."),
     (:replace_from_spares(0, 0), "Nour's copy of No. 7 was replaced from the spares."),
-    (:mail_issue(1, day("2027-02-20")), "Closed No. 8, with a print run of 18."),
+    (close_rain, "Closed No. 8, with a print run of 18."),
     (:send_back_issue(3, 1), "Sent No. 8 to Ziad from the shelf."),
     (:person(0, :correct(0, 4, 6)), "Corrected Nour's subscription from 4 to 6 issues."),
     (:person(2, :correct(1, 4, 1)), "Corrected Nour's gift to Maya from 4 to 1 issue."),

@@ -1,16 +1,16 @@
 import test_tabs { BrowserTab, css }
-import ../browsing { balance, column, open_mina, print_run, shelf_days, shelves }
+import ../browsing {
+  balance, close_issue, column, messages, open_mina, print_run, shelf_days, shelves,
+}
 import ../rules/change { Change }
 import ../rules/dates { day }
-import ../rules/mina { add_rami, purchase, rami, teta, today }
+import ../rules/mina { add_rami, close_rain, purchase, rami, teta, today }
 import ../rules/person { Pause }
 import ../rules/refusal { Refusal }
 import ../rules/shop { Shop }
 import ../rules/whereabouts { Address, Move, Season }
 
 with test_tabs
-
-const close_rain = Change.mail_issue(1, day("2027-02-20"))
 
 fn choose(tab: BrowserTab, issue: Str) {
   tab.click("Send a back issue")
@@ -56,10 +56,9 @@ test "the form says why an issue can't be sent, and saving then changes nothing"
   tab = open_mina("/people/{reader}", changes: [add_rami] + changes)
   before = balance(tab)
   choose(tab, issue)
-  expect tab.texts(css("dialog .alert")) == [reason.message]
+  expect messages(tab) == [reason.message]
   tab.click("Send it")
-  expect tab.texts(css("dialog .alert")) == [reason.message]
-    and tab.count(css("dialog .danger")) == 1
+  expect messages(tab) == [reason.message] and tab.count(css("dialog .danger")) == 1
   tab.click("Cancel")
   expect balance(tab) == before and shelf_days(tab) == []
 }
@@ -112,9 +111,7 @@ test "a lost back issue is replaced with the next closing, or from the shelf" {
   tab.click("Desk")
   expect print_run(tab) == "20 4 1 5 10"
   if each(true, false) {
-    tab.click("Close No. 8")
-    tab.type("Mailing date", "2027-03-01")
-    tab.click("Close the issue")
+    close_issue(tab, "No. 8", mailed_on: "2027-03-01")
     expect column(tab, 1)[1] == "Rami" and column(tab, 3)[1] == "No. 8 + replacement of No. 7"
     tab.visit("/people/6")
     expect balance(tab) == "4 2 2" and shelves(tab) == "10 9"

@@ -1,10 +1,9 @@
 import json
 import test_tabs { BrowserTab, css }
-import ../browsing { balance, column, open_mina, print_run }
+import ../browsing { balance, column, messages, news, open_mina, print_run, saved, undo_last }
 import ../rules/change { Change }
-import ../rules/dates { day }
 import ../rules/daybook { Daybook }
-import ../rules/mina { add_rami, mina, purchase, rami, teta, today }
+import ../rules/mina { add_rami, close_rain, mina, purchase, rami, teta, today }
 import ../rules/refusal { Refusal }
 
 with test_tabs
@@ -21,10 +20,6 @@ fn correct(tab: BrowserTab, typed: Str, row: Int = 1) {
   tab.click("Save")
 }
 
-fn messages(tab: BrowserTab) -> List<Text> { tab.texts(css("dialog .alert")) }
-
-fn saved(tab: BrowserTab) -> Text { tab.stored(:unsent, "daybook") else panic("Mina is saved") }
-
 // The text of a screen's lists, labels or notes.
 fn paperwork(tab: BrowserTab, address: Str) -> List<Text> {
   List.filled_by(3, at => {
@@ -38,12 +33,6 @@ fn row_of(tab: BrowserTab, issue: Int, name: Str) -> (Text, Text) {
   tab.visit("/issues/{issue}")
   at = column(tab, 1).find(name) else panic("they're on a list")
   (column(tab, 3)[at], column(tab, 4)[at])
-}
-
-// What each of an issue's notes says before its request.
-fn notes(tab: BrowserTab, issue: Int) -> List<Text> {
-  tab.visit("/issues/{issue}?paper=notes")
-  tab.texts(css(".letter")).map(letter => "{letter.cut_text(" Would you").0}")
 }
 
 test "a subscription is raised where it stands, and the daybook tells it and undoes it" {
@@ -62,8 +51,7 @@ test "a subscription is raised where it stands, and the daybook tells it and und
 
   tab.click("Daybook")
   expect column(tab, 1)[0] == "Corrected Nour's subscription from 4 to 6 issues."
-  tab.click("Undo the last entry")
-  tab.click("Undo it")
+  undo_last(tab)
   tab.visit("/people/0")
   expect balance(tab) == "4 1 3"
 }
@@ -75,10 +63,12 @@ test "a subscription that's lowered isn't refunded, and its note comes with its 
   expect tab.texts(css(".purchases li > div")) == ["2 issues Oct 1, 2026 · 1 left"]
   tab.click("Desk")
   expect balance(tab) == "14 5 9" and print_run(tab) == "18 3 0 5 10"
-  expect notes(tab, 1)[0] == "Dear Nour, Mina No. 8 is on its way. Your subscription ends with it."
+  tab.visit("/issues/1?paper=notes")
+  expect news(tab)[0] == "Dear Nour, Mina No. 8 is on its way. Your subscription ends with it."
   tab.visit("/issues/2")
   expect print_run(tab) == "17 2 0 5 10"
-  expect notes(tab, 0).map(note => "{note.cut(',').0}") == ["Dear Teta", "Dear Hala"]
+  tab.visit("/issues/0?paper=notes")
+  expect news(tab).map(note => "{note.cut(',').0}") == ["Dear Teta", "Dear Hala"]
 }
 
 test "a gift that hasn't begun is corrected on its card and in its giver's figures" {
@@ -103,9 +93,11 @@ test "a gift's card that has gone keeps its number, and isn't sent again" {
   correct(tab, "3")
   expect balance(tab) == "3 1 2"
   expect row_of(tab, 0, "Karim").0 == "No. 7 Gift card: 2 issues from Teta. “Come home soon”"
-  expect notes(tab, 0)[0].starts_with("Dear Teta") and tab.count(css(".notes .alert")) == 0
+  tab.visit("/issues/0?paper=notes")
+  expect news(tab)[0].starts_with("Dear Teta") and tab.count(css(".notes .alert")) == 0
   expect row_of(tab, 1, "Karim").0 == "No. 8"
-  expect notes(tab, 1)
+  tab.visit("/issues/1?paper=notes")
+  expect news(tab)
     == ["Dear Teta, Mina No. 8 is on its way. Your gift to Karim has one issue left after it."]
   tab.visit("/issues/2")
   expect print_run(tab) == "19 4 0 5 10"
@@ -119,7 +111,8 @@ test "a subscription that had ended goes on, and its old note isn't marked as re
   expect balance(tab) == "4 1 3"
   tab.click("Desk")
   expect print_run(tab) == "19 4 0 5 10" and paperwork(tab, "/issues/0") == before
-  expect notes(tab, 0)[1] == "Dear Hala, Mina No. 7 is on its way. Your subscription ends with it."
+  tab.visit("/issues/0?paper=notes")
+  expect news(tab)[1] == "Dear Hala, Mina No. 7 is on its way. Your subscription ends with it."
   expect tab.count(css(".notes .alert")) == 0
 }
 
@@ -153,12 +146,12 @@ test "a number that's blank, 0, fractional or too large is refused, and the same
 }
 
 test "the form says why a purchase can't be given that number, and saving then changes nothing" {
-  close_rain = Change.mail_issue(1, today)
+  close_today = Change.mail_issue(1, today)
   refused: List<(List<Change>, Size, Text, Refusal, Text)> = [
     ([:person(3, :refund(0))], 3, "5", :purchase_refunded, "1 1 0"),
     ([:person(3, :refund(0))], 3, "3", :purchase_refunded, "1 1 0"),
-    ([close_rain], 0, "1", :fewer_than_used, "4 2 2"),
-    ([:set_double(1, true), close_rain], 2, "3", :later_purchase_begun, "6 3 3"),
+    ([close_today], 0, "1", :fewer_than_used, "4 2 2"),
+    ([:set_double(1, true), close_today], 2, "3", :later_purchase_begun, "6 3 3"),
   ]
 
   (changes, reader, typed, reason, account) = each(refused)
@@ -174,10 +167,7 @@ test "the form says why a purchase can't be given that number, and saving then c
 }
 
 test "a closing that's entered late uses the corrected number" {
-  tab = open_mina("/issues/1", changes: [
-    :person(4, :correct(0, 1, 4)),
-    :mail_issue(1, day("2027-02-20")),
-  ])
+  tab = open_mina("/issues/1", changes: [:person(4, :correct(0, 1, 4)), close_rain])
   expect row_of(tab, 1, "Hala") == ("No. 8", "2")
 }
 

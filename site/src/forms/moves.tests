@@ -1,6 +1,6 @@
 // Moves go by their dates, in whatever order they're entered.
 import test_tabs { BrowserTab, css }
-import ../browsing { close_no_8, open_mina, undo_last }
+import ../browsing { close_issue, open_mina, undo_last, warnings }
 
 with test_tabs
 
@@ -51,7 +51,8 @@ test "a copy goes by the dates of two moves, whichever was entered first" {
     ("2027-02-19", saida),
     ("2027-02-20", lyon),
   ] {
-    close_no_8(tab, date)
+    tab.visit("/")
+    close_issue(tab, "No. 8", mailed_on: date)
     expect nours_copy(tab) == place
     undo_last(tab)
   }
@@ -64,14 +65,13 @@ test "a move replaces only the one with the same date, until it's undone" {
   move_nour(tab, "Saida", "2027-01-10")
   move_nour(tab, "Tyre", "2027-02-20")
   expect nours_copy(tab) == "Post in Lebanon: Rue Neuve, Tyre"
-  close_no_8(tab, "2027-02-19")
+  tab.visit("/")
+  close_issue(tab, "No. 8", mailed_on: "2027-02-19")
   expect nours_copy(tab) == saida
   undo_last(tab)
   undo_last(tab)
   expect nours_copy(tab) == lyon
 }
-
-fn warnings(tab: BrowserTab) -> List<Text> { tab.texts(css("dialog .warning p")) }
 
 test "the form names each later move that has taken effect, and no other" {
   set_time_limit(120s)

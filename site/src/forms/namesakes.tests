@@ -1,7 +1,7 @@
 // Wherever a person is named, a name that's taken is pointed out, and can be someone else's.
 import json
 import test_tabs { BrowserTab, css }
-import ../browsing { open_mina }
+import ../browsing { open_mina, saved }
 import ../rules/daybook { Daybook }
 import ../rules/mina { mina }
 import ./drafts
@@ -51,8 +51,7 @@ test "every form that names a person can tell them from their namesake" {
   tab.click("This is someone else")
   tab.click(button)
 
-  saved = json.decode<Daybook>(tab.stored(:unsent, "daybook") else panic("it has been saved"))
-  people = saved.register.people
+  people = json.decode<Daybook>(saved(tab)).register.people
   expect drafts.people_named(people, name).size == 2
   expect people[namesake].contact == mina().register.people[namesake].contact
   if way is :gift_to_a_reader | :gift_from_givers {

@@ -2,14 +2,13 @@
 import random { Rng }
 import test_tabs { BrowserTab, css }
 import time { Date }
-import ../browsing { balance, close_no_8, column, open_mina, print_run }
+import ../browsing { balance, close_issue, column, open_mina, print_run, warnings }
 import ../rules/change { Change }
+import ../rules/dates { shifted }
 import ../rules/mina { today }
 import ../rules/person { Pause }
 
 with test_tabs
-
-fn warnings(tab: BrowserTab) -> List<Text> { tab.texts(css("dialog .warning p")) }
 
 test "the Pause form says which pause it replaces, and which issue would then be sent" {
   set_time_limit(120s)
@@ -51,7 +50,8 @@ test "a past pause leaves a later one as it was" {
     tab.click("Save")
   }
 
-  close_no_8(tab, mailed_on)
+  tab.visit("/")
+  close_issue(tab, "No. 8", mailed_on: mailed_on)
   expect print_run(tab) == run and column(tab, 1).join(" ") == readers
   tab.visit("/people/0")
   expect balance(tab) == account
@@ -62,7 +62,8 @@ test "a pause that's cut short gives back the days after its new end" {
   tab = open_mina("/people/3")
   type_pause(tab, "2027-02-15", "2027-02-20")
   tab.click("Save")
-  close_no_8(tab, "2027-02-25")
+  tab.visit("/")
+  close_issue(tab, "No. 8", mailed_on: "2027-02-25")
   expect column(tab, 1).has("Ziad")
   tab.visit("/people/3")
   expect balance(tab) == "3 2 1"
@@ -76,13 +77,12 @@ test "a past pause ends a running one today, and leaves it the days that have pa
   tab.click("Save")
   tab.visit("/issues/1")
   expect print_run(tab) == "19 4 0 5 10"
-  close_no_8(tab, "2027-02-20")
+  tab.visit("/")
+  close_issue(tab, "No. 8", mailed_on: "2027-02-20")
   expect print_run(tab) == "18 3 0 5 10" and not column(tab, 1).has("Ziad")
   tab.visit("/people/3")
   expect balance(tab) == "3 1 2"
 }
-
-fn shifted(date: Date, days: Int) -> Date { date.plus_days(days) else panic("it's a nearby day") }
 
 // It may be over, running or still to come.
 fn draw_pause(edit rng: Rng) -> Pause {

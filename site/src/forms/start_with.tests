@@ -1,8 +1,8 @@
 import test_tabs { BrowserTab, css, open_tab }
-import ../browsing { balance, column, open_mina, print_run, shelf_days, shelves }
+import ../browsing { balance, close_issue, column, open_mina, print_run, shelf_days, shelves }
 import ../rules/change { Change }
 import ../rules/dates { day }
-import ../rules/mina { add_rami, purchase, rami, today }
+import ../rules/mina { add_rami, close_rain, purchase, rami, today }
 import ../rules/person { Contact, Pause }
 import ../rules/refusal { Refusal }
 
@@ -75,7 +75,7 @@ test "the offer names the latest issue that has been mailed, and only if it coul
 
 test "a purchase that starts with a double pays two issues for it, or its only one" {
   (issues, account, notes) = each(("1", "2 2 0", 1), ("4", "5 3 2", 0))
-  tab = open_mina("/people/4", changes: [:set_double(1, true), :mail_issue(1, day("2027-02-20"))])
+  tab = open_mina("/people/4", changes: [:set_double(1, true), close_rain])
   tab.click("Add issues")
   tab.type("Number of issues", issues)
   tab.click("Start with No. 8–9")
@@ -126,9 +126,7 @@ test "a ticked issue is the one that's sent, even if another tab closes a later 
   tab.click("Add issues")
   tab.click("Start with No. 7")
   other = open_tab("/")
-  other.click("Close No. 8")
-  other.type("Mailing date", "2027-03-01")
-  other.click("Close the issue")
+  close_issue(other, "No. 8", mailed_on: "2027-03-01")
   expect offers(tab) == ["Start with No. 7"]
   tab.click("Save")
   expect shelves(tab) == "10 9"

@@ -1,5 +1,5 @@
 import test_tabs { css }
-import ../browsing { column, open_mina, print_run }
+import ../browsing { close_issue, column, open_mina, print_run }
 import ../rules/change { Change, Magazine }
 import ../rules/dates { day }
 import ../rules/person { Contact }
@@ -16,10 +16,7 @@ const eventful: List<Change> = [
 test "closing gives the packing lists that were previewed" {
   tab = open_mina("/issues/1", changes: eventful)
   for is_closed in [false, true] {
-    if is_closed {
-      tab.click("Close No. 8–9")
-      tab.click("Close the issue")
-    }
+    if is_closed { close_issue(tab, "No. 8–9") }
 
     expect tab.has_text(css("main"), "This is a preview.") != is_closed
     expect print_run(tab) == "20 3 2 5 10" and tab.is_visible("To replace: 2 copies of No. 7.")

@@ -1,10 +1,11 @@
 // What reaches the paper. test/print_button.mjs follows the Print button all the way to a PDF.
 import test_tabs { BrowserTab, css, role }
 import ../browsing { column, open_mina, print_run }
+import ../rules/account { IssueCount }
 import ../rules/change { Change, Magazine, Order }
 import ../rules/mina { mina, today }
 import ../rules/person { Contact }
-import ../rules/shop { Shop }
+import ../rules/shop { CopyCount, Shop }
 import ../rules/whereabouts { Address, Destination, Move }
 
 with test_tabs
@@ -12,21 +13,42 @@ with test_tabs
 const crowd: List<Text> = List.filled_by(300, number => "Reader {number}")
 const saida = Address { street: "Rue Fakhreddine", town: "Saida" }
 
-// Opens No. 8 in a window the size of an A4 sheet inside its margins. Besides Mina's own readers,
-// it goes by post to a crowd in Saida, and it's the last issue that they've paid for.
-fn open_crowded(paper: Str) -> BrowserTab {
+// Adds the first `size` of the crowd, who each buy `issues`. If they start with No. 7, its shelf is
+// stocked for them first.
+fn add_crowd(
+  size: CopyCount,
+  home: fn(Int) -> Destination,
+  issues: IssueCount,
+  starts_with_no_7: Bool,
+) -> List<Change> {
   first_id = mina().register.people.size
-  var changes = List<Change>()
-  for number, name in crowd {
-    id = first_id + number
-    home = Address { street: "{number} Rue Fakhreddine", town: "Saida" }
-    changes.push(:add_reader(Contact { name }, :post(home)))
-    changes.push(:buy(Order { reader: id, payer: :known(id), issues: 1 }))
+  var changes: List<Change> = if starts_with_no_7 { [:count_shelf(0, size)] } else { [] }
+  for number, name in crowd[..size] {
+    order = Order { reader: first_id + number, payer: :known(first_id + number), issues }
+    changes.push(:add_reader(Contact { name }, home(number)))
+    changes.push(if starts_with_no_7 { :buy_and_send(order, 0) } else { :buy(order) })
   }
 
-  tab = open_mina("/issues/1?paper={paper}", changes: changes)
+  changes
+}
+
+// The window is the size of an A4 sheet inside its margins.
+fn open_on_a4(address: Str, changes: [Change]) -> BrowserTab {
+  tab = open_mina(address, changes: changes)
   tab.resize(718, 1047)
   tab
+}
+
+// Besides Mina's own readers, No. 8 goes by post to a crowd in Saida, and it's the last issue that
+// they've paid for.
+fn open_crowded(paper: Str) -> BrowserTab {
+  changes = add_crowd(
+    crowd.size,
+    number => :post(Address { ..saida, street: "{number} {saida.street}" }),
+    issues: 1,
+    starts_with_no_7: false,
+  )
+  open_on_a4("/issues/1?paper={paper}", changes)
 }
 
 // Paper doesn't scroll, so whatever hangs out of its box is cut off or printed over.
@@ -62,17 +84,9 @@ test "every name on a long packing list is printed" {
 
 test "every copy that left the shelf in a day is printed, on each paper" {
   set_time_limit(120s)
-  first_id = mina().register.people.size
-  var changes: List<Change> = [:count_shelf(0, crowd.size)]
-  for number, name in crowd {
-    id = first_id + number
-    changes.push(:add_reader(Contact { name }, :post(saida)))
-    changes.push(:buy_and_send(Order { reader: id, payer: :known(id), issues: 1 }, 0))
-  }
-
+  changes = add_crowd(crowd.size, _ => :post(saida), issues: 1, starts_with_no_7: true)
   (paper, names) = each(("lists", "tbody a"), ("labels", ".labels b"), ("notes", ".notes h2"))
-  tab = open_mina("/issues/sent/2027-03-01?paper={paper}", changes: changes)
-  tab.resize(718, 1047)
+  tab = open_on_a4("/issues/sent/2027-03-01?paper={paper}", changes)
   tab.set_printing(true)
   expect tab.texts(css(names)) == crowd and not tab.overflows_horizontally(css("html"))
   expect tab.is_visible("Sent on March 1, 2027") == (paper == "lists")
@@ -86,14 +100,7 @@ test "the Print button has every reader on the page, on any paper, wherever it's
     (86, Destination.pickup(0)),
     (300, Destination.airmail(saida, "Cyprus")),
   )
-  first_id = mina().register.people.size
-  var changes: List<Change> = [:count_shelf(0, size)]
-  for number, name in crowd[..size] {
-    id = first_id + number
-    changes.push(:add_reader(Contact { name }, home))
-    changes.push(:buy_and_send(Order { reader: id, payer: :known(id), issues: 2 }, 0))
-  }
-
+  var changes = add_crowd(size, _ => home, issues: 2, starts_with_no_7: true)
   (address, is_closed) =
     each(("/issues/sent/2027-03-01", false), ("/issues/1", false), ("/issues/1", true))
   if is_closed { changes.push(:mail_issue(1, today)) }
@@ -116,10 +123,7 @@ const map_link = "https://www.google.com/maps/place/Rue+Bliss/@33.8994722,35.481
 test "a link in an address doesn't push what to pack off the sheet" {
   set_time_limit(120s)
   home = Address { street: "Rue Bliss {map_link}", town: "Hamra" }
-  tab = open_mina("/issues/1", changes: [
-    :person(0, :add_move(Move { from: today, to: :courier(home) })),
-  ])
-  tab.resize(718, 1047)
+  tab = open_on_a4("/issues/1", [:person(0, :add_move(Move { from: today, to: :courier(home) }))])
   tab.set_printing(true)
   expect column(tab, 3) == ["No. 8", "No. 8", "No. 8"]
   expect_inside(tab, "tbody tr > *", "main")
@@ -154,14 +158,13 @@ test "every paper fits the sheet, whatever has been typed in any field" {
   set_time_limit(120s)
   word = "W".repeat(150)
   contact = Contact { name: word, email: word, phone: word }
-  tab = open_mina("/issues/1?paper={each("lists", "labels", "notes")}", changes: [
+  tab = open_on_a4("/issues/1?paper={each("lists", "labels", "notes")}", [
     :set_up(Magazine { name: word, spares: 10 }, 7),
     :retitle_issue(1, word),
     :edit_shop(0, Shop { name: word, address: word, sale_copies: 5 }),
     :add_reader(contact, :airmail(Address { street: word, town: word }, word)),
     :buy(Order { reader: 6, payer: :newcomer(contact), issues: 1, message: word }),
   ])
-  tab.resize(718, 1047)
   tab.set_printing(true)
 
   expect tab.has_text(css("[role=tabpanel]"), word)

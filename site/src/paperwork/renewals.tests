@@ -1,8 +1,8 @@
 import test_tabs { css }
-import ../browsing { open_mina }
+import ../browsing { news, open_mina }
 import ../rules/change { Change, Order }
 import ../rules/dates { day }
-import ../rules/mina { add_rami, purchase, rami, teta }
+import ../rules/mina { add_rami, close_rain, purchase, rami, teta }
 
 with test_tabs
 
@@ -57,12 +57,6 @@ test "a renewal after a refund is marked, until it's refunded too" {
 }
 
 const days_notes = "/issues/sent/2027-03-01?paper=notes"
-const close_rain = Change.mail_issue(1, day("2027-02-20"))
-
-// What each note says between its greeting and its request.
-fn news(tab: test_tabs.BrowserTab) -> List<Text> {
-  tab.texts(css(".letter")).map(letter => "{letter.cut_text(" Would you").0}")
-}
 
 test "a back issue that leaves one issue or none brings a note, and a double's free half is named" {
   issues = each(1, 4)

@@ -29,6 +29,9 @@ pub const add_rami = Change.add_reader(Contact { name: "Rami" }, :courier(Addres
 pub const rami = 6
 pub const teta = 5
 
+// Closes No. 8 late, with a date on which Ziad was paused.
+pub const close_rain = Change.mail_issue(1, day("2027-02-20"))
+
 pub fn purchase(reader: Size, issues: IssueCount, payer: Size? = none) -> Change {
   :buy(Order { reader, payer: :known(payer else reader), issues })
 }

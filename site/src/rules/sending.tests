@@ -1,6 +1,6 @@
 import ./change { Change }
 import ./dates { day }
-import ./mina { add_rami, mina, purchase, rami, today }
+import ./mina { add_rami, close_rain, mina, purchase, rami, today }
 import ./person { Pause }
 import ./refusal { Refusal }
 import ./register { Register }
@@ -52,7 +52,7 @@ test "a late closing sees only what's left after back issues" {
   var register = mina_after([])
   register.apply(purchase(rami, 1), day("2027-02-01"))
   register.apply(:send_back_issue(rami, 0), today)
-  register.apply(:mail_issue(1, day("2027-02-20")), today)
+  register.apply(close_rain, today)
   expect register.mailings[1].parcel_for(rami) is none
   expect register.people[rami].account.fulfilled() == 1
 }

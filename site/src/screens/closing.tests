@@ -1,6 +1,8 @@
 // Closing an issue with a mailing date that isn't today.
 import test_tabs { BrowserTab, css }
-import ../browsing { balance, column, open_daybook, open_mina, print_run }
+import ../browsing {
+  balance, close_issue, column, foretold_run, open_daybook, open_mina, print_run, saved,
+}
 import ../rules/change { Change, Order }
 import ../rules/dates { day }
 import ../rules/mina { mina, today }
@@ -11,12 +13,6 @@ const hala_buys = Change.buy(Order { reader: 4, payer: :known(4), issues: 4 })
 const karim_buys = Change.buy(Order { reader: 1, payer: :known(1), issues: 4 })
 const nour_loses_a_copy = Change.person(0, :mark_copy(0, :lost))
 
-fn close(tab: BrowserTab, label: Str, date: Str) {
-  tab.click("Close {label}")
-  tab.type("Mailing date", date)
-  tab.click("Close the issue")
-}
-
 fn account_of(tab: BrowserTab, reader: Int) -> Text {
   tab.visit("/people/{reader}")
   balance(tab)
@@ -25,7 +21,7 @@ fn account_of(tab: BrowserTab, reader: Int) -> Text {
 test "a late closing leaves a later purchase and a later loss for the next issue" {
   set_time_limit(120s)
   tab = open_mina("/", changes: [hala_buys, nour_loses_a_copy])
-  close(tab, "No. 8", "2027-02-20")
+  close_issue(tab, "No. 8", mailed_on: "2027-02-20")
   expect print_run(tab) == "18 3 0 5 10"
   expect account_of(tab, 4) == "5 1 4"
   tab.visit("/people/0")
@@ -42,7 +38,7 @@ test "the Close form names those whom its date leaves out, and says why" {
     "Nour's replacement of No. 7 is left out, and waits for the next parcel: the loss was recorded later, on Mar 1, 2027.",
     "Hala's copy is left out, and they aren't charged: their next issue was bought later, on Mar 1, 2027.",
   ]
-  expect tab.texts(css("dialog .print-run dd")).join(" ") == "18 3 0 5 10"
+  expect foretold_run(tab) == "18 3 0 5 10"
   tab.type("Mailing date", "2027-03-01")
   expect tab.texts(css(".effects li")) == []
 }
@@ -63,7 +59,7 @@ test "the Close form names a lost copy that's left out only if its reader isn't 
 test "a closing includes what was recorded on its mailing date" {
   set_time_limit(120s)
   tab = open_mina("/", changes: [hala_buys, nour_loses_a_copy])
-  close(tab, "No. 8", "2027-03-01")
+  close_issue(tab, "No. 8", mailed_on: "2027-03-01")
   expect print_run(tab) == "20 4 1 5 10"
   expect account_of(tab, 4) == "5 2 3"
 }
@@ -72,7 +68,7 @@ test "a late double takes only what had been bought, and doesn't ask someone who
   set_time_limit(120s)
   (date, owed_after, account) = each(("2027-02-20", "4", "6 2 4"), ("2027-03-01", "3", "6 3 3"))
   tab = open_mina("/", changes: [karim_buys, :set_double(1, true)])
-  close(tab, "No. 8–9", date)
+  close_issue(tab, "No. 8–9", mailed_on: date)
   expect column(tab, 1)[1] == "Karim" and column(tab, 3)[1] == "No. 8–9"
   expect column(tab, 4)[1] == owed_after
   tab.click("Renewal notes")
@@ -86,7 +82,7 @@ test "a late closing sends an earlier loss's replacement alone to someone who ha
   daybook.record(:person(4, :mark_copy(0, :lost)), day("2027-02-20"))
   daybook.record(hala_buys, today)
   tab = open_daybook("/", daybook)
-  close(tab, "No. 8", "2027-02-20")
+  close_issue(tab, "No. 8", mailed_on: "2027-02-20")
   expect print_run(tab) == "19 3 1 5 10"
   expect column(tab, 1)[0] == "Hala" and column(tab, 3)[0] == "replacement of No. 7"
   expect account_of(tab, 4) == "5 1 4"
@@ -100,17 +96,17 @@ test "an earlier version's late closing opens with the account that it gave then
 
 test "a mailing date can be six months ahead, and no more" {
   tab = open_mina("/")
-  saved = tab.stored(:unsent, "daybook")
+  before = saved(tab)
   for date in ["2027-09-02", "2072-04-01"] {
-    close(tab, "No. 8", date)
+    close_issue(tab, "No. 8", mailed_on: date)
     expect tab.is_visible(
       "A mailing date can't be more than six months after today. Check the year."
     )
     tab.click("Cancel")
-    expect tab.stored(:unsent, "daybook") == saved
+    expect saved(tab) == before
   }
 
-  close(tab, "No. 8", "2027-09-01")
+  close_issue(tab, "No. 8", mailed_on: "2027-09-01")
   expect tab.has_text(css(".timing"), "Mailed September 1, 2027")
 }
 
@@ -118,7 +114,7 @@ test "an issue can be moved further ahead than it can be closed, and keeps its f
   tab = open_mina("/")
   tab.click("Reschedule")
   tab.type("Expected date", "2072-04-01")
-  expect tab.texts(css("dialog .print-run dd")).join(" ") == "19 4 0 5 10"
+  expect foretold_run(tab) == "19 4 0 5 10"
   tab.click("Save")
   expect tab.has_text(css(".timing"), "Due April 1, 2072") and print_run(tab) == "19 4 0 5 10"
 }

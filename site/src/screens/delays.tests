@@ -4,15 +4,14 @@ import messages
 import random { Rng }
 import test_tabs { css }
 import time { Date }
-import ../browsing { open_mina, print_run }
+import ../browsing { foretold_run, open_mina, print_run }
 import ../rules/change { Change }
+import ../rules/dates { shifted }
 import ../rules/forecast
 import ../rules/mina { mina, today }
 
 with test_tabs
 with Intl = messages.English {}
-
-fn shifted(date: Date, days: Int) -> Date { date.plus_days(days) else panic("it's a nearby day") }
 
 // Dates for Nos. 8 to 10, of which any number may be overdue.
 fn draw_dates(edit rng: Rng) -> List<Date> {
@@ -48,7 +47,7 @@ test "rescheduling an issue does what its form foretold" {
 
   tab.click("Reschedule")
   tab.type("Expected date", "{shifted(dates[max(0, id - 2)], rng.below(150))}")
-  foretold = tab.texts(css("dialog .print-run dd")).join(" ")
+  foretold = foretold_run(tab)
   affects_nobody = tab.count(css(".effects li")) == 0
   tab.click("Save")
   expect print_run(tab) == foretold

@@ -1,6 +1,6 @@
 import json
 import test_tabs { BrowserTab, css, open_tab }
-import ../browsing { column, open_daybook, open_mina }
+import ../browsing { column, open_daybook, open_mina, saved }
 import ../rules/change { Magazine }
 import ../rules/daybook { Daybook }
 import ../rules/mina { mina, today }
@@ -97,6 +97,5 @@ test "two tabs that both say yes undo one entry, even if it's the only one" {
   other.click("Undo it")
   tab.click("Undo it")
   expect tab.is_visible("That's no longer the last entry in the daybook, so it wasn't undone.")
-  saved = json.decode<Daybook>(tab.stored(:unsent, "daybook") else "")
-  expect saved.entries == daybook.entries[..daybook.entries.size - 1]
+  expect json.decode<Daybook>(saved(tab)).entries == daybook.entries[..daybook.entries.size - 1]
 }

@@ -1,5 +1,5 @@
 import test_tabs { css }
-import ../browsing { balance, open_mina, print_run }
+import ../browsing { balance, close_issue, foretold_run, open_mina, print_run }
 import ../rules/change { Change }
 import ../rules/dates { day }
 import ../rules/person { Pause }
@@ -34,7 +34,7 @@ test "rescheduling an issue that's held up promises no change that saving won't 
   tab = open_mina("/issues/2", changes: long_overdue)
   tab.click("Reschedule")
   tab.type("Expected date", "2027-02-20")
-  expect tab.texts(css("dialog .print-run dd")).join(" ") == "18 3 0 5 10"
+  expect foretold_run(tab) == "18 3 0 5 10"
   expect tab.texts(css(".effects li")) == []
   tab.click("Save")
   expect print_run(tab) == "18 3 0 5 10"
@@ -43,8 +43,7 @@ test "rescheduling an issue that's held up promises no change that saving won't 
 test "closing a double number takes two issues from each reader who has them" {
   tab = open_mina("/")
   tab.click("Declare a double number")
-  tab.click("Close No. 8–9")
-  tab.click("Close the issue")
+  close_issue(tab, "No. 8–9")
   expect tab.address() == "/issues/1"
   tab.click("Desk")
   expect tab.texts(css("h1")) == ["No. 10: Stairs"] and balance(tab) == "16 10 6"
@@ -52,9 +51,7 @@ test "closing a double number takes two issues from each reader who has them" {
 
 test "an issue isn't closed with no date, or before the previous one" {
   tab = open_mina("/")
-  tab.click("Close No. 8")
-  tab.type("Mailing date", "")
-  tab.click("Close the issue")
+  close_issue(tab, "No. 8", mailed_on: "")
   tab.type("Mailing date", "2026-09-30")
   tab.click("Close the issue")
   expect tab.is_visible("An issue can't go out before the one ahead of it.")
@@ -79,9 +76,7 @@ test "an issue that's closed late skips a reader whose pause has since been ende
   }
 
   tab.click("Desk")
-  tab.click("Close No. 8")
-  tab.type("Mailing date", "2027-02-25")
-  tab.click("Close the issue")
+  close_issue(tab, "No. 8", mailed_on: "2027-02-25")
   expect print_run(tab) == "18 3 0 5 10"
   tab.visit("/people/3")
   expect balance(tab) == "3 1 2"
@@ -91,8 +86,7 @@ test "two tabs that close the same issue charge for it once" {
   tab = open_mina("/")
   other = test_tabs.open_tab("/")
   tab.click("Close No. 8")
-  other.click("Close No. 8")
-  other.click("Close the issue")
+  close_issue(other, "No. 8")
   tab.click("Close the issue")
   expect tab.is_visible("That issue has been closed, so it can't be changed.")
   tab.click("Cancel")

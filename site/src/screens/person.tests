@@ -1,5 +1,5 @@
 import test_tabs { css }
-import ../browsing { balance, open_mina, print_run }
+import ../browsing { balance, close_issue, open_mina, print_run }
 import ../rules/dates { day }
 
 with test_tabs
@@ -11,8 +11,7 @@ test "a lost copy adds to the next print run, and its replacement uses no credit
   expect tab.is_visible("Replacement owed") and balance(tab) == "4 1 3"
   tab.click("Desk")
   expect print_run(tab) == "19 3 1 5 10"
-  tab.click("Close No. 8")
-  tab.click("Close the issue")
+  close_issue(tab, "No. 8")
   tab.visit("/people/0")
   expect tab.is_visible("Lost and replaced") and balance(tab) == "4 2 2"
 }

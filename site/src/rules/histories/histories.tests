@@ -2,6 +2,7 @@
 import json
 import time { Date }
 import ../change { Change }
+import ../dates { shifted }
 import ../daybook { Daybook }
 import ../forecast
 import ../mailing { Mailing }
@@ -54,7 +55,7 @@ fn Pair.record(edit self, change: Change, today: Date) -> Refusal? {
   expect refusal_of(edit @daybook, change, today) is none
   if change is :person(id, _) {
     for days in -120..=30 {
-      date = today.plus_days(days) else panic("it's a nearby day")
+      date = shifted(today, days)
       expect @daybook.register.people[id].is_paused(date) == next.members[id].is_paused(date)
     }
   }

@@ -3,7 +3,7 @@ import random { Rng }
 import time { Date }
 import ../account { Fate }
 import ../change { Change, Magazine, Order, PersonChange }
-import ../dates { day }
+import ../dates { day, shifted }
 import ../person { Contact, Pause }
 import ../shop { Shop }
 import ../whereabouts { Address, Destination, Move, Season }
@@ -216,7 +216,3 @@ fn Publisher.id_below(edit self, count: Int) -> Size {
 fn Publisher.contact(edit self) -> Contact { Contact { name: "Reader {@rng.below(1000)}" } }
 
 fn Publisher.word(edit self) -> Text { ["Arz", "Bahr", "Jabal"][@rng.below(3)] }
-
-fn shifted(date: Date, days: Int) -> Date {
-  date.plus_days(days) else panic("a history lasts only a few years")
-}
