@@ -2,7 +2,7 @@ import json
 import test_tabs { css, open_tab, wait }
 import ./browsing { open_mina }
 import ./rules/daybook { Daybook }
-import ./rules/mina { add_rami, purchase, rami, today }
+import ./rules/mina { add_rami, maya, purchase, rami, teta, today }
 
 with test_tabs
 
@@ -31,8 +31,8 @@ test "no screen breaks when another tab empties the register" {
       "/issues/0?paper=notes",
       "/issues/1?paper=labels",
       "/people",
-      "/people/2",
-      "/people/5",
+      "/people/{maya}",
+      "/people/{teta}",
       "/givers",
       "/bookshops",
       "/daybook",
@@ -48,7 +48,7 @@ test "nor does a day's paperwork, or the page of a reader with a back issue" {
       "/issues/sent/2027-03-01",
       "/issues/sent/2027-03-01?paper=labels",
       "/issues/sent/2027-03-01?paper=notes",
-      "/people/6",
+      "/people/{rami}",
     ),
     changes: [add_rami, purchase(rami, 1), :send_back_issue(rami, 0)],
   )
@@ -65,6 +65,6 @@ test "a page that's left open overnight follows the date" {
 
 test "clicking and typing at random breaks nothing" {
   set_time_limit(120s)
-  tab = open_mina(each("/", "/people/2", "/bookshops"))
+  tab = open_mina(each("/", "/people/{maya}", "/bookshops"))
   expect tab.run_random_steps(60) succeeds
 }

@@ -3,7 +3,7 @@ import json
 import test_tabs { BrowserTab, css, open_tab, wait }
 import ./browsing { balance, open_mina }
 import ./rules/change { Magazine }
-import ./rules/mina { mina, today }
+import ./rules/mina { mina, nour, today }
 
 with test_tabs
 
@@ -22,7 +22,7 @@ test "a yes to erasing the sample doesn't erase a register that another tab has 
   other = open_tab("/settings")
   choose_backup(other, mina())
   other.click("Restore")
-  other.visit("/people/0")
+  other.visit("/people/{nour}")
   other.click("Add issues")
   other.type("Number of issues", "6")
   other.click("Save")
@@ -30,7 +30,7 @@ test "a yes to erasing the sample doesn't erase a register that another tab has 
   tab.click("Erase and start")
   expect tab.title() == "Desk · Mina" and tab.count(css("dialog")) == 0
   expect tab.is_visible(not_erased)
-  tab.visit("/people/0")
+  tab.visit("/people/{nour}")
   expect balance(tab) == "10 1 9" and balance(other) == "10 1 9"
 
   tab.click("Settings")

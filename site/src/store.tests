@@ -5,6 +5,7 @@ import clock { FakeClock }
 import test_tabs { BrowserTab, css, open_tab, wait }
 import ./browsing { balance, open_mina }
 import ./rules/dates { day }
+import ./rules/mina { nour, teta, ziad }
 import ./rules/whereabouts { Move }
 
 with test_tabs, Clock = FakeClock()
@@ -23,7 +24,7 @@ fn last_entry_date(tab: BrowserTab) -> Text {
 
 test "a purchase that's saved five seconds after midnight has the new date" {
   start_late_on("2027-03-01")
-  tab = open_mina("/people/0")
+  tab = open_mina("/people/{nour}")
   tab.click("Add issues")
   pass_midnight()
   tab.click("Save")
@@ -37,13 +38,13 @@ test "every way of saving dates its entry by the clock" {
     ("/", ["Reschedule", "Save"]),
     ("/", ["Close No. 8", "Close the issue"]),
     ("/issues", ["Plan an issue", "Add to the plan"]),
-    ("/people/0", ["Record No. 7 as lost"]),
-    ("/people/0", ["Refund 3"]),
-    ("/people/0", ["Remove"]),
-    ("/people/0", ["Add issues", "Save"]),
-    ("/people/0", ["Change address", "Save"]),
-    ("/people/0", ["Pause", "Save"]),
-    ("/people/3", ["End the pause"]),
+    ("/people/{nour}", ["Record No. 7 as lost"]),
+    ("/people/{nour}", ["Refund 3"]),
+    ("/people/{nour}", ["Remove"]),
+    ("/people/{nour}", ["Add issues", "Save"]),
+    ("/people/{nour}", ["Change address", "Save"]),
+    ("/people/{nour}", ["Pause", "Save"]),
+    ("/people/{ziad}", ["End the pause"]),
     ("/settings", ["Edit", "Save"]),
   )
   start_late_on("2027-03-01")
@@ -58,7 +59,7 @@ test "every way of saving dates its entry by the clock" {
 
 test "an entry is judged by the day on which it's saved" {
   start_late_on("2027-04-30")
-  tab = open_mina("/people/3", changes: [:mail_issue(1, day("2027-03-01"))])
+  tab = open_mina("/people/{ziad}", changes: [:mail_issue(1, day("2027-03-01"))])
   tab.click("Send a back issue")
   expect tab.is_visible(Refusal.paused_today.message)
   pass_midnight()
@@ -69,7 +70,7 @@ test "an entry is judged by the day on which it's saved" {
 test "a move that took effect at midnight can't be canceled" {
   start_late_on("2027-03-01")
   move = Move { from: day("2027-03-02"), to: :pickup(0) }
-  tab = open_mina("/people/0", changes: [:person(0, :add_move(move))])
+  tab = open_mina("/people/{nour}", changes: [:person(nour, :add_move(move))])
   pass_midnight()
   tab.click("Cancel the move")
   expect tab.texts(css(".addresses li"))[0] == "Usually Bookshop pickup: Waraq, Rue Gouraud"
@@ -78,8 +79,8 @@ test "a move that took effect at midnight can't be canceled" {
 test "every form starts from the real date, and keeps its date while it's open" {
   set_time_limit(120s)
   (address, button, field, date) = each(
-    ("/people/0", "Pause", "First day", "2027-09-17"),
-    ("/people/0", "Change address", "From", "2027-09-17"),
+    ("/people/{nour}", "Pause", "First day", "2027-09-17"),
+    ("/people/{nour}", "Change address", "From", "2027-09-17"),
     ("/", "Close No. 8", "Mailing date", "2027-09-17"),
     ("/", "Reschedule", "Expected date", "2027-09-17"),
     ("/issues", "Plan an issue", "Expected date", "2027-12-17"),
@@ -102,7 +103,7 @@ test "a form on the untouched sample stays open overnight too" {
 
 test "a giver's first address, whose form has no date, is from the day on which it's saved" {
   start_late_on("2027-03-01")
-  tab = open_mina("/people/5")
+  tab = open_mina("/people/{teta}")
   tab.click("Make them a reader")
   tab.type("Street and building", "Rue Monot")
   tab.type("Town or district", "Achrafieh")

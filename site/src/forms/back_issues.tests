@@ -4,7 +4,7 @@ import ../browsing {
 }
 import ../rules/change { Change }
 import ../rules/dates { day }
-import ../rules/mina { add_rami, close_rain, purchase, rami, teta, today }
+import ../rules/mina { add_rami, close_rain, hala, nour, purchase, rami, teta, today, ziad }
 import ../rules/person { Pause }
 import ../rules/refusal { Refusal }
 import ../rules/shop { Shop }
@@ -22,7 +22,7 @@ fn stamps(tab: BrowserTab) -> List<Text> {
 }
 
 test "a back issue shows its cost and address, and then in the account, the stamps and the totals" {
-  tab = open_mina("/people/6", changes: [add_rami, purchase(rami, 2)])
+  tab = open_mina("/people/{rami}", changes: [add_rami, purchase(rami, 2)])
   tab.click("Send a back issue")
   expect tab.texts(css(".preview p")) == [
     "It uses 1 issue, and leaves 1 owed.",
@@ -48,7 +48,7 @@ test "the form says why an issue can't be sent, and saving then changes nothing"
     ([], rami, "No. 7: Salt", :nothing_to_draw_on),
     ([bought, pause], rami, "No. 7: Salt", :paused_today),
     ([bought, :count_shelf(0, 0)], rami, "No. 7: Salt", :shelf_empty),
-    ([:person(0, :mark_copy(0, :lost))], 0, "No. 7: Salt", :already_sent),
+    ([:person(nour, :mark_copy(0, :lost))], nour, "No. 7: Salt", :already_sent),
     ([:mail_issue(1, day("2027-04-01")), bought], rami, "No. 8: Rain", :not_mailed_yet),
   ]
 
@@ -64,7 +64,7 @@ test "the form says why an issue can't be sent, and saving then changes nothing"
 }
 
 test "a reader who is back from a pause gets the double that they missed, for two issues" {
-  tab = open_mina("/people/3", changes: [:set_double(1, true), close_rain])
+  tab = open_mina("/people/{ziad}", changes: [:set_double(1, true), close_rain])
   tab.click("End the pause")
   tab.click("Send a back issue")
   expect tab.is_visible("It uses 2 issues, and leaves 0 owed.")
@@ -74,7 +74,7 @@ test "a reader who is back from a pause gets the double that they missed, for tw
 
 test "issues go in any order to today's address, and keep it, with a gift's card in the first" {
   ehden = Season { first: 3, last: 3, to: :post(Address { street: "Al Midan", town: "Ehden" }) }
-  tab = open_mina("/people/6", changes: [
+  tab = open_mina("/people/{rami}", changes: [
     add_rami,
     close_rain,
     :person(rami, :add_season(ehden)),
@@ -102,7 +102,7 @@ test "issues go in any order to today's address, and keep it, with a gift's card
 }
 
 test "a lost back issue is replaced with the next closing, or from the shelf" {
-  tab = open_mina("/people/6", changes: [
+  tab = open_mina("/people/{rami}", changes: [
     add_rami,
     purchase(rami, 4, payer: teta),
     :send_back_issue(rami, 0),
@@ -113,10 +113,10 @@ test "a lost back issue is replaced with the next closing, or from the shelf" {
   if each(true, false) {
     close_issue(tab, "No. 8", mailed_on: "2027-03-01")
     expect column(tab, 1)[1] == "Rami" and column(tab, 3)[1] == "No. 8 + replacement of No. 7"
-    tab.visit("/people/6")
+    tab.visit("/people/{rami}")
     expect balance(tab) == "4 2 2" and shelves(tab) == "10 9"
   } else {
-    tab.visit("/people/6")
+    tab.visit("/people/{rami}")
     tab.click("No. 7 replaced from spares")
     expect balance(tab) == "4 1 3"
     tab.click("Desk")
@@ -130,12 +130,12 @@ test "a lost back issue is replaced with the next closing, or from the shelf" {
 
 // Hala's parcel of No. 8 holds only her replacement of No. 7.
 test "a back issue has its own day and place, even if its reader had a parcel at the closing" {
-  tab = open_mina("/people/4", changes: [
-    :person(4, :mark_copy(0, :lost)),
+  tab = open_mina("/people/{hala}", changes: [
+    :person(hala, :mark_copy(0, :lost)),
     :mail_issue(1, today),
-    :person(4, :add_move(Move { from: today, to: :pickup(0) })),
-    purchase(4, 4),
-    :send_back_issue(4, 1),
+    :person(hala, :add_move(Move { from: today, to: :pickup(0) })),
+    purchase(hala, 4),
+    :send_back_issue(hala, 1),
     :edit_shop(0, Shop { name: "Hibr", address: "" }),
   ])
   expect tab.texts(css(".deliveries small")) == [
@@ -150,7 +150,7 @@ test "a reader's stamps reach back to their oldest back issue" {
   for id in 1..7 { changes.push(:mail_issue(id, today)) }
   changes.push(purchase(rami, 4))
 
-  tab = open_mina("/people/6", changes: changes)
+  tab = open_mina("/people/{rami}", changes: changes)
   expect stamps(tab).size == 5
   choose(tab, "No. 7: Salt")
   tab.click("Send it")
@@ -158,8 +158,8 @@ test "a reader's stamps reach back to their oldest back issue" {
 }
 
 test "two tabs that send the same back issue charge for it once" {
-  tab = open_mina("/people/6", changes: [add_rami, purchase(rami, 4)])
-  other = test_tabs.open_tab("/people/6")
+  tab = open_mina("/people/{rami}", changes: [add_rami, purchase(rami, 4)])
+  other = test_tabs.open_tab("/people/{rami}")
   tab.click("Send a back issue")
   other.click("Send a back issue")
   other.click("Send it")
@@ -172,7 +172,7 @@ test "two tabs that send the same back issue charge for it once" {
 test "a link in an address doesn't push the form off a phone's screen" {
   set_time_limit(120s)
   home = Address { street: "https://maps.example.com/{"W".repeat(80)}", town: "Hamra" }
-  tab = open_mina("/people/6", changes: [
+  tab = open_mina("/people/{rami}", changes: [
     add_rami,
     purchase(rami, 4),
     :person(rami, :add_move(Move { from: today, to: :courier(home) })),

@@ -3,7 +3,9 @@ import test_tabs { BrowserTab, css }
 import ../browsing { balance, column, messages, news, open_mina, print_run, saved, undo_last }
 import ../rules/change { Change }
 import ../rules/daybook { Daybook }
-import ../rules/mina { add_rami, close_rain, mina, purchase, rami, teta, today }
+import ../rules/mina {
+  add_rami, close_rain, hala, karim, maya, mina, nour, purchase, rami, teta, today, ziad,
+}
 import ../rules/refusal { Refusal }
 
 with test_tabs
@@ -36,7 +38,7 @@ fn row_of(tab: BrowserTab, issue: Int, name: Str) -> (Text, Text) {
 }
 
 test "a subscription is raised where it stands, and the daybook tells it and undoes it" {
-  tab = open_mina("/people/0")
+  tab = open_mina("/people/{nour}")
   open_form(tab)
   expect tab.texts(css("dialog h2")) == ["Correct Nour's subscription"]
   expect tab.is_visible("4 issues, dated October 1, 2026, with 1 used so far.")
@@ -52,12 +54,12 @@ test "a subscription is raised where it stands, and the daybook tells it and und
   tab.click("Daybook")
   expect column(tab, 1)[0] == "Corrected Nour's subscription from 4 to 6 issues."
   undo_last(tab)
-  tab.visit("/people/0")
+  tab.visit("/people/{nour}")
   expect balance(tab) == "4 1 3"
 }
 
 test "a subscription that's lowered isn't refunded, and its note comes with its last copy" {
-  tab = open_mina("/people/0")
+  tab = open_mina("/people/{nour}")
   correct(tab, "2")
   expect balance(tab) == "2 1 1"
   expect tab.texts(css(".purchases li > div")) == ["2 issues Oct 1, 2026 · 1 left"]
@@ -72,7 +74,7 @@ test "a subscription that's lowered isn't refunded, and its note comes with its 
 }
 
 test "a gift that hasn't begun is corrected on its card and in its giver's figures" {
-  tab = open_mina("/people/2")
+  tab = open_mina("/people/{maya}")
   open_form(tab, row: 2)
   tab.type(field, "3")
   expect tab.texts(css("dialog h2")) == ["Correct Nour's gift to Maya"]
@@ -89,7 +91,7 @@ test "a gift that hasn't begun is corrected on its card and in its giver's figur
 }
 
 test "a gift's card that has gone keeps its number, and isn't sent again" {
-  tab = open_mina("/people/1")
+  tab = open_mina("/people/{karim}")
   correct(tab, "3")
   expect balance(tab) == "3 1 2"
   expect row_of(tab, 0, "Karim").0 == "No. 7 Gift card: 2 issues from Teta. “Come home soon”"
@@ -104,9 +106,9 @@ test "a gift's card that has gone keeps its number, and isn't sent again" {
 }
 
 test "a subscription that had ended goes on, and its old note isn't marked as renewed" {
-  tab = open_mina("/people/4")
+  tab = open_mina("/people/{hala}")
   before = paperwork(tab, "/issues/0")
-  tab.visit("/people/4")
+  tab.visit("/people/{hala}")
   correct(tab, "4")
   expect balance(tab) == "4 1 3"
   tab.click("Desk")
@@ -124,14 +126,14 @@ test "a day's paperwork stays as it was, with its card and its note" {
   ])
   before = paperwork(tab, "/issues/sent/2027-03-01")
   expect before[0].contains("Gift card: 2 issues") and before[2].contains("has one issue left")
-  tab.visit("/people/6")
+  tab.visit("/people/{rami}")
   (typed, account) = each(("1", "1 1 0"), ("99", "99 1 98"))
   correct(tab, typed)
   expect balance(tab) == account and paperwork(tab, "/issues/sent/2027-03-01") == before
 }
 
 test "a number that's blank, 0, fractional or too large is refused, and the same one isn't recorded" {
-  tab = open_mina("/people/2")
+  tab = open_mina("/people/{maya}")
   before = saved(tab)
   open_form(tab, row: 2)
   for typed in ["", "0", "2.5", "100"] {
@@ -148,10 +150,10 @@ test "a number that's blank, 0, fractional or too large is refused, and the same
 test "the form says why a purchase can't be given that number, and saving then changes nothing" {
   close_today = Change.mail_issue(1, today)
   refused: List<(List<Change>, Size, Text, Refusal, Text)> = [
-    ([:person(3, :refund(0))], 3, "5", :purchase_refunded, "1 1 0"),
-    ([:person(3, :refund(0))], 3, "3", :purchase_refunded, "1 1 0"),
-    ([close_today], 0, "1", :fewer_than_used, "4 2 2"),
-    ([:set_double(1, true), close_today], 2, "3", :later_purchase_begun, "6 3 3"),
+    ([:person(ziad, :refund(0))], ziad, "5", :purchase_refunded, "1 1 0"),
+    ([:person(ziad, :refund(0))], ziad, "3", :purchase_refunded, "1 1 0"),
+    ([close_today], nour, "1", :fewer_than_used, "4 2 2"),
+    ([:set_double(1, true), close_today], maya, "3", :later_purchase_begun, "6 3 3"),
   ]
 
   (changes, reader, typed, reason, account) = each(refused)
@@ -167,13 +169,13 @@ test "the form says why a purchase can't be given that number, and saving then c
 }
 
 test "a closing that's entered late uses the corrected number" {
-  tab = open_mina("/issues/1", changes: [:person(4, :correct(0, 1, 4)), close_rain])
+  tab = open_mina("/issues/1", changes: [:person(hala, :correct(0, 1, 4)), close_rain])
   expect row_of(tab, 1, "Hala") == ("No. 8", "2")
 }
 
 test "two tabs that correct one purchase each record the number that they replaced" {
-  tab = open_mina("/people/0")
-  other = test_tabs.open_tab("/people/0")
+  tab = open_mina("/people/{nour}")
+  other = test_tabs.open_tab("/people/{nour}")
   open_form(tab)
   tab.type(field, "5")
   correct(other, "6")
@@ -188,11 +190,11 @@ test "two tabs that correct one purchase each record the number that they replac
 }
 
 test "a tab that hasn't heard of another's correction doesn't record the wrong old number" {
-  tab = open_mina("/people/0")
+  tab = open_mina("/people/{nour}")
   open_form(tab)
   tab.type(field, "5")
   var daybook = mina()
-  daybook.record(:person(0, :correct(0, 4, 6)), today)
+  daybook.record(:person(nour, :correct(0, 4, 6)), today)
   tab.store(:unsent, "daybook", json.encode(daybook), is_heard: false)
   tab.click("Save")
   expect tab.is_visible(Refusal.number_out_of_date.message) and saved(tab) == json.encode(daybook)
@@ -201,7 +203,7 @@ test "a tab that hasn't heard of another's correction doesn't record the wrong o
 }
 
 test "the form goes if another tab undoes its purchase or empties the register" {
-  tab = open_mina("/people/4", changes: [purchase(4, 4)])
+  tab = open_mina("/people/{hala}", changes: [purchase(hala, 4)])
   open_form(tab, row: 2)
   expect tab.count(css("dialog")) == 1
   tab.store(:unsent, "daybook", json.encode(each(mina(), Daybook())))

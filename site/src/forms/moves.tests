@@ -1,12 +1,13 @@
 // Moves go by their dates, in whatever order they're entered.
 import test_tabs { BrowserTab, css }
 import ../browsing { close_issue, open_mina, undo_last, warnings }
+import ../rules/mina { nour }
 
 with test_tabs
 
 // Fills in Nour's form, and leaves it open.
 fn type_move(tab: BrowserTab, town: Str, from: Str) {
-  tab.visit("/people/0")
+  tab.visit("/people/{nour}")
   tab.click("Change address")
   tab.type("Street and building", "Rue Neuve")
   if town == "Lyon" {
@@ -29,8 +30,8 @@ fn move_nour(tab: BrowserTab, town: Str, from: Str) {
 // The list that No. 8 has her on, and her address there.
 fn nours_copy(tab: BrowserTab) -> Text {
   tab.visit("/issues/1")
-  list = tab.texts(css(`.packing-list:has(a[href="/people/0"]) h2`))
-  (list + tab.texts(css(`tr:has(a[href="/people/0"]) bdi`))).join(": ")
+  link = "a[href='/people/{nour}']"
+  (tab.texts(css(".packing-list:has({link}) h2")) + tab.texts(css("tr:has({link}) bdi"))).join(": ")
 }
 
 const hamra = "Beirut courier: Rue Bliss, Hamra"

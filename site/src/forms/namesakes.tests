@@ -3,7 +3,7 @@ import json
 import test_tabs { BrowserTab, css }
 import ../browsing { open_mina, saved }
 import ../rules/daybook { Daybook }
-import ../rules/mina { mina }
+import ../rules/mina { karim, mina, nour, teta, ziad }
 import ./drafts
 
 with test_tabs
@@ -20,11 +20,11 @@ fn fill_in(tab: BrowserTab, way: Way, name: Str) -> Text {
       tab.type("Town or district", "Gemmayzeh")
     }
     :renaming => {
-      tab.visit("/people/3")
+      tab.visit("/people/{ziad}")
       tab.click("Edit details")
     }
     :gift_to_a_reader => {
-      tab.visit("/people/1")
+      tab.visit("/people/{karim}")
       tab.click("Add issues")
       tab.click("It's a gift")
     }
@@ -44,7 +44,7 @@ test "every form that names a person can tell them from their namesake" {
   way = each(Way.all)
 
   // These are the gift's own reader, another reader, and someone who only gives.
-  (namesake, name) = each((1, "Karim"), (0, "noûr"), (5, "TETA"))
+  (namesake, name) = each((karim, "Karim"), (nour, "noûr"), (teta, "TETA"))
   tab = open_mina("/")
   button = fill_in(tab, way, name)
   expect tab.attribute(css("dialog .warning a"), "href") == "/people/{namesake}"
@@ -55,6 +55,6 @@ test "every form that names a person can tell them from their namesake" {
   expect drafts.people_named(people, name).size == 2
   expect people[namesake].contact == mina().register.people[namesake].contact
   if way is :gift_to_a_reader | :gift_from_givers {
-    expect people[1].account.purchases.last()?.payer == people.size - 1
+    expect people[karim].account.purchases.last()?.payer == people.size - 1
   }
 }

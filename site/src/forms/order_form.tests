@@ -1,13 +1,13 @@
 import json
 import test_tabs { css, role }
 import ../browsing { balance, column, open_mina, print_run }
-import ../rules/mina { mina, today }
+import ../rules/mina { hala, karim, mina, nour, today }
 import ../rules/person { Contact }
 
 with test_tabs
 
 test "an overlapping gift extends a subscription, with no second copy and no renewal note" {
-  tab = open_mina("/people/1")
+  tab = open_mina("/people/{karim}")
   tab.click("Add issues")
   tab.type("Number of issues", "3")
   tab.click("It's a gift")
@@ -33,7 +33,7 @@ test "a giver whose name is typed out isn't entered twice" {
 }
 
 test "a gift can be from a new giver who has a reader's name, and the note then goes to them" {
-  tab = open_mina("/people/4")
+  tab = open_mina("/people/{hala}")
   tab.click("Add issues")
   tab.type("Number of issues", "1")
   tab.click("It's a gift")
@@ -91,7 +91,7 @@ test "someone who was picked, and then undone in another tab, isn't taken for th
 }
 
 test "a number of issues that makes no sense isn't saved" {
-  tab = open_mina("/people/0")
+  tab = open_mina("/people/{nour}")
   tab.click("Add issues")
   for typed in ["", "0", "-2", "1.5", "2027", "four"] {
     tab.type("Number of issues", typed)

@@ -5,7 +5,7 @@ import time { Date }
 import ../browsing { balance, close_issue, column, open_mina, print_run, warnings }
 import ../rules/change { Change }
 import ../rules/dates { shifted }
-import ../rules/mina { today }
+import ../rules/mina { nour, today, ziad }
 import ../rules/person { Pause }
 
 with test_tabs
@@ -13,7 +13,7 @@ with test_tabs
 test "the Pause form says which pause it replaces, and which issue would then be sent" {
   set_time_limit(120s)
   replaces = "Saving replaces Ziad's pause from Feb 15, 2027 through Apr 30, 2027."
-  tab = open_mina("/people/3")
+  tab = open_mina("/people/{ziad}")
   tab.click("Pause")
   expect warnings(tab) == [replaces]
   tab.type("First day", "2027-08-01")
@@ -26,7 +26,7 @@ test "the Pause form says which pause it replaces, and which issue would then be
 
 test "the Pause form has no warning for a reader with no pause" {
   set_time_limit(120s)
-  tab = open_mina("/people/0")
+  tab = open_mina("/people/{nour}")
   tab.click("Pause")
   expect tab.is_visible("Pause Nour") and not tab.has_text(css("dialog"), "replaces")
 }
@@ -44,7 +44,7 @@ test "a past pause leaves a later one as it was" {
     ("2026-12-10", "18 3 0 5 10", "Ziad Karim Maya", "4 1 3"),
     ("2027-01-15", "19 4 0 5 10", "Nour Ziad Karim Maya", "4 2 2"),
   )
-  tab = open_mina("/people/0")
+  tab = open_mina("/people/{nour}")
   for (first, last) in [("2027-02-10", "2027-02-25"), ("2026-12-01", "2026-12-15")] {
     type_pause(tab, first, last)
     tab.click("Save")
@@ -53,25 +53,25 @@ test "a past pause leaves a later one as it was" {
   tab.visit("/")
   close_issue(tab, "No. 8", mailed_on: mailed_on)
   expect print_run(tab) == run and column(tab, 1).join(" ") == readers
-  tab.visit("/people/0")
+  tab.visit("/people/{nour}")
   expect balance(tab) == account
 }
 
 test "a pause that's cut short gives back the days after its new end" {
   set_time_limit(120s)
-  tab = open_mina("/people/3")
+  tab = open_mina("/people/{ziad}")
   type_pause(tab, "2027-02-15", "2027-02-20")
   tab.click("Save")
   tab.visit("/")
   close_issue(tab, "No. 8", mailed_on: "2027-02-25")
   expect column(tab, 1).has("Ziad")
-  tab.visit("/people/3")
+  tab.visit("/people/{ziad}")
   expect balance(tab) == "3 2 1"
 }
 
 test "a past pause ends a running one today, and leaves it the days that have passed" {
   set_time_limit(120s)
-  tab = open_mina("/people/3")
+  tab = open_mina("/people/{ziad}")
   type_pause(tab, "2026-12-01", "2026-12-15")
   expect warnings(tab)[0] == "Saving replaces Ziad's pause from Feb 15, 2027 through Apr 30, 2027."
   tab.click("Save")
@@ -80,7 +80,7 @@ test "a past pause ends a running one today, and leaves it the days that have pa
   tab.visit("/")
   close_issue(tab, "No. 8", mailed_on: "2027-02-20")
   expect print_run(tab) == "18 3 0 5 10" and not column(tab, 1).has("Ziad")
-  tab.visit("/people/3")
+  tab.visit("/people/{ziad}")
   expect balance(tab) == "3 1 2"
 }
 
@@ -96,10 +96,10 @@ test "the Pause form names just the issues that saving sends into the pause that
   var rng = random.new(each(0..24))
   (first, second) = (draw_pause(edit rng), draw_pause(edit rng))
   dates = List.filled_by(4, _ => shifted(today, rng.below(150))).sorted()
-  changes = [Change.drop_issue(2), :drop_issue(1), :person(3, :add_pause(first))]
+  changes = [Change.drop_issue(2), :drop_issue(1), :person(ziad, :add_pause(first))]
     + dates.map(date => Change.plan_issue("", date))
 
-  tab = open_mina("/people/3", changes: changes)
+  tab = open_mina("/people/{ziad}", changes: changes)
   tab.click("Pause")
   tab.type("First day", "{second.from}")
   tab.type("Last day", second.until.map(last => "{last}") else "")

@@ -1,5 +1,6 @@
 import test_tabs { css }
 import ../browsing { balance, column, open_mina, print_run }
+import ../rules/mina { hala, maya, nour, teta }
 
 with test_tabs
 
@@ -20,7 +21,7 @@ test "a half-filled form says what's missing, and keeps what was typed" {
 }
 
 test "a name that's already in the register has to be confirmed" {
-  tab = open_mina("/people/4")
+  tab = open_mina("/people/{hala}")
   tab.click("Edit details")
   tab.type("Name", " NOÛR")
   tab.click("Save")
@@ -35,11 +36,11 @@ test "the warning about a namesake leads to their page" {
   tab.click("Add a reader")
   tab.type("Name", "teta")
   tab.click("Teta")
-  expect tab.address() == "/people/5" and tab.count(css("dialog")) == 0
+  expect tab.address() == "/people/{teta}" and tab.count(css("dialog")) == 0
 }
 
 test "a move abroad redirects the issues after it, and what's owed stays the same" {
-  tab = open_mina("/people/2")
+  tab = open_mina("/people/{maya}")
   tab.click("Change address")
   tab.type("Delivery method", "Airmail")
   tab.type("Street and building", "Via Roma 3")
@@ -52,13 +53,13 @@ test "a move abroad redirects the issues after it, and what's owed stays the sam
     and tab.is_visible("Next is No. 8, to Waraq. That leaves 4 issues owed.")
   tab.visit("/issues/2?paper=labels")
   expect tab.texts(css(".airmail p")) == ["Via Roma 3", "Turin", "Italy"]
-  tab.visit("/people/2")
+  tab.visit("/people/{maya}")
   tab.click("Cancel the move")
   expect tab.texts(css(".addresses b")) == ["Usually"]
 }
 
 test "a seasonal address can't overlap another" {
-  tab = open_mina("/people/0")
+  tab = open_mina("/people/{nour}")
   tab.click("Add a seasonal address")
   tab.type("Street and building", "Rue du Port")
   tab.type("Town or district", "Batroun")
@@ -73,7 +74,7 @@ test "a seasonal address can't overlap another" {
 }
 
 test "a pause takes a reader out of the print run" {
-  tab = open_mina("/people/0")
+  tab = open_mina("/people/{nour}")
   tab.click("Pause")
   tab.type("Last day", "2027-02-01")
   tab.click("Save")
@@ -86,7 +87,7 @@ test "a pause takes a reader out of the print run" {
 }
 
 test "a giver becomes a reader by getting an address" {
-  tab = open_mina("/people/5")
+  tab = open_mina("/people/{teta}")
   tab.click("Make them a reader")
   tab.type("Street and building", "Rue Verdun")
   tab.type("Town or district", "Verdun")

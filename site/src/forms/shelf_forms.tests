@@ -1,7 +1,7 @@
 import test_tabs { css }
 import ../browsing { open_mina, print_run, shelves }
 import ../rules/change { Magazine }
-import ../rules/mina { today }
+import ../rules/mina { karim, nour, today }
 import ../rules/refusal { Refusal }
 
 with test_tabs
@@ -43,15 +43,15 @@ test "a count that's blank, negative, fractional or too large is refused" {
 }
 
 test "a replacement from spares takes one from the shelf, and is refused if there's none" {
-  tab = open_mina("/people/0", changes: [
+  tab = open_mina("/people/{nour}", changes: [
     :count_shelf(0, 1),
-    :person(0, :mark_copy(0, :lost)),
-    :person(1, :mark_copy(0, :lost)),
+    :person(nour, :mark_copy(0, :lost)),
+    :person(karim, :mark_copy(0, :lost)),
   ])
   tab.click("No. 7 replaced from spares")
   expect tab.is_visible("Lost and replaced") and shelves(tab) == "0"
 
-  tab.visit("/people/1")
+  tab.visit("/people/{karim}")
   tab.click("No. 7 replaced from spares")
   expect tab.is_visible(Refusal.shelf_empty.message) and tab.is_visible("Replacement owed")
   tab.visit("/")
@@ -61,7 +61,7 @@ test "a replacement from spares takes one from the shelf, and is refused if ther
   tab.click("Count the shelf")
   tab.type("Copies on the shelf", "3")
   tab.click("Save")
-  tab.visit("/people/1")
+  tab.visit("/people/{karim}")
   tab.click("No. 7 replaced from spares")
   expect tab.is_visible("Lost and replaced") and shelves(tab) == "2"
 

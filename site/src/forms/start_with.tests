@@ -2,7 +2,7 @@ import test_tabs { BrowserTab, css, open_tab }
 import ../browsing { balance, close_issue, column, open_mina, print_run, shelf_days, shelves }
 import ../rules/change { Change }
 import ../rules/dates { day }
-import ../rules/mina { add_rami, close_rain, purchase, rami, today }
+import ../rules/mina { add_rami, close_rain, hala, purchase, rami, today }
 import ../rules/person { Contact, Pause }
 import ../rules/refusal { Refusal }
 
@@ -13,7 +13,7 @@ fn offers(tab: BrowserTab) -> List<Text> {
 }
 
 fn give_rami_four(is_ticked: Bool) -> BrowserTab {
-  tab = open_mina("/people/6", changes: [add_rami])
+  tab = open_mina("/people/{rami}", changes: [add_rami])
   tab.click("Add issues")
   tab.click("It's a gift")
   tab.type("From", "Teta")
@@ -59,7 +59,7 @@ test "nothing is sent unless the box is ticked" {
 test "the offer names the latest issue that has been mailed, and only if it could be sent" {
   rain = Change.mail_issue(1, today)
   situations: List<(List<Change>, Size, List<Text>)> = [
-    ([], 4, []),
+    ([], hala, []),
     ([:count_shelf(0, 0)], rami, []),
     ([:person(rami, :add_pause(Pause { from: today, until: today }))], rami, []),
     ([:mail_issue(1, day("2027-04-01")), purchase(rami, 4)], rami, ["Start with No. 7"]),
@@ -75,7 +75,7 @@ test "the offer names the latest issue that has been mailed, and only if it coul
 
 test "a purchase that starts with a double pays two issues for it, or its only one" {
   (issues, account, notes) = each(("1", "2 2 0", 1), ("4", "5 3 2", 0))
-  tab = open_mina("/people/4", changes: [:set_double(1, true), close_rain])
+  tab = open_mina("/people/{hala}", changes: [:set_double(1, true), close_rain])
   tab.click("Add issues")
   tab.type("Number of issues", issues)
   tab.click("Start with No. 8–9")
@@ -106,7 +106,7 @@ test "the gift form offers it once it knows the reader, and a tick outlasts a ch
 
 test "when two tabs want the last copy, the second's purchase is refused with it" {
   lina = Change.add_reader(Contact { name: "Lina" }, :pickup(0))
-  first = open_mina("/people/6", changes: [add_rami, lina, :count_shelf(0, 1)])
+  first = open_mina("/people/{rami}", changes: [add_rami, lina, :count_shelf(0, 1)])
   second = open_tab("/people/7")
   for tab in [first, second] {
     tab.click("Add issues")
@@ -122,7 +122,7 @@ test "when two tabs want the last copy, the second's purchase is refused with it
 }
 
 test "a ticked issue is the one that's sent, even if another tab closes a later one" {
-  tab = open_mina("/people/6", changes: [add_rami])
+  tab = open_mina("/people/{rami}", changes: [add_rami])
   tab.click("Add issues")
   tab.click("Start with No. 7")
   other = open_tab("/")

@@ -2,6 +2,7 @@ import test_tabs { css }
 import ../browsing { close_issue, column, open_mina, print_run }
 import ../rules/change { Change, Magazine }
 import ../rules/dates { day }
+import ../rules/mina { hala, karim, nour }
 import ../rules/person { Contact }
 import ../rules/shop { Shop }
 import ../rules/whereabouts { Move }
@@ -10,7 +11,9 @@ with test_tabs
 
 // No. 8 is a double, and Karim and Hala have lost No. 7.
 const eventful: List<Change> = [
-  :set_double(1, true), :person(1, :mark_copy(0, :lost)), :person(4, :mark_copy(0, :lost)),
+  :set_double(1, true),
+  :person(karim, :mark_copy(0, :lost)),
+  :person(hala, :mark_copy(0, :lost)),
 ]
 
 test "closing gives the packing lists that were previewed" {
@@ -60,8 +63,8 @@ test "each box's label follows its own readers' and counts replacements, and an 
   tab = open_mina("/issues/1?paper=labels", changes: [
     :add_shop(Shop { name: "Hibr", address: "Rue Sidani" }),
     :add_shop(dar),
-    :person(0, :add_move(Move { from: day("2027-03-01"), to: :pickup(2) })),
-    :person(0, :mark_copy(0, :lost)),
+    :person(nour, :add_move(Move { from: day("2027-03-01"), to: :pickup(2) })),
+    :person(nour, :mark_copy(0, :lost)),
   ])
   expect tab.texts(css(".labels b")) == ["Karim", "Maya", "Waraq", "Nour", "Dar"]
   expect tab.texts(css(".shop-box small"))[1] == "Bookshop box · No. 8 · 5 copies"
@@ -69,7 +72,7 @@ test "each box's label follows its own readers' and counts replacements, and an 
 
 test "later changes leave a closed issue's paperwork alone" {
   tab = open_mina("/issues/0", changes: [
-    :person(1, :add_move(Move { from: day("2026-01-01"), to: :pickup(0) })),
+    :person(karim, :add_move(Move { from: day("2026-01-01"), to: :pickup(0) })),
     :edit_shop(0, Shop { name: "Hibr", address: "", sale_copies: 50 }),
     :set_up(Magazine { name: "Mina", spares: 99 }, 7),
   ])
@@ -98,7 +101,9 @@ test "the spreadsheet has every parcel and the copies for sale" {
 // Without the mark, a spreadsheet reads these as 3123456 and 9.71501E+11.
 test "the spreadsheet marks a phone number as text" {
   phone = each("03123456", "+971501234567")
-  tab = open_mina("/issues/1", changes: [:person(0, :set_contact(Contact { name: "Nour", phone }))])
+  tab = open_mina("/issues/1", changes: [
+    :person(nour, :set_contact(Contact { name: "Nour", phone })),
+  ])
   tab.click("Lists as CSV")
   expect tab.downloads()[0].text().contains(",\"'{phone}\",")
 }

@@ -3,7 +3,7 @@ import test_tabs { BrowserTab, css, role }
 import ../browsing { column, open_mina, print_run }
 import ../rules/account { IssueCount }
 import ../rules/change { Change, Magazine, Order }
-import ../rules/mina { mina, today }
+import ../rules/mina { mina, nour, today }
 import ../rules/person { Contact }
 import ../rules/shop { CopyCount, Shop }
 import ../rules/whereabouts { Address, Destination, Move }
@@ -123,7 +123,9 @@ const map_link = "https://www.google.com/maps/place/Rue+Bliss/@33.8994722,35.481
 test "a link in an address doesn't push what to pack off the sheet" {
   set_time_limit(120s)
   home = Address { street: "Rue Bliss {map_link}", town: "Hamra" }
-  tab = open_on_a4("/issues/1", [:person(0, :add_move(Move { from: today, to: :courier(home) }))])
+  tab = open_on_a4("/issues/1", [
+    :person(nour, :add_move(Move { from: today, to: :courier(home) })),
+  ])
   tab.set_printing(true)
   expect column(tab, 3) == ["No. 8", "No. 8", "No. 8"]
   expect_inside(tab, "tbody tr > *", "main")

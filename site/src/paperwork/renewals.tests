@@ -2,7 +2,7 @@ import test_tabs { css }
 import ../browsing { news, open_mina }
 import ../rules/change { Change, Order }
 import ../rules/dates { day }
-import ../rules/mina { add_rami, close_rain, purchase, rami, teta }
+import ../rules/mina { add_rami, close_rain, hala, karim, purchase, rami, teta, ziad }
 
 with test_tabs
 
@@ -25,9 +25,7 @@ test "a double number's notes go to the reader who pays and to the giver" {
 }
 
 test "an old note says if its subscription has been renewed" {
-  tab = open_mina("/issues/0?paper=notes", changes: [
-    :buy(Order { reader: 4, payer: :known(4), issues: 4 }),
-  ])
+  tab = open_mina("/issues/0?paper=notes", changes: [purchase(hala, 4)])
   expect tab.texts(css(".notes h2")) == ["Teta", "Hala"]
   expect tab.texts(css(".letter"))[1].contains("Your subscription ends with it.")
   expect tab.texts(css(".notes .alert")) == ["Hala's subscription has been renewed since."]
@@ -35,7 +33,7 @@ test "an old note says if its subscription has been renewed" {
 
 test "a note stays marked as renewed once the renewal has been used up" {
   tab = open_mina("/issues/0?paper=notes", changes: [
-    :buy(Order { reader: 4, payer: :known(4), issues: 1 }),
+    purchase(hala, 1),
     :mail_issue(1, day("2027-04-01")),
   ])
   expect tab.texts(css(".notes .alert")) == ["Hala's subscription has been renewed since."]
@@ -44,14 +42,12 @@ test "a note stays marked as renewed once the renewal has been used up" {
 }
 
 test "a renewal after a refund is marked, until it's refunded too" {
-  renewal: List<Change> = [
-    :person(1, :refund(0)),
-    :buy(Order { reader: 1, payer: :known(1), issues: 1 }),
-  ]
+  renewal: List<Change> = [:person(karim, :refund(0)), purchase(karim, 1)]
 
   tab = open_mina("/issues/0?paper=notes", changes: renewal)
   expect tab.texts(css(".notes .alert")) == ["Karim's subscription has been renewed since."]
-  refunded = open_mina("/issues/0?paper=notes", changes: renewal + [Change.person(1, :refund(1))])
+  refunded =
+    open_mina("/issues/0?paper=notes", changes: renewal + [Change.person(karim, :refund(1))])
   expect refunded.texts(css(".notes h2")) == ["Teta", "Hala"]
   expect refunded.count(css(".notes .alert")) == 0
 }
@@ -63,10 +59,10 @@ test "a back issue that leaves one issue or none brings a note, and a double's f
   tab = open_mina(days_notes, changes: [
     :set_double(1, true),
     close_rain,
-    purchase(4, issues),
-    :send_back_issue(4, 1),
-    :person(3, :end_pause),
-    :send_back_issue(3, 1),
+    purchase(hala, issues),
+    :send_back_issue(hala, 1),
+    :person(ziad, :end_pause),
+    :send_back_issue(ziad, 1),
   ])
 
   var expected: List<Text> = [
@@ -114,9 +110,9 @@ test "a payer's one note for the day names each subscription with its own issue"
     add_rami,
     close_rain,
     purchase(rami, 2, payer: teta),
-    purchase(4, 1, payer: teta),
+    purchase(hala, 1, payer: teta),
     :send_back_issue(rami, 0),
-    :send_back_issue(4, 1),
+    :send_back_issue(hala, 1),
   ])
   expect news(tab) == [
     "Dear Teta, Mina No. 8 is on its way. Your gift to Hala ends with it. Mina No. 7 is on its way. Your gift to Rami has one issue left after it.",

@@ -1,5 +1,5 @@
 import ./dates { day }
-import ./mina { mina }
+import ./mina { mina, nour }
 import ./whereabouts { Address, Destination }
 
 const today = day("2027-01-08")
@@ -92,8 +92,8 @@ test "an older daybook's move still erases a later one, and today's doesn't" {
       + `:{"from":"2027-01-10","to":{"post":{"street":"a","town":"Saida"}}}}]}`,
     `{"mail_issue":[1,"2027-03-01"]}`,
   ]).register
-  expect register.mailings[1].parcel_for(0)?.to == home
-  expect register.people[0].whereabouts?.home_on(day("2027-03-01")) == home
+  expect register.mailings[1].parcel_for(nour)?.to == home
+  expect register.people[nour].whereabouts?.home_on(day("2027-03-01")) == home
 }
 
 test "an older daybook's past pause still cancels a later one, and today's doesn't" {
@@ -102,7 +102,7 @@ test "an older daybook's past pause still cancels a later one, and today's doesn
     `{"person":[0,{` + kind + `:{"from":"2027-02-10","until":"2027-02-25"}}]}`,
     `{"person":[0,{` + kind + `:{"from":"2026-12-01","until":"2026-12-15"}}]}`,
     `{"mail_issue":[1,"2027-02-20"]}`,
-  ]).register.people[0].account
+  ]).register.people[nour].account
   expect (account.bought(), account.fulfilled(), account.owed()) == figures
 }
 

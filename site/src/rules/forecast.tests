@@ -1,5 +1,5 @@
 import ./dates { day }
-import ./mina { mina, today }
+import ./mina { hala, mina, nour, today, ziad }
 
 fn print_runs(register: Register) -> List<Int> {
   upcoming(register, today).map(mailing => mailing.print_run().total())
@@ -11,13 +11,13 @@ test "a double number and a lost copy each change a print run" {
   expect print_runs(register) == [18, 18, 18]
   register.apply(:set_double(1, true), today)
   expect print_runs(register) == [18, 18, 17]
-  register.apply(:person(4, :mark_copy(0, :lost)), today)
+  register.apply(:person(hala, :mark_copy(0, :lost)), today)
   expect print_runs(register) == [19, 18, 17]
 }
 
 test "a paused reader's replacement waits for them" {
   var register = mina().register
-  register.apply(:person(3, :mark_copy(0, :lost)), today)
+  register.apply(:person(ziad, :mark_copy(0, :lost)), today)
   expect print_runs(register) == [18, 19]
 }
 
@@ -30,6 +30,8 @@ test "a delay can cross into a season and outlast a pause" {
   register = mina().register
   april = register.mailing_on(1, day("2027-04-01"), today)
   may = register.mailing_on(1, day("2027-05-01"), today)
-  expect effects(register.people, april, may) is [(0, :redirected(:post(_))), (3, :joins)]
-  expect effects(register.people, may, april) is [(0, :redirected(:courier(_))), (3, :sits_out)]
+  expect effects(register.people, april, may)
+    is [(mina.nour, :redirected(:post(_))), (mina.ziad, :joins)]
+  expect effects(register.people, may, april)
+    is [(mina.nour, :redirected(:courier(_))), (mina.ziad, :sits_out)]
 }

@@ -20,14 +20,20 @@ import ./whereabouts { Address, Season }
 // This is the day on which a page test begins.
 pub const today = day("2027-03-01")
 
-// A new reader who has bought nothing. He's the first to be added, so his id is `rami`.
+// People's ids. Teta only gives, and Rami isn't there until `add_rami`.
+pub const nour = 0
+pub const karim = 1
+pub const maya = 2
+pub const ziad = 3
+pub const hala = 4
+pub const teta = 5
+pub const rami = 6
+
+// A new reader who has bought nothing. He has to be the first who's added.
 pub const add_rami = Change.add_reader(Contact { name: "Rami" }, :courier(Address {
   street: "Rue Makdissi",
   town: "Hamra",
 }))
-
-pub const rami = 6
-pub const teta = 5
 
 // Closes No. 8 late, with a date on which Ziad was paused.
 pub const close_rain = Change.mail_issue(1, day("2027-02-20"))
@@ -53,14 +59,14 @@ pub fn mina() -> Daybook {
     :add_reader(Contact { name: "Maya" }, :pickup(0)),
     :add_reader(Contact { name: "Ziad" }, :post(Address { street: "Rue Azmi", town: "Tripoli" })),
     :add_reader(Contact { name: "Hala" }, :courier(Address { street: "Rue Alam", town: "Badaro" })),
-    :buy(Order { reader: 0, payer: :known(0), issues: 4 }),
-    :buy(Order { reader: 1, payer: :newcomer(giver), issues: 2, message: "Come home soon" }),
-    :buy(Order { reader: 2, payer: :known(5), issues: 2 }),
-    :buy(Order { reader: 2, payer: :known(0), issues: 4, message: "Mabrouk" }),
-    :buy(Order { reader: 3, payer: :known(3), issues: 3 }),
-    :buy(Order { reader: 4, payer: :known(4), issues: 1 }),
-    :person(0, :add_season(ehden)),
-    :person(3, :add_pause(Pause { from: day("2027-02-15"), until: day("2027-04-30") })),
+    :buy(Order { reader: nour, payer: :known(nour), issues: 4 }),
+    :buy(Order { reader: karim, payer: :newcomer(giver), issues: 2, message: "Come home soon" }),
+    :buy(Order { reader: maya, payer: :known(teta), issues: 2 }),
+    :buy(Order { reader: maya, payer: :known(nour), issues: 4, message: "Mabrouk" }),
+    :buy(Order { reader: ziad, payer: :known(ziad), issues: 3 }),
+    :buy(Order { reader: hala, payer: :known(hala), issues: 1 }),
+    :person(nour, :add_season(ehden)),
+    :person(ziad, :add_pause(Pause { from: day("2027-02-15"), until: day("2027-04-30") })),
     :plan_issue("Salt", day("2026-10-01")),
     :plan_issue("Rain", day("2027-04-01")),
     :plan_issue("Stairs", day("2027-07-01")),

@@ -1,6 +1,6 @@
 import ./change { Change }
 import ./dates { day }
-import ./mina { add_rami, close_rain, mina, purchase, rami, today }
+import ./mina { add_rami, close_rain, mina, nour, purchase, rami, teta, today }
 import ./person { Pause }
 import ./refusal { Refusal }
 import ./register { Register }
@@ -22,12 +22,12 @@ test "a back issue that can't be sent says why, and changes nothing" {
       :paused_today,
     ),
     ([bought, :count_shelf(0, 0)], :send_back_issue(rami, 0), :shelf_empty),
-    ([], :send_back_issue(0, 0), :already_sent),
-    ([:person(0, :mark_copy(0, :lost))], :send_back_issue(0, 0), :already_sent),
+    ([], :send_back_issue(nour, 0), :already_sent),
+    ([:person(nour, :mark_copy(0, :lost))], :send_back_issue(nour, 0), :already_sent),
     ([bought, :send_back_issue(rami, 0)], :send_back_issue(rami, 0), :already_sent),
     ([:mail_issue(1, day("2027-04-01")), bought], :send_back_issue(rami, 1), :not_mailed_yet),
     ([bought], :send_back_issue(rami, 1), :issue_open),
-    ([], :send_back_issue(5, 0), :not_a_reader),
+    ([], :send_back_issue(teta, 0), :not_a_reader),
   ]
 
   for (changes, change, reason) in refused {

@@ -5,13 +5,13 @@ import ../browsing {
 }
 import ../rules/change { Change, Order }
 import ../rules/dates { day }
-import ../rules/mina { mina, today }
+import ../rules/mina { hala, karim, mina, nour, purchase, today, ziad }
 
 with test_tabs
 
-const hala_buys = Change.buy(Order { reader: 4, payer: :known(4), issues: 4 })
-const karim_buys = Change.buy(Order { reader: 1, payer: :known(1), issues: 4 })
-const nour_loses_a_copy = Change.person(0, :mark_copy(0, :lost))
+const hala_buys = purchase(hala, 4)
+const karim_buys = purchase(karim, 4)
+const nour_loses_a_copy = Change.person(nour, :mark_copy(0, :lost))
 
 fn account_of(tab: BrowserTab, reader: Int) -> Text {
   tab.visit("/people/{reader}")
@@ -23,8 +23,8 @@ test "a late closing leaves a later purchase and a later loss for the next issue
   tab = open_mina("/", changes: [hala_buys, nour_loses_a_copy])
   close_issue(tab, "No. 8", mailed_on: "2027-02-20")
   expect print_run(tab) == "18 3 0 5 10"
-  expect account_of(tab, 4) == "5 1 4"
-  tab.visit("/people/0")
+  expect account_of(tab, hala) == "5 1 4"
+  tab.visit("/people/{nour}")
   expect tab.is_visible("Replacement owed")
   tab.visit("/")
   expect print_run(tab) == "20 4 1 5 10"
@@ -45,7 +45,7 @@ test "the Close form names those whom its date leaves out, and says why" {
 
 // Ziad is paused on the planned day, so he isn't in the mailing that the form compares with.
 test "the Close form names a lost copy that's left out only if its reader isn't paused" {
-  tab = open_mina("/", changes: [:person(3, :mark_copy(0, :lost))])
+  tab = open_mina("/", changes: [:person(ziad, :mark_copy(0, :lost))])
   tab.click("Close No. 8")
   tab.type("Mailing date", "2027-02-14")
   expect tab.texts(css(".effects li")) == [
@@ -61,7 +61,7 @@ test "a closing includes what was recorded on its mailing date" {
   tab = open_mina("/", changes: [hala_buys, nour_loses_a_copy])
   close_issue(tab, "No. 8", mailed_on: "2027-03-01")
   expect print_run(tab) == "20 4 1 5 10"
-  expect account_of(tab, 4) == "5 2 3"
+  expect account_of(tab, hala) == "5 2 3"
 }
 
 test "a late double takes only what had been bought, and doesn't ask someone who has renewed" {
@@ -73,24 +73,24 @@ test "a late double takes only what had been bought, and doesn't ask someone who
   expect column(tab, 4)[1] == owed_after
   tab.click("Renewal notes")
   expect tab.texts(css(".notes h2")) == ["Nour"]
-  expect account_of(tab, 1) == account
+  expect account_of(tab, karim) == account
 }
 
 test "a late closing sends an earlier loss's replacement alone to someone who has bought since" {
   set_time_limit(120s)
   var daybook = mina()
-  daybook.record(:person(4, :mark_copy(0, :lost)), day("2027-02-20"))
+  daybook.record(:person(hala, :mark_copy(0, :lost)), day("2027-02-20"))
   daybook.record(hala_buys, today)
   tab = open_daybook("/", daybook)
   close_issue(tab, "No. 8", mailed_on: "2027-02-20")
   expect print_run(tab) == "19 3 1 5 10"
   expect column(tab, 1)[0] == "Hala" and column(tab, 3)[0] == "replacement of No. 7"
-  expect account_of(tab, 4) == "5 1 4"
+  expect account_of(tab, hala) == "5 1 4"
 }
 
 test "an earlier version's late closing opens with the account that it gave then" {
   closing = Change.legacy_close(1, day("2027-02-20"))
-  tab = open_mina("/people/1", changes: [karim_buys, :set_double(1, true), closing])
+  tab = open_mina("/people/{karim}", changes: [karim_buys, :set_double(1, true), closing])
   expect balance(tab) == "6 3 3"
 }
 

@@ -2,6 +2,7 @@ import test_tabs { css, open_tab }
 import ../browsing { balance, open_mina, print_run }
 import ../rules/change { Change, Order }
 import ../rules/dates { day }
+import ../rules/mina { hala }
 import ../rules/person { Contact }
 
 with test_tabs
@@ -28,7 +29,7 @@ test "an overdue issue says so" {
 }
 
 test "the desk names the readers whom a double number, a lost copy and a delay affect" {
-  tab = open_mina("/", changes: [:person(4, :mark_copy(0, :lost))])
+  tab = open_mina("/", changes: [:person(hala, :mark_copy(0, :lost))])
   expect cases(tab) == [
     "Getting their last copy: Karim",
     "Getting a lost copy replaced: Hala",

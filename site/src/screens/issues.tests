@@ -2,6 +2,7 @@ import test_tabs { css }
 import ../browsing { balance, close_issue, foretold_run, open_mina, print_run }
 import ../rules/change { Change }
 import ../rules/dates { day }
+import ../rules/mina { ziad }
 import ../rules/person { Pause }
 
 with test_tabs
@@ -64,8 +65,8 @@ test "an issue that's closed late skips a reader whose pause has since been ende
   february = Pause { from: day("2027-02-15"), until: day("2027-02-27") }
   is_ended = each(true, false)
   tab = open_mina(
-    "/people/3",
-    changes: if is_ended { [] } else { [:person(3, :add_pause(february))] },
+    "/people/{ziad}",
+    changes: if is_ended { [] } else { [:person(ziad, :add_pause(february))] },
   )
   if is_ended {
     tab.click("End the pause")
@@ -78,7 +79,7 @@ test "an issue that's closed late skips a reader whose pause has since been ende
   tab.click("Desk")
   close_issue(tab, "No. 8", mailed_on: "2027-02-25")
   expect print_run(tab) == "18 3 0 5 10"
-  tab.visit("/people/3")
+  tab.visit("/people/{ziad}")
   expect balance(tab) == "3 1 2"
 }
 
@@ -121,7 +122,7 @@ test "the last issue can be renamed and dropped, and the desk then asks for anot
 }
 
 test "declaring a double number changes what's left owed and the following print run" {
-  tab = open_mina("/", changes: [:person(3, :end_pause)])
+  tab = open_mina("/", changes: [:person(ziad, :end_pause)])
   expect tab.is_visible("This issue leaves 7 issues owed, and No. 9 will need 18 copies.")
   tab.click("Declare a double number")
   expect tab.is_visible("This issue leaves 4 issues owed, and No. 10 will need 17 copies.")

@@ -1,5 +1,6 @@
 import test_tabs { BrowserTab, css }
 import ../browsing { column, open_mina }
+import ../rules/mina { karim }
 
 with test_tabs
 
@@ -23,7 +24,7 @@ test "the readers are listed by name, without those who only give" {
 }
 
 test "the stamps and what's owed follow a double number and a lost copy" {
-  tab = open_mina("/people", changes: [:set_double(1, true), :person(1, :mark_copy(0, :lost))])
+  tab = open_mina("/people", changes: [:set_double(1, true), :person(karim, :mark_copy(0, :lost))])
   expect stamps_in_row(tab, 2) == "No. 7: Lost, No. 8–9: Promised as a gift, No. 10: Not subscribed"
   expect stamps_in_row(tab, 5) == "No. 7: Sent, No. 8–9: Paused, No. 10: Promised"
   expect tab.texts(css(".beyond")) == ["+2", "+1"]

@@ -2,7 +2,7 @@ import test_tabs { css, wait }
 import ../browsing { balance, column, open_daybook, open_mina, shelf_days, shelves }
 import ../rules/change { Change }
 import ../rules/dates { day }
-import ../rules/mina { mina, today }
+import ../rules/mina { hala, karim, maya, mina, nour, today, ziad }
 import ../rules/shop { Shop }
 import ../rules/whereabouts { Move }
 
@@ -15,7 +15,10 @@ fn replacement(reader: Size) -> List<Change> {
 test "the days are listed newest first, even if the clock has gone back, each with its own copies" {
   var daybook = mina()
   for (reader, date) in [
-    (0, "2027-02-03"), (1, "2027-02-20"), (4, "2026-12-31"), (3, "2027-02-03"),
+    (nour, "2027-02-03"),
+    (karim, "2027-02-20"),
+    (hala, "2026-12-31"),
+    (ziad, "2027-02-03"),
   ] {
     for change in replacement(reader) { daybook.record(change, day(date)) }
   }
@@ -31,7 +34,7 @@ test "the top of Issues links to today's paperwork, only on a day when copies le
   tab = open_mina("/issues")
   days_links = css("main a[href^='/issues/sent/']")
   expect tab.count(days_links) == 0
-  tab.visit("/people/0")
+  tab.visit("/people/{nour}")
   tab.click("Record No. 7 as lost")
   tab.click("No. 7 replaced from spares")
   tab.click("Issues")
@@ -48,7 +51,10 @@ test "the top of Issues links to today's paperwork, only on a day when copies le
 test "that link counts only today's copies, even if the clock has gone back" {
   var daybook = mina()
   for (reader, date) in [
-    (0, "2027-03-01"), (1, "2027-02-28"), (2, "2027-03-01"), (3, "2027-03-02"),
+    (nour, "2027-03-01"),
+    (karim, "2027-02-28"),
+    (maya, "2027-03-01"),
+    (ziad, "2027-03-02"),
   ] {
     for change in replacement(reader) { daybook.record(change, day(date)) }
   }
@@ -62,16 +68,16 @@ test "that link counts only today's copies, even if the clock has gone back" {
 test "each copy has a row, a label and a line in the spreadsheet, with nothing for sale" {
   tab = open_mina(
     "/issues/sent/2027-03-01",
-    changes: replacement(2) + replacement(1) + replacement(2),
+    changes: replacement(maya) + replacement(karim) + replacement(maya),
   )
   expect tab.texts(css(".packing-list h2")) == ["Airmail", "Pickup at Waraq"]
   expect tab.texts(css(".tally")) == ["1 copy", "2 copies"]
   expect column(tab, 1) == ["Karim", "Maya", "Maya"] and column(tab, 4) == ["1", "5", "5"]
 
   tab.click("Labels")
-  maya = "Maya Waraq Rue Gouraud Bookshop pickup · replacement of No. 7"
+  mayas = "Maya Waraq Rue Gouraud Bookshop pickup · replacement of No. 7"
   expect tab.texts(css(".labels li"))
-    == ["Karim 4 rue Oberkampf Paris France Airmail · replacement of No. 7", maya, maya]
+    == ["Karim 4 rue Oberkampf Paris France Airmail · replacement of No. 7", mayas, mayas]
 
   tab.click("Renewal notes")
   expect tab.is_visible("These copies bring no renewal note.")
@@ -86,12 +92,12 @@ test "each copy has a row, a label and a line in the spreadsheet, with nothing f
 }
 
 test "each copy keeps the address that it went to, even if its bookshop moves that day" {
-  var changes = replacement(1) + replacement(2)
+  var changes = replacement(karim) + replacement(maya)
   changes.push(:edit_shop(0, Shop { name: "Waraq", address: "Rue Gouraud", sale_copies: 9 }))
-  changes.push(:person(1, :add_move(Move { from: day("2026-01-01"), to: :pickup(0) })))
-  changes.append(replacement(1))
+  changes.push(:person(karim, :add_move(Move { from: day("2026-01-01"), to: :pickup(0) })))
+  changes.append(replacement(karim))
   changes.push(:edit_shop(0, Shop { name: "Waraq", address: "Rue Pasteur" }))
-  changes.append(replacement(2))
+  changes.append(replacement(maya))
   changes.push(:edit_shop(0, Shop { name: "Hibr", address: "Rue Sidani" }))
 
   tab = open_mina("/issues/sent/2027-03-01", changes: changes)
@@ -108,15 +114,15 @@ test "an older backup's replacements from spares come off the shelf, and list no
   (times, left) = each((1, "9"), (11, "0"))
   var daybook = mina()
   for _ in 0..times {
-    daybook.record(:person(0, :mark_copy(0, :lost)), today)
-    daybook.record(:person(0, :mark_copy(0, :replaced)), today)
+    daybook.record(:person(nour, :mark_copy(0, :lost)), today)
+    daybook.record(:person(nour, :mark_copy(0, :replaced)), today)
   }
 
-  tab = open_daybook("/people/0", daybook)
+  tab = open_daybook("/people/{nour}", daybook)
   expect balance(tab) == "4 1 3" and shelves(tab) == left and shelf_days(tab) == []
 }
 
 test "a day on which nothing left the shelf says so" {
-  tab = open_mina(each("/issues/sent/2027-03-02", "/issues/sent/soon"), changes: replacement(0))
+  tab = open_mina(each("/issues/sent/2027-03-02", "/issues/sent/soon"), changes: replacement(nour))
   expect tab.is_visible("That isn't in the register")
 }
