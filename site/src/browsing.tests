@@ -67,6 +67,22 @@ pub fn close_issue(tab: BrowserTab, label: Str, mailed_on: Str? = none) {
   tab.click("Close the issue")
 }
 
+// Fills in the Pause form from a reader's page, and leaves it open.
+pub fn type_pause(tab: BrowserTab, first: Str, last: Str) {
+  tab.click("Pause")
+  tab.type("First day", first)
+  tab.type("Last day", last)
+}
+
+// The lines of the CSV that the screen downloads, under its headings.
+pub fn csv_rows(tab: BrowserTab) -> List<Text> {
+  tab.click("Lists as CSV")
+  file = tab.downloads().last() else panic("it has been downloaded")
+  lines = file.text().trim().split_text("\r\n").list().map(line => "{line}")
+  expect lines[0] == "\u{FEFF}List,Name,Address,Phone,Copies,Contents,Enclose"
+  lines[1..]
+}
+
 pub fn undo_last(tab: BrowserTab) {
   tab.visit("/daybook")
   tab.click("Undo the last entry")

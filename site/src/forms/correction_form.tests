@@ -168,6 +168,27 @@ test "the form says why a purchase can't be given that number, and saving then c
   expect balance(tab) == account and saved(tab) == before
 }
 
+test "a refunded gift keeps its first number on both pages and in its form, which refuses once" {
+  set_time_limit(120s)
+  tab = open_mina("/people/{maya}")
+  tab.click("Refund 1")
+  expect balance(tab) == "5 1 4"
+  expect tab.texts(css(".purchases li > div"))[0]
+    == "2 issues, a gift from Teta Oct 1, 2026 · 1 refunded"
+
+  open_form(tab)
+  expect tab.is_visible("2 issues, dated October 1, 2026, with 1 used so far.")
+  expect tab.value(field) == "2" and messages(tab) == [Refusal.purchase_refunded.message]
+  tab.click("Save")
+  expect messages(tab) == [Refusal.purchase_refunded.message]
+  tab.click("Cancel")
+
+  tab.visit("/people/{teta}")
+  expect tab.texts(css(".gifts li"))[1] == "2 issues for Maya Oct 1, 2026 · 1 refunded"
+  tab.click("Givers")
+  expect (column(tab, 1)[1], column(tab, 3)[1], column(tab, 4)[1]) == ("Teta", "3", "1")
+}
+
 test "a closing that's entered late uses the corrected number" {
   tab = open_mina("/issues/1", changes: [:person(hala, :correct(0, 1, 4)), close_rain])
   expect row_of(tab, 1, "Hala") == ("No. 8", "2")

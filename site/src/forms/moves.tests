@@ -1,7 +1,10 @@
 // Moves go by their dates, in whatever order they're entered.
 import test_tabs { BrowserTab, css }
-import ../browsing { close_issue, open_mina, undo_last, warnings }
+import ../browsing { close_issue, open_mina, print_run, saved, type_pause, undo_last, warnings }
+import ../rules/dates { day }
 import ../rules/mina { nour }
+import ../rules/person { Pause }
+import ../rules/whereabouts { Address, Destination, Move }
 
 with test_tabs
 
@@ -94,6 +97,32 @@ test "the form names each later move that has taken effect, and no other" {
   move_nour(tab, "Tyre", "2027-03-01")
   type_move(tab, "Zahle", "2027-02-19")
   expect warnings(tab) == [in_lyon, "Nour's move to Rue Neuve, Tyre on March 1, 2027 still stands."]
+}
+
+test "today's moves and pauses leave alone those that an earlier version saved" {
+  set_time_limit(120s)
+  abroad = Destination.airmail(Address { street: "Rue Neuve", town: "Lyon" }, "France")
+  tab = open_mina("/", changes: [
+    :person(nour, :legacy_move(Move { from: day("2027-02-20"), to: abroad })),
+    :person(nour, :legacy_set_pause(Pause { from: day("2027-02-10"), until: day("2027-02-25") })),
+  ])
+  expect saved(tab).contains(`{"move":`) and saved(tab).contains(`{"set_pause":`)
+
+  type_move(tab, "Saida", "2027-01-10")
+  expect warnings(tab)
+    == ["Nour's move to Rue Neuve, Lyon, France on February 20, 2027 still stands."]
+  tab.click("Save")
+  type_pause(tab, "2026-12-01", "2026-12-15")
+  tab.click("Save")
+
+  (mailed_on, run, place) = each(
+    ("2027-01-15", "19 4 0 5 10", saida),
+    ("2027-02-20", "17 2 0 5 10", ""),
+    ("2027-02-26", "18 3 0 5 10", lyon),
+  )
+  tab.visit("/")
+  close_issue(tab, "No. 8", mailed_on: mailed_on)
+  expect print_run(tab) == run and nours_copy(tab) == place
 }
 
 test "a long address in the warning fits a phone" {

@@ -2,7 +2,7 @@
 import random { Rng }
 import test_tabs { BrowserTab, css }
 import time { Date }
-import ../browsing { balance, close_issue, column, open_mina, print_run, warnings }
+import ../browsing { balance, close_issue, column, open_mina, print_run, type_pause, warnings }
 import ../rules/change { Change }
 import ../rules/dates { shifted }
 import ../rules/mina { nour, today, ziad }
@@ -31,12 +31,6 @@ test "the Pause form has no warning for a reader with no pause" {
   expect tab.is_visible("Pause Nour") and not tab.has_text(css("dialog"), "replaces")
 }
 
-fn type_pause(tab: BrowserTab, first: Str, last: Str) {
-  tab.click("Pause")
-  tab.type("First day", first)
-  tab.type("Last day", last)
-}
-
 test "a past pause leaves a later one as it was" {
   set_time_limit(120s)
   (mailed_on, run, readers, account) = each(
@@ -55,6 +49,27 @@ test "a past pause leaves a later one as it was" {
   expect print_run(tab) == run and column(tab, 1).join(" ") == readers
   tab.visit("/people/{nour}")
   expect balance(tab) == account
+}
+
+test "a pause that overlaps two others leaves the start of the first, and ends the second" {
+  set_time_limit(120s)
+  (mailed_on, run, is_sent) = each(
+    ("2026-11-30", "19 4 0 5 10", true),
+    ("2026-12-05", "18 3 0 5 10", false),
+    ("2027-02-12", "18 3 0 5 10", false),
+    ("2027-02-13", "19 4 0 5 10", true),
+  )
+  tab = open_mina("/people/{nour}")
+  for (first, last) in [
+    ("2026-12-01", "2026-12-15"), ("2027-02-10", "2027-02-25"), ("2026-12-10", "2027-02-12"),
+  ] {
+    type_pause(tab, first, last)
+    tab.click("Save")
+  }
+
+  tab.visit("/")
+  close_issue(tab, "No. 8", mailed_on: mailed_on)
+  expect print_run(tab) == run and column(tab, 1).has("Nour") == is_sent
 }
 
 test "a pause that's cut short gives back the days after its new end" {

@@ -1,5 +1,5 @@
 import test_tabs { css }
-import ../browsing { balance, column, open_mina, print_run }
+import ../browsing { balance, column, messages, open_mina, print_run, saved }
 import ../rules/mina { hala, maya, nour, teta }
 
 with test_tabs
@@ -18,6 +18,22 @@ test "a half-filled form says what's missing, and keeps what was typed" {
   expect tab.address() == "/people/6"
   tab.reload()
   expect tab.texts(css("h1")) == ["ليلى"] and tab.is_visible("Bookshop pickup: Waraq, Rue Gouraud")
+}
+
+test "both address forms say only what's missing now, keep what was typed, and save nothing" {
+  tab = open_mina("/people/{nour}")
+  before = saved(tab)
+  tab.click(each("Change address", "Add a seasonal address"))
+  tab.type("Delivery method", "Bookshop pickup")
+  tab.click("Save")
+  expect messages(tab) == ["Choose a bookshop."]
+  tab.type("Delivery method", "Airmail")
+  tab.type("Street and building", "Rue Neuve")
+  tab.type("Town and postcode", "Lyon")
+  tab.click("Save")
+  expect messages(tab) == ["Enter the country."] and tab.value("Town and postcode") == "Lyon"
+  tab.click("Cancel")
+  expect saved(tab) == before
 }
 
 test "a name that's already in the register has to be confirmed" {

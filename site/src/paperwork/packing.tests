@@ -1,8 +1,8 @@
 import test_tabs { css }
-import ../browsing { close_issue, column, open_mina, print_run }
+import ../browsing { close_issue, column, csv_rows, open_mina, print_run }
 import ../rules/change { Change, Magazine }
 import ../rules/dates { day }
-import ../rules/mina { hala, karim, nour }
+import ../rules/mina { dar, hala, karim, nour }
 import ../rules/person { Contact }
 import ../rules/shop { Shop }
 import ../rules/whereabouts { Move }
@@ -40,8 +40,6 @@ test "labels have the address for the season" {
   expect tab.texts(css(".labels p"))
     == ["Al Midan", "Ehden", "Rue Azmi", "Tripoli", "Waraq", "Rue Gouraud", "Rue Gouraud"]
 }
-
-const dar = Shop { name: "Dar", address: "Rue Clemenceau", sale_copies: 3 }
 
 test "a bookshop's box has a label and its list has an address, even if no reader picks up there" {
   labels: List<Text> = [
@@ -85,17 +83,14 @@ test "later changes leave a closed issue's paperwork alone" {
 
 test "the spreadsheet has every parcel and the copies for sale" {
   tab = open_mina("/issues/1", changes: eventful)
-  tab.click("Lists as CSV")
-  expect tab.downloads()[0].name == "packing-lists-8.csv"
-
-  expect tab.downloads()[0].text().trim().split_text("\r\n").list() == [
-    "\u{FEFF}List,Name,Address,Phone,Copies,Contents,Enclose",
+  expect csv_rows(tab) == [
     `Beirut courier,Hala,"Rue Alam, Badaro",,1,replacement of No. 7,`,
     `"Beirut courier","Nour","Rue Bliss, Hamra","'03 123 456","1","No. 8–9",""`,
     `"Airmail","Karim","4 rue Oberkampf, Paris, France","","2","No. 8–9 + replacement of No. 7",""`,
     `Pickup at Waraq,Maya,"Waraq, Rue Gouraud",,1,No. 8–9,Gift card: 4 issues from Nour. “Mabrouk”`,
     `Pickup at Waraq,Waraq,Rue Gouraud,,5,No. 8–9 to sell,`,
   ]
+  expect tab.downloads()[0].name == "packing-lists-8.csv"
 }
 
 // Without the mark, a spreadsheet reads these as 3123456 and 9.71501E+11.

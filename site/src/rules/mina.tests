@@ -35,6 +35,9 @@ pub const add_rami = Change.add_reader(Contact { name: "Rami" }, :courier(Addres
   town: "Hamra",
 }))
 
+// A second bookshop, which has id 1 if it's the first to be added.
+pub const dar = Shop { name: "Dar", address: "Rue Clemenceau", sale_copies: 3 }
+
 // Closes No. 8 late, with a date on which Ziad was paused.
 pub const close_rain = Change.mail_issue(1, day("2027-02-20"))
 

@@ -1,5 +1,5 @@
 import test_tabs { css, open_tab }
-import ../browsing { balance, open_mina, print_run }
+import ../browsing { balance, csv_rows, messages, open_mina, print_run }
 
 with test_tabs
 
@@ -19,6 +19,43 @@ test "a publisher leaves the sample, and numbers on from where their magazine ha
   expect tab.title() == "Desk · Bahr" and tab.texts(css("h1")) == ["No. 41"]
   expect print_run(tab) == "30 0 0 0 30" and balance(tab) == "0 0 0"
   expect not tab.is_visible("Start your own")
+}
+
+test "a new magazine needs a name and a number, and its first papers say that they're empty" {
+  set_time_limit(120s)
+  tab = open_tab("/")
+  tab.click("Start your own")
+  tab.click("Erase and start")
+  for field in ["Name", "Number of the next issue", "Spare copies in each print run"] {
+    tab.type(field, "")
+  }
+
+  tab.click("Save")
+  expect messages(tab) == ["Enter the magazine's name."]
+  tab.type("Name", "Bahr")
+  tab.click("Save")
+  expect messages(tab) == ["Enter the number of the next issue."]
+  tab.type("Number of the next issue", "41")
+  tab.click("Save")
+  tab.click("Plan an issue")
+  tab.click("Add to the plan")
+  tab.click("Declare a double number")
+  expect print_run(tab) == "0 0 0 0 0"
+
+  tab.visit("/issues/0")
+  expect tab.is_visible("There's nothing to pack for this issue.")
+  tab.click("Labels")
+  expect tab.is_visible("No reader gets this issue.")
+  tab.click("Renewal notes")
+  expect tab.is_visible("No subscription is near its end with this issue.")
+  expect csv_rows(tab) == [] and tab.downloads()[0].name == "packing-lists-41.csv"
+
+  tab.click("Bookshops")
+  tab.click("Add a bookshop")
+  tab.type("Name", "Dar")
+  tab.type("Copies of each issue to sell", "")
+  tab.click("Save")
+  expect tab.texts(css(".box")) == ["With No. 41–42: 0 to hold, 0 to sell"]
 }
 
 test "declining to start over keeps the register" {

@@ -1,8 +1,8 @@
-import test_tabs { css, wait }
-import ../browsing { balance, column, open_daybook, open_mina, shelf_days, shelves }
+import test_tabs { BrowserTab, css, wait }
+import ../browsing { balance, column, csv_rows, open_daybook, open_mina, shelf_days, shelves }
 import ../rules/change { Change }
 import ../rules/dates { day }
-import ../rules/mina { hala, karim, maya, mina, nour, today, ziad }
+import ../rules/mina { add_rami, dar, hala, karim, maya, mina, nour, purchase, rami, today, ziad }
 import ../rules/shop { Shop }
 import ../rules/whereabouts { Move }
 
@@ -82,12 +82,55 @@ test "each copy has a row, a label and a line in the spreadsheet, with nothing f
   tab.click("Renewal notes")
   expect tab.is_visible("These copies bring no renewal note.")
 
-  tab.click("Lists as CSV")
-  expect tab.downloads()[0].name == "packing-lists-2027-03-01.csv"
-  expect tab.downloads()[0].text().trim().split_text("\r\n").list()[1..] == [
+  expect csv_rows(tab) == [
     `Airmail,Karim,"4 rue Oberkampf, Paris, France",,1,replacement of No. 7,`,
     `Pickup at Waraq,Maya,"Waraq, Rue Gouraud",,1,replacement of No. 7,`,
     `Pickup at Waraq,Maya,"Waraq, Rue Gouraud",,1,replacement of No. 7,`,
+  ]
+  expect tab.downloads()[0].name == "packing-lists-2027-03-01.csv"
+}
+
+// The list and the name on each of the CSV's rows.
+fn csv_names(tab: BrowserTab) -> List<Text> {
+  csv_rows(tab).map(row => row.replace(`"`, "").split(',').list()[..2].join(": "))
+}
+
+test "a day's papers go in the same order as an issue's, whichever copy left first" {
+  set_time_limit(120s)
+  var changes: List<Change> = [
+    :add_shop(dar),
+    add_rami,
+    :person(rami, :add_move(Move { from: today, to: :pickup(1) })),
+    purchase(rami, 4),
+    :send_back_issue(rami, 0),
+  ]
+  for reader in [maya, karim, ziad, nour, hala] { changes.append(replacement(reader)) }
+  tab = open_mina("/", changes: changes)
+  expect shelves(tab) == "4"
+
+  tab.visit("/issues/sent/2027-03-01")
+  expect tab.texts(css(".packing-list h2"))
+    == ["Beirut courier", "Post in Lebanon", "Airmail", "Pickup at Waraq", "Pickup at Dar"]
+  expect tab.texts(css(".tally")) == ["2 copies", "1 copy", "1 copy", "1 copy", "1 copy"]
+  expect column(tab, 1) == ["Hala", "Nour", "Ziad", "Karim", "Maya", "Rami"]
+  tab.click("Labels")
+  expect tab.texts(css(".labels b")) == ["Hala", "Nour", "Ziad", "Karim", "Maya", "Rami"]
+  expect csv_names(tab) == [
+    "Beirut courier: Hala", "Beirut courier: Nour", "Post in Lebanon: Ziad", "Airmail: Karim",
+    "Pickup at Waraq: Maya", "Pickup at Dar: Rami",
+  ]
+
+  tab.visit("/issues/1")
+  expect tab.texts(css(".packing-list h2"))
+    == ["Beirut courier", "Airmail", "Pickup at Waraq", "Pickup at Dar"]
+  expect tab.texts(css(".tally"))
+    == ["1 copy", "1 copy", "6 copies, of which 5 to sell", "4 copies, of which 3 to sell"]
+  expect column(tab, 1) == ["Nour", "Karim", "Maya", "Rami"]
+  tab.click("Labels")
+  expect tab.texts(css(".labels b")) == ["Nour", "Karim", "Maya", "Waraq", "Rami", "Dar"]
+  expect csv_names(tab) == [
+    "Beirut courier: Nour", "Airmail: Karim", "Pickup at Waraq: Maya", "Pickup at Waraq: Waraq",
+    "Pickup at Dar: Rami", "Pickup at Dar: Dar",
   ]
 }
 
