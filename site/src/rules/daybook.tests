@@ -4,9 +4,11 @@ import ./whereabouts { Address, Destination }
 
 const today = day("2027-01-08")
 
-// This has each kind of change, as it's saved. If a change to the rules makes it read differently,
-// that would rewrite the history in every publisher's browser too.
-const saved_changes: List<Text> = [
+// These tests pin the saved form of each kind of change. If a change to the rules made one read
+// differently, that would rewrite the history in every publisher's browser too.
+//
+// This is a daybook from an early version. The kinds that came later have their own tests below.
+const early_changes: List<Text> = [
   `{"set_up":[{"name":"Mina","spares":10},7]}`,
   `{"add_shop":{"name":"Waraq","address":"Hamra","sale_copies":0,"is_retired":false}}`,
   `{"edit_shop":[0,{"name":"Waraq","address":"Hamra","sale_copies":5,"is_retired":false}]}`,
@@ -38,7 +40,7 @@ fn read(changes: [Text]) -> Daybook? {
   json.try_decode<Daybook>(`{"is_sample":false,"entries":[` + entries.join(",") + `]}`)
 }
 
-fn example() -> Daybook { read(saved_changes) else panic("the example is valid") }
+fn example() -> Daybook { read(early_changes) else panic("the example is valid") }
 
 test "a saved daybook goes on meaning what it did" {
   register = example().register
@@ -63,7 +65,7 @@ test "an older daybook's pauses are forgotten as they were, so its closed issues
   ] {
     var pauses = List<Text>()
     for change in [paused, ended] { pauses.push(`{"person":[0,` + change + `]}`) }
-    expect read(saved_changes[..6] + pauses + closing)?.register.mailings[0].parcels.size == parcels
+    expect read(early_changes[..6] + pauses + closing)?.register.mailings[0].parcels.size == parcels
   }
 }
 
@@ -116,7 +118,7 @@ test "an older daybook's closing still uses what was recorded after its date" {
     (`{"close_issue":[1,"2027-01-06"]}`, 1, 2),
     (`{"mail_issue":[1,"2027-01-06"]}`, 2, 0),
   ] {
-    daybook = read(saved_changes[..6] + plans + first + [second]) else panic("it's valid")
+    daybook = read(early_changes[..6] + plans + first + [second]) else panic("it's valid")
     expect daybook.register.people[0].account.owed() == owed
     expect daybook.register.mailings[1].parcels.sum(parcel => parcel.copies()) == copies
     expect json.encode(daybook).contains(second)
@@ -126,7 +128,7 @@ test "an older daybook's closing still uses what was recorded after its date" {
 test "an older daybook's replacements from spares come off the shelf, stopping at zero" {
   (times, left) = each((1, 9), (10, 0), (11, 0))
   var changes =
-    saved_changes[..6] + [`{"plan_issue":["","2027-01-08"]}`, `{"mail_issue":[0,"2027-01-08"]}`]
+    early_changes[..6] + [`{"plan_issue":["","2027-01-08"]}`, `{"mail_issue":[0,"2027-01-08"]}`]
   for _ in 0..times {
     changes.push(`{"person":[0,{"mark_copy":[0,"lost"]}]}`)
     changes.push(`{"person":[0,{"mark_copy":[0,"replaced"]}]}`)
@@ -150,30 +152,38 @@ test "the shelf's entries go on meaning what they did" {
     `{"replace_from_spares":[0,1]}`,
   ]
 
-  register = read(saved_changes[..6] + shelf_changes)?.register else panic("it's valid")
+  register = read(early_changes[..6] + shelf_changes)?.register else panic("it's valid")
   expect register.shelves == [9, 2] and register.people[0].account.owed() == 5
   expect register.sendings.map(it => "{it.parcel.issue} for {it.parcel.credits}")
     == ["1 for 1", "0 for 1", "1 for 0"]
 }
 
+test "a copy that turned up is saved as sent, and takes nothing from the shelf" {
+  register = read_after_mina([
+    `{"person":[0,{"mark_copy":[0,"lost"]}]}`,
+    `{"person":[0,{"mark_copy":[0,"sent"]}]}`,
+  ]).register
+  expect register.people[nour].account.deliveries[0].fate == :sent and register.shelves == [10]
+}
+
 test "a correction goes on meaning what it did, and isn't read if it misstates the old number" {
-  corrected = read(saved_changes + [`{"person":[0,{"correct":[0,3,5]}]}`]) else panic("it's valid")
+  corrected = read(early_changes + [`{"person":[0,{"correct":[0,3,5]}]}`]) else panic("it's valid")
   account = corrected.register.people[0].account
   expect (account.bought(), account.fulfilled(), account.owed()) == (5, 2, 3)
   expect corrected.register.mailings == example().register.mailings
   for numbers in ["[0,4,5]", "[0,3,3]", "[0,3,1]", "[0,3,100]", "[1,4,5]", "[2,3,5]"] {
-    expect read(saved_changes + [`{"person":[0,{"correct":` + numbers + `}]}`]) is none
+    expect read(early_changes + [`{"person":[0,{"correct":` + numbers + `}]}`]) is none
   }
 }
 
 test "a daybook that breaks a rule isn't read" {
-  expect read(saved_changes + [`{"close_issue":[0,"2027-03-02"]}`]) is none
-  expect read(saved_changes + [`{"buy":{"reader":9,"payer":{"known":0},"issues":4}}`]) is none
-  expect read(saved_changes + [`{"buy":{"reader":0,"payer":{"known":9},"issues":4}}`]) is none
-  expect read(saved_changes + [`{"buy":{"reader":0,"payer":{"known":0},"issues":-4}}`]) is none
-  expect read(saved_changes + [`{"count_shelf":[0,99999]}`])?.register.shelves == [99_999]
+  expect read(early_changes + [`{"close_issue":[0,"2027-03-02"]}`]) is none
+  expect read(early_changes + [`{"buy":{"reader":9,"payer":{"known":0},"issues":4}}`]) is none
+  expect read(early_changes + [`{"buy":{"reader":0,"payer":{"known":9},"issues":4}}`]) is none
+  expect read(early_changes + [`{"buy":{"reader":0,"payer":{"known":0},"issues":-4}}`]) is none
+  expect read(early_changes + [`{"count_shelf":[0,99999]}`])?.register.shelves == [99_999]
   for count in ["[0,-1]", "[0,100000]", "[1,5]"] {
-    expect read(saved_changes + [`{"count_shelf":` + count + `}`]) is none
+    expect read(early_changes + [`{"count_shelf":` + count + `}`]) is none
   }
 }
 
