@@ -85,14 +85,17 @@ pub fn Account.buy(edit self, payer: PersonId, issues: IssueCount, date: Date, m
   @purchases.push(Purchase { payer, date, message, issues, left: issues })
 }
 
-// Takes back what's unused of a purchase. Returns false if there's nothing to take back.
-pub fn Account.refund(edit self, position: Size) -> Bool {
+// Takes back what's unused of a purchase.
+pub fn Account.refund(edit self, position: Size) {
   spec unused = (old @purchases).get(position)?.left else 0
-  claim result == (unused > 0)
+  claim succeeds == (unused > 0)
   claim @owed() == old @owed() - unused and @deliveries == old @deliveries
-  claim result or identical(self, old self)
+  claim if fails { identical(self, old self) }
 
-  if position >= @purchases.size or @purchases[position].left == 0 { return false }
+  if position >= @purchases.size or @purchases[position].left == 0 {
+    fail Refusal.nothing_to_refund
+  }
+
   was = @purchases[position]
   @purchases[position] = Purchase {
     ..was,
@@ -100,8 +103,6 @@ pub fn Account.refund(edit self, position: Size) -> Bool {
     left: 0,
     refunded: was.left,
   }
-
-  true
 }
 
 // Whether that purchase is for `from` issues with none refunded, and could be for `to` instead
@@ -277,22 +278,20 @@ pub spec fn is_marked(
   }
 }
 
-// Returns false if the reader was never sent that issue, or its copy can't meet that fate.
-pub fn Account.mark(edit self, issue: IssueId, fate: Fate, today: Date) -> Bool {
+pub fn Account.mark(edit self, issue: IssueId, fate: Fate, today: Date) {
   // Losing or replacing a copy uses no credit.
   claim @purchases == old @purchases and @fulfilled() == old @fulfilled()
-  claim result or identical(self, old self)
-  claim if result { is_marked(old @deliveries, @deliveries, issue, fate, today) }
+  claim if fails { identical(self, old self) }
+  claim if succeeds { is_marked(old @deliveries, @deliveries, issue, fate, today) }
 
   // Only a copy that went out can be lost, and only a lost one can turn up or be replaced.
-  claim result == any was in old @deliveries {
+  claim succeeds == any was in old @deliveries {
     was.issue == issue and (was.fate == :lost) != (fate == :lost)
   }
 
-  position = @deliveries.find_where(d => d.issue == issue) else return false
-  if not can_become(@deliveries[position].fate, fate) { return false }
+  position = @deliveries.find_where(d => d.issue == issue) else fail Refusal.copy_unchanged
+  if not can_become(@deliveries[position].fate, fate) { fail Refusal.copy_unchanged }
   @deliveries[position] = Delivery { ..@deliveries[position], fate, marked_on: today }
-  true
 }
 
 // Whether each copy that was lost by the cutoff is now replaced, and the others are as they were.

@@ -44,16 +44,16 @@ test "a purchase that a wrong clock dated too late holds up those behind it, unt
   account.buy(friend, 4, day("2027-01-02"))
   account.deliver(0, 2, today)
   expect account.purchases.map(p => p.left) == [0, 4, 4] and account.credits_for(2, today) == 0
-  expect account.refund(1)
+  account.refund(1)
   expect account.credits_for(2, today) == 2
 }
 
 test "a copy that's lost a second time goes by the later day" {
   var account = account_of([(reader, 4)])
   account.deliver(7, 1, today)
-  expect account.mark(7, :lost, day("2027-03-02"))
-  expect account.mark(7, :sent, day("2027-03-03"))
-  expect account.mark(7, :lost, day("2027-03-10"))
+  account.mark(7, :lost, day("2027-03-02"))
+  account.mark(7, :sent, day("2027-03-03"))
+  account.mark(7, :lost, day("2027-03-10"))
   expect account.lost_issues(cutoff: day("2027-03-09")) == []
   expect account.lost_issues(cutoff: day("2027-03-10")) == [7]
 }
@@ -61,10 +61,10 @@ test "a copy that's lost a second time goes by the later day" {
 test "a refund takes back only what's unused, and only once" {
   var account = account_of([(reader, 4)])
   account.deliver(0, 1, today)
-  expect account.refund(0)
+  account.refund(0)
   expect figures(account) == (1, 1, 0) and account.purchases[0].refunded == 3
-  expect not account.refund(0)
-  expect not account.refund(1)
+  expect account.refund(0) fails :nothing_to_refund
+  expect account.refund(1) fails :nothing_to_refund
 }
 
 test "a correction keeps what has been used, and can't go below it" {
@@ -80,7 +80,7 @@ test "a correction keeps what has been used, and can't go below it" {
 test "a purchase that's used up can be raised, until a later one is drawn on" {
   var account = account_of([(aunt, 1), (friend, 2), (reader, 4)])
   account.deliver(0, 1, today)
-  expect account.refund(1)
+  account.refund(1)
   account.correct(0, 1, 2)
   expect account.next_purchase()?.payer == aunt and account.purchases_begun_by(1).is_empty()
   account.deliver(1, 2, today)
@@ -99,18 +99,18 @@ test "the free half of a double number stays free when the purchase is raised" {
 test "a giver who had the whole gift refunded isn't asked to renew it" {
   var account = account_of([(reader, 1), (aunt, 4)])
   expect account.renewal_payer() == aunt
-  expect account.refund(1)
+  account.refund(1)
   expect account.renewal_payer() == reader
 }
 
 test "a copy can be lost, replaced and lost again, at no cost" {
   var account = account_of([(reader, 4)])
   account.deliver(7, 1, today)
-  expect not account.mark(6, :lost, today)
-  expect not account.mark(7, :replaced, today)
+  expect account.mark(6, :lost, today) fails :copy_unchanged
+  expect account.mark(7, :replaced, today) fails :copy_unchanged
   for _ in 0..2 {
-    expect account.mark(7, :lost, today)
-    expect not account.mark(7, :lost, today)
+    account.mark(7, :lost, today)
+    expect account.mark(7, :lost, today) fails :copy_unchanged
     expect account.lost_issues() == [7]
     account.replace_lost(today)
     expect account.lost_issues().is_empty() and figures(account) == (4, 1, 3)

@@ -52,7 +52,7 @@ test "a pause includes its first and last days" {
 test "a lost last copy is replaced after the subscription has run out, with no second note" {
   var person = reader_with([(nour, 1)])
   person.receive(0, 1, day("2027-01-10"), day("2027-01-10"))
-  expect person.account.mark(0, :lost, day("2027-01-20"))
+  person.account.mark(0, :lost, day("2027-01-20"))
   parcel = parcel_for(person) else panic("a replacement is owed")
   expect parcel.replacements == [0] and parcel.copies() == 1 and parcel.renewal_payer is none
   person.receive(1, 1, day("2027-02-01"), day("2027-02-01"))

@@ -164,9 +164,9 @@ pub fn Person.apply(edit self, change: PersonChange, today: Date) {
         places.add_move(move)
       }
     }
-    :cancel_move(from) => @change_places(:unknown, places => places.cancel_move(from, today))
-    :add_season(season) => @change_places(:seasons_overlap, places => places.add_season(season))
-    :remove_season(first) => @change_places(:unknown, places => places.remove_season(first))
+    :cancel_move(from) => @places().cancel_move(from, today)
+    :add_season(season) => @places().add_season(season)
+    :remove_season(first) => @places().remove_season(first)
     :add_pause(pause) | :legacy_set_pause(pause) | :legacy_pause(pause)
       if pause.is_over(pause.from) => fail Refusal.pause_backwards
     :add_pause(pause) => {
@@ -184,17 +184,14 @@ pub fn Person.apply(edit self, change: PersonChange, today: Date) {
     }
     :legacy_pause(pause) => @pauses = [PauseNote { pause }]
     :legacy_resume => @pauses = []
-    :refund(purchase) => if not @account.refund(purchase) { fail Refusal.nothing_to_refund }
+    :refund(purchase) => @account.refund(purchase)
     :correct(purchase, from, to) => @account.correct(purchase, from, to)
-    :mark_copy(issue, fate) => if not @account.mark(issue, fate, today) {
-      fail Refusal.copy_unchanged
-    }
+    :mark_copy(issue, fate) => @account.mark(issue, fate, today)
   }
 }
 
-fn Person.change_places(edit self, refusal: Refusal, attempt: fn(edit Whereabouts) -> Bool) {
-  edit places = @whereabouts else fail Refusal.not_a_reader
-  if not attempt(edit places) { fail refusal }
+fn Person.places(self) -> edit Whereabouts fails Refusal {
+  @whereabouts else fail Refusal.not_a_reader
 }
 
 // Records what a mailing brought: the new issue and the replacements that were owed by the cutoff.

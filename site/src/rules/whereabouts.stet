@@ -2,6 +2,7 @@
 import json { Json }
 import time { Date, Month }
 import ./ids { ShopId }
+import ./refusal { Refusal }
 
 pub table Method | label: Str {
   courier        | "Beirut courier"
@@ -162,24 +163,19 @@ pub fn Whereabouts.add_legacy_move(edit self, move: Move, today: Date) {
   @add_move(move)
 }
 
-// Returns false if no move is planned for that date.
-pub fn Whereabouts.cancel_move(edit self, from: Date, today: Date) -> Bool {
-  if from <= today { return false }
-  position = @moves.find_where(move => move.from == from) else return false
+// Only a move that's still to come can be canceled.
+pub fn Whereabouts.cancel_move(edit self, from: Date, today: Date) {
+  if from <= today { fail Refusal.unknown }
+  position = @moves.find_where(move => move.from == from) else fail Refusal.unknown
   _ = @moves.remove(position)
-  true
 }
 
-// Returns false if the season shares a month with another.
-pub fn Whereabouts.add_season(edit self, season: Season) -> Bool {
-  if @seasons.any(other => other.overlaps(season)) { return false }
+pub fn Whereabouts.add_season(edit self, season: Season) {
+  if @seasons.any(other => other.overlaps(season)) { fail Refusal.seasons_overlap }
   @seasons.push(season)
-  true
 }
 
-// Returns false if no season begins in that month.
-pub fn Whereabouts.remove_season(edit self, first: Month) -> Bool {
-  position = @seasons.find_where(season => season.first == first) else return false
+pub fn Whereabouts.remove_season(edit self, first: Month) {
+  position = @seasons.find_where(season => season.first == first) else fail Refusal.unknown
   _ = @seasons.remove(position)
-  true
 }
