@@ -4,18 +4,16 @@ import ../rules/account { IssueCount }
 import ../rules/ids { PersonId }
 import ../store
 import ../wording
-import ./forms { FormDialog }
-
-const not_a_count = "Enter a whole number of issues, from 1 to 99."
+import ./drafts { Mistake }
+import ./forms { Forewarning, FormDialog, Preview }
 
 pub view CorrectionForm(reader: PersonId, position: Size) {
   var issues: IssueCount? = present_number(reader, position)
 
   fn save() {
-    to = @issues else return forms.complain(not_a_count)
     from = present_number(reader, position)
-    if to == from and preview(reader, position, to) is :owed(_) { return forms.close() }
-    forms.save(:person(reader, :correct(position, from, to)))
+    if @issues == from and preview(reader, position, from) is :accepted(_) { return forms.close() }
+    forms.save_draft(() => :person(reader, :correct(position, from, typed_number(@issues))))
   }
 
   person = store.register.people.get(reader) else return
@@ -31,31 +29,28 @@ pub view CorrectionForm(reader: PersonId, position: Size) {
     </p>
     <label>"Issues really bought" <input inputmode="numeric" value={edit @issues}/></label>
     match preview(reader, position, @issues) {
-      :owed(owed) => <p class="alert" role="status">
+      :accepted(owed) => <p class="alert" role="status">
         "{person.contact.name} will be owed {wording.issues(owed)}."
       </p>
-      // After a save has been refused, the dialog gives the reason itself.
-      :refused(reason) => if reason != forms.problem {
-        <p class="alert warning" role="status">{reason}</p>
-      }
+      :refused(reason) => <Forewarning reason={reason}/>
     }
   </FormDialog>
 }
 
 fn present_number(reader: PersonId, position: Size) -> IssueCount {
-  purchase = store.register.people[reader].account.purchases[position]
-  purchase.issues + purchase.refunded
+  store.register.people[reader].account.purchases[position].issues_before_refund()
 }
 
-type Preview = owed(Int) | refused(reason: Text)
+fn typed_number(typed: IssueCount?) -> IssueCount {
+  typed else fail Mistake { message: "Enter a whole number of issues, from 1 to 99." }
+}
 
-// The same number is never recorded, but it isn't a mistake.
-fn preview(reader: PersonId, position: Size, typed: IssueCount?) -> Preview {
-  to = typed else return :refused(not_a_count)
-  var corrected = copy store.register.people[reader].account
-  corrected.correct(position, present_number(reader, position), to) catch refusal {
-    if refusal != :same_number { return :refused(refusal.message) }
-  }
-
-  :owed(corrected.owed())
+// What the reader would be owed. The same number is never recorded, but it isn't a mistake.
+fn preview(reader: PersonId, position: Size, typed: IssueCount?) -> Preview<Int> {
+  forms.preview(() => {
+    to = typed_number(typed)
+    var corrected = copy store.register.people[reader].account
+    corrected.correct(position, present_number(reader, position), to) catch :same_number {}
+    corrected.owed()
+  })
 }

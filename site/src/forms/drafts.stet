@@ -7,6 +7,7 @@ import ../rules/ids { PersonId, ShopId }
 import ../rules/person { Contact, Person }
 import ../rules/whereabouts { Address, Destination, Method }
 
+// Why what was typed doesn't make a change. A change that breaks a rule gets a `Refusal` instead.
 pub data Mistake { message: Text }
 
 pub fn filled_in(text: Str, if_blank: Str) -> Text {

@@ -3,7 +3,9 @@ import widgets/dialog
 import ../rules/change { Change }
 import ../rules/daybook { Bookmark }
 import ../rules/ids { IssueId, PersonId, ShopId }
+import ../rules/refusal { Refusal }
 import ../store
+import ./drafts { Mistake }
 
 pub type Form =
   | plan_issue
@@ -23,7 +25,7 @@ pub type Form =
   | magazine
 
 var opened: (Form, Bookmark)? = none
-pub var problem = ""
+var problem = ""
 
 // A form goes if the daybook is rewound under it, since its ids might come to mean other things.
 pub live current: Form? = if @opened is some((form, bookmark))
@@ -47,17 +49,44 @@ pub fn open(form: Form) {
 
 pub fn close() { @opened = none }
 
-pub fn complain(text: Str) { @problem = text }
-
 // Records the change and closes the form, or else shows why not and returns false.
 pub fn save(change: Change) -> ignorable Bool {
   store.record(change) catch refusal {
-    complain(refusal.message)
+    @problem = refusal.message
     return false
   }
 
   close()
   true
+}
+
+// Does the same for a change that's made from what was typed, unless `finish` finds a mistake.
+pub fn save_draft(finish: fn() -> Change fails Mistake) -> ignorable Bool {
+  change = finish() catch mistake {
+    @problem = mistake.message
+    return false
+  }
+
+  save(change)
+}
+
+// What saving would give, or why it wouldn't go through.
+pub type Preview<T> = accepted(T) | refused(reason: Text)
+
+pub fn preview<T>(try_out: fn() -> T fails Mistake | Refusal) -> Preview<T> {
+  outcome = try_out() catch objection {
+    return match objection {
+      Mistake(mistake) => :refused(mistake.message)
+      Refusal(refusal) => :refused(refusal.message)
+    }
+  }
+
+  :accepted(outcome)
+}
+
+// Gives a preview's reason, until a save has been refused for it and the dialog gives it instead.
+pub view Forewarning(reason: Str) {
+  if reason != @problem { <p class="alert warning" role="status">{reason}</p> }
 }
 
 // It's an AlertDialog so that a stray click outside doesn't lose what has been typed.

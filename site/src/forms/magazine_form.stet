@@ -1,8 +1,9 @@
 // The form for the magazine's name, numbering and spare copies.
-import ../rules/change { Magazine }
+import ../rules/change { Change, Magazine }
 import ../rules/schedule { FirstNumber }
 import ../rules/shop { CopyCount }
 import ../store
+import ./drafts { Mistake }
 import ./forms { FormDialog }
 
 pub view MagazineForm() {
@@ -11,9 +12,11 @@ pub view MagazineForm() {
   var spares: CopyCount? = store.register.magazine.spares
 
   fn save() {
-    if @name.is_blank() { return forms.complain("Enter the magazine's name.") }
-    number = @first_number else return forms.complain("Enter the number of the next issue.")
-    forms.save(:set_up(Magazine { name: @name.trim(), spares: @spares else 0 }, number))
+    forms.save_draft(() => {
+      if @name.is_blank() { fail Mistake { message: "Enter the magazine's name." } }
+      number = @first_number else fail Mistake { message: "Enter the number of the next issue." }
+      :set_up(Magazine { name: @name.trim(), spares: @spares else 0 }, number)
+    })
   }
 
   <FormDialog title="The magazine" button="Save" on.save={save()}>

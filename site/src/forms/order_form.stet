@@ -16,11 +16,10 @@ pub view OrderForm(reader: PersonId?) {
   live starter = @ticked else offer_for(@draft)
 
   fn save() {
-    order = @draft.finish(store.register.people) catch mistake {
-      return forms.complain(mistake.message)
-    }
-
-    forms.save(if @ticked is some(issue) { :buy_and_send(order, issue) } else { :buy(order) })
+    forms.save_draft(() => {
+      order = @draft.finish(store.register.people)
+      if @ticked is some(issue) { :buy_and_send(order, issue) } else { :buy(order) }
+    })
   }
 
   title = reader.map(id => "Issues for {store.register.name_of(id)}") else "A gift"

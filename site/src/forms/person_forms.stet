@@ -18,12 +18,9 @@ pub view ReaderForm() {
   var home = DestinationDraft {}
 
   fn save() {
-    who = @contact.finish(store.register.people) catch mistake {
-      return forms.complain(mistake.message)
-    }
-
-    to = @home.finish() catch mistake { return forms.complain(mistake.message) }
-    if not forms.save(:add_reader(who, to)) { return }
+    is_added =
+      forms.save_draft(() => :add_reader(@contact.finish(store.register.people), @home.finish()))
+    if not is_added { return }
     id = store.register.people.size - 1
     router.push("/people/{id}")
     forms.open(:order(id))
@@ -40,11 +37,10 @@ pub view ContactForm(id: PersonId) {
   var draft = ContactDraft { name: @saved.name, email: @saved.email, phone: @saved.phone }
 
   fn save() {
-    contact = @draft.finish(store.register.people, old_name: @saved.name) catch mistake {
-      return forms.complain(mistake.message)
-    }
-
-    forms.save(:person(id, :set_contact(contact)))
+    forms.save_draft(() => {
+      contact = @draft.finish(store.register.people, old_name: @saved.name)
+      :person(id, :set_contact(contact))
+    })
   }
 
   <FormDialog title="{@saved.name}'s details" button="Save" on.save={save()}>
@@ -59,11 +55,9 @@ pub view MoveForm(id: PersonId) {
   var from: Date? = store.today
 
   fn save() {
-    to = @draft.finish() catch mistake { return forms.complain(mistake.message) }
-
     // A giver's first address has no field for its date.
     first_day = if @whereabouts is none { store.check_the_date() } else { @from else return }
-    forms.save(:person(id, :add_move(Move { from: first_day, to })))
+    forms.save_draft(() => :person(id, :add_move(Move { from: first_day, to: @draft.finish() })))
   }
 
   <FormDialog title="{store.register.name_of(id)}'s address" button="Save" on.save={save()}>
@@ -106,8 +100,10 @@ pub view SeasonForm(id: PersonId) {
   var draft = DestinationDraft { method: :post }
 
   fn save() {
-    to = @draft.finish() catch mistake { return forms.complain(mistake.message) }
-    forms.save(:person(id, :add_season(Season { first: @first, last: @last, to })))
+    forms.save_draft(() => {
+      season = Season { first: @first, last: @last, to: @draft.finish() }
+      :person(id, :add_season(season))
+    })
   }
 
   <FormDialog title="Seasonal address" button="Save" on.save={save()}>

@@ -5,14 +5,17 @@ import ../rules/refusal { Refusal }
 import ../rules/shop { CopyCount }
 import ../store
 import ../wording
-import ./forms { FormDialog }
+import ./drafts { Mistake }
+import ./forms { Forewarning, FormDialog, Preview }
 
 pub view CountForm(id: IssueId) {
   var copies: CopyCount? = store.register.shelves[id]
 
   fn save() {
-    counted = @copies else return forms.complain("Enter from 0 to 99,999 copies.")
-    forms.save(:count_shelf(id, counted))
+    forms.save_draft(() => {
+      counted = @copies else fail Mistake { message: "Enter from 0 to 99,999 copies." }
+      :count_shelf(id, counted)
+    })
   }
 
   <FormDialog title="Count {store.register.schedule.label(id)}" button="Save" on.save={save()}>
@@ -23,28 +26,24 @@ pub view CountForm(id: IssueId) {
   </FormDialog>
 }
 
-type Preview = goes(Parcel) | refused(Refusal)
-
-fn preview(reader: PersonId, issue: IssueId) -> Preview {
-  parcel = store.register.back_issue_for(reader, issue, store.today) catch refusal {
-    return :refused(refusal)
-  }
-
-  :goes(parcel)
+fn preview(reader: PersonId, issue: IssueId) -> Preview<Parcel> {
+  forms.preview(() => store.register.back_issue_for(reader, issue, store.today))
 }
 
 // The latest issue that can be sent, or else the latest that's closed.
 fn first_choice(reader: PersonId) -> IssueId? {
   closed = store.register.mailings.map(mailing => mailing.issue)
-  closed.last_where(issue => preview(reader, issue) is :goes(_)) else closed.last()
+  closed.last_where(issue => preview(reader, issue) is :accepted(_)) else closed.last()
 }
 
 pub view BackIssueForm(reader: PersonId) {
   var issue = first_choice(reader)
 
   fn save() {
-    chosen = @issue else return forms.complain("No issue has been closed yet.")
-    forms.save(:send_back_issue(reader, chosen))
+    forms.save_draft(() => {
+      chosen = @issue else fail Mistake { message: "No issue has been closed yet." }
+      :send_back_issue(reader, chosen)
+    })
   }
 
   <FormDialog
@@ -62,11 +61,8 @@ pub view BackIssueForm(reader: PersonId) {
     </label>
     if @issue is some(id) {
       match preview(reader, id) {
-        :goes(parcel) => <CostAndAddress parcel={parcel}/>
-        // After a save has been refused, the dialog gives the reason itself.
-        :refused(refusal) => if refusal.message != forms.problem {
-          <p class="alert warning" role="status">{refusal.message}</p>
-        }
+        :accepted(parcel) => <CostAndAddress parcel={parcel}/>
+        :refused(reason) => <Forewarning reason={reason}/>
       }
     }
   </FormDialog>

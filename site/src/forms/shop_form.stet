@@ -2,6 +2,7 @@
 import ../rules/ids { ShopId }
 import ../rules/shop { CopyCount, Shop }
 import ../store
+import ./drafts { Mistake }
 import ./forms { FormDialog }
 
 pub view ShopForm(id: ShopId?) {
@@ -9,15 +10,17 @@ pub view ShopForm(id: ShopId?) {
   var sale_copies: CopyCount? = @draft.sale_copies
 
   fn save() {
-    if @draft.name.is_blank() { return forms.complain("Enter the bookshop's name.") }
-    shop = Shop {
-      ..@draft,
-      name: @draft.name.trim(),
-      address: @draft.address.trim(),
-      sale_copies: @sale_copies else 0,
-    }
+    forms.save_draft(() => {
+      if @draft.name.is_blank() { fail Mistake { message: "Enter the bookshop's name." } }
+      shop = Shop {
+        ..@draft,
+        name: @draft.name.trim(),
+        address: @draft.address.trim(),
+        sale_copies: @sale_copies else 0,
+      }
 
-    forms.save(if id is some(known) { :edit_shop(known, shop) } else { :add_shop(shop) })
+      if id is some(known) { :edit_shop(known, shop) } else { :add_shop(shop) }
+    })
   }
 
   <FormDialog

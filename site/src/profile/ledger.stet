@@ -18,7 +18,7 @@ pub view Purchases(id: PersonId, account: Account) {
       for position, purchase in account.purchases key position {
         <li>
           <div>
-            <b>{wording.issues(purchase.issues + purchase.refunded)}</b>
+            <b>{wording.issues(purchase.issues_before_refund())}</b>
             if purchase.payer != id {
               ", a gift from "
               <a href="/people/{purchase.payer}">{store.register.name_of(purchase.payer)}</a>
@@ -134,7 +134,7 @@ pub view GiftsGiven(id: PersonId) {
       for i, gift in given key i {
         <li>
           <div>
-            <b>{wording.issues(gift.purchase.issues + gift.purchase.refunded)}</b>
+            <b>{wording.issues(gift.purchase.issues_before_refund())}</b>
             " for "
             <a href="/people/{gift.reader}">{store.register.name_of(gift.reader)}</a>
             <small class="progress">{progress(gift.purchase)}</small>

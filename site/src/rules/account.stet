@@ -22,6 +22,9 @@ pub data Purchase {
 
 pub fn Purchase.used(self) -> Int { @issues - @left }
 
+// The number that it was for, which is the one that its reader and its giver know it by.
+pub fn Purchase.issues_before_refund(self) -> Int { @issues + @refunded }
+
 pub type Fate = sent | lost | replaced
 pub Fate is Json
 

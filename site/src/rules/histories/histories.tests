@@ -151,7 +151,7 @@ fn compare_people(register: Register, model: Model, today: Date) {
     account = person.account
     expect (account.fulfilled(), account.owed()) == (member.used, member.tickets.size)
     expect account.bought() == member.used + member.tickets.size
-    expect account.purchases.map(it => (it.payer, it.date, it.issues + it.refunded, it.used()))
+    expect account.purchases.map(it => (it.payer, it.date, it.issues_before_refund(), it.used()))
       == member.receipts.map(it => (it.ticket.payer, it.ticket.bought_on, it.issues, it.spent))
     expect Map.of(account.deliveries, it => (it.issue, it.fate)) == member.copies
     is_over = (member.pause?.until else today) < today
