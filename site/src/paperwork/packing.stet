@@ -73,15 +73,14 @@ view SlipCell(slip: Slip, field: Text) {
   }
 }
 
-// The bookshops get box labels only if there's an issue that's `boxed`.
-pub view Labels(lists: [PackingList], boxed: IssueId?) {
+pub view Labels(lists: [PackingList], boxed_issue: IssueId?) {
   if lists.is_empty() { <p class="empty">"No reader gets this issue."</p> }
   <ul class="labels">
     for i, list in lists key i {
       for position in 0..list.parcels.size {
         <ReaderLabel list={list} position={position}/>
       }
-      if boxed is some(issue) and list.shop is some(shop) {
+      if boxed_issue is some(issue) and list.shop is some(shop) {
         <BoxLabel issue={issue} shop={shop} copies={list.copies()}/>
       }
     }

@@ -57,7 +57,7 @@ pub fn heading(list: PackingList) -> Text {
   if list.shop is some(shop) { "Pickup at {shop.name}" } else { list.method.label }
 }
 
-pub fn spreadsheet(register: Register, lists: [PackingList], on_sale: IssueId?) -> Text {
+pub fn spreadsheet(register: Register, lists: [PackingList], boxed_issue: IssueId?) -> Text {
   // A spreadsheet would take a phone number for a quantity, and drop its 0 or round it.
   var sheet =
     csv.Writer.for_people(',', columns: [:words, :words, :words, :codes, :general, :words, :words])
@@ -68,7 +68,7 @@ pub fn spreadsheet(register: Register, lists: [PackingList], on_sale: IssueId?) 
       sheet.write_row([heading(list), name, address, phone, "{parcel.copies()}", contents, cards])
     }
 
-    if on_sale is some(issue) and list.shop is some(shop) and shop.copies_to_sell() > 0 {
+    if boxed_issue is some(issue) and list.shop is some(shop) and shop.copies_to_sell() > 0 {
       contents = "{register.schedule.label(issue)} to sell"
       sheet.write_row([
         heading(list),

@@ -36,7 +36,11 @@ pub fn days(sendings: [Sending]) -> List<ShelfDay> {
   counts.map((date, copies) => ShelfDay { date, copies }).sorted_by(day => day.date).reversed()
 }
 
-pub fn on_day(sendings: [Sending], date: Date) -> List<Sending> {
+pub fn copies_on(sendings: [Sending], date: Date) -> Int {
+  sendings.count(sending => sending.date == date)
+}
+
+fn on_day(sendings: [Sending], date: Date) -> List<Sending> {
   sendings.filter(sending => sending.date == date)
 }
 

@@ -1,12 +1,7 @@
 // One issue, with the paperwork that goes with it.
-import browser
-import ../paperwork/packing { Labels, PackingLists }
-import ../paperwork/paper_tabs { Paper, PaperTabs }
-import ../paperwork/renewals { RenewalNotes }
-import ../paperwork/slips
+import ../paperwork/paperwork { Paper, Paperwork }
 import ../parts/issue_header { IssueHeader }
 import ../rules/ids { IssueId }
-import ../rules/mailing { Mailing }
 import ../store
 import ./layout { Layout, NotFound, Title }
 
@@ -21,25 +16,8 @@ view IssueScreen(id: IssueId, edit paper: Paper = :lists) at "/issues/{id}" in L
         "This is a preview. It follows the register until the issue is closed."
       </p>
     }
-    <PaperTabs paper={edit @paper} on.download={download(mailing)}>
-      view sheets(is_whole) {
-        match @paper {
-          :lists => <PackingLists lists={mailing.packing_lists()} is_whole={is_whole}/>
-          :labels => <Labels lists={mailing.packing_lists()} boxed={id}/>
-          :notes => <RenewalNotes
-            notes={mailing.renewal_notes()}
-            if_none="No subscription is near its end with this issue."
-          />
-        }
-      }
-    </PaperTabs>
+    <Paperwork batch={:issue(mailing)} paper={edit @paper}/>
   } else {
     <NotFound/>
   }
-}
-
-fn download(mailing: Mailing) {
-  name = "packing-lists-{store.register.schedule.number(mailing.issue)}.csv"
-  sheet = slips.spreadsheet(store.register, mailing.packing_lists(), mailing.issue)
-  Files.download(File([sheet], name))
 }

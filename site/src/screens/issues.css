@@ -1,4 +1,4 @@
-.shelf {
+.covers {
   display: grid;
   grid-template-columns: repeat(auto-fill, minmax(9.5rem, 1fr));
   gap: 1.75rem;

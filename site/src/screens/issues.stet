@@ -1,4 +1,4 @@
-// The shelf of planned and closed issues.
+// The planned and the closed issues, each as a row of covers.
 import icons { Icon }
 import locale
 import ../forms/forms
@@ -21,8 +21,8 @@ view Issues() at "/issues" in Layout {
     </button>
   </header>
   <SentToday/>
-  <Shelf heading="Planned" mailings={store.upcoming} empty="No issue is planned."/>
-  <Shelf
+  <CoverRow heading="Planned" mailings={store.upcoming} empty="No issue is planned."/>
+  <CoverRow
     heading="Closed"
     mailings={store.register.mailings.reversed()}
     empty="No issue has been closed yet."
@@ -30,11 +30,11 @@ view Issues() at "/issues" in Layout {
   <ShelfDays/>
 }
 
-view Shelf(heading: Str, mailings: [Mailing], empty: Str) {
+view CoverRow(heading: Str, mailings: [Mailing], empty: Str) {
   <section>
     <h2>{heading}</h2>
     if mailings.is_empty() { <p class="muted">{empty}</p> }
-    <ul class="shelf">
+    <ul class="covers">
       for mailing in mailings key mailing.issue {
         <li>
           <Cover id={mailing.issue}/>

@@ -94,14 +94,14 @@ test "two tabs that close the same issue charge for it once" {
   expect balance(tab) == "16 8 8"
 }
 
-test "a newly planned issue joins the shelf with its print run" {
+test "a newly planned issue joins the row of covers with its print run" {
   tab = open_mina("/issues", changes: [:set_double(1, true)])
   tab.click("Plan an issue")
   tab.type("Title, if it has one", " Figs ")
   tab.click("Add to the plan")
-  expect tab.texts(css(".shelf a"))
+  expect tab.texts(css(".covers a"))
     == ["No. 8–9: Rain", "No. 10: Stairs", "No. 11: Figs", "No. 7: Salt"]
-  expect tab.texts(css(".shelf small")) == [
+  expect tab.texts(css(".covers small")) == [
     "Apr 1, 2027 · 18 copies",
     "Jul 1, 2027 · 18 copies",
     "Oct 1, 2027 · 17 copies",

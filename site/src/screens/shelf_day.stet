@@ -1,19 +1,14 @@
 // The days on which copies left the shelf, and each one's paperwork.
-import browser
 import locale
 import time { Date }
-import ../paperwork/packing { Labels, PackingLists }
-import ../paperwork/paper_tabs { Paper, PaperTabs }
-import ../paperwork/renewals { RenewalNotes }
-import ../paperwork/slips
-import ../rules/mailing { PackingList }
+import ../paperwork/paperwork { Paper, Paperwork }
 import ../rules/sending
 import ../store
 import ../wording
 import ./layout { Layout, NotFound, Title }
 
 pub view SentToday() {
-  live copies = store.register.sendings.count(it => it.date == store.today)
+  live copies = sending.copies_on(store.register.sendings, store.today)
 
   if @copies > 0 {
     <div class="alert row sent-today">
@@ -43,32 +38,16 @@ pub view ShelfDays() {
 }
 
 view ShelfDayScreen(date: Date, edit paper: Paper = :lists) at "/issues/sent/{date}" in Layout {
-  live lists = sending.packing_lists(store.register.sendings, date)
+  live copies = sending.copies_on(store.register.sendings, date)
 
-  if @lists.is_empty() {
+  if @copies == 0 {
     <NotFound/>
   } else {
     <Title text="Sent on {locale.date(date, :long)}"/>
     <hgroup class.screen-only={@paper != :lists}>
       <h1>"Sent on {locale.date(date, :long)}"</h1>
-      <p>"{wording.copies(@lists.sum(list => list.copies()))} from the shelf"</p>
+      <p>"{wording.copies(@copies)} from the shelf"</p>
     </hgroup>
-    <PaperTabs paper={edit @paper} on.download={download(@lists, date)}>
-      view sheets(is_whole) {
-        match @paper {
-          :lists => <PackingLists lists={@lists} is_whole={is_whole}/>
-          :labels => <Labels lists={@lists} boxed={none}/>
-          :notes => <RenewalNotes
-            notes={sending.renewal_notes(store.register.sendings, date)}
-            if_none="These copies bring no renewal note."
-          />
-        }
-      }
-    </PaperTabs>
+    <Paperwork batch={:shelf_day(date)} paper={edit @paper}/>
   }
-}
-
-fn download(lists: [PackingList], date: Date) {
-  sheet = slips.spreadsheet(store.register, lists, none)
-  Files.download(File([sheet], "packing-lists-{date}.csv"))
 }
