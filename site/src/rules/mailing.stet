@@ -1,6 +1,6 @@
 // All that goes out with one issue: its print run, its packing lists and its renewal notes.
 import time { Date }
-import ./ids { IssueId, PersonId }
+import ./ids { IssueId, PersonId, ShopId }
 import ./parcel { Parcel, are_in_order, back_copies, copies_in, new_copies }
 import ./shop { Shop }
 import ./whereabouts { Destination, Method }
@@ -79,6 +79,16 @@ pub fn Mailing.reprints(self) -> List<(IssueId, Int)> {
   copies.map((issue, count) => (issue, count)).sorted()
 }
 
+// Which packing list a parcel goes on. Only a pickup has a bookshop.
+pub data Pile { method: Method, shop: ShopId? }
+
+pub fn Pile.of(to: Destination) -> Pile {
+  Pile { method: to.method(), shop: if to is :pickup(id) { id } else { none } }
+}
+
+// An issue's lists and a day's both come in this order: by way of delivery, and then by bookshop.
+pub fn Pile.rank(self) -> (Int, Int) { (Int(@method), @shop else 0) }
+
 pub data PackingList { method: Method, shop: Shop?, parcels: List<Parcel> }
 
 spec fn copies_on(list: PackingList) -> Int { list.parcels.sum(copies_in) + for_sale_at(list.shop) }
@@ -116,39 +126,43 @@ pub fn Mailing.packing_lists(self) -> List<PackingList> {
     for_sale_at(shop) == 0 or result.any(list => list.shop == shop)
   }
 
-  var lists = List<PackingList>()
-  for at, method in Method.all {
-    invariant lists.size == min(at, 3) and are_first_lists(lists, @parcels)
-    invariant lists.sum(list => for_sale_at(list.shop)) == 0
-    invariant every list in lists {
-      every parcel in list.parcels { is_list_for(list, parcel.to, @shops) }
-    }
-
-    if method == :pickup { continue }
-    parcels = @parcels.filter(parcel => parcel.to.method() == method)
-    lists.push(PackingList { method, shop: none, parcels: parcels.sorted_by(p => route(p.to)) })
-  }
-
-  prove lists.size == 3
-  prove are_first_lists(lists, @parcels)
-  for id, shop in @shops {
-    invariant lists.size == 3 + id and are_first_lists(lists, @parcels)
-    invariant lists.sum(list => for_sale_at(list.shop)) == @shops[..id].sum(it => for_sale_at(it))
-    invariant every done in 0..id { lists[3 + done].shop == @shops[done] }
-    invariant every list in lists {
-      every parcel in list.parcels { is_list_for(list, parcel.to, @shops) }
-    }
-
-    parcels = @parcels.filter(parcel => parcel.to == :pickup(id))
-    lists.push(PackingList { method: :pickup, shop, parcels })
-  }
-
-  proof shared_out(lists, @parcels)
+  piles = @piles()
+  lists = piles.map(pile => @list_for(pile))
+  proof shared_out(lists, piles, @parcels)
   prove is_permutation(listed(lists), @parcels)
   proof empty_lists_hold_nothing(lists)
   proof lists_add_up(lists)
-  prove every id, shop in @shops { copies_on(lists[3 + id]) >= for_sale_at(shop) }
+  prove lists.sum(list => for_sale_at(list.shop))
+    == piles.sum(pile => for_sale_at(shop_of(pile, @shops)))
+  prove every id, shop in @shops {
+    piles.has(Pile { method: :pickup, shop: id }) and lists.any(list => list.shop == shop)
+  }
+
   lists.filter(list => list.copies() > 0)
+}
+
+// Every pile that a parcel could go on, in order.
+fn Mailing.piles(self) -> List<Pile> {
+  claim are_distinct(result)
+  claim every pile: Pile { result.has(pile) == pile.is_known(@shops.size) }
+  claim result.sum(pile => for_sale_at(shop_of(pile, @shops))) == @shops.sum(it => for_sale_at(it))
+
+  var piles = List.filled_by(@shops.size, id => Pile { method: :pickup, shop: id })
+  for method in Method.all {
+    if method != :pickup { piles.push(Pile { method, shop: none }) }
+  }
+
+  piles.sorted_by(pile => pile.rank())
+}
+
+fn Mailing.list_for(self, pile: Pile) -> PackingList {
+  proved require pile.is_known(@shops.size)
+  claim result.shop == shop_of(pile, @shops)
+  claim is_permutation(result.parcels, @parcels.filter(parcel => Pile.of(parcel.to) == pile))
+  claim every parcel in result.parcels { is_list_for(result, parcel.to, @shops) }
+
+  parcels = @parcels.filter(parcel => Pile.of(parcel.to) == pile).sorted_by(it => route(it.to))
+  PackingList { method: pile.method, shop: pile.shop.map(id => @shops[id]), parcels }
 }
 
 pub proof fn lists_and_spares_make_the_print_run(mailing: Mailing) {

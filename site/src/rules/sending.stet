@@ -1,7 +1,7 @@
 // The copies that leave the shelf between closings, and the paperwork for each day's.
 import time { Date }
 import ./ids { PersonId }
-import ./mailing { PackingList, RenewalNote, are_notes_for, listed, notes_for, route }
+import ./mailing { PackingList, Pile, RenewalNote, are_notes_for, listed, notes_for, route }
 import ./parcel { Parcel, are_in_order }
 import ./shop { Shop }
 
@@ -44,12 +44,10 @@ fn on_day(sendings: [Sending], date: Date) -> List<Sending> {
   sendings.filter(sending => sending.date == date)
 }
 
-// Which list it goes on, in the order of an issue's lists. A bookshop that's renamed or moves
-// between two copies gets a list for each address.
-fn Sending.pile(self) -> (Int, Text, Text) {
-  method = Int(@parcel.to.method())
-  number = if @parcel.to is :pickup(id) { method + id } else { method }
-  (number, @shop?.name else "", @shop?.address else "")
+// Which list it goes on. A bookshop that's renamed or moves between two copies gets a list for each
+// name and address.
+fn Sending.heading(self) -> ((Int, Int), Text, Text) {
+  (Pile.of(@parcel.to).rank(), @shop?.name else "", @shop?.address else "")
 }
 
 // Each copy has its own row, and a reader's copies to one town are together.
@@ -61,7 +59,7 @@ pub fn packing_lists(sendings: [Sending], date: Date) -> List<PackingList> {
   }
 
   sorted =
-    on_day(sendings, date).sorted_by(it => (it.pile(), route(it.parcel.to), it.parcel.reader))
+    on_day(sendings, date).sorted_by(it => (it.heading(), route(it.parcel.to), it.parcel.reader))
   var lists = List<PackingList>()
   for at, sending in sorted {
     invariant listed(lists) == sorted[..at].map(it => it.parcel)
@@ -70,7 +68,7 @@ pub fn packing_lists(sendings: [Sending], date: Date) -> List<PackingList> {
       every parcel in list.parcels { parcel.to.method() == list.method }
     }
 
-    if at > 0 and sorted[at - 1].pile() == sending.pile() {
+    if at > 0 and sorted[at - 1].heading() == sending.heading() {
       lists[lists.size - 1].parcels.push(sending.parcel)
     } else {
       method = sending.parcel.to.method()

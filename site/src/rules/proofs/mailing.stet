@@ -1,31 +1,31 @@
 // Why the packing lists share out a mailing's parcels, with none lost or repeated.
 part of mailing
 
-// Where a destination's list comes, before the empty ones are dropped.
-spec fn list_number(to: Destination) -> Int {
-  match to {
-    :courier(_) => 0
-    :post(_) => 1
-    :airmail(_, _) => 2
-    :pickup(id) => 3 + id
+spec fn Pile.is_known(self, shop_count: Int) -> Bool {
+  if @shop is some(id) { @method == :pickup and id < shop_count } else { @method != :pickup }
+}
+
+spec fn shop_of(pile: Pile, shops: [Shop]) -> Shop? { shops.get(try pile.shop) }
+
+spec fn are_distinct(piles: [Pile]) -> Bool {
+  every later in 0..piles.size {
+    every earlier in 0..later { piles[earlier] != piles[later] }
   }
 }
 
-spec fn are_first_lists(lists: [PackingList], parcels: [Parcel]) -> Bool {
-  every number, list in lists {
-    is_permutation(list.parcels, parcels.filter(p => list_number(p.to) == number))
+proof fn shared_out(lists: [PackingList], piles: [Pile], parcels: [Parcel]) {
+  require lists.size == piles.size and are_distinct(piles)
+  require every at, list in lists {
+    is_permutation(list.parcels, parcels.filter(p => Pile.of(p.to) == piles[at]))
   }
-}
 
-proof fn shared_out(lists: [PackingList], parcels: [Parcel]) {
-  require are_first_lists(lists, parcels)
-  claim is_permutation(listed(lists), parcels.filter(p => list_number(p.to) < lists.size))
+  claim is_permutation(listed(lists), parcels.filter(p => piles.has(Pile.of(p.to))))
 
   if lists.size > 0 {
     last = lists.size - 1
-    shared_out(lists[..last], parcels)
+    shared_out(lists[..last], piles[..last], parcels)
 
-    // The last list adds just the parcels that have its number.
+    // The last list adds just the parcels on its pile.
     prove listed(lists) == listed(lists[..last]) + lists[last].parcels
   }
 }
