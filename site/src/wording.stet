@@ -4,7 +4,7 @@ import time { Date }
 import ./rules/ids { IssueId, PersonId }
 import ./rules/mailing { Mailing }
 import ./rules/parcel { Parcel }
-import ./rules/person { Pause }
+import ./rules/pauses { Pause }
 import ./rules/register { Register }
 import ./rules/schedule { Schedule }
 import ./rules/shop { Shop }

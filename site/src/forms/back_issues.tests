@@ -5,7 +5,7 @@ import ../browsing {
 import ../rules/change { Change }
 import ../rules/dates { day }
 import ../rules/mina { add_rami, close_rain, hala, nour, purchase, rami, teta, today, ziad }
-import ../rules/person { Pause }
+import ../rules/pauses { Pause }
 import ../rules/refusal { Refusal }
 import ../rules/shop { Shop }
 import ../rules/whereabouts { Address, Move, Season }

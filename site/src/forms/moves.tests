@@ -3,7 +3,7 @@ import test_tabs { BrowserTab, css }
 import ../browsing { close_issue, open_mina, print_run, saved, type_pause, undo_last, warnings }
 import ../rules/dates { day }
 import ../rules/mina { nour }
-import ../rules/person { Pause }
+import ../rules/pauses { Pause }
 import ../rules/whereabouts { Address, Destination, Move }
 
 with test_tabs

@@ -6,7 +6,7 @@ import ../browsing { balance, close_issue, column, open_mina, print_run, type_pa
 import ../rules/change { Change }
 import ../rules/dates { shifted }
 import ../rules/mina { nour, today, ziad }
-import ../rules/person { Pause }
+import ../rules/pauses { Pause }
 
 with test_tabs
 

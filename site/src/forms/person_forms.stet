@@ -4,7 +4,7 @@ import router
 import time { Date, Month }
 import ../rules/forecast
 import ../rules/ids { PersonId }
-import ../rules/person { Pause }
+import ../rules/pauses { Pause }
 import ../rules/whereabouts { Move, Season, Whereabouts }
 import ../store
 import ../wording
@@ -128,7 +128,7 @@ view MonthField(label: Str, edit month: Month) {
 }
 
 pub view PauseForm(id: PersonId) {
-  live present = store.register.people[id].pause_from(store.today)
+  live present = store.register.people[id].pauses.latest_from(store.today)
   var from: Date? = @present?.from else store.today
   var until: Date? = @present?.until
   live typed = @from.map(first => Pause { from: first, until: @until })

@@ -3,7 +3,8 @@ import ../browsing { balance, close_issue, column, open_mina, print_run, shelf_d
 import ../rules/change { Change }
 import ../rules/dates { day }
 import ../rules/mina { add_rami, close_rain, hala, purchase, rami, today }
-import ../rules/person { Contact, Pause }
+import ../rules/pauses { Pause }
+import ../rules/person { Contact }
 import ../rules/refusal { Refusal }
 
 with test_tabs

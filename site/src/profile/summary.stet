@@ -23,7 +23,7 @@ pub view Summary(id: PersonId, person: Person) {
       }
     </div>
   </div>
-  if person.pause_from(store.today) is some(pause) {
+  if person.pauses.latest_from(store.today) is some(pause) {
     <div class="alert warning row">
       <span>"Paused {wording.pause_dates(pause)}."</span>
       <button class="small end" on.click={store.attempt(:person(id, :end_pause))}>

@@ -3,7 +3,8 @@ import json { Json }
 import time { Date, Month }
 import ./account { Fate, IssueCount }
 import ./ids { IssueId, PersonId, ShopId }
-import ./person { Contact, Pause }
+import ./pauses { Pause }
+import ./person { Contact }
 import ./schedule { FirstNumber }
 import ./shop { CopyCount, Shop }
 import ./whereabouts { Destination, Move, Season }

@@ -5,7 +5,8 @@ import ./account { Account }
 import ./change { Change }
 import ./ids { IssueId, PersonId }
 import ./mailing { Mailing }
-import ./person { Pause, Person }
+import ./pauses { Pause }
+import ./person { Person }
 import ./register { Register }
 import ./whereabouts { Destination }
 

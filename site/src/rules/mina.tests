@@ -13,7 +13,8 @@ import ./account { IssueCount }
 import ./change { Change, Magazine, Order }
 import ./dates { day }
 import ./daybook { Daybook }
-import ./person { Contact, Pause }
+import ./pauses { Pause }
+import ./person { Contact }
 import ./shop { Shop }
 import ./whereabouts { Address, Season }
 

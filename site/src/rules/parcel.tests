@@ -1,6 +1,7 @@
 import ./account { IssueCount }
 import ./dates { day }
-import ./person { Contact, Pause }
+import ./pauses { Pause }
+import ./person { Contact }
 import ./whereabouts { Move, Season, Whereabouts }
 
 const nour = 0

@@ -6,58 +6,23 @@ import ./account {
 }
 import ./change { PersonChange }
 import ./ids { IssueId, ShopId }
+import ./pauses { Pauses }
 import ./refusal { Refusal }
 import ./whereabouts { Move, Whereabouts }
 
 pub data Contact { name: Text, email: Text = "", phone: Text = "" }
 pub Contact is Json
 
-// A pause includes both of its days. Without `until`, it lasts until the reader resumes.
-pub data Pause { from: Date, until: Date? }
-pub Pause is Json
-
-pub fn Pause.is_over(self, date: Date) -> Bool { @until is some(last) and last < date }
-
-pub fn Pause.covers(self, date: Date) -> Bool {
-  claim result == (@from <= date <= (@until else date))
-
-  @from <= date and not @is_over(date)
-}
-
-pub fn Pause.overlaps(self, other: Pause) -> Bool {
-  claim result == any date: Date { @covers(date) and other.covers(date) }
-
-  first = max(@from, other.from)
-  @covers(first) and other.covers(first)
-}
-
-// A pause as it was entered. If it has been ended or replaced, it doesn't count from that day on.
-pub data PauseNote { pause: Pause, ended_on: Date? = none }
-
-fn PauseNote.covers(self, date: Date) -> Bool {
-  @pause.covers(date) and not (@ended_on is some(day) and day <= date)
-}
-
-fn PauseNote.ended_by(self, date: Date) -> PauseNote {
-  PauseNote { pause: @pause, ended_on: min(@ended_on else date, date) }
-}
-
 pub data Person {
   contact: Contact,
   whereabouts: Whereabouts? = none,  // Someone who only gives gifts has none.
-  pauses: List<PauseNote> = [],
+  pauses: Pauses = Pauses(),
   account: Account = Account(),
 }
 
 pub fn Person.is_reader(self) -> Bool { @whereabouts is not none }
 
-pub fn Person.is_paused(self, date: Date) -> Bool { @pauses.any(note => note.covers(date)) }
-
-// The latest pause, if it's running on this date or is still to come.
-pub fn Person.pause_from(self, date: Date) -> Pause? {
-  latest = try @pauses.last()
-  if latest.ended_on is not none or latest.pause.is_over(date) { none } else { latest.pause }
-}
+pub fn Person.is_paused(self, date: Date) -> Bool { @pauses.covers(date) }
 
 pub fn Person.relies_on(self, shop: ShopId, date: Date) -> Bool {
   @whereabouts is some(places) and places.relies_on(shop, date)
@@ -80,14 +45,9 @@ pub spec fn issues_gained(person: Person, change: PersonChange) -> Int {
   }
 }
 
-// An issue can be closed after it went out, so the days that have passed stay as they were, unless
-// a pause is dated back over them, or over an earlier day of the pause that they belong to.
 pub spec fn is_paused_after(person: Person, change: PersonChange, today: Date, date: Date) -> Bool {
   match change {
-    :add_pause(pause) if date >= today or pause.from <= date <= (pause.until else date) =>
-      pause.from <= date <= (pause.until else date)
-    :add_pause(pause) if date >= pause.from =>
-      person.pauses.any(note => note.covers(date) and not note.pause.overlaps(pause))
+    :add_pause(pause) => person.pauses.covers_with(pause, today, date)
     :legacy_set_pause(pause) if date >= today or date >= pause.from =>
       pause.from <= date <= (pause.until else date)
     :end_pause if date >= today => false
@@ -117,17 +77,6 @@ pub fn Person.apply(edit self, change: PersonChange, today: Date) {
   claim if succeeds {
     every date: Date {
       @is_paused(date) == is_paused_after(old self, change, today, date)
-    }
-  }
-
-  // No new pause reaches past a day on which the reader was back, to cancel their days away since.
-  claim if succeeds and change is :add_pause(Pause { until: some(last), .. }) {
-    every back: Date {
-      every away: Date {
-        if last <= back < away < today and not (old self).is_paused(back) {
-          @is_paused(away) == (old self).is_paused(away)
-        }
-      }
     }
   }
 
@@ -167,23 +116,19 @@ pub fn Person.apply(edit self, change: PersonChange, today: Date) {
     :cancel_move(from) => @places().cancel_move(from, today)
     :add_season(season) => @places().add_season(season)
     :remove_season(first) => @places().remove_season(first)
-    :add_pause(pause) | :legacy_set_pause(pause) | :legacy_pause(pause)
-      if pause.is_over(pause.from) => fail Refusal.pause_backwards
-    :add_pause(pause) => {
-      @pauses = @pauses.map(
-        note => note.ended_by(
-          if note.pause.overlaps(pause) { min(pause.from, today) } else { today }
-        )
-      )
-      @pauses.push(PauseNote { pause })
-    }
-    :end_pause => @pauses = @pauses.map(note => note.ended_by(today))
+    :add_pause(pause) => @pauses.add(pause, today)
+    :end_pause => @pauses.end(today)
     :legacy_set_pause(pause) => {
-      @pauses = @pauses.map(note => note.ended_by(min(pause.from, today)))
-      @pauses.push(PauseNote { pause })
+      pause.check()
+      @pauses.end(min(pause.from, today))
+      @pauses.add(pause, today)
     }
-    :legacy_pause(pause) => @pauses = [PauseNote { pause }]
-    :legacy_resume => @pauses = []
+    :legacy_pause(pause) => {
+      pause.check()
+      @pauses = Pauses()
+      @pauses.add(pause, today)
+    }
+    :legacy_resume => @pauses = Pauses()
     :refund(purchase) => @account.refund(purchase)
     :correct(purchase, from, to) => @account.correct(purchase, from, to)
     :mark_copy(issue, fate) => @account.mark(issue, fate, today)

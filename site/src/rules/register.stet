@@ -12,6 +12,7 @@ import ./parcel {
   copies_due, copies_packed, new_copies, pack_all, pack_back_issue, pack_replacement,
   replacements_due,
 }
+import ./pauses { Pauses }
 import ./person { Person, charge_to, is_paused_after, issues_gained, owed_to }
 import ./refusal { Refusal }
 import ./schedule { Schedule }
@@ -515,7 +516,7 @@ fn Register.buy_and_send(edit self, order: Order, issue: IssueId, today: Date) {
   }
 
   claim every id in old @people.size..@people.size {
-    @people[id].account.purchases.is_empty() and @people[id].pauses.is_empty()
+    @people[id].account.purchases.is_empty() and @people[id].pauses == Pauses()
   }
 
   claim if succeeds {

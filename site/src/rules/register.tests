@@ -1,5 +1,6 @@
 import ./dates { day }
-import ./person { Contact, Pause }
+import ./pauses { Pause }
+import ./person { Contact }
 import ./whereabouts { Address, Destination, Move }
 
 const today = day("2027-01-08")

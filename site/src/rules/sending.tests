@@ -1,7 +1,7 @@
 import ./change { Change }
 import ./dates { day }
 import ./mina { add_rami, close_rain, mina, nour, purchase, rami, teta, today }
-import ./person { Pause }
+import ./pauses { Pause }
 import ./refusal { Refusal }
 import ./register { Register }
 

@@ -4,7 +4,8 @@ import time { Date }
 import ../rules/change { Change, Magazine, Order, Payer, PersonChange }
 import ../rules/daybook { Daybook }
 import ../rules/ids { PersonId }
-import ../rules/person { Contact, Pause }
+import ../rules/pauses { Pause }
+import ../rules/person { Contact }
 import ../rules/register { Register }
 import ../rules/shop { Shop }
 import ../rules/whereabouts { Move, Season }

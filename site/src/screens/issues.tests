@@ -3,7 +3,7 @@ import ../browsing { balance, close_issue, foretold_run, open_mina, print_run }
 import ../rules/change { Change }
 import ../rules/dates { day }
 import ../rules/mina { ziad }
-import ../rules/person { Pause }
+import ../rules/pauses { Pause }
 
 with test_tabs
 

@@ -155,7 +155,7 @@ fn compare_people(register: Register, model: Model, today: Date) {
       == member.receipts.map(it => (it.ticket.payer, it.ticket.bought_on, it.issues, it.spent))
     expect Map.of(account.deliveries, it => (it.issue, it.fate)) == member.copies
     is_over = (member.pause?.until else today) < today
-    expect person.pause_from(today) == if is_over { none } else { member.pause }
+    expect person.pauses.latest_from(today) == if is_over { none } else { member.pause }
     for date in member.moves.keys() + [today] {
       expect person.whereabouts?.home_on(date) == member.home(date)
     }

@@ -3,7 +3,7 @@
 import time { Date }
 import ../account { Fate }
 import ../change { Change, Order, PersonChange }
-import ../person { Pause }
+import ../pauses { Pause }
 import ../refusal { Refusal }
 import ../shop { Shop }
 import ../whereabouts { Destination, Season }

@@ -4,7 +4,8 @@ import time { Date }
 import ../account { Fate }
 import ../change { Change, Magazine, Order, PersonChange }
 import ../dates { day, shifted }
-import ../person { Contact, Pause }
+import ../pauses { Pause }
+import ../person { Contact }
 import ../shop { Shop }
 import ../whereabouts { Address, Destination, Move, Season }
 import ./model { Member, Model }
