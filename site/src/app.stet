@@ -28,17 +28,7 @@ claim before Daybook.undo(_, _) {
   dialog.confirm returned true or toasts.show_with_button returned true
 }
 
-// The older kind of closing ignores when things were recorded, so it's only ever replayed.
-claim before store.record(change) { change is not :legacy_close(_, _) }
-
-// So is the older kind of replacement from spares, which an empty shelf doesn't stop.
-claim before store.record(change) { change is not :person(_, :mark_copy(_, :replaced)) }
-
-// And the older kinds of move and pause, which can cancel a later one.
-claim before store.record(change) {
-  change is not :person(_, :legacy_move(_) | :legacy_set_pause(_))
-}
-
-claim before store.record(change) { change is not :person(_, :legacy_pause(_) | :legacy_resume) }
+// The older kinds of entry break some of today's rules, so they're only ever replayed.
+claim before store.record(change) { not change.is_legacy() }
 
 view Elsewhere(_error: CallError) at else in Layout { <NotFound/> }

@@ -1,7 +1,7 @@
 // Tells each change as a sentence, for the daybook and for the toast that offers to undo it.
 import locale
 import ./rules/change { Change, Order, PersonChange }
-import ./rules/ids { PersonId }
+import ./rules/ids { IssueId, PersonId }
 import ./rules/register { Register }
 import ./wording
 
@@ -31,8 +31,7 @@ pub fn tell(register: Register, change: Change) -> Text {
       "Counted {wording.copies(copies)} of {schedule.label(id)} on the shelf."
     :send_back_issue(reader, issue) =>
       "Sent {schedule.label(issue)} to {register.name_of(reader)} from the shelf."
-    :replace_from_spares(reader, issue) =>
-      tell_about(register, reader, :mark_copy(issue, :replaced))
+    :replace_from_spares(reader, issue) => tell_replacement(register, reader, issue)
   }
 }
 
@@ -64,13 +63,16 @@ fn tell_about(register: Register, id: PersonId, change: PersonChange) -> Text {
     }
     :correct(position, from, to) =>
       "Corrected {wording.purchase(register, id, position)} from {from} to {wording.issues(to)}."
-    :mark_copy(issue, fate) => {
-      the_copy = "{name}'s copy of {register.schedule.label(issue)}"
-      match fate {
-        :lost => "{the_copy} was lost."
-        :sent => "{the_copy} turned up."
-        :replaced => "{the_copy} was replaced from the spares."
-      }
-    }
+    :mark_copy(issue, :lost) => "{copy_of(register, id, issue)} was lost."
+    :mark_copy(issue, :turned_up) => "{copy_of(register, id, issue)} turned up."
+    :mark_copy(issue, :legacy_replaced) => tell_replacement(register, id, issue)
   }
+}
+
+fn tell_replacement(register: Register, reader: PersonId, issue: IssueId) -> Text {
+  "{copy_of(register, reader, issue)} was replaced from the spares."
+}
+
+fn copy_of(register: Register, reader: PersonId, issue: IssueId) -> Text {
+  "{register.name_of(reader)}'s copy of {register.schedule.label(issue)}"
 }

@@ -3,6 +3,7 @@ import locale
 import time { Date }
 import ../forms/forms
 import ../rules/account { Account, Delivery, Fate, Purchase }
+import ../rules/change { CopyNews }
 import ../rules/gifts
 import ../rules/ids { IssueId, PersonId }
 import ../rules/parcel { Parcel }
@@ -69,7 +70,7 @@ pub view Deliveries(id: PersonId, account: Account) {
 }
 
 view DeliveryRow(id: PersonId, delivery: Delivery) {
-  fn mark(fate: Fate) { store.attempt(:person(id, :mark_copy(delivery.issue, fate))) }
+  fn mark(news: CopyNews) { store.attempt(:person(id, :mark_copy(delivery.issue, news))) }
 
   label = store.register.schedule.label(delivery.issue)
 
@@ -83,7 +84,7 @@ view DeliveryRow(id: PersonId, delivery: Delivery) {
     <span class="row">
       if delivery.fate == :lost {
         <span class="badge danger">"Replacement owed"</span>
-        <button class="small" aria-label="{label} turned up" on.click={mark(:sent)}>
+        <button class="small" aria-label="{label} turned up" on.click={mark(:turned_up)}>
           "Turned up"
         </button>
         <button

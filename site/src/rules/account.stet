@@ -1,5 +1,4 @@
 // What one reader has been promised and sent, counted in issues.
-import json { Json }
 import time { Date }
 import ./ids { IssueId, PersonId }
 import ./refusal { Refusal }
@@ -26,7 +25,6 @@ pub fn Purchase.used(self) -> Int { @issues - @left }
 pub fn Purchase.issues_before_refund(self) -> Int { @issues + @refunded }
 
 pub type Fate = sent | lost | replaced
-pub Fate is Json
 
 // A mailing leaves out the purchases and losses that were recorded after its cutoff, which is its
 // mailing date. Nothing can be recorded after this one.

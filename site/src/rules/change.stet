@@ -1,4 +1,7 @@
 // Everything that the publisher can do to the register.
+//
+// Only older daybooks have the cases that are called `legacy_`. They keep the names that they were
+// saved under, and what they do is in legacy/.
 import json { Json }
 import time { Date, Month }
 import ./account { Fate, IssueCount }
@@ -19,6 +22,14 @@ pub Payer is Json
 pub data Order { reader: PersonId, payer: Payer, issues: IssueCount, message: Text = "" }
 pub Order is Json
 
+// What the publisher has heard of a copy that went out.
+pub type CopyNews = turned_up | lost | legacy_replaced
+
+pub CopyNews is Json {
+  turned_up as "sent"
+  legacy_replaced as "replaced"
+}
+
 pub type PersonChange =
   | set_contact(Contact)
   | add_move(Move)
@@ -29,14 +40,10 @@ pub type PersonChange =
   | end_pause
   | refund(purchase: Size)
   | correct(purchase: Size, from: IssueCount, to: IssueCount)  // The daybook tells both numbers.
-  | mark_copy(issue: IssueId, fate: Fate)  // Only older daybooks mark one as replaced this way.
-  // Only older daybooks have these two, which forget all of the reader's earlier pauses.
+  | mark_copy(issue: IssueId, news: CopyNews)
   | legacy_pause(Pause)
   | legacy_resume
-  // And this one, which erases the moves between its date and the day that it was entered.
   | legacy_move(Move)
-  // And this one, which replaces every pause from its first day on, even those that it doesn't
-  // meet.
   | legacy_set_pause(Pause)
 
 pub PersonChange is Json {
@@ -44,6 +51,14 @@ pub PersonChange is Json {
   legacy_resume as "resume"
   legacy_move as "move"
   legacy_set_pause as "set_pause"
+}
+
+pub fn PersonChange.is_legacy(self) -> Bool {
+  match self {
+    :legacy_move(_) | :legacy_set_pause(_) | :legacy_pause(_) | :legacy_resume => true
+    :mark_copy(_, :legacy_replaced) => true
+    else => false
+  }
 }
 
 pub type Change =
@@ -63,18 +78,28 @@ pub type Change =
   | replace_from_spares(reader: PersonId, issue: IssueId)
   | send_back_issue(reader: PersonId, issue: IssueId)
   | buy_and_send(order: Order, issue: IssueId)  // A purchase that starts with a back issue.
-  // Only older daybooks have this one, which also uses what was recorded after its date.
   | legacy_close(id: IssueId, date: Date)
 
 pub Change is Json { legacy_close as "close_issue" }
+
+pub fn Change.is_legacy(self) -> Bool {
+  self is :legacy_close(_, _) or (self is :person(_, change) and change.is_legacy())
+}
 
 // The bookshop that this change would send a reader's copies to.
 pub fn Change.pickup_shop(self) -> ShopId? {
   match self {
     :add_reader(_, :pickup(shop)) => shop
-    :person(_, :add_move(Move { to: :pickup(shop), .. })) => shop
-    :person(_, :legacy_move(Move { to: :pickup(shop), .. })) => shop
-    :person(_, :add_season(Season { to: :pickup(shop), .. })) => shop
+    :person(_, change) => change.pickup_shop()
+    else => none
+  }
+}
+
+pub fn PersonChange.pickup_shop(self) -> ShopId? {
+  match self {
+    :add_move(Move { to: :pickup(shop), .. }) => shop
+    :add_season(Season { to: :pickup(shop), .. }) => shop
+    :legacy_move(Move { to: :pickup(shop), .. }) => shop
     else => none
   }
 }

@@ -2,13 +2,15 @@
 import json { Json }
 import time { Date }
 import ./account {
-  Account, Span, are_replaced, is_marked, keeps_origins, spares_later_purchases, usable,
+  Account, Delivery, Span, are_replaced, is_marked, keeps_origins, spares_later_purchases, usable,
 }
 import ./change { PersonChange }
 import ./ids { IssueId, ShopId }
 import ./pauses { Pauses }
 import ./refusal { Refusal }
 import ./whereabouts { Move, Whereabouts }
+
+part legacy/person
 
 pub data Contact { name: Text, email: Text = "", phone: Text = "" }
 pub Contact is Json
@@ -46,24 +48,37 @@ pub spec fn issues_gained(person: Person, change: PersonChange) -> Int {
 }
 
 pub spec fn is_paused_after(person: Person, change: PersonChange, today: Date, date: Date) -> Bool {
+  if change.is_legacy() { return is_paused_after_legacy(person, change, today, date) }
   match change {
     :add_pause(pause) => person.pauses.covers_with(pause, today, date)
-    :legacy_set_pause(pause) if date >= today or date >= pause.from =>
-      pause.from <= date <= (pause.until else date)
     :end_pause if date >= today => false
-    :legacy_pause(pause) => pause.from <= date <= (pause.until else date)
-    :legacy_resume => false
     else => person.is_paused(date)
   }
 }
 
 // Whether this move is on file after a change. Only one with its own date can take its place.
 spec fn has_move_after(places: Whereabouts, change: PersonChange, today: Date, move: Move) -> Bool {
+  if change.is_legacy() { return has_move_after_legacy(places, change, today, move) }
   match change {
-    :add_move(added) | :legacy_move(added) if added.from == move.from => move == added
-    :legacy_move(added) if added.from < move.from <= today => false
+    :add_move(added) if added.from == move.from => move == added
     :cancel_move(from) if from == move.from => false
     else => places.has_move(move)
+  }
+}
+
+// Whether a copy that's marked has met its fate, and every other copy is as it was.
+pub spec fn are_copies_after(
+  person: Person,
+  change: PersonChange,
+  today: Date,
+  after: [Delivery],
+) -> Bool {
+  if change.is_legacy() { return are_copies_after_legacy(person, change, today, after) }
+  before = person.account.deliveries
+  match change {
+    :mark_copy(issue, :lost) => is_marked(before, after, issue, :lost, today)
+    :mark_copy(issue, :turned_up) => is_marked(before, after, issue, :sent, today)
+    else => after == before
   }
 }
 
@@ -92,46 +107,25 @@ pub fn Person.apply(edit self, change: PersonChange, today: Date) {
     delivery.issue == (old @account.deliveries)[at].issue
   }
 
-  claim if succeeds and change is :mark_copy(issue, fate) {
-    is_marked(old @account.deliveries, @account.deliveries, issue, fate, today)
-  } else {
-    @account.deliveries == old @account.deliveries
+  claim if succeeds {
+    are_copies_after(old self, change, today, @account.deliveries)
   }
 
   match change {
     :set_contact(contact) => @contact = contact
     // A giver becomes a reader by getting a first address.
-    :add_move(move) | :legacy_move(move) => {
-      edit places = @whereabouts else {
-        @whereabouts = Whereabouts(move.to)
-        return
-      }
-
-      if change is :legacy_move(_) {
-        places.add_legacy_move(move, today)
-      } else {
-        places.add_move(move)
-      }
-    }
+    :add_move(move) if not @is_reader() => @whereabouts = Whereabouts(move.to)
+    :add_move(move) => @places().add_move(move)
     :cancel_move(from) => @places().cancel_move(from, today)
     :add_season(season) => @places().add_season(season)
     :remove_season(first) => @places().remove_season(first)
     :add_pause(pause) => @pauses.add(pause, today)
     :end_pause => @pauses.end(today)
-    :legacy_set_pause(pause) => {
-      pause.check()
-      @pauses.end(min(pause.from, today))
-      @pauses.add(pause, today)
-    }
-    :legacy_pause(pause) => {
-      pause.check()
-      @pauses = Pauses()
-      @pauses.add(pause, today)
-    }
-    :legacy_resume => @pauses = Pauses()
     :refund(purchase) => @account.refund(purchase)
     :correct(purchase, from, to) => @account.correct(purchase, from, to)
-    :mark_copy(issue, fate) => @account.mark(issue, fate, today)
+    :mark_copy(issue, :lost) => @account.mark(issue, :lost, today)
+    :mark_copy(issue, :turned_up) => @account.mark(issue, :sent, today)
+    else => @apply_legacy(change, today)
   }
 }
 

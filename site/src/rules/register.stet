@@ -4,7 +4,7 @@ import ./account {
   Delivery, IssueCount, Span, are_replaced, can_correct, is_corrected, is_marked, keeps_origins,
   no_cutoff, spares_later_purchases, usable,
 }
-import ./change { Change, Magazine, Order }
+import ./change { Change, Magazine, Order, PersonChange }
 import ./ids { IssueId, PersonId, ShopId }
 import ./mailing { Mailing }
 import ./parcel {
@@ -13,14 +13,14 @@ import ./parcel {
   replacements_due,
 }
 import ./pauses { Pauses }
-import ./person { Person, charge_to, is_paused_after, issues_gained, owed_to }
+import ./person { Person, are_copies_after, charge_to, is_paused_after, issues_gained, owed_to }
 import ./refusal { Refusal }
 import ./schedule { Schedule }
 import ./sending { Sending }
 import ./shop { CopyCount, Shop }
 import ./whereabouts { Whereabouts }
 
-part proofs/shelf
+part proofs/shelf, legacy/register
 
 pub type Register {
   pub readonly magazine: Magazine = Magazine { name: "Your magazine", spares: 0 },
@@ -116,12 +116,17 @@ spec fn span_of(register: Register, issue: IssueId) -> Span {
   if register.schedule.issues[issue].is_double { 2 } else { 1 }
 }
 
-spec fn cutoff_of(closing: Change) -> Date {
-  if closing is :mail_issue(_, date) { date } else { no_cutoff }
+// An issue that a change closes. Purchases and losses count if they were recorded by the cutoff.
+spec data Closing { issue: IssueId, date: Date, cutoff: Date }
+
+spec fn closing_in(change: Change) -> Closing? {
+  if change.is_legacy() { return closing_in_legacy(change) }
+  if change is :mail_issue(issue, date) { Closing { issue, date, cutoff: date } } else { none }
 }
 
 // What someone is owed after a change. Delays, pauses, moves and lost copies never alter it.
 spec fn owed_after(register: Register, change: Change, id: PersonId, today: Date) -> Int {
+  if change.is_legacy() { return owed_after_legacy(register, change, id) }
   person = register.people[id]
   owed = owed_to(person)
   if back_issue_in(change) is some(back) and back.reader == id {
@@ -133,8 +138,6 @@ spec fn owed_after(register: Register, change: Change, id: PersonId, today: Date
     :person(who, person_change) if who == id => owed + issues_gained(person, person_change)
     :mail_issue(issue, date) if not person.is_paused(date) =>
       owed - charge_to(person, span_of(register, issue), date)
-    :legacy_close(issue, date) if not person.is_paused(date) =>
-      max(0, owed - span_of(register, issue))
     else => owed
   }
 }
@@ -152,16 +155,15 @@ spec fn are_fates_after(
     return is_delivered(before, after, back.issue)
   }
 
+  if closing_in(change) is some(closing) and not person.is_paused(closing.date) {
+    return are_replaced(before, after, closing.cutoff)
+      and every delivery in after { not delivery.is_lost_by(closing.cutoff) }
+  }
+
   match change {
-    :person(who, :mark_copy(issue, fate)) if who == id =>
-      is_marked(before, after, issue, fate, today)
+    :person(who, what) if who == id => are_copies_after(person, what, today, after)
     :replace_from_spares(who, issue) if who == id =>
       is_marked(before, after, issue, :replaced, today)
-    :mail_issue(_, date) | :legacy_close(_, date) if not person.is_paused(date) => are_replaced(
-      before,
-      after,
-      cutoff_of(change),
-    ) and every delivery in after { not delivery.is_lost_by(cutoff_of(change)) }
     else => after == before
   }
 }
@@ -170,10 +172,10 @@ pub fn Register.apply(edit self, change: Change, today: Date) {
   claim if fails { identical(self, old self) }
 
   // Closing an issue adds the mailing that was due, and nothing else adds one.
-  claim if succeeds and change is :mail_issue(issue, date) | :legacy_close(issue, date) {
+  claim if succeeds and closing_in(change) is some(Closing { issue, date, cutoff }) {
     issue == old @mailings.size
       and @mailings.size == issue + 1
-      and is_mailing_of(@mailings[issue], old self, issue, date, cutoff_of(change))
+      and is_mailing_of(@mailings[issue], old self, issue, date, cutoff)
   } else {
     @mailings.size == old @mailings.size
   }
@@ -355,15 +357,7 @@ pub fn Register.apply(edit self, change: Change, today: Date) {
       @magazine = magazine
     }
     :add_reader(contact, home) => @people.push(Person { contact, whereabouts: Whereabouts(home) })
-    :person(id, person_change) => {
-      if id >= @people.size { fail Refusal.unknown }
-      @people[id].apply(person_change, today)
-
-      // Earlier versions counted no stock, so they could replace more copies than there were.
-      if person_change is :mark_copy(issue, :replaced) and @shelves[issue] > 0 {
-        @shelves[issue] -= 1
-      }
-    }
+    :person(id, what) if not what.is_legacy() => @change_person(id, what, today)
     :buy(order) => @buy(order, today)
     :add_shop(shop) => @shops.push(shop)
     :edit_shop(id, shop) => @edit_shop(id, shop, today)
@@ -375,7 +369,6 @@ pub fn Register.apply(edit self, change: Change, today: Date) {
     :mail_issue(_, date) if today.plus_months(6) is some(latest) and date > latest =>
       fail Refusal.mailed_too_far_ahead
     :mail_issue(id, date) => @close(id, date, date)
-    :legacy_close(id, date) => @close(id, date, no_cutoff)
     :count_shelf(id, copies) => {
       if id >= @shelves.size { fail Refusal.issue_open }
       @shelves[id] = copies
@@ -383,7 +376,15 @@ pub fn Register.apply(edit self, change: Change, today: Date) {
     :replace_from_spares(reader, issue) => @replace_from_spares(reader, issue, today)
     :send_back_issue(reader, issue) => @send_back_issue(reader, issue, today)
     :buy_and_send(order, issue) => @buy_and_send(order, issue, today)
+    else => @apply_legacy(change, today)
   }
+}
+
+fn Register.change_person(edit self, id: PersonId, change: PersonChange, today: Date) {
+  proved require if change.pickup_shop() is some(shop) { shop < @shops.size }
+
+  if id >= @people.size { fail Refusal.unknown }
+  @people[id].apply(change, today)
 }
 
 fn Register.check_order(self, order: Order) {
@@ -550,7 +551,7 @@ fn Register.replace_from_spares(edit self, reader: PersonId, issue: IssueId, tod
 
   if @shelves[issue] == 0 { fail Refusal.shelf_empty }
   parcel = pack_replacement(reader, @people[reader], issue, today)
-  @people[reader].apply(:mark_copy(issue, :replaced), today)
+  @people[reader].account.mark(issue, :replaced, today)
   @take_from_shelf(parcel, today)
 }
 

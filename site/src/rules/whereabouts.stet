@@ -4,6 +4,8 @@ import time { Date, Month }
 import ./ids { ShopId }
 import ./refusal { Refusal }
 
+part legacy/moves
+
 pub table Method | label: Str {
   courier        | "Beirut courier"
   post           | "Post in Lebanon"
@@ -144,23 +146,6 @@ pub fn Whereabouts.add_move(edit self, move: Move) {
   @moves.retain(other => other.from != move.from)
   @moves.push(move)
   @moves.sort_by(other => other.from)
-}
-
-// In an older daybook, a move overrides whatever was believed between its date and today.
-pub fn Whereabouts.add_legacy_move(edit self, move: Move, today: Date) {
-  claim every date: Date {
-    if move.from <= date <= max(move.from, today) { @home_on(date) == move.to }
-  }
-
-  claim every other in @moves { other == move or (old @moves).has(other) }
-  claim every other in old @moves {
-    move.from <= other.from <= max(move.from, today) or @moves.has(other)
-  }
-
-  claim @first_home == old @first_home and @seasons == old @seasons
-
-  @moves.retain(other => not (move.from < other.from <= today))
-  @add_move(move)
 }
 
 // Only a move that's still to come can be canceled.

@@ -158,7 +158,7 @@ test "an older backup's replacements from spares come off the shelf, and list no
   var daybook = mina()
   for _ in 0..times {
     daybook.record(:person(nour, :mark_copy(0, :lost)), today)
-    daybook.record(:person(nour, :mark_copy(0, :replaced)), today)
+    daybook.record(:person(nour, :mark_copy(0, :legacy_replaced)), today)
   }
 
   tab = open_daybook("/people/{nour}", daybook)

@@ -99,7 +99,7 @@ fn Model.apply(edit self, change: Change, today: Date) {
       if what is :add_season(season) { @check_reachable(season.to) }
       if id >= @members.size { fail Refusal.unknown }
       @members[id].apply(what, today)
-      if what is :mark_copy(issue, :replaced) { @stock[issue].taken += 1 }
+      if what is :mark_copy(issue, :legacy_replaced) { @stock[issue].taken += 1 }
     }
     :buy(order) => @buy(order, today)
     :add_shop(shop) => @shops.push(shop)
@@ -150,7 +150,7 @@ fn Model.apply(edit self, change: Change, today: Date) {
     }
     :replace_from_spares(reader, issue) => {
       if reader >= @members.size { fail Refusal.unknown }
-      @members[reader].apply(:mark_copy(issue, :replaced), today)
+      @members[reader].mark(issue, :replaced, today)
       @take_one(issue)
     }
     :send_back_issue(reader, issue) => @send(reader, issue, today)
@@ -285,15 +285,19 @@ fn Member.apply(edit self, change: PersonChange, today: Date) {
       @receipts[purchase].is_refunded = true
     }
     :correct(purchase, from, to) => @correct(purchase, from, to)
-    :mark_copy(issue, fate) => {
-      was = @copies.get(issue) else fail Refusal.copy_unchanged
-      if (was == :lost) == (fate == :lost) { fail Refusal.copy_unchanged }
-      @copies[issue] = fate
-      if fate == :lost { @lost_on[issue] = today }
-    }
+    :mark_copy(issue, :lost) => @mark(issue, :lost, today)
+    :mark_copy(issue, :turned_up) => @mark(issue, :sent, today)
+    :mark_copy(issue, :legacy_replaced) => @mark(issue, :replaced, today)
   }
 
   if change is :legacy_pause(_) | :legacy_resume { @days_away = [] }
+}
+
+fn Member.mark(edit self, issue: Size, fate: Fate, today: Date) {
+  was = @copies.get(issue) else fail Refusal.copy_unchanged
+  if (was == :lost) == (fate == :lost) { fail Refusal.copy_unchanged }
+  @copies[issue] = fate
+  if fate == :lost { @lost_on[issue] = today }
 }
 
 // Tears up the purchase's tickets, and writes out those that it should have had left.

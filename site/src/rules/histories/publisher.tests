@@ -2,7 +2,7 @@
 import random { Rng }
 import time { Date }
 import ../account { Fate }
-import ../change { Change, Magazine, Order, PersonChange }
+import ../change { Change, CopyNews, Magazine, Order, PersonChange }
 import ../dates { day, shifted }
 import ../pauses { Pause }
 import ../person { Contact }
@@ -157,7 +157,7 @@ fn Publisher.change_of_member(edit self, model: Model, member: Member) -> Person
       :legacy_pause(Pause { from: date, until: none })
     }
     12 => :refund(@id_below(member.receipts.size))
-    13..=14 => :mark_copy(@rng.choice(lost) else 0, Fate.all[@rng.below(3)])
+    13..=14 => :mark_copy(@rng.choice(lost) else 0, CopyNews.all[@rng.below(3)])
     15..=16 => {
       first = shifted(@today, -@rng.between(20, 120))
       :add_pause(Pause { from: first, until: shifted(first, @rng.below(20)) })

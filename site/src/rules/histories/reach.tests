@@ -94,7 +94,7 @@ fn cases_in(before: Model, change: Change, after: Model, today: Date) -> List<(H
   }
 
   match change {
-    :person(_, :mark_copy(issue, :replaced)) => [
+    :person(_, :mark_copy(issue, :legacy_replaced)) => [
       (:older_replacement_from_an_empty_shelf, before.on_shelf(issue) == 0),
     ]
     :mail_issue(_, date) => cases_in_mailing(before, date)

@@ -88,12 +88,12 @@ spec fn is_delivered(before: [Delivery], after: [Delivery], issue: IssueId) -> B
 
 // What's on a closed issue's shelf after a change.
 spec fn shelf_after(register: Register, change: Change, id: IssueId) -> Int {
+  if change.is_legacy() { return shelf_after_legacy(register, change, id) }
   copies = register.shelves[id]
   match change {
     :count_shelf(issue, counted) if issue == id => counted
     :replace_from_spares(_, issue) | :send_back_issue(_, issue) | :buy_and_send(_, issue)
       if issue == id => copies - 1
-    :person(_, :mark_copy(issue, :replaced)) if issue == id => max(0, copies - 1)
     else => copies
   }
 }
