@@ -174,7 +174,7 @@ pub fn Account.credits_for(self, span: Span, cutoff: Date) -> Size {
 }
 
 // Whether nothing has been taken from the purchases that were recorded after the cutoff.
-pub spec fn spares_later_purchases(before: [Purchase], after: [Purchase], cutoff: Date) -> Bool {
+pub spec fn keeps_later_purchases(before: [Purchase], after: [Purchase], cutoff: Date) -> Bool {
   after.size == before.size and every at, was in before { was.date <= cutoff or after[at] == was }
 }
 
@@ -183,7 +183,7 @@ pub fn Account.deliver(edit self, issue: IssueId, span: Span, cutoff: Date) {
   proved require every delivery in @deliveries { delivery.issue != issue }
   claim @bought() == old @bought()
   claim @owed() == old @owed() - min(span, usable(old @purchases, cutoff))
-  claim spares_later_purchases(old @purchases, @purchases, cutoff)
+  claim keeps_later_purchases(old @purchases, @purchases, cutoff)
   claim keeps_origins(old @purchases, @purchases)
   claim @deliveries
     == old @deliveries + [Delivery { issue, credits: old @credits_for(span, cutoff) }]

@@ -1,7 +1,7 @@
 // All that goes out with one issue: its print run, its packing lists and its renewal notes.
 import time { Date }
 import ./ids { IssueId, PersonId, ShopId }
-import ./parcel { Parcel, are_in_order, back_copies, copies_in, new_copies }
+import ./parcel { Parcel, are_in_order, replacement_copies, copies_in, new_copies }
 import ./shop { Shop }
 import ./whereabouts { Destination, Method }
 
@@ -58,7 +58,8 @@ spec fn copies_sent(mailing: Mailing) -> Int {
 
 pub fn Mailing.print_run(self) -> PrintRun {
   claim result.readers + result.replacements + result.for_sale == copies_sent(self)
-  claim result.readers == new_copies(@parcels) and result.replacements == back_copies(@parcels)
+  claim result.readers == new_copies(@parcels)
+    and result.replacements == replacement_copies(@parcels)
   claim result.spares == @spares
 
   PrintRun {

@@ -96,11 +96,7 @@ pub fn pack(
       and is_packed_for(parcel, person, span, date, cutoff)
   }
 
-  // The parcel says what closing will leave owed, and only asks the last payer to renew.
-  claim if result is some(parcel) {
-    parcel.owed_after == person.account.owed() - charge_to(person, span, cutoff)
-      and (parcel.renewal_payer is none or parcel.renewal_payer == person.account.renewal_payer())
-  }
+  // The rest are harms to a reader. They're worded without `is_packed_for`, in case that's wrong.
 
   // A lost copy isn't forgotten, even if the subscription has run out.
   claim if person.is_reader() and not person.is_paused(date) {
@@ -213,7 +209,7 @@ pub spec fn replacements_due(person: Person, date: Date, cutoff: Date) -> Int {
 
 pub spec fn new_copies(parcels: [Parcel]) -> Int { parcels.count(parcel => parcel.credits > 0) }
 
-pub spec fn back_copies(parcels: [Parcel]) -> Int {
+pub spec fn replacement_copies(parcels: [Parcel]) -> Int {
   parcels.sum(parcel => parcel.replacements.size)
 }
 
@@ -250,7 +246,7 @@ pub fn pack_all(
 ) -> List<Parcel> {
   claim are_packed_for(result, people, span, date, cutoff)
   claim new_copies(result) == people.sum(person => copies_due(person, date, cutoff))
-  claim back_copies(result) == people.sum(person => replacements_due(person, date, cutoff))
+  claim replacement_copies(result) == people.sum(person => replacements_due(person, date, cutoff))
   claim are_in_order(result)
     and every parcel in result { copies_in(parcel) > 0 and parcel.issue == issue }
   claim every parcel in result {
@@ -266,7 +262,8 @@ pub fn pack_all(
     invariant every parcel in parcels { parcel.reader < reader }
     invariant are_packed_for(parcels, people[..reader], span, date, cutoff)
     invariant new_copies(parcels) == people[..reader].sum(it => copies_due(it, date, cutoff))
-    invariant back_copies(parcels) == people[..reader].sum(it => replacements_due(it, date, cutoff))
+    invariant replacement_copies(parcels)
+      == people[..reader].sum(it => replacements_due(it, date, cutoff))
     invariant are_in_order(parcels)
       and every parcel in parcels { copies_in(parcel) > 0 and parcel.issue == issue }
     invariant every parcel in parcels {

@@ -2,7 +2,7 @@
 import json { Json }
 import time { Date }
 import ./account {
-  Account, Delivery, Span, are_replaced, is_marked, keeps_origins, spares_later_purchases, usable,
+  Account, Delivery, Span, are_replaced, is_marked, keeps_origins, keeps_later_purchases, usable,
 }
 import ./change { PersonChange }
 import ./ids { IssueId, ShopId }
@@ -140,14 +140,12 @@ pub fn Person.receive(edit self, issue: IssueId, span: Span, date: Date, cutoff:
   claim every delivery in @account.deliveries { delivery.issue <= issue }
   claim @account.bought() == old @account.bought()
   claim keeps_origins(old @account.purchases, @account.purchases)
-  claim spares_later_purchases(old @account.purchases, @account.purchases, cutoff)
+  claim keeps_later_purchases(old @account.purchases, @account.purchases, cutoff)
   claim if @is_paused(date) {
     identical(self, old self)
   } else {
-    @account.owed() == old @account.owed() - charge_to(old self, span, cutoff)
+    owed_to(self) == owed_to(old self) - charge_to(old self, span, cutoff)
   }
-
-  claim @is_paused(date) or owed_to(self) == owed_to(old self) - charge_to(old self, span, cutoff)
 
   // The account keeps every copy that it had, and gains this one if it's charged for.
   claim every delivery in old @account.deliveries {

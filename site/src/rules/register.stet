@@ -2,15 +2,15 @@
 import time { Date }
 import ./account {
   Delivery, IssueCount, Span, are_replaced, can_correct, is_corrected, is_marked, keeps_origins,
-  no_cutoff, spares_later_purchases, usable,
+  no_cutoff, keeps_later_purchases, usable,
 }
 import ./change { Change, Magazine, Order, PersonChange }
 import ./ids { IssueId, PersonId, ShopId }
 import ./mailing { Mailing }
 import ./parcel {
-  Parcel, are_packed_for, asks_the_right_payer, is_addressed_to, is_replacement_for, back_copies,
-  copies_due, copies_packed, new_copies, pack_all, pack_back_issue, pack_replacement,
-  replacements_due,
+  Parcel, are_packed_for, asks_the_right_payer, is_addressed_to, is_replacement_for,
+  replacement_copies, copies_due, copies_packed, new_copies, pack_all, pack_back_issue,
+  pack_replacement, replacements_due,
 }
 import ./pauses { Pauses }
 import ./person { Person, are_copies_after, charge_to, is_paused_after, issues_gained, owed_to }
@@ -91,7 +91,7 @@ spec fn is_mailing_of(
     )
     and new_copies(mailing.parcels)
       == register.people.sum(person => copies_due(person, date, cutoff))
-    and back_copies(mailing.parcels)
+    and replacement_copies(mailing.parcels)
       == register.people.sum(person => replacements_due(person, date, cutoff))
 }
 
@@ -192,11 +192,12 @@ pub fn Register.apply(edit self, change: Change, today: Date) {
     }
   }
 
-  // A back issue is refused for just the reasons in `can_send`, or for a payer who isn't known.
+  // A back issue is refused for just the reasons in `can_send_back_issue`, or for a payer who isn't
+  // known.
   claim if back_issue_in(change) is some(back) {
     has_no_payer =
       change is :buy_and_send(Order { payer: :known(id), .. }, _) and id >= old @people.size
-    succeeds == (can_send(old self, back, today) and not has_no_payer)
+    succeeds == (can_send_back_issue(old self, back, today) and not has_no_payer)
   }
 
   // Each copy that leaves the shelf is on today's paperwork, and nothing else changes any day's.
@@ -423,7 +424,7 @@ pub fn Register.back_issue_for(self, reader: PersonId, issue: IssueId, today: Da
 }
 
 fn Register.check_back_issue(self, person: Person, issue: IssueId, today: Date) {
-  claim succeeds == can_go_to(self, person, issue, 0, today)
+  claim succeeds == qualifies_for(self, person, issue, 0, today)
 
   if not person.is_reader() { fail Refusal.not_a_reader }
   if issue >= @mailings.size { fail Refusal.issue_open }
@@ -436,7 +437,7 @@ fn Register.check_back_issue(self, person: Person, issue: IssueId, today: Date) 
 
 fn Register.send_back_issue(edit self, reader: PersonId, issue: IssueId, today: Date) {
   spec back = BackIssue { reader, issue, bought: 0 }
-  claim succeeds == can_send(old self, back, today)
+  claim succeeds == can_send_back_issue(old self, back, today)
   claim if fails { identical(self, old self) }
   claim identical(self, Register {
     ..old self,
@@ -481,7 +482,8 @@ pub fn Register.issue_to_start_with(self, reader: PersonId, today: Date) -> Issu
   claim result is none or result == latest
   claim every bought: IssueCount {
     (result is not none)
-      == (latest is some(issue) and can_send(self, BackIssue { reader, issue, bought }, today))
+      == (latest is some(issue)
+        and can_send_back_issue(self, BackIssue { reader, issue, bought }, today))
   }
 
   issue = try @mailings.find_last_where(mailing => mailing.date <= today)
@@ -491,7 +493,7 @@ pub fn Register.issue_to_start_with(self, reader: PersonId, today: Date) -> Issu
 
 // Whether the copy can go doesn't depend on who pays, or for how many issues.
 fn Register.check_start(self, person: Person, issue: IssueId, today: Date) {
-  claim succeeds == can_go_to(self, person, issue, 1, today)
+  claim succeeds == qualifies_for(self, person, issue, 1, today)
 
   var buyer = copy person
   buyer.account.buy(0, 1, today)
@@ -502,7 +504,7 @@ fn Register.check_start(self, person: Person, issue: IssueId, today: Date) {
 fn Register.buy_and_send(edit self, order: Order, issue: IssueId, today: Date) {
   spec back = BackIssue { reader: order.reader, issue, bought: order.issues }
   spec has_no_payer = order.payer is :known(id) and id >= old @people.size
-  claim succeeds == (can_send(old self, back, today) and not has_no_payer)
+  claim succeeds == (can_send_back_issue(old self, back, today) and not has_no_payer)
   claim if fails { identical(self, old self) }
   claim if succeeds {
     has_one_more(old self, @sendings, today)
@@ -606,7 +608,7 @@ fn Register.close(edit self, issue: IssueId, date: Date, cutoff: Date) {
       } else {
         owed_to(@people[id])
             == owed_to(person) - charge_to(person, span_of(old self, issue), cutoff)
-          and spares_later_purchases(was.purchases, now.purchases, cutoff)
+          and keeps_later_purchases(was.purchases, now.purchases, cutoff)
           and are_replaced(was.deliveries, now.deliveries, cutoff)
           and every delivery in now.deliveries { not delivery.is_lost_by(cutoff) }
       }

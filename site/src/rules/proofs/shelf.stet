@@ -19,12 +19,14 @@ spec fn usable_with(person: Person, bought: Int, today: Date) -> Int {
   usable(purchases, today) + if must_wait { 0 } else { bought }
 }
 
-spec fn can_send(register: Register, back: BackIssue, today: Date) -> Bool {
+// Whether its reader is in the register, and qualifies for it.
+spec fn can_send_back_issue(register: Register, back: BackIssue, today: Date) -> Bool {
   person = register.people.get(back.reader) else return false
-  can_go_to(register, person, back.issue, back.bought, today)
+  qualifies_for(register, person, back.issue, back.bought, today)
 }
 
-spec fn can_go_to(
+// Whether someone could be sent that issue today, once they'd bought this many more.
+spec fn qualifies_for(
   register: Register,
   person: Person,
   issue: IssueId,
