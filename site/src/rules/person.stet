@@ -84,24 +84,30 @@ pub spec fn are_copies_after(
 
 pub fn Person.apply(edit self, change: PersonChange, today: Date) {
   claim if fails { identical(self, old self) }
+
+  // Only a refund or a correction changes what they're owed.
   claim if succeeds {
     owed_to(self) == owed_to(old self) + issues_gained(old self, change)
   }
 
-  claim if old @is_reader() { @is_reader() }
+  claim keeps_origins(old @account.purchases, @account.purchases)
+
+  // Only a pause, or the end of one, changes the days on which they're paused.
   claim if succeeds {
     every date: Date {
       @is_paused(date) == is_paused_after(old self, change, today, date)
     }
   }
 
+  // A reader stays one, and keeps each move unless it's replaced or canceled.
+  claim if old @is_reader() { @is_reader() }
   claim if succeeds and old @whereabouts is some(was) and @whereabouts is some(now) {
     every move: Move {
       now.has_move(move) == has_move_after(was, change, today, move)
     }
   }
 
-  claim keeps_origins(old @account.purchases, @account.purchases)
+  // They keep the copies that they've been sent, and only news of one changes its fate.
   claim @account.deliveries.size == old @account.deliveries.size
   claim every at, delivery in @account.deliveries {
     delivery.issue == (old @account.deliveries)[at].issue
