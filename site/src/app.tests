@@ -1,10 +1,58 @@
 import json
 import test_tabs { css, open_tab, wait }
-import ./browsing { open_mina }
+import ./browsing { balance, close_issue, column, news, open_mina, print_run }
 import ./rules/daybook { Daybook }
 import ./rules/mina { add_rami, maya, purchase, rami, teta, today }
 
 with test_tabs
+
+test "README.md's first issue goes as it says" {
+  set_time_limit(120s)
+  tab = open_tab("/")
+  tab.click("Start your own")
+  tab.click("Erase and start")
+  tab.type("Name", "Bahr")
+  tab.type("Number of the next issue", "41")
+  tab.type("Spare copies in each print run", "10")
+  tab.click("Save")
+
+  tab.click("Add the first reader")
+  tab.type("Name", "Nour")
+  tab.type("Street and building", "Rue Bliss")
+  tab.type("Town or district", "Hamra")
+  tab.click("Add the reader")
+  tab.click("Save")
+
+  tab.click("Readers")
+  tab.click("Add a reader")
+  tab.type("Name", "Karim")
+  tab.type("Delivery method", "Airmail")
+  tab.type("Street and building", "4 rue Oberkampf")
+  tab.type("Town and postcode", "Paris")
+  tab.type("Country", "France")
+  tab.click("Add the reader")
+  tab.type("Number of issues", "1")
+  tab.click("It's a gift")
+  tab.type("From", "Teta")
+  tab.click("Save")
+
+  tab.click("Desk")
+  tab.click("Plan an issue")
+  tab.click("Add to the plan")
+  expect tab.texts(css("h1")) == ["No. 41"] and print_run(tab) == "12 2 0 0 10"
+  tab.click("Declare a double number")
+  close_issue(tab, "No. 41–42")
+
+  expect tab.texts(css(".packing-list h2")) == ["Beirut courier", "Airmail"]
+  expect column(tab, 1) == ["Nour", "Karim"] and column(tab, 4) == ["2", "0"]
+  expect column(tab, 3) == ["No. 41–42", "No. 41–42 Gift card: 1 issue from Teta."]
+  tab.click("Renewal notes")
+  expect news(tab) == [
+    "Dear Teta, Bahr No. 41–42 is on its way. Your gift to Karim ends with it, and the second half of this double number is on us.",
+  ]
+  tab.click("Desk")
+  expect balance(tab) == "5 3 2"
+}
 
 test "every screen fits a phone" {
   set_time_limit(120s)
