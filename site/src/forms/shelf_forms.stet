@@ -1,7 +1,6 @@
 // The forms for the copies on a closed issue's shelf.
 import ../rules/ids { IssueId, PersonId }
 import ../rules/parcel { Parcel }
-import ../rules/refusal { Refusal }
 import ../rules/shop { CopyCount }
 import ../store
 import ../wording

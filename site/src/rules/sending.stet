@@ -36,7 +36,7 @@ pub fn days(sendings: [Sending]) -> List<ShelfDay> {
   counts.map((date, copies) => ShelfDay { date, copies }).sorted_by(day => day.date).reversed()
 }
 
-pub fn copies_on(sendings: [Sending], date: Date) -> Int {
+pub fn count_on_day(sendings: [Sending], date: Date) -> Int {
   sendings.count(sending => sending.date == date)
 }
 

@@ -8,7 +8,7 @@ import ../wording
 import ./layout { Layout, NotFound, Title }
 
 pub view SentToday() {
-  live copies = sending.copies_on(store.register.sendings, store.today)
+  live copies = sending.count_on_day(store.register.sendings, store.today)
 
   if @copies > 0 {
     <div class="alert row sent-today">
@@ -38,7 +38,7 @@ pub view ShelfDays() {
 }
 
 view ShelfDayScreen(date: Date, edit paper: Paper = :lists) at "/issues/sent/{date}" in Layout {
-  live copies = sending.copies_on(store.register.sendings, date)
+  live copies = sending.count_on_day(store.register.sendings, date)
 
   if @copies == 0 {
     <NotFound/>
